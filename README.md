@@ -1,0 +1,3 @@
+# floatcheck
+
+Tests whether two floating-point formulas give identical bits. SPEC.md has the brief.

@@ -1,0 +1,88 @@
+// Binary floating-point formats of any width up to binary64's, laid out as in IEEE 754: a sign, a
+// biased exponent and a fraction, with subnormals, two zeros, two infinities and NaNs.
+
+pub type ExponentBits = Int where 2 <= it <= 11
+pub type FractionBits = Int where 1 <= it <= 52
+
+// A value is its bit pattern, in the low bits of a u64. It only has a meaning beside its Format.
+pub type Bits = u64
+
+pub data Format { exponent_bits: ExponentBits, fraction_bits: FractionBits }
+
+pub const binary16 = Format { exponent_bits: 5, fraction_bits: 10 }
+pub const bfloat16 = Format { exponent_bits: 8, fraction_bits: 7 }
+pub const binary32 = Format { exponent_bits: 8, fraction_bits: 23 }
+pub const binary64 = Format { exponent_bits: 11, fraction_bits: 52 }
+
+table Standard | format: Format {
+  binary16     | binary16
+  bfloat16     | bfloat16
+  binary32     | binary32
+  binary64     | binary64
+}
+
+// Reads a standard name, or one such as e4m3, which has 4 bits of exponent and 3 of fraction.
+pub fn Format.from_name(name: Str) -> Format? {
+  if Standard.from_name(name) is some(standard) { return standard.format }
+
+  (exponent, fraction) = (try name.strip_prefix("e")).cut('m')
+  Format {
+    exponent_bits: try ExponentBits.of(try exponent.parse_digits(10)),
+    fraction_bits: try FractionBits.of(try (try fraction).parse_digits(10)),
+  }
+}
+
+pub fn Format.name(self) -> Text {
+  for standard in Standard.all {
+    if standard.format == self { return "{standard.name}" }
+  }
+
+  "e{@exponent_bits}m{@fraction_bits}"
+}
+
+pub fn Format.width(self) -> Int { 1 + @exponent_bits + @fraction_bits }
+
+// The bias is also the exponent of the largest finite values.
+pub fn Format.bias(self) -> Int { (1 << (@exponent_bits - 1)) - 1 }
+
+// The exponent of the smallest normal value.
+pub fn Format.min_exponent(self) -> Int { 1 - @bias() }
+
+pub fn Format.sign_bit(self) -> Bits { u64(1) << (@exponent_bits + @fraction_bits) }
+pub fn Format.all_bits(self) -> Bits { @sign_bit() | (@sign_bit() - 1) }
+pub fn Format.min_normal(self) -> Bits { u64(1) << @fraction_bits }
+pub fn Format.one(self) -> Bits { u64(@bias()) << @fraction_bits }
+pub fn Format.infinity(self) -> Bits { @sign_bit() - @min_normal() }
+pub fn Format.max_finite(self) -> Bits { @infinity() - 1 }
+pub fn Format.quiet_nan(self) -> Bits { @infinity() | (@min_normal() >> 1) }
+
+pub fn Format.sign(self, x: Bits) -> Bits { x & @sign_bit() }
+pub fn Format.magnitude(self, x: Bits) -> Bits { x & (@sign_bit() - 1) }
+pub fn Format.exponent_field(self, x: Bits) -> Int { Int(@magnitude(x) >> @fraction_bits) }
+pub fn Format.fraction(self, x: Bits) -> u64 { x & (@min_normal() - 1) }
+
+pub fn Format.is_negative(self, x: Bits) -> Bool { @sign(x) != 0 }
+pub fn Format.is_zero(self, x: Bits) -> Bool { @magnitude(x) == 0 }
+pub fn Format.is_finite(self, x: Bits) -> Bool { @magnitude(x) < @infinity() }
+pub fn Format.is_infinite(self, x: Bits) -> Bool { @magnitude(x) == @infinity() }
+pub fn Format.is_nan(self, x: Bits) -> Bool { @magnitude(x) > @infinity() }
+pub fn Format.is_signaling(self, x: Bits) -> Bool { @infinity() < @magnitude(x) < @quiet_nan() }
+
+// The number significand * 2^exponent.
+pub data Scaled { significand: u64, exponent: Int }
+
+// Returns the magnitude of a finite value.
+pub inline fn Format.unpack(self, x: Bits) -> Scaled {
+  field = @exponent_field(x)
+  hidden_bit = if field == 0 { 0 } else { @min_normal() }
+  Scaled {
+    significand: hidden_bit | @fraction(x),
+    exponent: max(field, 1) - @bias() - @fraction_bits,
+  }
+}
+
+// Returns the same number with its highest set bit at the given position, which can't be lower.
+pub inline fn Scaled.with_top_bit(self, position: Int) -> Scaled {
+  shift = position + 1 - @significand.bit_width()
+  Scaled { significand: @significand << shift, exponent: @exponent - shift }
+}

@@ -1,0 +1,2 @@
+// The command isn't written yet.
+fn main() {}
