@@ -1,7 +1,8 @@
 // A slow model of IEEE 754, in exact fractions. It calls none of the program's own arithmetic.
 import big { Nat }
+import ./arithmetic { Arithmetic, Operation }
 import ./format { Bits, Format }
-import ./rounding { Outcome, Rounding, inexact, overflow, underflow }
+import ./rounding { Outcome, Rounding, divide_by_zero, inexact, invalid, overflow, underflow }
 
 // A fraction that isn't negative.
 pub data Ratio { top: Nat, bottom: Nat }
@@ -79,4 +80,104 @@ pub fn round(format: Format, rounding: Rounding, is_negative: Bool, x: Ratio) ->
 
   is_tiny = free.floor_log2() < min_exponent
   Outcome { bits, flags: if is_tiny { underflow | inexact } else { inexact } }
+}
+
+type Magnitude = finite(Ratio) | infinite | quiet_nan | signaling_nan
+data Number { is_negative: Bool, magnitude: Magnitude }
+
+fn Number.is_nan(self) -> Bool { @magnitude is :quiet_nan | :signaling_nan }
+fn Number.is_zero(self) -> Bool { @magnitude is :finite(x) and x.top.is_zero() }
+
+fn decode(format: Format, bits: Bits) -> Number {
+  hidden_bit = u64(2).pow(format.fraction_bits)
+  fraction = bits % hidden_bit
+  head = Int(bits / hidden_bit)
+  field = head % 2.pow(format.exponent_bits)
+  unit = field - max_exponent(format) - format.fraction_bits
+  magnitude: Magnitude = if field == 0 {
+    :finite(whole(fraction).scaled(unit + 1))
+  } else if field < top_field(format) {
+    :finite(whole(hidden_bit + fraction).scaled(unit))
+  } else if fraction == 0 {
+    :infinite
+  } else if fraction >= hidden_bit / 2 {
+    :quiet_nan
+  } else {
+    :signaling_nan
+  }
+
+  Number { is_negative: head > top_field(format), magnitude }
+}
+
+// The exact operations take no NaNs, and return none if they're invalid.
+fn sum(a: Number, b: Number, rounding: Rounding) -> Number? {
+  same_sign = a.is_negative == b.is_negative
+  :finite(x) = a.magnitude
+    else return if b.magnitude is :infinite and not same_sign { none } else { a }
+  :finite(y) = b.magnitude else return b
+  first = x.top.mul(y.bottom)
+  second = y.top.mul(x.bottom)
+  (is_negative, top) = if same_sign {
+    (a.is_negative, first.add(second))
+  } else if first == second {
+    (rounding == :down, Nat.zero())
+  } else if first.checked_sub(second) is some(excess) {
+    (a.is_negative, excess)
+  } else {
+    (b.is_negative, second.checked_sub(first) else panic("one of the two is larger"))
+  }
+
+  Number { is_negative, magnitude: :finite(Ratio { top, bottom: x.bottom.mul(y.bottom) }) }
+}
+
+fn product(a: Number, b: Number) -> Number? {
+  is_negative = a.is_negative != b.is_negative
+  if a.magnitude is :finite(x) and b.magnitude is :finite(y) {
+    exact = Ratio { top: x.top.mul(y.top), bottom: x.bottom.mul(y.bottom) }
+    return Number { is_negative, magnitude: :finite(exact) }
+  }
+
+  if a.is_zero() or b.is_zero() { none } else { Number { is_negative, magnitude: :infinite } }
+}
+
+fn reciprocal(a: Number) -> Number {
+  if a.is_zero() { return Number { ..a, magnitude: :infinite } }
+  :finite(x) = a.magnitude else return Number { ..a, magnitude: :finite(whole(0)) }
+  Number { ..a, magnitude: :finite(Ratio { top: x.bottom, bottom: x.top }) }
+}
+
+pub fn apply(arithmetic: Arithmetic, operation: Operation, operands: [Bits]) -> Outcome {
+  Arithmetic { format, rounding } = arithmetic
+  numbers = operands.map(bits => decode(format, bits))
+  a = numbers[0]
+  sign = encode(format, true, 0, 0)
+  if operation == :negate or (operation == :abs and a.is_negative) {
+    return Outcome { bits: if a.is_negative { operands[0] - sign } else { operands[0] + sign } }
+  }
+
+  if operation == :abs { return Outcome { bits: operands[0] } }
+
+  nan = encode(format, false, top_field(format), u64(2).pow(format.fraction_bits - 1))
+  if numbers.any(x => x.magnitude is :signaling_nan) {
+    return Outcome { bits: nan, flags: invalid }
+  }
+
+  if numbers.any(x => x.is_nan()) { return Outcome { bits: nan } }
+
+  answer = match operation {
+    :negate | :abs => panic("these were handled above")
+    :add => sum(a, numbers[1], rounding)
+    :subtract => sum(a, Number { ..numbers[1], is_negative: not numbers[1].is_negative }, rounding)
+    :multiply => product(a, numbers[1])
+    :divide => product(a, reciprocal(numbers[1]))
+  }
+
+  exact = answer else return Outcome { bits: nan, flags: invalid }
+  if exact.magnitude is :finite(x) { return round(format, rounding, exact.is_negative, x) }
+
+  is_pole = operation == :divide and a.magnitude is :finite(_)
+  Outcome {
+    bits: infinite(format, exact.is_negative),
+    flags: if is_pole { divide_by_zero } else { 0 },
+  }
 }

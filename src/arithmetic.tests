@@ -1,0 +1,77 @@
+import random
+import ./format { binary32, binary64 }
+import ./model
+
+fn expect_as_model(arithmetic: Arithmetic, operation: Operation, operands: [Bits; 2]) {
+  actual = arithmetic.apply(operation, operands[0], operands[1])
+  expected = model.apply(arithmetic, operation, operands[..operation.arity])
+  expect (operands, actual) == (operands, expected)
+}
+
+// Leans toward the ends of the range and long runs of equal bits, where mistakes hide.
+fn awkward_value(format: Format, edit rng: random.Rng) -> Bits {
+  fields = 1 << format.exponent_bits
+  center = [0, format.bias() / 2, format.bias(), format.bias(), rng.below(fields)][rng.below(5)]
+  spread = [2, format.fraction_bits + 4][rng.below(2)]
+  field = (center + rng.between(-spread, spread)).floor_mod(fields)
+  run = (u64(1) << rng.below(format.fraction_bits + 1)) - 1
+  fraction = format.fraction([0, run, ~run, run + 1, rng.next(), rng.next()][rng.below(6)])
+  format.sign(rng.next()) | (u64(field) << format.fraction_bits) | fraction
+}
+
+test "every operation matches the model on every input of the tiniest formats" {
+  set_time_limit(120s)
+  format = each(
+    Format { exponent_bits: 2, fraction_bits: 1 },
+    Format { exponent_bits: 2, fraction_bits: 2 },
+    Format { exponent_bits: 3, fraction_bits: 2 },
+  )
+  arithmetic = Arithmetic { format, rounding: each(Rounding.all) }
+  operation = each(Operation.all)
+  width = format.width()
+  for index in 0..1 << (width * operation.arity) {
+    operands = [u64(index) & format.all_bits(), u64(index) >> width]
+    expect_as_model(arithmetic, operation, operands)
+  }
+}
+
+fn expect_awkward_values_as_model(arithmetic: Arithmetic, seed: u32) {
+  var rng = random.new(seed)
+  format = arithmetic.format
+  for _ in 0..40 {
+    operands = [awkward_value(format, edit rng), awkward_value(format, edit rng)]
+    for operation in Operation.all { expect_as_model(arithmetic, operation, operands) }
+  }
+}
+
+test "every operation matches the model in any format" (arithmetic: Arithmetic, seed: u32) {
+  expect_awkward_values_as_model(arithmetic, seed)
+}
+
+test "every operation matches the model at full width" (rounding: Rounding, seed: u32) {
+  expect_awkward_values_as_model(Arithmetic { format: binary32, rounding }, seed)
+  expect_awkward_values_as_model(Arithmetic { format: binary64, rounding }, seed)
+}
+
+test "binary64 results match the processor's" (seed: u32) {
+  var rng = random.new(seed)
+  arithmetic = Arithmetic { format: binary64 }
+  for _ in 0..2000 {
+    x = F64.from_bits(awkward_value(binary64, edit rng))
+    y = F64.from_bits(awkward_value(binary64, edit rng))
+    for operation in Operation.all {
+      expected = match operation {
+        :negate => -x
+        :abs => x.abs()
+        :add => x + y
+        :subtract => x - y
+        :multiply => x * y
+        :divide => x / y
+      }
+
+      // `bits` returns one number for every NaN.
+      actual = F64.from_bits(arithmetic.apply(operation, x.bits(), y.bits()).bits)
+      expect actual.bits() == expected.bits()
+    }
+  }
+}
