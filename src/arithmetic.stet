@@ -1,4 +1,5 @@
 // IEEE 754's operations, in integer arithmetic. Every NaN that they compute is the same quiet one.
+import u128 { U128 }
 import ./format { Bits, Format, Scaled }
 import ./rounding { Outcome, Rounding, divide_by_zero, invalid, round, shift_sticky }
 
@@ -7,22 +8,26 @@ pub data Arithmetic { format: Format, rounding: Rounding = :nearest }
 pub table Operation | arity: Int {
   negate            | 1
   abs               | 1
+  sqrt              | 1
   add               | 2
   subtract          | 2
   multiply          | 2
   divide            | 2
+  fma               | 3
 }
 
 // An operation ignores the operands that are past its arity.
-pub inline fn Arithmetic.apply(self, operation: Operation, a: Bits, b: Bits) -> Outcome {
+pub inline fn Arithmetic.apply(self, operation: Operation, a: Bits, b: Bits, c: Bits) -> Outcome {
   match operation {
     // These two only change the sign bit, so even a signaling NaN raises nothing.
     :negate => Outcome { bits: a ^ @format.sign_bit() }
     :abs => Outcome { bits: @format.magnitude(a) }
+    :sqrt => @sqrt(a)
     :add => @add(a, b)
     :subtract => @add(a, b ^ @format.sign_bit())
     :multiply => @multiply(a, b)
     :divide => @divide(a, b)
+    :fma => @fma(a, b, c)
   }
 }
 
@@ -89,6 +94,62 @@ inline fn Arithmetic.divide(self, a: Bits, b: Bits) -> Outcome {
   @round(sign, Scaled { significand, exponent: x.exponent - y.exponent - 64 })
 }
 
+inline fn Arithmetic.sqrt(self, a: Bits) -> Outcome {
+  format = @format
+  if format.is_nan(a) { return @propagate_nan([a]) }
+  if format.is_zero(a) or a == format.infinity() { return Outcome { bits: a } }
+  if format.is_negative(a) { return @invalid_operation() }
+
+  // The root of head * 2^48 has 56 bits, and one step of Newton's method from the root of head
+  // lands on it or just above it.
+  aligned = format.unpack(a).with_top_bit(62)
+  head = aligned.with_top_bit(62 + (aligned.exponent & 1))
+  radicand = U128 { high: head.significand >> 16, low: head.significand <<% 48 }
+  estimate = head.significand.isqrt() << 24
+  (quotient, _) = radicand.high.div_wide(radicand.low, estimate)
+  var root = (estimate + quotient) / 2
+  while radicand.less(u128.mul_wide(root, root)) { root -= 1 }
+
+  significand = root | u64(u128.mul_wide(root, root) != radicand)
+  @round(0, Scaled { significand, exponent: head.exponent / 2 - 24 })
+}
+
+// Computes a * b + c with a single rounding.
+inline fn Arithmetic.fma(self, a: Bits, b: Bits, c: Bits) -> Outcome {
+  format = @format
+  if format.is_nan(a) or format.is_nan(b) or format.is_nan(c) { return @propagate_nan([a, b, c]) }
+  if not (format.is_ordinary(a) and format.is_ordinary(b)) { return @fma_of_special(a, b, c) }
+  if format.is_infinite(c) { return Outcome { bits: c } }
+  if format.is_zero(c) { return @multiply(a, b) }
+
+  // Both terms have their top bit at 124 or 125, and at least 20 spare bits at the bottom.
+  x = format.unpack(a).with_top_bit(62)
+  y = format.unpack(b).with_top_bit(62)
+  z = format.unpack(c).with_top_bit(60)
+  product_exponent = x.exponent + y.exponent
+  addend_exponent = z.exponent - 64
+  exponent = max(product_exponent, addend_exponent)
+  product = shift_sticky_wide(i128(x.significand) * y.significand, exponent - product_exponent)
+  addend = shift_sticky_wide(i128(z.significand) << 64, exponent - addend_exponent)
+
+  product_sign = format.sign(a ^ b)
+  sum = if product_sign == format.sign(c) { product + addend } else { product - addend }
+  if sum == 0 { return @zero_sum(product_sign, format.sign(c)) }
+
+  magnitude = sum.abs()
+  excess = u64(magnitude >> 63).bit_width()
+  @round(if sum > 0 { product_sign } else { format.sign(c) }, Scaled {
+    significand: u64(shift_sticky_wide(magnitude, excess)),
+    exponent: exponent + excess,
+  })
+}
+
+// When a factor is zero or infinite, the product is exact, so fusing changes nothing.
+fn Arithmetic.fma_of_special(self, a: Bits, b: Bits, c: Bits) -> Outcome {
+  product = @multiply(a, b)
+  if product.flags == invalid { product } else { @add(product.bits, c) }
+}
+
 inline fn Arithmetic.round(self, sign: Bits, number: Scaled) -> Outcome {
   round(@format, @rounding, sign, number)
 }
@@ -107,4 +168,12 @@ inline fn Arithmetic.propagate_nan(self, operands: [Bits]) -> Outcome {
 
 fn Arithmetic.invalid_operation(self) -> Outcome {
   Outcome { bits: @format.quiet_nan(), flags: invalid }
+}
+
+// The same as `shift_sticky`, for a number that's from 0 to below 2^127.
+inline fn shift_sticky_wide(n: i128, count: Int) -> i128 {
+  if count > 126 { return i128(n != 0) }
+
+  kept = n >> count
+  kept | i128(kept <<% count != n)
 }

@@ -1,9 +1,10 @@
+import arrays
 import random
 import ./format { binary32, binary64 }
 import ./model
 
-fn expect_as_model(arithmetic: Arithmetic, operation: Operation, operands: [Bits; 2]) {
-  actual = arithmetic.apply(operation, operands[0], operands[1])
+fn expect_as_model(arithmetic: Arithmetic, operation: Operation, operands: [Bits; 3]) {
+  actual = arithmetic.apply(operation, operands[0], operands[1], operands[2])
   expected = model.apply(arithmetic, operation, operands[..operation.arity])
   expect (operands, actual) == (operands, expected)
 }
@@ -30,7 +31,7 @@ test "every operation matches the model on every input of the tiniest formats" {
   operation = each(Operation.all)
   width = format.width()
   for index in 0..1 << (width * operation.arity) {
-    operands = [u64(index) & format.all_bits(), u64(index) >> width]
+    operands = arrays.map([0, 1, 2], i => u64(index >> (i * width)) & format.all_bits())
     expect_as_model(arithmetic, operation, operands)
   }
 }
@@ -39,8 +40,17 @@ fn expect_awkward_values_as_model(arithmetic: Arithmetic, seed: u32) {
   var rng = random.new(seed)
   format = arithmetic.format
   for _ in 0..40 {
-    operands = [awkward_value(format, edit rng), awkward_value(format, edit rng)]
+    operands = arrays.map([0, 1, 2], _ => awkward_value(format, edit rng))
     for operation in Operation.all { expect_as_model(arithmetic, operation, operands) }
+
+    // An addend that's close to minus the product cancels most of its bits.
+    [a, b, _] = operands
+    product = arithmetic.apply(:multiply, a, b, 0).bits
+    expect_as_model(arithmetic, :fma, [a, b, product ^ format.sign_bit() ^ u64(rng.below(4))])
+
+    // A square, or a value beside one, has a root that's exact or very nearly so.
+    square = arithmetic.apply(:multiply, a, a, 0).bits
+    expect_as_model(arithmetic, :sqrt, [square ^ u64(rng.below(2)), 0, 0])
   }
 }
 
@@ -59,18 +69,21 @@ test "binary64 results match the processor's" (seed: u32) {
   for _ in 0..2000 {
     x = F64.from_bits(awkward_value(binary64, edit rng))
     y = F64.from_bits(awkward_value(binary64, edit rng))
+    z = F64.from_bits(awkward_value(binary64, edit rng))
     for operation in Operation.all {
       expected = match operation {
         :negate => -x
         :abs => x.abs()
+        :sqrt => x.sqrt()
         :add => x + y
         :subtract => x - y
         :multiply => x * y
         :divide => x / y
+        :fma => x.mul_add(y, z)
       }
 
       // `bits` returns one number for every NaN.
-      actual = F64.from_bits(arithmetic.apply(operation, x.bits(), y.bits()).bits)
+      actual = F64.from_bits(arithmetic.apply(operation, x.bits(), y.bits(), z.bits()).bits)
       expect actual.bits() == expected.bits()
     }
   }

@@ -68,6 +68,9 @@ pub fn Format.is_infinite(self, x: Bits) -> Bool { @magnitude(x) == @infinity() 
 pub fn Format.is_nan(self, x: Bits) -> Bool { @magnitude(x) > @infinity() }
 pub fn Format.is_signaling(self, x: Bits) -> Bool { @infinity() < @magnitude(x) < @quiet_nan() }
 
+// Says whether a value is finite and isn't zero.
+pub fn Format.is_ordinary(self, x: Bits) -> Bool { 0 < @magnitude(x) < @infinity() }
+
 // The number significand * 2^exponent.
 pub data Scaled { significand: u64, exponent: Int }
 

@@ -146,6 +146,22 @@ fn reciprocal(a: Number) -> Number {
   Number { ..a, magnitude: :finite(Ratio { top: x.bottom, bottom: x.top }) }
 }
 
+fn root(a: Number) -> Number? {
+  if a.is_negative and not a.is_zero() { return none }
+  :finite(x) = a.magnitude else return a
+
+  // A root that isn't a multiple of 2^-700 is replaced by the midpoint of the two around it, which
+  // rounds the same way in every format.
+  square = x.scaled(1400).floor()
+  below = square.sqrt()
+  halves = below.shl(1).add(Nat.from_u64(u64(below.mul(below) != square)))
+  Number { ..a, magnitude: :finite(Ratio { top: halves, bottom: Nat.from_u64(1).shl(701) }) }
+}
+
+fn fused(a: Number, b: Number, c: Number, rounding: Rounding) -> Number? {
+  sum(try product(a, b), c, rounding)
+}
+
 pub fn apply(arithmetic: Arithmetic, operation: Operation, operands: [Bits]) -> Outcome {
   Arithmetic { format, rounding } = arithmetic
   numbers = operands.map(bits => decode(format, bits))
@@ -166,10 +182,12 @@ pub fn apply(arithmetic: Arithmetic, operation: Operation, operands: [Bits]) -> 
 
   answer = match operation {
     :negate | :abs => panic("these were handled above")
+    :sqrt => root(a)
     :add => sum(a, numbers[1], rounding)
     :subtract => sum(a, Number { ..numbers[1], is_negative: not numbers[1].is_negative }, rounding)
     :multiply => product(a, numbers[1])
     :divide => product(a, reciprocal(numbers[1]))
+    :fma => fused(a, numbers[1], numbers[2], rounding)
   }
 
   exact = answer else return Outcome { bits: nan, flags: invalid }
