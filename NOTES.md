@@ -15,4 +15,4 @@
    never hides another.
 4. Each operation gives the result and the flags that IEEE 754 asks for, at every width.
 5. My formulas are run as I wrote them: nothing is regrouped, fused or folded.
-6. The numbers that are printed are exactly the ones that were used, so I can paste them into C.
+6. A number that's printed reads back as exactly the value that was used.
