@@ -1,0 +1,189 @@
+// Two formulas, parsed into one list of steps.
+import scan { Scanner }
+import ./arithmetic { Arithmetic, Operation }
+import ./format { Bits }
+import ./numeral { Constant }
+import ./rounding { Flags, Outcome }
+
+pub const max_inputs = 3
+
+// A value for each input, in order. Those that the formulas don't have are 0.
+pub type Inputs = [Bits; max_inputs]
+
+// An operand is the position of an earlier step. An operation that takes fewer than three repeats
+// its last.
+pub type Step =
+  | input(Size)
+  | constant(text: Text, value: Constant)
+  | apply(operation: Operation, operands: [Size; 3])
+
+// A step that appears twice is stored once. That can't change a result, or a flag.
+pub type Rewrite {
+  pub readonly input_names: List<Text>,
+  pub readonly steps: List<Step>,
+  pub readonly left: Size,
+  pub readonly right: Size,
+}
+
+pub data Outcomes { left: Outcome, right: Outcome }
+
+pub type Side = left | right
+pub data SyntaxError { side: Side, column: Int, message: Text }
+
+pub fn parse(left_text: Str, right_text: Str) -> Rewrite {
+  var parser = Parser {}
+  left = parser.formula(:left, left_text)
+  right = parser.formula(:right, right_text)
+  Rewrite { input_names: parser.input_names, steps: parser.steps, left, right }
+}
+
+// Runs both formulas a step at a time. A formula's flags are all that any of its steps raises.
+pub fn Rewrite.evaluate(self, arithmetic: Arithmetic, inputs: Inputs) -> Outcomes {
+  var results = List<Outcome>()
+  results.reserve(@steps.size)
+  for step in @steps {
+    results.push(match step {
+      :input(index) => Outcome { bits: inputs[index] }
+      :constant(_, value) => Outcome { bits: value.in_format(arithmetic.format).bits }
+      :apply(operation, [a, b, c]) => {
+        own = arithmetic.apply(operation, results[a].bits, results[b].bits, results[c].bits)
+        inherited: Flags = results[a].flags | results[b].flags | results[c].flags
+        Outcome { bits: own.bits, flags: own.flags | inherited }
+      }
+    })
+  }
+
+  Outcomes { left: results[@left], right: results[@right] }
+}
+
+const word_bytes = ascii_set_where(c => c is 'a'..='z' | 'A'..='Z' | '0'..='9' | '_' | '.')
+
+table function_named(name: Str) -> Operation? {
+  "abs" or "fabs" => :abs
+  "sqrt"          => :sqrt
+  "fma"           => :fma
+  else            => none
+}
+
+// Each method reads one rule of C's grammar, and returns the step that computes it.
+type Parser { input_names: List<Text> = [], steps: List<Step> = [] }
+
+fn Parser.formula(edit self, side: Side, text: Str) -> Size {
+  var input = scan.new(text)
+  {
+    root = @sum(edit input)
+    if input.skip_to_token() is not none { fail input.error("expected +, -, * or /") }
+    root
+  } catch e {
+    fail match e {
+      scan.ParseError(error) => SyntaxError {
+        side,
+        column: error.offset + 1,
+        message: error.message,
+      }
+      TooDeep(_) => SyntaxError { side, column: input.offset() + 1, message: "nested too deeply" }
+    }
+  }
+}
+
+fn Parser.sum(edit self, edit input: Scanner) -> Size {
+  var total = @product(edit input)
+  loop {
+    operation: Operation = if input.eat_token("+") {
+      :add
+    } else if input.eat_token("-") {
+      :subtract
+    } else {
+      return total
+    }
+
+    term = @product(edit input)
+    total = @apply(operation, [total, term])
+  }
+}
+
+fn Parser.product(edit self, edit input: Scanner) -> Size {
+  var total = @factor(edit input)
+  loop {
+    operation: Operation = if input.eat_token("*") {
+      :multiply
+    } else if input.eat_token("/") {
+      :divide
+    } else {
+      return total
+    }
+
+    factor = @factor(edit input)
+    total = @apply(operation, [total, factor])
+  }
+}
+
+fn Parser.factor(edit self, edit input: Scanner) -> Size {
+  max_depth 1000  // This only keeps the stack from overflowing.
+
+  if input.eat_token("+") { return @factor(edit input) }
+  if input.eat_token("-") {
+    operand = @factor(edit input)
+    return @apply(:negate, [operand])
+  }
+
+  if input.eat_token("(") {
+    inner = @sum(edit input)
+    input.expect_token(")")
+    return inner
+  }
+
+  _ = input.skip_to_token()
+  start = input.offset()
+  word = read_word(edit input)
+  if word.is_empty() { fail input.error("expected a number, a name or (") }
+  if numeral.parse(word) is some(value) { return @add(:constant(word, value)) }
+  if word[0].is_digit() or word[0] == '.' {
+    fail input.error_at(start, "can't read the number {word}")
+  }
+
+  if function_named(word) is some(operation) { return @call(operation, edit input) }
+  if input.eat_token("(") {
+    fail input.error_at(start, "{word} isn't a function: there are abs, sqrt and fma")
+  }
+
+  @input_names.push_unique(word)
+  index = @input_names.find(word) else panic("the name was just added")
+  if index >= max_inputs { fail input.error_at(start, "{word} would be a fourth input") }
+  @add(:input(index))
+}
+
+fn Parser.call(edit self, operation: Operation, edit input: Scanner) -> Size {
+  var operands = List<Size>()
+  for i in 0..operation.arity {
+    input.expect_token(if i == 0 { "(" } else { "," })
+    operands.push(@sum(edit input))
+  }
+
+  input.expect_token(")")
+  @apply(operation, operands)
+}
+
+// Reads a name or a number. A sign is part of a number if it follows the exponent's letter.
+fn read_word(edit input: Scanner) -> Text {
+  start = input.offset()
+  head = input.eat_while(word_bytes).lower_ascii()
+  is_number = head.get(0) is some(first) and (first.is_digit() or first == '.')
+  exponent_letter = if head.starts_with("0x") { "p" } else { "e" }
+  if is_number and head.ends_with(exponent_letter) and (input.eat("+") or input.eat("-")) {
+    input.skip_while(word_bytes)
+  }
+
+  input.text_since(start)
+}
+
+fn Parser.apply(edit self, operation: Operation, operands: [Size]) -> Size {
+  last = operands.size - 1
+  @add(:apply(operation, [operands[0], operands[min(1, last)], operands[last]]))
+}
+
+fn Parser.add(edit self, take step: Step) -> Size {
+  if @steps.find(step) is some(position) { return position }
+  @steps.push(step)
+  @steps.size - 1
+}
