@@ -23,13 +23,18 @@ const max_row_size = 256
 // A table of this many index bits takes 4 MB. A larger one misses the cache too often to pay.
 const max_table_bits = 20
 
+// An operation's Cell for all operands, with the first in the lowest bits of the index. If it takes
+// two, `swapped` has them the other way around, so that a row can read neighboring entries
+// whichever operand varies.
+type Table { entries: List<u32>, swapped: List<u32> }
+
 // What the threads of one sweep share.
 pub type Plan {
   rewrite: read Rewrite,
   arithmetic: Arithmetic,
   pub readonly row_size: Size,
-  // For each operation, its Cell for all operands. It's empty if the operation is computed instead.
-  tables: List<List<u32>>,
+  // For each operation, its table, or none if it's computed instead.
+  tables: List<Table?>,
   // For each step, a bit for each input that it depends on.
   dependencies: List<u8>,
 }
@@ -43,7 +48,7 @@ pub fn Plan.new(rewrite: Rewrite, arithmetic: Arithmetic) -> Plan {
 
     // Filling a table that has more entries than there are inputs would cost more than it saves.
     is_small = operation.arity * width <= min(max_table_bits, rewrite.input_names.size * width)
-    if is_used and is_small { make_table(arithmetic, operation) } else { List<u32>() }
+    if is_used and is_small { some(Table.new(arithmetic, operation)) } else { none }
   })
 
   var dependencies = List<u8>()
@@ -58,16 +63,23 @@ pub fn Plan.new(rewrite: Rewrite, arithmetic: Arithmetic) -> Plan {
   Plan { rewrite, arithmetic, row_size: min(1 << width, max_row_size), tables, dependencies }
 }
 
-// The first operand is in the lowest bits of the index.
-fn make_table(arithmetic: Arithmetic, operation: Operation) -> List<u32> {
+fn Plan.varies_along_row(self, step: Size) -> Bool { @dependencies[step] & 1 != 0 }
+
+fn Table.new(arithmetic: Arithmetic, operation: Operation) -> Table {
   width = arithmetic.format.width()
   mask = arithmetic.format.all_bits()
-  parallel.filled_by(1 << (operation.arity * width), position => {
+  entries = parallel.filled_by(1 << (operation.arity * width), position => {
     index = u64(position)
     u32(
       pack(arithmetic.apply(operation, index & mask, (index >> width) & mask, index >> (2 * width)))
     )
   })
+
+  if operation.arity != 2 { return Table { entries, swapped: [] } }
+
+  swapped =
+    parallel.filled_by(entries.size, i => entries[(i >> width) | ((i & Int(mask)) << width)])
+  Table { entries, swapped }
 }
 
 // One thread's results: a row of cells for each step, one row after another.
@@ -87,12 +99,10 @@ pub fn Rows.evaluate(edit self, plan: Plan, first_inputs: Inputs) {
 
   size = plan.row_size
   for position, step in plan.rewrite.steps {
-    dependencies = plan.dependencies[position]
-    if @first_inputs is not none and dependencies & changed == 0 { continue }
+    if @first_inputs is not none and plan.dependencies[position] & changed == 0 { continue }
 
-    // A step that doesn't depend on the first input is the same all along the row.
     start = position * size
-    end = start + if dependencies & 1 == 0 { 1 } else { size }
+    end = start + if plan.varies_along_row(position) { size } else { 1 }
     match step {
       :input(index) => count_up(edit @cells[start..end], first_inputs[index])
       :constant(_, value) =>
@@ -129,13 +139,23 @@ fn count_up(edit out: [Cell], first: Bits) {
   for i in 0..out.size { out[i] = pack(Outcome { bits: first + u64(i) }) }
 }
 
-fn Plan.apply(self, operation: Operation, operands: [Size; 3], earlier: [Cell], edit out: [Cell]) {
+simd fn Plan.apply(
+  self,
+  operation: Operation,
+  operands: [Size; 3],
+  earlier: [Cell],
+  edit out: [Cell],
+) {
   a = row_of(earlier, operands[0], @row_size)[..out.size]
   b = row_of(earlier, operands[1], @row_size)[..out.size]
   c = row_of(earlier, operands[2], @row_size)[..out.size]
-  entries = @tables[Int(operation)]
-  if not entries.is_empty() {
-    return look_up(entries, @arithmetic.format.width(), a, b, c, edit out)
+  if @tables[Int(operation)] is some(found) {
+    width = @arithmetic.format.width()
+    if operation.arity == 2 and not @varies_along_row(operands[0]) {
+      return look_up(found.swapped, width, b, a, a, edit out)
+    }
+
+    return look_up(found.entries, width, a, b, c, edit out)
   }
 
   // Naming each operation gives it a loop of its own, with no test of which one it is.
@@ -151,7 +171,7 @@ fn Plan.apply(self, operation: Operation, operands: [Size; 3], earlier: [Cell], 
   }
 }
 
-simd fn look_up(entries: [u32], width: Int, a: [Cell], b: [Cell], c: [Cell], edit out: [Cell]) {
+inline fn look_up(entries: [u32], width: Int, a: [Cell], b: [Cell], c: [Cell], edit out: [Cell]) {
   require entries.size > 0, 0 <= width <= max_table_bits
   require a.size == out.size, b.size == out.size, c.size == out.size
 
