@@ -1,2 +1,70 @@
-// The command isn't written yet.
-fn main() {}
+// floatcheck LEFT RIGHT
+//
+// Exits with 0 if no difference was found, 1 if one was, 2 for a mistake on the command line and 3
+// if the report couldn't be written.
+import cli
+import io
+import system
+import ./check { Settings }
+import ./format { Format }
+import ./formula { SyntaxError }
+import ./report
+import ./rounding { Rounding }
+import ./sweep { InputBits }
+
+// Tests whether two floating-point formulas give identical bits. They can use up to three inputs,
+// numbers, + - * /, abs(a), sqrt(a) and fma(a, b, c).
+data Options {
+  left: cli.AnyText,
+  right: cli.AnyText,
+  formats: List<Text>,  // report on binary16, bfloat16, binary32, binary64 or a format like e4m3
+  rounding: Rounding = :nearest,
+  exhaust: InputBits = 24,  // try every input if the inputs have at most this many bits together
+}
+
+Options is cli.Cli {
+  left as "LEFT",
+  right as "RIGHT",
+  formats as "--format NAME",
+  rounding as "--rounding",
+  exhaust as "--exhaust BITS"
+}
+
+type UnknownFormat { name: Text }
+
+fn read_settings(options: Options) -> Settings {
+  named = options.formats.map(name => Format.from_name(name) else fail UnknownFormat { name })
+  Settings {
+    formats: if named.is_empty() { check.usual_formats } else { named },
+    rounding: options.rounding,
+    exhaust_bits: options.exhaust,
+  }
+}
+
+fn run(options: Options) -> u8 {
+  settings = read_settings(options)
+  rewrite = formula.parse(options.left.text(), options.right.text())
+  findings = check.check(rewrite, settings)
+  detail: report.Detail = if options.formats.is_empty() { :selection } else { :every_format }
+  io.with_stdout(add => add(report.text(rewrite, settings.rounding, findings, detail)))
+  u8(findings.any(finding => not finding.examples.is_empty()))
+}
+
+const format_help =
+  "use binary16, bfloat16, binary32, binary64 or eXmY, with X from 2 to 11 and Y from 1 to 52"
+
+fn main() -> u8 {
+  options = cli.read<Options>("floatcheck") catch e { return cli.report(e) }
+  run(options) catch e {
+    match e {
+      UnknownFormat(unknown) => complain(2, "{unknown.name} isn't a format: {format_help}")
+      SyntaxError(error) =>
+        complain(2, "{error.side} formula, column {error.column}: {error.message}")
+      io.Error(error) => complain(3, "the report is incomplete: {error}")
+    }
+  }
+}
+
+fn complain(exit_code: u8, message: Str) -> u8 {
+  io.report(exit_code, "floatcheck: {system.unquoted_line(message)}")
+}

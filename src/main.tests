@@ -1,0 +1,68 @@
+// These tests run the real main on a simulated machine.
+import server/scenarios { CommandResult, run_command }
+
+fn with_tool(scene: fn()) { scenarios.run(main, autostart: false, scene) }
+
+test "a report shows each kind of difference by itself" with scenarios {
+  stdout = """
+    Rounding to nearest, ties to even. Any two NaNs count as the same result.
+
+    format  inputs tried  value  sign of zero   flags
+    e4m3    all 256       same   differs for 1  differs for 6
+
+    Different sign of zero in e4m3:
+      x              0.0   0.0   0x00
+      left formula   -0.0  -0.0  0x80  no flags
+      right formula  0.0   0.0   0x00  no flags
+
+    Different flags in e4m3:
+      x              snan   snan   0x79
+      left formula   -snan  -snan  0xf9  no flags
+      right formula  nan    nan    0x7c  invalid
+
+    """
+  with_tool(() => {
+    expect run_command("-x '0 - x' --format e4m3") == CommandResult { exit_code: 1, stdout }
+  })
+}
+
+test "formulas that agree exit with 0" with scenarios {
+  stdout = """
+    Rounding to nearest, ties to even. Any two NaNs count as the same result.
+
+    format    inputs tried  value  sign of zero  flags
+    binary16  all 65,536    same   same          same
+
+    """
+  with_tool(() => {
+    expect run_command("'x * 2' 'x + x' --format binary16") == CommandResult { stdout }
+  })
+}
+
+test "the rounding mode can decide a verdict" with scenarios {
+  with_tool(() => {
+    expect run_command("'x - 0' 'x * 1' --format e4m3").exit_code == 0
+    expect run_command("'x - 0' 'x * 1' --format e4m3 --rounding down").stdout
+      .contains("Different sign of zero in e4m3:\n  x              0.0 ")
+  })
+}
+
+test "a constant that a format can't hold is pointed out" with scenarios {
+  with_tool(() => {
+    stdout = run_command("'x / 16' 'x * 0.0625' --format e3m2 --format e4m3").stdout
+    expect stdout.lines()[3].ends_with("(rounds 16)")
+    expect stdout.lines()[4].ends_with("same")
+    expect stdout.contains("\n  16             inf ")
+  })
+}
+
+test "a mistake on the command line exits with 2" with scenarios {
+  with_tool(() => {
+    stderr = "floatcheck: right formula, column 4: expected a number, a name or (\n"
+    expect run_command("x 'x +'") == CommandResult { exit_code: 2, stderr }
+    expect run_command("x x --format e1m1").stderr.starts_with("floatcheck: e1m1 isn't a format")
+    for arguments in ["x", "x x --format e1m1", "x x --exhaust 60", "x x --rounding odd"] {
+      expect run_command(arguments).exit_code == 2
+    }
+  })
+}
