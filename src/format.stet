@@ -42,6 +42,11 @@ pub fn Format.name(self) -> Text {
 
 pub fn Format.width(self) -> Int { 1 + @exponent_bits + @fraction_bits }
 
+// Says whether neither field is wider than the other format's.
+pub fn Format.fits_in(self, other: Format) -> Bool {
+  @exponent_bits <= other.exponent_bits and @fraction_bits <= other.fraction_bits
+}
+
 // The bias is also the exponent of the largest finite values.
 pub fn Format.bias(self) -> Int { (1 << (@exponent_bits - 1)) - 1 }
 
