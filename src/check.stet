@@ -1,9 +1,10 @@
 // Examines a rewrite in one format after another, from the tiniest up.
 import ./arithmetic { Arithmetic }
 import ./difference { Counterexample, Kind }
-import ./finding { Finding }
+import ./finding { Coverage, Finding }
 import ./format { Format, bfloat16, binary16, binary32, binary64 }
 import ./formula { Rewrite }
+import ./hunt { Seed, hunt }
 import ./rounding { Rounding }
 import ./sweep { InputBits }
 import ./tally { Candidate }
@@ -26,29 +27,60 @@ pub data Settings {
   rounding: Rounding = :nearest,
   // A format is exhausted if the inputs have at most this many bits together.
   exhaust_bits: InputBits,
+  // How many inputs are tried in each of the other formats.
+  draws: Size,
 }
 
 // Returns a finding for each of the settings' formats, narrowest first.
 pub fn check(rewrite: Rewrite, settings: Settings) -> List<Finding> {
-  var formats = settings.formats.sorted_by(format => (format.width(), format.exponent_bits))
-  formats.dedup()
-  formats.map(format => examine(rewrite, settings, format))
+  var findings = List<Finding>(), seeds = List<Seed>()
+  for format in formats_to_search(rewrite, settings) {
+    arithmetic = Arithmetic { format, rounding: settings.rounding }
+    (coverage, candidates) = search(rewrite, arithmetic, settings, seeds)
+    for candidate in candidates {
+      seeds.push(Seed { format, kind: candidate.kind, inputs: candidate.inputs })
+    }
+
+    if settings.formats.has(format) {
+      examples = simplest_examples(rewrite, arithmetic, candidates)
+      findings.push(Finding { format, coverage, examples })
+    }
+  }
+
+  findings
 }
 
-fn examine(rewrite: Rewrite, settings: Settings, format: Format) -> Finding {
-  claim result.format == format
-  claim if result.coverage is :every_input(census) {
-    census.tried == 1 << (rewrite.input_names.size * format.width())
+fn Settings.can_exhaust(self, rewrite: Rewrite, format: Format) -> Bool {
+  sweep.input_bits(rewrite, format) <= @exhaust_bits
+}
+
+// A format that's too large to exhaust needs the usual formats below it, to supply its seeds.
+fn formats_to_search(rewrite: Rewrite, settings: Settings) -> List<Format> {
+  large = settings.formats.filter(format => not settings.can_exhaust(rewrite, format))
+  sources = usual_formats.filter(source => large.any(format => source.fits_in(format)))
+  var formats =
+    (settings.formats + sources).sorted_by(format => (format.width(), format.exponent_bits))
+  formats.dedup()
+  formats
+}
+
+fn search(
+  rewrite: Rewrite,
+  arithmetic: Arithmetic,
+  settings: Settings,
+  seeds: [Seed],
+) -> (Coverage, List<Candidate>) {
+  claim if result.0 is :every_input(census) {
+    census.tried == 1 << (rewrite.input_names.size * arithmetic.format.width())
   }
 
-  arithmetic = Arithmetic { format, rounding: settings.rounding }
-  if sweep.input_bits(rewrite, format) > settings.exhaust_bits {
-    return Finding { format, coverage: :sample(0), examples: [] }
+  if settings.can_exhaust(rewrite, arithmetic.format) {
+    census = sweep.exhaust(rewrite, arithmetic)
+    return (:every_input(census), census.candidates)
   }
 
-  census = sweep.exhaust(rewrite, arithmetic)
-  examples = simplest_examples(rewrite, arithmetic, census.candidates)
-  Finding { format, coverage: :every_input(census), examples }
+  narrower = seeds.filter(seed => seed.format.fits_in(arithmetic.format))
+  (:sample(settings.draws), hunt(rewrite, arithmetic, narrower, settings.draws))
 }
 
 fn simplest_examples(

@@ -3,7 +3,7 @@ import ./difference { Counterexample, Kind }
 import ./format { Format }
 import ./sweep { Census }
 
-pub type Coverage = every_input(Census) | sample(tries: Size)
+pub type Coverage = every_input(Census) | sample(draws: Size)
 
 // There's at most one example of each kind.
 pub data Finding { format: Format, coverage: Coverage, examples: List<Counterexample> }

@@ -20,6 +20,7 @@ data Options {
   formats: List<Text>,  // report on binary16, bfloat16, binary32, binary64 or a format like e4m3
   rounding: Rounding = :nearest,
   exhaust: InputBits = 24,  // try every input if the inputs have at most this many bits together
+  draws: Size = 1_000_000,  // how many inputs to try in each larger format
 }
 
 Options is cli.Cli {
@@ -27,7 +28,8 @@ Options is cli.Cli {
   right as "RIGHT",
   formats as "--format NAME",
   rounding as "--rounding",
-  exhaust as "--exhaust BITS"
+  exhaust as "--exhaust BITS",
+  draws as "--draws N"
 }
 
 type UnknownFormat { name: Text }
@@ -38,6 +40,7 @@ fn read_settings(options: Options) -> Settings {
     formats: if named.is_empty() { check.usual_formats } else { named },
     rounding: options.rounding,
     exhaust_bits: options.exhaust,
+    draws: options.draws,
   }
 }
 

@@ -47,8 +47,8 @@ fn summary(rewrite: Rewrite, findings: [Finding]) -> Text {
 fn coverage_text(rewrite: Rewrite, finding: Finding) -> Text {
   match finding.coverage {
     :every_input(census) => "all {census.tried.with_commas()}"
-    :sample(tries) =>
-      "{tries.with_commas()} draws from 2^{sweep.input_bits(rewrite, finding.format)}"
+    :sample(draws) =>
+      "{draws.with_commas()} draws from 2^{sweep.input_bits(rewrite, finding.format)}"
   }
 }
 

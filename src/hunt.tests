@@ -1,0 +1,42 @@
+import ./format { binary32, binary64 }
+import ./formula
+import ./sweep
+
+fn kinds_found(left: Str, right: Str, format: Format, seeds: [Seed] = []) -> List<Kind> {
+  rewrite = formula.parse(left, right)
+  arithmetic = Arithmetic { format }
+  candidates = hunt(rewrite, arithmetic, seeds, 20_000)
+  for candidate in candidates {
+    expect difference.confirm(rewrite, arithmetic, candidate.kind, candidate.inputs) is not none
+  }
+
+  Kind.all.filter(kind => candidates.any(candidate => candidate.kind == kind))
+}
+
+test "guesses find differences at special values, and at the formulas' constants" {
+  expect kinds_found("x * y", "y * x", binary64) == []
+  expect kinds_found("x + 0", "x", binary64) == [:zero_sign, :flags]
+  expect kinds_found("x - 12345.678", "-(12345.678 - x)", binary64) == [:zero_sign]
+  expect kinds_found("x / 10", "x * 0.1", binary32).has(:value)
+}
+
+test "a guess is always a value of its format" (format: Format, seed: u32) {
+  notable = notable_values(formula.parse("x + 1e30", "nan"), format)
+  var rng = random.new(seed)
+  for _ in 0..100 {
+    [x, y, z] = guess(format, 2, notable, edit rng)
+    expect x <= format.all_bits() and y <= format.all_bits() and z == 0
+  }
+}
+
+// These are the 2Sum algorithm's error term with its inputs in each order. They only differ if an
+// input is the largest finite value, and then only for a few values of the other.
+test "stretching finds a difference that guessing misses" {
+  left = "(x - ((x + y) - ((x + y) - x))) + (y - ((x + y) - x))"
+  right = "(y - ((x + y) - ((x + y) - y))) + (x - ((x + y) - y))"
+  format = Format { exponent_bits: 4, fraction_bits: 3 }
+  census = sweep.exhaust(formula.parse(left, right), Arithmetic { format })
+  seeds = census.candidates.map(found => Seed { format, kind: found.kind, inputs: found.inputs })
+  expect kinds_found(left, right, binary64) == []
+  expect kinds_found(left, right, binary64, seeds) == [:value, :flags]
+}
