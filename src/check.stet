@@ -6,6 +6,7 @@ import ./format { Format, bfloat16, binary16, binary32, binary64 }
 import ./formula { Rewrite }
 import ./hunt { Seed, hunt }
 import ./rounding { Rounding }
+import ./shrink
 import ./sweep { InputBits }
 import ./tally { Candidate }
 
@@ -80,7 +81,8 @@ fn search(
   }
 
   narrower = seeds.filter(seed => seed.format.fits_in(arithmetic.format))
-  (:sample(settings.draws), hunt(rewrite, arithmetic, narrower, settings.draws))
+  found = hunt(rewrite, arithmetic, narrower, settings.draws)
+  (:sample(settings.draws), found + shrink.shrink_all(rewrite, arithmetic, found))
 }
 
 fn simplest_examples(

@@ -1,5 +1,6 @@
 import ./finding { Verdict }
 import ./formula
+import ./simplicity
 
 const e3m2 = Format { exponent_bits: 3, fraction_bits: 2 }
 
@@ -31,4 +32,25 @@ test "a difference that no tiny format has is still found at full width" {
   left = "x + 1e-30 + 0"
   expect verdicts(left, "x + 0", binary16) == [:same, :same, :same]
   expect verdicts(left, "x + 0", binary32) == [:differs, :none_found, :differs]
+}
+
+// The truth is known here, because the format can also be exhausted.
+test "a hunt finds every kind of difference that there is, and nearly the simplest example" {
+  set_time_limit(120s)
+  (left, right) = each(
+    ("x / y", "x * (1 / y)"),
+    ("(x + y) / 2", "x / 2 + y / 2"),
+    ("x * x - y * y", "(x + y) * (x - y)"),
+    ("x * y - x * y", "fma(x, y, -(x * y))"),
+  )
+  rewrite = formula.parse(left, right)
+  format = Format { exponent_bits: 5, fraction_bits: 4 }
+  truth = check(rewrite, Settings { formats: [format], exhaust_bits: 20, draws: 0 })[0].examples
+  found =
+    check(rewrite, Settings { formats: [format], exhaust_bits: 16, draws: 10_000 })[0].examples
+  expect found.map(example => example.kind) == truth.map(example => example.kind)
+  for i, example in found {
+    lowest = simplicity.total_cost(format, truth[i].inputs)
+    expect lowest <= simplicity.total_cost(format, example.inputs) <= lowest + lowest / 4
+  }
 }

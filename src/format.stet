@@ -94,3 +94,6 @@ pub inline fn Scaled.with_top_bit(self, position: Int) -> Scaled {
   shift = position + 1 - @significand.bit_width()
   Scaled { significand: @significand << shift, exponent: @exponent - shift }
 }
+
+// Returns the exponent of the lowest set bit.
+pub fn Scaled.lowest_place(self) -> Int { @exponent + @significand.trailing_zeros() }

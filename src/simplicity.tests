@@ -1,7 +1,7 @@
 import ./format { binary64 }
 
 test "values go from simple to complex in this order" {
-  finite = [0.0, -0.0, 1.0, -1.0, 2.0, 3.0, 0.25, 7.0, 1024.0, 0.1, 1e300, 5e-324]
+  finite = [0.0, -0.0, 1.0, -1.0, 2.0, 0.5, 3.0, 1.5, 0.25, 7.0, 1024.0, 0.1, 1e300, 5e-324]
   special: List<Bits> = [
     binary64.infinity(),
     binary64.quiet_nan(),
