@@ -1,0 +1,19 @@
+#!/bin/sh
+# Runs the built program on large jobs: a billion inputs, and a formula with 2,000 operations.
+set -eu
+
+"$PROGRAM" '(x + y) + z' 'z + (y + x)' --format e4m5 --exhaust 30 > out
+grep -qx 'e4m5  *all 1,073,741,824  *same  *same  *same' out
+
+# Only one of the 2^28 inputs differs, and it's in the middle of the range.
+code=0
+"$PROGRAM" 'x + 0' 'x * 1' --format e8m19 --exhaust 28 > out || code=$?
+[ "$code" = 1 ]
+grep -qx 'e8m19  *all 268,435,456  *same  *differs for 1  *same' out
+
+long=x
+for _ in $(seq 2000); do long="$long + 1"; done
+code=0
+"$PROGRAM" "$long" 'x + 2000' --format binary64 --draws 1000 > out || code=$?
+[ "$code" = 1 ]
+grep -qx 'Different value in binary64:' out
