@@ -22,6 +22,6 @@ pub fn Finding.verdict(self, kind: Kind) -> Verdict {
 
   if @examples.any(example => example.kind == kind) { return :differs }
   :every_input(census) = @coverage else return :none_found
-  if census.differing[Int(kind)] > 0 { panic("a difference was counted, but has no example") }
+  if census.differing[Int(kind)] != 0 { panic("a difference was counted, but has no example") }
   :same
 }
