@@ -65,7 +65,8 @@ C_FLAGS = {
 def counterexamples(left, right, rounding):
     """Returns the kind, the format and the labeled rows of each counterexample."""
     options = ["--format", "binary32", "--format", "binary64", "--rounding", rounding]
-    command = [os.environ["PROGRAM"], left, right, "--draws", "100000", *options]
+    effort = ["--exhaust", "18", "--draws", "20000"]
+    command = [os.environ["PROGRAM"], left, right, *options, *effort]
     run = subprocess.run(command, capture_output=True, text=True)
     examples = []
     for kind, name, body in re.findall(r"Different (.*) in (\w+):\n((?:  .*\n)+)", run.stdout):
