@@ -1,9 +1,8 @@
-import arrays
 import random
 import ./format { binary32, binary64 }
 import ./model
 
-fn expect_as_model(arithmetic: Arithmetic, operation: Operation, operands: [Bits; 3]) {
+fn expect_as_model(arithmetic: Arithmetic, operation: Operation, operands: [Bits]) {
   actual = arithmetic.apply(operation, operands[0], operands[1], operands[2])
   expected = model.apply(arithmetic, operation, operands[..operation.arity])
   expect (operands, actual) == (operands, expected)
@@ -31,7 +30,7 @@ test "every operation matches the model on every input of the tiniest formats" {
   operation = each(Operation.all)
   width = format.width()
   for index in 0..1 << (width * operation.arity) {
-    operands = arrays.map([0, 1, 2], i => u64(index >> (i * width)) & format.all_bits())
+    operands = List.filled_by(3, i => u64(index >> (i * width)) & format.all_bits())
     expect_as_model(arithmetic, operation, operands)
   }
 }
@@ -40,11 +39,11 @@ fn expect_awkward_values_as_model(arithmetic: Arithmetic, seed: u32) {
   var rng = random.new(seed)
   format = arithmetic.format
   for _ in 0..40 {
-    operands = arrays.map([0, 1, 2], _ => awkward_value(format, edit rng))
+    operands = List.filled_by(3, _ => awkward_value(format, edit rng))
     for operation in Operation.all { expect_as_model(arithmetic, operation, operands) }
 
     // An addend that's close to minus the product cancels most of its bits.
-    [a, b, _] = operands
+    (a, b) = (operands[0], operands[1])
     product = arithmetic.apply(:multiply, a, b, 0).bits
     expect_as_model(arithmetic, :fma, [a, b, product ^ format.sign_bit() ^ u64(rng.below(4))])
 
