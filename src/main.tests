@@ -66,3 +66,29 @@ test "a mistake on the command line exits with 2" with scenarios {
     }
   })
 }
+
+test "by default, examples are shown for the narrowest format and the two widest" with scenarios {
+  with_tool(() => {
+    lines = run_command("'x / 10' 'x * 0.1' --draws 2000").stdout.lines().map(line => "{line}")
+    expect lines.filter(line => line.starts_with("Different value")) == [
+      "Different value in e3m2:",
+      "Different value in binary32:",
+      "Different value in binary64:",
+    ]
+  })
+}
+
+test "a format that's only sampled is never said to agree" with scenarios {
+  stdout = """
+    Rounding to nearest, ties to even. Any two NaNs count as the same result.
+
+    format    inputs tried           value       sign of zero  flags
+    binary64  2,000 draws from 2^64  none found  none found    none found
+
+    "none found" isn't agreement: only some of that format's inputs were tried.
+
+    """
+  with_tool(() => {
+    expect run_command("'x * 2' 'x + x' --format binary64 --draws 2000") == CommandResult { stdout }
+  })
+}
