@@ -16,3 +16,22 @@
 4. Each operation gives the result and the flags that IEEE 754 asks for, at every width.
 5. My formulas are run as I wrote them: nothing is regrouped, fused or folded.
 6. A number that's printed reads back as exactly the value that was used.
+
+## Other rules
+- The inputs of a format are all of its bit patterns, including signaling NaNs, which print as
+  `snan`. So `x * 1` differs from `x` in its flags. A format with one fraction bit has none.
+- A formula's flags are all those that any of its operations raises. Negation and `abs` raise none.
+- Every number is a float, so `1/2` is 0.5 and `010` is ten. Suffixes such as `f` are refused.
+- A constant is rounded once, to nearest, whatever `--rounding` says, and raises no flags. An
+  operation on constants, such as `1 / 3`, is run like any other, and does raise them.
+- The simplest inputs have the fewest digits when they're written out in binary with no exponent.
+  Ties go to fewer set bits, then whole numbers, then fewer minus signs. Infinities come after all
+  finite values, then quiet NaNs, then signaling ones.
+- Without `--format`, the formats are e2m1, e3m2, e3m4, e4m3, e5m2, e5m6, binary16, bfloat16,
+  binary32 and binary64. Each kind of difference then gets an example in the narrowest format that
+  has one, and in the two widest.
+- With `--format`, each format named gets its examples, and only those formats decide the exit code.
+  The narrower default formats are still searched for patterns to stretch.
+- The same command always prints the same report. Draws can repeat an input.
+- `--exhaust` is at most 59, a formula nests at most 1,000 deep, and a constant's exponent has to
+  fit in 32 bits.
