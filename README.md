@@ -57,6 +57,7 @@ since that may be the only reason that the formulas differ there.
 **Proved**
 - Two results with different bits count as exactly one of "value" and "sign of zero", unless both
   are NaNs. "Sign of zero" is +0 against -0 and nothing else. Flags are compared by themselves.
+  Which bit patterns are NaNs is only tested.
 - Dropping a significand's low bits gives the nearest value with ties to even, or the next one toward
   or away from zero, as asked. The rest of rounding is only tested.
 
