@@ -1,4 +1,5 @@
 import random
+import ./awkward { awkward_value }
 import ./format { binary32, binary64 }
 import ./model
 
@@ -6,17 +7,6 @@ fn expect_as_model(arithmetic: Arithmetic, operation: Operation, operands: [Bits
   actual = arithmetic.apply(operation, operands[0], operands[1], operands[2])
   expected = model.apply(arithmetic, operation, operands[..operation.arity])
   expect (operands, actual) == (operands, expected)
-}
-
-// Leans toward the ends of the range and long runs of equal bits, where mistakes hide.
-fn awkward_value(format: Format, edit rng: random.Rng) -> Bits {
-  fields = 1 << format.exponent_bits
-  center = [0, format.bias() / 2, format.bias(), format.bias(), rng.below(fields)][rng.below(5)]
-  spread = [2, format.fraction_bits + 4][rng.below(2)]
-  field = (center + rng.between(-spread, spread)).floor_mod(fields)
-  run = (u64(1) << rng.below(format.fraction_bits + 1)) - 1
-  fraction = format.fraction([0, run, ~run, run + 1, rng.next(), rng.next()][rng.below(6)])
-  format.sign(rng.next()) | (u64(field) << format.fraction_bits) | fraction
 }
 
 test "every operation matches the model on every input of the tiniest formats" {

@@ -1,0 +1,307 @@
+// Software floats on rows, for any format and rounding mode, with no branches.
+//
+// A value is taken apart into an exponent and a whole significand. The processor's F64 unit only
+// combines significands, far from its own limits, and gives the top 53 bits of the answer and the
+// sign of the rest. The format's range, rounding and flags are then applied in integers.
+import ./arithmetic { Arithmetic, Operation }
+import ./difference { Kind }
+import ./format { Bits, Format, binary64 }
+import ./rounding { Outcome }
+import ./row {
+  Calculator, Comparison, Events, Group, GroupCount, Marks, group_size, lane_bit, max_groups,
+}
+
+pub type Wide { arithmetic: Arithmetic }
+
+pub fn Wide.new(arithmetic: Arithmetic) -> Wide { Wide { arithmetic } }
+
+pub type WideRow { values: List<Group<Bits>>, marks: Box<Marks> }
+  where values.size == 1 or values.size == max_groups
+
+pub Wide is Calculator {
+  Row = WideRow
+
+  fn new_row(self, is_uniform: Bool) -> WideRow {
+    size = if is_uniform { 1 } else { max_groups }
+    WideRow { values: List.filled(size, [Bits(0); group_size]), marks: Box.of(Marks {}) }
+  }
+
+  fn fill(self, outcome: Outcome, edit out: WideRow) { fill(@arithmetic.format, outcome, edit out) }
+
+  fn load(self, values: [Group<Bits>], groups: GroupCount, edit out: WideRow) {
+    load(@arithmetic.format, values, groups, edit out)
+  }
+
+  fn apply(
+    self,
+    operation: Operation,
+    a: WideRow,
+    b: WideRow,
+    c: WideRow,
+    groups: GroupCount,
+    edit out: WideRow,
+  ) {
+    apply(@arithmetic, operation, a, b, c, groups, edit out)
+  }
+
+  fn compare(self, left: WideRow, right: WideRow, groups: GroupCount, edit out: Comparison) {
+    compare(@arithmetic.format, left, right, groups, edit out)
+  }
+}
+
+// A uniform row has one group, which stands for all of them.
+inline fn WideRow.group(self, g: Int) -> read Group<Bits> { @values[g & (@values.size - 1)] }
+
+simd fn fill(format: Format, outcome: Outcome, edit out: WideRow) {
+  for k in 0..group_size { out.values[0][k] = outcome.bits }
+  out.marks.fill(format, outcome)
+}
+
+simd fn load(format: Format, values: [Group<Bits>], groups: GroupCount, edit out: WideRow) {
+  out.values[..groups].copy_from(values[..groups])
+  out.marks.load(format, values, groups)
+}
+
+simd fn compare(
+  format: Format,
+  left: WideRow,
+  right: WideRow,
+  groups: GroupCount,
+  edit out: Comparison,
+) {
+  magnitude_mask = format.sign_bit() - 1
+  for g in 0..groups {
+    (a, b) = (left.group(g), right.group(g))
+    var unequal: u16 = 0, zeros: u16 = 0
+    for k in 0..group_size {
+      unequal |= lane_bit(k, a[k] != b[k])
+      zeros |= lane_bit(k, (a[k] | b[k]) & magnitude_mask == 0)
+    }
+
+    out.differs[Int(Kind.value)][g] = unequal & ~zeros
+    out.differs[Int(Kind.zero_sign)][g] = unequal & zeros
+  }
+
+  out.settle(left.marks, right.marks)
+}
+
+simd fn apply(
+  arithmetic: Arithmetic,
+  operation: Operation,
+  a: WideRow,
+  b: WideRow,
+  c: WideRow,
+  groups: GroupCount,
+  edit out: WideRow,
+) {
+  shape = Shape.of(arithmetic)
+  sign = shape.sign_bit
+  flip = if arithmetic.rounding == :down { -1.0 } else { 1.0 }
+  match operation {
+    :negate => change_sign(a, groups, edit out, x => x ^ sign)
+    :abs => change_sign(a, groups, edit out, x => x & ~sign)
+    :sqrt => compute(shape, a, a, a, groups, edit out, (x, _, _) => root(x))
+    :add => compute(shape, a, b, b, groups, edit out, (x, y, _) => sum(x, y, flip, flip))
+    :subtract => compute(shape, a, b, b, groups, edit out, (x, y, _) => sum(x, y, flip, -flip))
+    :multiply => compute(shape, a, b, b, groups, edit out, (x, y, _) => product(x, y))
+    :divide => compute(shape, a, b, b, groups, edit out, (x, y, _) => quotient(x, y))
+    :fma => compute(shape, a, b, c, groups, edit out, (x, y, z) => fused(x, y, z, flip))
+  }
+}
+
+inline fn change_sign(a: WideRow, groups: GroupCount, edit out: WideRow, f: fn(Bits) -> Bits) {
+  for g in 0..groups {
+    x = a.group(g)
+    edit result = out.values[g]
+    for k in 0..group_size { result[k] = f(x[k]) }
+  }
+
+  out.marks = a.marks
+}
+
+inline fn compute(
+  shape: Shape,
+  a: WideRow,
+  b: WideRow,
+  c: WideRow,
+  groups: GroupCount,
+  edit out: WideRow,
+  operation: fn(Number, Number, Number) -> Exact,
+) {
+  for g in 0..groups {
+    (x, y, z) = (a.group(g), b.group(g), c.group(g))
+    var results = [Bits(0); group_size], events = Events {}
+    for k in 0..group_size {
+      exact = operation(shape.unpack(x[k]), shape.unpack(y[k]), shape.unpack(z[k]))
+      rounded = shape.round(exact)
+      results[k] = rounded.bits
+      events.nan |= lane_bit(k, exact.head.is_nan())
+      events.infinite |= lane_bit(k, rounded.bits & ~shape.sign_bit == shape.infinity)
+      events.zero_divisor |= lane_bit(k, exact.has_zero_divisor)
+      events.too_large |= lane_bit(k, rounded.is_too_large)
+      events.tiny |= lane_bit(k, rounded.is_tiny)
+      events.rounded |= lane_bit(k, rounded.is_inexact)
+    }
+
+    out.values[g] = results
+    out.marks.note(g, events)
+  }
+
+  out.marks.settle(a.marks, b.marks, c.marks)
+}
+
+type Exponent = Int where -5000 <= it <= 5000
+
+// The number significand * 2^exponent. An infinity or a NaN has that as its significand.
+data Number { significand: F64, exponent: Int where -1100 <= it <= 2100 }
+
+// The number (head + tail) * 2^exponent, where head is the nearest F64 to the sum. Only the sign of
+// the tail is kept.
+data Exact { head: F64, tail: F64, exponent: Exponent, has_zero_divisor: Bool = false }
+
+// A term that's this many places below another only decides which way it rounds, so it's moved no
+// further. That keeps it clear of F64's own subnormals.
+const max_gap = 200
+
+// Returns 2^-places.
+inline fn scale_down(places: Int) -> F64 {
+  require places >= 0
+
+  F64.from_bits(u64(binary64.bias() - min(places, max_gap)) << binary64.fraction_bits)
+}
+
+// Returns the rounding error of `total`, which is a + b. This is Knuth's 2Sum.
+inline fn sum_error(a: F64, b: F64, total: F64) -> F64 {
+  b_part = total - a
+  (a - (total - b_part)) + (b - b_part)
+}
+
+// Terms that cancel give -0 when rounding down. So `flip` is -1 then, and the sum is made upside
+// down. The second term is subtracted if its own flip is the opposite.
+inline fn sum(x: Number, y: Number, flip: F64, second_flip: F64) -> Exact {
+  exponent = max(x.exponent, y.exponent)
+  a = x.significand * scale_down(exponent - x.exponent) * flip
+  b = y.significand * scale_down(exponent - y.exponent) * second_flip
+  total = a + b
+  Exact { head: total * flip, tail: sum_error(a, b, total) * flip, exponent }
+}
+
+inline fn product(x: Number, y: Number) -> Exact {
+  head = x.significand * y.significand
+  tail = x.significand.mul_add(y.significand, -head)
+  Exact { head, tail, exponent: x.exponent + y.exponent }
+}
+
+inline fn quotient(x: Number, y: Number) -> Exact {
+  head = x.significand / y.significand
+  tail = (-head).mul_add(y.significand, x.significand) * y.significand
+  Exact { head, tail, exponent: x.exponent - y.exponent, has_zero_divisor: y.significand == 0.0 }
+}
+
+inline fn root(x: Number) -> Exact {
+  square = if x.exponent & 1 == 1 { x.significand * 2.0 } else { x.significand }
+  head = square.sqrt()
+  Exact { head, tail: (-head).mul_add(head, square), exponent: x.exponent >> 1 }
+}
+
+// The tail is from Boldo and Muller's "Exact and approximated error of the FMA".
+inline fn fused(x: Number, y: Number, z: Number, flip: F64) -> Exact {
+  is_zero = x.significand * y.significand == 0.0
+  product_exponent = if is_zero { z.exponent } else { x.exponent + y.exponent }
+  exponent = max(product_exponent, z.exponent)
+  a = x.significand * scale_down(exponent - product_exponent) * flip
+  c = z.significand * scale_down(exponent - z.exponent) * flip
+  total = a.mul_add(y.significand, c)
+
+  high = a * y.significand
+  low = a.mul_add(y.significand, -high)
+  inner = c + low
+  outer = high + inner
+  tail = ((outer - total) + sum_error(high, inner, outer)) + sum_error(c, low, inner)
+  Exact { head: total * flip, tail: tail * flip, exponent }
+}
+
+// What the loops need to know about a format and a rounding mode.
+data Shape {
+  fraction_bits: format.FractionBits,
+  bias: Int where 1 <= it <= 1023,
+  sign_bit: Bits,
+  infinity: Bits,
+  quiet_nan: Bits,
+  // This is 1 when rounding to nearest, and otherwise 0.
+  nearest: u64 where it <= 1,
+  // Each of these is all ones if magnitudes with that sign can be rounded up, and otherwise 0.
+  positive_rises: u64,
+  negative_rises: u64,
+}
+
+inline fn Shape.of(arithmetic: Arithmetic) -> Shape {
+  Arithmetic { format, rounding } = arithmetic
+  Shape {
+    fraction_bits: format.fraction_bits,
+    bias: format.bias(),
+    sign_bit: format.sign_bit(),
+    infinity: format.infinity(),
+    quiet_nan: format.quiet_nan(),
+    nearest: u64(rounding == :nearest),
+    positive_rises: if rounding is :nearest | :up { u64.max_value() } else { 0 },
+    negative_rises: if rounding is :nearest | :down { u64.max_value() } else { 0 },
+  }
+}
+
+inline fn Shape.unpack(self, x: Bits) -> Number {
+  hidden_bit = u64(1) << @fraction_bits
+  field = ((x & @infinity) >> @fraction_bits) & 0x7ff
+  fraction = x & (hidden_bit - 1)
+  size = if x & @infinity == @infinity {
+    F64.from_bits(binary64.infinity() | fraction)
+  } else {
+    F64(Int(if field == 0 { fraction } else { fraction | hidden_bit }))
+  }
+
+  Number {
+    significand: if x & @sign_bit == 0 { size } else { -size },
+    exponent: max(Int(field), 1) - (@bias + @fraction_bits),
+  }
+}
+
+data Rounded { bits: Bits, is_inexact: Bool, is_tiny: Bool, is_too_large: Bool }
+
+// A head that's zero, infinite or a NaN goes through the same steps, whose answer is then dropped.
+inline fn Shape.round(self, exact: Exact) -> Rounded {
+  head_bits = exact.head.bits()
+  is_negative = head_bits >= binary64.sign_bit()
+  head_size = head_bits & ~binary64.sign_bit()
+
+  // Cut the magnitude to 53 bits. Two more say whether the rest is none, under a half or over it.
+  excess = exact.tail * exact.head
+  cut = if excess < 0.0 { head_size -% 1 } else { head_size }
+  rest: u64 = if excess < 0.0 { 3 } else if excess > 0.0 { 1 } else { 0 }
+  significand = ((binary64.fraction(cut) | binary64.min_normal()) << 2) | rest
+
+  // This is 0 for the smallest normal values, and negative below them.
+  binade = Int(cut >> 52) + exact.exponent + (@bias - 1 - binary64.bias())
+  extra_bits = 54 - @fraction_bits
+  dropped = min(extra_bits - min(binade, 0), 56)
+  below_one = (u64(1) << dropped) - 1
+  rises = (if is_negative { @negative_rises } else { @positive_rises })
+  increment = ((below_one >> Int(@nearest)) & rises) + ((significand >> dropped) & @nearest)
+  field = u64(binade.clamp(0, 2 * @bias)) <<% @fraction_bits
+  magnitude = field +% ((significand + increment) >> dropped)
+
+  // A number isn't tiny if rounding it to full precision would carry it into the normal range.
+  full_increment = ((((u64(1) << extra_bits) - 1) >> Int(@nearest)) + @nearest) & rises
+  carry = Int((significand + full_increment) >> 55)
+
+  is_zero = head_size == 0
+  largest = if rises == 0 { @infinity -% 1 } else { @infinity }
+  finite = if is_zero { 0 } else { min(magnitude, largest) }
+  size = if head_size == binary64.infinity() { @infinity } else { finite }
+  signed = if is_negative { size | @sign_bit } else { size }
+  Rounded {
+    bits: if exact.head.is_nan() { @quiet_nan } else { signed },
+    is_inexact: (significand & below_one != 0) & (not is_zero),
+    is_tiny: binade + carry < 0,
+    is_too_large: (magnitude >= @infinity) & (not is_zero),
+  }
+}

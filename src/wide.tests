@@ -1,0 +1,25 @@
+import ./format { binary32 }
+import ./rounding { Rounding }
+import ./trials
+
+test "every operation is right on every input of the tiniest formats" {
+  set_time_limit(120s)
+  format = each(
+    Format { exponent_bits: 2, fraction_bits: 1 },
+    Format { exponent_bits: 2, fraction_bits: 2 },
+    Format { exponent_bits: 3, fraction_bits: 1 },
+  )
+  arithmetic = Arithmetic { format, rounding: each(Rounding.all) }
+  trials.expect_every_result(Wide.new(arithmetic), arithmetic, each(Operation.all))
+}
+
+test "every operation is right in any format" (arithmetic: Arithmetic, seed: u32) {
+  trials.expect_awkward_results(Wide.new(arithmetic), arithmetic, seed)
+}
+
+test "every operation is right at full width" (rounding: Rounding, seed: u32) {
+  for format in [binary32, binary64] {
+    arithmetic = Arithmetic { format, rounding }
+    trials.expect_awkward_results(Wide.new(arithmetic), arithmetic, seed)
+  }
+}
