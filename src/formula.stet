@@ -37,23 +37,26 @@ pub fn parse(left_text: Str, right_text: Str) -> Rewrite {
   Rewrite { input_names: parser.input_names, steps: parser.steps, left, right }
 }
 
-// Runs both formulas a step at a time. A formula's flags are all that any of its steps raises.
+// Runs both formulas a step at a time.
 pub fn Rewrite.evaluate(self, arithmetic: Arithmetic, inputs: Inputs) -> Outcomes {
   var results = List<Outcome>()
   results.reserve(@steps.size)
-  for step in @steps {
-    results.push(match step {
-      :input(index) => Outcome { bits: inputs[index] }
-      :constant(_, value) => Outcome { bits: value.in_format(arithmetic.format).bits }
-      :apply(operation, [a, b, c]) => {
-        own = arithmetic.apply(operation, results[a].bits, results[b].bits, results[c].bits)
-        inherited: Flags = results[a].flags | results[b].flags | results[c].flags
-        Outcome { bits: own.bits, flags: own.flags | inherited }
-      }
-    })
-  }
+  for step in @steps { results.push(step.outcome(arithmetic, inputs, results)) }
 
   Outcomes { left: results[@left], right: results[@right] }
+}
+
+// A step has its operands' flags too, so a formula's flags are all that any of its steps raises.
+pub fn Step.outcome(self, arithmetic: Arithmetic, inputs: Inputs, earlier: [Outcome]) -> Outcome {
+  match self {
+    :input(index) => Outcome { bits: inputs[index] }
+    :constant(_, value) => Outcome { bits: value.in_format(arithmetic.format).bits }
+    :apply(operation, [a, b, c]) => {
+      own = arithmetic.apply(operation, earlier[a].bits, earlier[b].bits, earlier[c].bits)
+      inherited: Flags = earlier[a].flags | earlier[b].flags | earlier[c].flags
+      Outcome { bits: own.bits, flags: own.flags | inherited }
+    }
+  }
 }
 
 const word_bytes = ascii_set_where(c => c is 'a'..='z' | 'A'..='Z' | '0'..='9' | '_' | '.')

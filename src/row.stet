@@ -1,5 +1,6 @@
 // A row holds one step's results for up to 1,024 inputs, a lane for each. Its lanes come in groups
 // of 16, and a fact about all of them, such as a flag, is a mask with a bit for each lane.
+import masks
 import ./arithmetic { Operation }
 import ./difference { Kind, kind_count }
 import ./format { Bits, Format }
@@ -29,6 +30,29 @@ inline fn whole_group(is_set: Bool) -> u16 {
   if is_set { 0xffff } else { 0 }
 }
 
+pub inline fn first_lane(mask: Mask) -> Lane? {
+  groups = masks.bitmask_x64(g => mask[g] != 0)
+  if groups == 0 { return none }
+
+  g = groups.trailing_zeros()
+  g * group_size + mask[g].trailing_zeros()
+}
+
+pub inline fn lane_count(mask: Mask) -> Int {
+  var count: u16 = 0
+  for g in 0..max_groups { count +%= u16(mask[g].count_ones()) }
+  count
+}
+
+pub fn consecutive(first: Bits, groups: GroupCount) -> List<Group<Bits>> {
+  var values = List.filled(groups, [first; group_size])
+  for g, edit group in values {
+    for k in 0..group_size { group[k] += u64(g * group_size + k) }
+  }
+
+  values
+}
+
 // One way to do a format's arithmetic on rows. Each method works on the first `groups` groups, and
 // what it leaves in the others means nothing.
 pub trait Calculator {
@@ -38,6 +62,11 @@ pub trait Calculator {
   new_row(self, is_uniform: Bool) -> Self.Row uses nothing
   fill(self, outcome: Outcome, edit out: Self.Row) uses nothing
   load(self, values: [Group<Bits>], groups: GroupCount, edit out: Self.Row) uses nothing
+
+  // Loads consecutive bit patterns.
+  count_up(self, first: Bits, groups: GroupCount, edit out: Self.Row) uses nothing {
+    @load(consecutive(first, groups), groups, edit out)
+  }
 
   // The result has its operands' flags as well as its own.
   apply(
@@ -71,12 +100,24 @@ pub inline fn Comparison.raised_in(self, lane: Lane) -> Flags {
   flags
 }
 
-// The positions of the flags' bits.
-const invalid = rounding.invalid.trailing_zeros()
-const divide_by_zero = rounding.divide_by_zero.trailing_zeros()
-const overflow = rounding.overflow.trailing_zeros()
-const underflow = rounding.underflow.trailing_zeros()
-const inexact = rounding.inexact.trailing_zeros()
+pub inline fn Comparison.lanes_raising(self, flags: Flags) -> Mask {
+  var lanes = [u16.max_value(); max_groups]
+  for flag in 0..flag_count {
+    unwanted = whole_group((flags >> flag) & 1 == 0)
+    for g in 0..max_groups { lanes[g] &= @raised[flag][g] ^ unwanted }
+  }
+
+  lanes
+}
+
+// Forgets the differences in the groups that weren't compared.
+pub simd fn Comparison.keep_only(edit self, groups: GroupCount) {
+  if groups == max_groups { return }
+
+  for kind in 0..kind_count {
+    for g in 0..max_groups { @differs[kind][g] &= whole_group(u16(g) < u16(groups)) }
+  }
+}
 
 // Which lanes of a row hold special values, and which have each flag. Flags are worked out from
 // these masks, hundreds of lanes to an instruction, so that an operation's loop has less to do.
@@ -84,8 +125,14 @@ pub data Marks {
   nan: Mask = no_lanes,
   signaling: Mask = no_lanes,
   infinite: Mask = no_lanes,
-  flags: [Mask; flag_count] = [no_lanes; flag_count],
+  invalid: Mask = no_lanes,
+  divide_by_zero: Mask = no_lanes,
+  overflow: Mask = no_lanes,
+  underflow: Mask = no_lanes,
+  inexact: Mask = no_lanes,
 }
+
+pub inline fn Marks.copy_from(edit self, other: Marks) { self = other }
 
 // What an operation saw in one group. Only `nan` and `infinite` have to be right in a lane whose
 // exact result isn't a finite number, or that has an operand which isn't.
@@ -103,10 +150,10 @@ pub data Events {
 pub inline fn Marks.note(edit self, group: Int, events: Events) {
   @nan[group] = events.nan
   @infinite[group] = events.infinite
-  @flags[divide_by_zero][group] = events.zero_divisor
-  @flags[overflow][group] = events.too_large
-  @flags[underflow][group] = events.tiny
-  @flags[inexact][group] = events.rounded
+  @divide_by_zero[group] = events.zero_divisor
+  @overflow[group] = events.too_large
+  @underflow[group] = events.tiny
+  @inexact[group] = events.rounded
 }
 
 // Turns the events that were noted into flags, and adds the operands' flags.
@@ -114,37 +161,40 @@ pub inline fn Marks.settle(edit self, a: Marks, b: Marks, c: Marks) {
   for g in 0..max_groups {
     nan_operand = a.nan[g] | b.nan[g] | c.nan[g]
     is_defined = ~(@nan[g] | a.infinite[g] | b.infinite[g] | c.infinite[g])
-    is_pole = @flags[divide_by_zero][g] & is_defined
+    is_pole = @divide_by_zero[g] & is_defined
     is_real = is_defined & ~is_pole
-    overflows = (@flags[overflow][g] | @infinite[g]) & is_real
-    is_inexact = (@flags[inexact][g] & is_real) | overflows
+    overflows = (@overflow[g] | @infinite[g]) & is_real
+    is_inexact = (@inexact[g] & is_real) | overflows
     signals = a.signaling[g] | b.signaling[g] | c.signaling[g]
     @signaling[g] = 0
-    @flags[invalid][g] = (@nan[g] & ~nan_operand) | signals | inherited(invalid, g, a, b, c)
-    @flags[divide_by_zero][g] = is_pole | inherited(divide_by_zero, g, a, b, c)
-    @flags[overflow][g] = overflows | inherited(overflow, g, a, b, c)
-    @flags[underflow][g] = (@flags[underflow][g] & is_inexact) | inherited(underflow, g, a, b, c)
-    @flags[inexact][g] = is_inexact | inherited(inexact, g, a, b, c)
+    @invalid[g] = (@nan[g] & ~nan_operand) | signals | a.invalid[g] | b.invalid[g] | c.invalid[g]
+    @divide_by_zero[g] = is_pole | a.divide_by_zero[g] | b.divide_by_zero[g] | c.divide_by_zero[g]
+    @overflow[g] = overflows | a.overflow[g] | b.overflow[g] | c.overflow[g]
+    @underflow[g] = (@underflow[g] & is_inexact) | a.underflow[g] | b.underflow[g] | c.underflow[g]
+    @inexact[g] = is_inexact | a.inexact[g] | b.inexact[g] | c.inexact[g]
   }
-}
-
-inline fn inherited(flag: Int, group: Int, a: Marks, b: Marks, c: Marks) -> u16 {
-  a.flags[flag][group] | b.flags[flag][group] | c.flags[flag][group]
 }
 
 // Marks every lane as having this outcome.
 pub inline fn Marks.fill(edit self, format: Format, outcome: Outcome) {
-  for g in 0..max_groups {
-    @nan[g] = whole_group(format.is_nan(outcome.bits))
-    @signaling[g] = whole_group(format.is_signaling(outcome.bits))
-    @infinite[g] = whole_group(format.is_infinite(outcome.bits))
-  }
+  Outcome { bits, flags } = outcome
+  set_all(edit @nan, format.is_nan(bits))
+  set_all(edit @signaling, format.is_signaling(bits))
+  set_all(edit @infinite, format.is_infinite(bits))
+  @fill_flags(flags)
+}
 
-  for flag in 0..flag_count {
-    for g in 0..max_groups {
-      @flags[flag][g] = whole_group((outcome.flags >> flag) & 1 == 1)
-    }
-  }
+inline fn Marks.fill_flags(edit self, flags: Flags) {
+  set_all(edit @invalid, flags & rounding.invalid != 0)
+  set_all(edit @divide_by_zero, flags & rounding.divide_by_zero != 0)
+  set_all(edit @overflow, flags & rounding.overflow != 0)
+  set_all(edit @underflow, flags & rounding.underflow != 0)
+  set_all(edit @inexact, flags & rounding.inexact != 0)
+}
+
+inline fn set_all(edit mask: Mask, is_set: Bool) {
+  bits = whole_group(is_set)
+  for g in 0..max_groups { mask[g] = bits }
 }
 
 // Marks the special values among these, with no flags.
@@ -165,19 +215,26 @@ pub inline fn Marks.load(edit self, format: Format, values: [Group<Bits>], group
     (@nan[g], @signaling[g], @infinite[g]) = (nan, nan & ~quiet, infinite)
   }
 
-  for flag in 0..flag_count { @flags[flag] = no_lanes }
+  @fill_flags(0)
 }
 
 // Finishes a comparison in which the values have been compared. It may count two NaNs as different.
 pub inline fn Comparison.settle(edit self, left: Marks, right: Marks) {
-  for g in 0..max_groups {
-    var flags_differ: u16 = 0
-    for flag in 0..flag_count {
-      flags_differ |= left.flags[flag][g] ^ right.flags[flag][g]
-      @raised[flag][g] = left.flags[flag][g] | right.flags[flag][g]
-    }
+  edit value = @differs[Int(Kind.value)]
+  for g in 0..max_groups { value[g] &= ~(left.nan[g] & right.nan[g]) }
 
-    @differs[Int(Kind.value)][g] &= ~(left.nan[g] & right.nan[g])
-    @differs[Int(Kind.flags)][g] = flags_differ
-  }
+  set_all(edit @differs[Int(Kind.flags)], false)
+  @compare_flag(rounding.invalid, left.invalid, right.invalid)
+  @compare_flag(rounding.divide_by_zero, left.divide_by_zero, right.divide_by_zero)
+  @compare_flag(rounding.overflow, left.overflow, right.overflow)
+  @compare_flag(rounding.underflow, left.underflow, right.underflow)
+  @compare_flag(rounding.inexact, left.inexact, right.inexact)
+}
+
+inline fn Comparison.compare_flag(edit self, flag: Flags, left: Mask, right: Mask) {
+  edit differs = @differs[Int(Kind.flags)]
+  for g in 0..max_groups { differs[g] |= left[g] ^ right[g] }
+
+  edit raised = @raised[flag.trailing_zeros()]
+  for g in 0..max_groups { raised[g] = left[g] | right[g] }
 }

@@ -1,9 +1,11 @@
 import random
+import ./difference { Kind }
 import ./format { Format, binary16, binary32 }
-import ./formula
+import ./formula { Outcomes }
 import ./rounding { Rounding }
+import ./row { has_lane, max_lanes }
 
-// Between them, these formats have tables for three operands, two, one and none.
+// Between them, these formats use every method.
 table Sample | format: Format {
   e3m2       | Format { exponent_bits: 3, fraction_bits: 2 }
   e4m3       | Format { exponent_bits: 4, fraction_bits: 3 }
@@ -12,11 +14,24 @@ table Sample | format: Format {
   widest     | Format { exponent_bits: 6, fraction_bits: 52 }
 }
 
+fn expect_lane(comparison: Comparison, lane: Int, format: Format, outcomes: Outcomes) {
+  expect comparison.raised_in(lane) == outcomes.left.flags | outcomes.right.flags
+  for kind in Kind.all {
+    expect has_lane(comparison.differs[Int(kind)], lane) == kind.separates(format, outcomes)
+  }
+}
+
 test "a row gives what evaluating its inputs one at a time gives" {
+  set_time_limit(120s)
   format = each(Sample.all).format
   arithmetic = Arithmetic { format, rounding: each(Rounding.all) }
-  rewrite = formula.parse("fma(x, y, -z) / (y - z) + 1 / 3", "sqrt(abs(x)) * (z + 0.1) - y * x")
-  plan = Plan.new(rewrite, arithmetic)
+  (left, right) = each(
+    ("fma(x, y, -z) / (y - z) + 1 / 3", "sqrt(abs(x)) * (z + 0.1) - y * x"),
+    ("(y - x) / z + y / (x * x)", "y / x / x - (x - y) / z"),
+  )
+  rewrite = formula.parse(left, right)
+  plan = Plan.for_counting(rewrite, arithmetic)
+  size = min(1 << format.width(), 256)
   var rows = Rows.new(plan), rng = random.new(1), first: Inputs = [0, 0, 0]
   for _ in 0..60 {
     // Only some inputs change, so that some steps keep their old results.
@@ -24,15 +39,16 @@ test "a row gives what evaluating its inputs one at a time gives" {
       if rng.chance(0.5) { input = rng.next() & format.all_bits() }
     }
 
-    first[0] = first[0].round_down(u64(plan.row_size))
-    rows.evaluate(plan, first)
-    var actual = List<(Int, Outcomes)>(), expected = List<(Int, Outcomes)>()
-    rows.each_mismatch(plan, (i, outcomes) => actual.push((i, outcomes)))
-    for i in 0..plan.row_size {
+    first[0] = first[0].round_down(u64(size))
+    rows.count_from(plan, first, size / group_size)
+    for i in 0..size {
       outcomes = rewrite.evaluate(arithmetic, [first[0] + u64(i), first[1], first[2]])
-      if outcomes.left != outcomes.right { expected.push((i, outcomes)) }
+      expect_lane(rows.comparison, i, format, outcomes)
     }
-
-    expect actual == expected
   }
+}
+
+test "a long formula shares a few rows" {
+  rewrite = formula.parse("x{" * 3 + x".repeat(100)}", "x")
+  expect Plan.for_counting(rewrite, Arithmetic { format: binary32 }).places.max() == 3
 }

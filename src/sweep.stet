@@ -4,15 +4,19 @@ import ./arithmetic { Arithmetic }
 import ./difference { kind_count }
 import ./format { Format }
 import ./formula { Inputs, Rewrite }
+import ./row { group_size, max_lanes }
 import ./rows { Plan, Rows }
-import ./simplicity
+import ./simplicity { RowCosts }
 import ./tally { Candidate, Tally }
 
-// The number of bits in all of a formula's inputs together. At the most, a sweep takes years.
-pub type InputBits = Int where 0 <= it <= rows.max_width
+pub const max_input_bits = 59
 
-// This is fixed, so that the answer doesn't depend on the number of cores.
+// The number of bits in all of a formula's inputs together. At the most, a sweep takes years.
+pub type InputBits = Int where 0 <= it <= max_input_bits
+
+// These are fixed, so that the answer doesn't depend on the number of cores.
 const max_parts = 64
+const min_part_size = 256
 
 // What was found by trying every input. Only `exhaust` makes one.
 pub type Census {
@@ -29,7 +33,7 @@ pub fn input_bits(rewrite: Rewrite, format: Format) -> Int {
 }
 
 pub fn exhaust(rewrite: Rewrite, arithmetic: Arithmetic) -> Census {
-  require input_bits(rewrite, arithmetic.format) <= rows.max_width
+  require input_bits(rewrite, arithmetic.format) <= max_input_bits
   claim result.input_bits == rewrite.input_names.size * arithmetic.format.width()
 
   bits = input_bits(rewrite, arithmetic.format)
@@ -53,7 +57,7 @@ pub fn exhaust(rewrite: Rewrite, arithmetic: Arithmetic) -> Census {
 
 type Part { tried: Int, tally: Tally }
 
-// Formulas with no inputs have one case, even in a format that's too wide for rows.
+// Formulas with no inputs have one case, even in a format that's too wide to sweep.
 fn only_case(rewrite: Rewrite, arithmetic: Arithmetic) -> Part {
   var tally = Tally.new()
   tally.record(arithmetic.format, [0, 0, 0], rewrite.evaluate(arithmetic, [0, 0, 0]), 0)
@@ -61,27 +65,29 @@ fn only_case(rewrite: Rewrite, arithmetic: Arithmetic) -> Part {
 }
 
 fn sweep(rewrite: Rewrite, arithmetic: Arithmetic, bits: InputBits) -> List<Part> {
-  plan = Plan.new(rewrite, arithmetic)
-  part_count = min((1 << bits) / plan.row_size, max_parts)
-  part_size = (1 << bits) / part_count
-  parallel.filled_by(part_count, part => {
-    sweep_part(plan, arithmetic.format, part * part_size, (part + 1) * part_size)
+  plan = Plan.for_counting(rewrite, arithmetic)
+  part_size = max((1 << bits) / max_parts, min(1 << arithmetic.format.width(), min_part_size))
+  parallel.filled_by((1 << bits) / part_size, part => {
+    sweep_part(plan, arithmetic.format, part * part_size, part_size)
   })
 }
 
-fn sweep_part(plan: Plan, format: Format, start: Int, end: Int) -> Part {
-  var rows = Rows.new(plan), tally = Tally.new(), tried = 0, index = start
-  while index < end {
-    [first, y, z] = inputs_at(format, u64(index))
-    rows.evaluate(plan, [first, y, z])
-    shared_cost = simplicity.cost(format, y) + simplicity.cost(format, z)
-    rows.each_mismatch(plan, (offset, outcomes) => {
-      x = first + u64(offset)
-      tally.record(format, [x, y, z], outcomes, simplicity.cost(format, x) + shared_cost)
-    })
-
-    tried += plan.row_size
-    index += plan.row_size
+// Rows run along the first input. It changes least often, since its steps take the longest.
+fn sweep_part(plan: Plan, format: Format, start: Int, size: Int) -> Part {
+  low = inputs_at(format, u64(start))
+  high = inputs_at(format, u64(start + size - 1))
+  row_size = min(Int(high[0] - low[0]) + 1, max_lanes)
+  groups = row_size / group_size
+  var rows = Rows.new(plan), tally = Tally.new(), tried = 0, costs = RowCosts.new(format, groups)
+  for x in Int(low[0])..Int(high[0]) by row_size {
+    costs.move_to(u64(x))
+    for y in low[1]..=high[1] {
+      for z in low[2]..=high[2] {
+        rows.count_from(plan, [u64(x), y, z], groups)
+        tally.record_row(format, rows.comparison, [u64(x), y, z], edit costs)
+        tried += row_size
+      }
+    }
   }
 
   Part { tried, tally }
@@ -89,7 +95,7 @@ fn sweep_part(plan: Plan, format: Format, start: Int, end: Int) -> Part {
 
 // Numbers the cases, with the first input in the lowest bits.
 fn inputs_at(format: Format, index: u64) -> Inputs {
-  require format.width() <= rows.max_width
+  require format.width() <= max_input_bits
 
   mask = format.all_bits()
   rest = index >> format.width()

@@ -2,56 +2,56 @@ import ./difference { Kind }
 import ./format { binary16, binary64 }
 import ./formula
 import ./rounding { Rounding }
+import ./simplicity
 
-// For each kind of difference, how many inputs show it and the cost of the simplest.
-data Summary { tried: Int = 0, differing: [Int; 3] = [0; 3], lowest_cost: [Int?; 3] = [none; 3] }
-
-fn plain_summary(rewrite: Rewrite, arithmetic: Arithmetic) -> Summary {
+// Tries one input after another, and begins a new tally for each part of the range.
+fn plain_census(rewrite: Rewrite, arithmetic: Arithmetic) -> (Int, [Int; 3], List<Candidate>) {
   format = arithmetic.format
   limits = [0, 1, 2].map(i => if i < rewrite.input_names.size { format.all_bits() } else { 0 })
-  var summary = Summary {}
-  for x in 0..=limits[0] {
+  count = 1 << (rewrite.input_names.size * format.width())
+  part_size = max(count / 64, min(Int(limits[0]) + 1, 256))
+  var tried = 0, differing = [0; 3], tally = Tally.new(), candidates = List<Candidate>()
+  for z in 0..=limits[2] {
     for y in 0..=limits[1] {
-      for z in 0..=limits[2] {
-        summary.tried += 1
+      for x in 0..=limits[0] {
         outcomes = rewrite.evaluate(arithmetic, [x, y, z])
-        for i, kind in Kind.all {
-          if not kind.separates(format, outcomes) { continue }
-          cost = simplicity.total_cost(format, [x, y, z])
-          summary.differing[i] += 1
-          summary.lowest_cost[i] = min(summary.lowest_cost[i] else cost, cost)
+        for i, kind in Kind.all { differing[i] += Int(kind.separates(format, outcomes)) }
+        tally.record(format, [x, y, z], outcomes, simplicity.total_cost(format, [x, y, z]))
+        tried += 1
+        if tried % part_size == 0 {
+          candidates.append(tally.candidates())
+          tally = Tally.new()
         }
       }
     }
   }
 
-  summary
+  (tried, differing, candidates)
 }
 
 fn expect_as_plain_loops(left: Str, right: Str, arithmetic: Arithmetic) {
   rewrite = formula.parse(left, right)
   census = exhaust(rewrite, arithmetic)
-  var summary = Summary { tried: census.tried, differing: census.differing }
   for candidate in census.candidates {
     expect difference.confirm(rewrite, arithmetic, candidate.kind, candidate.inputs) is not none
     expect candidate.cost == simplicity.total_cost(arithmetic.format, candidate.inputs)
-    edit lowest = summary.lowest_cost[Int(candidate.kind)]
-    lowest = min(lowest else candidate.cost, candidate.cost)
   }
 
-  expect summary == plain_summary(rewrite, arithmetic)
+  expect (census.tried, census.differing, census.candidates) == plain_census(rewrite, arithmetic)
 }
 
 test "a sweep finds what plain loops find" {
+  set_time_limit(120s)
   rounding = each(Rounding.all)
   e2m2 = Arithmetic { format: Format { exponent_bits: 2, fraction_bits: 2 }, rounding }
   expect_as_plain_loops("(x + y) + z", "x + (y + z)", e2m2)
   expect_as_plain_loops("x * y - z", "fma(x, y, -z)", e2m2)
   expect_as_plain_loops("sqrt(x)", "y", e2m2)
 
-  // Here a row is only part of an input's range.
   e4m4 = Arithmetic { format: Format { exponent_bits: 4, fraction_bits: 4 }, rounding }
   expect_as_plain_loops("x / y", "x * (1 / y)", e4m4)
+
+  // Here a row is only part of an input's range.
   expect_as_plain_loops("x / 3", "x * (1 / 3)", Arithmetic { format: binary16, rounding })
   expect_as_plain_loops("0.1 + 0.2", "0.3", Arithmetic { format: binary64, rounding })
 }

@@ -1,8 +1,13 @@
 // Counts the differences among the inputs that a search tries, and keeps the simplest.
+import masks
 import ./difference { Kind, kind_count }
 import ./format { Format }
 import ./formula { Inputs, Outcomes }
-import ./rounding { flag_count }
+import ./rounding { Flags, flag_count }
+import ./row {
+  Comparison, Group, Lane, Mask, first_lane, group_size, lane_count, max_groups, no_lanes,
+}
+import ./simplicity { RowCosts }
 
 // Inputs that a search believes to show a difference.
 pub data Candidate { kind: Kind, cost: Int, inputs: Inputs }
@@ -28,15 +33,91 @@ pub inline fn Tally.record(
   outcomes: Outcomes,
   cost: Int,
 ) {
-  raised = Int(outcomes.left.flags | outcomes.right.flags)
+  raised = outcomes.left.flags | outcomes.right.flags
   for kind in Kind.all {
     if not kind.separates(format, outcomes) { continue }
 
     @differing[Int(kind)] += 1
-    edit slot = @slots[Int(kind) * slots_per_kind + raised]
+    edit slot = @slots[slot_for(kind, raised)]
     if slot is some(kept) and kept.cost <= cost { continue }
     slot = Candidate { kind, cost, inputs }
   }
+}
+
+// Records a row along which the first input counts up. Rows can come in any order, so of two
+// candidates with the same cost, the one that stays is the first in order of z, then y, then x.
+pub simd fn Tally.record_row(
+  edit self,
+  format: Format,
+  comparison: Comparison,
+  first: Inputs,
+  edit costs: RowCosts,
+) {
+  var remaining = no_lanes
+  for kind in 0..kind_count {
+    for g in 0..max_groups { remaining[g] |= comparison.differs[kind][g] }
+  }
+
+  if first_lane(remaining) is none { return }
+
+  for kind in 0..kind_count { @differing[kind] += lane_count(comparison.differs[kind]) }
+  [x, y, z] = first
+  shared_cost = simplicity.cost(format, y) + simplicity.cost(format, z)
+
+  // A row seldom has more than a few sets of flags, so its lanes are taken a set at a time.
+  while first_lane(remaining) is some(example) {
+    raised = comparison.raised_in(example)
+    alike = comparison.lanes_raising(raised)
+    for g in 0..max_groups { remaining[g] &= ~alike[g] }
+    for kind in Kind.all {
+      edit slot = @slots[slot_for(kind, raised)]
+      if slot is some(kept) and kept.cost < costs.lowest + shared_cost { continue }
+
+      var lanes = no_lanes
+      for g in 0..max_groups { lanes[g] = alike[g] & comparison.differs[Int(kind)][g] }
+      if first_lane(lanes) is none { continue }
+
+      each = costs.each()
+      lowest = lowest_among(lanes, each)
+      cost = Int(lowest) + shared_cost
+      if slot is some(kept) and kept.cost < cost { continue }
+
+      inputs = [x + u64(first_costing(lanes, each, lowest)), y, z]
+      if slot is some(kept) and kept.cost == cost and is_before(kept.inputs, inputs) { continue }
+      slot = Candidate { kind, cost, inputs }
+    }
+  }
+}
+
+inline fn slot_for(kind: Kind, raised: Flags) -> Int { Int(kind) * slots_per_kind + Int(raised) }
+
+fn is_before(a: Inputs, b: Inputs) -> Bool { (a[2], a[1], a[0]) < (b[2], b[1], b[0]) }
+
+inline fn lowest_among(lanes: Mask, costs: [Group<u32>]) -> u32 {
+  require costs.size <= max_groups
+
+  var lowest = [u32.max_value(); group_size]
+  for g in 0..costs.size {
+    mask = u32(lanes[g])
+    for k in 0..group_size {
+      lowest[k] = if mask & (u32(1) << k) != 0 { min(lowest[k], costs[g][k]) } else { lowest[k] }
+    }
+  }
+
+  var result = u32.max_value()
+  for k in 0..group_size { result = min(result, lowest[k]) }
+  result
+}
+
+inline fn first_costing(lanes: Mask, costs: [Group<u32>], cost: u32) -> Lane {
+  require costs.size <= max_groups
+
+  var matching = no_lanes
+  for g in 0..costs.size {
+    matching[g] = lanes[g] & masks.bitmask_x16(k => costs[g][k] == cost)
+  }
+
+  first_lane(matching) else panic("one of the lanes has that cost")
 }
 
 pub fn Tally.candidates(self) -> List<Candidate> { @slots.filter_map(slot => slot) }

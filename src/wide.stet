@@ -116,7 +116,7 @@ inline fn change_sign(a: WideRow, groups: GroupCount, edit out: WideRow, f: fn(B
     for k in 0..group_size { result[k] = f(x[k]) }
   }
 
-  out.marks = a.marks
+  out.marks.copy_from(a.marks)
 }
 
 inline fn compute(
