@@ -1,4 +1,4 @@
-// Operands for tests.
+// Operands and formulas for tests.
 import random
 import ./format { Bits, Format }
 
@@ -11,4 +11,25 @@ pub fn awkward_value(format: Format, edit rng: random.Rng) -> Bits {
   run = (u64(1) << rng.below(format.fraction_bits + 1)) - 1
   fraction = format.fraction([0, run, ~run, run + 1, rng.next(), rng.next()][rng.below(6)])
   format.sign(rng.next()) | (u64(field) << format.fraction_bits) | fraction
+}
+
+// Returns a formula in the first few of x, y and z.
+pub fn any_formula(depth: Int, input_count: Int, edit rng: random.Rng) -> Text {
+  if depth == 0 {
+    constants = ["0", "1", "2", "3", "0.1", "1e4", "0x1p-14", "1e38", "1e-40", "inf", "nan"]
+    is_input = rng.chance(0.75)
+    return if is_input { ["x", "y", "z"][rng.below(input_count)] } else { constants[rng.below(11)] }
+  }
+
+  a = any_formula(depth - 1, input_count, edit rng)
+  b = any_formula(rng.below(depth), input_count, edit rng)
+  match rng.below(10) {
+    0 => "-{a}"
+    1 => "abs({a})"
+    2 => "sqrt({a})"
+    3 => "fma({a}, {b}, {any_formula(rng.below(depth), input_count, edit rng)})"
+    4 | 5 => "({a} {["+", "-"][rng.below(2)]} {b})"
+    6 | 7 => "({b} {["+", "-", "*", "/"][rng.below(4)]} {a})"
+    else => "({a} {["*", "/"][rng.below(2)]} {b})"
+  }
 }

@@ -156,6 +156,20 @@ pub inline fn Marks.note(edit self, group: Int, events: Events) {
   @inexact[group] = events.rounded
 }
 
+// Notes that nothing happened in any group, for a loop that only writes the events that it can
+// have.
+pub inline fn Marks.clear_events(edit self) {
+  set_all(edit @nan, false)
+  set_all(edit @infinite, false)
+  set_all(edit @divide_by_zero, false)
+  set_all(edit @overflow, false)
+  set_all(edit @underflow, false)
+}
+
+pub inline fn Marks.has_special(self, groups: GroupCount) -> Bool {
+  masks.bitmask_x64(g => @nan[g] | @infinite[g] != 0).trailing_zeros() < groups
+}
+
 // Turns the events that were noted into flags, and adds the operands' flags.
 pub inline fn Marks.settle(edit self, a: Marks, b: Marks, c: Marks) {
   for g in 0..max_groups {

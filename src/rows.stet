@@ -3,12 +3,13 @@ import ./arithmetic { Arithmetic, Operation }
 import ./difference { kind_count }
 import ./format { Bits }
 import ./formula { Inputs, Rewrite, max_inputs }
+import ./narrow { Narrow }
 import ./rounding { Outcome }
 import ./row { Calculator, Comparison, Group, GroupCount, group_size, max_groups }
 import ./tables { Tables }
 import ./wide { Wide }
 
-type Method = tables(Tables) | wide(Wide)
+type Method = tables(Tables) | in_f32(Narrow<F32>) | in_f64(Narrow<F64>) | wide(Wide)
 
 // A bit for each input.
 type InputSet = u8
@@ -46,7 +47,12 @@ pub fn Plan.for_counting(rewrite: Rewrite, arithmetic: Arithmetic) -> Plan {
   Plan.new(rewrite, arithmetic, method, 1)
 }
 
-fn computed(arithmetic: Arithmetic) -> Method { :wide(Wide.new(arithmetic)) }
+fn computed(arithmetic: Arithmetic) -> Method {
+  Arithmetic { format, rounding } = arithmetic
+  if rounding == :nearest and narrow.can_carry<F32>(format) { return :in_f32(Narrow.new(format)) }
+  if rounding == :nearest and narrow.can_carry<F64>(format) { return :in_f64(Narrow.new(format)) }
+  :wide(Wide.new(arithmetic))
+}
 
 fn Plan.new(
   rewrite: Rewrite,
@@ -102,11 +108,17 @@ fn Plan.is_uniform(self, step: Size) -> Bool { @dependencies[step] & @varying ==
 // One thread's results.
 pub type Rows { machine: AnyMachine, pub readonly comparison: Comparison }
 
-type AnyMachine = tables(Machine<Tables>) | wide(Machine<Wide>)
+type AnyMachine =
+  | tables(Machine<Tables>)
+  | in_f32(Machine<Narrow<F32>>)
+  | in_f64(Machine<Narrow<F64>>)
+  | wide(Machine<Wide>)
 
 pub fn Rows.new(plan: Plan) -> Rows {
   machine: AnyMachine = match plan.method {
     :tables(calculator) => :tables(Machine.new(plan, calculator))
+    :in_f32(calculator) => :in_f32(Machine.new(plan, calculator))
+    :in_f64(calculator) => :in_f64(Machine.new(plan, calculator))
     :wide(calculator) => :wide(Machine.new(plan, calculator))
   }
 
@@ -117,6 +129,8 @@ pub fn Rows.new(plan: Plan) -> Rows {
 pub fn Rows.count_from(edit self, plan: Plan, first: Inputs, groups: GroupCount) {
   match edit @machine {
     :tables(machine) => machine.run(plan, first, groups, edit @comparison)
+    :in_f32(machine) => machine.run(plan, first, groups, edit @comparison)
+    :in_f64(machine) => machine.run(plan, first, groups, edit @comparison)
     :wide(machine) => machine.run(plan, first, groups, edit @comparison)
   }
 

@@ -1,9 +1,10 @@
 import random
+import ./awkward { any_formula, awkward_value }
 import ./difference { Kind }
-import ./format { Format, binary16, binary32 }
+import ./format { Format, bfloat16, binary16, binary32 }
 import ./formula { Outcomes }
 import ./rounding { Rounding }
-import ./row { has_lane, max_lanes }
+import ./row { has_lane }
 
 // Between them, these formats use every method.
 table Sample | format: Format {
@@ -44,6 +45,31 @@ test "a row gives what evaluating its inputs one at a time gives" {
     for i in 0..size {
       outcomes = rewrite.evaluate(arithmetic, [first[0] + u64(i), first[1], first[2]])
       expect_lane(rows.comparison, i, format, outcomes)
+    }
+  }
+}
+
+// These rows lie near the ends of the range, where a wrong bound would leave out a needed step.
+test "a row is right for any formulas" (other: Format, seed: u32) {
+  var rng = random.new(seed)
+  for format in [
+    binary16,
+    bfloat16,
+    binary32,
+    Format { exponent_bits: 2, fraction_bits: 9 },
+    other,
+  ] {
+    arithmetic = Arithmetic { format }
+    rewrite = formula.parse(any_formula(3, 2, edit rng), any_formula(1, 2, edit rng))
+    plan = Plan.for_counting(rewrite, arithmetic)
+    var rows = Rows.new(plan)
+    for _ in 0..40 {
+      x = awkward_value(format, edit rng).round_down(group_size)
+      y = awkward_value(format, edit rng)
+      rows.count_from(plan, [x, y, 0], 1)
+      for i in 0..group_size {
+        expect_lane(rows.comparison, i, format, rewrite.evaluate(arithmetic, [x + u64(i), y, 0]))
+      }
     }
   }
 }

@@ -1,0 +1,453 @@
+// Software floats on rows, for a format that's narrow enough to be carried in an F32 or an F64, and
+// only when rounding to nearest.
+//
+// A carrier has over twice the format's precision and range, so it never overflows or underflows,
+// and its own rounding never shows (Roux, "Innocuous double rounding of basic arithmetic
+// operations"). The format's precision, range and flags are then applied to each result.
+import masks { bitmask_x16 }
+import ./arithmetic { Operation }
+import ./difference { Kind }
+import ./format { Bits, Format, binary64 }
+import ./rounding { Outcome }
+import ./row {
+  Calculator, Comparison, Events, Group, GroupCount, Marks, group_size, lane_bit, max_groups,
+}
+
+pub trait Carrier {
+  // The widest format that can be carried.
+  const widest: Format
+  const precision: Int
+
+  // All NaNs count as one value.
+  has_same_bits(self, other: Self) -> Bool uses nothing
+
+  // Takes a sum that was rounded to nearest, and its error, and rounds it to odd instead. The last
+  // bit is then sticky, so that it can be rounded again.
+  to_odd(self, error: Self) -> Self uses nothing
+}
+
+pub F32 is Carrier {
+  widest = Format { exponent_bits: 6, fraction_bits: 10 }
+  precision = 24
+
+  inline fn has_same_bits(self, other: F32) -> Bool { @bits() == other.bits() }
+
+  inline fn to_odd(self, error: F32) -> F32 {
+    odd = F32.from_bits((@bits() -% u32((error < 0.0) != (self < 0.0))) | 1)
+    if error.abs() > 0.0 { odd } else { self }
+  }
+}
+
+pub F64 is Carrier {
+  widest = Format { exponent_bits: 9, fraction_bits: 24 }
+  precision = 53
+
+  inline fn has_same_bits(self, other: F64) -> Bool { @bits() == other.bits() }
+
+  inline fn to_odd(self, error: F64) -> F64 {
+    odd = F64.from_bits((@bits() -% u64((error < 0.0) != (self < 0.0))) | 1)
+    if error.abs() > 0.0 { odd } else { self }
+  }
+}
+
+pub fn can_carry<T: Carrier>(format: Format) -> Bool { format.fits_in(T.widest) }
+
+pub type Narrow<T> {
+  format: Format,
+  // This is 2 to the power of the carrier's extra bits of precision.
+  splitter: T,
+  min_normal: T,
+  // Magnitudes below the first are still tiny at full precision, and from the second they overflow.
+  tiny_limit: T,
+  overflow_limit: T,
+  // Rounding to nearest changes a normal magnitude by less than this part of it.
+  slack: F64,
+}
+
+pub fn Narrow.new<T: Carrier + Float + Ordered>(format: Format) -> Narrow<T> {
+  require can_carry<T>(format)
+
+  precision = format.fraction_bits + 1
+  below_a_power = 1.0 - 2.0.powi(-precision - 1)
+  Narrow {
+    format,
+    splitter: T(2.0.powi(T.precision - precision)),
+    min_normal: T(2.0.powi(format.min_exponent())),
+    tiny_limit: T(2.0.powi(format.min_exponent()) * below_a_power),
+    overflow_limit: T(2.0.powi(format.bias() + 1) * below_a_power),
+    slack: 2.0.powi(-precision),
+  }
+}
+
+// What's known about all the lanes of a row. A row of consecutive inputs usually stays far from one
+// or both ends of the range, and its loops can then leave out the steps for that end.
+data Bounds {
+  // These limit the magnitudes of the finite values.
+  least: F64 = 0.0,
+  most: F64 = F64.infinity(),
+  may_be_special: Bool = true,
+}
+
+pub type NarrowRow<T> { values: List<Group<T>>, marks: Box<Marks>, bounds: Bounds }
+  where values.size == 1 or values.size == max_groups
+
+// A uniform row has one group, which stands for all of them.
+inline fn NarrowRow.group<T>(self, g: Int) -> read Group<T> { @values[g & (@values.size - 1)] }
+
+pub Narrow<T: Carrier + Float + Ordered> is Calculator {
+  Row = NarrowRow<T>
+
+  fn new_row(self, is_uniform: Bool) -> NarrowRow<T> {
+    size = if is_uniform { 1 } else { max_groups }
+    NarrowRow {
+      values: List.filled(size, [T(0); group_size]),
+      marks: Box.of(Marks {}),
+      bounds: Bounds {},
+    }
+  }
+
+  fn fill(self, outcome: Outcome, edit out: NarrowRow<T>) { fill(@format, outcome, edit out) }
+
+  fn load(self, values: [Group<Bits>], groups: GroupCount, edit out: NarrowRow<T>) {
+    load(@format, values, groups, edit out)
+  }
+
+  fn count_up(self, first: Bits, groups: GroupCount, edit out: NarrowRow<T>) {
+    last = first + u64(groups * group_size - 1)
+    if first >> @format.fraction_bits == last >> @format.fraction_bits
+        and @format.is_finite(first) {
+      count_in_binade(@format, first, groups, edit out)
+    } else {
+      load(@format, row.consecutive(first, groups), groups, edit out)
+    }
+  }
+
+  fn apply(
+    self,
+    operation: Operation,
+    a: NarrowRow<T>,
+    b: NarrowRow<T>,
+    c: NarrowRow<T>,
+    groups: GroupCount,
+    edit out: NarrowRow<T>,
+  ) {
+    apply(self, operation, a, b, c, groups, edit out)
+  }
+
+  fn compare(
+    self,
+    left: NarrowRow<T>,
+    right: NarrowRow<T>,
+    groups: GroupCount,
+    edit out: Comparison,
+  ) {
+    compare(left, right, groups, edit out)
+  }
+}
+
+// Turns a format's bit patterns into F64s.
+data Decoder {
+  sign_bit: Bits,
+  infinity: Bits,
+  min_normal: Bits,
+  shift: Int where 0 <= it < 52,
+  rebias: u64,
+}
+
+inline fn Decoder.of(format: Format) -> Decoder {
+  Decoder {
+    sign_bit: format.sign_bit(),
+    infinity: format.infinity(),
+    min_normal: format.min_normal(),
+    shift: binary64.fraction_bits - format.fraction_bits,
+    rebias: binary64.one() - (format.one() << (binary64.fraction_bits - format.fraction_bits)),
+  }
+}
+
+inline fn Decoder.value(self, x: Bits) -> F64 {
+  magnitude = x & ~@sign_bit
+  moved = (magnitude <<% @shift) +% @rebias
+  normal = F64.from_bits(if magnitude >= @infinity { moved | binary64.infinity() } else { moved })
+
+  // A subnormal has gained a hidden bit, and is half of what it should be.
+  hidden_bit = F64.from_bits(@rebias +% binary64.min_normal())
+  size = if magnitude < @min_normal { normal.mul_add(2.0, -hidden_bit) } else { normal }
+  if x == magnitude { size } else { -size }
+}
+
+simd fn fill<T: Carrier + Float + Ordered>(
+  format: Format,
+  outcome: Outcome,
+  edit out: NarrowRow<T>,
+) {
+  value = Decoder.of(format).value(outcome.bits)
+  out.values[0] = [T(value); group_size]
+  out.marks.fill(format, outcome)
+  out.bounds = if value.is_finite() {
+    Bounds { least: value.abs(), most: value.abs(), may_be_special: false }
+  } else {
+    Bounds {}
+  }
+}
+
+simd fn load<T: Carrier + Float + Ordered>(
+  format: Format,
+  values: [Group<Bits>],
+  groups: GroupCount,
+  edit out: NarrowRow<T>,
+) {
+  require groups <= values.size, groups <= out.values.size
+
+  decoder = Decoder.of(format)
+  for g in 0..groups {
+    var results = [T(0); group_size]
+    for k in 0..group_size { results[k] = T(decoder.value(values[g][k])) }
+    out.values[g] = results
+  }
+
+  out.marks.load(format, values, groups)
+  out.bounds = Bounds {}
+}
+
+// Finite values with the same exponent are evenly spaced.
+simd fn count_in_binade<T: Carrier + Float + Ordered>(
+  format: Format,
+  first: Bits,
+  groups: GroupCount,
+  edit out: NarrowRow<T>,
+) {
+  require groups <= out.values.size
+
+  decoder = Decoder.of(format)
+  start = decoder.value(first)
+  step = decoder.value(first + 1) - start
+  var next = [T(0); group_size]
+  for k in 0..group_size { next[k] = T(F64(k).mul_add(step, start)) }
+  for g in 0..groups {
+    out.values[g] = next
+    for k in 0..group_size { next[k] += T(step * F64(group_size)) }
+  }
+
+  out.marks.fill(format, Outcome { bits: first })
+  most = (start + step * F64(groups * group_size - 1)).abs()
+  out.bounds = Bounds { least: start.abs(), most, may_be_special: false }
+}
+
+simd fn compare<T: Carrier + Float + Ordered>(
+  left: NarrowRow<T>,
+  right: NarrowRow<T>,
+  groups: GroupCount,
+  edit out: Comparison,
+) {
+  if left.bounds.least > 0.0 or right.bounds.least > 0.0 {
+    out.differs[Int(Kind.zero_sign)] = row.no_lanes
+    for g in 0..groups {
+      (a, b) = (left.group(g), right.group(g))
+      out.differs[Int(Kind.value)][g] = bitmask_x16(k => a[k] != b[k])
+    }
+  } else {
+    for g in 0..groups {
+      (a, b) = (left.group(g), right.group(g))
+      out.differs[Int(Kind.value)][g] = bitmask_x16(k => a[k] != b[k])
+      out.differs[Int(Kind.zero_sign)][g] =
+        bitmask_x16(k => (a[k] == b[k]) & (not a[k].has_same_bits(b[k])))
+    }
+  }
+
+  out.settle(left.marks, right.marks)
+}
+
+// Returns bounds on an operation's results before they're rounded.
+inline fn exact_bounds(operation: Operation, a: Bounds, b: Bounds, c: Bounds) -> Bounds {
+  match operation {
+    :negate | :abs => a
+    :sqrt => Bounds { least: a.least.sqrt(), most: a.most.sqrt() }
+    :add | :subtract => sum_bounds(a, b)
+    :multiply => product_bounds(a, b)
+    :divide => Bounds {
+      least: if b.may_be_special or b.most == 0.0 { 0.0 } else { a.least / b.most },
+      most: if b.least == 0.0 { F64.infinity() } else { a.most / b.least },
+      may_be_special: a.may_be_special or b.may_be_special,
+    }
+    :fma => sum_bounds(product_bounds(a, b), c)
+  }
+}
+
+inline fn sum_bounds(a: Bounds, b: Bounds) -> Bounds {
+  Bounds {
+    least: if a.least > b.most {
+      a.least - b.most
+    } else if b.least > a.most {
+      b.least - a.most
+    } else {
+      0.0
+    },
+    most: a.most + b.most,
+    may_be_special: a.may_be_special or b.may_be_special,
+  }
+}
+
+inline fn product_bounds(a: Bounds, b: Bounds) -> Bounds {
+  Bounds {
+    least: a.least * b.least,
+    most: if a.most == 0.0 or b.most == 0.0 { 0.0 } else { a.most * b.most },
+    may_be_special: a.may_be_special or b.may_be_special,
+  }
+}
+
+// Which ends of the range an operation's results may reach. The top includes infinities and NaNs.
+data Ends { bottom: Bool, top: Bool }
+
+simd fn apply<T: Carrier + Float + Ordered>(
+  narrow: Narrow<T>,
+  operation: Operation,
+  a: NarrowRow<T>,
+  b: NarrowRow<T>,
+  c: NarrowRow<T>,
+  groups: GroupCount,
+  edit out: NarrowRow<T>,
+) {
+  exact = exact_bounds(operation, a.bounds, b.bounds, c.bounds)
+  (least, most) = (exact.least * (1.0 - narrow.slack), exact.most * (1.0 + narrow.slack))
+  (min_normal, overflow_limit) = (F64(narrow.min_normal), F64(narrow.overflow_limit))
+  ends = Ends { bottom: least < min_normal, top: exact.may_be_special or most >= overflow_limit }
+
+  // A sum that's below the normal range is exact, so it needs no rounding there.
+  top_only = Ends { bottom: false, top: ends.top }
+  match operation {
+    :negate => return change_sign(a, groups, edit out, x => -x)
+    :abs => return change_sign(a, groups, edit out, x => x.abs())
+    :sqrt => narrow.compute(ends, a, a, a, groups, edit out, (x, _, _) => Exact.of(x.sqrt()))
+    :add => narrow.compute(top_only, a, b, b, groups, edit out, (x, y, _) => sum(x, y))
+    :subtract => narrow.compute(top_only, a, b, b, groups, edit out, (x, y, _) => sum(x, -y))
+    :multiply => narrow.compute(ends, a, b, b, groups, edit out, (x, y, _) => Exact.of(x * y))
+    :divide => narrow.compute(ends, a, b, b, groups, edit out, (x, y, _) => quotient(x, y))
+    :fma => narrow.compute(ends, a, b, c, groups, edit out, (x, y, z) => fused(x, y, z))
+  }
+
+  out.marks.settle(a.marks, b.marks, c.marks)
+  out.bounds = Bounds {
+    least: if ends.bottom { 0.0 } else { least },
+    most: most.clamp(min_normal, overflow_limit),
+    may_be_special: ends.top and out.marks.has_special(groups),
+  }
+}
+
+inline fn change_sign<T: Float + Ordered>(
+  a: NarrowRow<T>,
+  groups: GroupCount,
+  edit out: NarrowRow<T>,
+  f: fn(T) -> T,
+) {
+  for g in 0..groups {
+    x = a.group(g)
+    edit result = out.values[g]
+    for k in 0..group_size { result[k] = f(x[k]) }
+  }
+
+  out.marks.copy_from(a.marks)
+  out.bounds = a.bounds
+}
+
+// A result in the carrier, which rounds to the format as the true one does. If the operation is a
+// sum, that may have lost a whole term, so the terms are kept too.
+data Exact<T> { value: T, terms: (T, T)? = none, has_zero_divisor: Bool = false }
+
+inline fn Exact.of<T: Plain>(value: T) -> Exact<T> { Exact { value } }
+
+inline fn sum<T: Float + Ordered>(x: T, y: T) -> Exact<T> { Exact { value: x + y, terms: (x, y) } }
+
+inline fn quotient<T: Float + Ordered>(x: T, y: T) -> Exact<T> {
+  Exact { value: x / y, has_zero_divisor: y == 0.0 }
+}
+
+// The product is exact, but it has too many bits for the sum to be rounded twice. The sum's error
+// is from Knuth's 2Sum.
+inline fn fused<T: Carrier + Float + Ordered>(x: T, y: T, z: T) -> Exact<T> {
+  product = x * y
+  total = product + z
+  z_part = total - product
+  Exact.of(total.to_odd((product - (total - z_part)) + (z - z_part)))
+}
+
+inline fn Exact.differs_from<T: Float + Ordered>(self, rounded: T) -> Bool {
+  (x, y) = @terms else return rounded != @value
+
+  // Taking away the larger term is exact, whichever that is.
+  (rounded - x != y) | (rounded - y != x)
+}
+
+// Naming each case gives it a loop of its own, with only the steps that it needs.
+inline fn Narrow.compute<T: Float + Ordered>(
+  self,
+  ends: Ends,
+  a: NarrowRow<T>,
+  b: NarrowRow<T>,
+  c: NarrowRow<T>,
+  groups: GroupCount,
+  edit out: NarrowRow<T>,
+  operation: fn(T, T, T) -> Exact<T>,
+) {
+  match (ends.bottom, ends.top) {
+    (false, false) => @each_lane(false, false, a, b, c, groups, edit out, operation)
+    (false, true) => @each_lane(false, true, a, b, c, groups, edit out, operation)
+    (true, false) => @each_lane(true, false, a, b, c, groups, edit out, operation)
+    (true, true) => @each_lane(true, true, a, b, c, groups, edit out, operation)
+  }
+}
+
+inline fn Narrow.each_lane<T: Float + Ordered>(
+  self,
+  has_bottom: Bool,
+  has_top: Bool,
+  a: NarrowRow<T>,
+  b: NarrowRow<T>,
+  c: NarrowRow<T>,
+  groups: GroupCount,
+  edit out: NarrowRow<T>,
+  operation: fn(T, T, T) -> Exact<T>,
+) {
+  require groups <= out.values.size
+
+  out.marks.clear_events()
+  for g in 0..groups {
+    (x, y, z) = (a.group(g), b.group(g), c.group(g))
+    var results = [T(0); group_size], events = Events {}
+    for k in 0..group_size {
+      exact = operation(x[k], y[k], z[k])
+      value = exact.value
+      rounded = if has_bottom { @round_near_zero(value) } else { @round_normal(value) }
+      overflows = has_top and value.abs() >= @overflow_limit
+      results[k] = if overflows { value * T.infinity() } else { rounded }
+      events.rounded |= lane_bit(k, exact.differs_from(rounded))
+      events.tiny |= lane_bit(k, value.abs() < @tiny_limit)
+      events.infinite |= lane_bit(k, overflows)
+      events.nan |= lane_bit(k, value.is_nan())
+      events.zero_divisor |= lane_bit(k, exact.has_zero_divisor)
+    }
+
+    out.values[g] = results
+    out.marks.inexact[g] = events.rounded
+    if has_bottom { out.marks.underflow[g] = events.tiny }
+    if has_top {
+      out.marks.nan[g] = events.nan
+      out.marks.infinite[g] = events.infinite
+      out.marks.divide_by_zero[g] = events.zero_divisor
+    }
+  }
+}
+
+// Adding a much larger number pushes the extra bits off the end. This is Veltkamp's splitting,
+// which gives ties to even (Boldo, "Pitfalls of a full floating-point proof").
+inline fn Narrow.round_normal<T: Float + Ordered>(self, value: T) -> T {
+  large = value.mul_add(@splitter, value)
+  large - (large - value)
+}
+
+// Subnormals are as far apart as the smallest normal values, so they're split like one of those.
+inline fn Narrow.round_near_zero<T: Float + Ordered>(self, value: T) -> T {
+  floor = @min_normal * 1.5
+  large = (if value.abs() > floor { value.abs() } else { floor }).mul_add(@splitter, value)
+  rounded = large - (large - value)
+  if rounded == 0.0 { value * 0.0 } else { rounded }
+}
