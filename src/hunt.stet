@@ -2,10 +2,15 @@
 import parallel
 import random { Rng }
 import ./arithmetic { Arithmetic }
+import ./batch { Batch }
 import ./difference { Kind }
 import ./format { Bits, Format, Scaled }
 import ./formula { Inputs, Rewrite }
 import ./rounding { round }
+import ./row {
+  Comparison, Lane, first_lane, group_size, has_lane, max_groups, max_lanes, verdict_count,
+}
+import ./rows { Plan, Rows }
 import ./simplicity
 import ./stretch { stretch }
 import ./tally { Candidate, Tally }
@@ -32,29 +37,89 @@ pub fn hunt(
     .map(kind => seeds.filter(seed => seed.kind == kind))
     .filter(group => not group.is_empty())
 
-  tallies = parallel.filled_by(part_count, part => {
-    var tally = Tally.new(), rng = random.stream(0, part)
-    for _ in part..draws by part_count {
-      inputs = if groups.is_empty() or rng.below(2) == 0 {
-        guess(format, rewrite.input_names.size, notable, edit rng)
-      } else {
-        group = groups[rng.below(groups.size)]
-        seed = group[rng.below(group.size)]
-        stretch(seed.inputs, seed.format, format, edit rng)
+  plan = Plan.for_batches(rewrite, arithmetic)
+  input_count = rewrite.input_names.size
+  found = parallel.filled_by(part_count, part => {
+    var sieve = Sieve.new()
+    var rng = random.stream(0, part)
+    var rows = Rows.new(plan)
+    var batch = Batch.new()
+    var remaining = max(draws - part, 0).ceil_div(part_count)
+    while remaining > 0 {
+      batch.clear()
+      for _ in 0..min(remaining, max_lanes) {
+        batch.push(
+          if groups.is_empty() or rng.below(2) == 0 {
+            guess(format, input_count, notable, edit rng)
+          } else {
+            group = groups[rng.below(groups.size)]
+            seed = group[rng.below(group.size)]
+            stretch(seed.inputs, seed.format, format, edit rng)
+          }
+        )
       }
 
-      outcomes = rewrite.evaluate(arithmetic, inputs)
-      tally.record(format, inputs, outcomes, simplicity.total_cost(format, inputs))
+      remaining -= batch.size
+      rows.compare(plan, batch)
+      sieve.record(format, input_count, batch, rows.comparison)
     }
 
-    tally
+    sieve.tally.candidates()
   })
 
-  tallies.flat_map(tally => tally.candidates())
+  found.flat_map(candidates => candidates)
+}
+
+// Keeps from the tally the many draws that are no simpler than an earlier one with the same
+// verdict.
+type Sieve {
+  tally: Tally,
+  // For each of `Comparison.verdicts`, the lowest cost so far.
+  lowest: [u32; verdict_count],
+}
+
+fn Sieve.new() -> Sieve {
+  Sieve { tally: Tally.new(), lowest: [u32.max_value(); verdict_count] }
+}
+
+simd fn Sieve.record(
+  edit self,
+  format: Format,
+  input_count: Size,
+  batch: Batch,
+  comparison: Comparison,
+) {
+  if first_lane(comparison.differing_lanes()) is none { return }
+
+  groups = batch.groups()
+  var costs = [[u32(0); group_size]; max_groups]
+  for i in 0..input_count {
+    simplicity.add_costs(format, batch.column(i)[..groups], edit costs)
+  }
+
+  for g in 0..groups {
+    verdicts = comparison.verdicts(g)
+    for k in 0..group_size {
+      (lane, cost) = (g * group_size + k, costs[g][k])
+      edit lowest = @lowest[verdicts[k] % verdict_count]
+      if cost < lowest and lane < batch.size {
+        lowest = cost
+        @offer(comparison, lane, batch.inputs(lane), cost)
+      }
+    }
+  }
+}
+
+fn Sieve.offer(edit self, comparison: Comparison, lane: Lane, inputs: Inputs, cost: Int) {
+  for kind in Kind.all {
+    if has_lane(comparison.differs[Int(kind)], lane) {
+      @tally.offer(comparison.raised_in(lane), Candidate { kind, cost, inputs })
+    }
+  }
 }
 
 // The format's special values and the formulas' constants, with the values on each side of them.
-fn notable_values(rewrite: Rewrite, format: Format) -> List<Bits> {
+pub fn notable_values(rewrite: Rewrite, format: Format) -> List<Bits> {
   var centers: List<Bits> = [
     0,
     format.min_normal(),
@@ -78,7 +143,7 @@ fn notable_values(rewrite: Rewrite, format: Format) -> List<Bits> {
 
 type Guess = notable | short | near_one | any_bits | near_previous
 
-fn guess(format: Format, input_count: Size, notable: [Bits], edit rng: Rng) -> Inputs {
+pub fn guess(format: Format, input_count: Size, notable: [Bits], edit rng: Rng) -> Inputs {
   var inputs: Inputs = [0, 0, 0], style = Guess.notable
   for i in 0..input_count {
     if i == 0 or rng.below(2) == 0 { style = Guess.all[rng.below(Guess.all.size)] }

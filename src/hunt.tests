@@ -1,5 +1,7 @@
-import ./format { binary32, binary64 }
+import ./awkward { any_formula }
+import ./format { binary16, binary32, binary64 }
 import ./formula
+import ./plain
 import ./sweep
 
 fn kinds_found(left: Str, right: Str, format: Format, seeds: [Seed] = []) -> List<Kind> {
@@ -39,4 +41,25 @@ test "stretching finds a difference that guessing misses" {
   seeds = census.candidates.map(found => Seed { format, kind: found.kind, inputs: found.inputs })
   expect kinds_found(left, right, binary64) == []
   expect kinds_found(left, right, binary64, seeds) == [:value, :flags]
+}
+
+fn expect_as_plain(rewrite: Rewrite, arithmetic: Arithmetic, draws: Size) {
+  tiny = Format { exponent_bits: 2, fraction_bits: 1 }
+  census = sweep.exhaust(rewrite, Arithmetic { format: tiny })
+  seeds =
+    census.candidates.map(found => Seed { format: tiny, kind: found.kind, inputs: found.inputs })
+  expect hunt(rewrite, arithmetic, seeds, draws) == plain.hunt(rewrite, arithmetic, seeds, draws)
+}
+
+test "a hunt finds what the plain one finds, over many batches" {
+  set_time_limit(120s)
+  (left, right) = each(("x * y + z", "fma(x, y, z)"), ("x / 3", "x * (1 / 3)"), ("x + y", "y + x"))
+  format = each(binary16, binary32, binary64)
+  expect_as_plain(formula.parse(left, right), Arithmetic { format }, 40_007)
+}
+
+test "a hunt finds what the plain one finds, for any formulas" (arithmetic: Arithmetic, seed: u32) {
+  var rng = random.new(seed)
+  rewrite = formula.parse("x + {any_formula(2, 3, edit rng)}", any_formula(1, 2, edit rng))
+  expect_as_plain(rewrite, arithmetic, rng.below(400))
 }

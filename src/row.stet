@@ -100,6 +100,34 @@ pub inline fn Comparison.raised_in(self, lane: Lane) -> Flags {
   flags
 }
 
+pub inline fn Comparison.differing_lanes(self) -> Mask {
+  var lanes = no_lanes
+  for kind in 0..kind_count {
+    for g in 0..max_groups { lanes[g] |= @differs[kind][g] }
+  }
+
+  lanes
+}
+
+pub const verdict_count = 1 << (kind_count + flag_count)
+
+// Returns a number for each lane of a group. Lanes have the same one if they're in the same masks.
+pub inline fn Comparison.verdicts(self, group: Int) -> Group<u32> {
+  var verdicts = [u32(0); group_size]
+  for i in 0..kind_count + flag_count {
+    mask = u32(if i < kind_count { @differs[i][group] } else { @raised[i - kind_count][group] })
+    for k in 0..group_size {
+      verdicts[k] = if mask & (u32(1) << k) != 0 {
+        verdicts[k] | (u32(1) << i)
+      } else {
+        verdicts[k]
+      }
+    }
+  }
+
+  verdicts
+}
+
 pub inline fn Comparison.lanes_raising(self, flags: Flags) -> Mask {
   var lanes = [u16.max_value(); max_groups]
   for flag in 0..flag_count {

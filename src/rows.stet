@@ -1,11 +1,10 @@
 // Evaluates the formulas on a row of inputs at once, by the quickest method that suits the format.
 import ./arithmetic { Arithmetic, Operation }
-import ./difference { kind_count }
-import ./format { Bits }
+import ./batch { Batch }
 import ./formula { Inputs, Rewrite, max_inputs }
 import ./narrow { Narrow }
 import ./rounding { Outcome }
-import ./row { Calculator, Comparison, Group, GroupCount, group_size, max_groups }
+import ./row { Calculator, Comparison, GroupCount }
 import ./tables { Tables }
 import ./wide { Wide }
 
@@ -13,6 +12,8 @@ type Method = tables(Tables) | in_f32(Narrow<F32>) | in_f64(Narrow<F64>) | wide(
 
 // A bit for each input.
 type InputSet = u8
+
+const every_input: InputSet = (1 << max_inputs) - 1
 
 // What the threads of one search share.
 pub type Plan {
@@ -45,6 +46,11 @@ pub fn Plan.for_counting(rewrite: Rewrite, arithmetic: Arithmetic) -> Plan {
   }
 
   Plan.new(rewrite, arithmetic, method, 1)
+}
+
+// For rows of any inputs.
+pub fn Plan.for_batches(rewrite: Rewrite, arithmetic: Arithmetic) -> Plan {
+  Plan.new(rewrite, arithmetic, computed(arithmetic), every_input)
 }
 
 fn computed(arithmetic: Arithmetic) -> Method {
@@ -127,11 +133,24 @@ pub fn Rows.new(plan: Plan) -> Rows {
 
 // Compares the formulas on the row that begins with these inputs.
 pub fn Rows.count_from(edit self, plan: Plan, first: Inputs, groups: GroupCount) {
+  @run(plan, :counting(first), groups)
+}
+
+// Compares the formulas on a batch. The rest of its last group is compared too.
+pub fn Rows.compare(edit self, plan: Plan, batch: Batch) {
+  require batch.size > 0
+
+  @run(plan, :listed(batch), batch.groups())
+}
+
+type Source = counting(Inputs) | listed(read Batch)
+
+fn Rows.run(edit self, plan: Plan, source: Source, groups: GroupCount) {
   match edit @machine {
-    :tables(machine) => machine.run(plan, first, groups, edit @comparison)
-    :in_f32(machine) => machine.run(plan, first, groups, edit @comparison)
-    :in_f64(machine) => machine.run(plan, first, groups, edit @comparison)
-    :wide(machine) => machine.run(plan, first, groups, edit @comparison)
+    :tables(machine) => machine.run(plan, source, groups, edit @comparison)
+    :in_f32(machine) => machine.run(plan, source, groups, edit @comparison)
+    :in_f64(machine) => machine.run(plan, source, groups, edit @comparison)
+    :wide(machine) => machine.run(plan, source, groups, edit @comparison)
   }
 
   @comparison.keep_only(groups)
@@ -144,7 +163,9 @@ type Machine<C: Calculator> {
   spare: C.Row,
   // The result of each step that's the same in every lane.
   uniform: List<Outcome>,
-  previous: (Inputs, GroupCount)?,
+  // The last row's first inputs, and its size, which is 0 until there has been one.
+  previous: Inputs = [0; max_inputs],
+  previous_groups: Size = 0,
 }
 
 fn Machine.new<C: Calculator>(plan: Plan, take calculator: C) -> Machine<C> {
@@ -155,27 +176,25 @@ fn Machine.new<C: Calculator>(plan: Plan, take calculator: C) -> Machine<C> {
 
   spare = calculator.new_row(false)
   uniform = List.filled(plan.places.size, Outcome { bits: 0 })
-  Machine { calculator, rows, spare, uniform, previous: none }
+  Machine { calculator, rows, spare, uniform }
 }
 
 // A step is only run again if an input that it depends on has changed.
 fn Machine.run<C: Calculator>(
   edit self,
   plan: Plan,
-  first: Inputs,
+  source: Source,
   groups: GroupCount,
   edit comparison: Comparison,
 ) {
-  var changed: InputSet? = none
-  if @previous is some((inputs, size)) and size == groups {
-    var set: InputSet = 0
-    for i in 0..max_inputs { set |= InputSet(first[i] != inputs[i]) << i }
-    changed = set
+  (first, changed) = match source {
+    :counting(inputs) => (inputs, @changed_inputs(inputs, groups))
+    :listed(_) => (@previous, every_input)
   }
 
   places = plan.places[..]
   for position, step in plan.rewrite.steps {
-    if changed is some(set) and plan.dependencies[position] & set == 0 { continue }
+    if @previous_groups > 0 and plan.dependencies[position] & changed == 0 { continue }
 
     place = places[position]
     if plan.is_uniform(position) {
@@ -185,6 +204,8 @@ fn Machine.run<C: Calculator>(
       (x, y, z) = (places[a], places[b], places[c])
       @calculator.apply(operation, @rows[x], @rows[y], @rows[z], groups, edit @spare)
       swap(edit @spare, edit @rows[place])
+    } else if step is :input(index) and source is :listed(batch) {
+      @calculator.load(batch.column(index), groups, edit @rows[place])
     } else {
       @calculator.count_up(first[0], groups, edit @rows[place])
     }
@@ -192,5 +213,15 @@ fn Machine.run<C: Calculator>(
 
   (left, right) = (places[plan.rewrite.left], places[plan.rewrite.right])
   @calculator.compare(@rows[left], @rows[right], groups, edit comparison)
-  @previous = (first, groups)
+  (@previous, @previous_groups) = (first, groups)
+}
+
+inline fn Machine.changed_inputs<C: Calculator>(
+  self,
+  first: Inputs,
+  groups: GroupCount,
+) -> InputSet {
+  var changed = if groups == @previous_groups { 0 } else { every_input }
+  for i in 0..max_inputs { changed |= InputSet(first[i] != @previous[i]) << i }
+  changed
 }

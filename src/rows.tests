@@ -4,7 +4,7 @@ import ./difference { Kind }
 import ./format { Format, bfloat16, binary16, binary32 }
 import ./formula { Outcomes }
 import ./rounding { Rounding }
-import ./row { has_lane }
+import ./row { group_size, has_lane }
 
 // Between them, these formats use every method.
 table Sample | format: Format {

@@ -25,23 +25,20 @@ pub fn Tally.new() -> Tally {
   Tally { differing: [0; kind_count], slots: [none; kind_count * slots_per_kind] }
 }
 
-// Of two candidates with the same cost, the earlier stays.
-pub inline fn Tally.record(
-  edit self,
-  format: Format,
-  inputs: Inputs,
-  outcomes: Outcomes,
-  cost: Int,
-) {
-  raised = outcomes.left.flags | outcomes.right.flags
+pub fn Tally.record(edit self, format: Format, inputs: Inputs, outcomes: Outcomes, cost: Int) {
   for kind in Kind.all {
     if not kind.separates(format, outcomes) { continue }
 
     @differing[Int(kind)] += 1
-    edit slot = @slots[slot_for(kind, raised)]
-    if slot is some(kept) and kept.cost <= cost { continue }
-    slot = Candidate { kind, cost, inputs }
+    @offer(outcomes.left.flags | outcomes.right.flags, Candidate { kind, cost, inputs })
   }
+}
+
+// Of two candidates with the same cost, the earlier stays.
+pub fn Tally.offer(edit self, raised: Flags, candidate: Candidate) {
+  edit slot = @slots[slot_for(candidate.kind, raised)]
+  if slot is some(kept) and kept.cost <= candidate.cost { return }
+  slot = candidate
 }
 
 // Records a row along which the first input counts up. Rows can come in any order, so of two
@@ -53,11 +50,7 @@ pub simd fn Tally.record_row(
   first: Inputs,
   edit costs: RowCosts,
 ) {
-  var remaining = no_lanes
-  for kind in 0..kind_count {
-    for g in 0..max_groups { remaining[g] |= comparison.differs[kind][g] }
-  }
-
+  var remaining = comparison.differing_lanes()
   if first_lane(remaining) is none { return }
 
   for kind in 0..kind_count { @differing[kind] += lane_count(comparison.differs[kind]) }
