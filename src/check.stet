@@ -1,10 +1,11 @@
 // Examines a rewrite in one format after another, from the tiniest up.
 import ./arithmetic { Arithmetic }
 import ./difference { Counterexample, Kind }
+import ./draws { Seed }
 import ./finding { Coverage, Finding }
 import ./format { Format, bfloat16, binary16, binary32, binary64 }
 import ./formula { Rewrite }
-import ./hunt { Seed, hunt }
+import ./hunt { hunt }
 import ./rounding { Rounding }
 import ./shrink
 import ./sweep { InputBits }

@@ -1,3 +1,4 @@
+import random
 import ./awkward { any_formula }
 import ./format { binary16, binary32, binary64 }
 import ./formula
@@ -20,15 +21,6 @@ test "guesses find differences at special values, and at the formulas' constants
   expect kinds_found("x + 0", "x", binary64) == [:zero_sign, :flags]
   expect kinds_found("x - 12345.678", "-(12345.678 - x)", binary64) == [:zero_sign]
   expect kinds_found("x / 10", "x * 0.1", binary32).has(:value)
-}
-
-test "a guess is always a value of its format" (format: Format, seed: u32) {
-  notable = notable_values(formula.parse("x + 1e30", "nan"), format)
-  var rng = random.new(seed)
-  for _ in 0..100 {
-    [x, y, z] = guess(format, 2, notable, edit rng)
-    expect x <= format.all_bits() and y <= format.all_bits() and z == 0
-  }
 }
 
 // These are the 2Sum algorithm's error term with its inputs in each order. They only differ if an

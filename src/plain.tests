@@ -1,37 +1,27 @@
 // The searches, one input at a time. The fast ones have to find exactly what these do.
-import random
+import random { Rng }
 import ./arithmetic { Arithmetic }
 import ./difference { Kind }
-import ./formula { Rewrite }
-import ./hunt { Seed, guess, notable_values }
+import ./formula { Inputs, Rewrite }
+import ./draws { Seed }
+import ./format { Bits, Format, Scaled }
+import ./guess { notable_values }
+import ./plain_stretch { stretch }
+import ./rounding { round }
 import ./simplicity { total_cost }
-import ./stretch { stretch }
 import ./tally { Candidate, Tally }
 
 pub fn hunt(
   rewrite: Rewrite,
   arithmetic: Arithmetic,
   seeds: [Seed],
-  draws: Size,
+  count: Size,
 ) -> List<Candidate> {
   format = arithmetic.format
-  notable = notable_values(rewrite, format)
-  groups = Kind.all
-    .map(kind => seeds.filter(seed => seed.kind == kind))
-    .filter(group => not group.is_empty())
-
   var candidates = List<Candidate>()
   for part in 0..16 {
-    var tally = Tally.new(), rng = random.stream(0, part)
-    for _ in part..draws by 16 {
-      inputs = if groups.is_empty() or rng.below(2) == 0 {
-        guess(format, rewrite.input_names.size, notable, edit rng)
-      } else {
-        group = groups[rng.below(groups.size)]
-        seed = group[rng.below(group.size)]
-        stretch(seed.inputs, seed.format, format, edit rng)
-      }
-
+    var tally = Tally.new()
+    for inputs in draws(rewrite, format, seeds, part, (count + 15 - part) / 16) {
       tally.record(format, inputs, rewrite.evaluate(arithmetic, inputs), total_cost(format, inputs))
     }
 
@@ -39,4 +29,57 @@ pub fn hunt(
   }
 
   candidates
+}
+
+pub fn draws(
+  rewrite: Rewrite,
+  format: Format,
+  seeds: [Seed],
+  stream: Int,
+  count: Size,
+) -> List<Inputs> {
+  notable = notable_values(rewrite, format)
+  groups = Kind.all
+    .map(kind => seeds.filter(seed => seed.kind == kind))
+    .filter(group => not group.is_empty())
+
+  var rng = random.stream(0, stream)
+  List.filled_by(count, _ => {
+    if groups.is_empty() or rng.below(2) == 0 {
+      guess(format, rewrite.input_names.size, notable, edit rng)
+    } else {
+      group = groups[rng.below(groups.size)]
+      seed = group[rng.below(group.size)]
+      stretch(seed.inputs, seed.format, format, edit rng)
+    }
+  })
+}
+
+type Guess = notable | short | near_one | any_bits | near_previous
+
+fn guess(format: Format, input_count: Size, notable: [Bits], edit rng: Rng) -> Inputs {
+  var inputs: Inputs = [0, 0, 0], style = Guess.notable
+  for i in 0..input_count {
+    if i == 0 or rng.below(2) == 0 { style = Guess.all[rng.below(Guess.all.size)] }
+    magnitude = match style {
+      :notable => notable[rng.below(notable.size)]
+      :short => {
+        significand = u64(1 + rng.below(1 << rng.below(12)))
+        round(format, :zero, 0, Scaled { significand, exponent: -rng.below(3) }).bits
+      }
+      :near_one => {
+        exponent = rng.between(-2, 1) * rng.below(format.fraction_bits + 3) - 62
+        round(format, :zero, 0, Scaled {
+          significand: (rng.next() >> 1) | (1 << 62),
+          exponent,
+        }).bits
+      }
+      :any_bits => rng.next()
+      :near_previous => inputs[max(i - 1, 0)] ^ (rng.next() >> (63 - rng.below(format.width())))
+    }
+
+    inputs[i] = format.sign(rng.next()) | format.magnitude(magnitude)
+  }
+
+  inputs
 }

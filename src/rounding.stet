@@ -102,3 +102,14 @@ pub inline fn shift_sticky(n: u64, count: Int) -> u64 {
   shift = min(count, 63)  // This already loses every bit.
   (n >> shift) | u64(n & ((u64(1) << shift) - 1) != 0)
 }
+
+// Rounds a magnitude toward zero, with no flags and no branches. Its significand's top bit is bit
+// 62, and `exponent` is that bit's.
+pub inline fn truncated(format: Format, significand: u64, exponent: Int) -> Bits {
+  require -10_000 <= exponent <= 10_000
+
+  binade = exponent - format.min_exponent()
+  kept = significand >> min(62 - format.fraction_bits - min(binade, 0), 63)
+  field = u64(min(max(binade, 0), 2 * format.bias())) <<% format.fraction_bits
+  min(field +% kept, format.max_finite())
+}

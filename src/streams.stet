@@ -78,7 +78,7 @@ pub inline fn Streams.word(self, cursor: Int, ahead: Int = 0) -> u64 {
 
 // Drops the first `count` words of each stream, and generates as many more.
 pub simd fn Streams.slide(edit self, count: Size) {
-  require count <= window
+  require count <= window, count % 2 == 0
 
   kept = window - count
   for i in 0..kept * stream_count { @words[i] = @words[i + count * stream_count] }

@@ -1,114 +1,244 @@
-// Stretches a bit pattern from a narrow format to a wider one, hoping to keep what made it fail.
+// Stretches bit patterns from narrow formats to a wider one, hoping to keep what made them fail.
 //
 // What matters in a fraction is usually at its two ends, so it's cut in two, and new bits go in the
 // gap. What matters in an exponent is usually its distance from some landmark, such as the point
 // of overflow, or the place where 1 runs out of precision.
-import random { Rng }
-import ./format { Bits, Format, Scaled }
-import ./formula { Inputs }
-import ./rounding { round }
+//
+// Patterns are queued, and then stretched side by side in vector lanes.
+import ./batch { Batch, Place }
+import ./format { Bits, Format }
+import ./rounding { truncated }
+import ./streams { Generator, is_first_of, lane_below }
 
-// What goes in a fraction's gap. `neighbor` continues the bit before the gap, and `repeat` goes on
-// with the whole part before it, as in 1/3.
-type Filler = zeros | ones | neighbor | repeat | noise
+// A landmark is an exponent that plays the same part in every format: so many halves of the
+// exponent range, and so many lengths of the significand, away from 0. Each number is drawn from
+// nine choices. The first is counted twice, and stands second here (see `pick`).
+const half_ranges: [Int; 8] = [1, 0, 0, -2, -2, 2, 2, -1]
+const precisions: [Int; 8] = [2, 0, 0, 0, -1, -1, 1, -2]
 
-// `kept` is the number of fraction bits that stay before the gap.
-data Cut { kept: Size, filler: Filler }
+// A landmark's number is 8 times its position in the first list, plus its position in the second.
+const origin: u64 = 8 * 1 + 1
 
-// An exponent that plays the same part in every format: so many halves of the exponent range, and
-// so many lengths of the significand, away from 0.
-data Landmark { half_ranges: Int, precisions: Int }
-
-fn Landmark.exponent(self, format: Format) -> Int {
-  @half_ranges * format.bias() / 2 + @precisions * (format.fraction_bits + 1)
+// Draws a number below 9, and returns 1 in place of 0, and 0 in place of 8.
+inline fn pick(word: u64) -> u64 {
+  raised = max(word, u64.max_value() / 9 + 1)
+  (raised +% (raised >> 3)) >> 61
 }
 
-// Returns one of the many ways to stretch these inputs.
-pub fn stretch(inputs: Inputs, from: Format, to: Format, edit rng: Rng) -> Inputs {
+// Returns a bit for each landmark that's near an exponent.
+fn nearby_landmarks(format: Format, exponent: Int) -> u64 {
+  var nearby: u64 = 0
+  for i, halves in half_ranges {
+    for j, lengths in precisions {
+      landmark = halves * format.bias() / 2 + lengths * (format.fraction_bits + 1)
+      nearby |= u64((exponent - landmark).abs() <= 2) << (8 * i + j)
+    }
+  }
+
+  nearby
+}
+
+// A value of a narrow format, taken apart once for all the times that it's stretched.
+pub type Pattern {
+  // An ordinary value's fraction. Any other has only one way to be stretched, and this is the
+  // result.
+  bits: Bits,
+  nearby: u64,
+  // This is 0 unless the value is ordinary.
+  facts: u64,
+}
+
+// Small numbers are packed into one word, so that there's less to copy to the queue.
+table Fact     | at: Int | width: Int {
+  place        | 0       | 12
+  // How far a subnormal's fraction has to move to become a whole significand.
+  lead         | 12      | 6
+  narrow_bits  | 18      | 6
+  // How much larger the wide format's half range is.
+  range_growth | 24      | 10
+  // This has `exponent_offset` added.
+  exponent     | 34      | 12
+  is_negative  | 46      | 1
+}
+
+const exponent_offset = 2048
+
+inline fn Fact.packed(self, value: Int) -> u64 { u64(value) << @at }
+inline fn Fact.of(self, facts: u64) -> Int { Int((facts >> @at) & ((u64(1) << @width) - 1)) }
+
+pub fn Pattern.new(x: Bits, from: Format, to: Format) -> Pattern {
   require from.fits_in(to)
 
-  // Inputs that were equal, or nearly so, only stay that way if they're stretched alike.
-  shared_cut = any_cut(from, edit rng)
-  shared_seed = rng.next()
-  var stretched = inputs
-  for edit x in stretched {
-    cut = if rng.below(3) > 0 { shared_cut } else { any_cut(from, edit rng) }
-    var choices = random.new(if rng.below(3) > 0 { shared_seed } else { rng.next() })
-    x = stretch_value(x, from, to, cut, edit choices)
+  if not from.is_ordinary(x) {
+    sign = if from.is_negative(x) { to.sign_bit() } else { 0 }
+    fraction = from.fraction(x) << (to.fraction_bits - from.fraction_bits)
+    bits = if from.is_zero(x) { sign } else { sign | to.infinity() | fraction }
+    return Pattern { bits, nearby: 0, facts: 0 }
   }
 
-  stretched
+  stored = from.unpack(x)
+  number = stored.with_top_bit(from.fraction_bits)
+  exponent = number.exponent + from.fraction_bits
+  facts = Fact.lead.packed(stored.exponent - number.exponent)
+    | Fact.narrow_bits.packed(from.fraction_bits)
+    | Fact.range_growth.packed(to.bias() / 2 - from.bias() / 2)
+    | Fact.exponent.packed(exponent + exponent_offset)
+    | Fact.is_negative.packed(Int(from.is_negative(x)))
+  Pattern { bits: from.fraction(x), nearby: nearby_landmarks(from, exponent), facts }
 }
 
-fn any_cut(format: Format, edit rng: Rng) -> Cut {
-  Cut { kept: rng.below(format.fraction_bits + 1), filler: Filler.all[rng.below(Filler.all.size)] }
+// The random words that choose one of the many ways to stretch a pattern.
+pub data Choices {
+  // How many fraction bits stay before the gap, and what goes in it.
+  cut: u64,
+  filler: u64,
+  // This seeds a generator for the other choices.
+  seed: u64,
 }
 
-fn stretch_value(x: Bits, from: Format, to: Format, cut: Cut, edit rng: Rng) -> Bits {
-  sign = if from.is_negative(x) { to.sign_bit() } else { 0 }
-  if from.is_zero(x) { return sign }
-  if not from.is_finite(x) {
-    return sign | to.infinity() | (from.fraction(x) << (to.fraction_bits - from.fraction_bits))
+pub const capacity = 576
+
+const lanes = 8
+
+type Column = [u64; capacity]
+
+type Queue {
+  bits: Column,
+  nearby: Column,
+  facts: Column,
+  cuts: Column,
+  fillers: Column,
+  seeds: Column,
+}
+
+pub type Stretcher { to: Format, queue: Box<Queue>, size: Size where it <= capacity }
+
+pub fn Stretcher.new(to: Format) -> Stretcher {
+  empty: Column = [0; capacity]
+  queue = Queue {
+    bits: empty,
+    nearby: empty,
+    facts: empty,
+    cuts: empty,
+    fillers: empty,
+    seeds: empty,
   }
 
-  // A subnormal is stretched either as the bits that it's stored in, or as a number like any other.
-  if from.exponent_field(x) == 0 and rng.below(2) == 0 {
-    return sign | stretch_fraction(from.fraction(x), from, to, cut, edit rng)
-  }
-
-  number = from.unpack(x).with_top_bit(from.fraction_bits)
-  exponent = stretch_exponent(number.exponent + from.fraction_bits, from, to, edit rng)
-  fraction = stretch_fraction(from.fraction(number.significand), from, to, cut, edit rng)
-  wide = Scaled { significand: to.min_normal() | fraction, exponent: exponent - to.fraction_bits }
-  round(to, :zero, sign, wide).bits
+  Stretcher { to, queue: Box.of(queue), size: 0 }
 }
 
-fn stretch_fraction(fraction: u64, from: Format, to: Format, cut: Cut, edit rng: Rng) -> u64 {
-  gap = to.fraction_bits - from.fraction_bits
-  tail_size = from.fraction_bits - cut.kept
-  head = fraction >> tail_size
-  tail = fraction - (head << tail_size)
+// The result is in its place by the time that `finish` returns. Whether a pattern is ordinary is
+// hard to predict, so each goes in both the batch and the queue, and only stays in the right one.
+pub inline fn Stretcher.add(
+  edit self,
+  pattern: Pattern,
+  choices: Choices,
+  place: Place,
+  edit batch: Batch,
+) {
+  require @size < capacity
 
-  // The gap is filled from the top of this word.
-  filling: u64 = match cut.filler {
-    :zeros => 0
-    :ones => u64.max_value()
-    :neighbor => if head & 1 == 1 { u64.max_value() } else { 0 }
-    :repeat => repeated(head, cut.kept)
-    :noise => rng.next()
-  }
-
-  (((head << gap) | (filling >> 1 >> (63 - gap))) << tail_size) | tail
+  batch.set(place, pattern.bits)
+  i = @size
+  @queue.bits[i] = pattern.bits
+  @queue.nearby[i] = pattern.nearby
+  @queue.facts[i] = pattern.facts | Fact.place.packed(place)
+  @queue.cuts[i] = choices.cut
+  @queue.fillers[i] = choices.filler
+  @queue.seeds[i] = choices.seed
+  @size += Int(pattern.facts != 0)
 }
 
-// Fills a word with copies of a pattern, starting at the top.
-fn repeated(pattern: u64, size: Size) -> u64 {
-  if size == 0 { return 0 }
-
-  var word = pattern << (64 - size), filled = size
-  while filled < 64 {
-    word |= word >> filled
-    filled *= 2
-  }
-
-  word
-}
-
-// Moves an exponent along with a landmark that's near it. Landmarks crowd together in a tiny
-// format, so there's no telling which one mattered, and it's drawn at random. If a few draws find
-// none nearby, the exponent stays as it is.
-fn stretch_exponent(exponent: Int, from: Format, to: Format, edit rng: Rng) -> Int {
-  half_ranges = [0, 0, 0, -2, -2, 2, 2, -1, 1]
-  precisions = [0, 0, 0, 0, -1, -1, 1, -2, 2]
-  for _ in 0..6 {
-    landmark = Landmark {
-      half_ranges: half_ranges[rng.below(half_ranges.size)],
-      precisions: precisions[rng.below(precisions.size)],
+pub simd fn Stretcher.finish(edit self, edit batch: Batch) {
+  to = @to
+  edit queue = @queue
+  for step in 0..(@size + lanes - 1) / lanes {
+    var results = [Bits(0); lanes]
+    for k in 0..lanes {
+      i = step * lanes + k
+      pattern = Pattern { bits: queue.bits[i], nearby: queue.nearby[i], facts: queue.facts[i] }
+      choices = Choices { cut: queue.cuts[i], filler: queue.fillers[i], seed: queue.seeds[i] }
+      results[k] = stretched(pattern, choices, to)
     }
 
-    distance = exponent - landmark.exponent(from)
-    if distance.abs() <= 2 { return landmark.exponent(to) + distance }
+    for k in 0..lanes { queue.bits[step * lanes + k] = results[k] }
   }
 
-  exponent
+  for i in 0..@size { batch.set(Fact.place.of(queue.facts[i]), queue.bits[i]) }
+  @size = 0
+}
+
+// Lanes past the end of the queue hold leftovers, so this has to accept any bits.
+inline fn stretched(pattern: Pattern, choices: Choices, to: Format) -> Bits {
+  facts = pattern.facts
+  (lead, narrow_bits) = (Fact.lead.of(facts), Fact.narrow_bits.of(facts))
+  gap = max(to.fraction_bits - narrow_bits, 0)
+
+  // A subnormal is stretched either as the bits that it's stored in, or as a number like any other.
+  var generator = Generator.new(choices.seed)
+  var after_toss = copy generator
+  is_as_stored = (lead > 0) & is_first_of(after_toss.next(), 2)
+  if lead > 0 { generator = copy after_toss }
+
+  // The exponent moves along with a landmark that's near it. Landmarks crowd together in a tiny
+  // format, so there's no telling which one mattered, and it's drawn at random. If a few draws find
+  // none nearby, the exponent stays as it is. `noise` ends as the word after the last one used.
+  var word = generator.next(), noise = word, landmark = origin, is_settled = is_as_stored
+  for _ in 0..6 {
+    drawn = 8 * pick(word) + pick(generator.next())
+    word = generator.next()
+    is_near = (pattern.nearby >> Int(drawn)) & 1 == 1
+    noise = if is_settled { noise } else { word }
+    landmark = if is_near & (not is_settled) { drawn } else { landmark }
+    is_settled |= is_near
+  }
+
+  exponent = Fact.exponent.of(facts)
+    - exponent_offset
+    + half_ranges[Int(landmark >> 3) & 7] * Fact.range_growth.of(facts)
+    + precisions[Int(landmark & 7)] * gap
+
+  // These fractions are at the top of their words.
+  stored = pattern.bits <<% ((64 - narrow_bits) & 63)
+  wide =
+    with_gap(if is_as_stored { stored } else { stored <<% lead }, narrow_bits, gap, choices, noise)
+  magnitude = if is_as_stored {
+    wide >> (64 - to.fraction_bits)
+  } else {
+    truncated(to, (1 << 62) | (wide >> 2), exponent)
+  }
+
+  if Fact.is_negative.of(facts) == 1 { magnitude | to.sign_bit() } else { magnitude }
+}
+
+// Cuts a fraction of `size` bits in two, and fills the gap with zeros, ones, more of the bit before
+// it, copies of the whole part before it as in 1/3, or noise.
+inline fn with_gap(fraction: u64, size: Int, gap: Int, choices: Choices, noise: u64) -> u64 {
+  require 0 <= size < 64, 0 <= gap < 64
+
+  ones = u64.max_value()
+  kept = Int(lane_below(choices.cut, u32(size + 1)) & 63)
+  tail = fraction & (ones >> kept)
+  head = fraction ^ tail
+
+  // The last bit of the word can be wrong, but no gap reaches it.
+  var repeated = head
+  for doubling in 0..6 { repeated |= repeated >> min(kept << doubling, 63) }
+
+  neighbor = if (head >> 1) & ((1 << 63) >> kept) != 0 { ones } else { 0 }
+  fifth = ones / 5
+  filler = choices.filler
+  filling = if filler > 4 * fifth {
+    noise
+  } else if filler > 3 * fifth {
+    repeated
+  } else if filler > 2 * fifth {
+    neighbor
+  } else if filler > fifth {
+    ones
+  } else {
+    0
+  }
+
+  head | ((filling & ~(ones >> gap)) >> kept) | (tail >> gap)
 }

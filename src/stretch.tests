@@ -1,14 +1,69 @@
+import random
+import random { Rng }
 import ./arithmetic { Arithmetic }
+import ./awkward { awkward_value }
+import ./batch { place_of }
 import ./difference { Kind }
 import ./format { binary64 }
-import ./formula
+import ./formula { Inputs }
+import ./plain_stretch { Filler }
 
 const e4m3 = Format { exponent_bits: 4, fraction_bits: 3 }
 
+// Chooses as a hunt does.
+fn stretch(inputs: Inputs, from: Format, to: Format, edit rng: Rng) -> Inputs {
+  var stretcher = Stretcher.new(to), batch = Batch.new()
+  shared = Choices { cut: rng.next(), filler: rng.next(), seed: rng.next() }
+  for i, x in inputs {
+    (cut, filler) = if rng.below(3) > 0 {
+      (shared.cut, shared.filler)
+    } else {
+      (rng.next(), rng.next())
+    }
+
+    seed = if rng.below(3) > 0 { shared.seed } else { rng.next() }
+    stretcher.add(
+      Pattern.new(x, from, to),
+      Choices { cut, filler, seed },
+      place_of(i, 0),
+      edit batch,
+    )
+  }
+
+  stretcher.finish(edit batch)
+  batch.inputs(0)
+}
+
+fn widest_of(a: Format, b: Format) -> Format {
+  Format {
+    exponent_bits: max(a.exponent_bits, b.exponent_bits),
+    fraction_bits: max(a.fraction_bits, b.fraction_bits),
+  }
+}
+
+test "patterns are stretched as the plain version stretches them" (
+  a: Format,
+  b: Format,
+  seed: u32,
+) {
+  var values = random.new(seed), ours = random.stream(seed, 1), theirs = random.stream(seed, 1)
+  to = widest_of(a, b)
+  for _ in 0..50 {
+    inputs = [
+      awkward_value(a, edit values),
+      awkward_value(a, edit values),
+      values.next() & a.all_bits(),
+    ]
+    expect stretch(inputs, a, to, edit ours) == plain_stretch.stretch(inputs, a, to, edit theirs)
+  }
+}
+
+// Returns a word from the middle of those that make this choice out of so many.
+fn word_for(choice: Int, count: u64) -> u64 { u64.max_value() / (2 * count) * u64(2 * choice + 1) }
+
 fn fraction_in_e4m8(fraction: u64, kept: Size, filler: Filler) -> u64 {
-  var rng = random.new(0)
-  e4m8 = Format { exponent_bits: 4, fraction_bits: 8 }
-  stretch_fraction(fraction, e4m3, e4m8, Cut { kept, filler }, edit rng)
+  choices = Choices { cut: word_for(kept, 4), filler: word_for(Int(filler), 5), seed: 0 }
+  with_gap(fraction << 61, 3, 5, choices, 0) >> 56
 }
 
 test fraction_in_e4m8 {
@@ -42,11 +97,7 @@ test "a stretched value is in its format, and keeps its sign and class" (
   b: Format,
   seed: u32,
 ) {
-  to = Format {
-    exponent_bits: max(a.exponent_bits, b.exponent_bits),
-    fraction_bits: max(a.fraction_bits, b.fraction_bits),
-  }
-
+  to = widest_of(a, b)
   var rng = random.new(seed)
   for _ in 0..200 {
     x = rng.next() & a.all_bits()
@@ -60,7 +111,7 @@ test "a stretched value is in its format, and keeps its sign and class" (
 
 test "a counterexample that needs a product to underflow survives stretching" {
   rewrite = formula.parse("x * y + 0", "fma(x, y, 0)")
-  tiny: Inputs = [0x10, 0x90, 0]  // 2^-5 and -2^-5
+  tiny: formula.Inputs = [0x10, 0x90, 0]  // 2^-5 and -2^-5
   expect difference.confirm(rewrite, Arithmetic { format: e4m3 }, Kind.zero_sign, tiny) is not none
 
   var rng = random.new(0), survivors = 0

@@ -1,0 +1,50 @@
+import random
+import ./awkward { awkward_value }
+import ./formula
+import ./plain
+
+// Returns each stream's draws.
+fn all_draws(
+  rewrite: Rewrite,
+  format: Format,
+  seeds: [Seed],
+  counts: [Size; stream_count],
+) -> List<List<Inputs>> {
+  seedbed = Seedbed.new(seeds, format)
+  var drawer = Drawer.new(rewrite, format, 4, counts)
+  var found = List.filled(stream_count, List<Inputs>())
+  while drawer.refill(seedbed) {
+    for lane in 0..drawer.batch.size { found[drawer.sources[lane]].push(drawer.batch.inputs(lane)) }
+  }
+
+  found
+}
+
+test "a guess is always a value of its format" (format: Format) {
+  for draws in all_draws(formula.parse("x + 1e30", "y * nan"), format, [], [100; stream_count]) {
+    for [x, y, z] in draws {
+      expect x <= format.all_bits() and y <= format.all_bits() and z == 0
+    }
+  }
+}
+
+test "the draws are the plain version's" (format: Format, seed: u32) {
+  var rng = random.new(seed)
+  input_count = 1 + rng.below(3)
+  rewrite = formula.parse(["x", "x + y", "x + y + z"][input_count - 1], "0.1")
+  seeds = List.filled_by(rng.below(3) * rng.below(10), _ => {
+    from = Format {
+      exponent_bits: rng.between(2, format.exponent_bits),
+      fraction_bits: rng.between(1, format.fraction_bits),
+    }
+
+    var inputs: Inputs = [0, 0, 0]
+    for i in 0..input_count { inputs[i] = awkward_value(from, edit rng) }
+    Seed { format: from, kind: Kind.all[rng.below(3)], inputs }
+  })
+
+  counts: [Size; stream_count] = [rng.below(800), rng.below(400), rng.below(400), rng.below(2)]
+  for stream, draws in all_draws(rewrite, format, seeds, counts) {
+    expect draws == plain.draws(rewrite, format, seeds, 4 + stream, counts[stream])
+  }
+}
