@@ -5,7 +5,7 @@ import ./draws { Seed }
 import ./finding { Coverage, Finding }
 import ./format { Format, bfloat16, binary16, binary32, binary64 }
 import ./formula { Rewrite }
-import ./hunt { hunt }
+import ./hunt { Hunter }
 import ./rounding { Rounding }
 import ./shrink
 import ./sweep { InputBits }
@@ -36,9 +36,10 @@ pub data Settings {
 // Returns a finding for each of the settings' formats, narrowest first.
 pub fn check(rewrite: Rewrite, settings: Settings) -> List<Finding> {
   var findings = List<Finding>(), seeds = List<Seed>()
+  var hunter = Hunter.new(rewrite, settings.draws)
   for format in formats_to_search(rewrite, settings) {
     arithmetic = Arithmetic { format, rounding: settings.rounding }
-    (coverage, candidates) = search(rewrite, arithmetic, settings, seeds)
+    (coverage, candidates) = search(rewrite, arithmetic, settings, seeds, edit hunter)
     for candidate in candidates {
       seeds.push(Seed { format, kind: candidate.kind, inputs: candidate.inputs })
     }
@@ -71,6 +72,7 @@ fn search(
   arithmetic: Arithmetic,
   settings: Settings,
   seeds: [Seed],
+  edit hunter: Hunter,
 ) -> (Coverage, List<Candidate>) {
   claim if result.0 is :every_input(census) {
     census.tried == 1 << (rewrite.input_names.size * arithmetic.format.width())
@@ -82,7 +84,7 @@ fn search(
   }
 
   narrower = seeds.filter(seed => seed.format.fits_in(arithmetic.format))
-  found = hunt(rewrite, arithmetic, narrower, settings.draws)
+  found = hunter.hunt(arithmetic, narrower)
   (:sample(settings.draws), found + shrink.shrink_all(rewrite, arithmetic, found))
 }
 

@@ -1,14 +1,16 @@
-// Draws a hunt's inputs from several streams of random words at once.
+// Draws a hunt's inputs from eight streams of random words, a lane for each.
 //
-// How many words a draw takes depends on the words, so a stream has to be read in order. Only that
-// is done here. The values are made later and in bulk, by the Guesser and the Stretcher.
-import ./batch { Batch, place_of }
+// How many words a draw takes depends on the words. So the streams go through every word that a
+// draw could take, and each only moves on at those that its own draw does take. The values are then
+// made in bulk, by the Guesser and the Stretcher.
+import masks
+import ./batch { Batch }
 import ./difference { Kind }
 import ./format { Format }
 import ./formula { Inputs, Rewrite, max_inputs }
-import ./guess { Guesser, Style, style_count }
-import ./row { Lane, max_lanes }
-import ./streams { Stream, Streams, below, is_first_of, stream_count, window }
+import ./guess { GuessWords, Guesser, Vector, lanes, takes_second_word, takes_third_word }
+import ./row { max_lanes }
+import ./streams { Generator, choose, is_in_first, switch }
 import ./stretch { Choices, Pattern, Stretcher }
 
 // A counterexample from a narrower format.
@@ -33,148 +35,241 @@ pub fn Seedbed.new(seeds: [Seed], to: Format) -> Seedbed {
   Seedbed { groups }
 }
 
-// No draw takes more words than this.
-const margin = 22
+// Eight generators. Each turn makes a draw from every one.
+pub type Streams { a: Vector, b: Vector, c: Vector, d: Vector }
 
-// A draw only begins before this cursor.
-const limit = (window - margin) * stream_count
+const zeros: Vector = [0; lanes]
+
+pub fn Streams.of(generators: [Generator]) -> Streams {
+  require generators.size == lanes
+
+  var streams = Streams { a: zeros, b: zeros, c: zeros, d: zeros }
+  for k, generator in generators { streams.set(k, generator) }
+  streams
+}
+
+pub inline fn Streams.get(self, k: Int) -> Generator {
+  Generator { a: @a[k], b: @b[k], c: @c[k], d: @d[k] }
+}
+
+inline fn Streams.set(edit self, k: Int, generator: Generator) {
+  (@a[k], @b[k], @c[k], @d[k]) = (generator.a, generator.b, generator.c, generator.d)
+}
+
+// The words that say which draws stretch a seed, and which seed.
+data SeedWords { stretches: Vector = zeros, group: Vector = zeros, member: Vector = zeros }
+
+// The words that say how one input of a seed is stretched.
+data StretchWords { cut: Vector = zeros, filler: Vector = zeros, seed: Vector = zeros }
+
+// Reads the words of one turn, and passes on each input's. Half of the draws stretch a seed, if
+// there are any.
+inline fn Streams.take_turn(
+  edit self,
+  has_seeds: Bool,
+  input_count: Size,
+  visit: fn(Int, GuessWords, StretchWords),
+) -> SeedWords {
+  var which = SeedWords {}, shared = StretchWords {}, style = zeros
+  if has_seeds {
+    for k in 0..lanes {
+      var generator = @get(k)
+      stretching = switch(not is_in_first(generator.next(), 1, 2))
+      which.stretches[k] = stretching
+      which.group[k] = generator.next_where(stretching)
+      which.member[k] = generator.next_where(stretching)
+      shared.cut[k] = generator.next_where(stretching)
+      shared.filler[k] = generator.next_where(stretching)
+      shared.seed[k] = generator.next_where(stretching)
+      @set(k, generator)
+    }
+  }
+
+  for i in 0..input_count {
+    var first = zeros, second = zeros, third = zeros, sign = zeros, own = StretchWords {}
+    is_later = switch(i > 0)
+    for k in 0..lanes {
+      var generator = @get(k)
+      (stretching, guessing) = (which.stretches[k], ~which.stretches[k])
+
+      // Inputs that were equal, or nearly so, only stay that way if they're stretched alike. So
+      // each has only one chance in three of its own cut, and the same of its own seed. A guess
+      // after the first has an even chance of its own style.
+      toss = generator.next_where(stretching | is_later)
+      has_cut = stretching & switch(is_in_first(toss, 1, 3))
+      has_style = guessing & (~is_later | switch(is_in_first(toss, 1, 2)))
+      cut_or_style = generator.next_where(has_cut | has_style)
+      style[k] = choose(has_style, cut_or_style, style[k])
+      first[k] = generator.next_where(has_cut | guessing)
+      second[k] = generator.next_where(stretching | switch(takes_second_word(style[k])))
+      has_seed = stretching & switch(is_in_first(second[k], 1, 3))
+      third[k] = generator.next_where(has_seed | (guessing & switch(takes_third_word(style[k]))))
+      sign[k] = generator.next_where(guessing)
+      @set(k, generator)
+
+      own.cut[k] = choose(has_cut, cut_or_style, shared.cut[k])
+      own.filler[k] = choose(has_cut, first[k], shared.filler[k])
+      own.seed[k] = choose(has_seed, third[k], shared.seed[k])
+    }
+
+    visit(i, GuessWords { style, first, second, third, sign }, own)
+  }
+
+  // A stretch takes words for all three inputs, however many the formulas have.
+  if has_seeds {
+    for _ in input_count..max_inputs {
+      for k in 0..lanes {
+        var generator = @get(k)
+        stretching = which.stretches[k]
+        has_cut = stretching & switch(is_in_first(generator.next_where(stretching), 1, 3))
+        _ = generator.next_where(has_cut)
+        _ = generator.next_where(has_cut)
+        has_seed = stretching & switch(is_in_first(generator.next_where(stretching), 1, 3))
+        _ = generator.next_where(has_seed)
+        @set(k, generator)
+      }
+    }
+  }
+
+  which
+}
+
+// Returns the streams as they'll be after so many turns, which is the same in every format.
+pub simd fn Streams.after(self, turns: Size, has_seeds: Bool, input_count: Size) -> Streams {
+  var streams = copy self
+  if has_seeds {
+    for _ in 0..turns {
+      _ = streams.take_turn(true, input_count, (_, _, _) => {})
+    }
+  } else {
+    for _ in 0..turns {
+      _ = streams.take_turn(false, input_count, (_, _, _) => {})
+    }
+  }
+
+  streams
+}
+
+// The stretches of this many draws are queued at a time.
+const chunk_size = 64
+const chunk_turns = chunk_size / lanes
+
+type Column = [Vector; chunk_turns]
+
+const blank: Column = [zeros; chunk_turns]
+
+type Chunk {
+  // A bit for each draw that stretches a seed.
+  stretches: u64 = 0,
+  groups: Column = blank,
+  members: Column = blank,
+  cuts: [Column; max_inputs] = [blank; max_inputs],
+  fillers: [Column; max_inputs] = [blank; max_inputs],
+  seeds: [Column; max_inputs] = [blank; max_inputs],
+}
 
 pub type Drawer {
   input_count: Size where it <= max_inputs,
   streams: Streams,
-  // For each stream, where its next draw begins, and how many it has left to make.
-  cursors: [Int; stream_count],
-  remaining: [Size; stream_count],
+  remaining: Size,
+  chunk: Box<Chunk>,
   guesser: Guesser,
   stretcher: Stretcher,
+  // The streams take turns along this.
   pub readonly batch: Batch,
-  // Which stream each of the batch's draws came from.
-  pub readonly sources: [u8; max_lanes],
 }
 
-// Makes the given numbers of draws from consecutive streams.
-pub fn Drawer.new(
-  rewrite: Rewrite,
-  format: Format,
-  first_stream: Size,
-  counts: [Size; stream_count],
-) -> Drawer {
-  var streams = Streams.new(first_stream), cursors = [0; stream_count]
-  streams.slide(window)
-  for stream in 0..stream_count { cursors[stream] = stream }
+// Makes `count` draws in all.
+pub fn Drawer.new(rewrite: Rewrite, format: Format, streams: Streams, count: Size) -> Drawer {
   Drawer {
     input_count: rewrite.input_names.size,
     streams,
-    cursors,
-    remaining: counts,
+    remaining: count,
+    chunk: Box.of(Chunk {}),
     guesser: Guesser.new(rewrite, format),
     stretcher: Stretcher.new(format),
     batch: Batch.new(),
-    sources: [0; max_lanes],
   }
 }
 
 // Fills the batch with the next draws, and returns false if there are none.
 pub fn Drawer.refill(edit self, seedbed: Seedbed) -> Bool {
-  @batch.clear()
-  while @batch.size < max_lanes and @remaining.any(count => count > 0) {
-    match @input_count {
-      1 => @read_window(1, seedbed)
-      2 => @read_window(2, seedbed)
-      else => @read_window(max_inputs, seedbed)
-    }
-
-    @guesser.finish(@streams, edit @batch)
-    @stretcher.finish(edit @batch)
-    if @batch.size < max_lanes { @slide() }
+  @batch.size = min(@remaining, max_lanes)
+  @remaining -= @batch.size
+  has_seeds = not seedbed.groups.is_empty()
+  for start in 0..@batch.size by chunk_size {
+    @draw_chunk(has_seeds, start / lanes, min(@batch.size - start, chunk_size).ceil_div(lanes))
+    if @stretcher.room() < max_inputs * chunk_size { @stretcher.finish(edit @batch) }
+    queue_stretches(@chunk, seedbed, @input_count, start, edit @stretcher, edit @batch)
   }
 
+  @stretcher.finish(edit @batch)
   @batch.size > 0
 }
 
-fn Drawer.slide(edit self) {
-  @streams.slide(window - margin)
-  for edit cursor in @cursors { cursor -= limit }
+simd fn Drawer.draw_chunk(edit self, has_seeds: Bool, first_turn: Size, turns: Size) {
+  require turns <= chunk_turns, first_turn + turns <= max_lanes / lanes
+
+  if has_seeds {
+    @take_turns(true, first_turn, turns)
+  } else {
+    @take_turns(false, first_turn, turns)
+  }
 }
 
-// The streams take turns, so that the processor can work on one while it waits for another.
-inline fn Drawer.read_window(edit self, input_count: Int, seedbed: Seedbed) {
-  loop {
-    before = @batch.size
-    for stream in 0..stream_count {
-      (at, lane) = (@cursors[stream], @batch.size)
-      if at < 0 or at >= limit or lane >= max_lanes or @remaining[stream] == 0 { continue }
+// This guesses in every lane, and the stretches are later written over their lanes' guesses.
+inline fn Drawer.take_turns(edit self, has_seeds: Bool, first_turn: Size, turns: Size) {
+  var streams = copy @streams, stretches: u64 = 0
+  edit chunk = @chunk
+  for turn in 0..turns {
+    var guesses = zeros
+    which = streams.take_turn(has_seeds, @input_count, (i, guess_words, stretch_words) => {
+      guesses = @guesser.guess(guess_words, guesses)
+      @batch.set_eight(i, first_turn + turn, guesses)
+      if has_seeds {
+        chunk.cuts[i][turn] = stretch_words.cut
+        chunk.fillers[i][turn] = stretch_words.filler
+        chunk.seeds[i][turn] = stretch_words.seed
+      }
+    })
 
-      // Half of the draws stretch a seed, if there are any.
-      @cursors[stream] = if seedbed.groups.is_empty() {
-        @guess(input_count, at, lane)
-      } else if is_first_of(@streams.word(at), 2) {
-        @guess(input_count, at + stream_count, lane)
-      } else {
-        @stretch(input_count, seedbed, at + stream_count, lane)
+    if has_seeds {
+      var bits: u8 = 0
+      for k in 0..lanes {
+        bits |= if which.stretches[k] != 0 { u8(1) << k } else { 0 }
       }
 
-      @remaining[stream] -= 1
-      @sources[lane] = u8(stream)
-      @batch.size += 1
+      stretches |= u64(bits) << (lanes * turn)
+      (chunk.groups[turn], chunk.members[turn]) = (which.group, which.member)
     }
-
-    if @batch.size == before { return }
-  }
-}
-
-// These return the cursor after the draw. They choose by arithmetic, since no branch on a random
-// word can be predicted.
-
-// Each input after the first has an even chance of a style of its own.
-inline fn Drawer.guess(edit self, input_count: Int, start: Int, lane: Lane) -> Int {
-  var at = start, style_at = start
-  for i in 0..input_count {
-    if i > 0 {
-      is_new = Int(is_first_of(@streams.word(at), 2))
-      style_at = max(style_at, is_new * (at + stream_count))
-      at += is_new * stream_count
-    }
-
-    at += stream_count
-    style = below(@streams.word(style_at), style_count)
-    @guesser.add(style, at, place_of(i, lane))
-    at += Style.all[style].words * stream_count
   }
 
-  at
+  (@streams, chunk.stretches) = (streams, stretches)
 }
 
-// Inputs that were equal, or nearly so, only stay that way if they're stretched alike. So each has
-// only one chance in three of a cut of its own, and the same chance of its own generator.
-inline fn Drawer.stretch(
-  edit self,
-  input_count: Int,
+fn queue_stretches(
+  chunk: Chunk,
   seedbed: Seedbed,
+  input_count: Size,
   start: Int,
-  lane: Lane,
-) -> Int {
-  group = seedbed.groups[below(@streams.word(start), seedbed.groups.size)][..]
-  patterns = group[below(@streams.word(start, 1), group.size)]
-  (shared_cut, shared_seed) = (start + 2 * stream_count, start + 4 * stream_count)
-  var at = start + 5 * stream_count
-  for i in 0..max_inputs {
-    has_cut = Int(is_first_of(@streams.word(at), 3))
-    cut = max(shared_cut, has_cut * (at + stream_count))
-    at += (1 + 2 * has_cut) * stream_count
-    has_seed = Int(is_first_of(@streams.word(at), 3))
-    seed = max(shared_seed, has_seed * (at + stream_count))
-    at += (1 + has_seed) * stream_count
-    if i < input_count {
-      choices = Choices {
-        cut: @streams.word(cut),
-        filler: @streams.word(cut, 1),
-        seed: @streams.word(seed),
-      }
+  edit stretcher: Stretcher,
+  edit batch: Batch,
+) {
+  require 0 <= start <= max_lanes - chunk_size
 
-      @stretcher.add(patterns[i], choices, place_of(i, lane), edit @batch)
+  var pending = chunk.stretches
+  while pending != 0 {
+    draw = masks.first_set_bit(pending)
+    pending = masks.clear_first_set_bit(pending)
+    (turn, k) = (draw / lanes, draw % lanes)
+    group = seedbed.groups[Int(chunk.groups[turn][k].mul_high(u64(seedbed.groups.size)))][..]
+    patterns = group[Int(chunk.members[turn][k].mul_high(u64(group.size)))][..]
+    for i in 0..max_inputs {
+      if i < input_count {
+        (cut, filler, seed) =
+          (chunk.cuts[i][turn][k], chunk.fillers[i][turn][k], chunk.seeds[i][turn][k])
+        stretcher.add(patterns[i], Choices { cut, filler, seed }, i, start + draw, edit batch)
+      }
     }
   }
-
-  at
 }

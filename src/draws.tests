@@ -4,24 +4,20 @@ import ./formula
 import ./plain
 
 // Returns each stream's draws.
-fn all_draws(
-  rewrite: Rewrite,
-  format: Format,
-  seeds: [Seed],
-  counts: [Size; stream_count],
-) -> List<List<Inputs>> {
+fn all_draws(rewrite: Rewrite, format: Format, seeds: [Seed], count: Size) -> List<List<Inputs>> {
+  streams = Streams.of(List.filled_by(lanes, i => Generator.stream(4 + i)))
   seedbed = Seedbed.new(seeds, format)
-  var drawer = Drawer.new(rewrite, format, 4, counts)
-  var found = List.filled(stream_count, List<Inputs>())
+  var drawer = Drawer.new(rewrite, format, streams, count)
+  var found = List.filled(lanes, List<Inputs>())
   while drawer.refill(seedbed) {
-    for lane in 0..drawer.batch.size { found[drawer.sources[lane]].push(drawer.batch.inputs(lane)) }
+    for lane in 0..drawer.batch.size { found[lane % lanes].push(drawer.batch.inputs(lane)) }
   }
 
   found
 }
 
 test "a guess is always a value of its format" (format: Format) {
-  for draws in all_draws(formula.parse("x + 1e30", "y * nan"), format, [], [100; stream_count]) {
+  for draws in all_draws(formula.parse("x + 1e30", "y * nan"), format, [], 400) {
     for [x, y, z] in draws {
       expect x <= format.all_bits() and y <= format.all_bits() and z == 0
     }
@@ -43,8 +39,8 @@ test "the draws are the plain version's" (format: Format, seed: u32) {
     Seed { format: from, kind: Kind.all[rng.below(3)], inputs }
   })
 
-  counts: [Size; stream_count] = [rng.below(800), rng.below(400), rng.below(400), rng.below(2)]
-  for stream, draws in all_draws(rewrite, format, seeds, counts) {
-    expect draws == plain.draws(rewrite, format, seeds, 4 + stream, counts[stream])
+  count = rng.below(2500)
+  for stream, draws in all_draws(rewrite, format, seeds, count) {
+    expect draws == plain.draws(rewrite, format, seeds, 4 + stream, (count + 7 - stream) / 8)
   }
 }

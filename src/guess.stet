@@ -1,40 +1,38 @@
-// Guesses at inputs, for differences that no narrower format has.
-//
-// Each guess has a style, and takes a few words of a stream. Guesses are queued by style, so that
-// each style gets a loop with no branches to mispredict.
-import ./batch { Batch, Place }
+// Guesses at inputs, for differences that no narrower format has, in vector lanes.
 import ./format { Bits, Format }
 import ./formula { Rewrite }
 import ./rounding { truncated }
-import ./row { max_lanes }
-import ./streams { Cursor, Streams, below }
+import ./streams { below, is_in_first }
 
-// A guess takes this many words, of which the last gives its sign.
-pub table Style | words: Int {
-  notable       | 2
-  short         | 4
-  near_one      | 4
-  any_bits      | 2
-  near_previous | 3
+// A guess's first word picks one of these, which then takes up to three more.
+type Style = notable | short | near_one | any_bits | near_previous
+
+inline fn is_before(style_word: u64, style: Style) -> Bool {
+  is_in_first(style_word, Int(style), Style.all.size)
 }
 
-pub const style_count = 5
-
-// A guess takes at least three words with its style, so this is more than a window can hold.
-const capacity = 1024
-
-data Wanted { cursor: u16, place: u16 }
-
-pub type Guesser {
-  format: Format,
-  notable: List<Bits>,
-  queues: Box<[[Wanted; capacity]; style_count]>,
-  sizes: [Size; style_count],
+pub inline fn takes_third_word(style_word: u64) -> Bool {
+  (not is_before(style_word, :short)) & is_before(style_word, :any_bits)
 }
+
+pub inline fn takes_second_word(style_word: u64) -> Bool {
+  takes_third_word(style_word) | (not is_before(style_word, :near_previous))
+}
+
+pub const lanes = 8
+
+pub type Vector = [u64; lanes]
+
+// The random words for a guess in each lane. Those that its style doesn't take are ignored.
+pub data GuessWords { style: Vector, first: Vector, second: Vector, third: Vector, sign: Vector }
+
+pub type Guesser { format: Format, notable_count: u32, notable: List<Vector> }
 
 pub fn Guesser.new(rewrite: Rewrite, format: Format) -> Guesser {
-  queues = Box.of([[Wanted { cursor: 0, place: 0 }; capacity]; style_count])
-  Guesser { format, notable: notable_values(rewrite, format), queues, sizes: [0; style_count] }
+  values = notable_values(rewrite, format)
+  var notable = List.filled(values.size.ceil_div(lanes), [Bits(0); lanes])
+  for i, value in values { notable[i / lanes][i % lanes] = value }
+  Guesser { format, notable_count: u32(values.size), notable }
 }
 
 // The format's special values and the formulas' constants, with the values on each side of them.
@@ -60,54 +58,49 @@ pub fn notable_values(rewrite: Rewrite, format: Format) -> List<Bits> {
   values
 }
 
-// The guess is in its place by the time that `finish` returns.
-pub inline fn Guesser.add(edit self, style: Int, cursor: Int, place: Place) {
-  @queues[style][@sizes[style]] = Wanted { cursor: u16(cursor), place: u16(place) }
-  @sizes[style] += 1
-}
-
-pub fn Guesser.finish(edit self, streams: Streams, edit batch: Batch) {
+// Every lane works out each style, and keeps its own. `previous` has the inputs before these.
+pub inline fn Guesser.guess(self, words: GuessWords, previous: Vector) -> Vector {
   format = @format
-  @each(:notable, streams, edit batch, (at, _) => @notable[below(streams.word(at), @notable.size)])
-  @each(:short, streams, edit batch, (at, _) => {
-    whole = u64(1 + below(streams.word(at, 1), 1 << below(streams.word(at), 12)))
-    top = whole.bit_width() - 1
-    truncated(format, whole << (62 - top), top - below(streams.word(at, 2), 3))
-  })
+  var indexes = [u64(0); lanes], notable = [Bits(0); lanes], results = [Bits(0); lanes]
+  for k in 0..lanes { indexes[k] = below(words.first[k], @notable_count) }
+  for chunk, values in @notable {
+    for k in 0..lanes {
+      notable[k] = if indexes[k] / lanes == u64(chunk) {
+        values[Int(indexes[k] % lanes)]
+      } else {
+        notable[k]
+      }
+    }
+  }
 
-  @each(:near_one, streams, edit batch, (at, _) => {
-    direction = below(streams.word(at), 4) - 2
-    exponent = direction * below(streams.word(at, 1), format.fraction_bits + 3)
-    truncated(format, (streams.word(at, 2) >> 1) | (1 << 62), exponent)
-  })
+  for k in 0..lanes {
+    (style, first, second, third) =
+      (words.style[k], words.first[k], words.second[k], words.third[k])
 
-  @each(:any_bits, streams, edit batch, (at, _) => streams.word(at))
+    // A short value is a whole number of up to 11 bits, over 1, 2 or 4.
+    whole = 1 + (second >> 1 >> (63 - Int(below(first, 12) & 15)))
+    top = (whole | 1).bit_width() - 1
+    halvings = 2 - Int(is_in_first(third, 1, 3)) - Int(is_in_first(third, 2, 3))
 
-  // These come last, and in order, so the input before each is ready. Before the first, there's 0.
-  @each(:near_previous, streams, edit batch, (at, previous) => {
-    previous ^ (streams.word(at) >> (63 - below(streams.word(at, 1), format.width())))
-  })
-
-  @sizes = [0; style_count]
-}
-
-inline fn Guesser.each(
-  self,
-  style: Style,
-  streams: Streams,
-  edit batch: Batch,
-  magnitude: fn(Int, Bits) -> Bits,
-) {
-  format = @format
-  for wanted in @queues[Int(style)][..@sizes[Int(style)]] {
-    (at, place) = (Int(wanted.cursor), Int(wanted.place))
-    previous = if style == :near_previous {
-      batch.get(max(place - max_lanes, 0)) * u64(place >= max_lanes)
+    is_short = is_before(style, :near_one)
+    is_rounded = is_before(style, :any_bits)
+    places = Int(
+      below(second, u32(if is_rounded { format.fraction_bits + 3 } else { format.width() })) & 63
+    )
+    significand = if is_short { (whole <<% (63 - top)) >> 1 } else { (third >> 1) | (1 << 62) }
+    exponent = if is_short { top - halvings } else { (Int(first >> 62) - 2) * places }
+    magnitude = if is_before(style, :short) {
+      notable[k]
+    } else if is_rounded {
+      truncated(format, significand, exponent)
+    } else if is_before(style, :near_previous) {
+      first
     } else {
-      0
+      previous[k] ^ (first >> (63 - places))
     }
 
-    sign = format.sign(streams.word(at, style.words - 1))
-    batch.set(place, sign | format.magnitude(magnitude(at, previous)))
+    results[k] = format.sign(words.sign[k]) | format.magnitude(magnitude)
   }
+
+  results
 }

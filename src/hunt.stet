@@ -1,50 +1,90 @@
 // Looks for differences in a format that has too many inputs to try them all.
+import masks
 import parallel
 import ./arithmetic { Arithmetic }
+import ./batch { Batch }
 import ./difference { Kind }
-import ./draws { Drawer, Seed, Seedbed }
+import ./draws { Drawer, Seed, Seedbed, Streams }
 import ./format { Format }
 import ./formula { Inputs, Rewrite }
+import ./guess { lanes }
 import ./row { Comparison, Lane, first_lane, group_size, has_lane, max_groups, verdict_count }
 import ./rows { Plan, Rows }
 import ./simplicity
-import ./streams { Stream, stream_count }
+import ./streams { Generator }
 import ./tally { Candidate, Tally }
 
 // Each part of the draws has a stream and a tally. This is fixed, so that the answer doesn't depend
 // on the number of cores.
 const part_count = 16
 
+// A task draws from both halves of its parts at once, to fill its lanes.
+const parts_per_task = lanes / 2
+
+// Makes the same number of draws in one format after another.
+pub type Hunter {
+  rewrite: read Rewrite,
+  draws: Size,
+  // Where the parts' second halves begin, once that's known: without seeds, and with them.
+  midpoints: [List<Generator>; 2],
+}
+
+pub fn Hunter.new(rewrite: Rewrite, draws: Size) -> Hunter {
+  Hunter { rewrite, draws, midpoints: [[], []] }
+}
+
 // Half of the draws stretch a seed, if there are any. The others are guesses, for differences that
 // no narrower format has. The draws are the same in every run.
-pub fn hunt(
-  rewrite: Rewrite,
-  arithmetic: Arithmetic,
-  seeds: [Seed],
-  draws: Size,
-) -> List<Candidate> {
-  format = arithmetic.format
+pub fn Hunter.hunt(edit self, arithmetic: Arithmetic, seeds: [Seed]) -> List<Candidate> {
+  (rewrite, format) = (@rewrite, arithmetic.format)
+  input_count = rewrite.input_names.size
+  (per_part, left_over) = (@draws / part_count, @draws % part_count)
+  starts = List.filled_by(part_count, part => Generator.stream(part))
+  edit midpoints = @midpoints[Int(not seeds.is_empty())]
+  if midpoints.is_empty() {
+    midpoints = advanced(starts, per_part / 2, not seeds.is_empty(), input_count)
+  }
+
   seedbed = Seedbed.new(seeds, format)
   plan = Plan.for_batches(rewrite, arithmetic)
-  found = parallel.filled_by(part_count / stream_count, task => {
-    first_part = task * stream_count
-    var counts = [Size(0); stream_count]
-    for i, edit count in counts {
-      count = max(draws - (first_part + i), 0).ceil_div(part_count)
-    }
+  found = parallel.filled_by(part_count / parts_per_task, task => {
+    (first, end) = (task * parts_per_task, (task + 1) * parts_per_task)
 
-    var drawer = Drawer.new(rewrite, format, first_part, counts)
-    var rows = Rows.new(plan)
-    var sieve = Sieve.new()
+    // The second halves go in the first lanes, since the draws that are left over are theirs. If
+    // the halves share a draw, it's tried twice, which changes nothing.
+    streams = Streams.of(midpoints[first..end] + starts[first..end])
+    count = per_part.ceil_div(2) * lanes + (left_over - first).clamp(0, parts_per_task)
+    var drawer = Drawer.new(rewrite, format, streams, count)
+    var rows = Rows.new(plan), sieve = Sieve.new()
     while drawer.refill(seedbed) {
       rows.compare(plan, drawer.batch)
-      sieve.record(format, rewrite.input_names.size, drawer, rows.comparison)
+      sieve.record(format, input_count, drawer.batch, rows.comparison)
     }
 
-    sieve.tallies.flat_map(tally => tally.candidates())
+    var candidates = List<Candidate>()
+    for i in 0..parts_per_task {
+      candidates.append(
+        sieve.tallies[parts_per_task + i].followed_by(sieve.tallies[i]).candidates()
+      )
+    }
+
+    candidates
   })
 
   found.flat_map(candidates => candidates)
+}
+
+fn advanced(
+  generators: [Generator],
+  turns: Size,
+  has_seeds: Bool,
+  input_count: Size,
+) -> List<Generator> {
+  moved = parallel.filled_by(generators.size / lanes, i => {
+    Streams.of(generators[i * lanes..(i + 1) * lanes]).after(turns, has_seeds, input_count)
+  })
+
+  List.filled_by(generators.size, i => moved[i / lanes].get(i % lanes))
 }
 
 // Keeps from each stream's tally the many draws that are no simpler than an earlier one with the
@@ -52,13 +92,13 @@ pub fn hunt(
 type Sieve {
   tallies: List<Tally>,
   // For each stream and each of `Comparison.verdicts`, the lowest cost so far.
-  lowest: [u32; stream_count * verdict_count],
+  lowest: [[u32; verdict_count]; lanes],
 }
 
 fn Sieve.new() -> Sieve {
   Sieve {
-    tallies: List.filled(stream_count, Tally.new()),
-    lowest: [u32.max_value(); stream_count * verdict_count],
+    tallies: List.filled(lanes, Tally.new()),
+    lowest: [[u32.max_value(); verdict_count]; lanes],
   }
 }
 
@@ -66,39 +106,30 @@ simd fn Sieve.record(
   edit self,
   format: Format,
   input_count: Size,
-  drawer: Drawer,
+  batch: Batch,
   comparison: Comparison,
 ) {
   if first_lane(comparison.differing_lanes()) is none { return }
 
-  groups = drawer.batch.groups()
-  var costs = [[u32(0); group_size]; max_groups], keys = [[u32(0); group_size]; max_groups]
+  groups = batch.groups()
+  var costs = [[u32(0); group_size]; max_groups]
   for i in 0..input_count {
-    simplicity.add_costs(format, drawer.batch.column(i)[..groups], edit costs)
+    simplicity.add_costs(format, batch.column(i)[..groups], edit costs)
   }
 
   for g in 0..groups {
-    var group = comparison.verdicts(g)
-    for k in 0..group_size {
-      group[k] += u32(drawer.sources[g * group_size + k]) * verdict_count
-    }
+    verdicts = comparison.verdicts(g)
+    var lowest = [u32(0); group_size]
+    for k in 0..group_size { lowest[k] = @lowest[k % lanes][verdicts[k] % verdict_count] }
 
-    keys[g] = group
-  }
+    if masks.bitmask_x16(k => costs[g][k] < lowest[k]) == 0 { continue }
 
-  for g in 0..groups {
-    for k in 0..group_size {
+    for k in 0..min(group_size, batch.size - g * group_size) {
       (lane, cost) = (g * group_size + k, costs[g][k])
-      edit lowest = @lowest[keys[g][k]]
-      if cost < lowest and lane < drawer.batch.size {
-        lowest = cost
-        offer(
-          edit @tallies[drawer.sources[lane]],
-          comparison,
-          lane,
-          drawer.batch.inputs(lane),
-          cost,
-        )
+      edit best = @lowest[k % lanes][verdicts[k]]
+      if cost < best {
+        best = cost
+        offer(edit @tallies[k % lanes], comparison, lane, batch.inputs(lane), cost)
       }
     }
   }

@@ -5,6 +5,11 @@ import ./formula
 import ./plain
 import ./sweep
 
+fn hunt(rewrite: Rewrite, arithmetic: Arithmetic, seeds: [Seed], draws: Size) -> List<Candidate> {
+  var hunter = Hunter.new(rewrite, draws)
+  hunter.hunt(arithmetic, seeds)
+}
+
 fn kinds_found(left: Str, right: Str, format: Format, seeds: [Seed] = []) -> List<Kind> {
   rewrite = formula.parse(left, right)
   arithmetic = Arithmetic { format }
@@ -40,14 +45,19 @@ fn expect_as_plain(rewrite: Rewrite, arithmetic: Arithmetic, draws: Size) {
   census = sweep.exhaust(rewrite, Arithmetic { format: tiny })
   seeds =
     census.candidates.map(found => Seed { format: tiny, kind: found.kind, inputs: found.inputs })
-  expect hunt(rewrite, arithmetic, seeds, draws) == plain.hunt(rewrite, arithmetic, seeds, draws)
+
+  // A hunter remembers things from one hunt to the next.
+  var hunter = Hunter.new(rewrite, draws)
+  for given in [seeds[..], [], seeds[..seeds.size / 2]] {
+    expect hunter.hunt(arithmetic, given) == plain.hunt(rewrite, arithmetic, given, draws)
+  }
 }
 
 test "a hunt finds what the plain one finds, over many batches" {
   set_time_limit(120s)
   (left, right) = each(("x * y + z", "fma(x, y, z)"), ("x / 3", "x * (1 / 3)"), ("x + y", "y + x"))
   format = each(binary16, binary32, binary64)
-  expect_as_plain(formula.parse(left, right), Arithmetic { format }, 40_007)
+  expect_as_plain(formula.parse(left, right), Arithmetic { format }, 20_023)
 }
 
 test "a hunt finds what the plain one finds, for any formulas" (arithmetic: Arithmetic, seed: u32) {

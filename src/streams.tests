@@ -5,19 +5,13 @@ test "a generator gives the library's words and numbers" (seed: u64, limit: u16)
   n = Int(limit) + 1
   for _ in 0..20 {
     expect ours.next() == theirs.next()
-    expect below(ours.next(), n) == theirs.below(n)
-    expect lane_below(ours.next(), u32(n)) == u64(theirs.below(n))
-    expect is_first_of(ours.next(), 3) == (theirs.below(3) == 0)
+    expect below(ours.next(), u32(n)) == u64(theirs.below(n))
+    expect is_in_first(ours.next(), 2, 5) == (theirs.below(5) < 2)
+    _ = ours.next_where(switch(false))
   }
 }
 
-test "a window slides along the library's streams" {
-  var streams = Streams.new(8)
-  streams.slide(window)
-  streams.slide(100)
-  for k in 0..stream_count {
-    var rng = random.stream(0, 8 + k)
-    for _ in 0..100 { _ = rng.next() }
-    for i in 0..window { expect streams.word(k, i) == rng.next() }
-  }
+test "the streams are the library's" (index: u8) {
+  var ours = Generator.stream(index), theirs = random.stream(0, index)
+  for _ in 0..512 { expect ours.next() == theirs.next() }
 }

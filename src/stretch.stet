@@ -5,10 +5,11 @@
 // of overflow, or the place where 1 runs out of precision.
 //
 // Patterns are queued, and then stretched side by side in vector lanes.
-import ./batch { Batch, Place }
+import ./batch { Batch }
 import ./format { Bits, Format }
 import ./rounding { truncated }
-import ./streams { Generator, is_first_of, lane_below }
+import ./row { Lane }
+import ./streams { Generator, below, is_in_first, switch }
 
 // A landmark is an exponent that plays the same part in every format: so many halves of the
 // exponent range, and so many lengths of the significand, away from 0. Each number is drawn from
@@ -25,13 +26,16 @@ inline fn pick(word: u64) -> u64 {
   (raised +% (raised >> 3)) >> 61
 }
 
-// Returns a bit for each landmark that's near an exponent.
+// How many landmarks are drawn.
+const tries = 6
+
+// Returns a bit for each landmark that's near an exponent, counting from the top.
 fn nearby_landmarks(format: Format, exponent: Int) -> u64 {
   var nearby: u64 = 0
   for i, halves in half_ranges {
     for j, lengths in precisions {
       landmark = halves * format.bias() / 2 + lengths * (format.fraction_bits + 1)
-      nearby |= u64((exponent - landmark).abs() <= 2) << (8 * i + j)
+      nearby |= u64((exponent - landmark).abs() <= 2) << (63 - (8 * i + j))
     }
   }
 
@@ -50,7 +54,9 @@ pub type Pattern {
 
 // Small numbers are packed into one word, so that there's less to copy to the queue.
 table Fact     | at: Int | width: Int {
-  place        | 0       | 12
+  // These two say where the result goes.
+  lane         | 0       | 10
+  input        | 10      | 2
   // How far a subnormal's fraction has to move to become a whole significand.
   lead         | 12      | 6
   narrow_bits  | 18      | 6
@@ -96,7 +102,7 @@ pub data Choices {
   seed: u64,
 }
 
-pub const capacity = 576
+const capacity = 512
 
 const lanes = 8
 
@@ -127,22 +133,25 @@ pub fn Stretcher.new(to: Format) -> Stretcher {
   Stretcher { to, queue: Box.of(queue), size: 0 }
 }
 
+pub fn Stretcher.room(self) -> Size { capacity - @size }
+
 // The result is in its place by the time that `finish` returns. Whether a pattern is ordinary is
 // hard to predict, so each goes in both the batch and the queue, and only stays in the right one.
 pub inline fn Stretcher.add(
   edit self,
   pattern: Pattern,
   choices: Choices,
-  place: Place,
+  input: Int,
+  lane: Lane,
   edit batch: Batch,
 ) {
   require @size < capacity
 
-  batch.set(place, pattern.bits)
+  batch.set(input, lane, pattern.bits)
   i = @size
   @queue.bits[i] = pattern.bits
   @queue.nearby[i] = pattern.nearby
-  @queue.facts[i] = pattern.facts | Fact.place.packed(place)
+  @queue.facts[i] = pattern.facts | Fact.input.packed(input) | Fact.lane.packed(lane)
   @queue.cuts[i] = choices.cut
   @queue.fillers[i] = choices.filler
   @queue.seeds[i] = choices.seed
@@ -152,7 +161,9 @@ pub inline fn Stretcher.add(
 pub simd fn Stretcher.finish(edit self, edit batch: Batch) {
   to = @to
   edit queue = @queue
-  for step in 0..(@size + lanes - 1) / lanes {
+  for step in 0..capacity / lanes {
+    if step * lanes >= @size { break }
+
     var results = [Bits(0); lanes]
     for k in 0..lanes {
       i = step * lanes + k
@@ -164,7 +175,10 @@ pub simd fn Stretcher.finish(edit self, edit batch: Batch) {
     for k in 0..lanes { queue.bits[step * lanes + k] = results[k] }
   }
 
-  for i in 0..@size { batch.set(Fact.place.of(queue.facts[i]), queue.bits[i]) }
+  for i in 0..@size {
+    batch.set(Fact.input.of(queue.facts[i]), Fact.lane.of(queue.facts[i]), queue.bits[i])
+  }
+
   @size = 0
 }
 
@@ -176,23 +190,25 @@ inline fn stretched(pattern: Pattern, choices: Choices, to: Format) -> Bits {
 
   // A subnormal is stretched either as the bits that it's stored in, or as a number like any other.
   var generator = Generator.new(choices.seed)
-  var after_toss = copy generator
-  is_as_stored = (lead > 0) & is_first_of(after_toss.next(), 2)
-  if lead > 0 { generator = copy after_toss }
+  toss = generator.next_where(switch(lead > 0))
+  is_as_stored = (lead > 0) & is_in_first(toss, 1, 2)
 
   // The exponent moves along with a landmark that's near it. Landmarks crowd together in a tiny
   // format, so there's no telling which one mattered, and it's drawn at random. If a few draws find
-  // none nearby, the exponent stays as it is. `noise` ends as the word after the last one used.
-  var word = generator.next(), noise = word, landmark = origin, is_settled = is_as_stored
-  for _ in 0..6 {
-    drawn = 8 * pick(word) + pick(generator.next())
-    word = generator.next()
-    is_near = (pattern.nearby >> Int(drawn)) & 1 == 1
-    noise = if is_settled { noise } else { word }
-    landmark = if is_near & (not is_settled) { drawn } else { landmark }
-    is_settled |= is_near
+  // none nearby, the exponent stays as it is.
+  var words = [u64(0); 2 * tries + 1]
+  for i in 0..words.size { words[i] = generator.next() }
+
+  // The first that's near is taken, and the word after it is the noise.
+  var landmark = origin, noise = words[2 * tries]
+  for i in reverse 0..tries {
+    drawn = (pick(words[2 * i]) << 3) | pick(words[2 * i + 1])
+    is_near = pattern.nearby <<% Int(drawn) >= 1 << 63
+    landmark = if is_near { drawn } else { landmark }
+    noise = if is_near { words[2 * i + 2] } else { noise }
   }
 
+  noise = if is_as_stored { words[0] } else { noise }
   exponent = Fact.exponent.of(facts)
     - exponent_offset
     + half_ranges[Int(landmark >> 3) & 7] * Fact.range_growth.of(facts)
@@ -217,7 +233,7 @@ inline fn with_gap(fraction: u64, size: Int, gap: Int, choices: Choices, noise: 
   require 0 <= size < 64, 0 <= gap < 64
 
   ones = u64.max_value()
-  kept = Int(lane_below(choices.cut, u32(size + 1)) & 63)
+  kept = Int(below(choices.cut, u32(size + 1)) & 63)
   tail = fraction & (ones >> kept)
   head = fraction ^ tail
 
@@ -226,18 +242,17 @@ inline fn with_gap(fraction: u64, size: Int, gap: Int, choices: Choices, noise: 
   for doubling in 0..6 { repeated |= repeated >> min(kept << doubling, 63) }
 
   neighbor = if (head >> 1) & ((1 << 63) >> kept) != 0 { ones } else { 0 }
-  fifth = ones / 5
   filler = choices.filler
-  filling = if filler > 4 * fifth {
-    noise
-  } else if filler > 3 * fifth {
-    repeated
-  } else if filler > 2 * fifth {
-    neighbor
-  } else if filler > fifth {
-    ones
-  } else {
+  filling = if is_in_first(filler, 1, 5) {
     0
+  } else if is_in_first(filler, 2, 5) {
+    ones
+  } else if is_in_first(filler, 3, 5) {
+    neighbor
+  } else if is_in_first(filler, 4, 5) {
+    repeated
+  } else {
+    noise
   }
 
   head | ((filling & ~(ones >> gap)) >> kept) | (tail >> gap)

@@ -2,7 +2,6 @@ import random
 import random { Rng }
 import ./arithmetic { Arithmetic }
 import ./awkward { awkward_value }
-import ./batch { place_of }
 import ./difference { Kind }
 import ./format { binary64 }
 import ./formula { Inputs }
@@ -22,12 +21,7 @@ fn stretch(inputs: Inputs, from: Format, to: Format, edit rng: Rng) -> Inputs {
     }
 
     seed = if rng.below(3) > 0 { shared.seed } else { rng.next() }
-    stretcher.add(
-      Pattern.new(x, from, to),
-      Choices { cut, filler, seed },
-      place_of(i, 0),
-      edit batch,
-    )
+    stretcher.add(Pattern.new(x, from, to), Choices { cut, filler, seed }, i, 0, edit batch)
   }
 
   stretcher.finish(edit batch)

@@ -41,6 +41,17 @@ pub fn Tally.offer(edit self, raised: Flags, candidate: Candidate) {
   slot = candidate
 }
 
+// Returns the tally of one search and then another.
+pub fn Tally.followed_by(self, later: Tally) -> Tally {
+  var both = copy self
+  for kind, count in later.differing { both.differing[kind] += count }
+  for i, slot in later.slots {
+    if slot is some(candidate) { both.offer(Flags(i % slots_per_kind), candidate) }
+  }
+
+  both
+}
+
 // Records a row along which the first input counts up. Rows can come in any order, so of two
 // candidates with the same cost, the one that stays is the first in order of z, then y, then x.
 pub simd fn Tally.record_row(
