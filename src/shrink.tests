@@ -1,6 +1,10 @@
+import random
+import ./awkward { any_formula, awkward_value }
 import ./difference { Kind }
 import ./format { binary64 }
 import ./formula
+import ./plain_shrink
+import ./simplicity { total_cost }
 
 fn shrunk(left: Str, right: Str, kind: Kind, values: [F64; 3]) -> List<F64> {
   rewrite = formula.parse(left, right)
@@ -8,8 +12,8 @@ fn shrunk(left: Str, right: Str, kind: Kind, values: [F64; 3]) -> List<F64> {
   inputs = [values[0].bits(), values[1].bits(), values[2].bits()]
   expect difference.confirm(rewrite, arithmetic, kind, inputs) is not none
 
-  result =
-    shrink(rewrite, arithmetic, Candidate { kind, cost: total_cost(binary64, inputs), inputs })
+  candidate = Candidate { kind, cost: total_cost(binary64, inputs), inputs }
+  result = shrink_all(rewrite, arithmetic, [candidate])[0]
   expect difference.confirm(rewrite, arithmetic, kind, result.inputs) is not none
   result.inputs.map(bits => F64.from_bits(bits))
 }
@@ -25,6 +29,36 @@ test "inputs are scaled together, as far as the difference allows" {
 }
 
 test "every neighbor is in its format" (format: Format, noise: [u64; 3]) {
-  inputs = changed(noise, group_count - 1, x => x & format.all_bits())
-  each_neighbor(format, inputs, neighbor => { expect neighbor.all(x => x <= format.all_bits()) })
+  inputs = [
+    noise[0] & format.all_bits(),
+    noise[1] & format.all_bits(),
+    noise[2] & format.all_bits(),
+  ]
+  var variants = Variants {}
+  for x in inputs {
+    variants.set(format, x, short_values(format), scaling_steps(format, inputs))
+    for group in variants.values { expect group.all(value => value <= format.all_bits()) }
+  }
+}
+
+test "candidates shrink as the plain version shrinks them" (arithmetic: Arithmetic, seed: u32) {
+  var rng = random.new(seed), candidates = List<Candidate>()
+  (left, right) = [
+    ("(x + y) + z", "x + (y + z)"),
+    ("x / y", "x * (1 / y)"),
+    ("x * {any_formula(2, 3, edit rng)}", any_formula(1, 1, edit rng)),
+  ][rng.below(3)]
+  rewrite = formula.parse(left, right)
+  for _ in 0..8 {
+    var inputs: Inputs = [0, 0, 0]
+    for i in 0..rewrite.input_names.size { inputs[i] = awkward_value(arithmetic.format, edit rng) }
+    for kind in Kind.all {
+      if difference.confirm(rewrite, arithmetic, kind, inputs) is none { continue }
+      candidates.push(Candidate { kind, cost: total_cost(arithmetic.format, inputs), inputs })
+    }
+  }
+
+  given = candidates + candidates.first_items(2)
+  expect shrink_all(rewrite, arithmetic, given)
+    == given.map(candidate => plain_shrink.shrink(rewrite, arithmetic, candidate))
 }
