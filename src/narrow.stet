@@ -62,6 +62,9 @@ pub type Narrow<T> {
   overflow_limit: T,
   // Rounding to nearest changes a normal magnitude by less than this part of it.
   slack: F64,
+  min_subnormal: F64,
+  // The carrier holds a sum exactly if it's less than this many of its terms' last places.
+  span: F64,
 }
 
 pub fn Narrow.new<T: Carrier + Float + Ordered>(format: Format) -> Narrow<T> {
@@ -76,6 +79,8 @@ pub fn Narrow.new<T: Carrier + Float + Ordered>(format: Format) -> Narrow<T> {
     tiny_limit: T(2.0.powi(format.min_exponent()) * below_a_power),
     overflow_limit: T(2.0.powi(format.bias() + 1) * below_a_power),
     slack: 2.0.powi(-precision),
+    min_subnormal: 2.0.powi(format.min_exponent() - format.fraction_bits),
+    span: 2.0.powi(T.precision - 1),
   }
 }
 
@@ -88,19 +93,36 @@ data Bounds {
   may_be_special: Bool = true,
 }
 
-pub type NarrowRow<T> { values: List<Group<T>>, marks: Box<Marks>, bounds: Bounds }
-  where values.size == 1 or values.size == max_groups
+fn Bounds.is_ordinary(self) -> Bool { @least > 0.0 and not @may_be_special }
 
-// A uniform row has one group, which stands for all of them.
-inline fn NarrowRow.group<T>(self, g: Int) -> read Group<T> { @values[g & (@values.size - 1)] }
+// Returns a number that's no more than the last place of any value within these bounds.
+inline fn Narrow.unit<T>(self, bounds: Bounds) -> F64 {
+  if bounds.least * @slack > @min_subnormal { bounds.least * @slack } else { @min_subnormal }
+}
+
+// The loops are so short that they take several groups in each pass.
+const block_size = 4
+const max_blocks = max_groups / block_size
+
+type Block<T> = [Group<T>; block_size]
+
+pub type NarrowRow<T> { blocks: List<Block<T>>, marks: Box<Marks>, bounds: Bounds }
+  where blocks.size == 1 or blocks.size == max_blocks
+
+fn NarrowRow.is_uniform<T>(self) -> Bool { @blocks.size == 1 }
+
+// A uniform row has one block, which stands for all of them.
+inline fn NarrowRow.block<T>(self, i: Int) -> read Block<T> { @blocks[i & (@blocks.size - 1)] }
+
+inline fn block_count(groups: GroupCount) -> Int { (groups + block_size - 1) / block_size }
 
 pub Narrow<T: Carrier + Float + Ordered> is Calculator {
   Row = NarrowRow<T>
 
   fn new_row(self, is_uniform: Bool) -> NarrowRow<T> {
-    size = if is_uniform { 1 } else { max_groups }
+    size = if is_uniform { 1 } else { max_blocks }
     NarrowRow {
-      values: List.filled(size, [T(0); group_size]),
+      blocks: List.filled(size, [[T(0); group_size]; block_size]),
       marks: Box.of(Marks {}),
       bounds: Bounds {},
     }
@@ -109,7 +131,7 @@ pub Narrow<T: Carrier + Float + Ordered> is Calculator {
   fn fill(self, outcome: Outcome, edit out: NarrowRow<T>) { fill(@format, outcome, edit out) }
 
   fn load(self, values: [Group<Bits>], groups: GroupCount, edit out: NarrowRow<T>) {
-    load(@format, values, groups, edit out)
+    load(self, values, groups, edit out)
   }
 
   fn count_up(self, first: Bits, groups: GroupCount, edit out: NarrowRow<T>) {
@@ -118,7 +140,7 @@ pub Narrow<T: Carrier + Float + Ordered> is Calculator {
         and @format.is_finite(first) {
       count_in_binade(@format, first, groups, edit out)
     } else {
-      load(@format, row.consecutive(first, groups), groups, edit out)
+      load(self, row.consecutive(first, groups), groups, edit out)
     }
   }
 
@@ -181,7 +203,11 @@ simd fn fill<T: Carrier + Float + Ordered>(
   edit out: NarrowRow<T>,
 ) {
   value = Decoder.of(format).value(outcome.bits)
-  out.values[0] = [T(value); group_size]
+  for j in 0..block_size {
+    edit results = out.blocks[0][j]
+    for k in 0..group_size { results[k] = T(value) }
+  }
+
   out.marks.fill(format, outcome)
   out.bounds = if value.is_finite() {
     Bounds { least: value.abs(), most: value.abs(), may_be_special: false }
@@ -191,22 +217,21 @@ simd fn fill<T: Carrier + Float + Ordered>(
 }
 
 simd fn load<T: Carrier + Float + Ordered>(
-  format: Format,
+  narrow: Narrow<T>,
   values: [Group<Bits>],
   groups: GroupCount,
   edit out: NarrowRow<T>,
 ) {
-  require groups <= values.size, groups <= out.values.size
+  require groups <= values.size, out.blocks.size == max_blocks
 
-  decoder = Decoder.of(format)
+  decoder = Decoder.of(narrow.format)
   for g in 0..groups {
-    var results = [T(0); group_size]
+    edit results = out.blocks[g / block_size][g % block_size]
     for k in 0..group_size { results[k] = T(decoder.value(values[g][k])) }
-    out.values[g] = results
   }
 
-  out.marks.load(format, values, groups)
-  out.bounds = Bounds {}
+  out.marks.load(narrow.format, values, groups)
+  out.bounds = Bounds { most: F64(narrow.overflow_limit) }
 }
 
 // Finite values with the same exponent are evenly spaced.
@@ -216,16 +241,25 @@ simd fn count_in_binade<T: Carrier + Float + Ordered>(
   groups: GroupCount,
   edit out: NarrowRow<T>,
 ) {
-  require groups <= out.values.size
+  require out.blocks.size == max_blocks
 
   decoder = Decoder.of(format)
   start = decoder.value(first)
   step = decoder.value(first + 1) - start
-  var next = [T(0); group_size]
-  for k in 0..group_size { next[k] = T(F64(k).mul_add(step, start)) }
-  for g in 0..groups {
-    out.values[g] = next
-    for k in 0..group_size { next[k] += T(step * F64(group_size)) }
+  var offsets = [[T(0); group_size]; block_size]
+  for j in 0..block_size {
+    for k in 0..group_size { offsets[j][k] = T(step) * T(j * group_size + k) }
+  }
+
+  var next = T(start)
+  edit blocks = out.blocks[..max_blocks]
+  for i in 0..block_count(groups) {
+    for j in 0..block_size {
+      edit results = blocks[i][j]
+      for k in 0..group_size { results[k] = next + offsets[j][k] }
+    }
+
+    next += T(step) * T(block_size * group_size)
   }
 
   out.marks.fill(format, Outcome { bits: first })
@@ -241,20 +275,32 @@ simd fn compare<T: Carrier + Float + Ordered>(
 ) {
   if left.bounds.least > 0.0 or right.bounds.least > 0.0 {
     out.differs[Int(Kind.zero_sign)] = row.no_lanes
-    for g in 0..groups {
-      (a, b) = (left.group(g), right.group(g))
-      out.differs[Int(Kind.value)][g] = bitmask_x16(k => a[k] != b[k])
-    }
+    compare_values(false, left, right, groups, edit out)
   } else {
-    for g in 0..groups {
-      (a, b) = (left.group(g), right.group(g))
-      out.differs[Int(Kind.value)][g] = bitmask_x16(k => a[k] != b[k])
-      out.differs[Int(Kind.zero_sign)][g] =
-        bitmask_x16(k => (a[k] == b[k]) & (not a[k].has_same_bits(b[k])))
-    }
+    compare_values(true, left, right, groups, edit out)
   }
 
   out.settle(left.marks, right.marks)
+}
+
+inline fn compare_values<T: Carrier + Float + Ordered>(
+  may_be_zeros: Bool,
+  left: NarrowRow<T>,
+  right: NarrowRow<T>,
+  groups: GroupCount,
+  edit out: Comparison,
+) {
+  for i in 0..block_count(groups) {
+    (a, b) = (left.block(i), right.block(i))
+    for j in 0..block_size {
+      g = i * block_size + j
+      out.differs[Int(Kind.value)][g] = bitmask_x16(k => a[j][k] != b[j][k])
+      if may_be_zeros {
+        out.differs[Int(Kind.zero_sign)][g] =
+          bitmask_x16(k => (a[j][k] == b[j][k]) & (not a[j][k].has_same_bits(b[j][k])))
+      }
+    }
+  }
 }
 
 // Returns bounds on an operation's results before they're rounded.
@@ -314,13 +360,22 @@ simd fn apply<T: Carrier + Float + Ordered>(
 
   // A sum that's below the normal range is exact, so it needs no rounding there.
   top_only = Ends { bottom: false, top: ends.top }
+  are_terms_close = exact.most < narrow.span * min(narrow.unit(a.bounds), narrow.unit(b.bounds))
   match operation {
     :negate => return change_sign(a, groups, edit out, x => -x)
     :abs => return change_sign(a, groups, edit out, x => x.abs())
     :sqrt => narrow.compute(ends, a, a, a, groups, edit out, (x, _, _) => Exact.of(x.sqrt()))
+    :add | :subtract if are_terms_close => {
+      sign = T(if operation == :add { 1.0 } else { -1.0 })
+      narrow.compute(top_only, a, b, b, groups, edit out, (x, y, _) => Exact.of(y.mul_add(sign, x)))
+    }
     :add => narrow.compute(top_only, a, b, b, groups, edit out, (x, y, _) => sum(x, y))
     :subtract => narrow.compute(top_only, a, b, b, groups, edit out, (x, y, _) => sum(x, -y))
     :multiply => narrow.compute(ends, a, b, b, groups, edit out, (x, y, _) => Exact.of(x * y))
+    :divide if b.is_uniform() and a.bounds.is_ordinary() and b.bounds.is_ordinary() => {
+      reciprocal = T(1.0) / b.blocks[0][0][0]
+      narrow.compute(ends, a, b, b, groups, edit out, (x, y, _) => by_reciprocal(x, y, reciprocal))
+    }
     :divide => narrow.compute(ends, a, b, b, groups, edit out, (x, y, _) => quotient(x, y))
     :fma => narrow.compute(ends, a, b, c, groups, edit out, (x, y, z) => fused(x, y, z))
   }
@@ -339,10 +394,12 @@ inline fn change_sign<T: Float + Ordered>(
   edit out: NarrowRow<T>,
   f: fn(T) -> T,
 ) {
-  for g in 0..groups {
-    x = a.group(g)
-    edit result = out.values[g]
-    for k in 0..group_size { result[k] = f(x[k]) }
+  for i in 0..block_count(groups) {
+    x = a.block(i)
+    for j in 0..block_size {
+      edit result = out.blocks[i][j]
+      for k in 0..group_size { result[k] = f(x[j][k]) }
+    }
   }
 
   out.marks.copy_from(a.marks)
@@ -359,6 +416,13 @@ inline fn sum<T: Float + Ordered>(x: T, y: T) -> Exact<T> { Exact { value: x + y
 
 inline fn quotient<T: Float + Ordered>(x: T, y: T) -> Exact<T> {
   Exact { value: x / y, has_zero_divisor: y == 0.0 }
+}
+
+// Divides one ordinary value by another. The correction makes a quotient exact if it can be, and
+// leaves any other too close to the truth to round differently.
+inline fn by_reciprocal<T: Float + Ordered>(x: T, y: T, reciprocal: T) -> Exact<T> {
+  estimate = x * reciprocal
+  Exact.of((-estimate).mul_add(y, x).mul_add(reciprocal, estimate))
 }
 
 // The product is exact, but it has too many bits for the sum to be rounded twice. The sum's error
@@ -407,32 +471,36 @@ inline fn Narrow.each_lane<T: Float + Ordered>(
   edit out: NarrowRow<T>,
   operation: fn(T, T, T) -> Exact<T>,
 ) {
-  require groups <= out.values.size
+  require out.blocks.size == max_blocks
 
   out.marks.clear_events()
-  for g in 0..groups {
-    (x, y, z) = (a.group(g), b.group(g), c.group(g))
-    var results = [T(0); group_size], events = Events {}
-    for k in 0..group_size {
-      exact = operation(x[k], y[k], z[k])
-      value = exact.value
-      rounded = if has_bottom { @round_near_zero(value) } else { @round_normal(value) }
-      overflows = has_top and value.abs() >= @overflow_limit
-      results[k] = if overflows { value * T.infinity() } else { rounded }
-      events.rounded |= lane_bit(k, exact.differs_from(rounded))
-      events.tiny |= lane_bit(k, value.abs() < @tiny_limit)
-      events.infinite |= lane_bit(k, overflows)
-      events.nan |= lane_bit(k, value.is_nan())
-      events.zero_divisor |= lane_bit(k, exact.has_zero_divisor)
-    }
+  edit blocks = out.blocks[..max_blocks]
+  for i in 0..block_count(groups) {
+    (x, y, z) = (a.block(i), b.block(i), c.block(i))
+    for j in 0..block_size {
+      edit results = blocks[i][j]
+      var events = Events {}
+      for k in 0..group_size {
+        exact = operation(x[j][k], y[j][k], z[j][k])
+        value = exact.value
+        rounded = if has_bottom { @round_near_zero(value) } else { @round_normal(value) }
+        overflows = has_top and value.abs() >= @overflow_limit
+        results[k] = if overflows { value * T.infinity() } else { rounded }
+        events.rounded |= lane_bit(k, exact.differs_from(rounded))
+        events.tiny |= lane_bit(k, value.abs() < @tiny_limit)
+        events.infinite |= lane_bit(k, overflows)
+        events.nan |= lane_bit(k, value.is_nan())
+        events.zero_divisor |= lane_bit(k, exact.has_zero_divisor)
+      }
 
-    out.values[g] = results
-    out.marks.inexact[g] = events.rounded
-    if has_bottom { out.marks.underflow[g] = events.tiny }
-    if has_top {
-      out.marks.nan[g] = events.nan
-      out.marks.infinite[g] = events.infinite
-      out.marks.divide_by_zero[g] = events.zero_divisor
+      g = i * block_size + j
+      out.marks.inexact[g] = events.rounded
+      if has_bottom { out.marks.underflow[g] = events.tiny }
+      if has_top {
+        (out.marks.nan[g], out.marks.infinite[g]) = (events.nan, events.infinite)
+      }
+
+      if has_top { out.marks.divide_by_zero[g] = events.zero_divisor }
     }
   }
 }

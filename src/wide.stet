@@ -130,7 +130,8 @@ inline fn compute(
 ) {
   for g in 0..groups {
     (x, y, z) = (a.group(g), b.group(g), c.group(g))
-    var results = [Bits(0); group_size], events = Events {}
+    edit results = out.values[g]
+    var events = Events {}
     for k in 0..group_size {
       exact = operation(shape.unpack(x[k]), shape.unpack(y[k]), shape.unpack(z[k]))
       rounded = shape.round(exact)
@@ -143,7 +144,6 @@ inline fn compute(
       events.rounded |= lane_bit(k, rounded.is_inexact)
     }
 
-    out.values[g] = results
     out.marks.note(g, events)
   }
 
