@@ -87,13 +87,18 @@ pub fn Narrow.new<T: Carrier + Float + Ordered>(format: Format) -> Narrow<T> {
 // What's known about all the lanes of a row. A row of consecutive inputs usually stays far from one
 // or both ends of the range, and its loops can then leave out the steps for that end.
 data Bounds {
-  // These limit the magnitudes of the finite values.
+  // These limit the magnitudes of the finite values. If the first isn't 0, those all have one sign.
   least: F64 = 0.0,
   most: F64 = F64.infinity(),
   may_be_special: Bool = true,
+  is_all_nan: Bool = false,
 }
 
 fn Bounds.is_ordinary(self) -> Bool { @least > 0.0 and not @may_be_special }
+
+// Says whether the values agree in their first 10 bits, so that any is a good estimate of the
+// others.
+fn Bounds.is_tight(self) -> Bool { @is_ordinary() and @most <= @least * (1.0 + 1.0 / 1024.0) }
 
 // Returns a number that's no more than the last place of any value within these bounds.
 inline fn Narrow.unit<T>(self, bounds: Bounds) -> F64 {
@@ -110,6 +115,8 @@ pub type NarrowRow<T> { blocks: List<Block<T>>, marks: Box<Marks>, bounds: Bound
   where blocks.size == 1 or blocks.size == max_blocks
 
 fn NarrowRow.is_uniform<T>(self) -> Bool { @blocks.size == 1 }
+
+fn NarrowRow.first<T: Plain>(self) -> T { @blocks[0][0][0] }
 
 // A uniform row has one block, which stands for all of them.
 inline fn NarrowRow.block<T>(self, i: Int) -> read Block<T> { @blocks[i & (@blocks.size - 1)] }
@@ -212,7 +219,7 @@ simd fn fill<T: Carrier + Float + Ordered>(
   out.bounds = if value.is_finite() {
     Bounds { least: value.abs(), most: value.abs(), may_be_special: false }
   } else {
-    Bounds {}
+    Bounds { is_all_nan: value.is_nan() }
   }
 }
 
@@ -361,9 +368,29 @@ simd fn apply<T: Carrier + Float + Ordered>(
   // A sum that's below the normal range is exact, so it needs no rounding there.
   top_only = Ends { bottom: false, top: ends.top }
   are_terms_close = exact.most < narrow.span * min(narrow.unit(a.bounds), narrow.unit(b.bounds))
+
+  // The processor divides F64s and takes their roots so slowly that it pays to improve an estimate.
+  can_refine = T.precision == F64.precision
   match operation {
     :negate => return change_sign(a, groups, edit out, x => -x)
     :abs => return change_sign(a, groups, edit out, x => x.abs())
+    _ if a.bounds.is_all_nan or b.bounds.is_all_nan or c.bounds.is_all_nan =>
+      give_nans(groups, edit out)
+    :sqrt if a.bounds.is_ordinary() and a.first() < 0.0 => give_nans(groups, edit out)
+    :sqrt if can_refine and a.bounds.is_tight() and not ends.bottom => {
+      near = a.first().sqrt()
+      slope = T(0.5) / near
+      narrow.each_lane(
+        false,
+        false,
+        a,
+        a,
+        a,
+        groups,
+        edit out,
+        (x, _, _) => refined_root(x, near, slope),
+      )
+    }
     :sqrt => narrow.compute(ends, a, a, a, groups, edit out, (x, _, _) => Exact.of(x.sqrt()))
     :add | :subtract if are_terms_close => {
       sign = T(if operation == :add { 1.0 } else { -1.0 })
@@ -373,8 +400,21 @@ simd fn apply<T: Carrier + Float + Ordered>(
     :subtract => narrow.compute(top_only, a, b, b, groups, edit out, (x, y, _) => sum(x, -y))
     :multiply => narrow.compute(ends, a, b, b, groups, edit out, (x, y, _) => Exact.of(x * y))
     :divide if b.is_uniform() and a.bounds.is_ordinary() and b.bounds.is_ordinary() => {
-      reciprocal = T(1.0) / b.blocks[0][0][0]
+      reciprocal = T(1.0) / b.first()
       narrow.compute(ends, a, b, b, groups, edit out, (x, y, _) => by_reciprocal(x, y, reciprocal))
+    }
+    :divide if can_refine and b.bounds.is_tight() and not ends.bottom and not ends.top => {
+      near = T(1.0) / b.first()
+      narrow.each_lane(
+        false,
+        false,
+        a,
+        b,
+        b,
+        groups,
+        edit out,
+        (x, y, _) => refined_quotient(x, y, near),
+      )
     }
     :divide => narrow.compute(ends, a, b, b, groups, edit out, (x, y, _) => quotient(x, y))
     :fma => narrow.compute(ends, a, b, c, groups, edit out, (x, y, z) => fused(x, y, z))
@@ -385,7 +425,20 @@ simd fn apply<T: Carrier + Float + Ordered>(
     least: if ends.bottom { 0.0 } else { least },
     most: most.clamp(min_normal, overflow_limit),
     may_be_special: ends.top and out.marks.has_special(groups),
+    is_all_nan: ends.top and out.marks.is_all_nan(groups),
   }
+}
+
+inline fn give_nans<T: Float + Ordered>(groups: GroupCount, edit out: NarrowRow<T>) {
+  for i in 0..block_count(groups) {
+    for j in 0..block_size {
+      edit results = out.blocks[i][j]
+      for k in 0..group_size { results[k] = T.nan() }
+    }
+  }
+
+  out.marks.clear_events()
+  for g in 0..max_groups { out.marks.nan[g] = u16.max_value() }
 }
 
 inline fn change_sign<T: Float + Ordered>(
@@ -421,8 +474,25 @@ inline fn quotient<T: Float + Ordered>(x: T, y: T) -> Exact<T> {
 // Divides one ordinary value by another. The correction makes a quotient exact if it can be, and
 // leaves any other too close to the truth to round differently.
 inline fn by_reciprocal<T: Float + Ordered>(x: T, y: T, reciprocal: T) -> Exact<T> {
-  estimate = x * reciprocal
-  Exact.of((-estimate).mul_add(y, x).mul_add(reciprocal, estimate))
+  Exact.of(corrected(x * reciprocal, x, y, reciprocal))
+}
+
+inline fn corrected<T: Float + Ordered>(estimate: T, x: T, y: T, reciprocal: T) -> T {
+  (-estimate).mul_add(y, x).mul_add(reciprocal, estimate)
+}
+
+// `near` is 1 / y to 10 bits. Newton's method makes that 20, and each correction adds 20 more.
+inline fn refined_quotient<T: Float + Ordered>(x: T, y: T, near: T) -> Exact<T> {
+  reciprocal = corrected(near, T(1.0), y, near)
+  Exact.of(corrected(corrected(x * reciprocal, x, y, reciprocal), x, y, reciprocal))
+}
+
+// The same for a root, where `near` is that to 11 bits, and `slope` is 1 / (2 * near).
+inline fn refined_root<T: Float + Ordered>(x: T, near: T, slope: T) -> Exact<T> {
+  first = x.mul_add(slope, near * 0.5)
+  half_reciprocal = first.mul_add(slope * slope * -2.0, slope * 2.0)
+  second = corrected(first, x, first, half_reciprocal)
+  Exact.of(corrected(second, x, second, half_reciprocal))
 }
 
 // The product is exact, but it has too many bits for the sum to be rounded twice. The sum's error

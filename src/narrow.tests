@@ -21,6 +21,7 @@ fn expect_awkward_results<T: Carrier + Float + Ordered>(wanted: Format, seed: u3
   }
 
   trials.expect_awkward_results(Narrow.new<T>(format), Arithmetic { format }, seed)
+  trials.expect_counted_results(Narrow.new<T>(format), Arithmetic { format }, seed)
 }
 
 test "every operation is right in any format that can be carried" (format: Format, seed: u32) {

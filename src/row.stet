@@ -198,6 +198,10 @@ pub inline fn Marks.has_special(self, groups: GroupCount) -> Bool {
   masks.bitmask_x64(g => @nan[g] | @infinite[g] != 0).trailing_zeros() < groups
 }
 
+pub inline fn Marks.is_all_nan(self, groups: GroupCount) -> Bool {
+  masks.bitmask_x64(g => @nan[g] != u16.max_value()).trailing_zeros() >= groups
+}
+
 // Turns the events that were noted into flags, and adds the operands' flags.
 pub inline fn Marks.settle(edit self, a: Marks, b: Marks, c: Marks) {
   for g in 0..max_groups {

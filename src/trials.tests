@@ -16,33 +16,75 @@ fn loaded<C: Calculator>(calculator: C, values: [Bits]) -> C.Row {
   out
 }
 
-// A row can only be read by comparing it, so it's compared with the right answers, and then with
-// values that are just off.
-pub fn expect_results<C: Calculator>(
+// Applies an operation to rows, whose lanes hold these operands. A row can only be read by
+// comparing it, so the result is compared with the right answers, and then with values that are
+// just off.
+fn expect_row<C: Calculator>(
+  calculator: C,
+  arithmetic: Arithmetic,
+  operation: Operation,
+  rows: [C.Row],
+  cases: [Inputs],
+) {
+  format = arithmetic.format
+  groups = cases.size.ceil_div(group_size)
+  last = operation.arity - 1
+  var actual = calculator.new_row(false), comparison = Comparison {}
+  calculator.apply(operation, rows[0], rows[min(1, last)], rows[last], groups, edit actual)
+  expected = cases.map(x => arithmetic.apply(operation, x[0], x[1], x[2]))
+  for change in [0, 1, format.sign_bit()] {
+    others = expected.map(outcome => outcome.bits ^ change)
+    calculator.compare(actual, loaded(calculator, others), groups, edit comparison)
+    for lane, left in expected {
+      outcomes = Outcomes { left, right: Outcome { bits: others[lane] } }
+      is_right = comparison.raised_in(lane) == left.flags and Kind.all.all(kind => {
+        has_lane(comparison.differs[Int(kind)], lane) == kind.separates(format, outcomes)
+      })
+
+      expect (operation, cases[lane], left, is_right) == (operation, cases[lane], left, true)
+    }
+  }
+}
+
+fn expect_results<C: Calculator>(
   calculator: C,
   arithmetic: Arithmetic,
   operation: Operation,
   cases: [Inputs],
 ) {
-  format = arithmetic.format
   for chunk in cases.chunks(max_lanes) {
-    groups = chunk.size.ceil_div(group_size)
-    rows = [0, 1, 2].map(i => loaded(calculator, chunk.map(x => x[min(i, operation.arity - 1)])))
-    var actual = calculator.new_row(false), comparison = Comparison {}
-    calculator.apply(operation, rows[0], rows[1], rows[2], groups, edit actual)
-    expected = chunk.map(x => arithmetic.apply(operation, x[0], x[1], x[2]))
-    for change in [0, 1, format.sign_bit()] {
-      others = expected.map(outcome => outcome.bits ^ change)
-      calculator.compare(actual, loaded(calculator, others), groups, edit comparison)
-      for lane, left in expected {
-        outcomes = Outcomes { left, right: Outcome { bits: others[lane] } }
-        is_right = comparison.raised_in(lane) == left.flags and Kind.all.all(kind => {
-          has_lane(comparison.differs[Int(kind)], lane) == kind.separates(format, outcomes)
-        })
+    rows = [0, 1, 2].map(i => loaded(calculator, chunk.map(x => x[i])))
+    expect_row(calculator, arithmetic, operation, rows, chunk)
+  }
+}
 
-        expect (operation, chunk[lane], left, is_right) == (operation, chunk[lane], left, true)
+// These operands count up or stay the same, as in a sweep, which lets a calculator take shortcuts.
+pub fn expect_counted_results<C: Calculator>(calculator: C, arithmetic: Arithmetic, seed: u32) {
+  var rng = random.new(seed)
+  format = arithmetic.format
+  for _ in 0..10 {
+    size = min(group_size << (rng.below(4) * rng.below(3)), 1 << min(format.width(), 10))
+    counting = rng.below(3)
+    var rows = List<C.Row>(), cases: List<Inputs> = List.filled(size, [0, 0, 0])
+    for i in 0..3 {
+      // Half are squares, so that some roots are exact.
+      any = awkward_value(format, edit rng)
+      value = if rng.chance(0.5) { any } else { arithmetic.apply(:multiply, any, any, 0).bits }
+      is_uniform = i != counting and rng.chance(0.5)
+      var row = calculator.new_row(is_uniform)
+      if is_uniform {
+        calculator.fill(Outcome { bits: value }, edit row)
+        for edit case in cases { case[i] = value }
+      } else {
+        first = value.round_down(u64(size))
+        calculator.count_up(first, size / group_size, edit row)
+        for lane, edit case in cases { case[i] = first + u64(lane) }
       }
+
+      rows.push(row)
     }
+
+    for operation in Operation.all { expect_row(calculator, arithmetic, operation, rows, cases) }
   }
 }
 

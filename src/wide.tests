@@ -14,6 +14,7 @@ test "every operation is right on every input of the tiniest formats" {
 }
 
 test "every operation is right in any format" (arithmetic: Arithmetic, seed: u32) {
+  trials.expect_counted_results(Wide.new(arithmetic), arithmetic, seed)
   trials.expect_awkward_results(Wide.new(arithmetic), arithmetic, seed)
 }
 
