@@ -83,8 +83,7 @@ fn search(
     return (:every_input(census), census.candidates)
   }
 
-  narrower = seeds.filter(seed => seed.format.fits_in(arithmetic.format))
-  found = hunter.hunt(arithmetic, narrower)
+  found = hunter.hunt(arithmetic, seeds)
   (:sample(settings.draws), found + shrink.shrink_all(rewrite, arithmetic, found))
 }
 

@@ -4,6 +4,7 @@
 // draw could take, and each only moves on at those that its own draw does take. The values are then
 // made in bulk, by the Guesser and the Stretcher.
 import masks
+import parallel
 import ./batch { Batch }
 import ./difference { Kind }
 import ./format { Format }
@@ -20,20 +21,26 @@ pub data Seed { format: Format, kind: Kind, inputs: Inputs }
 // equal share of the draws.
 pub type Seedbed { groups: List<List<[Pattern; max_inputs]>> }
 
+// Seeds from a format that doesn't fit in this one are left out.
 pub fn Seedbed.new(seeds: [Seed], to: Format) -> Seedbed {
-  var groups = List.filled(Kind.all.size, List<[Pattern; max_inputs]>())
-  for seed in seeds {
-    Seed { format: from, kind, inputs: [x, y, z] } = seed
-    groups[Int(kind)].push([
-      Pattern.new(x, from, to),
-      Pattern.new(y, from, to),
-      Pattern.new(z, from, to),
-    ])
+  var groups = List<List<[Pattern; max_inputs]>>()
+  for kind in Kind.all {
+    var members = List<Size>()
+    for i, seed in seeds {
+      if seed.kind == kind and seed.format.fits_in(to) { members.push(i) }
+    }
+
+    if members.is_empty() { continue }
+    groups.push(parallel.map(members, i => {
+      Seed { format: from, inputs: [x, y, z], .. } = seeds[i]
+      [Pattern.new(x, from, to), Pattern.new(y, from, to), Pattern.new(z, from, to)]
+    }))
   }
 
-  groups.retain(group => not group.is_empty())
   Seedbed { groups }
 }
+
+pub fn Seedbed.has_seeds(self) -> Bool { not @groups.is_empty() }
 
 // Eight generators. Each turn makes a draw from every one.
 pub type Streams { a: Vector, b: Vector, c: Vector, d: Vector }
@@ -196,7 +203,7 @@ pub fn Drawer.new(rewrite: Rewrite, format: Format, streams: Streams, count: Siz
 pub fn Drawer.refill(edit self, seedbed: Seedbed) -> Bool {
   @batch.size = min(@remaining, max_lanes)
   @remaining -= @batch.size
-  has_seeds = not seedbed.groups.is_empty()
+  has_seeds = seedbed.has_seeds()
   for start in 0..@batch.size by chunk_size {
     @draw_chunk(has_seeds, start / lanes, min(@batch.size - start, chunk_size).ceil_div(lanes))
     if @stretcher.room() < max_inputs * chunk_size { @stretcher.finish(edit @batch) }

@@ -33,19 +33,19 @@ pub fn Hunter.new(rewrite: Rewrite, draws: Size) -> Hunter {
   Hunter { rewrite, draws, midpoints: [[], []] }
 }
 
-// Half of the draws stretch a seed, if there are any. The others are guesses, for differences that
-// no narrower format has. The draws are the same in every run.
+// Half of the draws stretch a seed, if any fit in the format. The others are guesses, for
+// differences that no narrower format has. The draws are the same in every run.
 pub fn Hunter.hunt(edit self, arithmetic: Arithmetic, seeds: [Seed]) -> List<Candidate> {
   (rewrite, format) = (@rewrite, arithmetic.format)
   input_count = rewrite.input_names.size
   (per_part, left_over) = (@draws / part_count, @draws % part_count)
   starts = List.filled_by(part_count, part => Generator.stream(part))
-  edit midpoints = @midpoints[Int(not seeds.is_empty())]
+  seedbed = Seedbed.new(seeds, format)
+  edit midpoints = @midpoints[Int(seedbed.has_seeds())]
   if midpoints.is_empty() {
-    midpoints = advanced(starts, per_part / 2, not seeds.is_empty(), input_count)
+    midpoints = advanced(starts, per_part / 2, seedbed.has_seeds(), input_count)
   }
 
-  seedbed = Seedbed.new(seeds, format)
   plan = Plan.for_batches(rewrite, arithmetic)
   found = parallel.filled_by(part_count / parts_per_task, task => {
     (first, end) = (task * parts_per_task, (task + 1) * parts_per_task)

@@ -40,7 +40,7 @@ pub fn draws(
 ) -> List<Inputs> {
   notable = notable_values(rewrite, format)
   groups = Kind.all
-    .map(kind => seeds.filter(seed => seed.kind == kind))
+    .map(kind => seeds.filter(seed => seed.kind == kind and seed.format.fits_in(format)))
     .filter(group => not group.is_empty())
 
   var rng = random.stream(0, stream)

@@ -29,28 +29,43 @@ pub type Plan {
 
 // For rows along which the first input counts up, and the others stay the same.
 pub fn Plan.for_counting(rewrite: Rewrite, arithmetic: Arithmetic) -> Plan {
-  width = arithmetic.format.width()
+  var plan = Plan.new(rewrite, arithmetic, 1)
   operations = Operation.all.filter(operation => {
     rewrite.steps.any(step => step is :apply(used, _) and used == operation)
   })
 
-  // Filling a table that has as many entries as there are inputs would cost more than it saves.
-  has_tables = width <= tables.max_width and operations.all(operation => {
-    operation.arity < rewrite.input_names.size and operation.arity * width <= tables.max_index_bits
-  })
-
-  method: Method = if has_tables {
-    :tables(Tables.new(arithmetic, operations))
-  } else {
-    computed(arithmetic)
+  if plan.gains_from_tables(operations) {
+    plan.method = :tables(Tables.new(arithmetic, operations))
   }
 
-  Plan.new(rewrite, arithmetic, method, 1)
+  plan
+}
+
+fn Plan.gains_from_tables(self, operations: [Operation]) -> Bool {
+  width = @arithmetic.format.width()
+  input_count = @rewrite.input_names.size
+
+  // Filling a table that has as many entries as there are inputs would cost more than it saves.
+  are_small = width <= tables.max_width
+    and operations.all(
+      used => used.arity < input_count and used.arity * width <= tables.max_index_bits
+    )
+
+  // A step with two varying operands reads all over its table. If that's a large one, and the step
+  // is run for every row, a carrier is quicker.
+  misses_cache = width > tables.max_cached_width and @rewrite.steps.any(step => {
+    step is :apply(operation, [a, b, _])
+      and operation.arity == 2
+      and not (@is_uniform(a) or @is_uniform(b))
+      and (@dependencies[a] | @dependencies[b]) >> (input_count - 1) != 0
+  })
+
+  are_small and (@method is :wide(_) or not misses_cache)
 }
 
 // For rows of any inputs.
 pub fn Plan.for_batches(rewrite: Rewrite, arithmetic: Arithmetic) -> Plan {
-  Plan.new(rewrite, arithmetic, computed(arithmetic), every_input)
+  Plan.new(rewrite, arithmetic, every_input)
 }
 
 fn computed(arithmetic: Arithmetic) -> Method {
@@ -60,12 +75,7 @@ fn computed(arithmetic: Arithmetic) -> Method {
   :wide(Wide.new(arithmetic))
 }
 
-fn Plan.new(
-  rewrite: Rewrite,
-  arithmetic: Arithmetic,
-  take method: Method,
-  varying: InputSet,
-) -> Plan {
+fn Plan.new(rewrite: Rewrite, arithmetic: Arithmetic, varying: InputSet) -> Plan {
   var dependencies = List<InputSet>()
   for step in rewrite.steps {
     dependencies.push(match step {
@@ -76,7 +86,7 @@ fn Plan.new(
   }
 
   places = assign_places(rewrite, dependencies)
-  Plan { rewrite, arithmetic, method, varying, dependencies, places }
+  Plan { rewrite, arithmetic, method: computed(arithmetic), varying, dependencies, places }
 }
 
 // Lets steps share rows, so that they stay in the cache. Steps with the same dependencies are

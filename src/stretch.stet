@@ -102,7 +102,8 @@ pub data Choices {
   seed: u64,
 }
 
-const capacity = 512
+// With a power of two, the queue's columns would compete for the same places in the cache.
+const capacity = 360
 
 const lanes = 8
 

@@ -12,6 +12,9 @@ pub const max_index_bits = 20
 
 pub const max_width = max_index_bits / 2
 
+// Up to this width, a table for two operands takes at most 128 KB.
+pub const max_cached_width = 8
+
 // An Outcome in one number, with the flags above the bits.
 type Cell = u16
 
