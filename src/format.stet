@@ -61,6 +61,9 @@ pub fn Format.infinity(self) -> Bits { @sign_bit() - @min_normal() }
 pub fn Format.max_finite(self) -> Bits { @infinity() - 1 }
 pub fn Format.quiet_nan(self) -> Bits { @infinity() | (@min_normal() >> 1) }
 
+// The exponent field of the infinities, which has every bit set.
+pub fn Format.top_field(self) -> u64 { (u64(1) << @exponent_bits) - 1 }
+
 pub fn Format.sign(self, x: Bits) -> Bits { x & @sign_bit() }
 pub fn Format.magnitude(self, x: Bits) -> Bits { x & (@sign_bit() - 1) }
 pub fn Format.exponent_field(self, x: Bits) -> Int { Int(@magnitude(x) >> @fraction_bits) }
@@ -97,3 +100,11 @@ pub inline fn Scaled.with_top_bit(self, position: Int) -> Scaled {
 
 // Returns the exponent of the lowest set bit.
 pub fn Scaled.lowest_place(self) -> Int { @exponent + @significand.trailing_zeros() }
+
+// The same as `F64(n)`, in steps that every vector unit has.
+pub inline fn small_to_f64(n: u64) -> F64 {
+  require n < 1 << 52
+
+  offset = F64(1 << 52)
+  F64.from_bits(offset.bits() | n) - offset
+}

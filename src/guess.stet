@@ -1,5 +1,5 @@
 // Guesses at inputs, for differences that no narrower format has, in vector lanes.
-import ./format { Bits, Format }
+import ./format { Bits, Format, binary64, small_to_f64 }
 import ./formula { Rewrite }
 import ./rounding { truncated }
 import ./streams { below, is_in_first }
@@ -78,16 +78,17 @@ pub inline fn Guesser.guess(self, words: GuessWords, previous: Vector) -> Vector
       (words.style[k], words.first[k], words.second[k], words.third[k])
 
     // A short value is a whole number of up to 11 bits, over 1, 2 or 4.
-    whole = 1 + (second >> 1 >> (63 - Int(below(first, 12) & 15)))
-    top = (whole | 1).bit_width() - 1
+    whole = 1 + (second >> 1 >> (63 - Int(below(first, 12))))
+    as_double = small_to_f64(whole).bits()
+    top = Int(as_double >> 52) - binary64.bias()
     halvings = 2 - Int(is_in_first(third, 1, 3)) - Int(is_in_first(third, 2, 3))
 
     is_short = is_before(style, :near_one)
     is_rounded = is_before(style, :any_bits)
-    places = Int(
-      below(second, u32(if is_rounded { format.fraction_bits + 3 } else { format.width() })) & 63
-    )
-    significand = if is_short { (whole <<% (63 - top)) >> 1 } else { (third >> 1) | (1 << 62) }
+    places =
+      Int(below(second, u32(if is_rounded { format.fraction_bits + 3 } else { format.width() })))
+    significand =
+      (if is_short { binary64.fraction(as_double) << 10 } else { third >> 1 }) | (1 << 62)
     exponent = if is_short { top - halvings } else { (Int(first >> 62) - 2) * places }
     magnitude = if is_before(style, :short) {
       notable[k]

@@ -120,7 +120,7 @@ simd fn Sieve.record(
   for g in 0..groups {
     verdicts = comparison.verdicts(g)
     var lowest = [u32(0); group_size]
-    for k in 0..group_size { lowest[k] = @lowest[k % lanes][verdicts[k] % verdict_count] }
+    for k in 0..group_size { lowest[k] = @lowest[k % lanes][verdicts[k]] }
 
     if masks.bitmask_x16(k => costs[g][k] < lowest[k]) == 0 { continue }
 

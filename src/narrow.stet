@@ -179,8 +179,10 @@ data Decoder {
   sign_bit: Bits,
   infinity: Bits,
   min_normal: Bits,
-  shift: Int where 0 <= it < 52,
-  rebias: u64,
+  // These shift the sign out of a word, and then move the rest to where an F64 has them.
+  up: Int where 0 < it < 64,
+  down: Int where 0 < it < 64,
+  rebias: u64 where it < 1 << 62,
 }
 
 inline fn Decoder.of(format: Format) -> Decoder {
@@ -188,18 +190,19 @@ inline fn Decoder.of(format: Format) -> Decoder {
     sign_bit: format.sign_bit(),
     infinity: format.infinity(),
     min_normal: format.min_normal(),
-    shift: binary64.fraction_bits - format.fraction_bits,
+    up: 65 - format.width(),
+    down: 12 - format.exponent_bits,
     rebias: binary64.one() - (format.one() << (binary64.fraction_bits - format.fraction_bits)),
   }
 }
 
 inline fn Decoder.value(self, x: Bits) -> F64 {
   magnitude = x & ~@sign_bit
-  moved = (magnitude <<% @shift) +% @rebias
+  moved = ((x <<% @up) >> @down) + @rebias
   normal = F64.from_bits(if magnitude >= @infinity { moved | binary64.infinity() } else { moved })
 
   // A subnormal has gained a hidden bit, and is half of what it should be.
-  hidden_bit = F64.from_bits(@rebias +% binary64.min_normal())
+  hidden_bit = F64.from_bits(@rebias + binary64.min_normal())
   size = if magnitude < @min_normal { normal.mul_add(2.0, -hidden_bit) } else { normal }
   if x == magnitude { size } else { -size }
 }

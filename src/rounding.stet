@@ -110,6 +110,6 @@ pub inline fn truncated(format: Format, significand: u64, exponent: Int) -> Bits
 
   binade = exponent - format.min_exponent()
   kept = significand >> min(62 - format.fraction_bits - min(binade, 0), 63)
-  field = u64(min(max(binade, 0), 2 * format.bias())) <<% format.fraction_bits
-  min(field +% kept, format.max_finite())
+  field = u64(min(max(binade, 0), 2 * format.bias())) << format.fraction_bits
+  min(field + kept, format.max_finite())
 }

@@ -40,7 +40,7 @@ pub inline fn first_lane(mask: Mask) -> Lane? {
 
 pub inline fn lane_count(mask: Mask) -> Int {
   var count: u16 = 0
-  for g in 0..max_groups { count +%= u16(mask[g].count_ones()) }
+  for g in 0..max_groups { count += u16(mask[g].count_ones()) }
   count
 }
 
@@ -112,7 +112,7 @@ pub inline fn Comparison.differing_lanes(self) -> Mask {
 pub const verdict_count = 1 << (kind_count + flag_count)
 
 // Returns a number for each lane of a group. Lanes have the same one if they're in the same masks.
-pub inline fn Comparison.verdicts(self, group: Int) -> Group<u32> {
+pub inline fn Comparison.verdicts(self, group: Int) -> Group<u8> {
   var verdicts = [u32(0); group_size]
   for i in 0..kind_count + flag_count {
     mask = u32(if i < kind_count { @differs[i][group] } else { @raised[i - kind_count][group] })
@@ -125,7 +125,9 @@ pub inline fn Comparison.verdicts(self, group: Int) -> Group<u32> {
     }
   }
 
-  verdicts
+  var bytes = [u8(0); group_size]
+  for k in 0..group_size { bytes[k] = u8(verdicts[k]) }
+  bytes
 }
 
 pub inline fn Comparison.lanes_raising(self, flags: Flags) -> Mask {

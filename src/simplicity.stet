@@ -39,23 +39,35 @@ pub fn total_cost(format: Format, inputs: Inputs) -> Int { inputs.sum(x => cost(
 pub simd fn add_costs(format: Format, values: [Group<Bits>], edit totals: [Group<u32>]) {
   require values.size <= totals.size
 
-  (sign_bit, infinity, quiet_nan) = (format.sign_bit(), format.infinity(), format.quiet_nan())
-  (hidden_bit, places, bias) = (format.min_normal(), format.fraction_bits, format.bias())
+  (places, top_field, bias) = (format.fraction_bits, u32(format.top_field()), i32(format.bias()))
   for g in 0..values.size {
+    // In pieces of 32 bits, a whole group fits in one vector.
+    var heads = [u32(0); group_size], highs = [u32(0); group_size], lows = [u32(0); group_size]
+    for k in 0..group_size {
+      fraction = values[g][k] <<% (64 - places)
+      (highs[k], lows[k]) = (u32(fraction >> 32), u32.wrap(fraction))
+      heads[k] = u32.wrap(values[g][k] >> places)
+    }
+
     edit total = totals[g]
     for k in 0..group_size {
-      x = values[g][k]
-      magnitude = x & ~sign_bit
-      fraction = x & (hidden_bit - 1)
-      exponent = max(Int((magnitude >> places) & 0x7ff), 1) - bias
-      below_point = max(places - exponent - (fraction | hidden_bit).trailing_zeros(), 0)
-      finite = per_digit * (max(exponent, 0) + below_point + 1)
-        + (if below_point > 0 { per_binary_point } else { 0 })
-        + (if magnitude >= hidden_bit { per_set_bit } else { 0 })
-      nan = if magnitude >= quiet_nan { per_quiet_nan } else { per_signaling_nan }
-      special = if magnitude == infinity { per_infinity } else { nan }
-      base = if magnitude >= infinity { special } else if magnitude == 0 { 0 } else { finite }
-      total[k] +%= u32.wrap(base + per_set_bit * fraction.count_ones() + Int(x != magnitude))
+      (field, high, low) = (heads[k] & top_field, highs[k], lows[k])
+      exponent = max(i32(field), 1) - bias
+      used_places = if low == 0 {
+        32 - i32(high.trailing_zeros())
+      } else {
+        64 - i32(low.trailing_zeros())
+      }
+
+      below_point = max(used_places - exponent, 0)
+      finite = per_digit * u32(max(exponent, 0) + below_point + 1)
+        + u32(min(below_point, 1)) * per_binary_point
+        + min(field, 1) * per_set_bit
+      nan: u32 = if high >= 1 << 31 { per_quiet_nan } else { per_signaling_nan }
+      special = if high | low == 0 { per_infinity } else { nan }
+      base = if field == top_field { special } else if field | high | low == 0 { 0 } else { finite }
+      set_bits = u32(high.count_ones()) + u32(low.count_ones())
+      total[k] += base + per_set_bit * set_bits + u32(heads[k] > top_field)
     }
   }
 }

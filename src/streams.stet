@@ -54,6 +54,8 @@ pub inline fn choose(on: Switch, if_on: u64, if_off: u64) -> u64 { (if_on & on) 
 // Turns a word into a number below n, as `Rng.below` does. That would take another word for fewer
 // than n of the 2^64, to remove a bias that's of no account here.
 pub inline fn below(word: u64, n: u32) -> u64 {
+  claim result <= n
+
   ((word >> 32) * n + (((word & 0xffff_ffff) * n) >> 32)) >> 32
 }
 

@@ -216,7 +216,7 @@ inline fn stretched(pattern: Pattern, choices: Choices, to: Format) -> Bits {
     + precisions[Int(landmark & 7)] * gap
 
   // These fractions are at the top of their words.
-  stored = pattern.bits <<% ((64 - narrow_bits) & 63)
+  stored = pattern.bits <<% (63 - narrow_bits) <<% 1
   wide =
     with_gap(if is_as_stored { stored } else { stored <<% lead }, narrow_bits, gap, choices, noise)
   magnitude = if is_as_stored {
@@ -234,7 +234,7 @@ inline fn with_gap(fraction: u64, size: Int, gap: Int, choices: Choices, noise: 
   require 0 <= size < 64, 0 <= gap < 64
 
   ones = u64.max_value()
-  kept = Int(below(choices.cut, u32(size + 1)) & 63)
+  kept = Int(below(choices.cut, u32(size + 1)))
   tail = fraction & (ones >> kept)
   head = fraction ^ tail
 

@@ -5,7 +5,7 @@
 // sign of the rest. The format's range, rounding and flags are then applied in integers.
 import ./arithmetic { Arithmetic, Operation }
 import ./difference { Kind }
-import ./format { Bits, Format, binary64 }
+import ./format { Bits, Format, binary64, small_to_f64 }
 import ./rounding { Outcome }
 import ./row {
   Calculator, Comparison, Events, Group, GroupCount, Marks, group_size, lane_bit, max_groups,
@@ -225,8 +225,11 @@ inline fn fused(x: Number, y: Number, z: Number, flip: F64) -> Exact {
 data Shape {
   fraction_bits: format.FractionBits,
   bias: Int where 1 <= it <= 1023,
+  hidden_value: F64,
+  top_field: u64 where it < 2048,
   sign_bit: Bits,
   infinity: Bits,
+  max_finite: Bits,
   quiet_nan: Bits,
   // This is 1 when rounding to nearest, and otherwise 0.
   nearest: u64 where it <= 1,
@@ -240,8 +243,11 @@ inline fn Shape.of(arithmetic: Arithmetic) -> Shape {
   Shape {
     fraction_bits: format.fraction_bits,
     bias: format.bias(),
+    hidden_value: F64(format.min_normal()),
+    top_field: format.top_field(),
     sign_bit: format.sign_bit(),
     infinity: format.infinity(),
+    max_finite: format.max_finite(),
     quiet_nan: format.quiet_nan(),
     nearest: u64(rounding == :nearest),
     positive_rises: if rounding is :nearest | :up { u64.max_value() } else { 0 },
@@ -251,12 +257,12 @@ inline fn Shape.of(arithmetic: Arithmetic) -> Shape {
 
 inline fn Shape.unpack(self, x: Bits) -> Number {
   hidden_bit = u64(1) << @fraction_bits
-  field = ((x & @infinity) >> @fraction_bits) & 0x7ff
+  field = (x >> @fraction_bits) & @top_field
   fraction = x & (hidden_bit - 1)
-  size = if x & @infinity == @infinity {
+  size = if field == @top_field {
     F64.from_bits(binary64.infinity() | fraction)
   } else {
-    F64(Int(if field == 0 { fraction } else { fraction | hidden_bit }))
+    small_to_f64(fraction) + if field == 0 { 0.0 } else { @hidden_value }
   }
 
   Number {
@@ -286,15 +292,15 @@ inline fn Shape.round(self, exact: Exact) -> Rounded {
   below_one = (u64(1) << dropped) - 1
   rises = (if is_negative { @negative_rises } else { @positive_rises })
   increment = ((below_one >> Int(@nearest)) & rises) + ((significand >> dropped) & @nearest)
-  field = u64(binade.clamp(0, 2 * @bias)) <<% @fraction_bits
-  magnitude = field +% ((significand + increment) >> dropped)
+  field = u64(binade.clamp(0, 2 * @bias)) << @fraction_bits
+  magnitude = field + ((significand + increment) >> dropped)
 
   // A number isn't tiny if rounding it to full precision would carry it into the normal range.
   full_increment = ((((u64(1) << extra_bits) - 1) >> Int(@nearest)) + @nearest) & rises
   carry = Int((significand + full_increment) >> 55)
 
   is_zero = head_size == 0
-  largest = if rises == 0 { @infinity -% 1 } else { @infinity }
+  largest = if rises == 0 { @max_finite } else { @infinity }
   finite = if is_zero { 0 } else { min(magnitude, largest) }
   size = if head_size == binary64.infinity() { @infinity } else { finite }
   signed = if is_negative { size | @sign_bit } else { size }
