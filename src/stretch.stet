@@ -160,11 +160,9 @@ pub inline fn Stretcher.add(
 }
 
 pub simd fn Stretcher.finish(edit self, edit batch: Batch) {
-  to = @to
+  (to, size) = (@to, @size)
   edit queue = @queue
-  for step in 0..capacity / lanes {
-    if step * lanes >= @size { break }
-
+  for step in 0..(size + lanes - 1) / lanes {
     var results = [Bits(0); lanes]
     for k in 0..lanes {
       i = step * lanes + k
@@ -176,7 +174,7 @@ pub simd fn Stretcher.finish(edit self, edit batch: Batch) {
     for k in 0..lanes { queue.bits[step * lanes + k] = results[k] }
   }
 
-  for i in 0..@size {
+  for i in 0..size {
     batch.set(Fact.input.of(queue.facts[i]), Fact.lane.of(queue.facts[i]), queue.bits[i])
   }
 
