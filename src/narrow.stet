@@ -1,56 +1,17 @@
 // Software floats on rows, for a format that's narrow enough to be carried in an F32 or an F64, and
-// only when rounding to nearest.
-//
-// A carrier has over twice the format's precision and range, so it never overflows or underflows,
-// and its own rounding never shows (Roux, "Innocuous double rounding of basic arithmetic
-// operations"). The format's precision, range and flags are then applied to each result.
+// only when rounding to nearest. Each result is given the format's precision, range and flags.
 import masks { bitmask_x16 }
 import ./arithmetic { Operation }
+import ./bounds { Bounds, exact_bounds }
+import ./carrier {
+  Carrier, Exact, by_reciprocal, fused, quotient, refined_quotient, refined_root, sum,
+}
 import ./difference { Kind }
 import ./format { Bits, Format, binary64 }
 import ./rounding { Outcome }
 import ./row {
   Calculator, Comparison, Events, Group, GroupCount, Marks, group_size, lane_bit, max_groups,
 }
-
-pub trait Carrier {
-  // The widest format that can be carried.
-  const widest: Format
-  const precision: Int
-
-  // All NaNs count as one value.
-  has_same_bits(self, other: Self) -> Bool uses nothing
-
-  // Takes a sum that was rounded to nearest, and its error, and rounds it to odd instead. The last
-  // bit is then sticky, so that it can be rounded again.
-  to_odd(self, error: Self) -> Self uses nothing
-}
-
-pub F32 is Carrier {
-  widest = Format { exponent_bits: 6, fraction_bits: 10 }
-  precision = 24
-
-  inline fn has_same_bits(self, other: F32) -> Bool { @bits() == other.bits() }
-
-  inline fn to_odd(self, error: F32) -> F32 {
-    odd = F32.from_bits((@bits() -% u32((error < 0.0) != (self < 0.0))) | 1)
-    if error.abs() > 0.0 { odd } else { self }
-  }
-}
-
-pub F64 is Carrier {
-  widest = Format { exponent_bits: 9, fraction_bits: 24 }
-  precision = 53
-
-  inline fn has_same_bits(self, other: F64) -> Bool { @bits() == other.bits() }
-
-  inline fn to_odd(self, error: F64) -> F64 {
-    odd = F64.from_bits((@bits() -% u64((error < 0.0) != (self < 0.0))) | 1)
-    if error.abs() > 0.0 { odd } else { self }
-  }
-}
-
-pub fn can_carry<T: Carrier>(format: Format) -> Bool { format.fits_in(T.widest) }
 
 pub type Narrow<T> {
   format: Format,
@@ -68,7 +29,7 @@ pub type Narrow<T> {
 }
 
 pub fn Narrow.new<T: Carrier + Float + Ordered>(format: Format) -> Narrow<T> {
-  require can_carry<T>(format)
+  require carrier.can_carry<T>(format)
 
   precision = format.fraction_bits + 1
   below_a_power = 1.0 - 2.0.powi(-precision - 1)
@@ -83,22 +44,6 @@ pub fn Narrow.new<T: Carrier + Float + Ordered>(format: Format) -> Narrow<T> {
     span: 2.0.powi(T.precision - 1),
   }
 }
-
-// What's known about all the lanes of a row. A row of consecutive inputs usually stays far from one
-// or both ends of the range, and its loops can then leave out the steps for that end.
-data Bounds {
-  // These limit the magnitudes of the finite values. If the first isn't 0, those all have one sign.
-  least: F64 = 0.0,
-  most: F64 = F64.infinity(),
-  may_be_special: Bool = true,
-  is_all_nan: Bool = false,
-}
-
-fn Bounds.is_ordinary(self) -> Bool { @least > 0.0 and not @may_be_special }
-
-// Says whether the values agree in their first 10 bits, so that any is a good estimate of the
-// others.
-fn Bounds.is_tight(self) -> Bool { @is_ordinary() and @most <= @least * (1.0 + 1.0 / 1024.0) }
 
 // Returns a number that's no more than the last place of any value within these bounds.
 inline fn Narrow.unit<T>(self, bounds: Bounds) -> F64 {
@@ -313,44 +258,6 @@ inline fn compare_values<T: Carrier + Float + Ordered>(
   }
 }
 
-// Returns bounds on an operation's results before they're rounded.
-inline fn exact_bounds(operation: Operation, a: Bounds, b: Bounds, c: Bounds) -> Bounds {
-  match operation {
-    :negate | :abs => a
-    :sqrt => Bounds { least: a.least.sqrt(), most: a.most.sqrt() }
-    :add | :subtract => sum_bounds(a, b)
-    :multiply => product_bounds(a, b)
-    :divide => Bounds {
-      least: if b.may_be_special or b.most == 0.0 { 0.0 } else { a.least / b.most },
-      most: if b.least == 0.0 { F64.infinity() } else { a.most / b.least },
-      may_be_special: a.may_be_special or b.may_be_special,
-    }
-    :fma => sum_bounds(product_bounds(a, b), c)
-  }
-}
-
-inline fn sum_bounds(a: Bounds, b: Bounds) -> Bounds {
-  Bounds {
-    least: if a.least > b.most {
-      a.least - b.most
-    } else if b.least > a.most {
-      b.least - a.most
-    } else {
-      0.0
-    },
-    most: a.most + b.most,
-    may_be_special: a.may_be_special or b.may_be_special,
-  }
-}
-
-inline fn product_bounds(a: Bounds, b: Bounds) -> Bounds {
-  Bounds {
-    least: a.least * b.least,
-    most: if a.most == 0.0 or b.most == 0.0 { 0.0 } else { a.most * b.most },
-    may_be_special: a.may_be_special or b.may_be_special,
-  }
-}
-
 // Which ends of the range an operation's results may reach. The top includes infinities and NaNs.
 data Ends { bottom: Bool, top: Bool }
 
@@ -372,15 +279,13 @@ simd fn apply<T: Carrier + Float + Ordered>(
   top_only = Ends { bottom: false, top: ends.top }
   are_terms_close = exact.most < narrow.span * min(narrow.unit(a.bounds), narrow.unit(b.bounds))
 
-  // The processor divides F64s and takes their roots so slowly that it pays to improve an estimate.
-  can_refine = T.precision == F64.precision
   match operation {
     :negate => return change_sign(a, groups, edit out, x => -x)
     :abs => return change_sign(a, groups, edit out, x => x.abs())
     _ if a.bounds.is_all_nan or b.bounds.is_all_nan or c.bounds.is_all_nan =>
       give_nans(groups, edit out)
     :sqrt if a.bounds.is_ordinary() and a.first() < 0.0 => give_nans(groups, edit out)
-    :sqrt if can_refine and a.bounds.is_tight() and not ends.bottom => {
+    :sqrt if T.divides_slowly and a.bounds.is_tight() and not ends.bottom => {
       near = a.first().sqrt()
       slope = T(0.5) / near
       narrow.each_lane(
@@ -406,7 +311,7 @@ simd fn apply<T: Carrier + Float + Ordered>(
       reciprocal = T(1.0) / b.first()
       narrow.compute(ends, a, b, b, groups, edit out, (x, y, _) => by_reciprocal(x, y, reciprocal))
     }
-    :divide if can_refine and b.bounds.is_tight() and not ends.bottom and not ends.top => {
+    :divide if T.divides_slowly and b.bounds.is_tight() and not ends.bottom and not ends.top => {
       near = T(1.0) / b.first()
       narrow.each_lane(
         false,
@@ -460,58 +365,6 @@ inline fn change_sign<T: Float + Ordered>(
 
   out.marks.copy_from(a.marks)
   out.bounds = a.bounds
-}
-
-// A result in the carrier, which rounds to the format as the true one does. If the operation is a
-// sum, that may have lost a whole term, so the terms are kept too.
-data Exact<T> { value: T, terms: (T, T)? = none, has_zero_divisor: Bool = false }
-
-inline fn Exact.of<T: Plain>(value: T) -> Exact<T> { Exact { value } }
-
-inline fn sum<T: Float + Ordered>(x: T, y: T) -> Exact<T> { Exact { value: x + y, terms: (x, y) } }
-
-inline fn quotient<T: Float + Ordered>(x: T, y: T) -> Exact<T> {
-  Exact { value: x / y, has_zero_divisor: y == 0.0 }
-}
-
-// Divides one ordinary value by another. The correction makes a quotient exact if it can be, and
-// leaves any other too close to the truth to round differently.
-inline fn by_reciprocal<T: Float + Ordered>(x: T, y: T, reciprocal: T) -> Exact<T> {
-  Exact.of(corrected(x * reciprocal, x, y, reciprocal))
-}
-
-inline fn corrected<T: Float + Ordered>(estimate: T, x: T, y: T, reciprocal: T) -> T {
-  (-estimate).mul_add(y, x).mul_add(reciprocal, estimate)
-}
-
-// `near` is 1 / y to 10 bits. Newton's method makes that 20, and each correction adds 20 more.
-inline fn refined_quotient<T: Float + Ordered>(x: T, y: T, near: T) -> Exact<T> {
-  reciprocal = corrected(near, T(1.0), y, near)
-  Exact.of(corrected(corrected(x * reciprocal, x, y, reciprocal), x, y, reciprocal))
-}
-
-// The same for a root, where `near` is that to 11 bits, and `slope` is 1 / (2 * near).
-inline fn refined_root<T: Float + Ordered>(x: T, near: T, slope: T) -> Exact<T> {
-  first = x.mul_add(slope, near * 0.5)
-  half_reciprocal = first.mul_add(slope * slope * -2.0, slope * 2.0)
-  second = corrected(first, x, first, half_reciprocal)
-  Exact.of(corrected(second, x, second, half_reciprocal))
-}
-
-// The product is exact, but it has too many bits for the sum to be rounded twice. The sum's error
-// is from Knuth's 2Sum.
-inline fn fused<T: Carrier + Float + Ordered>(x: T, y: T, z: T) -> Exact<T> {
-  product = x * y
-  total = product + z
-  z_part = total - product
-  Exact.of(total.to_odd((product - (total - z_part)) + (z - z_part)))
-}
-
-inline fn Exact.differs_from<T: Float + Ordered>(self, rounded: T) -> Bool {
-  (x, y) = @terms else return rounded != @value
-
-  // Taking away the larger term is exact, whichever that is.
-  (rounded - x != y) | (rounded - y != x)
 }
 
 // Naming each case gives it a loop of its own, with only the steps that it needs.

@@ -1,4 +1,5 @@
 import ./arithmetic { Arithmetic }
+import ./carrier { Carrier }
 import ./format { binary16, binary32 }
 import ./trials
 

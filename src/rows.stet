@@ -1,6 +1,7 @@
 // Evaluates the formulas on a row of inputs at once, by the quickest method that suits the format.
 import ./arithmetic { Arithmetic, Operation }
 import ./batch { Batch }
+import ./carrier
 import ./formula { Inputs, Rewrite, max_inputs }
 import ./narrow { Narrow }
 import ./rounding { Outcome }
@@ -70,8 +71,8 @@ pub fn Plan.for_batches(rewrite: Rewrite, arithmetic: Arithmetic) -> Plan {
 
 fn computed(arithmetic: Arithmetic) -> Method {
   Arithmetic { format, rounding } = arithmetic
-  if rounding == :nearest and narrow.can_carry<F32>(format) { return :in_f32(Narrow.new(format)) }
-  if rounding == :nearest and narrow.can_carry<F64>(format) { return :in_f64(Narrow.new(format)) }
+  if rounding == :nearest and carrier.can_carry<F32>(format) { return :in_f32(Narrow.new(format)) }
+  if rounding == :nearest and carrier.can_carry<F64>(format) { return :in_f64(Narrow.new(format)) }
   :wide(Wide.new(arithmetic))
 }
 
