@@ -1,6 +1,11 @@
 # Notes
 
 ## Open questions
+- **May "software floats" use the processor's floats inside?** For speed, the searches do: a value or
+  a significand is held in a wider hardware float, and each format's rounding, range and flags are
+  then applied in software. binary32 and binary64 aren't handed to the processor as they are. Tables
+  serve formats of up to 10 bits, where filling and reading them saves time. Every counterexample is
+  confirmed in integers alone.
 - **Are two NaNs "identical bits"?** IEEE 754 leaves a NaN result's sign and payload to the
   processor, so a difference there wouldn't carry over to a volunteer's machine. Here any two NaN
   results count as the same, and every report says so. Every NaN is still tried as an input.

@@ -10,8 +10,8 @@ counterexamples that it finds.
     tmp/floatcheck 'x * y + z' 'fma(x, y, z)' --rounding down
     tmp/floatcheck 'x / 3' 'x * (1 / 3)' --format binary32 --exhaust 32
 
-On four cores the first two take under a second, and the last, which tries all 2^32 inputs, takes
-about half a minute. A report begins like this:
+On four cores with AVX-512, the first two take a fraction of a second, and the last, which tries all
+2^32 inputs, takes under two. Each needs about 5 MB or less. A report begins like this:
 
     $ tmp/floatcheck 'x / y' 'x * (1 / y)' --format e4m3 --format binary64
     Rounding to nearest, ties to even. Any two NaNs count as the same result.
@@ -54,7 +54,11 @@ of that name. Where a format can't hold one of your constants, its row says so, 
 since that may be the only reason that the formulas differ there.
 
 ## How far to trust it
-**Proved**
+The searches work on up to 1,024 inputs at once, with operation tables or vector instructions. A
+second, plain arithmetic takes one value at a time, in integers, and runs the counterexamples that
+are printed.
+
+**Proved,** of the plain arithmetic and its counterexamples
 - Two results with different bits count as exactly one of "value" and "sign of zero", unless both
   are NaNs. "Sign of zero" is +0 against -0 and nothing else. Flags are compared by themselves.
   Which bit patterns are NaNs is only tested.
@@ -62,17 +66,19 @@ since that may be the only reason that the formulas differ there.
   or away from zero, as asked. The rest of rounding is only tested.
 
 **Checked on every run**
-- Each counterexample is run again, without the operation tables, before it's printed. That uses the
-  same software arithmetic, which is only tested.
+- Each counterexample is run again in the plain arithmetic before it's printed. That arithmetic is
+  only tested, apart from the step above.
 - "same" is only printed after a sweep has counted as many cases as the format has, and none of them
   differed. That the sweep visits each case once, and misses no difference, is only tested.
 
 **Only tested**
-- The arithmetic and its flags, against a model in exact fractions, in all four rounding modes: every
-  input of three tiny formats, and awkward inputs of the others. binary64's results are also compared
-  with the processor's.
-- The tables and the sweep, against plain loops.
+- The plain arithmetic and its flags, against a model in exact fractions, in all four rounding modes:
+  every input of three tiny formats, and awkward inputs of the others. binary64's results are also
+  compared with the processor's.
+- The searches' arithmetic, with its own rounding and its own sorting of differences into kinds,
+  against the plain one. The counts in a report, and "same", rest on this.
+- The sweep, the draws, stretching and simplifying, against versions that take one input at a time.
 - Reading formulas and printing numbers. test/hardware.py compiles the binary32 and binary64
   counterexamples of 13 rewrites as C, and checks their bits and flags on the processor.
-- Stretching and simplifying. In a format that isn't exhausted, they can miss a rare difference or a
-  simpler example.
+
+In a format that isn't exhausted, the search can miss a rare difference or a simpler example.
