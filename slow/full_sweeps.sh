@@ -9,3 +9,7 @@ set -eu
 
 "$PROGRAM" 'x / y' 'x * (1 / y)' --format binary16 --exhaust 32 |
   grep -x 'binary16  *all 4,294,967,296  *differs for 883,943,176  *same  *differs for 281,461,536'
+
+# This count is 686 too high if a row's bounds don't allow for rounding.
+"$PROGRAM" '(x + y) * 3' 'x * 3 + y * 3' --format binary16 --exhaust 32 |
+  grep 'binary16  *all 4,294,967,296  *differs for 940,439,026 '

@@ -25,7 +25,8 @@ pub inline fn exact_bounds(operation: Operation, a: Bounds, b: Bounds, c: Bounds
     :add | :subtract => sum_bounds(a, b)
     :multiply => product_bounds(a, b)
     :divide => Bounds {
-      least: if b.may_be_special or b.most == 0.0 { 0.0 } else { a.least / b.most },
+      // Divisors of both signs give quotients of both signs, however far those are from zero.
+      least: if b.is_ordinary() { a.least / b.most } else { 0.0 },
       most: if b.least == 0.0 { F64.infinity() } else { a.most / b.least },
       may_be_special: a.may_be_special or b.may_be_special,
     }

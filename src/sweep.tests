@@ -56,6 +56,12 @@ test "a sweep finds what plain loops find" {
   expect_as_plain_loops("0.1 + 0.2", "0.3", Arithmetic { format: binary64, rounding })
 }
 
+// Between 1 and 2, this divisor changes sign without ever being zero.
+test "a root of quotients that have both signs is counted as plain loops count it" {
+  format = each(binary16, Format { exponent_bits: 8, fraction_bits: 5 })
+  expect_as_plain_loops("sqrt(1 / (x * x - 3))", "1 / sqrt(x * x - 3)", Arithmetic { format })
+}
+
 test "a difference at a single input is found" {
   census = exhaust(formula.parse("x + 0", "x * 1"), Arithmetic { format: binary16 })
   expect census.differing == [0, 1, 0]

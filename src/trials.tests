@@ -8,7 +8,7 @@ import ./formula { Inputs, Outcomes }
 import ./rounding { Outcome }
 import ./row { Calculator, Comparison, group_size, has_lane, max_lanes }
 
-fn loaded<C: Calculator>(calculator: C, values: [Bits]) -> C.Row {
+pub fn loaded<C: Calculator>(calculator: C, values: [Bits]) -> C.Row {
   var groups = List.filled(values.size.ceil_div(group_size), [values[0]; group_size])
   for lane, value in values { groups[lane / group_size][lane % group_size] = value }
   var out = calculator.new_row(false)
@@ -19,13 +19,13 @@ fn loaded<C: Calculator>(calculator: C, values: [Bits]) -> C.Row {
 // Applies an operation to rows, whose lanes hold these operands. A row can only be read by
 // comparing it, so the result is compared with the right answers, and then with values that are
 // just off.
-fn expect_row<C: Calculator>(
+pub fn checked_row<C: Calculator>(
   calculator: C,
   arithmetic: Arithmetic,
   operation: Operation,
   rows: [C.Row],
   cases: [Inputs],
-) {
+) -> C.Row {
   format = arithmetic.format
   groups = cases.size.ceil_div(group_size)
   last = operation.arity - 1
@@ -44,6 +44,8 @@ fn expect_row<C: Calculator>(
       expect (operation, cases[lane], left, is_right) == (operation, cases[lane], left, true)
     }
   }
+
+  actual
 }
 
 fn expect_results<C: Calculator>(
@@ -54,7 +56,7 @@ fn expect_results<C: Calculator>(
 ) {
   for chunk in cases.chunks(max_lanes) {
     rows = [0, 1, 2].map(i => loaded(calculator, chunk.map(x => x[i])))
-    expect_row(calculator, arithmetic, operation, rows, chunk)
+    _ = checked_row(calculator, arithmetic, operation, rows, chunk)
   }
 }
 
@@ -84,7 +86,9 @@ pub fn expect_counted_results<C: Calculator>(calculator: C, arithmetic: Arithmet
       rows.push(row)
     }
 
-    for operation in Operation.all { expect_row(calculator, arithmetic, operation, rows, cases) }
+    for operation in Operation.all {
+      _ = checked_row(calculator, arithmetic, operation, rows, cases)
+    }
   }
 }
 
