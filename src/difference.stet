@@ -44,6 +44,23 @@ pub proof fn zero_sign_is_only_that(format: Format, outcomes: Outcomes) {
       and max(outcomes.left.bits, outcomes.right.bits) == format.sign_bit()) by bits
 }
 
+// Says whether the formulas differ in this way on these inputs, in the plain arithmetic.
+pub spec fn differs(
+  rewrite: Rewrite,
+  arithmetic: Arithmetic,
+  kind: Kind,
+  x: Int,
+  y: Int,
+  z: Int,
+) -> Bool {
+  opaque
+
+  if not (0 <= x < 1 << 64 and 0 <= y < 1 << 64 and 0 <= z < 1 << 64) { return false }
+  inputs = [u64(x), u64(y), u64(z)]
+  rewrite.evaluate(arithmetic, inputs) returns _
+    and kind.separates(arithmetic.format, rewrite.evaluate(arithmetic, inputs))
+}
+
 // Only `confirm` makes one, so a search can propose whatever it likes.
 pub type Counterexample {
   pub readonly kind: Kind,

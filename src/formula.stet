@@ -24,6 +24,7 @@ pub type Rewrite {
   pub readonly left: Size,
   pub readonly right: Size,
 }
+  claim @input_names.size <= max_inputs
 
 pub data Outcomes { left: Outcome, right: Outcome }
 
@@ -70,6 +71,7 @@ table function_named(name: Str) -> Operation? {
 
 // Each method reads one rule of C's grammar, and returns the step that computes it.
 type Parser { input_names: List<Text> = [], steps: List<Step> = [] }
+  claim @input_names.size <= max_inputs
 
 fn Parser.formula(edit self, side: Side, text: Str) -> Size {
   var input = scan.new(text)
@@ -150,9 +152,9 @@ fn Parser.factor(edit self, edit input: Scanner) -> Size {
     fail input.error_at(start, "{word} isn't a function: there are abs, sqrt and fma")
   }
 
-  @input_names.push_unique(word)
-  index = @input_names.find(word) else panic("the name was just added")
+  index = @input_names.find(word) else @input_names.size
   if index >= max_inputs { fail input.error_at(start, "{word} would be a fourth input") }
+  @input_names.push_unique(word)
   @add(:input(index))
 }
 

@@ -1,4 +1,3 @@
-import arrays
 import random
 import ./arithmetic { Arithmetic }
 import ./awkward { awkward_value }
@@ -101,10 +100,12 @@ fn expect_true_bounds_on_mixed_rows<T: Carrier + Float + Ordered>(wanted: Format
   format = carried<T>(wanted)
   var rng = random.new(seed)
   for _ in 0..10 {
-    first = arrays.map([0, 1, 2], _ => awkward_value(format, edit rng))
-    second = arrays.map(first, x => {
-      [x, x ^ 1, x ^ format.sign_bit(), awkward_value(format, edit rng)][rng.below(4)]
-    })
+    var first: Inputs = [0, 0, 0], second: Inputs = [0, 0, 0]
+    for i in 0..3 {
+      x = awkward_value(format, edit rng)
+      first[i] = x
+      second[i] = [x, x ^ 1, x ^ format.sign_bit(), awkward_value(format, edit rng)][rng.below(4)]
+    }
 
     for operation in Operation.all {
       expect_true_bounds(Narrow.new<T>(format), operation, [first, second])

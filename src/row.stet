@@ -31,6 +31,8 @@ inline fn whole_group(is_set: Bool) -> u16 {
 }
 
 pub inline fn first_lane(mask: Mask) -> Lane? {
+  claim (result is none) == every g in 0..max_groups { mask[g] == 0 }
+
   groups = masks.bitmask_x64(g => mask[g] != 0)
   if groups == 0 { return none }
 
@@ -38,10 +40,58 @@ pub inline fn first_lane(mask: Mask) -> Lane? {
   g * group_size + mask[g].trailing_zeros()
 }
 
+// How many of the first `end` lanes are in a mask.
+pub spec fn marked(mask: Mask, end: Int) -> Int {
+  require end <= max_lanes
+
+  if end <= 0 { 0 } else { marked(mask, end - 1) + Int(has_lane(mask, end - 1)) }
+}
+
 pub inline fn lane_count(mask: Mask) -> Int {
+  claim result == marked(mask, max_lanes)
+
   var count: u16 = 0
-  for g in 0..max_groups { count += u16(mask[g].count_ones()) }
+  for g in 0..max_groups {
+    invariant count == marked(mask, g * group_size)
+
+    proof group_adds_its_bits(mask, g)
+    count += u16(mask[g].count_ones())
+  }
+
   count
+}
+
+// How many of a group's first `end` lanes are set.
+spec fn set_bits(group: u16, end: Int) -> Int {
+  require end <= group_size
+
+  if end <= 0 { 0 } else { set_bits(group, end - 1) + Int((group >> (end - 1)) & 1) }
+}
+
+proof fn set_bits_are_ones(group: u16) {
+  claim set_bits(group, group_size) == group.count_ones() by {
+    unfold set_bits(group, group_size) 17
+  }
+}
+
+proof fn group_adds_its_bits(mask: Mask, g: Int) {
+  require 0 <= g < max_groups
+  claim marked(mask, (g + 1) * group_size) == marked(mask, g * group_size) + mask[g].count_ones()
+
+  prove every k in 0..group_size + 1 {
+    marked(mask, g * group_size + k) == marked(mask, g * group_size) + set_bits(mask[g], k)
+  }
+
+  set_bits_are_ones(mask[g])
+}
+
+pub proof fn empty_groups_add_nothing(mask: Mask, groups: Int) {
+  require 0 <= groups <= max_groups, every g in groups..max_groups { mask[g] == 0 }
+  claim marked(mask, max_lanes) == marked(mask, groups * group_size)
+
+  prove every end in groups * group_size..max_lanes + 1 {
+    marked(mask, end) == marked(mask, groups * group_size)
+  }
 }
 
 pub fn consecutive(first: Bits, groups: GroupCount) -> List<Group<Bits>> {
@@ -101,6 +151,10 @@ pub inline fn Comparison.raised_in(self, lane: Lane) -> Flags {
 }
 
 pub inline fn Comparison.differing_lanes(self) -> Mask {
+  claim every g in 0..max_groups {
+    result[g] == @differs[0][g] | @differs[1][g] | @differs[2][g]
+  }
+
   var lanes = no_lanes
   for kind in 0..kind_count {
     for g in 0..max_groups { lanes[g] |= @differs[kind][g] }
@@ -142,6 +196,12 @@ pub inline fn Comparison.lanes_raising(self, flags: Flags) -> Mask {
 
 // Forgets the differences in the groups that weren't compared.
 pub simd fn Comparison.keep_only(edit self, groups: GroupCount) {
+  claim every kind in 0..kind_count {
+    every g in 0..max_groups {
+      @differs[kind][g] == if g < groups { (old @differs)[kind][g] } else { 0 }
+    }
+  }
+
   if groups == max_groups { return }
 
   for kind in 0..kind_count {

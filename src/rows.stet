@@ -2,10 +2,11 @@
 import ./arithmetic { Arithmetic, Operation }
 import ./batch { Batch }
 import ./carrier
+import ./difference { Kind, differs, kind_count }
 import ./formula { Inputs, Rewrite, max_inputs }
 import ./narrow { Narrow }
 import ./rounding { Outcome }
-import ./row { Calculator, Comparison, GroupCount }
+import ./row { Calculator, Comparison, GroupCount, group_size, has_lane, max_groups }
 import ./tables { Tables }
 import ./wide { Wide }
 
@@ -18,8 +19,8 @@ const every_input: InputSet = (1 << max_inputs) - 1
 
 // What the threads of one search share.
 pub type Plan {
-  rewrite: read Rewrite,
-  arithmetic: Arithmetic,
+  pub readonly rewrite: read Rewrite,
+  pub readonly arithmetic: Arithmetic,
   method: Method,
   // The inputs that can differ from one lane of a row to the next.
   varying: InputSet,
@@ -30,6 +31,8 @@ pub type Plan {
 
 // For rows along which the first input counts up, and the others stay the same.
 pub fn Plan.for_counting(rewrite: Rewrite, arithmetic: Arithmetic) -> Plan {
+  claim identical(result.rewrite, rewrite) and result.arithmetic == arithmetic
+
   var plan = Plan.new(rewrite, arithmetic, 1)
   operations = Operation.all.filter(operation => {
     rewrite.steps.any(step => step is :apply(used, _) and used == operation)
@@ -123,7 +126,28 @@ fn assign_places(rewrite: Rewrite, dependencies: [InputSet]) -> List<Size> {
 fn Plan.is_uniform(self, step: Size) -> Bool { @dependencies[step] & @varying == 0 }
 
 // One thread's results.
-pub type Rows { machine: AnyMachine, pub readonly comparison: Comparison }
+pub type Rows {
+  machine: AnyMachine,
+  pub readonly comparison: Comparison,
+  // Whether `row_is_right` has held for every counted row so far. Tests check that it does.
+  pub readonly were_right: ProofOnly<Bool> = proof_only(true),
+}
+
+// Says that a comparison marks just those lanes of a counted row in which the formulas differ.
+pub spec fn row_is_right(
+  comparison: Comparison,
+  rewrite: Rewrite,
+  arithmetic: Arithmetic,
+  first: Inputs,
+  groups: GroupCount,
+) -> Bool {
+  every kind: Kind {
+    every lane in 0..groups * group_size {
+      has_lane(comparison.differs[Int(kind)], lane)
+        == differs(rewrite, arithmetic, kind, first[0] + lane, first[1], first[2])
+    }
+  }
+}
 
 type AnyMachine =
   | tables(Machine<Tables>)
@@ -144,7 +168,16 @@ pub fn Rows.new(plan: Plan) -> Rows {
 
 // Compares the formulas on the row that begins with these inputs.
 pub fn Rows.count_from(edit self, plan: Plan, first: Inputs, groups: GroupCount) {
+  claim @were_right
+    == (old @were_right and row_is_right(@comparison, plan.rewrite, plan.arithmetic, first, groups))
+  claim every kind in 0..kind_count {
+    every g in groups..max_groups { @comparison.differs[kind][g] == 0 }
+  }
+
   @run(plan, :counting(first), groups)
+  @were_right = proof_only(
+    @were_right and row_is_right(@comparison, plan.rewrite, plan.arithmetic, first, groups)
+  )
 }
 
 // Compares the formulas on a batch. The rest of its last group is compared too.

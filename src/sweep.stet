@@ -1,11 +1,13 @@
 // Tries every input of a format, on all cores.
+part proofs/sweep
+
 import parallel
 import ./arithmetic { Arithmetic }
-import ./difference { kind_count }
+import ./difference { Kind, differs, kind_count }
 import ./format { Format }
 import ./formula { Inputs, Rewrite }
-import ./row { group_size, max_lanes }
-import ./rows { Plan, Rows }
+import ./row { GroupCount, group_size, marked, max_groups, max_lanes }
+import ./rows { Plan, Rows, row_is_right }
 import ./simplicity { RowCosts }
 import ./tally { Candidate, Tally }
 
@@ -15,8 +17,8 @@ pub const max_input_bits = 59
 pub type InputBits = Int where 0 <= it <= max_input_bits
 
 // These are fixed, so that the answer doesn't depend on the number of cores.
-const max_parts = 64
-const min_part_size = 256
+const max_parts_log2 = 6
+const min_part_size_log2 = 8
 
 // What was found by trying every input. Only `exhaust` makes one.
 pub type Census {
@@ -25,8 +27,50 @@ pub type Census {
   pub readonly differing: [Int; kind_count],
   // These come from all over the range, and include the simplest of each kind.
   pub readonly candidates: List<Candidate>,
+  // Whether the row arithmetic was right in every row, which isn't proved.
+  pub readonly rows_were_right: ProofOnly<Bool>,
 }
   claim @tried == 1 << @input_bits
+
+// For how many inputs do these formulas differ in this way?
+pub spec data Question { rewrite: Rewrite, arithmetic: Arithmetic, kind: Kind }
+
+// The answer takes each of the format's bit patterns once, for each input that the formulas have.
+pub spec fn Question.count(self) -> Int { @in_box(0, @choices(0), 0, @choices(1), 0, @choices(2)) }
+
+pub spec fn Question.choices(self, input: Int) -> Int {
+  if input < @rewrite.input_names.size { 1 << @arithmetic.format.width() } else { 1 }
+}
+
+spec fn Question.in_box(self, x: Int, x_end: Int, y: Int, y_end: Int, z: Int, z_end: Int) -> Int {
+  decreases y_end - y
+
+  if y_end <= y { return 0 }
+  @in_box(x, x_end, y, y_end - 1, z, z_end) + @in_sheet(x, x_end, y_end - 1, z, z_end)
+}
+
+spec fn Question.in_sheet(self, x: Int, x_end: Int, y: Int, z: Int, z_end: Int) -> Int {
+  decreases z_end - z
+
+  if z_end <= z { return 0 }
+  @in_sheet(x, x_end, y, z, z_end - 1) + @in_line(x, x_end, y, z_end - 1)
+}
+
+spec fn Question.in_line(self, x: Int, x_end: Int, y: Int, z: Int) -> Int {
+  decreases x_end - x
+
+  if x_end <= x { return 0 }
+  @in_line(x, x_end - 1, y, z) + Int(differs(@rewrite, @arithmetic, @kind, x_end - 1, y, z))
+}
+
+// If its rows were right, a census has the true counts. So no input is left out or counted twice.
+pub spec fn Census.is_of(self, rewrite: Rewrite, arithmetic: Arithmetic) -> Bool {
+  every kind: Kind {
+    if @rows_were_right {
+      @differing[Int(kind)] == Question { rewrite, arithmetic, kind }.count()
+    }
+  }
+}
 
 pub fn input_bits(rewrite: Rewrite, format: Format) -> Int {
   rewrite.input_names.size * format.width()
@@ -35,62 +79,227 @@ pub fn input_bits(rewrite: Rewrite, format: Format) -> Int {
 pub fn exhaust(rewrite: Rewrite, arithmetic: Arithmetic) -> Census {
   require input_bits(rewrite, arithmetic.format) <= max_input_bits
   claim result.input_bits == rewrite.input_names.size * arithmetic.format.width()
+  claim result.is_of(rewrite, arithmetic)
 
   bits = input_bits(rewrite, arithmetic.format)
-  parts = if bits == 0 {
-    [only_case(rewrite, arithmetic)]
-  } else {
-    sweep(rewrite, arithmetic, bits)
-  }
-
-  tried = parts.sum(part => part.tried)
+  total = if bits == 0 { only_case(rewrite, arithmetic) } else { sweep(rewrite, arithmetic, bits) }
+  Totals { tried, differing, candidates, rows_were_right } = take total
   if tried != 1 << bits { panic("the sweep didn't try every input once") }
-
-  var differing = [0; kind_count]
-  for part in parts {
-    for kind, count in part.tally.differing { differing[kind] += count }
-  }
-
-  candidates = parts.flat_map(part => part.tally.candidates())
-  Census { input_bits: bits, tried, differing, candidates }
+  Census { input_bits: bits, tried, differing, candidates, rows_were_right }
 }
 
-type Part { tried: Int, tally: Tally }
+// What some of the cases come to.
+type Totals {
+  tried: Int = 0,
+  differing: [Int; kind_count] = [0; kind_count],
+  candidates: List<Candidate> = [],
+  rows_were_right: ProofOnly<Bool> = proof_only(true),
+}
+
+fn Totals.add(edit self, part: Totals) {
+  claim every kind in 0..kind_count {
+    @differing[kind] == (old @differing)[kind] + part.differing[kind]
+  }
+
+  claim @rows_were_right == (old @rows_were_right and part.rows_were_right)
+
+  @tried += part.tried
+  for kind in 0..kind_count { @differing[kind] += part.differing[kind] }
+  @candidates.extend(part.candidates)
+  @rows_were_right = proof_only(@rows_were_right and part.rows_were_right)
+}
 
 // Formulas with no inputs have one case, even in a format that's too wide to sweep.
-fn only_case(rewrite: Rewrite, arithmetic: Arithmetic) -> Part {
+fn only_case(rewrite: Rewrite, arithmetic: Arithmetic) -> Totals {
+  proved require rewrite.input_names.size == 0
+  claim every kind: Kind {
+    result.differing[Int(kind)] == Question { rewrite, arithmetic, kind }.count()
+  }
+
   var tally = Tally.new()
   tally.record(arithmetic.format, [0, 0, 0], rewrite.evaluate(arithmetic, [0, 0, 0]), 0)
-  Part { tried: 1, tally }
+  prove every kind: Kind {
+    Question { rewrite, arithmetic, kind }.count()
+      == Int(differs(rewrite, arithmetic, kind, 0, 0, 0))
+  } by {
+    one_line_is_a_box(Question { rewrite, arithmetic, kind }, 0, 1, 0, 0)
+  }
+
+  Totals { tried: 1, differing: tally.differing, candidates: tally.candidates() }
 }
 
-fn sweep(rewrite: Rewrite, arithmetic: Arithmetic, bits: InputBits) -> List<Part> {
-  plan = Plan.for_counting(rewrite, arithmetic)
-  part_size = max((1 << bits) / max_parts, min(1 << arithmetic.format.width(), min_part_size))
-  parallel.filled_by((1 << bits) / part_size, part => {
-    sweep_part(plan, arithmetic.format, part * part_size, part_size)
-  })
-}
-
-// Rows run along the first input. It changes least often, since its steps take the longest.
-fn sweep_part(plan: Plan, format: Format, start: Int, size: Int) -> Part {
-  low = inputs_at(format, u64(start))
-  high = inputs_at(format, u64(start + size - 1))
-  row_size = min(Int(high[0] - low[0]) + 1, max_lanes)
-  groups = row_size / group_size
-  var rows = Rows.new(plan), tally = Tally.new(), tried = 0, costs = RowCosts.new(format, groups)
-  for x in Int(low[0])..Int(high[0]) by row_size {
-    costs.move_to(u64(x))
-    for y in low[1]..=high[1] {
-      for z in low[2]..=high[2] {
-        rows.count_from(plan, [u64(x), y, z], groups)
-        tally.record_row(format, rows.comparison, [u64(x), y, z], edit costs)
-        tried += row_size
-      }
+fn sweep(rewrite: Rewrite, arithmetic: Arithmetic, bits: InputBits) -> Totals {
+  proved require 0 < bits and bits == input_bits(rewrite, arithmetic.format)
+  claim every kind: Kind {
+    if result.rows_were_right {
+      result.differing[Int(kind)] == Question { rewrite, arithmetic, kind }.count()
     }
   }
 
-  Part { tried, tally }
+  plan = Plan.for_counting(rewrite, arithmetic)
+  size_log2 = max(bits - max_parts_log2, min(arithmetic.format.width(), min_part_size_log2))
+  prove arithmetic.format.width() <= bits
+  parts = parallel.filled_by(1 << (bits - size_log2), i => sweep_part(plan, u64(i), size_log2))
+
+  var total = Totals {}
+  for i, part in parts {
+    invariant total.covers(plan, 0, u64(i) << size_log2)
+
+    prove part.covers(plan, u64(i) << size_log2, u64(i + 1) << size_log2)
+    total.add(part)
+  }
+
+  prove u64(parts.size) << size_log2 == u64(1) << bits
+  prove every kind: Kind {
+    if total.rows_were_right {
+      total.differing[Int(kind)] == Question { rewrite, arithmetic, kind }.count()
+    }
+  } by {
+    all_cases_are_every_input(Question { rewrite, arithmetic, kind })
+  }
+
+  total
+}
+
+// Rows run along the first input. It changes least often, since its steps take the longest.
+fn sweep_part(plan: Plan, index: u64, size_log2: InputBits) -> Totals {
+  proved require size_log2 >= 4, (index + 1) << size_log2 <= 1 << max_input_bits
+  proved require plan.arithmetic.format.width() <= max_input_bits
+  claim result.covers(plan, index << size_log2, (index + 1) << size_log2)
+
+  format = plan.arithmetic.format
+  (start, size) = (index << size_log2, u64(1) << size_log2)
+  prove is_aligned(start, size) and start + size == (index + 1) << size_log2 by bits
+  proof aligned_cases_are_a_run(format, start, size)
+  (low, high) = (inputs_at(format, start), inputs_at(format, start + size - 1))
+  total = sweep_box(plan, low, high)
+  prove total.covers(plan, start, start + size) by {
+    run_is_counted(asking(plan, :value), low, high, inputs_at(format, start + size))
+    run_is_counted(asking(plan, :zero_sign), low, high, inputs_at(format, start + size))
+    run_is_counted(asking(plan, :flags), low, high, inputs_at(format, start + size))
+  }
+
+  total
+}
+
+fn sweep_box(plan: Plan, low: Inputs, high: Inputs) -> Totals {
+  proved require low[0] <= high[0] < 1 << max_input_bits, low[1] <= high[1], low[2] <= high[2]
+  proved require is_aligned(low[0], high[0] - low[0] + 1)
+  claim every kind: Kind {
+    if result.rows_were_right {
+      result.differing[Int(kind)]
+        == asking(plan, kind).in_box(low[0], high[0] + 1, low[1], high[1] + 1, low[2], high[2] + 1)
+    }
+  }
+
+  format = plan.arithmetic.format
+  row_size = min(high[0] - low[0] + 1, max_lanes)
+  groups = GroupCount(row_size / group_size)
+  prove groups * group_size == row_size by bits
+  var rows = Rows.new(plan), tally = Tally.new(), tried = 0, costs = RowCosts.new(format, groups)
+  var x = low[0]
+  prove every kind: Kind {
+    asking(plan, kind).in_box(x, x, low[1], high[1] + 1, low[2], high[2] + 1) == 0
+  } by {
+    flat_box_is_empty(asking(plan, kind), x, x, low[1], high[1] + 1, low[2], high[2] + 1)
+  }
+
+  while x <= high[0] {
+    invariant low[0] <= x <= high[0] + 1, (x - low[0]) & (row_size - 1) == 0
+    invariant every kind: Kind {
+      if rows.were_right {
+        tally.differing[Int(kind)]
+          == asking(plan, kind).in_box(low[0], x, low[1], high[1] + 1, low[2], high[2] + 1)
+      }
+    }
+
+    prove x + row_size <= high[0] + 1 and (x + row_size - low[0]) & (row_size - 1) == 0 by bits
+    costs.move_to(x)
+    spec before = tally.differing
+    spec were_right = rows.were_right
+    for y in low[1]..high[1] + 1 {
+      invariant every kind: Kind {
+        if rows.were_right {
+          were_right
+            and tally.differing[Int(kind)]
+              == before[Int(kind)]
+                + asking(plan, kind).in_box(x, x + row_size, low[1], y, low[2], high[2] + 1)
+        }
+      }
+
+      for z in low[2]..high[2] + 1 {
+        invariant every kind: Kind {
+          if rows.were_right {
+            were_right
+              and tally.differing[Int(kind)]
+                == before[Int(kind)]
+                  + asking(plan, kind).in_box(x, x + row_size, low[1], y, low[2], high[2] + 1)
+                  + asking(plan, kind).in_sheet(x, x + row_size, y, low[2], z)
+          }
+        }
+
+        count_row(plan, [x, y, z], groups, edit rows, edit tally, edit costs)
+        tried += Int(row_size)
+      }
+    }
+
+    prove every kind: Kind {
+      if rows.were_right {
+        tally.differing[Int(kind)] == asking(plan, kind)
+          .in_box(low[0], x + row_size, low[1], high[1] + 1, low[2], high[2] + 1)
+      }
+    } by {
+      boxes_join_along_x(
+        asking(plan, kind),
+        low[0],
+        x,
+        x + row_size,
+        low[1],
+        high[1] + 1,
+        low[2],
+        high[2] + 1,
+      )
+    }
+
+    x += row_size
+  }
+
+  Totals {
+    tried,
+    differing: tally.differing,
+    candidates: tally.candidates(),
+    rows_were_right: rows.were_right,
+  }
+}
+
+inline fn count_row(
+  plan: Plan,
+  first: Inputs,
+  groups: GroupCount,
+  edit rows: Rows,
+  edit tally: Tally,
+  edit costs: RowCosts,
+) {
+  proved require first[0] < 1 << max_input_bits
+  claim if rows.were_right { old rows.were_right }
+  claim every kind: Kind {
+    if rows.were_right {
+      tally.differing[Int(kind)]
+        == (old tally.differing)[Int(kind)]
+          + asking(plan, kind).in_line(first[0], first[0] + groups * group_size, first[1], first[2])
+    }
+  }
+
+  rows.count_from(plan, first, groups)
+  tally.record_row(plan.arithmetic.format, rows.comparison, first, edit costs)
+  prove every kind: Kind {
+    if rows.were_right {
+      marked(rows.comparison.differs[Int(kind)], max_lanes)
+        == asking(plan, kind).in_line(first[0], first[0] + groups * group_size, first[1], first[2])
+    }
+  } by {
+    row_is_counted(asking(plan, kind), rows, first[0], first[1], first[2], groups)
+  }
 }
 
 // Numbers the cases, with the first input in the lowest bits.

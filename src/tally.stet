@@ -5,7 +5,8 @@ import ./format { Format }
 import ./formula { Inputs, Outcomes }
 import ./rounding { Flags, flag_count }
 import ./row {
-  Comparison, Group, Lane, Mask, first_lane, group_size, lane_count, max_groups, no_lanes,
+  Comparison, Group, Lane, Mask, first_lane, group_size, lane_count, max_groups, marked, max_lanes,
+  no_lanes,
 }
 import ./simplicity { RowCosts }
 
@@ -26,6 +27,10 @@ pub fn Tally.new() -> Tally {
 }
 
 pub fn Tally.record(edit self, format: Format, inputs: Inputs, outcomes: Outcomes, cost: Int) {
+  claim every kind: Kind {
+    @differing[Int(kind)] == (old @differing)[Int(kind)] + Int(kind.separates(format, outcomes))
+  }
+
   for kind in Kind.all {
     if not kind.separates(format, outcomes) { continue }
 
@@ -61,8 +66,18 @@ pub simd fn Tally.record_row(
   first: Inputs,
   edit costs: RowCosts,
 ) {
+  claim every kind in 0..kind_count {
+    @differing[kind] == (old @differing)[kind] + marked(comparison.differs[kind], max_lanes)
+  }
+
   var remaining = comparison.differing_lanes()
-  if first_lane(remaining) is none { return }
+  if first_lane(remaining) is none {
+    prove every kind in 0..kind_count { marked(comparison.differs[kind], max_lanes) == 0 } by {
+      row.empty_groups_add_nothing(comparison.differs[kind], 0)
+    }
+
+    return
+  }
 
   for kind in 0..kind_count { @differing[kind] += lane_count(comparison.differs[kind]) }
   [x, y, z] = first

@@ -1,0 +1,239 @@
+// Why the parts of a sweep, and the rows of each part, add up to the count of every input.
+part of sweep
+
+// The differences that come before some inputs, in order of z, then y, then x.
+spec fn Question.count_before(self, at: Inputs) -> Int {
+  side = 1 << @arithmetic.format.width()
+  [x, y, z] = at
+  @in_box(0, side, 0, side, 0, z) + @in_box(0, side, 0, y, z, z + 1) + @in_line(0, x, y, z)
+}
+
+spec fn asking(plan: Plan, kind: Kind) -> Question {
+  Question { rewrite: plan.rewrite, arithmetic: plan.arithmetic, kind }
+}
+
+// Says that these are the totals of the cases from `start` to `end`, if their rows were right.
+spec fn Totals.covers(self, plan: Plan, start: u64, end: u64) -> Bool {
+  format = plan.arithmetic.format
+  format.width() <= max_input_bits and every kind: Kind {
+    if @rows_were_right {
+      @differing[Int(kind)]
+        == asking(plan, kind).count_before(inputs_at(format, end))
+          - asking(plan, kind).count_before(inputs_at(format, start))
+    }
+  }
+}
+
+proof fn lines_join(question: Question, x: Int, x_cut: Int, x_end: Int, y: Int, z: Int) {
+  require x <= x_cut <= x_end
+  claim question.in_line(x, x_cut, y, z) + question.in_line(x_cut, x_end, y, z)
+    == question.in_line(x, x_end, y, z)
+}
+
+proof fn sheets_join_along_x(
+  question: Question,
+  x: Int,
+  x_cut: Int,
+  x_end: Int,
+  y: Int,
+  z: Int,
+  z_end: Int,
+) {
+  require x <= x_cut <= x_end
+  decreases z_end - z
+  claim question.in_sheet(x, x_cut, y, z, z_end) + question.in_sheet(x_cut, x_end, y, z, z_end)
+    == question.in_sheet(x, x_end, y, z, z_end)
+
+  if z < z_end {
+    lines_join(question, x, x_cut, x_end, y, z_end - 1)
+    sheets_join_along_x(question, x, x_cut, x_end, y, z, z_end - 1)
+  }
+}
+
+proof fn boxes_join_along_x(
+  question: Question,
+  x: Int,
+  x_cut: Int,
+  x_end: Int,
+  y: Int,
+  y_end: Int,
+  z: Int,
+  z_end: Int,
+) {
+  require x <= x_cut <= x_end
+  decreases y_end - y
+  claim question.in_box(x, x_cut, y, y_end, z, z_end)
+      + question.in_box(x_cut, x_end, y, y_end, z, z_end)
+    == question.in_box(x, x_end, y, y_end, z, z_end)
+
+  if y < y_end {
+    sheets_join_along_x(question, x, x_cut, x_end, y_end - 1, z, z_end)
+    boxes_join_along_x(question, x, x_cut, x_end, y, y_end - 1, z, z_end)
+  }
+}
+
+// These are boxes of whole lines.
+proof fn boxes_join_along_y(
+  question: Question,
+  side: Int,
+  y: Int,
+  y_cut: Int,
+  y_end: Int,
+  z: Int,
+  z_end: Int,
+) {
+  require y <= y_cut <= y_end
+  claim question.in_box(0, side, y, y_cut, z, z_end)
+      + question.in_box(0, side, y_cut, y_end, z, z_end)
+    == question.in_box(0, side, y, y_end, z, z_end)
+}
+
+proof fn sheets_join_along_z(
+  question: Question,
+  side: Int,
+  y: Int,
+  z: Int,
+  z_cut: Int,
+  z_end: Int,
+) {
+  require z <= z_cut <= z_end
+  claim question.in_sheet(0, side, y, z, z_cut) + question.in_sheet(0, side, y, z_cut, z_end)
+    == question.in_sheet(0, side, y, z, z_end)
+}
+
+proof fn boxes_join_along_z(
+  question: Question,
+  side: Int,
+  y_end: Int,
+  z: Int,
+  z_cut: Int,
+  z_end: Int,
+) {
+  require z <= z_cut <= z_end
+  decreases y_end
+  claim question.in_box(0, side, 0, y_end, z, z_cut)
+      + question.in_box(0, side, 0, y_end, z_cut, z_end)
+    == question.in_box(0, side, 0, y_end, z, z_end)
+
+  if 0 < y_end {
+    sheets_join_along_z(question, side, y_end - 1, z, z_cut, z_end)
+    boxes_join_along_z(question, side, y_end - 1, z, z_cut, z_end)
+  }
+}
+
+proof fn one_line_is_a_box(question: Question, x: Int, x_end: Int, y: Int, z: Int) {
+  claim question.in_box(x, x_end, y, y + 1, z, z + 1) == question.in_line(x, x_end, y, z)
+}
+
+proof fn flat_box_is_empty(
+  question: Question,
+  x: Int,
+  x_end: Int,
+  y: Int,
+  y_end: Int,
+  z: Int,
+  z_end: Int,
+) {
+  require x == x_end or z == z_end
+  claim question.in_box(x, x_end, y, y_end, z, z_end) == 0
+
+  if x == x_end { boxes_join_along_x(question, x, x, x, y, y_end, z, z_end) }
+}
+
+// Says that the box from `low` to `high` is part of a line, some whole lines or some whole planes,
+// and that `next` is what follows it.
+spec fn is_run(side: Int, low: Inputs, high: Inputs, next: Inputs) -> Bool {
+  has_whole_lines = low[0] == 0 and high[0] == side - 1
+  has_whole_planes = has_whole_lines and low[1] == 0 and high[1] == side - 1
+  follows = if high[0] < side - 1 {
+    next[0] == high[0] + 1 and next[1] == high[1] and next[2] == high[2]
+  } else if high[1] < side - 1 {
+    next[0] == 0 and next[1] == high[1] + 1 and next[2] == high[2]
+  } else {
+    next[0] == 0 and next[1] == 0 and next[2] == high[2] + 1
+  }
+
+  low[0] <= high[0] < side
+    and low[1] <= high[1] < side
+    and low[2] <= high[2]
+    and (low[1] == high[1] or has_whole_lines)
+    and (low[2] == high[2] or has_whole_planes)
+    and follows
+}
+
+proof fn run_is_counted(question: Question, low: Inputs, high: Inputs, next: Inputs) {
+  spec side = 1 << question.arithmetic.format.width()
+
+  require is_run(side, low, high, next)
+
+  claim question.in_box(low[0], high[0] + 1, low[1], high[1] + 1, low[2], high[2] + 1)
+    == question.count_before(next) - question.count_before(low)
+
+  one_line_is_a_box(question, low[0], high[0] + 1, high[1], high[2])
+  one_line_is_a_box(question, 0, side, high[1], high[2])
+  lines_join(question, 0, low[0], high[0] + 1, high[1], high[2])
+  boxes_join_along_y(question, side, 0, low[1], high[1] + 1, high[2], high[2] + 1)
+  boxes_join_along_z(question, side, side, 0, low[2], high[2] + 1)
+}
+
+// Says that there are `size` cases from `start`, where that's a power of two that divides `start`.
+spec fn is_aligned(start: u64, size: u64) -> Bool {
+  group_size <= size <= 1 << max_input_bits
+    and start < 1 << max_input_bits
+    and size & (size - 1) == 0
+    and start & (size - 1) == 0
+}
+
+proof fn aligned_cases_are_a_run(format: Format, start: u64, size: u64) {
+  spec low = inputs_at(format, start)
+  spec high = inputs_at(format, start + size - 1)
+
+  require format.width() <= max_input_bits, is_aligned(start, size)
+
+  claim is_run(1 << format.width(), low, high, inputs_at(format, start + size)) by bits
+  claim is_aligned(low[0], high[0] - low[0] + 1) by bits
+}
+
+proof fn row_is_counted(
+  question: Question,
+  rows: Rows,
+  x: u64,
+  y: u64,
+  z: u64,
+  groups: GroupCount,
+) {
+  spec mask = rows.comparison.differs[Int(question.kind)]
+
+  require x < 1 << 62, every g in groups..max_groups { mask[g] == 0 }
+  require row_is_right(rows.comparison, question.rewrite, question.arithmetic, [x, y, z], groups)
+
+  claim marked(mask, max_lanes) == question.in_line(x, x + groups * group_size, y, z)
+
+  row.empty_groups_add_nothing(mask, groups)
+  prove every end in 0..groups * group_size + 1 {
+    marked(mask, end) == question.in_line(x, x + end, y, z)
+  }
+}
+
+proof fn all_cases_are_every_input(question: Question) {
+  spec bits = input_bits(question.rewrite, question.arithmetic.format)
+
+  require 0 < bits <= max_input_bits, question.rewrite.input_names.size <= 3
+
+  claim question.count_before(inputs_at(question.arithmetic.format, u64(1) << bits))
+      - question.count_before(inputs_at(question.arithmetic.format, 0))
+    == question.count()
+
+  format = question.arithmetic.format
+  side = 1 << format.width()
+  count = question.rewrite.input_names.size
+  end = inputs_at(format, u64(1) << bits)
+  prove inputs_at(format, 0) == [0, 0, 0]
+  prove end[0] == 0
+      and end[1] == Int(count == 1)
+      and end[2] == if count == 3 { side } else { Int(count == 2) } by {
+    cases count
+  }
+
+  flat_box_is_empty(question, 0, side, 0, side, 0, 0)
+}
