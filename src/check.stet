@@ -35,6 +35,8 @@ pub data Settings {
 
 // Returns a finding for each of the settings' formats, narrowest first.
 pub fn check(rewrite: Rewrite, settings: Settings) -> List<Finding> {
+  claim every finding in result { finding.is_of(rewrite, settings.rounding) }
+
   var findings = List<Finding>(), seeds = List<Seed>()
   var hunter = Hunter.new(rewrite, settings.draws)
   for format in formats_to_search(rewrite, settings) {
@@ -76,6 +78,7 @@ fn search(
 ) -> (Coverage, List<Candidate>) {
   claim if result.0 is :every_input(census) {
     census.tried == 1 << (rewrite.input_names.size * arithmetic.format.width())
+      and census.is_of(rewrite, arithmetic)
   }
 
   if settings.can_exhaust(rewrite, arithmetic.format) {
@@ -92,6 +95,8 @@ fn simplest_examples(
   arithmetic: Arithmetic,
   candidates: [Candidate],
 ) -> List<Counterexample> {
+  claim every example in result { example.is_of(rewrite, arithmetic) }
+
   var examples = List<Counterexample>()
   for kind in Kind.all {
     of_kind = candidates.filter(candidate => candidate.kind == kind)

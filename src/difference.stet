@@ -71,6 +71,13 @@ pub type Counterexample {
   claim @kind.separates(@format, @outcomes)
   claim @outcomes.left != @outcomes.right
 
+// Says that an example's outcomes are what these formulas give for its inputs, in this format.
+pub spec fn Counterexample.is_of(self, rewrite: Rewrite, arithmetic: Arithmetic) -> Bool {
+  @format == arithmetic.format
+    and rewrite.evaluate(arithmetic, @inputs) returns _
+    and @outcomes == rewrite.evaluate(arithmetic, @inputs)
+}
+
 // Runs both formulas afresh, with no tables, and returns a counterexample if they differ.
 pub fn confirm(
   rewrite: Rewrite,
@@ -82,10 +89,7 @@ pub fn confirm(
   claim (result is not none)
     == kind.separates(arithmetic.format, rewrite.evaluate(arithmetic, inputs))
   claim if result is some(example) {
-    example.kind == kind
-      and example.format == arithmetic.format
-      and example.inputs == inputs
-      and example.outcomes == rewrite.evaluate(arithmetic, inputs)
+    example.kind == kind and example.inputs == inputs and example.is_of(rewrite, arithmetic)
   }
 
   outcomes = rewrite.evaluate(arithmetic, inputs)

@@ -1,12 +1,22 @@
 // What's known about one format, and what may be concluded from it.
-import ./difference { Counterexample, Kind }
+import ./arithmetic { Arithmetic }
+import ./difference { Counterexample, Kind, differs }
 import ./format { Format }
-import ./sweep { Census }
+import ./formula { Inputs, Rewrite }
+import ./rounding { Rounding }
+import ./sweep { Census, Question }
 
 pub type Coverage = every_input(Census) | sample(draws: Size)
 
 // There's at most one example of each kind.
 pub data Finding { format: Format, coverage: Coverage, examples: List<Counterexample> }
+
+// Says that a finding's census and examples are those of these formulas, in its own format.
+pub spec fn Finding.is_of(self, rewrite: Rewrite, rounding: Rounding) -> Bool {
+  arithmetic = Arithmetic { format: @format, rounding }
+  (if @coverage is :every_input(census) { census.is_of(rewrite, arithmetic) } else { true })
+    and every example in @examples { example.is_of(rewrite, arithmetic) }
+}
 
 pub type Verdict = same | differs | none_found
 
@@ -24,4 +34,34 @@ pub fn Finding.verdict(self, kind: Kind) -> Verdict {
   :every_input(census) = @coverage else return :none_found
   if census.differing[Int(kind)] != 0 { panic("a difference was counted, but has no example") }
   :same
+}
+
+// Nobody is told "same" while some input differs, unless the row arithmetic has slipped.
+pub proof fn same_is_true(
+  finding: Finding,
+  rewrite: Rewrite,
+  rounding: Rounding,
+  kind: Kind,
+  inputs: Inputs,
+) {
+  spec arithmetic = Arithmetic { format: finding.format, rounding }
+
+  require finding.is_of(rewrite, rounding)
+  require every i in 0..3 {
+    inputs[i] < Question { rewrite, arithmetic, kind }.choices(i)
+  }
+
+  claim if finding.verdict(kind) returns :same {
+    finding.coverage is :every_input(census)
+      and not (census.rows_were_right
+        and differs(rewrite, arithmetic, kind, inputs[0], inputs[1], inputs[2]))
+  }
+
+  question = Question { rewrite, arithmetic, kind }
+  if finding.coverage is :every_input(census)
+      and census.rows_were_right
+      and census.differing[Int(kind)] == 0 {
+    prove census.differing[Int(kind)] == question.count()
+    sweep.none_differs(question, inputs)
+  }
 }

@@ -72,6 +72,21 @@ pub spec fn Census.is_of(self, rewrite: Rewrite, arithmetic: Arithmetic) -> Bool
   }
 }
 
+// A count of 0 means that no input differs.
+pub proof fn none_differs(question: Question, inputs: Inputs) {
+  require question.count() == 0, every i in 0..3 { inputs[i] < question.choices(i) }
+  claim not differs(
+    question.rewrite,
+    question.arithmetic,
+    question.kind,
+    inputs[0],
+    inputs[1],
+    inputs[2],
+  )
+
+  box_counts_each(question, question.choices(0), question.choices(1), question.choices(2), inputs)
+}
+
 pub fn input_bits(rewrite: Rewrite, format: Format) -> Int {
   rewrite.input_names.size * format.width()
 }

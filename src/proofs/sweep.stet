@@ -237,3 +237,36 @@ proof fn all_cases_are_every_input(question: Question) {
 
   flat_box_is_empty(question, 0, side, 0, side, 0, 0)
 }
+
+proof fn line_counts_each(question: Question, x_end: Int, y: Int, z: Int, x: Int) {
+  claim question.in_line(0, x_end, y, z) >= Int(
+    0 <= x < x_end and differs(question.rewrite, question.arithmetic, question.kind, x, y, z)
+  )
+}
+
+proof fn sheet_counts_each(question: Question, x_end: Int, y: Int, z_end: Int, at: Inputs) {
+  require at[0] < x_end
+  decreases z_end
+  claim question.in_sheet(0, x_end, y, 0, z_end) >= Int(
+    at[2] < z_end and differs(question.rewrite, question.arithmetic, question.kind, at[0], y, at[2])
+  )
+
+  if 0 < z_end {
+    line_counts_each(question, x_end, y, z_end - 1, at[0])
+    sheet_counts_each(question, x_end, y, z_end - 1, at)
+  }
+}
+
+proof fn box_counts_each(question: Question, x_end: Int, y_end: Int, z_end: Int, at: Inputs) {
+  require at[0] < x_end, at[2] < z_end
+  decreases y_end
+  claim question.in_box(0, x_end, 0, y_end, 0, z_end) >= Int(
+    at[1] < y_end
+      and differs(question.rewrite, question.arithmetic, question.kind, at[0], at[1], at[2])
+  )
+
+  if 0 < y_end {
+    sheet_counts_each(question, x_end, y_end - 1, z_end, at)
+    box_counts_each(question, x_end, y_end - 1, z_end, at)
+  }
+}
