@@ -1,5 +1,6 @@
 // Binary floating-point formats of any width up to binary64's, laid out as in IEEE 754: a sign, a
 // biased exponent and a fraction, with subnormals, two zeros, two infinities and NaNs.
+import ./ieee
 
 pub type ExponentBits = Int where 2 <= it <= 11
 pub type FractionBits = Int where 1 <= it <= 52
@@ -90,6 +91,25 @@ pub inline fn Format.unpack(self, x: Bits) -> Scaled {
     significand: hidden_bit | @fraction(x),
     exponent: max(field, 1) - @bias() - @fraction_bits,
   }
+}
+
+// Each bit pattern is read as IEEE 754 reads it.
+pub proof fn reads_as_ieee(format: Format, x: Bits) {
+  spec number = ieee.decode(format, x)
+
+  require ieee.is_pattern(format, x)
+
+  claim format.is_nan(x) == number.is_nan()
+  claim format.is_signaling(x) == (number.class == :signaling_nan)
+  claim format.is_infinite(x) == (number.class == :infinite)
+  claim format.is_finite(x) == (number.class == :finite)
+  claim format.is_zero(x) == number.is_zero()
+  claim format.is_ordinary(x) == (number.class == :finite and number.significand > 0)
+  claim format.is_negative(x) == number.is_negative
+  claim format.unpack(x).significand == number.significand
+  claim format.unpack(x).exponent == number.exponent
+
+  unfold ieee.decode(format, x)
 }
 
 // Returns the same number with its highest set bit at the given position, which can't be lower.
