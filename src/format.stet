@@ -114,6 +114,10 @@ pub proof fn reads_as_ieee(format: Format, x: Bits) {
 
 // Returns the same number with its highest set bit at the given position, which can't be lower.
 pub inline fn Scaled.with_top_bit(self, position: Int) -> Scaled {
+  claim result.exponent <= @exponent
+    and result.significand == @significand * (1 << (@exponent - result.exponent))
+  claim if @significand > 0 { 1 << position <= result.significand < 2 << position }
+
   shift = position + 1 - @significand.bit_width()
   Scaled { significand: @significand << shift, exponent: @exponent - shift }
 }

@@ -1,6 +1,7 @@
 // What IEEE 754 asks for, in whole numbers of any size. Claims hold the arithmetic to this, so it
 // mustn't call any of the program's own functions.
 import ./format { Format }
+import ./rounding { Flags, Outcome, Rounding, inexact, overflow, underflow }
 
 pub type Class = finite | infinite | quiet_nan | signaling_nan
 
@@ -38,5 +39,98 @@ pub spec fn decode(format: Format, bits: u64) -> Number {
     is_negative: head > top_field(format),
     significand: if field == 0 { fraction } else { hidden_bit + fraction },
     exponent: max(field, 1) - max_exponent(format) - format.fraction_bits,
+  }
+}
+
+// A result's bits, and the flags that it raises.
+pub spec data Answer { bits: Int, flags: Flags = 0 }
+
+pub spec fn Answer.matches(self, outcome: Outcome) -> Bool {
+  @bits == outcome.bits and @flags == outcome.flags
+}
+
+pub spec fn encode(format: Format, is_negative: Bool, field: Int, fraction: Int) -> Int {
+  head = field + if is_negative { 1 << format.exponent_bits } else { 0 }
+  head * (1 << format.fraction_bits) + fraction
+}
+
+// The position of a number's highest set bit.
+pub spec fn top_place(n: Int) -> Int {
+  opaque
+
+  claim result >= 0
+  claim if n > 0 { 1 << result <= n < 1 << (result + 1) }
+
+  if n <= 1 { 0 } else { top_place(n / 2) + 1 }
+}
+
+// Divides a magnitude by 2^places, and rounds it to a whole number.
+pub spec fn to_whole(n: Int, places: Int, is_negative: Bool, rounding: Rounding) -> Int {
+  opaque
+
+  if places <= 0 { return n * (1 << -places) }
+
+  unit = 1 << places
+  (below, rest) = (n / unit, n % unit)
+  goes_up = match rounding {
+    :nearest => 2 * rest > unit or (2 * rest == unit and below % 2 == 1)
+    :zero => false
+    :up => rest > 0 and not is_negative
+    :down => rest > 0 and is_negative
+  }
+
+  below + Int(goes_up)
+}
+
+pub spec fn is_whole(n: Int, places: Int) -> Bool {
+  opaque
+
+  places <= 0 or n % (1 << places) == 0
+}
+
+// Rounds the magnitude n * 2^exponent, which isn't zero.
+pub spec fn round(
+  format: Format,
+  rounding: Rounding,
+  is_negative: Bool,
+  n: Int,
+  exponent: Int,
+) -> Answer {
+  opaque
+
+  binade = top_place(n) + exponent
+  last_place = max(binade, 1 - max_exponent(format)) - format.fraction_bits
+
+  // Overflow and tininess are judged by the result that an unlimited exponent would give.
+  unlimited = to_whole(n, top_place(n) - format.fraction_bits, is_negative, rounding)
+  pack(format, rounding, is_negative, Rounded {
+    units: to_whole(n, last_place - exponent, is_negative, rounding),
+    is_exact: is_whole(n, last_place - exponent),
+    binade: binade + Int(unlimited == 2 << format.fraction_bits),
+  })
+}
+
+// A magnitude as a count of its last place, and the exponent that it would have with no limits.
+pub spec data Rounded { units: Int, is_exact: Bool, binade: Int }
+
+pub spec fn pack(
+  format: Format,
+  rounding: Rounding,
+  is_negative: Bool,
+  rounded: Rounded,
+) -> Answer {
+  Rounded { units, is_exact, binade } = rounded
+  hidden_bit = 1 << format.fraction_bits
+  if binade > max_exponent(format) {
+    stops_short = rounding == :zero or rounding == if is_negative { :up } else { :down }
+    infinity = encode(format, is_negative, top_field(format), 0)
+    return Answer { bits: infinity - Int(stops_short), flags: overflow | inexact }
+  }
+
+  is_tiny = binade < 1 - max_exponent(format)
+  field = if units < hidden_bit { 0 } else { max(binade + max_exponent(format), 1) }
+  Answer {
+    bits: encode(format, is_negative, field, units % hidden_bit),
+    flags: if is_exact { 0 } else if is_tiny { underflow | inexact } else { inexact },
   }
 }

@@ -1,5 +1,9 @@
 // Turns an exact result into a value of a format, and says which exceptions that raises.
+part proofs/rounding
+
 import ./format { Bits, Format, Scaled }
+import ./ieee
+import ./proofs/sticky { stands_for }
 
 pub table Rounding | description: Str {
   nearest          | "to nearest, ties to even"
@@ -34,10 +38,45 @@ table direction_of(rounding: Rounding, is_negative: Bool) -> Direction {
 // fit in the significand has to fill at least 55 bits of it, and have its lowest bit set to stand
 // for the part that was cut off. That *sticky bit* is then too low to be mistaken for a tie.
 pub inline fn round(format: Format, rounding: Rounding, sign: Bits, number: Scaled) -> Outcome {
-  direction = direction_of(rounding, sign != 0)
+  claim if number.significand > 0 and sign == format.sign(sign) {
+    ieee.round(format, rounding, sign != 0, number.significand, number.exponent).matches(result)
+  }
+
   aligned = number.with_top_bit(62)
+  proof if number.significand > 0 and sign == format.sign(sign) {
+    cut = number.exponent - aligned.exponent
+    sticky.rounds_alike(
+      format,
+      rounding,
+      sign != 0,
+      number.significand,
+      aligned.significand,
+      cut,
+      number.exponent,
+    )
+    in_steps_is_right(format, rounding, sign, aligned.significand, aligned.exponent)
+  }
+
+  round_aligned(format, direction_of(rounding, sign != 0), sign, aligned)
+}
+
+// Rounds a number whose top bit is bit 62.
+inline fn round_aligned(
+  format: Format,
+  direction: Direction,
+  sign: Bits,
+  aligned: Scaled,
+) -> Outcome {
+  claim if 1 << 62 <= aligned.significand < 1 << 63 {
+    result == in_steps(format, direction, sign, aligned.significand, aligned.exponent + 62)
+  }
+
   extra_bits = 62 - format.fraction_bits
   exponent = aligned.exponent + 62
+  proof if 1 << 62 <= aligned.significand < 1 << 63 {
+    units_are_in_range(format, direction, aligned.significand, exponent)
+  }
+
   if exponent > format.bias() { return overflowed(format, direction, sign) }
   if exponent < format.min_exponent() { return round_small(format, direction, sign, aligned) }
 
