@@ -1,7 +1,13 @@
 // IEEE 754's operations, in integer arithmetic. Every NaN that they compute is the same quiet one.
+part proofs/arithmetic
+
 import u128 { U128 }
-import ./format { Bits, Format, Scaled }
-import ./rounding { Outcome, Rounding, divide_by_zero, invalid, round, shift_sticky }
+import ./format { Bits, Format, Scaled, reads_as_ieee }
+import ./ieee { Number, decode, is_pattern }
+import ./proofs/sticky { stands_for }
+import ./rounding {
+  Outcome, Rounding, divide_by_zero, invalid, round, shift_sticky, sticky_stands_for,
+}
 
 pub data Arithmetic { format: Format, rounding: Rounding = :nearest }
 
@@ -32,7 +38,19 @@ pub inline fn Arithmetic.apply(self, operation: Operation, a: Bits, b: Bits, c: 
 }
 
 inline fn Arithmetic.add(self, a: Bits, b: Bits) -> Outcome {
+  spec are_valid = is_pattern(@format, a) and is_pattern(@format, b)
+  claim if are_valid {
+    @gives(ieee.sum(decode(@format, a), decode(@format, b), @rounding), result)
+  }
+
   format = @format
+  proof if are_valid {
+    operand(format, a)
+    operand(format, b)
+    signs(format, a, b)
+    landmarks(format)
+  }
+
   (large, small) = if format.magnitude(a) >= format.magnitude(b) { (a, b) } else { (b, a) }
   is_difference = format.sign(a) != format.sign(b)
   if not format.is_finite(large) {
@@ -47,14 +65,44 @@ inline fn Arithmetic.add(self, a: Bits, b: Bits) -> Outcome {
   y = format.unpack(small)
   upper = x.significand << spare_bits
   lower = shift_sticky(y.significand << spare_bits, x.exponent - y.exponent)
+  proof if are_valid { aligned_terms_add_alike(self, large, small, upper, lower) }
   significand = if is_difference { upper - lower } else { upper + lower }
+  prove if are_valid {
+    ieee.answer(format, @rounding, ieee.sum(decode(format, a), decode(format, b), @rounding))
+      == ieee.answer(
+        format,
+        @rounding,
+        finite(
+          if significand == 0 and is_difference {
+            @rounding == :down
+          } else {
+            format.is_negative(large)
+          },
+          significand,
+          x.exponent - spare_bits,
+        ),
+      )
+  }
+
   if significand == 0 { return @zero_sum(format.sign(a), format.sign(b)) }
 
   @round(format.sign(large), Scaled { significand, exponent: x.exponent - spare_bits })
 }
 
 inline fn Arithmetic.multiply(self, a: Bits, b: Bits) -> Outcome {
+  spec are_valid = is_pattern(@format, a) and is_pattern(@format, b)
+  claim if are_valid {
+    @gives(ieee.product(decode(@format, a), decode(@format, b)), result)
+  }
+
   format = @format
+  proof if are_valid {
+    operand(format, a)
+    operand(format, b)
+    signs(format, a, b)
+    landmarks(format)
+  }
+
   sign = format.sign(a ^ b)
   has_zero = format.is_zero(a) or format.is_zero(b)
   if not (format.is_finite(a) and format.is_finite(b)) {
@@ -67,6 +115,10 @@ inline fn Arithmetic.multiply(self, a: Bits, b: Bits) -> Outcome {
   x = format.unpack(a).with_top_bit(62)
   y = format.unpack(b).with_top_bit(62)
   significand = x.significand.mul_high(y.significand) | u64(x.significand *% y.significand != 0)
+  proof if are_valid {
+    high_word_stands_for_product(self, decode(format, a), decode(format, b), x, y, significand)
+  }
+
   @round(sign, Scaled { significand, exponent: x.exponent + y.exponent + 64 })
 }
 
@@ -151,11 +203,21 @@ fn Arithmetic.fma_of_special(self, a: Bits, b: Bits, c: Bits) -> Outcome {
 }
 
 inline fn Arithmetic.round(self, sign: Bits, number: Scaled) -> Outcome {
+  claim if number.significand > 0 and sign == @format.sign(sign) {
+    @gives(finite(sign != 0, number.significand, number.exponent), result)
+  }
+
   round(@format, @rounding, sign, number)
 }
 
 // Returns the zero that two terms with these signs add up to.
 fn Arithmetic.zero_sum(self, first_sign: Bits, second_sign: Bits) -> Outcome {
+  claim result.flags == 0
+  claim if first_sign == second_sign { result.bits == first_sign }
+  claim if min(first_sign, second_sign) == 0 {
+    result.bits == if @rounding == :down { max(first_sign, second_sign) } else { 0 }
+  }
+
   Outcome {
     bits: if @rounding == :down { first_sign | second_sign } else { first_sign & second_sign },
   }

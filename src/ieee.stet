@@ -1,7 +1,7 @@
 // What IEEE 754 asks for, in whole numbers of any size. Claims hold the arithmetic to this, so it
 // mustn't call any of the program's own functions.
 import ./format { Format }
-import ./rounding { Flags, Outcome, Rounding, inexact, overflow, underflow }
+import ./rounding { Flags, Outcome, Rounding, inexact, invalid, overflow, underflow }
 
 pub type Class = finite | infinite | quiet_nan | signaling_nan
 
@@ -132,5 +132,74 @@ pub spec fn pack(
   Answer {
     bits: encode(format, is_negative, field, units % hidden_bit),
     flags: if is_exact { 0 } else if is_tiny { underflow | inexact } else { inexact },
+  }
+}
+
+// An operation that has no answer gives this, since both come out as a quiet NaN and raise invalid.
+spec fn undefined() -> Number { special(:signaling_nan, false) }
+
+spec fn special(class: Class, is_negative: Bool) -> Number {
+  Number { class, is_negative, significand: 0, exponent: 0 }
+}
+
+// Fits an exact result into a format.
+pub spec fn answer(format: Format, rounding: Rounding, exact: Number) -> Answer {
+  Number { class, is_negative, significand, exponent } = exact
+  nan = encode(format, false, top_field(format), 1 << (format.fraction_bits - 1))
+  match class {
+    :finite if significand == 0 => Answer { bits: encode(format, is_negative, 0, 0) }
+    :finite => round(format, rounding, is_negative, significand, exponent)
+    :infinite => Answer { bits: encode(format, is_negative, top_field(format), 0) }
+    :quiet_nan => Answer { bits: nan }
+    :signaling_nan => Answer { bits: nan, flags: invalid }
+  }
+}
+
+// What an operation gives if one of these is a NaN.
+spec fn nan_from(x: Number, y: Number) -> Number {
+  signals = x.class == :signaling_nan or y.class == :signaling_nan
+  if signals { undefined() } else { special(:quiet_nan, false) }
+}
+
+// A finite number, in units of 2^exponent.
+pub spec fn Number.in_units(self, exponent: Int) -> Int {
+  require exponent <= @exponent
+
+  magnitude = @significand * (1 << (@exponent - exponent))
+  if @is_negative { -magnitude } else { magnitude }
+}
+
+pub spec fn sum(x: Number, y: Number, rounding: Rounding) -> Number {
+  signs_differ = x.is_negative != y.is_negative
+  if x.is_nan() or y.is_nan() { return nan_from(x, y) }
+  if x.class == :infinite {
+    return if y.class == :infinite and signs_differ { undefined() } else { x }
+  }
+
+  if y.class == :infinite { return y }
+
+  exponent = min(x.exponent, y.exponent)
+  total = x.in_units(exponent) + y.in_units(exponent)
+  zero_is_negative = if signs_differ { rounding == :down } else { x.is_negative }
+  Number {
+    class: :finite,
+    is_negative: total < 0 or (total == 0 and zero_is_negative),
+    significand: max(total, -total),
+    exponent,
+  }
+}
+
+pub spec fn product(x: Number, y: Number) -> Number {
+  is_negative = x.is_negative != y.is_negative
+  if x.is_nan() or y.is_nan() { return nan_from(x, y) }
+  if x.class == :infinite or y.class == :infinite {
+    return if x.is_zero() or y.is_zero() { undefined() } else { special(:infinite, is_negative) }
+  }
+
+  Number {
+    class: :finite,
+    is_negative,
+    significand: x.significand * y.significand,
+    exponent: x.exponent + y.exponent,
   }
 }

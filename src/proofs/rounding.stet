@@ -1,7 +1,7 @@
 // Why `round` gives what IEEE 754 asks for.
 part of rounding
 
-proof fn sticky_stands_for(n: u64, count: Int) {
+pub proof fn sticky_stands_for(n: u64, count: Int) {
   require n < 1 << 63, count >= 0
   claim stands_for(shift_sticky(n, count), n, 1 << count)
 

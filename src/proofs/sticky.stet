@@ -125,3 +125,12 @@ pub proof fn rounds_alike(
   unfold round(format, rounding, is_negative, short, exponent)
   unfold round(format, rounding, is_negative, n, exponent - cut)
 }
+
+pub proof fn keeps_sign(n: Int, factor: Int) {
+  require factor > 0
+  claim (n * factor > 0) == (n > 0) and (n * factor < 0) == (n < 0)
+}
+
+pub proof fn sets_last_bit(n: u64, is_set: Bool) {
+  claim n | u64(is_set) == n + Int(is_set and n % 2 == 0)
+}

@@ -1,0 +1,280 @@
+// Why each operation gives what IEEE 754 asks for.
+part of arithmetic
+
+// Says that an outcome is this exact result, fitted into the format.
+spec fn Arithmetic.gives(self, exact: Number, outcome: Outcome) -> Bool {
+  ieee.answer(@format, @rounding, exact).matches(outcome)
+}
+
+spec fn finite(is_negative: Bool, significand: Int, exponent: Int) -> Number {
+  Number { class: :finite, is_negative, significand, exponent }
+}
+
+proof fn landmarks(format: Format) {
+  spec top = ieee.top_field(format)
+  claim ieee.encode(format, false, 0, 0) == 0
+    and ieee.encode(format, true, 0, 0) == format.sign_bit()
+  claim ieee.encode(format, false, top, 0) == format.infinity()
+  claim ieee.encode(format, true, top, 0) == format.sign_bit() | format.infinity()
+  claim ieee.encode(format, false, top, 1 << (format.fraction_bits - 1)) == format.quiet_nan()
+}
+
+proof fn signs(format: Format, a: Bits, b: Bits) {
+  claim format.sign(a) == if format.is_negative(a) { format.sign_bit() } else { 0 }
+  claim format.sign(b) == if format.is_negative(b) { format.sign_bit() } else { 0 }
+  claim format.sign(a ^ b)
+    == if format.is_negative(a) != format.is_negative(b) { format.sign_bit() } else { 0 }
+  claim format.sign(format.sign_bit()) == format.sign_bit() and format.sign(0) == 0
+}
+
+proof fn operand(format: Format, a: Bits) {
+  spec x = decode(format, a)
+
+  require is_pattern(format, a)
+
+  claim 0 <= x.significand < 2 << format.fraction_bits and -1100 <= x.exponent <= 1100
+  claim if x.class == :infinite { a == format.sign(a) | format.infinity() }
+  claim if x.is_zero() { a == format.sign(a) }
+  claim format.is_nan(a) == x.is_nan() and format.is_signaling(a) == (x.class == :signaling_nan)
+  claim format.is_infinite(a) == (x.class == :infinite)
+    and format.is_finite(a) == (x.class == :finite)
+  claim format.is_zero(a) == x.is_zero() and format.is_negative(a) == x.is_negative
+  claim format.is_ordinary(a) == (x.class == :finite and x.significand > 0)
+  claim format.unpack(a).significand == x.significand and format.unpack(a).exponent == x.exponent
+
+  reads_as_ieee(format, a)
+}
+
+// `short` stands for `long`, which has `cut` more bits.
+proof fn answers_alike(arithmetic: Arithmetic, short: Number, long: Number) {
+  spec cut = short.exponent - long.exponent
+
+  require short.class == :finite, long.class == :finite, short.is_negative == long.is_negative
+  require cut >= 0,
+    short.significand >= 0,
+    stands_for(short.significand, long.significand, 1 << cut)
+  require long.significand == short.significand * (1 << cut) or short.significand >= 1 << 54
+
+  claim ieee.answer(arithmetic.format, arithmetic.rounding, short)
+    == ieee.answer(arithmetic.format, arithmetic.rounding, long)
+
+  if short.significand > 0 {
+    sticky.products_grow(1, short.significand, 1 << cut)
+    sticky.rounds_alike(
+      arithmetic.format, arithmetic.rounding, short.is_negative, short.significand,
+      long.significand, cut, short.exponent,
+    )
+  }
+}
+
+// Says that a number is another with more zeros at its end.
+spec fn is_scaled(long: Number, short: Number) -> Bool {
+  long.class == :finite
+    and short.class == :finite
+    and long.is_negative == short.is_negative
+    and short.significand >= 0
+    and long.exponent <= short.exponent
+    and long.significand == short.significand * (1 << (short.exponent - long.exponent))
+}
+
+proof fn units_scale(x: Number, high: Int, low: Int) {
+  require low <= high <= x.exponent
+  claim x.in_units(low) == x.in_units(high) * (1 << (high - low))
+
+  shift_of_sum(x.exponent - high, high - low)
+}
+
+proof fn scaled_terms_add_alike(arithmetic: Arithmetic, long: Number, short: Number, y: Number) {
+  spec rounding = arithmetic.rounding
+
+  require is_scaled(long, short), y.class == :finite
+
+  claim ieee.answer(arithmetic.format, rounding, ieee.sum(long, y, rounding))
+    == ieee.answer(arithmetic.format, rounding, ieee.sum(short, y, rounding))
+
+  (low, high) = (min(long.exponent, y.exponent), min(short.exponent, y.exponent))
+  units_scale(short, high, low)
+  units_scale(y, high, low)
+  shift_of_sum(short.exponent - long.exponent, long.exponent - low)
+  prove long.in_units(low) == short.in_units(low)
+  total = short.in_units(high) + y.in_units(high)
+  prove long.in_units(low) + y.in_units(low) == total * (1 << (high - low))
+  sticky.keeps_sign(total, 1 << (high - low))
+  answers_alike(arithmetic, ieee.sum(short, y, rounding), ieee.sum(long, y, rounding))
+}
+
+proof fn sums_commute(x: Number, y: Number, rounding: Rounding) {
+  require x.class == :finite, y.class == :finite
+  claim ieee.sum(x, y, rounding) == ieee.sum(y, x, rounding)
+}
+
+// The smaller term can be cut short, if the larger is even and too few bits cancel to bring the
+// sticky bit up.
+proof fn cut_term_adds_alike(arithmetic: Arithmetic, upper: Number, lower: Number, y: Number) {
+  spec rounding = arithmetic.rounding
+  spec unit = 1 << max(lower.exponent - y.exponent, 0)
+
+  require upper.class == :finite, lower.class == :finite, y.class == :finite
+  require upper.exponent == lower.exponent,
+    y.exponent <= lower.exponent,
+    lower.is_negative == y.is_negative
+  require upper.significand >= 0,
+    lower.significand >= 0,
+    stands_for(lower.significand, y.significand, unit)
+  require y.significand == lower.significand * unit
+    or (upper.significand % 2 == 0 and upper.significand - lower.significand >= 1 << 54)
+
+  claim ieee.answer(arithmetic.format, rounding, ieee.sum(upper, lower, rounding))
+    == ieee.answer(arithmetic.format, rounding, ieee.sum(upper, y, rounding))
+
+  if y.significand == lower.significand * unit {
+    scaled_terms_add_alike(arithmetic, y, lower, upper)
+    sums_commute(upper, y, rounding)
+    sums_commute(upper, lower, rounding)
+  } else {
+    is_difference = upper.is_negative != y.is_negative
+    short = upper.significand + if is_difference { -lower.significand } else { lower.significand }
+    long = upper.significand * unit + if is_difference { -y.significand } else { y.significand }
+    prove stands_for(short, long, unit)
+    sticky.products_grow(1, short, unit)
+    prove ieee.sum(upper, lower, rounding) == finite(upper.is_negative, short, upper.exponent)
+    prove ieee.sum(upper, y, rounding) == finite(upper.is_negative, long, y.exponent)
+    answers_alike(arithmetic, ieee.sum(upper, lower, rounding), ieee.sum(upper, y, rounding))
+  }
+}
+
+proof fn has_hidden_bit(format: Format, x: Bits) {
+  claim format.fraction(x) < format.min_normal()
+  claim format.unpack(x).significand
+    == format.fraction(x) + if format.exponent_field(x) == 0 { 0 } else { format.min_normal() }
+}
+
+proof fn larger_has_higher_exponent(format: Format, large: Bits, small: Bits) {
+  spec x = format.unpack(large)
+  spec y = format.unpack(small)
+
+  require format.magnitude(large) >= format.magnitude(small)
+
+  claim x.exponent >= y.exponent
+  claim x.significand >= if x.exponent > y.exponent { format.min_normal() } else { y.significand }
+
+  prove if format.exponent_field(large) == format.exponent_field(small) {
+    format.fraction(large) >= format.fraction(small)
+  } by bits
+
+  prove format.exponent_field(large) >= format.exponent_field(small) by bits
+  has_hidden_bit(format, large)
+  has_hidden_bit(format, small)
+}
+
+proof fn spare_bits_suffice(fraction_bits: Int, x: u64, y: u64, gap: Int) {
+  spec upper = x << (61 - fraction_bits)
+  spec whole = y << (61 - fraction_bits)
+
+  require 1 <= fraction_bits <= 52, x < 2 << fraction_bits, y < 2 << fraction_bits, 0 <= gap <= 3000
+  require x >= if gap > 0 { 1 << fraction_bits } else { y }
+
+  claim upper < 1 << 62 and whole < 1 << 62 and upper % 2 == 0
+  claim shift_sticky(u64(whole), gap) <= upper
+  claim if gap <= 9 {
+    whole == shift_sticky(u64(whole), gap) * (1 << gap)
+  } else {
+    upper - shift_sticky(u64(whole), gap) >= 1 << 54
+  }
+}
+
+proof fn aligned_terms_add_alike(
+  arithmetic: Arithmetic,
+  large: Bits,
+  small: Bits,
+  upper: u64,
+  lower: u64,
+) {
+  spec format = arithmetic.format
+  spec rounding = arithmetic.rounding
+  spec x = decode(format, large)
+  spec y = decode(format, small)
+  spec spare_bits = 61 - format.fraction_bits
+  spec aligned = ieee.sum(
+    finite(x.is_negative, upper, x.exponent - spare_bits),
+    finite(y.is_negative, lower, x.exponent - spare_bits),
+    rounding,
+  )
+
+  require is_pattern(format, large), is_pattern(format, small)
+  require format.is_finite(large), format.magnitude(large) >= format.magnitude(small)
+  require upper == format.unpack(large).significand << spare_bits
+  require lower == shift_sticky(
+    format.unpack(small).significand << spare_bits,
+    format.unpack(large).exponent - format.unpack(small).exponent,
+  )
+
+  claim lower <= upper
+  claim ieee.answer(format, rounding, ieee.sum(x, y, rounding))
+    == ieee.answer(format, rounding, aligned)
+  claim ieee.sum(x, y, rounding) == ieee.sum(y, x, rounding)
+
+  operand(format, large)
+  operand(format, small)
+  larger_has_higher_exponent(format, large, small)
+  gap = x.exponent - y.exponent
+  spare_bits_suffice(format.fraction_bits, u64(x.significand), u64(y.significand), gap)
+  long_x = finite(x.is_negative, upper, x.exponent - spare_bits)
+  long_y = finite(y.is_negative, y.significand << spare_bits, y.exponent - spare_bits)
+  sticky_stands_for(u64(long_y.significand), gap)
+  cut_term_adds_alike(arithmetic, long_x, finite(y.is_negative, lower, long_x.exponent), long_y)
+  scaled_sum(arithmetic, long_x, x, long_y, y)
+}
+
+proof fn scaled_sum(arithmetic: Arithmetic, long_x: Number, x: Number, long_y: Number, y: Number) {
+  spec rounding = arithmetic.rounding
+
+  require is_scaled(long_x, x), is_scaled(long_y, y)
+
+  claim ieee.answer(arithmetic.format, rounding, ieee.sum(long_x, long_y, rounding))
+    == ieee.answer(arithmetic.format, rounding, ieee.sum(x, y, rounding))
+  claim ieee.sum(x, y, rounding) == ieee.sum(y, x, rounding)
+
+  scaled_terms_add_alike(arithmetic, long_x, x, long_y)
+  scaled_terms_add_alike(arithmetic, long_y, y, x)
+  sums_commute(x, long_y, rounding)
+  sums_commute(x, y, rounding)
+}
+
+proof fn scaled_product(long_x: Number, x: Number, long_y: Number, y: Number) {
+  require is_scaled(long_x, x), is_scaled(long_y, y)
+  claim is_scaled(ieee.product(long_x, long_y), ieee.product(x, y))
+
+  shift_of_sum(x.exponent - long_x.exponent, y.exponent - long_y.exponent)
+}
+
+spec fn number(is_negative: Bool, magnitude: Scaled) -> Number {
+  finite(is_negative, magnitude.significand, magnitude.exponent)
+}
+
+proof fn high_word_stands_for_product(
+  arithmetic: Arithmetic,
+  a: Number,
+  b: Number,
+  x: Scaled,
+  y: Scaled,
+  short: u64,
+) {
+  require is_scaled(number(a.is_negative, x), a), is_scaled(number(b.is_negative, y), b)
+  require x.significand >= 1 << 62, y.significand >= 1 << 62
+  require short == x.significand.mul_high(y.significand) | u64(x.significand *% y.significand != 0)
+  claim short > 0
+  claim ieee.answer(arithmetic.format, arithmetic.rounding, ieee.product(a, b)) == ieee.answer(
+    arithmetic.format,
+    arithmetic.rounding,
+    finite(a.is_negative != b.is_negative, short, x.exponent + y.exponent + 64),
+  )
+
+  long = ieee.product(number(a.is_negative, x), number(b.is_negative, y))
+  scaled_product(number(a.is_negative, x), a, number(b.is_negative, y), b)
+  answers_alike(arithmetic, ieee.product(a, b), long)
+  sticky.products_grow(1 << 62, x.significand, y.significand)
+  prove x.significand *% y.significand == long.significand % (1 << 64)
+  sticky.sets_last_bit(x.significand.mul_high(y.significand), x.significand *% y.significand != 0)
+  answers_alike(arithmetic, finite(long.is_negative, short, long.exponent + 64), long)
+}
