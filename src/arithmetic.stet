@@ -123,7 +123,19 @@ inline fn Arithmetic.multiply(self, a: Bits, b: Bits) -> Outcome {
 }
 
 inline fn Arithmetic.divide(self, a: Bits, b: Bits) -> Outcome {
+  spec are_valid = is_pattern(@format, a) and is_pattern(@format, b)
+  claim if are_valid {
+    ieee.divide(@format, @rounding, decode(@format, a), decode(@format, b)).matches(result)
+  }
+
   format = @format
+  proof if are_valid {
+    operand(format, a)
+    operand(format, b)
+    signs(format, a, b)
+    landmarks(format)
+  }
+
   sign = format.sign(a ^ b)
   infinity = sign | format.infinity()
   if format.is_nan(a) or format.is_nan(b) { return @propagate_nan([a, b]) }
@@ -142,28 +154,60 @@ inline fn Arithmetic.divide(self, a: Bits, b: Bits) -> Outcome {
   x = format.unpack(a).with_top_bit(52)
   y = format.unpack(b).with_top_bit(55)
   (quotient, remainder) = x.significand.div_wide(0, y.significand)
+  proof if are_valid {
+    quotient_has_enough_bits(self, decode(format, a), decode(format, b), x, y, quotient, remainder)
+  }
+
   significand = quotient | u64(remainder != 0)
   @round(sign, Scaled { significand, exponent: x.exponent - y.exponent - 64 })
 }
 
 inline fn Arithmetic.sqrt(self, a: Bits) -> Outcome {
+  claim if is_pattern(@format, a) { @gives(ieee.root(decode(@format, a)), result) }
+
   format = @format
+  proof if is_pattern(format, a) {
+    operand(format, a)
+    signs(format, a, a)
+    landmarks(format)
+    infinity_is_unique(format, a)
+  }
+
   if format.is_nan(a) { return @propagate_nan([a]) }
   if format.is_zero(a) or a == format.infinity() { return Outcome { bits: a } }
   if format.is_negative(a) { return @invalid_operation() }
 
-  // The root of head * 2^48 has 56 bits, and one step of Newton's method from the root of head
-  // lands on it or just above it.
   aligned = format.unpack(a).with_top_bit(62)
   head = aligned.with_top_bit(62 + (aligned.exponent & 1))
-  radicand = U128 { high: head.significand >> 16, low: head.significand <<% 48 }
-  estimate = head.significand.isqrt() << 24
+  (root, is_exact) = wide_root(head.significand)
+  proof if is_pattern(format, a) {
+    made_even(decode(format, a), aligned, head)
+    root_has_enough_bits(self, decode(format, a), head, root)
+  }
+
+  @round(0, Scaled { significand: root | u64(not is_exact), exponent: head.exponent / 2 - 24 })
+}
+
+// Returns the root of head * 2^48, rounded down, and whether that's exact. It has 56 bits, and one
+// step of Newton's method from the root of head lands on it or just above it.
+inline fn wide_root(head: u64) -> (u64, Bool) {
+  spec square = head * (1 << 48)
+  claim result.0 * result.0 <= square < (result.0 + 1) * (result.0 + 1)
+  claim result.1 == (result.0 * result.0 == square)
+
+  radicand = U128 { high: head >> 16, low: head <<% 48 }
+  prove radicand.value() == square
+  estimate = head.isqrt() << 24
   (quotient, _) = radicand.high.div_wide(radicand.low, estimate)
   var root = (estimate + quotient) / 2
-  while radicand.less(u128.mul_wide(root, root)) { root -= 1 }
+  proof newton_is_not_low(square, estimate, quotient, root)
+  while radicand.less(u128.mul_wide(root, root)) {
+    invariant square < (root + 1) * (root + 1)
 
-  significand = root | u64(u128.mul_wide(root, root) != radicand)
-  @round(0, Scaled { significand, exponent: head.exponent / 2 - 24 })
+    root -= 1
+  }
+
+  (root, u128.mul_wide(root, root) == radicand)
 }
 
 // Computes a * b + c with a single rounding.

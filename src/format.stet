@@ -116,6 +116,7 @@ pub proof fn reads_as_ieee(format: Format, x: Bits) {
 pub inline fn Scaled.with_top_bit(self, position: Int) -> Scaled {
   claim result.exponent <= @exponent
     and result.significand == @significand * (1 << (@exponent - result.exponent))
+  claim result.exponent == @exponent - (position + 1 - @significand.bit_width())
   claim if @significand > 0 { 1 << position <= result.significand < 2 << position }
 
   shift = position + 1 - @significand.bit_width()

@@ -1,7 +1,9 @@
 // What IEEE 754 asks for, in whole numbers of any size. Claims hold the arithmetic to this, so it
 // mustn't call any of the program's own functions.
 import ./format { Format }
-import ./rounding { Flags, Outcome, Rounding, inexact, invalid, overflow, underflow }
+import ./rounding {
+  Flags, Outcome, Rounding, divide_by_zero, inexact, invalid, overflow, underflow,
+}
 
 pub type Class = finite | infinite | quiet_nan | signaling_nan
 
@@ -202,4 +204,57 @@ pub spec fn product(x: Number, y: Number) -> Number {
     significand: x.significand * y.significand,
     exponent: x.exponent + y.exponent,
   }
+}
+
+// A quotient or a root may never end. So it's worked out to 128 places, which is far more than any
+// format keeps, and then a last bit says whether there's more.
+spec fn cut_off(is_negative: Bool, whole: Int, has_more: Bool, exponent: Int) -> Number {
+  Number {
+    class: :finite,
+    is_negative,
+    significand: 2 * whole + Int(has_more),
+    exponent: exponent - 1,
+  }
+}
+
+pub spec fn quotient(x: Number, y: Number) -> Number {
+  is_negative = x.is_negative != y.is_negative
+  if x.is_nan() or y.is_nan() { return nan_from(x, y) }
+  if (x.class == :infinite and y.class == :infinite) or (x.is_zero() and y.is_zero()) {
+    return undefined()
+  }
+
+  if x.class == :infinite or y.is_zero() { return special(:infinite, is_negative) }
+  if x.is_zero() or y.class == :infinite { return special(:finite, is_negative) }
+
+  top = x.significand * (1 << 128)
+  cut_off(is_negative, top / y.significand, top % y.significand != 0, x.exponent - y.exponent - 128)
+}
+
+pub spec fn divide(format: Format, rounding: Rounding, x: Number, y: Number) -> Answer {
+  fitted = answer(format, rounding, quotient(x, y))
+  is_pole = x.class == :finite and not x.is_zero() and y.is_zero()
+  if is_pole { Answer { ..fitted, flags: divide_by_zero } } else { fitted }
+}
+
+pub spec fn whole_root(n: Int) -> Int {
+  opaque
+
+  claim result >= 0
+  claim if n >= 0 { result * result <= n < (result + 1) * (result + 1) }
+
+  if n <= 0 { return 0 }
+  below = whole_root(n - 1)
+  if (below + 1) * (below + 1) <= n { below + 1 } else { below }
+}
+
+pub spec fn root(x: Number) -> Number {
+  if x.is_nan() or x.is_zero() { return x }
+  if x.is_negative { return undefined() }
+  if x.class == :infinite { return x }
+
+  odd = Int(x.exponent % 2 != 0)
+  square = x.significand * (1 << (256 + odd))
+  whole = whole_root(square)
+  cut_off(false, whole, whole * whole != square, (x.exponent - odd) / 2 - 128)
 }

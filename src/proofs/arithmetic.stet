@@ -278,3 +278,167 @@ proof fn high_word_stands_for_product(
   sticky.sets_last_bit(x.significand.mul_high(y.significand), x.significand *% y.significand != 0)
   answers_alike(arithmetic, finite(long.is_negative, short, long.exponent + 64), long)
 }
+
+// top / bottom is `unit` times a quotient whose divisor is bottom * scale.
+proof fn longer_quotient(
+  top: Int,
+  bottom: Int,
+  scale: Int,
+  unit: Int,
+  quotient: Int,
+  remainder: Int,
+) {
+  require bottom > 0, scale > 0, unit > 0, quotient >= 0, 0 <= remainder < bottom * scale
+  require (quotient * (bottom * scale) + remainder) * unit == top * scale
+  claim quotient * unit <= top / bottom < quotient * unit + unit
+  claim (remainder == 0) == (top / bottom == quotient * unit and top % bottom == 0)
+
+  rest = top - quotient * unit * bottom
+  prove rest * scale == remainder * unit
+  sticky.keeps_sign(rest, scale)
+  sticky.keeps_sign(remainder, unit)
+  sticky.keeps_sign(remainder - bottom * scale, unit)
+  sticky.keeps_sign(rest - bottom * unit, scale)
+  prove 0 <= rest < bottom * unit
+  quotient_bound(rest, bottom, unit)
+  division_is_unique(top, bottom, quotient * unit + rest / bottom, rest % bottom)
+}
+
+proof fn quotient_has_enough_bits(
+  arithmetic: Arithmetic,
+  a: Number,
+  b: Number,
+  x: Scaled,
+  y: Scaled,
+  quotient: u64,
+  remainder: u64,
+) {
+  spec short = finite(
+    a.is_negative != b.is_negative,
+    quotient | u64(remainder != 0),
+    x.exponent - y.exponent - 64,
+  )
+
+  require is_scaled(number(a.is_negative, x), a), is_scaled(number(b.is_negative, y), b)
+  require a.significand > 0, b.significand > 0, 1 << 52 <= x.significand, y.significand < 1 << 56
+  require remainder < y.significand,
+    quotient * y.significand + remainder == x.significand * (1 << 64)
+
+  claim short.significand > 0
+  claim ieee.answer(arithmetic.format, arithmetic.rounding, ieee.quotient(a, b))
+    == ieee.answer(arithmetic.format, arithmetic.rounding, short)
+
+  (up, down) = (a.exponent - x.exponent, b.exponent - y.exponent)
+  sticky.products_grow(1, a.significand, 1 << up)
+  if up > 64 { sticky.shifts_grow(65, up) }
+  if quotient < 1 << 54 { sticky.products_grow(quotient, 1 << 54, y.significand) }
+  places = 64 + down - up
+  top = a.significand * (1 << 128)
+  shift_of_sum(up, places)
+  shift_of_sum(64, down)
+  prove (1 << up) * (1 << places) == (1 << 64) * (1 << down)
+  prove x.significand * (1 << 64) * (1 << places) == top * (1 << down)
+  longer_quotient(top, b.significand, 1 << down, 1 << places, quotient, remainder)
+  sticky.sets_last_bit(quotient, remainder != 0)
+  sticky.floor_stands_for(
+    quotient,
+    remainder == 0,
+    top / b.significand,
+    top % b.significand != 0,
+    1 << places,
+  )
+  answers_alike(arithmetic, short, ieee.quotient(a, b))
+}
+
+// A step of Newton's method never lands below the root.
+proof fn newton_is_not_low(square: Int, estimate: Int, quotient: Int, root: Int) {
+  require estimate > 0,
+    quotient >= 0,
+    square < (quotient + 1) * estimate,
+    root == (estimate + quotient) / 2
+  claim square < (root + 1) * (root + 1)
+
+  gap = estimate - quotient - 1
+  prove gap * gap >= 0
+  total = estimate + quotient + 1
+  prove total * total == gap * gap + 4 * ((quotient + 1) * estimate)
+  squares_grow(total, 2 * (root + 1))
+}
+
+proof fn squares_grow(low: Int, high: Int) {
+  require 0 <= low <= high
+  claim low * low <= high * high
+}
+
+proof fn longer_root(square: Int, unit: Int, root: Int) {
+  spec longer = ieee.whole_root(square * (unit * unit))
+
+  require unit > 0, root >= 0, root * root <= square < (root + 1) * (root + 1)
+
+  claim root * unit <= longer < root * unit + unit
+  claim (root * root == square)
+    == (longer == root * unit and longer * longer == square * (unit * unit))
+
+  sticky.keeps_sign(unit, unit)
+  sticky.keeps_sign(square - root * root, unit * unit)
+  sticky.keeps_sign(square - (root + 1) * (root + 1), unit * unit)
+  if longer < root * unit { squares_grow(longer + 1, root * unit) }
+  if longer >= root * unit + unit { squares_grow(root * unit + unit, longer) }
+  if longer > root * unit { squares_grow(root * unit + 1, longer) }
+}
+
+proof fn root_has_enough_bits(arithmetic: Arithmetic, a: Number, head: Scaled, root: u64) {
+  spec square = head.significand * (1 << 48)
+  spec short = finite(false, root | u64(root * root != square), head.exponent / 2 - 24)
+
+  require is_scaled(number(false, head), a),
+    a.significand > 0,
+    head.significand >= 1 << 62,
+    head.exponent % 2 == 0
+  require root * root <= square < (root + 1) * (root + 1)
+
+  claim short.significand > 0
+  claim ieee.answer(arithmetic.format, arithmetic.rounding, ieee.root(a))
+    == ieee.answer(arithmetic.format, arithmetic.rounding, short)
+
+  (up, odd) = (a.exponent - head.exponent, Int(a.exponent % 2 != 0))
+  sticky.products_grow(1, a.significand, 1 << up)
+  if up > 64 { sticky.shifts_grow(65, up) }
+  if root < 1 << 54 { squares_grow(root + 1, 1 << 54) }
+  places = (208 + odd - up) / 2
+  prove 2 * places + up == 208 + odd
+  shift_of_sum(places, places)
+  shift_of_sum(up, 2 * places)
+  shift_of_sum(48, 208 + odd)
+  long_square = a.significand * (1 << (256 + odd))
+  prove long_square == square * ((1 << places) * (1 << places))
+  longer_root(square, 1 << places, root)
+  longer = ieee.whole_root(long_square)
+  sticky.sets_last_bit(root, root * root != square)
+  sticky.floor_stands_for(
+    root,
+    root * root == square,
+    longer,
+    longer * longer != long_square,
+    1 << places,
+  )
+  answers_alike(arithmetic, short, ieee.root(a))
+}
+
+proof fn infinity_is_unique(format: Format, a: Bits) {
+  require is_pattern(format, a)
+  claim (a == format.infinity()) == (format.is_infinite(a) and not format.is_negative(a))
+}
+
+proof fn made_even(a: Number, aligned: Scaled, head: Scaled) {
+  require is_scaled(number(false, aligned), a), 1 << 62 <= aligned.significand < 1 << 63
+  require head.exponent
+    == aligned.exponent - (63 + (aligned.exponent & 1) - aligned.significand.bit_width())
+  require head.exponent <= aligned.exponent,
+    head.significand == aligned.significand * (1 << (aligned.exponent - head.exponent))
+  claim is_scaled(number(false, head), a) and head.exponent % 2 == 0 and head.significand >= 1 << 62
+
+  prove aligned.significand.bit_width() == 63
+
+  shift_of_sum(a.exponent - aligned.exponent, aligned.exponent - head.exponent)
+}

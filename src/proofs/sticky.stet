@@ -134,3 +134,14 @@ pub proof fn keeps_sign(n: Int, factor: Int) {
 pub proof fn sets_last_bit(n: u64, is_set: Bool) {
   claim n | u64(is_set) == n + Int(is_set and n % 2 == 0)
 }
+
+// Two roundings down of the same number, to `unit`s and to ones, each with a sticky bit.
+pub proof fn floor_stands_for(coarse: Int, is_exact: Bool, fine: Int, has_more: Bool, unit: Int) {
+  require unit > 0, coarse >= 0, coarse * unit <= fine < coarse * unit + unit
+  require is_exact == (fine == coarse * unit and not has_more)
+  claim stands_for(
+    coarse + Int(not is_exact and coarse % 2 == 0),
+    2 * fine + Int(has_more),
+    2 * unit,
+  )
+}
