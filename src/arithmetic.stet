@@ -24,6 +24,16 @@ pub table Operation | arity: Int {
 
 // An operation ignores the operands that are past its arity.
 pub inline fn Arithmetic.apply(self, operation: Operation, a: Bits, b: Bits, c: Bits) -> Outcome {
+  claim if is_pattern(@format, a) and is_pattern(@format, b) and is_pattern(@format, c) {
+    ieee.apply(@format, @rounding, operation, a, b, c).matches(result)
+  }
+
+  proof if is_pattern(@format, a) and is_pattern(@format, b) {
+    sign_changes(@format, a)
+    sign_changes(@format, b)
+    landmarks(@format)
+  }
+
   match operation {
     // These two only change the sign bit, so even a signaling NaN raises nothing.
     :negate => Outcome { bits: a ^ @format.sign_bit() }
@@ -212,29 +222,103 @@ inline fn wide_root(head: u64) -> (u64, Bool) {
 
 // Computes a * b + c with a single rounding.
 inline fn Arithmetic.fma(self, a: Bits, b: Bits, c: Bits) -> Outcome {
+  spec are_valid = is_pattern(@format, a) and is_pattern(@format, b) and is_pattern(@format, c)
+  claim if are_valid { @gives(@fused(a, b, c), result) }
+
   format = @format
+  proof if are_valid {
+    operand(format, a)
+    operand(format, b)
+    operand(format, c)
+    signs(format, c, c)
+    landmarks(format)
+  }
+
   if format.is_nan(a) or format.is_nan(b) or format.is_nan(c) { return @propagate_nan([a, b, c]) }
   if not (format.is_ordinary(a) and format.is_ordinary(b)) { return @fma_of_special(a, b, c) }
   if format.is_infinite(c) { return Outcome { bits: c } }
-  if format.is_zero(c) { return @multiply(a, b) }
+  if format.is_zero(c) {
+    proof if are_valid {
+      sticky.keeps_sign(decode(format, a).significand, decode(format, b).significand)
+      adding_zero(self, ieee.product(decode(format, a), decode(format, b)), decode(format, c))
+    }
+
+    return @multiply(a, b)
+  }
 
   // Both terms have their top bit at 124 or 125, and at least 20 spare bits at the bottom.
   x = format.unpack(a).with_top_bit(62)
   y = format.unpack(b).with_top_bit(62)
   z = format.unpack(c).with_top_bit(60)
-  product_exponent = x.exponent + y.exponent
-  addend_exponent = z.exponent - 64
-  exponent = max(product_exponent, addend_exponent)
-  product = shift_sticky_wide(i128(x.significand) * y.significand, exponent - product_exponent)
-  addend = shift_sticky_wide(i128(z.significand) << 64, exponent - addend_exponent)
+  proof if are_valid {
+    fused_terms(self, a, b, c, x, y, z)
+    signs(format, a, b)
+  }
 
-  product_sign = format.sign(a ^ b)
-  sum = if product_sign == format.sign(c) { product + addend } else { product - addend }
-  if sum == 0 { return @zero_sum(product_sign, format.sign(c)) }
+  product = Term {
+    sign: format.sign(a ^ b),
+    significand: i128(x.significand) * y.significand,
+    exponent: x.exponent + y.exponent,
+  }
 
-  magnitude = sum.abs()
+  addend = Term {
+    sign: format.sign(c),
+    significand: i128(z.significand) << 64,
+    exponent: z.exponent - 64,
+  }
+
+  prove if are_valid {
+    product.number()
+      == ieee.product(number(format.is_negative(a), x), number(format.is_negative(b), y))
+  }
+
+  prove if are_valid {
+    addend.number() == finite(format.is_negative(c), z.significand * (1 << 64), z.exponent - 64)
+  }
+
+  @add_terms(product, addend)
+}
+
+// The number significand * 2^exponent, with a sign bit.
+data Term { sign: Bits, significand: i128, exponent: Int }
+
+inline fn Arithmetic.add_terms(self, x: Term, y: Term) -> Outcome {
+  spec are_valid = is_wide_term(x.number())
+    and is_wide_term(y.number())
+    and -10_000 < x.exponent - y.exponent < 10_000
+    and (x.sign == 0 or x.sign == @format.sign_bit())
+    and (y.sign == 0 or y.sign == @format.sign_bit())
+  claim if are_valid { @gives(ieee.sum(x.number(), y.number(), @rounding), result) }
+
+  exponent = max(x.exponent, y.exponent)
+  first = shift_sticky_wide(x.significand, exponent - x.exponent)
+  second = shift_sticky_wide(y.significand, exponent - y.exponent)
+  sum = if x.sign == y.sign { first + second } else { first - second }
+  proof if are_valid {
+    moved_terms_add_alike(self, x.number(), y.number())
+    wide_sticky_stands_for(x.significand, exponent - x.exponent)
+    wide_sticky_stands_for(y.significand, exponent - y.exponent)
+    landmarks(@format)
+    signs(@format, 0, 0)
+    prove ieee.sum(moved(x.number(), exponent), moved(y.number(), exponent), @rounding) == finite(
+      if sum == 0 and x.sign != y.sign {
+        @rounding == :down
+      } else if sum > 0 {
+        x.sign != 0
+      } else {
+        y.sign != 0
+      },
+      max(sum, -sum),
+      exponent,
+    )
+  }
+
+  if sum == 0 { return @zero_sum(x.sign, y.sign) }
+
+  (sign, magnitude) = (if sum > 0 { x.sign } else { y.sign }, sum.abs())
   excess = u64(magnitude >> 63).bit_width()
-  @round(if sum > 0 { product_sign } else { format.sign(c) }, Scaled {
+  proof top_word_stands_for_sum(self, sign != 0, magnitude, exponent)
+  @round(sign, Scaled {
     significand: u64(shift_sticky_wide(magnitude, excess)),
     exponent: exponent + excess,
   })
@@ -242,7 +326,21 @@ inline fn Arithmetic.fma(self, a: Bits, b: Bits, c: Bits) -> Outcome {
 
 // When a factor is zero or infinite, the product is exact, so fusing changes nothing.
 fn Arithmetic.fma_of_special(self, a: Bits, b: Bits, c: Bits) -> Outcome {
+  spec exact = ieee.product(decode(@format, a), decode(@format, b))
+  spec are_valid = is_pattern(@format, a)
+    and is_pattern(@format, b)
+    and is_pattern(@format, c)
+    and not (decode(@format, a).is_nan()
+      or decode(@format, b).is_nan()
+      or decode(@format, c).is_nan())
+    and (exact.is_zero() or exact.class != :finite)
+  claim if are_valid { @gives(@fused(a, b, c), result) }
+
   product = @multiply(a, b)
+  proof if are_valid and not exact.is_nan() {
+    special_product_is_exact(self, exact, product, decode(@format, c))
+  }
+
   if product.flags == invalid { product } else { @add(product.bits, c) }
 }
 
@@ -281,5 +379,5 @@ inline fn shift_sticky_wide(n: i128, count: Int) -> i128 {
   if count > 126 { return i128(n != 0) }
 
   kept = n >> count
-  kept | i128(kept <<% count != n)
+  kept + i128(kept <<% count != n and kept % 2 == 0)
 }

@@ -1,5 +1,6 @@
 // What IEEE 754 asks for, in whole numbers of any size. Claims hold the arithmetic to this, so it
 // mustn't call any of the program's own functions.
+import ./arithmetic { Operation }
 import ./format { Format }
 import ./rounding {
   Flags, Outcome, Rounding, divide_by_zero, inexact, invalid, overflow, underflow,
@@ -257,4 +258,32 @@ pub spec fn root(x: Number) -> Number {
   square = x.significand * (1 << (256 + odd))
   whole = whole_root(square)
   cut_off(false, whole, whole * whole != square, (x.exponent - odd) / 2 - 128)
+}
+
+// As on x86, zero times infinity isn't invalid if a quiet NaN is added to it.
+pub spec fn fused(x: Number, y: Number, z: Number, rounding: Rounding) -> Number {
+  if z.is_nan() and not (x.is_nan() or y.is_nan()) { z } else { sum(product(x, y), z, rounding) }
+}
+
+pub spec fn apply(
+  format: Format,
+  rounding: Rounding,
+  operation: Operation,
+  a: u64,
+  b: u64,
+  c: u64,
+) -> Answer {
+  (x, y, z) = (decode(format, a), decode(format, b), decode(format, c))
+  sign = encode(format, true, 0, 0)
+  match operation {
+    :negate => Answer { bits: if x.is_negative { a - sign } else { a + sign } }
+    :abs => Answer { bits: if x.is_negative { a - sign } else { a } }
+    :sqrt => answer(format, rounding, root(x))
+    :add => answer(format, rounding, sum(x, y, rounding))
+    :subtract =>
+      answer(format, rounding, sum(x, Number { ..y, is_negative: not y.is_negative }, rounding))
+    :multiply => answer(format, rounding, product(x, y))
+    :divide => divide(format, rounding, x, y)
+    :fma => answer(format, rounding, fused(x, y, z, rounding))
+  }
 }

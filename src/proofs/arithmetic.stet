@@ -442,3 +442,281 @@ proof fn made_even(a: Number, aligned: Scaled, head: Scaled) {
 
   shift_of_sum(a.exponent - aligned.exponent, aligned.exponent - head.exponent)
 }
+
+spec fn Arithmetic.fused(self, a: Bits, b: Bits, c: Bits) -> Number {
+  ieee.fused(decode(@format, a), decode(@format, b), decode(@format, c), @rounding)
+}
+
+spec fn Term.number(self) -> Number { finite(@sign != 0, @significand, @exponent) }
+
+proof fn adding_zero(arithmetic: Arithmetic, x: Number, zero: Number) {
+  spec total = ieee.sum(x, zero, arithmetic.rounding)
+
+  require x.class == :finite, x.significand > 0, zero.is_zero()
+
+  claim ieee.answer(arithmetic.format, arithmetic.rounding, total)
+    == ieee.answer(arithmetic.format, arithmetic.rounding, x)
+
+  sticky.keeps_sign(x.significand, 1 << (x.exponent - min(x.exponent, zero.exponent)))
+  prove is_scaled(total, x)
+  answers_alike(arithmetic, x, total)
+}
+
+// A product that's zero or infinite is still the same term once it's been fitted into the format.
+proof fn special_product_is_exact(
+  arithmetic: Arithmetic,
+  exact: Number,
+  fitted: Outcome,
+  z: Number,
+) {
+  spec format = arithmetic.format
+  spec rounding = arithmetic.rounding
+
+  require exact.is_zero() or exact.class == :infinite, arithmetic.gives(exact, fitted)
+
+  claim is_pattern(format, fitted.bits) and fitted.flags == 0
+  claim ieee.answer(format, rounding, ieee.sum(decode(format, fitted.bits), z, rounding))
+    == ieee.answer(format, rounding, ieee.sum(exact, z, rounding))
+
+  landmarks(format)
+  special_patterns(format, fitted.bits, exact.is_negative, exact.class == :infinite)
+  operand(format, fitted.bits)
+  again = decode(format, fitted.bits)
+  if exact.is_zero() and z.class == :finite {
+    if again.exponent <= exact.exponent {
+      scaled_terms_add_alike(arithmetic, again, exact, z)
+    } else {
+      scaled_terms_add_alike(arithmetic, exact, again, z)
+    }
+  }
+}
+
+proof fn special_patterns(format: Format, bits: Bits, is_negative: Bool, is_infinite: Bool) {
+  require bits
+    == (if is_negative { format.sign_bit() } else { 0 })
+      | (if is_infinite { format.infinity() } else { 0 })
+  claim is_pattern(format, bits) and format.is_negative(bits) == is_negative
+  claim if is_infinite { format.is_infinite(bits) } else { format.is_zero(bits) }
+}
+
+proof fn wide_sticky_stands_for(n: i128, count: Int) {
+  require n >= 0, count >= 0
+  claim 0 <= shift_sticky_wide(n, count) and stands_for(shift_sticky_wide(n, count), n, 1 << count)
+
+  if count > 126 {
+    sticky.shifts_grow(127, count)
+  } else {
+    kept = n >> count
+    prove kept <<% count == kept * (1 << count)
+        and kept * (1 << count) <= n < kept * (1 << count) + (1 << count) by {
+      cases count
+    }
+
+    prove shift_sticky_wide(n, count) == kept + Int(kept * (1 << count) != n and kept % 2 == 0)
+  }
+}
+
+// Says that a term of a fused sum has its top bit at 124 or 125, and 20 spare bits at the bottom.
+spec fn is_wide_term(term: Number) -> Bool {
+  term.class == :finite
+    and 1 << 124 <= term.significand < 1 << 126
+    and term.significand % (1 << 20) == 0
+}
+
+proof fn wide_spare_bits_suffice(n: i128, gap: Int) {
+  require 0 <= n < 1 << 126, n % (1 << 20) == 0, gap >= 0
+  claim if gap <= 20 {
+    n == shift_sticky_wide(n, gap) * (1 << gap)
+  } else {
+    shift_sticky_wide(n, gap) <= 1 << 106
+  }
+
+  wide_sticky_stands_for(n, gap)
+  if gap <= 20 {
+    prove n == shift_sticky_wide(n, gap) * (1 << gap) by { cases gap }
+  } else {
+    sticky.shifts_grow(21, gap)
+    if shift_sticky_wide(n, gap) > 1 << 106 {
+      sticky.products_grow(1 << 106, shift_sticky_wide(n, gap) - 1, 1 << gap)
+    }
+  }
+}
+
+// What's left of a term when it's given a higher exponent.
+spec fn moved(term: Number, exponent: Int) -> Number {
+  require is_wide_term(term), term.exponent <= exponent < term.exponent + 10_000
+
+  finite(
+    term.is_negative,
+    shift_sticky_wide(i128(term.significand), exponent - term.exponent),
+    exponent,
+  )
+}
+
+proof fn moved_term_adds_alike(arithmetic: Arithmetic, upper: Number, y: Number) {
+  spec rounding = arithmetic.rounding
+
+  require is_wide_term(upper), is_wide_term(y), y.exponent <= upper.exponent < y.exponent + 10_000
+
+  claim moved(upper, upper.exponent) == upper
+  claim ieee.answer(
+    arithmetic.format,
+    rounding,
+    ieee.sum(upper, moved(y, upper.exponent), rounding),
+  ) == ieee.answer(arithmetic.format, rounding, ieee.sum(upper, y, rounding))
+
+  wide_spare_bits_suffice(i128(upper.significand), 0)
+  wide_sticky_stands_for(i128(y.significand), upper.exponent - y.exponent)
+  wide_spare_bits_suffice(i128(y.significand), upper.exponent - y.exponent)
+  cut_term_adds_alike(arithmetic, upper, moved(y, upper.exponent), y)
+}
+
+proof fn moved_terms_add_alike(arithmetic: Arithmetic, x: Number, y: Number) {
+  spec rounding = arithmetic.rounding
+  spec exponent = max(x.exponent, y.exponent)
+
+  require is_wide_term(x), is_wide_term(y), -10_000 < x.exponent - y.exponent < 10_000
+
+  claim ieee.answer(
+    arithmetic.format,
+    rounding,
+    ieee.sum(moved(x, exponent), moved(y, exponent), rounding),
+  ) == ieee.answer(arithmetic.format, rounding, ieee.sum(x, y, rounding))
+
+  if x.exponent >= y.exponent {
+    moved_term_adds_alike(arithmetic, x, y)
+  } else {
+    moved_term_adds_alike(arithmetic, y, x)
+    sums_commute(x, y, rounding)
+    sums_commute(moved(x, exponent), y, rounding)
+  }
+}
+
+// Says that x is a value's magnitude, with its top bit moved up to this position.
+spec fn is_aligned(x: Scaled, format: Format, a: Bits, position: Int) -> Bool {
+  is_scaled(number(format.is_negative(a), x), decode(format, a))
+    and 0 <= position
+    and 1 << position <= x.significand < 2 << position
+}
+
+proof fn aligned_operand(format: Format, a: Bits, x: Scaled, position: Int) {
+  require is_pattern(format, a),
+    position == 60 or position == 62,
+    is_aligned(x, format, a, position)
+  claim -1200 <= x.exponent <= 1200 and (position == 60 or x.significand % 1024 == 0)
+
+  operand(format, a)
+  (short, up) = (decode(format, a).significand, decode(format, a).exponent - x.exponent)
+  prove 0 < short < 1 << 53
+  sticky.products_grow(1, short, 1 << up)
+  sticky.products_grow(short, 1 << 53, 1 << up)
+  if up > 63 { sticky.shifts_grow(64, up) }
+  if position == 62 {
+    if up < 10 { sticky.shifts_grow(up, 9) }
+    shift_of_sum(10, up - 10)
+    prove x.significand == 1024 * (short * (1 << (up - 10)))
+  }
+}
+
+proof fn wide_product(x: Int, y: Int) {
+  require 1 << 62 <= x < 1 << 63, 1 << 62 <= y < 1 << 63, x % 1024 == 0, y % 1024 == 0
+  claim 1 << 124 <= x * y < 1 << 126 and x * y % (1 << 20) == 0
+
+  prove x * y == (1 << 20) * ((x / 1024) * (y / 1024))
+}
+
+proof fn fused_terms(
+  arithmetic: Arithmetic,
+  a: Bits,
+  b: Bits,
+  c: Bits,
+  x: Scaled,
+  y: Scaled,
+  z: Scaled,
+) {
+  spec format = arithmetic.format
+  spec rounding = arithmetic.rounding
+  spec product = ieee.product(number(format.is_negative(a), x), number(format.is_negative(b), y))
+  spec addend = finite(format.is_negative(c), z.significand * (1 << 64), z.exponent - 64)
+
+  require is_pattern(format, a), is_pattern(format, b), is_pattern(format, c)
+  require is_aligned(x, format, a, 62), is_aligned(y, format, b, 62), is_aligned(z, format, c, 60)
+
+  claim is_wide_term(product)
+    and is_wide_term(addend)
+    and -10_000 < product.exponent - addend.exponent < 10_000
+  claim ieee.answer(format, rounding, ieee.sum(product, addend, rounding)) == ieee.answer(
+    format,
+    rounding,
+    ieee.fused(decode(format, a), decode(format, b), decode(format, c), rounding),
+  )
+
+  aligned_operand(format, a, x, 62)
+  aligned_operand(format, b, y, 62)
+  aligned_operand(format, c, z, 60)
+  wide_product(x.significand, y.significand)
+  scaled_product(
+    number(format.is_negative(a), x),
+    decode(format, a),
+    number(format.is_negative(b), y),
+    decode(format, b),
+  )
+  shift_of_sum(decode(format, c).exponent - z.exponent, 64)
+  scaled_sum(
+    arithmetic,
+    product,
+    ieee.product(decode(format, a), decode(format, b)),
+    addend,
+    decode(format, c),
+  )
+}
+
+proof fn top_word_stands_for_sum(
+  arithmetic: Arithmetic,
+  is_negative: Bool,
+  magnitude: i128,
+  exponent: Int,
+) {
+  spec excess = u64(magnitude >> 63).bit_width()
+  spec short = shift_sticky_wide(magnitude, excess)
+
+  require magnitude > 0
+
+  claim short > 0
+  claim ieee.answer(
+    arithmetic.format,
+    arithmetic.rounding,
+    finite(is_negative, short, exponent + excess),
+  ) == ieee.answer(arithmetic.format, arithmetic.rounding, finite(is_negative, magnitude, exponent))
+
+  wide_sticky_stands_for(magnitude, excess)
+  prove excess == 0 or short >= 1 << 54 by { cases excess }
+  answers_alike(
+    arithmetic,
+    finite(is_negative, short, exponent + excess),
+    finite(is_negative, magnitude, exponent),
+  )
+}
+
+proof fn sign_changes(format: Format, a: Bits) {
+  spec x = decode(format, a)
+
+  require is_pattern(format, a)
+
+  claim is_pattern(format, a ^ format.sign_bit())
+  claim decode(format, a ^ format.sign_bit()) == Number { ..x, is_negative: not x.is_negative }
+  claim a ^ format.sign_bit()
+    == if x.is_negative { a - format.sign_bit() } else { a + format.sign_bit() }
+  claim format.magnitude(a) == if x.is_negative { a - format.sign_bit() } else { a }
+
+  other = a ^ format.sign_bit()
+  prove is_pattern(format, other)
+    and format.magnitude(other) == format.magnitude(a)
+    and format.fraction(other) == format.fraction(a)
+    and format.is_negative(other) != format.is_negative(a) by bits
+  prove other
+    == if format.is_negative(a) { a - format.sign_bit() } else { a + format.sign_bit() } by bits
+  prove format.magnitude(a) == if format.is_negative(a) { a - format.sign_bit() } else { a } by bits
+  operand(format, a)
+  operand(format, other)
+}
