@@ -26,6 +26,7 @@ pub table Operation | arity: Int {
 pub inline fn Arithmetic.apply(self, operation: Operation, a: Bits, b: Bits, c: Bits) -> Outcome {
   claim if is_pattern(@format, a) and is_pattern(@format, b) and is_pattern(@format, c) {
     ieee.apply(@format, @rounding, operation, a, b, c).matches(result)
+      and is_pattern(@format, result.bits)
   }
 
   proof if is_pattern(@format, a) and is_pattern(@format, b) {
@@ -34,6 +35,11 @@ pub inline fn Arithmetic.apply(self, operation: Operation, a: Bits, b: Bits, c: 
     landmarks(@format)
   }
 
+  proof if is_pattern(@format, a) and is_pattern(@format, b) and is_pattern(@format, c) {
+    result_fits(self, operation, a, b, c)
+  }
+
+  proof unfold ieee.apply(@format, @rounding, operation, a, b, c)
   match operation {
     // These two only change the sign bit, so even a signaling NaN raises nothing.
     :negate => Outcome { bits: a ^ @format.sign_bit() }

@@ -71,11 +71,10 @@ pub type Counterexample {
   claim @kind.separates(@format, @outcomes)
   claim @outcomes.left != @outcomes.right
 
-// Says that an example's outcomes are what these formulas give for its inputs, in this format.
+// Says that an example's outcomes are what IEEE 754 gives for these formulas and its inputs, in
+// this format.
 pub spec fn Counterexample.is_of(self, rewrite: Rewrite, arithmetic: Arithmetic) -> Bool {
-  @format == arithmetic.format
-    and rewrite.evaluate(arithmetic, @inputs) returns _
-    and @outcomes == rewrite.evaluate(arithmetic, @inputs)
+  @format == arithmetic.format and rewrite.gives(arithmetic, @inputs, @outcomes)
 }
 
 // Runs both formulas afresh, with no tables, and returns a counterexample if they differ.
@@ -89,7 +88,10 @@ pub fn confirm(
   claim (result is not none)
     == kind.separates(arithmetic.format, rewrite.evaluate(arithmetic, inputs))
   claim if result is some(example) {
-    example.kind == kind and example.inputs == inputs and example.is_of(rewrite, arithmetic)
+    example.kind == kind
+      and example.inputs == inputs
+      and example.outcomes == rewrite.evaluate(arithmetic, inputs)
+      and example.is_of(rewrite, arithmetic)
   }
 
   outcomes = rewrite.evaluate(arithmetic, inputs)

@@ -71,6 +71,8 @@ pub spec fn top_place(n: Int) -> Int {
 pub spec fn to_whole(n: Int, places: Int, is_negative: Bool, rounding: Rounding) -> Int {
   opaque
 
+  claim if n >= 0 { result >= 0 }
+
   if places <= 0 { return n * (1 << -places) }
 
   unit = 1 << places
@@ -141,7 +143,7 @@ pub spec fn pack(
 // An operation that has no answer gives this, since both come out as a quiet NaN and raise invalid.
 spec fn undefined() -> Number { special(:signaling_nan, false) }
 
-spec fn special(class: Class, is_negative: Bool) -> Number {
+pub spec fn special(class: Class, is_negative: Bool) -> Number {
   Number { class, is_negative, significand: 0, exponent: 0 }
 }
 
@@ -273,6 +275,8 @@ pub spec fn apply(
   b: u64,
   c: u64,
 ) -> Answer {
+  opaque
+
   (x, y, z) = (decode(format, a), decode(format, b), decode(format, c))
   sign = encode(format, true, 0, 0)
   match operation {

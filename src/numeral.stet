@@ -1,10 +1,28 @@
 // Numbers as text, in C's decimal and hexadecimal notations.
 import big { Nat }
+import ./arithmetic
 import ./format { Bits, Format, Scaled, binary64 }
+import ./ieee { Number }
 import ./rounding { Outcome, round }
 
 // A number from a formula, with enough bits to be rounded correctly into any format.
-pub type Constant = zero | ordinary(Scaled) | infinity | nan
+pub type Constant = zero | ordinary(Positive) | infinity | nan
+
+pub type Positive = Scaled where it.significand > 0
+
+pub spec fn Constant.number(self) -> Number {
+  match self {
+    :zero => ieee.special(:finite, false)
+    :ordinary(size) => Number {
+      class: :finite,
+      is_negative: false,
+      significand: size.significand,
+      exponent: size.exponent,
+    }
+    :infinity => ieee.special(:infinite, false)
+    :nan => ieee.special(:quiet_nan, false)
+  }
+}
 
 // Reads a number with no sign, such as 3, 0.1, 1e-5, 0x1.8p+3, inf or nan.
 pub fn parse(text: Str) -> Constant? {
@@ -54,6 +72,14 @@ fn from_ratio(top: Nat, bottom: Nat, exponent: Int) -> Scaled {
 
 // Rounds to nearest whatever the run's rounding mode is, as a compiler does.
 pub fn Constant.in_format(self, format: Format) -> Outcome {
+  claim ieee.answer(format, :nearest, @number()).matches(result)
+  claim ieee.is_pattern(format, result.bits)
+
+  proof {
+    arithmetic.landmarks(format)
+    arithmetic.answer_fits(format, :nearest, @number())
+  }
+
   match self {
     :zero => Outcome { bits: 0 }
     :ordinary(number) => round(format, :nearest, 0, number)

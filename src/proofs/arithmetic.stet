@@ -10,7 +10,7 @@ spec fn finite(is_negative: Bool, significand: Int, exponent: Int) -> Number {
   Number { class: :finite, is_negative, significand, exponent }
 }
 
-proof fn landmarks(format: Format) {
+pub proof fn landmarks(format: Format) {
   spec top = ieee.top_field(format)
   claim ieee.encode(format, false, 0, 0) == 0
     and ieee.encode(format, true, 0, 0) == format.sign_bit()
@@ -719,4 +719,70 @@ proof fn sign_changes(format: Format, a: Bits) {
   prove format.magnitude(a) == if format.is_negative(a) { a - format.sign_bit() } else { a } by bits
   operand(format, a)
   operand(format, other)
+}
+
+proof fn encoding_fits(format: Format, is_negative: Bool, field: Int, fraction: Int) {
+  require 0 <= field <= ieee.top_field(format), 0 <= fraction < 1 << format.fraction_bits
+  claim field + fraction
+      <= ieee.encode(format, is_negative, field, fraction)
+      < 1 << format.width() by {
+    cases format.exponent_bits
+  }
+}
+
+pub proof fn answer_fits(format: Format, rounding: Rounding, exact: Number) {
+  require exact.significand >= 0
+  claim 0 <= ieee.answer(format, rounding, exact).bits < 1 << format.width()
+
+  (sign, n, top) = (exact.is_negative, exact.significand, ieee.top_field(format))
+  encoding_fits(format, sign, 0, 0)
+  encoding_fits(format, sign, top, 0)
+  encoding_fits(format, false, top, 1 << (format.fraction_bits - 1))
+  prove every units: ieee.Rounded {
+    if units.units >= 0 {
+      0 <= ieee.pack(format, rounding, sign, units).bits < 1 << format.width()
+    }
+  } by {
+    if units.units >= 0 and units.binade <= ieee.max_exponent(format) {
+      hidden_bit = 1 << format.fraction_bits
+      encoding_fits(
+        format,
+        sign,
+        if units.units < hidden_bit { 0 } else { max(units.binade + ieee.max_exponent(format), 1) },
+        units.units % hidden_bit,
+      )
+    }
+  }
+
+  unfold ieee.round(format, rounding, sign, n, exact.exponent)
+}
+
+proof fn result_fits(arithmetic: Arithmetic, operation: Operation, a: Bits, b: Bits, c: Bits) {
+  spec format = arithmetic.format
+  spec rounding = arithmetic.rounding
+
+  require is_pattern(format, a), is_pattern(format, b), is_pattern(format, c)
+
+  claim ieee.apply(format, rounding, operation, a, b, c).bits < 1 << format.width()
+
+  (x, y, z) = (decode(format, a), decode(format, b), decode(format, c))
+  operand(format, a)
+  operand(format, b)
+  operand(format, c)
+  sign_changes(format, a)
+  landmarks(format)
+  unfold ieee.apply(format, rounding, operation, a, b, c)
+  if operation == :sqrt { answer_fits(format, rounding, ieee.root(x)) }
+  if operation == :add { answer_fits(format, rounding, ieee.sum(x, y, rounding)) }
+  if operation == :subtract {
+    answer_fits(
+      format,
+      rounding,
+      ieee.sum(x, Number { ..y, is_negative: not y.is_negative }, rounding),
+    )
+  }
+
+  if operation == :multiply { answer_fits(format, rounding, ieee.product(x, y)) }
+  if operation == :divide { answer_fits(format, rounding, ieee.quotient(x, y)) }
+  if operation == :fma { answer_fits(format, rounding, ieee.fused(x, y, z, rounding)) }
 }
