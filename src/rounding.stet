@@ -25,9 +25,9 @@ pub const flag_count = 5
 pub data Outcome { bits: Bits, flags: Flags = 0 }
 
 // What a rounding mode does to a magnitude, once its sign is known.
-type Direction = nearest | toward_zero | away_from_zero
+pub type Direction = nearest | toward_zero | away_from_zero
 
-table direction_of(rounding: Rounding, is_negative: Bool) -> Direction {
+pub table direction_of(rounding: Rounding, is_negative: Bool) -> Direction {
   :nearest | _     => :nearest
   :up      | false => :away_from_zero
   :down    | true  => :away_from_zero

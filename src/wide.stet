@@ -3,10 +3,16 @@
 // A value is taken apart into an exponent and a whole significand. The processor's F64 unit only
 // combines significands, far from its own limits, and gives the top 53 bits of the answer and the
 // sign of the rest. The format's range, rounding and flags are then applied in integers.
+part proofs/wide
+
 import ./arithmetic { Arithmetic, Operation }
 import ./difference { Kind }
 import ./format { Bits, Format, binary64, small_to_f64 }
-import ./rounding { Outcome }
+import ./ieee
+import ./proofs/sticky
+import ./rounding {
+  Outcome, Rounding, assembled, assembled_is_packed, direction_of, inexact, overflow, underflow,
+}
 import ./row {
   Calculator, Comparison, Events, Group, GroupCount, Marks, group_size, lane_bit, max_groups,
 }
@@ -222,7 +228,8 @@ inline fn fused(x: Number, y: Number, z: Number, flip: F64) -> Exact {
 }
 
 // What the loops need to know about a format and a rounding mode.
-data Shape {
+type Shape {
+  arithmetic: ProofOnly<Arithmetic>,
   fraction_bits: format.FractionBits,
   bias: Int where 1 <= it <= 1023,
   hidden_value: F64,
@@ -237,10 +244,21 @@ data Shape {
   positive_rises: u64,
   negative_rises: u64,
 }
+  claim @fraction_bits == @arithmetic.format.fraction_bits, @bias == @arithmetic.format.bias()
+  claim @sign_bit == @arithmetic.format.sign_bit(), @infinity == @arithmetic.format.infinity()
+  claim @max_finite == @arithmetic.format.max_finite()
+  claim @nearest == Int(@arithmetic.rounding == :nearest)
+  claim @positive_rises == rise_mask(@arithmetic.rounding, false),
+    @negative_rises == rise_mask(@arithmetic.rounding, true)
+
+spec fn rise_mask(rounding: Rounding, is_negative: Bool) -> u64 {
+  if direction_of(rounding, is_negative) == :toward_zero { 0 } else { u64.max_value() }
+}
 
 inline fn Shape.of(arithmetic: Arithmetic) -> Shape {
   Arithmetic { format, rounding } = arithmetic
   Shape {
+    arithmetic: proof_only(arithmetic),
     fraction_bits: format.fraction_bits,
     bias: format.bias(),
     hidden_value: F64(format.min_normal()),
@@ -273,8 +291,42 @@ inline fn Shape.unpack(self, x: Bits) -> Number {
 
 data Rounded { bits: Bits, is_inexact: Bool, is_tiny: Bool, is_too_large: Bool }
 
+// These are the flags that `Marks.settle` makes of a real result's events.
+spec fn Rounded.outcome(self) -> Outcome {
+  lost = if @is_tiny { underflow | inexact } else { inexact }
+  Outcome {
+    bits: @bits,
+    flags: if @is_too_large { overflow | inexact } else if @is_inexact { lost } else { 0 },
+  }
+}
+
+// Says that the head is one of F64's normal values, as it is unless a result is zero or special.
+spec fn Exact.is_ordinary(self) -> Bool {
+  binary64.min_normal() < binary64.magnitude(@head.bits()) < binary64.infinity()
+}
+
+// This is 1 if the tail makes the magnitude larger, and -1 if it makes it smaller.
+spec fn Exact.lean(self) -> Int {
+  if @tail * @head < 0.0 { -1 } else if @tail * @head > 0.0 { 1 } else { 0 }
+}
+
+// Rounds the head, once it's been moved by an eighth of its last place toward the tail.
+spec fn Exact.answer(self, arithmetic: Arithmetic) -> ieee.Answer {
+  head = binary64.unpack(binary64.magnitude(@head.bits()))
+  is_negative = binary64.is_negative(@head.bits())
+  ieee.round(
+    arithmetic.format,
+    arithmetic.rounding,
+    is_negative,
+    8 * head.significand + @lean(),
+    head.exponent - 3 + @exponent,
+  )
+}
+
 // A head that's zero, infinite or a NaN goes through the same steps, whose answer is then dropped.
 inline fn Shape.round(self, exact: Exact) -> Rounded {
+  claim if exact.is_ordinary() { exact.answer(@arithmetic).matches(result.outcome()) }
+
   head_bits = exact.head.bits()
   is_negative = head_bits >= binary64.sign_bit()
   head_size = head_bits & ~binary64.sign_bit()
@@ -284,9 +336,59 @@ inline fn Shape.round(self, exact: Exact) -> Rounded {
   cut = if excess < 0.0 { head_size -% 1 } else { head_size }
   rest: u64 = if excess < 0.0 { 3 } else if excess > 0.0 { 1 } else { 0 }
   significand = ((binary64.fraction(cut) | binary64.min_normal()) << 2) | rest
-
-  // This is 0 for the smallest normal values, and negative below them.
   binade = Int(cut >> 52) + exact.exponent + (@bias - 1 - binary64.bias())
+  prove head_size == binary64.magnitude(head_bits)
+    and is_negative == binary64.is_negative(head_bits)
+  proof if exact.is_ordinary() {
+    cut_stands_for_head(
+      @arithmetic,
+      is_negative,
+      head_size,
+      exact.lean(),
+      cut,
+      significand,
+      exact.exponent,
+    )
+    prove not exact.head.is_nan()
+  }
+
+  rises = (if is_negative { @negative_rises } else { @positive_rises })
+  fit = @fit(is_negative, significand, binade)
+  is_zero = head_size == 0
+  largest = if rises == 0 { @max_finite } else { @infinity }
+  finite = if is_zero { 0 } else { min(fit.magnitude, largest) }
+  size = if head_size == binary64.infinity() { @infinity } else { finite }
+  signed = if is_negative { size | @sign_bit } else { size }
+  prove if exact.is_ordinary() {
+    exact.answer(@arithmetic).matches(fit.outcome(@arithmetic, is_negative))
+  }
+
+  prove if exact.is_ordinary() { signed == fit.outcome(@arithmetic, is_negative).bits }
+  Rounded {
+    bits: if exact.head.is_nan() { @quiet_nan } else { signed },
+    is_inexact: fit.is_inexact & (not is_zero),
+    is_tiny: fit.is_tiny,
+    is_too_large: (fit.magnitude >= @infinity) & (not is_zero),
+  }
+}
+
+// A rounded magnitude, which may be too large for the format.
+data Fit { magnitude: u64, is_inexact: Bool, is_tiny: Bool }
+
+// Rounds a significand of 55 bits. `binade` is 0 for the smallest normal values, and negative below
+// them.
+inline fn Shape.fit(self, is_negative: Bool, significand: u64, binade: Int) -> Fit {
+  spec format = @arithmetic.format
+  claim if 1 << 54 <= significand < 1 << 55 {
+    ieee.round(
+      format,
+      @arithmetic.rounding,
+      is_negative,
+      significand,
+      binade + format.min_exponent() - 54,
+    ).matches(result.outcome(@arithmetic, is_negative))
+  }
+
   extra_bits = 54 - @fraction_bits
   dropped = min(extra_bits - min(binade, 0), 56)
   below_one = (u64(1) << dropped) - 1
@@ -298,16 +400,12 @@ inline fn Shape.round(self, exact: Exact) -> Rounded {
   // A number isn't tiny if rounding it to full precision would carry it into the normal range.
   full_increment = ((((u64(1) << extra_bits) - 1) >> Int(@nearest)) + @nearest) & rises
   carry = Int((significand + full_increment) >> 55)
-
-  is_zero = head_size == 0
-  largest = if rises == 0 { @max_finite } else { @infinity }
-  finite = if is_zero { 0 } else { min(magnitude, largest) }
-  size = if head_size == binary64.infinity() { @infinity } else { finite }
-  signed = if is_negative { size | @sign_bit } else { size }
-  Rounded {
-    bits: if exact.head.is_nan() { @quiet_nan } else { signed },
-    is_inexact: (significand & below_one != 0) & (not is_zero),
-    is_tiny: binade + carry < 0,
-    is_too_large: (magnitude >= @infinity) & (not is_zero),
+  fit = Fit { magnitude, is_inexact: significand & below_one != 0, is_tiny: binade + carry < 0 }
+  proof if 1 << 54 <= significand < 1 << 55 {
+    shift_is_to_whole(significand, dropped, is_negative, @arithmetic)
+    carry_is_to_whole(significand, is_negative, @arithmetic)
+    fit_is_right(@arithmetic, is_negative, significand, binade, fit)
   }
+
+  fit
 }

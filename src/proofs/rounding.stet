@@ -44,7 +44,7 @@ spec fn in_steps(format: Format, direction: Direction, sign: Bits, n: u64, binad
   assembled(format, direction, sign, units, is_exact, binade, carry)
 }
 
-spec fn assembled(
+pub spec fn assembled(
   format: Format,
   direction: Direction,
   sign: Bits,
@@ -65,7 +65,7 @@ spec fn assembled(
   }
 }
 
-spec fn is_in_range(format: Format, units: u64, binade: Int, carry: Int) -> Bool {
+pub spec fn is_in_range(format: Format, units: u64, binade: Int, carry: Int) -> Bool {
   hidden_bit = 1 << format.fraction_bits
   0 <= carry <= 1
     and if binade >= format.min_exponent() {
@@ -122,7 +122,7 @@ proof fn overflow_is_right(format: Format, sign: Bits) {
     and ieee.top_field(format) == 2 * format.bias() + 1
 }
 
-proof fn assembled_is_packed(
+pub proof fn assembled_is_packed(
   format: Format,
   rounding: Rounding,
   sign: Bits,
