@@ -3,7 +3,7 @@
 // A carrier has over twice the format's precision and range, so it never overflows or underflows,
 // and its own rounding never shows (Roux, "Innocuous double rounding of basic arithmetic
 // operations").
-import ./format { Format }
+import ./format { Bits, Format, binary32, binary64 }
 
 pub trait Carrier {
   // The widest format that can be carried.
@@ -13,7 +13,10 @@ pub trait Carrier {
   // Whether quotients and roots take the processor so long that it pays to improve an estimate.
   const divides_slowly: Bool
 
-  // All NaNs count as one value.
+  // The carrier's own format, and a value's bits in it. All NaNs have the same.
+  const layout: Format
+  pattern(self) -> Bits uses nothing
+
   has_same_bits(self, other: Self) -> Bool uses nothing
 
   // Takes a sum that was rounded to nearest, and its error, and rounds it to odd instead. The last
@@ -25,7 +28,9 @@ pub F32 is Carrier {
   widest = Format { exponent_bits: 6, fraction_bits: 10 }
   precision = 24
   divides_slowly = false
+  layout = binary32
 
+  inline fn pattern(self) -> Bits { @bits() }
   inline fn has_same_bits(self, other: F32) -> Bool { @bits() == other.bits() }
 
   inline fn to_odd(self, error: F32) -> F32 {
@@ -38,7 +43,9 @@ pub F64 is Carrier {
   widest = Format { exponent_bits: 9, fraction_bits: 24 }
   precision = 53
   divides_slowly = true
+  layout = binary64
 
+  inline fn pattern(self) -> Bits { @bits() }
   inline fn has_same_bits(self, other: F64) -> Bool { @bits() == other.bits() }
 
   inline fn to_odd(self, error: F64) -> F64 {

@@ -8,9 +8,11 @@ import ./carrier {
 }
 import ./difference { Kind }
 import ./format { Bits, Format, binary64 }
+import ./formula { Outcomes }
 import ./rounding { Outcome }
 import ./row {
-  Calculator, Comparison, Events, Group, GroupCount, Marks, group_size, lane_bit, max_groups,
+  Calculator, Comparison, Events, Group, GroupCount, Lane, Marks, group_size, has_lane, lane_bit,
+  max_groups,
 }
 
 pub type Narrow<T> {
@@ -222,12 +224,34 @@ simd fn count_in_binade<T: Carrier + Float + Ordered>(
   out.bounds = Bounds { least: start.abs(), most, may_be_special: false }
 }
 
+spec fn NarrowRow.value<T: Plain>(self, lane: Lane) -> T {
+  g = lane / group_size
+  @block(g / block_size)[g % block_size][lane % group_size]
+}
+
+// A lane's flags, and its value as the carrier's bits.
+spec fn NarrowRow.outcome<T: Carrier + Plain>(self, lane: Lane) -> Outcome {
+  Outcome { bits: @value(lane).pattern(), flags: @marks.flags_in(lane) }
+}
+
+// Says that a row's marks and bounds are true of this lane, as far as a comparison reads them.
+spec fn NarrowRow.is_marked<T: Carrier + Float + Ordered>(self, lane: Lane) -> Bool {
+  has_lane(@marks.nan, lane) == @value(lane).is_nan()
+    and not (@bounds.least > 0.0 and @value(lane) == 0.0)
+}
+
 simd fn compare<T: Carrier + Float + Ordered>(
   left: NarrowRow<T>,
   right: NarrowRow<T>,
   groups: GroupCount,
   edit out: Comparison,
 ) {
+  claim every lane in 0..groups * group_size {
+    if left.is_marked(lane) and right.is_marked(lane) {
+      out.sorts(T.layout, lane, Outcomes { left: left.outcome(lane), right: right.outcome(lane) })
+    }
+  }
+
   if left.bounds.least > 0.0 or right.bounds.least > 0.0 {
     out.differs[Int(Kind.zero_sign)] = row.no_lanes
     compare_values(false, left, right, groups, edit out)
@@ -236,6 +260,34 @@ simd fn compare<T: Carrier + Float + Ordered>(
   }
 
   out.settle(left.marks, right.marks)
+  prove every lane in 0..groups * group_size {
+    if left.is_marked(lane) and right.is_marked(lane) {
+      out.sorts(T.layout, lane, Outcomes { left: left.outcome(lane), right: right.outcome(lane) })
+    }
+  } by {
+    compares_as_bits(left.value(lane), right.value(lane))
+  }
+}
+
+proof fn compares_as_bits<T: Carrier + Float + Ordered>(x: T, y: T) {
+  spec are_zeros = T.layout.is_zero(x.pattern()) and T.layout.is_zero(y.pattern())
+  claim x.is_nan() == T.layout.is_nan(x.pattern()) and y.is_nan() == T.layout.is_nan(y.pattern())
+  claim (x == 0.0) == T.layout.is_zero(x.pattern()) and (y == 0.0) == T.layout.is_zero(y.pattern())
+  claim x.has_same_bits(y) == (x.pattern() == y.pattern())
+  claim (x == y) == (are_zeros or (x.pattern() == y.pattern() and not x.is_nan()))
+}
+
+// Says that a lane has been compared, though two NaNs may still count as different.
+spec fn is_compared<T: Carrier + Float + Ordered>(
+  out: Comparison,
+  lane: Lane,
+  x: T,
+  y: T,
+  may_be_zeros: Bool,
+) -> Bool {
+  has_lane(out.differs[Int(Kind.value)], lane) == (x != y)
+    and (not may_be_zeros
+      or has_lane(out.differs[Int(Kind.zero_sign)], lane) == (x == y and not x.has_same_bits(y)))
 }
 
 inline fn compare_values<T: Carrier + Float + Ordered>(
@@ -245,9 +297,22 @@ inline fn compare_values<T: Carrier + Float + Ordered>(
   groups: GroupCount,
   edit out: Comparison,
 ) {
+  claim may_be_zeros or out.differs[Int(Kind.zero_sign)] == (old out).differs[Int(Kind.zero_sign)]
+  claim every lane in 0..groups * group_size {
+    is_compared(out, lane, left.value(lane), right.value(lane), may_be_zeros)
+  }
+
   for i in 0..block_count(groups) {
+    invariant every lane in 0..i * block_size * group_size {
+      is_compared(out, lane, left.value(lane), right.value(lane), may_be_zeros)
+    }
+
     (a, b) = (left.block(i), right.block(i))
     for j in 0..block_size {
+      invariant every lane in 0..(i * block_size + j) * group_size {
+        is_compared(out, lane, left.value(lane), right.value(lane), may_be_zeros)
+      }
+
       g = i * block_size + j
       out.differs[Int(Kind.value)][g] = bitmask_x16(k => a[j][k] != b[j][k])
       if may_be_zeros {

@@ -4,6 +4,7 @@ import masks
 import ./arithmetic { Operation }
 import ./difference { Kind, kind_count }
 import ./format { Bits, Format }
+import ./formula { Outcomes }
 import ./rounding { Flags, Outcome, flag_count }
 
 pub const group_size = 16
@@ -144,6 +145,13 @@ pub data Comparison {
   raised: [Mask; flag_count] = [no_lanes; flag_count],
 }
 
+// Says that a lane is marked with just those kinds of difference that these outcomes have.
+pub spec fn Comparison.sorts(self, format: Format, lane: Lane, outcomes: Outcomes) -> Bool {
+  every kind: Kind {
+    has_lane(@differs[Int(kind)], lane) == kind.separates(format, outcomes)
+  }
+}
+
 pub inline fn Comparison.raised_in(self, lane: Lane) -> Flags {
   var flags: Flags = 0
   for flag in 0..flag_count { flags |= u8(has_lane(@raised[flag], lane)) << flag }
@@ -220,6 +228,14 @@ pub data Marks {
   overflow: Mask = no_lanes,
   underflow: Mask = no_lanes,
   inexact: Mask = no_lanes,
+}
+
+pub spec fn Marks.flags_in(self, lane: Lane) -> Flags {
+  (if has_lane(@invalid, lane) { rounding.invalid } else { 0 })
+    | (if has_lane(@divide_by_zero, lane) { rounding.divide_by_zero } else { 0 })
+    | (if has_lane(@overflow, lane) { rounding.overflow } else { 0 })
+    | (if has_lane(@underflow, lane) { rounding.underflow } else { 0 })
+    | (if has_lane(@inexact, lane) { rounding.inexact } else { 0 })
 }
 
 pub inline fn Marks.copy_from(edit self, other: Marks) { self = other }
@@ -328,6 +344,17 @@ pub inline fn Marks.load(edit self, format: Format, values: [Group<Bits>], group
 
 // Finishes a comparison in which the values have been compared. It may count two NaNs as different.
 pub inline fn Comparison.settle(edit self, left: Marks, right: Marks) {
+  claim every lane in 0..max_lanes {
+    are_nans = has_lane(left.nan, lane) and has_lane(right.nan, lane)
+    has_lane(@differs[Int(Kind.value)], lane)
+      == (has_lane((old @differs)[Int(Kind.value)], lane) and not are_nans)
+  }
+
+  claim @differs[Int(Kind.zero_sign)] == (old @differs)[Int(Kind.zero_sign)]
+  claim every lane in 0..max_lanes {
+    has_lane(@differs[Int(Kind.flags)], lane) == (left.flags_in(lane) != right.flags_in(lane))
+  }
+
   edit value = @differs[Int(Kind.value)]
   for g in 0..max_groups { value[g] &= ~(left.nan[g] & right.nan[g]) }
 
@@ -337,9 +364,32 @@ pub inline fn Comparison.settle(edit self, left: Marks, right: Marks) {
   @compare_flag(rounding.overflow, left.overflow, right.overflow)
   @compare_flag(rounding.underflow, left.underflow, right.underflow)
   @compare_flag(rounding.inexact, left.inexact, right.inexact)
+  prove every lane in 0..max_lanes {
+    has_lane(@differs[Int(Kind.flags)], lane) == (left.flags_in(lane) != right.flags_in(lane))
+  } by {
+    flags_differ(left, right, @differs[Int(Kind.flags)], lane)
+  }
+}
+
+proof fn flags_differ(left: Marks, right: Marks, differs: Mask, lane: Lane) {
+  spec g = lane / group_size
+
+  require differs[g]
+    == (left.invalid[g] ^ right.invalid[g])
+      | (left.divide_by_zero[g] ^ right.divide_by_zero[g])
+      | (left.overflow[g] ^ right.overflow[g])
+      | (left.underflow[g] ^ right.underflow[g])
+      | (left.inexact[g] ^ right.inexact[g])
+
+  claim has_lane(differs, lane) == (left.flags_in(lane) != right.flags_in(lane))
 }
 
 inline fn Comparison.compare_flag(edit self, flag: Flags, left: Mask, right: Mask) {
+  claim @differs[0] == (old @differs)[0] and @differs[1] == (old @differs)[1]
+  claim every g in 0..max_groups {
+    @differs[2][g] == (old @differs)[2][g] | (left[g] ^ right[g])
+  }
+
   edit differs = @differs[Int(Kind.flags)]
   for g in 0..max_groups { differs[g] |= left[g] ^ right[g] }
 

@@ -5,16 +5,19 @@
 // sign of the rest. The format's range, rounding and flags are then applied in integers.
 part proofs/wide
 
+import masks { bitmask_x16 }
 import ./arithmetic { Arithmetic, Operation }
 import ./difference { Kind }
 import ./format { Bits, Format, binary64, small_to_f64 }
+import ./formula { Outcomes }
 import ./ieee
 import ./proofs/sticky
 import ./rounding {
   Outcome, Rounding, assembled, assembled_is_packed, direction_of, inexact, overflow, underflow,
 }
 import ./row {
-  Calculator, Comparison, Events, Group, GroupCount, Marks, group_size, lane_bit, max_groups,
+  Calculator, Comparison, Events, Group, GroupCount, Lane, Marks, group_size, has_lane, lane_bit,
+  max_groups,
 }
 
 pub type Wide { arithmetic: Arithmetic }
@@ -58,6 +61,14 @@ pub Wide is Calculator {
 // A uniform row has one group, which stands for all of them.
 inline fn WideRow.group(self, g: Int) -> read Group<Bits> { @values[g & (@values.size - 1)] }
 
+spec fn WideRow.outcome(self, lane: Lane) -> Outcome {
+  Outcome { bits: @group(lane / group_size)[lane % group_size], flags: @marks.flags_in(lane) }
+}
+
+spec fn WideRow.is_marked(self, format: Format, lane: Lane) -> Bool {
+  has_lane(@marks.nan, lane) == format.is_nan(@outcome(lane).bits)
+}
+
 simd fn fill(format: Format, outcome: Outcome, edit out: WideRow) {
   for k in 0..group_size { out.values[0][k] = outcome.bits }
   out.marks.fill(format, outcome)
@@ -75,20 +86,39 @@ simd fn compare(
   groups: GroupCount,
   edit out: Comparison,
 ) {
-  magnitude_mask = format.sign_bit() - 1
+  claim every lane in 0..groups * group_size {
+    if left.is_marked(format, lane) and right.is_marked(format, lane) {
+      out.sorts(format, lane, Outcomes { left: left.outcome(lane), right: right.outcome(lane) })
+    }
+  }
+
   for g in 0..groups {
-    (a, b) = (left.group(g), right.group(g))
-    var unequal: u16 = 0, zeros: u16 = 0
-    for k in 0..group_size {
-      unequal |= lane_bit(k, a[k] != b[k])
-      zeros |= lane_bit(k, (a[k] | b[k]) & magnitude_mask == 0)
+    invariant every lane in 0..g * group_size {
+      (x, y) = (left.outcome(lane).bits, right.outcome(lane).bits)
+      are_zeros = format.is_zero(x) and format.is_zero(y)
+      has_lane(out.differs[0], lane) == (x != y and not are_zeros)
+        and has_lane(out.differs[1], lane) == (x != y and are_zeros)
     }
 
-    out.differs[Int(Kind.value)][g] = unequal & ~zeros
-    out.differs[Int(Kind.zero_sign)][g] = unequal & zeros
+    (value, zero_sign) = compare_group(format, left.group(g), right.group(g))
+    out.differs[Int(Kind.value)][g] = value
+    out.differs[Int(Kind.zero_sign)][g] = zero_sign
   }
 
   out.settle(left.marks, right.marks)
+}
+
+// Returns the lanes whose bits differ, other than as zeros, and those that differ as zeros.
+inline fn compare_group(format: Format, a: Group<Bits>, b: Group<Bits>) -> (u16, u16) {
+  claim every k in 0..group_size {
+    are_zeros = format.is_zero(a[k]) and format.is_zero(b[k])
+    ((result.0 >> k) & 1 == 1) == (a[k] != b[k] and not are_zeros)
+      and ((result.1 >> k) & 1 == 1) == (a[k] != b[k] and are_zeros)
+  }
+
+  unequal = bitmask_x16(k => a[k] != b[k])
+  zeros = bitmask_x16(k => format.is_zero(a[k] | b[k]))
+  (unequal & ~zeros, unequal & zeros)
 }
 
 simd fn apply(
