@@ -53,6 +53,18 @@ pub inline fn Arithmetic.apply(self, operation: Operation, a: Bits, b: Bits, c: 
   }
 }
 
+// What IEEE 754 makes of an operation on earlier results, whose flags stay raised.
+pub spec fn Arithmetic.meaning(
+  self,
+  operation: Operation,
+  a: Outcome,
+  b: Outcome,
+  c: Outcome,
+) -> Outcome {
+  own = ieee.apply(@format, @rounding, operation, a.bits, b.bits, c.bits).outcome()
+  Outcome { bits: own.bits, flags: own.flags | (a.flags | b.flags | c.flags) }
+}
+
 inline fn Arithmetic.add(self, a: Bits, b: Bits) -> Outcome {
   spec are_valid = is_pattern(@format, a) and is_pattern(@format, b)
   claim if are_valid {

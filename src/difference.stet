@@ -1,7 +1,7 @@
 // The ways that two outcomes can differ, and counterexamples that show one of them.
 import ./arithmetic { Arithmetic }
 import ./format { Format }
-import ./formula { Inputs, Outcomes, Rewrite }
+import ./formula { Inputs, Outcomes, Rewrite, are_patterns }
 
 pub table Kind | title: Str {
   value        | "value"
@@ -44,7 +44,7 @@ pub proof fn zero_sign_is_only_that(format: Format, outcomes: Outcomes) {
       and max(outcomes.left.bits, outcomes.right.bits) == format.sign_bit()) by bits
 }
 
-// Says whether the formulas differ in this way on these inputs, in the plain arithmetic.
+// Says whether the formulas differ in this way on these inputs, by IEEE 754.
 pub spec fn differs(
   rewrite: Rewrite,
   arithmetic: Arithmetic,
@@ -56,9 +56,7 @@ pub spec fn differs(
   opaque
 
   if not (0 <= x < 1 << 64 and 0 <= y < 1 << 64 and 0 <= z < 1 << 64) { return false }
-  inputs = [u64(x), u64(y), u64(z)]
-  rewrite.evaluate(arithmetic, inputs) returns _
-    and kind.separates(arithmetic.format, rewrite.evaluate(arithmetic, inputs))
+  kind.separates(arithmetic.format, rewrite.meanings(arithmetic, [u64(x), u64(y), u64(z)]))
 }
 
 // Only `confirm` makes one, so a search can propose whatever it likes.
@@ -74,7 +72,9 @@ pub type Counterexample {
 // Says that an example's outcomes are what IEEE 754 gives for these formulas and its inputs, in
 // this format.
 pub spec fn Counterexample.is_of(self, rewrite: Rewrite, arithmetic: Arithmetic) -> Bool {
-  @format == arithmetic.format and rewrite.gives(arithmetic, @inputs, @outcomes)
+  @format == arithmetic.format
+    and are_patterns(@format, @inputs)
+    and @outcomes == rewrite.meanings(arithmetic, @inputs)
 }
 
 // Runs both formulas afresh, with no tables, and returns a counterexample if they differ.

@@ -1,8 +1,8 @@
 // Two formulas, parsed into one list of steps.
 import scan { Scanner }
 import ./arithmetic { Arithmetic, Operation }
-import ./format { Bits }
-import ./ieee { Answer, is_pattern }
+import ./format { Bits, Format }
+import ./ieee { is_pattern }
 import ./numeral { Constant }
 import ./rounding { Flags, Outcome }
 
@@ -41,46 +41,46 @@ pub fn parse(left_text: Str, right_text: Str) -> Rewrite {
 
 // What IEEE 754 makes of the part of a formula that ends with this step. Each operation is rounded
 // by itself, and the flags are all that any of them raises.
-pub spec fn Rewrite.meaning(self, arithmetic: Arithmetic, inputs: Inputs, position: Int) -> Answer {
-  decreases position
-
-  Arithmetic { format, rounding } = arithmetic
-  malformed = Answer { bits: -1 }
-  step = @steps.get(position) else return malformed
-  match step {
-    :input(index) => if index < max_inputs { Answer { bits: inputs[index] } } else { malformed }
-    :constant(_, value) => Answer { bits: ieee.answer(format, :nearest, value.number()).bits }
-    :apply(operation, [a, b, c]) => {
-      if max(a, max(b, c)) >= position { return malformed }
-      x = @meaning(arithmetic, inputs, a)
-      y = @meaning(arithmetic, inputs, b)
-      z = @meaning(arithmetic, inputs, c)
-      if not (0 <= x.bits < 1 << 64 and 0 <= y.bits < 1 << 64 and 0 <= z.bits < 1 << 64) {
-        return malformed
-      }
-
-      own = ieee.apply(format, rounding, operation, u64(x.bits), u64(y.bits), u64(z.bits))
-      Answer { bits: own.bits, flags: own.flags | (x.flags | y.flags | z.flags) }
-    }
-  }
-}
-
-// Says that the inputs are values of the format, and that IEEE 754 gives these outcomes for them.
-pub spec fn Rewrite.gives(
+pub spec fn Rewrite.meaning(
   self,
   arithmetic: Arithmetic,
   inputs: Inputs,
-  outcomes: Outcomes,
-) -> Bool {
-  (every x in inputs { is_pattern(arithmetic.format, x) })
-    and @meaning(arithmetic, inputs, @left).matches(outcomes.left)
-    and @meaning(arithmetic, inputs, @right).matches(outcomes.right)
+  position: Int,
+) -> Outcome {
+  decreases position
+
+  match @steps.get(position) {
+    some(:input(i)) if i < max_inputs => Outcome { bits: inputs[i] }
+    some(:constant(_, value)) => Outcome {
+      bits: ieee.answer(arithmetic.format, :nearest, value.number()).outcome().bits,
+    }
+    some(:apply(operation, [a, b, c])) if a < position and b < position and c < position => {
+      arithmetic.meaning(
+        operation,
+        @meaning(arithmetic, inputs, a),
+        @meaning(arithmetic, inputs, b),
+        @meaning(arithmetic, inputs, c),
+      )
+    }
+    else => Outcome { bits: 0 }  // The parser makes no such step.
+  }
+}
+
+pub spec fn Rewrite.meanings(self, arithmetic: Arithmetic, inputs: Inputs) -> Outcomes {
+  Outcomes {
+    left: @meaning(arithmetic, inputs, @left),
+    right: @meaning(arithmetic, inputs, @right),
+  }
+}
+
+pub spec fn are_patterns(format: Format, inputs: Inputs) -> Bool {
+  is_pattern(format, inputs[0]) and is_pattern(format, inputs[1]) and is_pattern(format, inputs[2])
 }
 
 // Runs both formulas a step at a time.
 pub fn Rewrite.evaluate(self, arithmetic: Arithmetic, inputs: Inputs) -> Outcomes {
-  spec are_valid = every x in inputs { is_pattern(arithmetic.format, x) }
-  claim if are_valid { @gives(arithmetic, inputs, result) }
+  spec are_valid = are_patterns(arithmetic.format, inputs)
+  claim if are_valid { result == @meanings(arithmetic, inputs) }
 
   var results = List<Outcome>()
   results.reserve(@steps.size)
@@ -88,7 +88,7 @@ pub fn Rewrite.evaluate(self, arithmetic: Arithmetic, inputs: Inputs) -> Outcome
     invariant results.size == position
     invariant if are_valid {
       every i in 0..position {
-        @meaning(arithmetic, inputs, i).matches(results[i])
+        @meaning(arithmetic, inputs, i) == results[i]
           and is_pattern(arithmetic.format, results[i].bits)
       }
     }

@@ -52,6 +52,10 @@ pub spec fn Answer.matches(self, outcome: Outcome) -> Bool {
   @bits == outcome.bits and @flags == outcome.flags
 }
 
+pub spec fn Answer.outcome(self) -> Outcome {
+  Outcome { bits: if 0 <= @bits < 1 << 64 { u64(@bits) } else { 0 }, flags: @flags }
+}
+
 pub spec fn encode(format: Format, is_negative: Bool, field: Int, fraction: Int) -> Int {
   head = field + if is_negative { 1 << format.exponent_bits } else { 0 }
   head * (1 << format.fraction_bits) + fraction

@@ -1,10 +1,11 @@
 // A row holds one step's results for up to 1,024 inputs, a lane for each. Its lanes come in groups
 // of 16, and a fact about all of them, such as a flag, is a mask with a bit for each lane.
 import masks
-import ./arithmetic { Operation }
+import ./arithmetic { Arithmetic, Operation }
 import ./difference { Kind, kind_count }
 import ./format { Bits, Format }
 import ./formula { Outcomes }
+import ./ieee { is_pattern }
 import ./rounding { Flags, Outcome, flag_count }
 
 pub const group_size = 16
@@ -96,6 +97,11 @@ pub proof fn empty_groups_add_nothing(mask: Mask, groups: Int) {
 }
 
 pub fn consecutive(first: Bits, groups: GroupCount) -> List<Group<Bits>> {
+  claim result.size == groups
+  claim every g in 0..groups {
+    every k in 0..group_size { result[g][k] == first + g * group_size + k }
+  }
+
   var values = List.filled(groups, [first; group_size])
   for g, edit group in values {
     for k in 0..group_size { group[k] += u64(g * group_size + k) }
@@ -109,13 +115,45 @@ pub fn consecutive(first: Bits, groups: GroupCount) -> List<Group<Bits>> {
 pub trait Calculator {
   type Row: Owned
 
+  // The claims below only bind a calculator that says that it's proved, and defines these terms.
+  spec is_proved(self) -> Bool { false }
+  spec proved_arithmetic(self) -> Arithmetic { Arithmetic { format: format.binary64 } }
+  spec outcome(self, _row: Self.Row, _lane: Lane) -> Outcome { Outcome { bits: 0 } }
+
+  // Says that a lane holds a value of the format, and that what the row notes about it is true.
+  spec is_sound(self, _row: Self.Row, _lane: Lane) -> Bool { false }
+
   // A uniform row has the same outcome in every lane, and can only be written by `fill`.
   new_row(self, is_uniform: Bool) -> Self.Row uses nothing
+
   fill(self, outcome: Outcome, edit out: Self.Row) uses nothing
+    claim every lane in 0..max_lanes {
+      if @is_proved() and is_pattern(@proved_arithmetic().format, outcome.bits) {
+        @is_sound(out, lane) and @outcome(out, lane) == outcome
+      }
+    }
+
   load(self, values: [Group<Bits>], groups: GroupCount, edit out: Self.Row) uses nothing
+    claim every lane in 0..groups * group_size {
+      if @is_proved()
+          and values.size >= groups
+          and is_pattern(
+            @proved_arithmetic().format,
+            values[lane / group_size][lane % group_size],
+          ) {
+        @is_sound(out, lane)
+          and @outcome(out, lane) == Outcome { bits: values[lane / group_size][lane % group_size] }
+      }
+    }
 
   // Loads consecutive bit patterns.
   count_up(self, first: Bits, groups: GroupCount, edit out: Self.Row) uses nothing {
+    claim every lane in 0..groups * group_size {
+      if @is_proved() and first + lane <= @proved_arithmetic().format.all_bits() {
+        @is_sound(out, lane) and @outcome(out, lane) == Outcome { bits: u64(first + lane) }
+      }
+    }
+
     @load(consecutive(first, groups), groups, edit out)
   }
 
@@ -129,6 +167,17 @@ pub trait Calculator {
     groups: GroupCount,
     edit out: Self.Row,
   ) uses nothing
+    claim every lane in 0..groups * group_size {
+      (x, y, z) = (@outcome(a, lane), @outcome(b, lane), @outcome(c, lane))
+      if @is_proved()
+          and @is_sound(a, lane)
+          and @is_sound(b, lane)
+          and @is_sound(c, lane)
+          and (operation.arity == 3 or z == y) {
+        @is_sound(out, lane)
+          and @outcome(out, lane) == @proved_arithmetic().meaning(operation, x, y, z)
+      }
+    }
 
   compare(
     self,
@@ -137,6 +186,14 @@ pub trait Calculator {
     groups: GroupCount,
     edit out: Comparison,
   ) uses nothing
+    claim every lane in 0..groups * group_size {
+      if @is_proved() {
+        out.sorts(@proved_arithmetic().format, lane, Outcomes {
+          left: @outcome(left, lane),
+          right: @outcome(right, lane),
+        })
+      }
+    }
 }
 
 // Which lanes of two rows differ in each way, and which have each flag on either side.

@@ -1,11 +1,17 @@
 // A tiny format's arithmetic on rows, by looking each result up in a table.
+part proofs/tables
+
 import masks { bitmask_x32 }
 import parallel
 import ./arithmetic { Arithmetic, Operation }
 import ./difference { Kind }
 import ./format { Bits, Format }
+import ./formula { Outcomes }
+import ./ieee { is_pattern }
 import ./rounding { Outcome, flag_count }
-import ./row { Calculator, Comparison, Group, GroupCount, Mask, group_size, max_lanes }
+import ./row {
+  Calculator, Comparison, Group, GroupCount, Lane, Mask, group_size, has_lane, max_lanes,
+}
 
 // A table of this many index bits takes 2 MB. A larger one misses the cache too often to pay.
 pub const max_index_bits = 20
@@ -20,14 +26,45 @@ type Cell = u16
 
 const bits_mask: Cell = (1 << max_width) - 1
 
-inline fn pack(outcome: Outcome) -> Cell { Cell(outcome.bits) | (Cell(outcome.flags) << max_width) }
+inline fn pack(outcome: Outcome) -> Cell {
+  claim if outcome.bits <= bits_mask { unpack(result) == outcome }
+
+  Cell(outcome.bits) | (Cell(outcome.flags) << max_width)
+}
+
+spec fn unpack(cell: Cell) -> Outcome {
+  Outcome { bits: cell & bits_mask, flags: u8(cell >> max_width) }
+}
 
 // An operation's Cell for all operands, with the first in the lowest bits of the index. If their
 // order matters and there are two, `swapped` has them the other way around, so that a row can read
 // neighboring entries whichever operand varies.
 type Table { entries: List<Cell>, swapped: List<Cell> }
 
+spec fn Table.is_of(self, arithmetic: Arithmetic, operation: Operation) -> Bool {
+  (width, mask) = (arithmetic.format.width(), arithmetic.format.all_bits())
+  width <= max_width
+    and @entries.size == 1 << (operation.arity * width)
+    and (every i in 0..@entries.size {
+      is_entry(
+        @entries[i],
+        arithmetic,
+        operation,
+        u64(i) & mask,
+        (u64(i) >> width) & mask,
+        u64(i) >> (2 * width),
+      )
+    })
+    and @swapped.size == (if operation is :subtract | :divide { @entries.size } else { 0 })
+    and every i in 0..@swapped.size {
+      @entries.get(swap_halves(arithmetic.format, i)) == @swapped[i]
+    }
+}
+
 fn Table.new(arithmetic: Arithmetic, operation: Operation) -> Table {
+  proved require arithmetic.format.width() <= max_width
+  claim result.is_of(arithmetic, operation)
+
   width = arithmetic.format.width()
   mask = arithmetic.format.all_bits()
   entries = parallel.filled_by(1 << (operation.arity * width), position => {
@@ -43,17 +80,24 @@ fn Table.new(arithmetic: Arithmetic, operation: Operation) -> Table {
 }
 
 // Copies share their tables.
-pub type Tables { format: Format, by_operation: Frozen<List<Table?>> }
+pub type Tables { pub readonly arithmetic: Arithmetic, by_operation: Frozen<List<Table?>> }
+  claim @arithmetic.format.width() <= max_width
+  claim every operation: Operation {
+    if @by_operation.get(Int(operation)) is some(some(table)) {
+      table.is_of(@arithmetic, operation)
+    }
+  }
 
 pub fn Tables.new(arithmetic: Arithmetic, operations: [Operation]) -> Tables {
   require arithmetic.format.width() <= max_width
   require operations.all(used => used.arity * arithmetic.format.width() <= max_index_bits)
+  claim result.arithmetic == arithmetic
 
   tables = Operation.all.map(operation => {
     if operations.has(operation) { some(Table.new(arithmetic, operation)) } else { none }
   })
 
-  Tables { format: arithmetic.format, by_operation: Frozen.of(tables) }
+  Tables { arithmetic, by_operation: Frozen.of(tables) }
 }
 
 // The loops read every lane of a uniform row, so it's as long as any other.
@@ -65,6 +109,18 @@ type Order = uniform | counting | unknown
 pub Tables is Calculator {
   Row = TableRow
 
+  spec fn is_proved(self) -> Bool { true }
+  spec fn proved_arithmetic(self) -> Arithmetic { @arithmetic }
+  spec fn outcome(self, row: TableRow, lane: Lane) -> Outcome { unpack(row.cells[lane]) }
+
+  spec fn is_sound(self, row: TableRow, lane: Lane) -> Bool {
+    is_value(@arithmetic.format, row.cells[lane]) and match row.order {
+      :uniform => row.cells[lane] == row.cells[0]
+      :counting => lane < 1 << @arithmetic.format.width() and row.cells[lane] == lane
+      :unknown => true
+    }
+  }
+
   fn new_row(self, _is_uniform: Bool) -> TableRow {
     TableRow { cells: Box.of([Cell(0); max_lanes]), order: :uniform }
   }
@@ -73,8 +129,14 @@ pub Tables is Calculator {
 
   fn load(self, values: [Group<Bits>], groups: GroupCount, edit out: TableRow) {
     lanes = groups * group_size
-    var is_counting = lanes == 1 << @format.width()
+    var is_counting = lanes == 1 << @arithmetic.format.width()
     for lane in 0..lanes {
+      invariant if is_counting { lanes == 1 << @arithmetic.format.width() }
+      invariant every i in 0..lane {
+        value = values[i / group_size][i % group_size]
+        out.cells[i] == value and (value == i or not is_counting)
+      }
+
       bits = values[lane / group_size][lane % group_size]
       out.cells[lane] = pack(Outcome { bits })
       is_counting &= bits == u64(lane)
@@ -93,7 +155,8 @@ pub Tables is Calculator {
     edit out: TableRow,
   ) {
     found = @by_operation[Int(operation)] else panic("the operation has no table")
-    width = @format.width()
+    width = @arithmetic.format.width()
+    prove found.is_of(@arithmetic, operation)
     edit cells = out.cells[..groups * group_size]
     if operation.arity == 2 and b.order == :uniform {
       look_up_along(found.entries, width, a, b.cells[0], edit cells)
@@ -105,14 +168,36 @@ pub Tables is Calculator {
     }
 
     out.order = :unknown
+    prove every lane in 0..groups * group_size {
+      if @is_sound(a, lane)
+          and @is_sound(b, lane)
+          and @is_sound(c, lane)
+          and (operation.arity == 3 or unpack(c.cells[lane]) == unpack(b.cells[lane])) {
+        is_result(
+          out.cells[lane],
+          @arithmetic,
+          operation,
+          a.cells[lane],
+          b.cells[lane],
+          c.cells[lane],
+        )
+      }
+    } by {
+      look_up_is_right(found, @arithmetic, operation, a.cells[lane], b.cells[lane], c.cells[lane])
+      if operation.arity == 2 {
+        lines_are_right(found, @arithmetic, operation, a.cells[lane], b.cells[lane])
+      }
+    }
   }
 
   fn compare(self, left: TableRow, right: TableRow, groups: GroupCount, edit out: Comparison) {
-    compare(@format, left, right, groups, edit out)
+    compare(@arithmetic.format, left, right, groups, edit out)
   }
 }
 
 simd fn fill(cell: Cell, edit out: TableRow) {
+  claim out.order == :uniform and every lane in 0..max_lanes { out.cells[lane] == cell }
+
   edit cells = out.cells[..]
   for edit each in cells { each = cell }
   out.order = :uniform
@@ -127,6 +212,13 @@ simd fn look_up_along(
   edit out: [Cell],
 ) {
   require out.size <= max_lanes, 0 <= width <= max_width
+  claim out.size == old out.size
+  claim every i in 0..out.size {
+    cell = varying.cells[i]
+    if varying.order != :counting or (cell == i and i < 1 << width) {
+      out[i] == entries[index_along(width, cell, fixed)] | ((cell | fixed) & ~bits_mask)
+    }
+  }
 
   start = Int(fixed & bits_mask) << width
   line = entries[start..start + (1 << width)]
@@ -149,6 +241,12 @@ simd fn look_up(
   edit out: [Cell],
 ) {
   require out.size <= max_lanes, 0 <= width <= max_width, entries.size > 0
+  proved require entries.size <= 1 << 32
+  claim out.size == old out.size
+  claim every i in 0..out.size {
+    (x, y, z) = (a.cells[i], b.cells[i], c.cells[i])
+    out[i] == entries[index_of(entries.size, width, x, y, z)] | ((x | y | z) & ~bits_mask)
+  }
 
   // The mask drops the operands that are past the operation's arity.
   mask = u32(entries.size - 1)
@@ -171,10 +269,25 @@ simd fn compare(
   groups: GroupCount,
   edit out: Comparison,
 ) {
+  proved require format.width() <= max_width
+  claim every lane in 0..groups * group_size {
+    out.sorts(format, lane, Outcomes {
+      left: unpack(left.cells[lane]),
+      right: unpack(right.cells[lane]),
+    })
+  }
+
   (magnitude_mask, infinity) = (Cell(format.sign_bit() - 1), Cell(format.infinity()))
 
   // Cells are so small that two groups fit in a vector.
   for pair in 0..(groups + 1) / 2 {
+    invariant every lane in 0..32 * pair {
+      out.sorts(format, lane, Outcomes {
+        left: unpack(left.cells[lane]),
+        right: unpack(right.cells[lane]),
+      })
+    }
+
     var a = [Cell(0); 32], b = [Cell(0); 32]
     for k in 0..32 {
       (a[k], b[k]) = (left.cells[32 * pair + k], right.cells[32 * pair + k])
@@ -190,9 +303,23 @@ simd fn compare(
       bit = Cell(1) << (max_width + flag)
       set_pair(edit out.raised[flag], pair, bitmask_x32(k => (a[k] | b[k]) & bit != 0))
     }
+
+    prove every lane in 32 * pair..32 * pair + 32 {
+      out.sorts(format, lane, Outcomes {
+        left: unpack(left.cells[lane]),
+        right: unpack(right.cells[lane]),
+      })
+    } by {
+      cells_compare_as_outcomes(format, left.cells[lane], right.cells[lane])
+    }
   }
 }
 
 inline fn set_pair(edit mask: Mask, pair: Int, lanes: u32) {
+  claim every lane in 0..max_lanes {
+    has_lane(mask, lane)
+      == if lane / 32 == pair { (lanes >> (lane % 32)) & 1 == 1 } else { has_lane(old mask, lane) }
+  }
+
   (mask[2 * pair], mask[2 * pair + 1]) = (u16.wrap(lanes), u16(lanes >> 16))
 }
