@@ -18,6 +18,10 @@ pub type Step =
   | constant(text: Text, value: Constant)
   | apply(operation: Operation, operands: [Size; 3])
 
+pub spec fn Step.repeats_last(self) -> Bool {
+  if self is :apply(operation, [_, b, c]) { operation.arity == 3 or b == c } else { true }
+}
+
 // A step that appears twice is stored once. That can't change a result, or a flag.
 pub type Rewrite {
   pub readonly input_names: List<Text>,
@@ -26,6 +30,7 @@ pub type Rewrite {
   pub readonly right: Size,
 }
   claim @input_names.size <= max_inputs
+  claim every step in @steps { step.repeats_last() }
 
 pub data Outcomes { left: Outcome, right: Outcome }
 
@@ -124,6 +129,7 @@ table function_named(name: Str) -> Operation? {
 // Each method reads one rule of C's grammar, and returns the step that computes it.
 type Parser { input_names: List<Text> = [], steps: List<Step> = [] }
   claim @input_names.size <= max_inputs
+  claim every step in @steps { step.repeats_last() }
 
 fn Parser.formula(edit self, side: Side, text: Str) -> Size {
   var input = scan.new(text)
@@ -235,11 +241,15 @@ fn read_word(edit input: Scanner) -> Text {
 }
 
 fn Parser.apply(edit self, operation: Operation, operands: [Size]) -> Size {
+  proved require operands.size == operation.arity
+
   last = operands.size - 1
   @add(:apply(operation, [operands[0], operands[min(1, last)], operands[last]]))
 }
 
 fn Parser.add(edit self, take step: Step) -> Size {
+  proved require step.repeats_last()
+
   if @steps.find(step) is some(position) { return position }
   @steps.push(step)
   @steps.size - 1

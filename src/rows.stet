@@ -1,12 +1,16 @@
 // Evaluates the formulas on a row of inputs at once, by the quickest method that suits the format.
+part proofs/rows
+
 import ./arithmetic { Arithmetic, Operation }
 import ./batch { Batch }
 import ./carrier
 import ./difference { Kind, differs, kind_count }
-import ./formula { Inputs, Rewrite, max_inputs }
+import ./format { Format }
+import ./formula { Inputs, Rewrite, Step, are_patterns, max_inputs }
+import ./ieee { is_pattern }
 import ./narrow { Narrow }
 import ./rounding { Outcome }
-import ./row { Calculator, Comparison, GroupCount, group_size, has_lane, max_groups }
+import ./row { Calculator, Comparison, GroupCount, group_size, has_lane, max_groups, max_lanes }
 import ./tables { Tables }
 import ./wide { Wide }
 
@@ -28,10 +32,28 @@ pub type Plan {
   dependencies: List<InputSet>,
   places: List<Size>,
 }
+  claim @dependencies.size == @rewrite.steps.size, @places.size == @rewrite.steps.size
+  claim every position in 0..@dependencies.size {
+    depends_as_listed(@rewrite.steps, @dependencies, position)
+  }
+
+// Says that a plan is for counting with tables, whose arithmetic is proved.
+pub spec fn Plan.is_proved(self) -> Bool {
+  @varying == 1 and @method is :tables(calculator) and calculator.arithmetic == @arithmetic
+}
+
+// Tables are used at least when the format has up to 8 bits, and the formulas have more inputs than
+// any of their operations takes.
+pub spec fn suits_tables(rewrite: Rewrite, format: Format) -> Bool {
+  format.width() <= 8 and every step in rewrite.steps {
+    if step is :apply(operation, _) { operation.arity < rewrite.input_names.size }
+  }
+}
 
 // For rows along which the first input counts up, and the others stay the same.
 pub fn Plan.for_counting(rewrite: Rewrite, arithmetic: Arithmetic) -> Plan {
   claim identical(result.rewrite, rewrite) and result.arithmetic == arithmetic
+  claim if suits_tables(rewrite, arithmetic.format) { result.is_proved() }
 
   var plan = Plan.new(rewrite, arithmetic, 1)
   operations = Operation.all.filter(operation => {
@@ -46,6 +68,11 @@ pub fn Plan.for_counting(rewrite: Rewrite, arithmetic: Arithmetic) -> Plan {
 }
 
 fn Plan.gains_from_tables(self, operations: [Operation]) -> Bool {
+  claim if @arithmetic.format.width() <= 8
+      and (every used in operations { used.arity < @rewrite.input_names.size }) {
+    result
+  }
+
   width = @arithmetic.format.width()
   input_count = @rewrite.input_names.size
 
@@ -81,7 +108,10 @@ fn computed(arithmetic: Arithmetic) -> Method {
 
 fn Plan.new(rewrite: Rewrite, arithmetic: Arithmetic, varying: InputSet) -> Plan {
   var dependencies = List<InputSet>()
-  for step in rewrite.steps {
+  for done, step in rewrite.steps {
+    invariant dependencies.size == done
+    invariant every position in 0..done { depends_as_listed(rewrite.steps, dependencies, position) }
+
     dependencies.push(match step {
       :input(index) => InputSet(1) << index
       :constant(_, _) => 0
@@ -96,6 +126,8 @@ fn Plan.new(rewrite: Rewrite, arithmetic: Arithmetic, varying: InputSet) -> Plan
 // Lets steps share rows, so that they stay in the cache. Steps with the same dependencies are
 // always run together, so a row can pass from one to another once it's been read for the last time.
 fn assign_places(rewrite: Rewrite, dependencies: [InputSet]) -> List<Size> {
+  claim result.size == rewrite.steps.size
+
   forever = rewrite.steps.size
   var last_reader = List.filled(rewrite.steps.size, 0)
   (last_reader[rewrite.left], last_reader[rewrite.right]) = (forever, forever)
@@ -155,7 +187,22 @@ type AnyMachine =
   | in_f64(Machine<Narrow<F64>>)
   | wide(Machine<Wide>)
 
+// Says that these rows have only been used to count by this plan, and that its method is proved.
+pub spec fn Rows.is_ready(self, plan: Plan) -> Bool {
+  opaque
+
+  @machine is :tables(machine) and machine.is_ready(plan)
+}
+
+// Says that every lane's inputs are values of the format.
+pub spec fn is_row(format: Format, first: Inputs, groups: GroupCount) -> Bool {
+  are_patterns(format, first) and first[0] + groups * group_size - 1 <= format.all_bits()
+}
+
 pub fn Rows.new(plan: Plan) -> Rows {
+  claim result.were_right
+  claim if plan.is_proved() { result.is_ready(plan) }
+
   machine: AnyMachine = match plan.method {
     :tables(calculator) => :tables(Machine.new(plan, calculator))
     :in_f32(calculator) => :in_f32(Machine.new(plan, calculator))
@@ -168,6 +215,10 @@ pub fn Rows.new(plan: Plan) -> Rows {
 
 // Compares the formulas on the row that begins with these inputs.
 pub fn Rows.count_from(edit self, plan: Plan, first: Inputs, groups: GroupCount) {
+  claim if (old self).is_ready(plan) and is_row(plan.arithmetic.format, first, groups) {
+    @is_ready(plan) and row_is_right(@comparison, plan.rewrite, plan.arithmetic, first, groups)
+  }
+
   claim @were_right
     == (old @were_right and row_is_right(@comparison, plan.rewrite, plan.arithmetic, first, groups))
   claim every kind in 0..kind_count {
@@ -190,6 +241,17 @@ pub fn Rows.compare(edit self, plan: Plan, batch: Batch) {
 type Source = counting(Inputs) | listed(read Batch)
 
 fn Rows.run(edit self, plan: Plan, source: Source, groups: GroupCount) {
+  claim @were_right == old @were_right
+  claim every kind in 0..kind_count {
+    every g in groups..max_groups { @comparison.differs[kind][g] == 0 }
+  }
+
+  claim if (old self).is_ready(plan)
+      and source is :counting(first)
+      and is_row(plan.arithmetic.format, first, groups) {
+    @is_ready(plan) and row_is_right(@comparison, plan.rewrite, plan.arithmetic, first, groups)
+  }
+
   match edit @machine {
     :tables(machine) => machine.run(plan, source, groups, edit @comparison)
     :in_f32(machine) => machine.run(plan, source, groups, edit @comparison)
@@ -203,6 +265,8 @@ fn Rows.run(edit self, plan: Plan, source: Source, groups: GroupCount) {
 type Machine<C: Calculator> {
   calculator: C,
   rows: List<C.Row>,
+  // The step whose result each row holds, or -1 before it has one.
+  holders: List<Int>,
   // An operation writes here, since its result may take the place of an operand.
   spare: C.Row,
   // The result of each step that's the same in every lane.
@@ -218,9 +282,10 @@ fn Machine.new<C: Calculator>(plan: Plan, take calculator: C) -> Machine<C> {
     if place == rows.size { rows.push(calculator.new_row(plan.is_uniform(step))) }
   }
 
+  holders = List.filled(rows.size, -1)
   spare = calculator.new_row(false)
   uniform = List.filled(plan.places.size, Outcome { bits: 0 })
-  Machine { calculator, rows, spare, uniform }
+  Machine { calculator, rows, holders, spare, uniform }
 }
 
 // A step is only run again if an input that it depends on has changed.
@@ -231,41 +296,132 @@ fn Machine.run<C: Calculator>(
   groups: GroupCount,
   edit comparison: Comparison,
 ) {
-  (first, changed) = match source {
-    :counting(inputs) => (inputs, @changed_inputs(inputs, groups))
-    :listed(_) => (@previous, every_input)
+  spec is_valid = (old self).is_ready(plan)
+    and source is :counting(start)
+    and is_row(plan.arithmetic.format, start, groups)
+  claim if is_valid and source is :counting(inputs) {
+    @is_ready(plan) and row_is_right(comparison, plan.rewrite, plan.arithmetic, inputs, groups)
   }
 
-  places = plan.places[..]
-  for position, step in plan.rewrite.steps {
-    if @previous_groups > 0 and plan.dependencies[position] & changed == 0 { continue }
+  (first, changed, is_fresh) = match source {
+    :counting(inputs) => (inputs, changed_inputs(@previous, inputs), groups != @previous_groups)
+    :listed(_) => (@previous, every_input, @previous_groups == 0)
+  }
 
-    place = places[position]
-    if plan.is_uniform(position) {
-      @uniform[position] = step.outcome(plan.arithmetic, first, @uniform)
-      @calculator.fill(@uniform[position], edit @rows[place])
-    } else if step is :apply(operation, [a, b, c]) {
-      (x, y, z) = (places[a], places[b], places[c])
-      @calculator.apply(operation, @rows[x], @rows[y], @rows[z], groups, edit @spare)
-      swap(edit @spare, edit @rows[place])
-    } else if step is :input(index) and source is :listed(batch) {
-      @calculator.load(batch.column(index), groups, edit @rows[place])
-    } else {
-      @calculator.count_up(first[0], groups, edit @rows[place])
+  prove every s in 0..plan.dependencies.size {
+    if is_valid and not is_fresh and plan.dependencies[s] & changed == 0 {
+      @has(plan, s, first, groups)
+    }
+  } by {
+    results_stay_right(self, plan, s, first, groups, changed)
+  }
+
+  for position in 0..plan.dependencies.size {
+    invariant if is_valid { @suits(plan) }
+    invariant every s in 0..plan.dependencies.size {
+      if is_valid and (s < position or (not is_fresh and plan.dependencies[s] & changed == 0)) {
+        @has(plan, s, first, groups)
+      }
+    }
+
+    if is_fresh or plan.dependencies[position] & changed != 0 {
+      @run_step(plan, position, source, first, groups)
     }
   }
 
-  (left, right) = (places[plan.rewrite.left], places[plan.rewrite.right])
+  (left, right) = (@place_of(plan, plan.rewrite.left), @place_of(plan, plan.rewrite.right))
   @calculator.compare(@rows[left], @rows[right], groups, edit comparison)
+  proof if is_valid {
+    prove has_results(@calculator, @rows[left], plan, plan.rewrite.left, first, groups)
+    prove has_results(@calculator, @rows[right], plan, plan.rewrite.right, first, groups)
+    sorted_row_is_right(comparison, plan, first, groups)
+  }
+
   (@previous, @previous_groups) = (first, groups)
 }
 
-inline fn Machine.changed_inputs<C: Calculator>(
-  self,
+inline fn Machine.run_step<C: Calculator>(
+  edit self,
+  plan: Plan,
+  position: Size,
+  source: Source,
   first: Inputs,
   groups: GroupCount,
-) -> InputSet {
-  var changed = if groups == @previous_groups { 0 } else { every_input }
-  for i in 0..max_inputs { changed |= InputSet(first[i] != @previous[i]) << i }
+) {
+  spec is_valid = (old self).suits(plan)
+    and source is :counting(_)
+    and is_row(plan.arithmetic.format, first, groups)
+    and every s in 0..position { (old self).has(plan, s, first, groups) }
+  proved require position < plan.dependencies.size
+  claim if is_valid { @suits(plan) and @has(plan, position, first, groups) }
+  claim every s in 0..plan.dependencies.size {
+    if s != position and (old self).has(plan, s, first, groups) { @has(plan, s, first, groups) }
+  }
+
+  (step, place) = (plan.rewrite.steps[position], plan.places[position])
+  prove depends_as_listed(plan.rewrite.steps, plan.dependencies, position) and step.repeats_last()
+  if plan.is_uniform(position) {
+    prove if is_valid and step is :apply(_, [a, b, c]) {
+      @has(plan, a, first, groups)
+        and @has(plan, b, first, groups)
+        and @has(plan, c, first, groups)
+        and plan.is_uniform(a)
+        and plan.is_uniform(b)
+        and plan.is_uniform(c)
+    }
+
+    @uniform[position] = step.outcome(plan.arithmetic, first, @uniform)
+    prove if is_valid {
+      @uniform[position] == plan.meaning(first, position)
+        and is_pattern(plan.arithmetic.format, @uniform[position].bits)
+    }
+
+    @calculator.fill(@uniform[position], edit @rows[place])
+    proof if is_valid { uniform_lanes_agree(plan, position, first) }
+    prove if is_valid {
+      has_results(@calculator, @rows[place], plan, position, first, groups)
+    }
+  } else if step is :apply(operation, [a, b, c]) {
+    (x, y, z) = (@place_of(plan, a), @place_of(plan, b), @place_of(plan, c))
+    prove if is_valid {
+      @has(plan, a, first, groups) and @has(plan, b, first, groups) and @has(plan, c, first, groups)
+    }
+
+    @calculator.apply(operation, @rows[x], @rows[y], @rows[z], groups, edit @spare)
+    prove if is_valid {
+      has_results(@calculator, @spare, plan, position, first, groups)
+    } by {
+      unfold has_results(@calculator, @rows[x], plan, a, first, groups)
+      unfold has_results(@calculator, @rows[y], plan, b, first, groups)
+      unfold has_results(@calculator, @rows[z], plan, c, first, groups)
+      unfold has_results(@calculator, @spare, plan, position, first, groups)
+    }
+
+    swap(edit @spare, edit @rows[place])
+  } else if step is :input(index) and source is :listed(batch) {
+    @calculator.load(batch.column(index), groups, edit @rows[place])
+  } else {
+    @calculator.count_up(first[0], groups, edit @rows[place])
+    prove if is_valid { step is :input(0) }
+    prove if is_valid {
+      has_results(@calculator, @rows[place], plan, position, first, groups)
+    }
+  }
+
+  @holders[place] = position
+}
+
+// Nothing is proved of `assign_places`, so each row is checked as it's read.
+inline fn Machine.place_of<C: Calculator>(self, plan: Plan, step: Size) -> Size {
+  place = plan.places[step]
+  if @holders[place] != step { panic("a row was reused while its result was still needed") }
+  place
+}
+
+inline fn changed_inputs(before: Inputs, after: Inputs) -> InputSet {
+  claim differ_only_in(before, after, result)
+
+  var changed: InputSet = 0
+  for i in 0..max_inputs { changed |= InputSet(before[i] != after[i]) << i }
   changed
 }
