@@ -4,6 +4,7 @@ import ./difference { Counterexample, Kind, differs }
 import ./format { Format }
 import ./formula { Inputs, Rewrite }
 import ./rounding { Rounding }
+import ./rows { suits_tables }
 import ./sweep { Census, Question }
 
 pub type Coverage = every_input(Census) | sample(draws: Size)
@@ -55,6 +56,11 @@ pub proof fn same_is_true(
     finding.coverage is :every_input(census)
       and not (census.rows_were_right
         and differs(rewrite, arithmetic, kind, inputs[0], inputs[1], inputs[2]))
+  }
+
+  // With tables, it can't have.
+  claim if finding.verdict(kind) returns :same and suits_tables(rewrite, finding.format) {
+    not differs(rewrite, arithmetic, kind, inputs[0], inputs[1], inputs[2])
   }
 
   question = Question { rewrite, arithmetic, kind }

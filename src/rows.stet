@@ -161,7 +161,7 @@ fn Plan.is_uniform(self, step: Size) -> Bool { @dependencies[step] & @varying ==
 pub type Rows {
   machine: AnyMachine,
   pub readonly comparison: Comparison,
-  // Whether `row_is_right` has held for every counted row so far. Tests check that it does.
+  // Whether `row_is_right` has held for every counted row so far.
   pub readonly were_right: ProofOnly<Bool> = proof_only(true),
 }
 

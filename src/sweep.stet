@@ -5,9 +5,9 @@ import parallel
 import ./arithmetic { Arithmetic }
 import ./difference { Kind, differs, kind_count }
 import ./format { Format }
-import ./formula { Inputs, Rewrite }
+import ./formula { Inputs, Rewrite, are_patterns }
 import ./row { GroupCount, group_size, marked, max_groups, max_lanes }
-import ./rows { Plan, Rows, row_is_right }
+import ./rows { Plan, Rows, is_row, row_is_right, suits_tables }
 import ./simplicity { RowCosts }
 import ./tally { Candidate, Tally }
 
@@ -27,7 +27,7 @@ pub type Census {
   pub readonly differing: [Int; kind_count],
   // These come from all over the range, and include the simplest of each kind.
   pub readonly candidates: List<Candidate>,
-  // Whether the row arithmetic was right in every row, which isn't proved.
+  // Whether the row arithmetic was right in every row. That's only proved of tables.
   pub readonly rows_were_right: ProofOnly<Bool>,
 }
   claim @tried == 1 << @input_bits
@@ -63,12 +63,23 @@ spec fn Question.in_line(self, x: Int, x_end: Int, y: Int, z: Int) -> Int {
   @in_line(x, x_end - 1, y, z) + Int(differs(@rewrite, @arithmetic, @kind, x_end - 1, y, z))
 }
 
-// If its rows were right, a census has the true counts. So no input is left out or counted twice.
-pub spec fn Census.is_of(self, rewrite: Rewrite, arithmetic: Arithmetic) -> Bool {
+pub spec fn are_true_counts(
+  differing: [Int; kind_count],
+  rewrite: Rewrite,
+  arithmetic: Arithmetic,
+) -> Bool {
   every kind: Kind {
-    if @rows_were_right {
-      @differing[Int(kind)] == Question { rewrite, arithmetic, kind }.count()
-    }
+    differing[Int(kind)] == Question { rewrite, arithmetic, kind }.count()
+  }
+}
+
+// If its rows were right, a census has the true counts, so no input is left out or counted twice.
+// With tables, they always are right.
+pub spec fn Census.is_of(self, rewrite: Rewrite, arithmetic: Arithmetic) -> Bool {
+  if @rows_were_right {
+    are_true_counts(@differing, rewrite, arithmetic)
+  } else {
+    not suits_tables(rewrite, arithmetic.format)
   }
 }
 
@@ -127,33 +138,22 @@ fn Totals.add(edit self, part: Totals) {
 // Formulas with no inputs have one case, even in a format that's too wide to sweep.
 fn only_case(rewrite: Rewrite, arithmetic: Arithmetic) -> Totals {
   proved require rewrite.input_names.size == 0
-  claim every kind: Kind {
-    result.differing[Int(kind)] == Question { rewrite, arithmetic, kind }.count()
-  }
+  claim result.rows_were_right and are_true_counts(result.differing, rewrite, arithmetic)
 
   var tally = Tally.new()
   tally.record(arithmetic.format, [0, 0, 0], rewrite.evaluate(arithmetic, [0, 0, 0]), 0)
-  prove every kind: Kind {
-    Question { rewrite, arithmetic, kind }.count()
-      == Int(differs(rewrite, arithmetic, kind, 0, 0, 0))
-  } by {
-    one_line_is_a_box(Question { rewrite, arithmetic, kind }, 0, 1, 0, 0)
-  }
-
+  proof no_inputs_make_one_case(rewrite, arithmetic)
   Totals { tried: 1, differing: tally.differing, candidates: tally.candidates() }
 }
 
 fn sweep(rewrite: Rewrite, arithmetic: Arithmetic, bits: InputBits) -> Totals {
   proved require 0 < bits and bits == input_bits(rewrite, arithmetic.format)
-  claim every kind: Kind {
-    if result.rows_were_right {
-      result.differing[Int(kind)] == Question { rewrite, arithmetic, kind }.count()
-    }
-  }
+  claim if result.rows_were_right { are_true_counts(result.differing, rewrite, arithmetic) }
+  claim if suits_tables(rewrite, arithmetic.format) { result.rows_were_right }
 
   plan = Plan.for_counting(rewrite, arithmetic)
   size_log2 = max(bits - max_parts_log2, min(arithmetic.format.width(), min_part_size_log2))
-  prove arithmetic.format.width() <= bits
+  prove arithmetic.format.width() <= bits <= 3 * arithmetic.format.width()
   parts = parallel.filled_by(1 << (bits - size_log2), i => sweep_part(plan, u64(i), size_log2))
 
   var total = Totals {}
@@ -165,27 +165,26 @@ fn sweep(rewrite: Rewrite, arithmetic: Arithmetic, bits: InputBits) -> Totals {
   }
 
   prove u64(parts.size) << size_log2 == u64(1) << bits
-  prove every kind: Kind {
-    if total.rows_were_right {
-      total.differing[Int(kind)] == Question { rewrite, arithmetic, kind }.count()
-    }
-  } by {
-    all_cases_are_every_input(Question { rewrite, arithmetic, kind })
+  prove if total.rows_were_right { are_true_counts(total.differing, rewrite, arithmetic) } by {
+    all_cases_are_every_input(Question { rewrite, arithmetic, kind: :value })
+    all_cases_are_every_input(Question { rewrite, arithmetic, kind: :zero_sign })
+    all_cases_are_every_input(Question { rewrite, arithmetic, kind: :flags })
   }
 
   total
 }
 
-// Rows run along the first input. It changes least often, since its steps take the longest.
 fn sweep_part(plan: Plan, index: u64, size_log2: InputBits) -> Totals {
-  proved require size_log2 >= 4, (index + 1) << size_log2 <= 1 << max_input_bits
-  proved require plan.arithmetic.format.width() <= max_input_bits
+  spec width = plan.arithmetic.format.width()
+  proved require width <= max_input_bits, size_log2 >= 4
+  proved require (index + 1) << size_log2 <= 1 << min(3 * width, max_input_bits)
   claim result.covers(plan, index << size_log2, (index + 1) << size_log2)
 
   format = plan.arithmetic.format
   (start, size) = (index << size_log2, u64(1) << size_log2)
   prove is_aligned(start, size) and start + size == (index + 1) << size_log2 by bits
   proof aligned_cases_are_a_run(format, start, size)
+  proof case_has_patterns(format, start + size - 1)
   (low, high) = (inputs_at(format, start), inputs_at(format, start + size - 1))
   total = sweep_box(plan, low, high)
   prove total.covers(plan, start, start + size) by {
@@ -197,123 +196,80 @@ fn sweep_part(plan: Plan, index: u64, size_log2: InputBits) -> Totals {
   total
 }
 
+// Tries each input from its value in `low` to that in `high`. Rows run along the first input. It
+// changes least often, since its steps take the longest.
 fn sweep_box(plan: Plan, low: Inputs, high: Inputs) -> Totals {
   proved require low[0] <= high[0] < 1 << max_input_bits, low[1] <= high[1], low[2] <= high[2]
-  proved require is_aligned(low[0], high[0] - low[0] + 1)
+  proved require is_aligned(low[0], high[0] - low[0] + 1),
+    are_patterns(plan.arithmetic.format, high)
+  claim if plan.is_proved() { result.rows_were_right }
   claim every kind: Kind {
     if result.rows_were_right {
-      result.differing[Int(kind)]
-        == asking(plan, kind).in_box(low[0], high[0] + 1, low[1], high[1] + 1, low[2], high[2] + 1)
+      result.differing[Int(kind)] == asking(plan, kind).in_slab(low, high, high[0] + 1)
     }
   }
 
-  format = plan.arithmetic.format
   row_size = min(high[0] - low[0] + 1, max_lanes)
   groups = GroupCount(row_size / group_size)
   prove groups * group_size == row_size by bits
-  var rows = Rows.new(plan), tally = Tally.new(), tried = 0, costs = RowCosts.new(format, groups)
-  var x = low[0]
-  prove every kind: Kind {
-    asking(plan, kind).in_box(x, x, low[1], high[1] + 1, low[2], high[2] + 1) == 0
-  } by {
-    flat_box_is_empty(asking(plan, kind), x, x, low[1], high[1] + 1, low[2], high[2] + 1)
-  }
-
+  prove high[0] <= plan.arithmetic.format.all_bits() by bits
+  var counter = Counter.new(plan, groups), x = low[0]
+  proof first_slab_is_empty(plan, low, high)
   while x <= high[0] {
     invariant low[0] <= x <= high[0] + 1, (x - low[0]) & (row_size - 1) == 0
-    invariant every kind: Kind {
-      if rows.were_right {
-        tally.differing[Int(kind)]
-          == asking(plan, kind).in_box(low[0], x, low[1], high[1] + 1, low[2], high[2] + 1)
-      }
-    }
+    invariant counter.has_reached(plan, low, high, row_size, x, low[1], low[2])
 
     prove x + row_size <= high[0] + 1 and (x + row_size - low[0]) & (row_size - 1) == 0 by bits
-    costs.move_to(x)
-    spec before = tally.differing
-    spec were_right = rows.were_right
+    counter.costs.move_to(x)
     for y in low[1]..high[1] + 1 {
-      invariant every kind: Kind {
-        if rows.were_right {
-          were_right
-            and tally.differing[Int(kind)]
-              == before[Int(kind)]
-                + asking(plan, kind).in_box(x, x + row_size, low[1], y, low[2], high[2] + 1)
-        }
-      }
+      invariant counter.has_reached(plan, low, high, row_size, x, y, low[2])
 
       for z in low[2]..high[2] + 1 {
-        invariant every kind: Kind {
-          if rows.were_right {
-            were_right
-              and tally.differing[Int(kind)]
-                == before[Int(kind)]
-                  + asking(plan, kind).in_box(x, x + row_size, low[1], y, low[2], high[2] + 1)
-                  + asking(plan, kind).in_sheet(x, x + row_size, y, low[2], z)
-          }
-        }
+        invariant counter.has_reached(plan, low, high, row_size, x, y, z)
 
-        count_row(plan, [x, y, z], groups, edit rows, edit tally, edit costs)
-        tried += Int(row_size)
+        counter.add_row(plan, [x, y, z], groups)
       }
     }
 
-    prove every kind: Kind {
-      if rows.were_right {
-        tally.differing[Int(kind)] == asking(plan, kind)
-          .in_box(low[0], x + row_size, low[1], high[1] + 1, low[2], high[2] + 1)
-      }
-    } by {
-      boxes_join_along_x(
-        asking(plan, kind),
-        low[0],
-        x,
-        x + row_size,
-        low[1],
-        high[1] + 1,
-        low[2],
-        high[2] + 1,
-      )
-    }
-
+    proof slab_grows(plan, low, high, x, x + row_size)
     x += row_size
   }
 
   Totals {
-    tried,
-    differing: tally.differing,
-    candidates: tally.candidates(),
-    rows_were_right: rows.were_right,
+    tried: counter.tried,
+    differing: counter.tally.differing,
+    candidates: counter.tally.candidates(),
+    rows_were_right: counter.rows.were_right,
   }
 }
 
-inline fn count_row(
-  plan: Plan,
-  first: Inputs,
-  groups: GroupCount,
-  edit rows: Rows,
-  edit tally: Tally,
-  edit costs: RowCosts,
-) {
-  proved require first[0] < 1 << max_input_bits
-  claim if rows.were_right { old rows.were_right }
+type Counter { rows: Rows, tally: Tally, costs: RowCosts, tried: Int }
+
+fn Counter.new(plan: Plan, groups: GroupCount) -> Counter {
+  costs = RowCosts.new(plan.arithmetic.format, groups)
+  Counter { rows: Rows.new(plan), tally: Tally.new(), costs, tried: 0 }
+}
+
+inline fn Counter.add_row(edit self, plan: Plan, first: Inputs, groups: GroupCount) {
+  spec end = first[0] + groups * group_size
+  proved require first[0] < 1 << max_input_bits, is_row(plan.arithmetic.format, first, groups)
+  claim if (old self).is_proved(plan) { @is_proved(plan) }
+  claim if @rows.were_right { old @rows.were_right }
   claim every kind: Kind {
-    if rows.were_right {
-      tally.differing[Int(kind)]
-        == (old tally.differing)[Int(kind)]
-          + asking(plan, kind).in_line(first[0], first[0] + groups * group_size, first[1], first[2])
+    if @rows.were_right {
+      @tally.differing[Int(kind)]
+        == (old @tally.differing)[Int(kind)]
+          + asking(plan, kind).in_line(first[0], end, first[1], first[2])
     }
   }
 
-  rows.count_from(plan, first, groups)
-  tally.record_row(plan.arithmetic.format, rows.comparison, first, edit costs)
-  prove every kind: Kind {
-    if rows.were_right {
-      marked(rows.comparison.differs[Int(kind)], max_lanes)
-        == asking(plan, kind).in_line(first[0], first[0] + groups * group_size, first[1], first[2])
-    }
-  } by {
-    row_is_counted(asking(plan, kind), rows, first[0], first[1], first[2], groups)
+  @rows.count_from(plan, first, groups)
+  @tally.record_row(plan.arithmetic.format, @rows.comparison, first, edit @costs)
+  @tried += groups * group_size
+  proof if @rows.were_right {
+    row_is_counted(asking(plan, :value), @rows, first[0], first[1], first[2], groups)
+    row_is_counted(asking(plan, :zero_sign), @rows, first[0], first[1], first[2], groups)
+    row_is_counted(asking(plan, :flags), @rows, first[0], first[1], first[2], groups)
   }
 }
 

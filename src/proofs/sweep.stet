@@ -15,13 +15,86 @@ spec fn asking(plan: Plan, kind: Kind) -> Question {
 // Says that these are the totals of the cases from `start` to `end`, if their rows were right.
 spec fn Totals.covers(self, plan: Plan, start: u64, end: u64) -> Bool {
   format = plan.arithmetic.format
-  format.width() <= max_input_bits and every kind: Kind {
-    if @rows_were_right {
-      @differing[Int(kind)]
-        == asking(plan, kind).count_before(inputs_at(format, end))
-          - asking(plan, kind).count_before(inputs_at(format, start))
+  format.width() <= max_input_bits
+    and (@rows_were_right or not plan.is_proved())
+    and every kind: Kind {
+      if @rows_were_right {
+        @differing[Int(kind)]
+          == asking(plan, kind).count_before(inputs_at(format, end))
+            - asking(plan, kind).count_before(inputs_at(format, start))
+      }
+    }
+}
+
+// The differences in the box from `low` to `high` whose first input is below `x_end`.
+spec fn Question.in_slab(self, low: Inputs, high: Inputs, x_end: Int) -> Int {
+  @in_box(low[0], x_end, low[1], high[1] + 1, low[2], high[2] + 1)
+}
+
+spec fn Counter.is_proved(self, plan: Plan) -> Bool { @rows.is_ready(plan) and @rows.were_right }
+
+// Says that a counter has done just the rows of a box that come before the one at x, y and z.
+spec fn Counter.has_reached(
+  self,
+  plan: Plan,
+  low: Inputs,
+  high: Inputs,
+  row_size: Int,
+  x: Int,
+  y: Int,
+  z: Int,
+) -> Bool {
+  (@is_proved(plan) or not plan.is_proved()) and every kind: Kind {
+    question = asking(plan, kind)
+    if @rows.were_right {
+      @tally.differing[Int(kind)]
+        == question.in_slab(low, high, x)
+          + question.in_box(x, x + row_size, low[1], y, low[2], high[2] + 1)
+          + question.in_sheet(x, x + row_size, y, low[2], z)
     }
   }
+}
+
+proof fn first_slab_is_empty(plan: Plan, low: Inputs, high: Inputs) {
+  claim every kind: Kind { asking(plan, kind).in_slab(low, high, low[0]) == 0 } by {
+    flat_box_is_empty(asking(plan, kind), low[0], low[0], low[1], high[1] + 1, low[2], high[2] + 1)
+  }
+}
+
+proof fn slab_grows(plan: Plan, low: Inputs, high: Inputs, x: Int, x_end: Int) {
+  require low[0] <= x <= x_end
+  claim every kind: Kind {
+    question = asking(plan, kind)
+    question.in_slab(low, high, x_end)
+      == question.in_slab(low, high, x)
+        + question.in_box(x, x_end, low[1], high[1] + 1, low[2], high[2] + 1)
+  } by {
+    boxes_join_along_x(
+      asking(plan, kind),
+      low[0],
+      x,
+      x_end,
+      low[1],
+      high[1] + 1,
+      low[2],
+      high[2] + 1,
+    )
+  }
+}
+
+proof fn no_inputs_make_one_case(rewrite: Rewrite, arithmetic: Arithmetic) {
+  require rewrite.input_names.size == 0
+  claim every kind: Kind {
+    Question { rewrite, arithmetic, kind }.count()
+      == Int(differs(rewrite, arithmetic, kind, 0, 0, 0))
+  } by {
+    one_line_is_a_box(Question { rewrite, arithmetic, kind }, 0, 1, 0, 0)
+  }
+}
+
+proof fn case_has_patterns(format: Format, index: u64) {
+  require format.width() <= max_input_bits, index < 1 << min(3 * format.width(), max_input_bits)
+  claim are_patterns(format, inputs_at(format, index)) by bits
 }
 
 proof fn lines_join(question: Question, x: Int, x_cut: Int, x_end: Int, y: Int, z: Int) {
