@@ -1,6 +1,6 @@
 import random
 import ./arithmetic { Arithmetic }
-import ./awkward { awkward_value }
+import ./awkward { any_formula, awkward_value }
 import ./carrier { Carrier }
 import ./format { binary16, binary32 }
 import ./formula { Inputs }
@@ -132,4 +132,29 @@ test "bounds hold for every row that's filled, loaded or counted" {
     narrow.count_up(u64(first), groups, edit counted)
     expect holds_for(counted.bounds, counted.values(groups * group_size))
   }
+}
+
+fn expect_true_steps<T: Carrier + Float + Ordered>(wanted: Format, edit rng: random.Rng) {
+  format = carried<T>(wanted)
+  rewrite = formula.parse(any_formula(4, 3, edit rng), any_formula(3, 1, edit rng))
+  size = min(group_size << rng.below(3), 1 << format.width())
+  for _ in 0..4 {
+    first = trials.any_row(format, size, edit rng)
+    rows = trials.checked_steps(
+      Narrow.new<T>(format),
+      Arithmetic { format },
+      rewrite,
+      first,
+      size / group_size,
+    )
+    expect rows.all(row => holds_for(row.bounds, row.values(size)))
+  }
+}
+
+// With 6 bits of fraction, a row is up to a whole binade, so its results can cross zero.
+test "every step of any formula has the right results and bounds" (other: Format, seed: u32) {
+  var rng = random.new(seed)
+  format = [other, Format { ..other, fraction_bits: 6 }][rng.below(2)]
+  expect_true_steps<F32>(format, edit rng)
+  expect_true_steps<F64>(format, edit rng)
 }

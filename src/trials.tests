@@ -3,10 +3,10 @@ import random
 import ./arithmetic { Arithmetic, Operation }
 import ./awkward { awkward_value }
 import ./difference { Kind }
-import ./format { Bits }
-import ./formula { Inputs, Outcomes }
+import ./format { Bits, Format }
+import ./formula { Inputs, Outcomes, Rewrite }
 import ./rounding { Outcome }
-import ./row { Calculator, Comparison, group_size, has_lane, max_lanes }
+import ./row { Calculator, Comparison, GroupCount, group_size, has_lane, max_lanes }
 
 pub fn loaded<C: Calculator>(calculator: C, values: [Bits]) -> C.Row {
   var groups = List.filled(values.size.ceil_div(group_size), [values[0]; group_size])
@@ -16,22 +16,16 @@ pub fn loaded<C: Calculator>(calculator: C, values: [Bits]) -> C.Row {
   out
 }
 
-// Applies an operation to rows, whose lanes hold these operands. A row can only be read by
-// comparing it, so the result is compared with the right answers, and then with values that are
-// just off.
-pub fn checked_row<C: Calculator>(
+// A row can only be read by comparing it. So it's compared with the right answers, and then with
+// values that are just off. Returns the first lane that's wrong.
+fn wrong_lane<C: Calculator>(
   calculator: C,
-  arithmetic: Arithmetic,
-  operation: Operation,
-  rows: [C.Row],
-  cases: [Inputs],
-) -> C.Row {
-  format = arithmetic.format
-  groups = cases.size.ceil_div(group_size)
-  last = operation.arity - 1
-  var actual = calculator.new_row(false), comparison = Comparison {}
-  calculator.apply(operation, rows[0], rows[min(1, last)], rows[last], groups, edit actual)
-  expected = cases.map(x => arithmetic.apply(operation, x[0], x[1], x[2]))
+  format: Format,
+  actual: C.Row,
+  expected: [Outcome],
+) -> Size? {
+  groups = expected.size.ceil_div(group_size)
+  var comparison = Comparison {}
   for change in [0, 1, format.sign_bit()] {
     others = expected.map(outcome => outcome.bits ^ change)
     calculator.compare(actual, loaded(calculator, others), groups, edit comparison)
@@ -41,11 +35,79 @@ pub fn checked_row<C: Calculator>(
         has_lane(comparison.differs[Int(kind)], lane) == kind.separates(format, outcomes)
       })
 
-      expect (operation, cases[lane], left, is_right) == (operation, cases[lane], left, true)
+      if not is_right { return lane }
     }
   }
 
+  none
+}
+
+// Applies an operation to rows, whose lanes hold these operands, and expects the right results.
+pub fn checked_row<C: Calculator>(
+  calculator: C,
+  arithmetic: Arithmetic,
+  operation: Operation,
+  rows: [C.Row],
+  cases: [Inputs],
+) -> C.Row {
+  groups = cases.size.ceil_div(group_size)
+  last = operation.arity - 1
+  var actual = calculator.new_row(false)
+  calculator.apply(operation, rows[0], rows[min(1, last)], rows[last], groups, edit actual)
+  expected = cases.map(x => arithmetic.apply(operation, x[0], x[1], x[2]))
+  wrong = wrong_lane(calculator, arithmetic.format, actual, expected)
+  expect wrong.map(lane => (operation, cases[lane], expected[lane])) is none
   actual
+}
+
+// Runs formulas on a row along which the first input counts up, and expects the right results from
+// every step. Comparing just the two formulas would hide a wrong result wherever they differ
+// anyway.
+pub fn checked_steps<C: Calculator>(
+  calculator: C,
+  arithmetic: Arithmetic,
+  rewrite: Rewrite,
+  first: Inputs,
+  groups: GroupCount,
+) -> List<C.Row> {
+  var rows = List<C.Row>(), is_uniform = List<Bool>()
+  var lanes = List.filled(groups * group_size, List<Outcome>())
+  for position, step in rewrite.steps {
+    for lane, edit earlier in lanes {
+      earlier.push(step.outcome(arithmetic, [first[0] + u64(lane), first[1], first[2]], earlier))
+    }
+
+    is_uniform.push(match step {
+      :input(index) => index > 0
+      :constant(_, _) => true
+      :apply(_, operands) => operands.all(operand => is_uniform[operand])
+    })
+
+    var row = calculator.new_row(is_uniform[position])
+    if is_uniform[position] {
+      calculator.fill(lanes[0][position], edit row)
+    } else if step is :apply(operation, [a, b, c]) {
+      calculator.apply(operation, rows[a], rows[b], rows[c], groups, edit row)
+    } else {
+      calculator.count_up(first[0], groups, edit row)
+    }
+
+    wrong = wrong_lane(calculator, arithmetic.format, row, lanes.map(earlier => earlier[position]))
+    expect wrong.map(lane => (step, first, lane, lanes[lane][position])) is none
+    rows.push(row)
+  }
+
+  rows
+}
+
+// Returns a row's first inputs. Half of the time the others are near the first, so that terms
+// cancel.
+pub fn any_row(format: Format, size: Size, edit rng: random.Rng) -> Inputs {
+  x = awkward_value(format, edit rng).round_down(u64(size))
+  near = x + u64(rng.below(size))
+  y = if rng.chance(0.5) { near } else { awkward_value(format, edit rng) }
+  z = if rng.chance(0.5) { near ^ format.sign_bit() } else { awkward_value(format, edit rng) }
+  [x, y, z]
 }
 
 fn expect_results<C: Calculator>(

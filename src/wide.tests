@@ -1,4 +1,7 @@
+import random
+import ./awkward { any_formula }
 import ./format { binary32 }
+import ./formula
 import ./rounding { Rounding }
 import ./trials
 
@@ -22,5 +25,14 @@ test "every operation is right at full width" (rounding: Rounding, seed: u32) {
   for format in [binary32, binary64] {
     arithmetic = Arithmetic { format, rounding }
     trials.expect_awkward_results(Wide.new(arithmetic), arithmetic, seed)
+  }
+}
+
+test "every step of any formula has the right results" (arithmetic: Arithmetic, seed: u32) {
+  var rng = random.new(seed)
+  rewrite = formula.parse(any_formula(4, 3, edit rng), any_formula(3, 1, edit rng))
+  for _ in 0..4 {
+    first = trials.any_row(arithmetic.format, group_size, edit rng)
+    _ = trials.checked_steps(Wide.new(arithmetic), arithmetic, rewrite, first, 1)
   }
 }
