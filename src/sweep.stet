@@ -6,7 +6,7 @@ import ./arithmetic { Arithmetic }
 import ./difference { Kind, differs, kind_count }
 import ./format { Format }
 import ./formula { Inputs, Rewrite, are_patterns }
-import ./row { GroupCount, group_size, marked, max_groups, max_lanes }
+import ./row { Comparison, GroupCount, Lane, group_size, has_lane, marked, max_groups, max_lanes }
 import ./rows { Plan, Rows, is_row, row_is_right, suits_tables }
 import ./simplicity { RowCosts }
 import ./tally { Candidate, Tally }
@@ -236,18 +236,18 @@ fn sweep_box(plan: Plan, low: Inputs, high: Inputs) -> Totals {
   }
 
   Totals {
-    tried: counter.tried,
+    tried: counter.row_count * Int(row_size),
     differing: counter.tally.differing,
     candidates: counter.tally.candidates(),
     rows_were_right: counter.rows.were_right,
   }
 }
 
-type Counter { rows: Rows, tally: Tally, costs: RowCosts, tried: Int }
+type Counter { rows: Rows, tally: Tally, costs: RowCosts, row_count: Size }
 
 fn Counter.new(plan: Plan, groups: GroupCount) -> Counter {
   costs = RowCosts.new(plan.arithmetic.format, groups)
-  Counter { rows: Rows.new(plan), tally: Tally.new(), costs, tried: 0 }
+  Counter { rows: Rows.new(plan), tally: Tally.new(), costs, row_count: 0 }
 }
 
 inline fn Counter.add_row(edit self, plan: Plan, first: Inputs, groups: GroupCount) {
@@ -265,12 +265,34 @@ inline fn Counter.add_row(edit self, plan: Plan, first: Inputs, groups: GroupCou
 
   @rows.count_from(plan, first, groups)
   @tally.record_row(plan.arithmetic.format, @rows.comparison, first, edit @costs)
-  @tried += groups * group_size
+  if spot_lane(@row_count, groups) is some(lane)
+      and not lane_is_right(plan, @rows.comparison, first, lane) {
+    panic("the row arithmetic and the plain arithmetic disagree")
+  }
+
+  @row_count += 1
   proof if @rows.were_right {
     row_is_counted(asking(plan, :value), @rows, first[0], first[1], first[2], groups)
     row_is_counted(asking(plan, :zero_sign), @rows, first[0], first[1], first[2], groups)
     row_is_counted(asking(plan, :flags), @rows, first[0], first[1], first[2], groups)
   }
+}
+
+// Only tables are proved, and vector code differs from one processor to the next. So a lane of a
+// part's first rows, and then of one row in every so many, is run again in the plain arithmetic.
+// The odd numbers keep the choice from following the inputs' bits.
+inline fn spot_lane(row_number: Size, groups: GroupCount) -> Lane? {
+  if row_number >= 4 and row_number % 509 != 0 { return none }
+  (row_number % max_lanes * 331 + 613) % (groups * group_size)
+}
+
+fn lane_is_right(plan: Plan, comparison: Comparison, first: Inputs, lane: Lane) -> Bool {
+  outcomes = plan.rewrite.evaluate(plan.arithmetic, [first[0] + u64(lane), first[1], first[2]])
+  comparison.raised_in(lane) == outcomes.left.flags | outcomes.right.flags
+    and Kind.all.all(kind => {
+      has_lane(comparison.differs[Int(kind)], lane)
+        == kind.separates(plan.arithmetic.format, outcomes)
+    })
 }
 
 // Numbers the cases, with the first input in the lowest bits.
