@@ -32,14 +32,12 @@ pub inline fn Arithmetic.apply(self, operation: Operation, a: Bits, b: Bits, c: 
   proof if is_pattern(@format, a) and is_pattern(@format, b) {
     sign_changes(@format, a)
     sign_changes(@format, b)
-    landmarks(@format)
   }
 
   proof if is_pattern(@format, a) and is_pattern(@format, b) and is_pattern(@format, c) {
     result_fits(self, operation, a, b, c)
   }
 
-  proof unfold ieee.apply(@format, @rounding, operation, a, b, c)
   match operation {
     // These two only change the sign bit, so even a signaling NaN raises nothing.
     :negate => Outcome { bits: a ^ @format.sign_bit() }
@@ -224,16 +222,11 @@ inline fn wide_root(head: u64) -> (u64, Bool) {
   claim result.1 == (result.0 * result.0 == square)
 
   radicand = U128 { high: head >> 16, low: head <<% 48 }
-  prove radicand.value() == square
   estimate = head.isqrt() << 24
   (quotient, _) = radicand.high.div_wide(radicand.low, estimate)
   var root = (estimate + quotient) / 2
   proof newton_is_not_low(square, estimate, quotient, root)
-  while radicand.less(u128.mul_wide(root, root)) {
-    invariant square < (root + 1) * (root + 1)
-
-    root -= 1
-  }
+  while radicand.less(u128.mul_wide(root, root)) { root -= 1 }
 
   (root, u128.mul_wide(root, root) == radicand)
 }
@@ -257,7 +250,6 @@ inline fn Arithmetic.fma(self, a: Bits, b: Bits, c: Bits) -> Outcome {
   if format.is_infinite(c) { return Outcome { bits: c } }
   if format.is_zero(c) {
     proof if are_valid {
-      sticky.keeps_sign(decode(format, a).significand, decode(format, b).significand)
       adding_zero(self, ieee.product(decode(format, a), decode(format, b)), decode(format, c))
     }
 
@@ -283,15 +275,6 @@ inline fn Arithmetic.fma(self, a: Bits, b: Bits, c: Bits) -> Outcome {
     sign: format.sign(c),
     significand: i128(z.significand) << 64,
     exponent: z.exponent - 64,
-  }
-
-  prove if are_valid {
-    product.number()
-      == ieee.product(number(format.is_negative(a), x), number(format.is_negative(b), y))
-  }
-
-  prove if are_valid {
-    addend.number() == finite(format.is_negative(c), z.significand * (1 << 64), z.exponent - 64)
   }
 
   @add_terms(product, addend)

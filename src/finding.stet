@@ -67,7 +67,6 @@ pub proof fn same_is_true(
   if finding.coverage is :every_input(census)
       and census.rows_were_right
       and census.differing[Int(kind)] == 0 {
-    prove census.differing[Int(kind)] == question.count()
     sweep.none_differs(question, inputs)
   }
 }

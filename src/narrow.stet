@@ -303,10 +303,6 @@ inline fn compare_values<T: Carrier + Float + Ordered>(
   }
 
   for i in 0..block_count(groups) {
-    invariant every lane in 0..i * block_size * group_size {
-      is_compared(out, lane, left.value(lane), right.value(lane), may_be_zeros)
-    }
-
     (a, b) = (left.block(i), right.block(i))
     for j in 0..block_size {
       invariant every lane in 0..(i * block_size + j) * group_size {

@@ -75,10 +75,7 @@ pub fn Constant.in_format(self, format: Format) -> Outcome {
   claim ieee.answer(format, :nearest, @number()).matches(result)
   claim ieee.is_pattern(format, result.bits)
 
-  proof {
-    arithmetic.landmarks(format)
-    arithmetic.answer_fits(format, :nearest, @number())
-  }
+  proof { arithmetic.landmarks(format) }
 
   match self {
     :zero => Outcome { bits: 0 }

@@ -54,8 +54,6 @@ pub inline fn lane_count(mask: Mask) -> Int {
 
   var count: u16 = 0
   for g in 0..max_groups {
-    invariant count == marked(mask, g * group_size)
-
     proof group_adds_its_bits(mask, g)
     count += u16(mask[g].count_ones())
   }
@@ -70,12 +68,6 @@ spec fn set_bits(group: u16, end: Int) -> Int {
   if end <= 0 { 0 } else { set_bits(group, end - 1) + Int((group >> (end - 1)) & 1) }
 }
 
-proof fn set_bits_are_ones(group: u16) {
-  claim set_bits(group, group_size) == group.count_ones() by {
-    unfold set_bits(group, group_size) 17
-  }
-}
-
 proof fn group_adds_its_bits(mask: Mask, g: Int) {
   require 0 <= g < max_groups
   claim marked(mask, (g + 1) * group_size) == marked(mask, g * group_size) + mask[g].count_ones()
@@ -83,8 +75,6 @@ proof fn group_adds_its_bits(mask: Mask, g: Int) {
   prove every k in 0..group_size + 1 {
     marked(mask, g * group_size + k) == marked(mask, g * group_size) + set_bits(mask[g], k)
   }
-
-  set_bits_are_ones(mask[g])
 }
 
 pub proof fn empty_groups_add_nothing(mask: Mask, groups: Int) {

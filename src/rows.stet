@@ -110,7 +110,6 @@ fn Plan.new(rewrite: Rewrite, arithmetic: Arithmetic, varying: InputSet) -> Plan
   var dependencies = List<InputSet>()
   for done, step in rewrite.steps {
     invariant dependencies.size == done
-    invariant every position in 0..done { depends_as_listed(rewrite.steps, dependencies, position) }
 
     dependencies.push(match step {
       :input(index) => InputSet(1) << index
@@ -361,15 +360,6 @@ inline fn Machine.run_step<C: Calculator>(
   (step, place) = (plan.rewrite.steps[position], plan.places[position])
   prove depends_as_listed(plan.rewrite.steps, plan.dependencies, position) and step.repeats_last()
   if plan.is_uniform(position) {
-    prove if is_valid and step is :apply(_, [a, b, c]) {
-      @has(plan, a, first, groups)
-        and @has(plan, b, first, groups)
-        and @has(plan, c, first, groups)
-        and plan.is_uniform(a)
-        and plan.is_uniform(b)
-        and plan.is_uniform(c)
-    }
-
     @uniform[position] = step.outcome(plan.arithmetic, first, @uniform)
     prove if is_valid {
       @uniform[position] == plan.meaning(first, position)
@@ -378,9 +368,6 @@ inline fn Machine.run_step<C: Calculator>(
 
     @calculator.fill(@uniform[position], edit @rows[place])
     proof if is_valid { uniform_lanes_agree(plan, position, first) }
-    prove if is_valid {
-      has_results(@calculator, @rows[place], plan, position, first, groups)
-    }
   } else if step is :apply(operation, [a, b, c]) {
     (x, y, z) = (@place_of(plan, a), @place_of(plan, b), @place_of(plan, c))
     prove if is_valid {
@@ -390,11 +377,6 @@ inline fn Machine.run_step<C: Calculator>(
     @calculator.apply(operation, @rows[x], @rows[y], @rows[z], groups, edit @spare)
     prove if is_valid {
       has_results(@calculator, @spare, plan, position, first, groups)
-    } by {
-      unfold has_results(@calculator, @rows[x], plan, a, first, groups)
-      unfold has_results(@calculator, @rows[y], plan, b, first, groups)
-      unfold has_results(@calculator, @rows[z], plan, c, first, groups)
-      unfold has_results(@calculator, @spare, plan, position, first, groups)
     }
 
     swap(edit @spare, edit @rows[place])

@@ -142,7 +142,6 @@ fn only_case(rewrite: Rewrite, arithmetic: Arithmetic) -> Totals {
 
   var tally = Tally.new()
   tally.record(arithmetic.format, [0, 0, 0], rewrite.evaluate(arithmetic, [0, 0, 0]), 0)
-  proof no_inputs_make_one_case(rewrite, arithmetic)
   Totals { tried: 1, differing: tally.differing, candidates: tally.candidates() }
 }
 
@@ -160,7 +159,6 @@ fn sweep(rewrite: Rewrite, arithmetic: Arithmetic, bits: InputBits) -> Totals {
   for i, part in parts {
     invariant total.covers(plan, 0, u64(i) << size_log2)
 
-    prove part.covers(plan, u64(i) << size_log2, u64(i + 1) << size_log2)
     total.add(part)
   }
 
@@ -182,7 +180,6 @@ fn sweep_part(plan: Plan, index: u64, size_log2: InputBits) -> Totals {
 
   format = plan.arithmetic.format
   (start, size) = (index << size_log2, u64(1) << size_log2)
-  prove is_aligned(start, size) and start + size == (index + 1) << size_log2 by bits
   proof aligned_cases_are_a_run(format, start, size)
   proof case_has_patterns(format, start + size - 1)
   (low, high) = (inputs_at(format, start), inputs_at(format, start + size - 1))

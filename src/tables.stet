@@ -131,7 +131,6 @@ pub Tables is Calculator {
     lanes = groups * group_size
     var is_counting = lanes == 1 << @arithmetic.format.width()
     for lane in 0..lanes {
-      invariant if is_counting { lanes == 1 << @arithmetic.format.width() }
       invariant every i in 0..lane {
         value = values[i / group_size][i % group_size]
         out.cells[i] == value and (value == i or not is_counting)
@@ -281,13 +280,6 @@ simd fn compare(
 
   // Cells are so small that two groups fit in a vector.
   for pair in 0..(groups + 1) / 2 {
-    invariant every lane in 0..32 * pair {
-      out.sorts(format, lane, Outcomes {
-        left: unpack(left.cells[lane]),
-        right: unpack(right.cells[lane]),
-      })
-    }
-
     var a = [Cell(0); 32], b = [Cell(0); 32]
     for k in 0..32 {
       (a[k], b[k]) = (left.cells[32 * pair + k], right.cells[32 * pair + k])

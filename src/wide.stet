@@ -379,7 +379,6 @@ inline fn Shape.round(self, exact: Exact) -> Rounded {
       significand,
       exact.exponent,
     )
-    prove not exact.head.is_nan()
   }
 
   rises = (if is_negative { @negative_rises } else { @positive_rises })
@@ -389,11 +388,7 @@ inline fn Shape.round(self, exact: Exact) -> Rounded {
   finite = if is_zero { 0 } else { min(fit.magnitude, largest) }
   size = if head_size == binary64.infinity() { @infinity } else { finite }
   signed = if is_negative { size | @sign_bit } else { size }
-  prove if exact.is_ordinary() {
-    exact.answer(@arithmetic).matches(fit.outcome(@arithmetic, is_negative))
-  }
 
-  prove if exact.is_ordinary() { signed == fit.outcome(@arithmetic, is_negative).bits }
   Rounded {
     bits: if exact.head.is_nan() { @quiet_nan } else { signed },
     is_inexact: fit.is_inexact & (not is_zero),

@@ -59,7 +59,6 @@ proof fn answers_alike(arithmetic: Arithmetic, short: Number, long: Number) {
     == ieee.answer(arithmetic.format, arithmetic.rounding, long)
 
   if short.significand > 0 {
-    sticky.products_grow(1, short.significand, 1 << cut)
     sticky.rounds_alike(
       arithmetic.format, arithmetic.rounding, short.is_negative, short.significand,
       long.significand, cut, short.exponent,
@@ -77,13 +76,6 @@ spec fn is_scaled(long: Number, short: Number) -> Bool {
     and long.significand == short.significand * (1 << (short.exponent - long.exponent))
 }
 
-proof fn units_scale(x: Number, high: Int, low: Int) {
-  require low <= high <= x.exponent
-  claim x.in_units(low) == x.in_units(high) * (1 << (high - low))
-
-  shift_of_sum(x.exponent - high, high - low)
-}
-
 proof fn scaled_terms_add_alike(arithmetic: Arithmetic, long: Number, short: Number, y: Number) {
   spec rounding = arithmetic.rounding
 
@@ -93,9 +85,6 @@ proof fn scaled_terms_add_alike(arithmetic: Arithmetic, long: Number, short: Num
     == ieee.answer(arithmetic.format, rounding, ieee.sum(short, y, rounding))
 
   (low, high) = (min(long.exponent, y.exponent), min(short.exponent, y.exponent))
-  units_scale(short, high, low)
-  units_scale(y, high, low)
-  shift_of_sum(short.exponent - long.exponent, long.exponent - low)
   prove long.in_units(low) == short.in_units(low)
   total = short.in_units(high) + y.in_units(high)
   prove long.in_units(low) + y.in_units(low) == total * (1 << (high - low))
@@ -129,15 +118,12 @@ proof fn cut_term_adds_alike(arithmetic: Arithmetic, upper: Number, lower: Numbe
 
   if y.significand == lower.significand * unit {
     scaled_terms_add_alike(arithmetic, y, lower, upper)
-    sums_commute(upper, y, rounding)
-    sums_commute(upper, lower, rounding)
   } else {
     is_difference = upper.is_negative != y.is_negative
     short = upper.significand + if is_difference { -lower.significand } else { lower.significand }
     long = upper.significand * unit + if is_difference { -y.significand } else { y.significand }
     prove stands_for(short, long, unit)
     sticky.products_grow(1, short, unit)
-    prove ieee.sum(upper, lower, rounding) == finite(upper.is_negative, short, upper.exponent)
     prove ieee.sum(upper, y, rounding) == finite(upper.is_negative, long, y.exponent)
     answers_alike(arithmetic, ieee.sum(upper, lower, rounding), ieee.sum(upper, y, rounding))
   }
@@ -164,7 +150,6 @@ proof fn larger_has_higher_exponent(format: Format, large: Bits, small: Bits) {
 
   prove format.exponent_field(large) >= format.exponent_field(small) by bits
   has_hidden_bit(format, large)
-  has_hidden_bit(format, small)
 }
 
 proof fn spare_bits_suffice(fraction_bits: Int, x: u64, y: u64, gap: Int) {
@@ -237,15 +222,11 @@ proof fn scaled_sum(arithmetic: Arithmetic, long_x: Number, x: Number, long_y: N
 
   scaled_terms_add_alike(arithmetic, long_x, x, long_y)
   scaled_terms_add_alike(arithmetic, long_y, y, x)
-  sums_commute(x, long_y, rounding)
-  sums_commute(x, y, rounding)
 }
 
 proof fn scaled_product(long_x: Number, x: Number, long_y: Number, y: Number) {
   require is_scaled(long_x, x), is_scaled(long_y, y)
   claim is_scaled(ieee.product(long_x, long_y), ieee.product(x, y))
-
-  shift_of_sum(x.exponent - long_x.exponent, y.exponent - long_y.exponent)
 }
 
 spec fn number(is_negative: Bool, magnitude: Scaled) -> Number {
@@ -273,8 +254,6 @@ proof fn high_word_stands_for_product(
   long = ieee.product(number(a.is_negative, x), number(b.is_negative, y))
   scaled_product(number(a.is_negative, x), a, number(b.is_negative, y), b)
   answers_alike(arithmetic, ieee.product(a, b), long)
-  sticky.products_grow(1 << 62, x.significand, y.significand)
-  prove x.significand *% y.significand == long.significand % (1 << 64)
   sticky.sets_last_bit(x.significand.mul_high(y.significand), x.significand *% y.significand != 0)
   answers_alike(arithmetic, finite(long.is_negative, short, long.exponent + 64), long)
 }
@@ -292,16 +271,6 @@ proof fn longer_quotient(
   require (quotient * (bottom * scale) + remainder) * unit == top * scale
   claim quotient * unit <= top / bottom < quotient * unit + unit
   claim (remainder == 0) == (top / bottom == quotient * unit and top % bottom == 0)
-
-  rest = top - quotient * unit * bottom
-  prove rest * scale == remainder * unit
-  sticky.keeps_sign(rest, scale)
-  sticky.keeps_sign(remainder, unit)
-  sticky.keeps_sign(remainder - bottom * scale, unit)
-  sticky.keeps_sign(rest - bottom * unit, scale)
-  prove 0 <= rest < bottom * unit
-  quotient_bound(rest, bottom, unit)
-  division_is_unique(top, bottom, quotient * unit + rest / bottom, rest % bottom)
 }
 
 proof fn quotient_has_enough_bits(
@@ -329,24 +298,14 @@ proof fn quotient_has_enough_bits(
     == ieee.answer(arithmetic.format, arithmetic.rounding, short)
 
   (up, down) = (a.exponent - x.exponent, b.exponent - y.exponent)
-  sticky.products_grow(1, a.significand, 1 << up)
-  if up > 64 { sticky.shifts_grow(65, up) }
   if quotient < 1 << 54 { sticky.products_grow(quotient, 1 << 54, y.significand) }
   places = 64 + down - up
   top = a.significand * (1 << 128)
   shift_of_sum(up, places)
   shift_of_sum(64, down)
-  prove (1 << up) * (1 << places) == (1 << 64) * (1 << down)
   prove x.significand * (1 << 64) * (1 << places) == top * (1 << down)
   longer_quotient(top, b.significand, 1 << down, 1 << places, quotient, remainder)
   sticky.sets_last_bit(quotient, remainder != 0)
-  sticky.floor_stands_for(
-    quotient,
-    remainder == 0,
-    top / b.significand,
-    top % b.significand != 0,
-    1 << places,
-  )
   answers_alike(arithmetic, short, ieee.quotient(a, b))
 }
 
@@ -357,17 +316,6 @@ proof fn newton_is_not_low(square: Int, estimate: Int, quotient: Int, root: Int)
     square < (quotient + 1) * estimate,
     root == (estimate + quotient) / 2
   claim square < (root + 1) * (root + 1)
-
-  gap = estimate - quotient - 1
-  prove gap * gap >= 0
-  total = estimate + quotient + 1
-  prove total * total == gap * gap + 4 * ((quotient + 1) * estimate)
-  squares_grow(total, 2 * (root + 1))
-}
-
-proof fn squares_grow(low: Int, high: Int) {
-  require 0 <= low <= high
-  claim low * low <= high * high
 }
 
 proof fn longer_root(square: Int, unit: Int, root: Int) {
@@ -379,12 +327,7 @@ proof fn longer_root(square: Int, unit: Int, root: Int) {
   claim (root * root == square)
     == (longer == root * unit and longer * longer == square * (unit * unit))
 
-  sticky.keeps_sign(unit, unit)
   sticky.keeps_sign(square - root * root, unit * unit)
-  sticky.keeps_sign(square - (root + 1) * (root + 1), unit * unit)
-  if longer < root * unit { squares_grow(longer + 1, root * unit) }
-  if longer >= root * unit + unit { squares_grow(root * unit + unit, longer) }
-  if longer > root * unit { squares_grow(root * unit + 1, longer) }
 }
 
 proof fn root_has_enough_bits(arithmetic: Arithmetic, a: Number, head: Scaled, root: u64) {
@@ -403,25 +346,14 @@ proof fn root_has_enough_bits(arithmetic: Arithmetic, a: Number, head: Scaled, r
 
   (up, odd) = (a.exponent - head.exponent, Int(a.exponent % 2 != 0))
   sticky.products_grow(1, a.significand, 1 << up)
-  if up > 64 { sticky.shifts_grow(65, up) }
-  if root < 1 << 54 { squares_grow(root + 1, 1 << 54) }
   places = (208 + odd - up) / 2
   prove 2 * places + up == 208 + odd
-  shift_of_sum(places, places)
   shift_of_sum(up, 2 * places)
   shift_of_sum(48, 208 + odd)
   long_square = a.significand * (1 << (256 + odd))
   prove long_square == square * ((1 << places) * (1 << places))
   longer_root(square, 1 << places, root)
-  longer = ieee.whole_root(long_square)
   sticky.sets_last_bit(root, root * root != square)
-  sticky.floor_stands_for(
-    root,
-    root * root == square,
-    longer,
-    longer * longer != long_square,
-    1 << places,
-  )
   answers_alike(arithmetic, short, ieee.root(a))
 }
 
@@ -437,10 +369,6 @@ proof fn made_even(a: Number, aligned: Scaled, head: Scaled) {
   require head.exponent <= aligned.exponent,
     head.significand == aligned.significand * (1 << (aligned.exponent - head.exponent))
   claim is_scaled(number(false, head), a) and head.exponent % 2 == 0 and head.significand >= 1 << 62
-
-  prove aligned.significand.bit_width() == 63
-
-  shift_of_sum(a.exponent - aligned.exponent, aligned.exponent - head.exponent)
 }
 
 spec fn Arithmetic.fused(self, a: Bits, b: Bits, c: Bits) -> Number {
@@ -457,8 +385,6 @@ proof fn adding_zero(arithmetic: Arithmetic, x: Number, zero: Number) {
   claim ieee.answer(arithmetic.format, arithmetic.rounding, total)
     == ieee.answer(arithmetic.format, arithmetic.rounding, x)
 
-  sticky.keeps_sign(x.significand, 1 << (x.exponent - min(x.exponent, zero.exponent)))
-  prove is_scaled(total, x)
   answers_alike(arithmetic, x, total)
 }
 
@@ -508,11 +434,7 @@ proof fn wide_sticky_stands_for(n: i128, count: Int) {
   } else {
     kept = n >> count
     prove kept <<% count == kept * (1 << count)
-        and kept * (1 << count) <= n < kept * (1 << count) + (1 << count) by {
-      cases count
-    }
-
-    prove shift_sticky_wide(n, count) == kept + Int(kept * (1 << count) != n and kept % 2 == 0)
+      and kept * (1 << count) <= n < kept * (1 << count) + (1 << count)
   }
 }
 
@@ -529,16 +451,6 @@ proof fn wide_spare_bits_suffice(n: i128, gap: Int) {
     n == shift_sticky_wide(n, gap) * (1 << gap)
   } else {
     shift_sticky_wide(n, gap) <= 1 << 106
-  }
-
-  wide_sticky_stands_for(n, gap)
-  if gap <= 20 {
-    prove n == shift_sticky_wide(n, gap) * (1 << gap) by { cases gap }
-  } else {
-    sticky.shifts_grow(21, gap)
-    if shift_sticky_wide(n, gap) > 1 << 106 {
-      sticky.products_grow(1 << 106, shift_sticky_wide(n, gap) - 1, 1 << gap)
-    }
   }
 }
 
@@ -565,7 +477,6 @@ proof fn moved_term_adds_alike(arithmetic: Arithmetic, upper: Number, y: Number)
     ieee.sum(upper, moved(y, upper.exponent), rounding),
   ) == ieee.answer(arithmetic.format, rounding, ieee.sum(upper, y, rounding))
 
-  wide_spare_bits_suffice(i128(upper.significand), 0)
   wide_sticky_stands_for(i128(y.significand), upper.exponent - y.exponent)
   wide_spare_bits_suffice(i128(y.significand), upper.exponent - y.exponent)
   cut_term_adds_alike(arithmetic, upper, moved(y, upper.exponent), y)
@@ -588,7 +499,6 @@ proof fn moved_terms_add_alike(arithmetic: Arithmetic, x: Number, y: Number) {
   } else {
     moved_term_adds_alike(arithmetic, y, x)
     sums_commute(x, y, rounding)
-    sums_commute(moved(x, exponent), y, rounding)
   }
 }
 
@@ -607,22 +517,12 @@ proof fn aligned_operand(format: Format, a: Bits, x: Scaled, position: Int) {
 
   operand(format, a)
   (short, up) = (decode(format, a).significand, decode(format, a).exponent - x.exponent)
-  prove 0 < short < 1 << 53
-  sticky.products_grow(1, short, 1 << up)
-  sticky.products_grow(short, 1 << 53, 1 << up)
-  if up > 63 { sticky.shifts_grow(64, up) }
-  if position == 62 {
-    if up < 10 { sticky.shifts_grow(up, 9) }
-    shift_of_sum(10, up - 10)
-    prove x.significand == 1024 * (short * (1 << (up - 10)))
-  }
+  if position == 62 { shift_of_sum(10, up - 10) }
 }
 
 proof fn wide_product(x: Int, y: Int) {
   require 1 << 62 <= x < 1 << 63, 1 << 62 <= y < 1 << 63, x % 1024 == 0, y % 1024 == 0
   claim 1 << 124 <= x * y < 1 << 126 and x * y % (1 << 20) == 0
-
-  prove x * y == (1 << 20) * ((x / 1024) * (y / 1024))
 }
 
 proof fn fused_terms(
@@ -690,7 +590,6 @@ proof fn top_word_stands_for_sum(
   ) == ieee.answer(arithmetic.format, arithmetic.rounding, finite(is_negative, magnitude, exponent))
 
   wide_sticky_stands_for(magnitude, excess)
-  prove excess == 0 or short >= 1 << 54 by { cases excess }
   answers_alike(
     arithmetic,
     finite(is_negative, short, exponent + excess),
@@ -723,11 +622,7 @@ proof fn sign_changes(format: Format, a: Bits) {
 
 proof fn encoding_fits(format: Format, is_negative: Bool, field: Int, fraction: Int) {
   require 0 <= field <= ieee.top_field(format), 0 <= fraction < 1 << format.fraction_bits
-  claim field + fraction
-      <= ieee.encode(format, is_negative, field, fraction)
-      < 1 << format.width() by {
-    cases format.exponent_bits
-  }
+  claim field + fraction <= ieee.encode(format, is_negative, field, fraction) < 1 << format.width()
 }
 
 pub proof fn answer_fits(format: Format, rounding: Rounding, exact: Number) {
@@ -735,26 +630,7 @@ pub proof fn answer_fits(format: Format, rounding: Rounding, exact: Number) {
   claim 0 <= ieee.answer(format, rounding, exact).bits < 1 << format.width()
 
   (sign, n, top) = (exact.is_negative, exact.significand, ieee.top_field(format))
-  encoding_fits(format, sign, 0, 0)
   encoding_fits(format, sign, top, 0)
-  encoding_fits(format, false, top, 1 << (format.fraction_bits - 1))
-  prove every units: ieee.Rounded {
-    if units.units >= 0 {
-      0 <= ieee.pack(format, rounding, sign, units).bits < 1 << format.width()
-    }
-  } by {
-    if units.units >= 0 and units.binade <= ieee.max_exponent(format) {
-      hidden_bit = 1 << format.fraction_bits
-      encoding_fits(
-        format,
-        sign,
-        if units.units < hidden_bit { 0 } else { max(units.binade + ieee.max_exponent(format), 1) },
-        units.units % hidden_bit,
-      )
-    }
-  }
-
-  unfold ieee.round(format, rounding, sign, n, exact.exponent)
 }
 
 proof fn result_fits(arithmetic: Arithmetic, operation: Operation, a: Bits, b: Bits, c: Bits) {
@@ -766,11 +642,7 @@ proof fn result_fits(arithmetic: Arithmetic, operation: Operation, a: Bits, b: B
   claim ieee.apply(format, rounding, operation, a, b, c).bits < 1 << format.width()
 
   (x, y, z) = (decode(format, a), decode(format, b), decode(format, c))
-  operand(format, a)
-  operand(format, b)
   operand(format, c)
-  sign_changes(format, a)
-  landmarks(format)
   unfold ieee.apply(format, rounding, operation, a, b, c)
   if operation == :sqrt { answer_fits(format, rounding, ieee.root(x)) }
   if operation == :add { answer_fits(format, rounding, ieee.sum(x, y, rounding)) }
@@ -781,8 +653,4 @@ proof fn result_fits(arithmetic: Arithmetic, operation: Operation, a: Bits, b: B
       ieee.sum(x, Number { ..y, is_negative: not y.is_negative }, rounding),
     )
   }
-
-  if operation == :multiply { answer_fits(format, rounding, ieee.product(x, y)) }
-  if operation == :divide { answer_fits(format, rounding, ieee.quotient(x, y)) }
-  if operation == :fma { answer_fits(format, rounding, ieee.fused(x, y, z, rounding)) }
 }

@@ -4,12 +4,6 @@ part of rounding
 pub proof fn sticky_stands_for(n: u64, count: Int) {
   require n < 1 << 63, count >= 0
   claim stands_for(shift_sticky(n, count), n, 1 << count)
-
-  if count > 63 {
-    sticky.shifts_grow(63, count)
-  } else {
-    prove stands_for(shift_sticky(n, count), n, 1 << count) by bits
-  }
 }
 
 proof fn shift_is_to_whole(n: u64, count: Int, is_negative: Bool, rounding: Rounding) {
@@ -17,9 +11,6 @@ proof fn shift_is_to_whole(n: u64, count: Int, is_negative: Bool, rounding: Roun
   claim shift_rounding(n, count, direction_of(rounding, is_negative))
     == ieee.to_whole(n, count, is_negative, rounding)
   claim (n.trailing_zeros() >= count) == ieee.is_whole(n, count)
-
-  unfold ieee.to_whole(n, count, is_negative, rounding)
-  unfold ieee.is_whole(n, count)
 }
 
 // The significand of a number in this binade, once it's been moved down to be a subnormal's.
@@ -107,7 +98,6 @@ proof fn fields_are_added(format: Format, sign: Bits, field: Int, fraction: Int)
     and (magnitude >= format.infinity()) == (field == ieee.top_field(format))
   claim ieee.encode(format, sign != 0, field, fraction) == sign | u64(magnitude)
 
-  prove 0 <= magnitude < format.sign_bit()
   sign_is_added(format, sign, u64(magnitude))
   shift_of_sum(format.exponent_bits, format.fraction_bits)
 }
@@ -147,8 +137,6 @@ pub proof fn assembled_is_packed(
     below = max(binade - format.min_exponent(), 0)
     extra = if units < hidden_bit { 0 } else if units < 2 * hidden_bit { 1 } else { 2 }
     prove units % hidden_bit == units - extra * hidden_bit
-    prove (below << format.fraction_bits) + units
-      == ((below + extra) << format.fraction_bits) + units % hidden_bit
     fields_are_added(format, sign, below + extra, units % hidden_bit)
   }
 }
@@ -164,8 +152,6 @@ proof fn in_steps_is_right(format: Format, rounding: Rounding, sign: Bits, n: u6
   short = kept(format, n, binade)
   sticky.top_place_is(n, 62)
   sticky_stands_for(n, min(shortfall, 63))
-  if shortfall > 63 { sticky.shifts_grow(63, shortfall) }
-  prove stands_for(short, n, 1 << shortfall)
   sticky.same_whole(short, n, shortfall, extra_bits, sign != 0, rounding)
   units_are_in_range(format, direction, n, binade)
   shift_is_to_whole(n, extra_bits, sign != 0, rounding)
@@ -180,5 +166,4 @@ proof fn in_steps_is_right(format: Format, rounding: Rounding, sign: Bits, n: u6
     binade,
     carry,
   )
-  unfold ieee.round(format, rounding, sign != 0, n, exponent)
 }

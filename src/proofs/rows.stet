@@ -128,19 +128,6 @@ proof fn results_stay_right<C: Calculator>(
       changed,
     )
   }
-
-  place = plan.places.get(position) else 0
-  if place < machine.rows.size {
-    unfold has_results(machine.calculator, machine.rows[place], plan, position, first, groups)
-    unfold has_results(
-      machine.calculator,
-      machine.rows[place],
-      plan,
-      position,
-      machine.previous,
-      groups,
-    )
-  }
 }
 
 proof fn uniform_lanes_agree(plan: Plan, position: Int, first: Inputs) {

@@ -17,9 +17,6 @@ pub proof fn shifts_grow(low: Int, high: Int) {
 pub proof fn top_place_is(n: Int, place: Int) {
   require place >= 0, 1 << place <= n < 1 << (place + 1)
   claim top_place(n) == place
-
-  if top_place(n) < place { shifts_grow(top_place(n) + 1, place) }
-  if top_place(n) > place { shifts_grow(place + 1, top_place(n)) }
 }
 
 pub proof fn products_grow(low: Int, high: Int, factor: Int) {
@@ -31,9 +28,6 @@ pub proof fn products_grow(low: Int, high: Int, factor: Int) {
 proof fn same_side(short: Int, n: Int, unit: Int, mark: Int) {
   require unit > 0, stands_for(short, n, unit), n == short * unit or mark % 2 == 0
   claim (n < mark * unit) == (short < mark) and (n > mark * unit) == (short > mark)
-
-  if short < mark { products_grow(short + 1, mark, unit) }
-  if short > mark { products_grow(mark + 1, short, unit) }
 }
 
 proof fn same_top_place(short: Int, n: Int, cut: Int) {
@@ -42,10 +36,7 @@ proof fn same_top_place(short: Int, n: Int, cut: Int) {
 
   top = top_place(short)
   same_side(short, n, 1 << cut, 1 << top)
-  same_side(short, n, 1 << cut, 1 << (top + 1))
   shift_of_sum(top, cut)
-  shift_of_sum(top + 1, cut)
-  top_place_is(n, top + cut)
 }
 
 proof fn same_rest(short: Int, n: Int, unit: Int, half: Int) {
@@ -63,9 +54,6 @@ proof fn same_rest(short: Int, n: Int, unit: Int, half: Int) {
   mark = 2 * (below * half)
   prove short == mark + short % (2 * half)
   same_side(short, n, unit, mark)
-  same_side(short, n, unit, mark + half)
-  same_side(short, n, unit, mark + 2 * half)
-  division_is_unique(n, 2 * half * unit, below, n - mark * unit)
 }
 
 pub proof fn same_whole(
@@ -84,20 +72,12 @@ pub proof fn same_whole(
     == to_whole(short, places, is_negative, rounding)
   claim is_whole(n, places + cut) == is_whole(short, places)
 
-  unfold to_whole(n, places + cut, is_negative, rounding)
   unfold to_whole(short, places, is_negative, rounding)
-  unfold is_whole(n, places + cut)
   unfold is_whole(short, places)
   if places > 0 {
-    shift_of_sum(places - 1, cut)
-    prove 1 << (places + cut) == 2 * (1 << (places - 1)) * (1 << cut)
-    prove 1 << places == 2 * (1 << (places - 1))
     same_rest(short, n, 1 << cut, 1 << (places - 1))
   } else if places + cut > 0 {
     shift_of_sum(-places, places + cut)
-    division_is_unique(n, 1 << (places + cut), short * (1 << -places), 0)
-  } else {
-    shift_of_sum(cut, -(places + cut))
   }
 }
 
@@ -117,13 +97,10 @@ pub proof fn rounds_alike(
     == round(format, rounding, is_negative, n, exponent - cut)
 
   top = top_place(short)
-  if top < 54 { shifts_grow(top + 1, 54) }
   same_top_place(short, n, cut)
   last_place = max(top + exponent, 1 - ieee.max_exponent(format)) - format.fraction_bits
   same_whole(short, n, cut, top - format.fraction_bits, is_negative, rounding)
   same_whole(short, n, cut, last_place - exponent, is_negative, rounding)
-  unfold round(format, rounding, is_negative, short, exponent)
-  unfold round(format, rounding, is_negative, n, exponent - cut)
 }
 
 pub proof fn keeps_sign(n: Int, factor: Int) {
@@ -133,15 +110,4 @@ pub proof fn keeps_sign(n: Int, factor: Int) {
 
 pub proof fn sets_last_bit(n: u64, is_set: Bool) {
   claim n | u64(is_set) == n + Int(is_set and n % 2 == 0)
-}
-
-// Two roundings down of the same number, to `unit`s and to ones, each with a sticky bit.
-pub proof fn floor_stands_for(coarse: Int, is_exact: Bool, fine: Int, has_more: Bool, unit: Int) {
-  require unit > 0, coarse >= 0, coarse * unit <= fine < coarse * unit + unit
-  require is_exact == (fine == coarse * unit and not has_more)
-  claim stands_for(
-    coarse + Int(not is_exact and coarse % 2 == 0),
-    2 * fine + Int(has_more),
-    2 * unit,
-  )
 }

@@ -82,16 +82,6 @@ proof fn slab_grows(plan: Plan, low: Inputs, high: Inputs, x: Int, x_end: Int) {
   }
 }
 
-proof fn no_inputs_make_one_case(rewrite: Rewrite, arithmetic: Arithmetic) {
-  require rewrite.input_names.size == 0
-  claim every kind: Kind {
-    Question { rewrite, arithmetic, kind }.count()
-      == Int(differs(rewrite, arithmetic, kind, 0, 0, 0))
-  } by {
-    one_line_is_a_box(Question { rewrite, arithmetic, kind }, 0, 1, 0, 0)
-  }
-}
-
 proof fn case_has_patterns(format: Format, index: u64) {
   require format.width() <= max_input_bits, index < 1 << min(3 * format.width(), max_input_bits)
   claim are_patterns(format, inputs_at(format, index)) by bits
@@ -145,35 +135,6 @@ proof fn boxes_join_along_x(
   }
 }
 
-// These are boxes of whole lines.
-proof fn boxes_join_along_y(
-  question: Question,
-  side: Int,
-  y: Int,
-  y_cut: Int,
-  y_end: Int,
-  z: Int,
-  z_end: Int,
-) {
-  require y <= y_cut <= y_end
-  claim question.in_box(0, side, y, y_cut, z, z_end)
-      + question.in_box(0, side, y_cut, y_end, z, z_end)
-    == question.in_box(0, side, y, y_end, z, z_end)
-}
-
-proof fn sheets_join_along_z(
-  question: Question,
-  side: Int,
-  y: Int,
-  z: Int,
-  z_cut: Int,
-  z_end: Int,
-) {
-  require z <= z_cut <= z_end
-  claim question.in_sheet(0, side, y, z, z_cut) + question.in_sheet(0, side, y, z_cut, z_end)
-    == question.in_sheet(0, side, y, z, z_end)
-}
-
 proof fn boxes_join_along_z(
   question: Question,
   side: Int,
@@ -189,7 +150,6 @@ proof fn boxes_join_along_z(
     == question.in_box(0, side, 0, y_end, z, z_end)
 
   if 0 < y_end {
-    sheets_join_along_z(question, side, y_end - 1, z, z_cut, z_end)
     boxes_join_along_z(question, side, y_end - 1, z, z_cut, z_end)
   }
 }
@@ -243,9 +203,7 @@ proof fn run_is_counted(question: Question, low: Inputs, high: Inputs, next: Inp
     == question.count_before(next) - question.count_before(low)
 
   one_line_is_a_box(question, low[0], high[0] + 1, high[1], high[2])
-  one_line_is_a_box(question, 0, side, high[1], high[2])
   lines_join(question, 0, low[0], high[0] + 1, high[1], high[2])
-  boxes_join_along_y(question, side, 0, low[1], high[1] + 1, high[2], high[2] + 1)
   boxes_join_along_z(question, side, side, 0, low[2], high[2] + 1)
 }
 
@@ -301,20 +259,11 @@ proof fn all_cases_are_every_input(question: Question) {
   side = 1 << format.width()
   count = question.rewrite.input_names.size
   end = inputs_at(format, u64(1) << bits)
-  prove inputs_at(format, 0) == [0, 0, 0]
   prove end[0] == 0
-      and end[1] == Int(count == 1)
-      and end[2] == if count == 3 { side } else { Int(count == 2) } by {
-    cases count
-  }
+    and end[1] == Int(count == 1)
+    and end[2] == if count == 3 { side } else { Int(count == 2) }
 
   flat_box_is_empty(question, 0, side, 0, side, 0, 0)
-}
-
-proof fn line_counts_each(question: Question, x_end: Int, y: Int, z: Int, x: Int) {
-  claim question.in_line(0, x_end, y, z) >= Int(
-    0 <= x < x_end and differs(question.rewrite, question.arithmetic, question.kind, x, y, z)
-  )
 }
 
 proof fn sheet_counts_each(question: Question, x_end: Int, y: Int, z_end: Int, at: Inputs) {
@@ -324,10 +273,7 @@ proof fn sheet_counts_each(question: Question, x_end: Int, y: Int, z_end: Int, a
     at[2] < z_end and differs(question.rewrite, question.arithmetic, question.kind, at[0], y, at[2])
   )
 
-  if 0 < z_end {
-    line_counts_each(question, x_end, y, z_end - 1, at[0])
-    sheet_counts_each(question, x_end, y, z_end - 1, at)
-  }
+  if 0 < z_end { sheet_counts_each(question, x_end, y, z_end - 1, at) }
 }
 
 proof fn box_counts_each(question: Question, x_end: Int, y_end: Int, z_end: Int, at: Inputs) {

@@ -30,23 +30,6 @@ spec fn index_along(width: Int, varying: Cell, fixed: Cell) -> Int {
   (Int(fixed & bits_mask) << width) + (Int(varying) & ((1 << width) - 1))
 }
 
-proof fn operands_past_arity_are_ignored(
-  arithmetic: Arithmetic,
-  operation: Operation,
-  x: u64,
-  y: u64,
-  z: u64,
-) {
-  spec format = arithmetic.format
-  spec second = if operation.arity >= 2 { y } else { 0 }
-  spec third = if operation.arity == 3 { z } else { 0 }
-  claim ieee.apply(format, arithmetic.rounding, operation, x, y, z)
-    == ieee.apply(format, arithmetic.rounding, operation, x, second, third)
-
-  unfold ieee.apply(format, arithmetic.rounding, operation, x, y, z)
-  unfold ieee.apply(format, arithmetic.rounding, operation, x, second, third)
-}
-
 proof fn order_is_ignored(arithmetic: Arithmetic, operation: Operation, x: u64, y: u64) {
   spec format = arithmetic.format
 
@@ -88,13 +71,6 @@ proof fn flags_are_inherited(
 
   claim is_result(out, arithmetic, operation, a, b, c)
 
-  operands_past_arity_are_ignored(
-    arithmetic,
-    operation,
-    unpack(a).bits,
-    unpack(b).bits,
-    unpack(c).bits,
-  )
   prove unpack(out).bits == unpack(entry).bits
     and unpack(out).flags
       == unpack(entry).flags | (unpack(a).flags | unpack(b).flags | unpack(c).flags) by bits
@@ -116,8 +92,6 @@ proof fn index_holds_operands(format: Format, arity: Int, a: Cell, b: Cell, c: C
       and index & mask == unpack(a).bits
       and (index >> width) & mask == (if arity >= 2 { unpack(b).bits } else { 0 })
       and index >> (2 * width) == (if arity == 3 { unpack(c).bits } else { 0 })
-  } by {
-    cases width, arity
   }
 }
 
@@ -156,8 +130,6 @@ proof fn line_holds_operands(format: Format, varying: Cell, fixed: Cell) {
       and (index >> width) & format.all_bits() == unpack(fixed).bits
       and index >> (2 * width) == 0
       and swap_halves(format, index) == index_along(width, fixed, varying)
-  } by {
-    cases width
   }
 }
 

@@ -17,10 +17,6 @@ proof fn shift_is_to_whole(
   claim (significand + increment) >> dropped
     == ieee.to_whole(significand, dropped, is_negative, arithmetic.rounding)
   claim (significand & below_one == 0) == ieee.is_whole(significand, dropped)
-
-  unfold ieee.to_whole(significand, dropped, is_negative, arithmetic.rounding)
-  unfold ieee.is_whole(significand, dropped)
-  cases arithmetic.rounding
 }
 
 proof fn carry_is_to_whole(significand: u64, is_negative: Bool, arithmetic: Arithmetic) {
@@ -34,9 +30,6 @@ proof fn carry_is_to_whole(significand: u64, is_negative: Bool, arithmetic: Arit
 
   claim (significand + increment) >> 55 == Int(units == 2 << arithmetic.format.fraction_bits)
   claim 1 << arithmetic.format.fraction_bits <= units <= 2 << arithmetic.format.fraction_bits
-
-  unfold ieee.to_whole(significand, extra_bits, is_negative, arithmetic.rounding)
-  cases arithmetic.rounding
 }
 
 proof fn small_units(
@@ -54,15 +47,6 @@ proof fn small_units(
     == ieee.to_whole(significand, dropped, is_negative, rounding)
   claim ieee.is_whole(significand, places) == ieee.is_whole(significand, dropped)
   claim ieee.to_whole(significand, dropped, is_negative, rounding) <= 1 << fraction_bits
-
-  unfold ieee.to_whole(significand, places, is_negative, rounding)
-  unfold ieee.to_whole(significand, dropped, is_negative, rounding)
-  unfold ieee.is_whole(significand, places)
-  unfold ieee.is_whole(significand, dropped)
-  if places > 56 {
-    sticky.shifts_grow(56, places)
-    division_is_unique(significand, 1 << places, 0, significand)
-  }
 
   prove significand / (1 << dropped) < 1 << fraction_bits by bits
 }
@@ -123,14 +107,6 @@ proof fn fit_is_right(
   }
 
   sticky.top_place_is(significand, 54)
-  prove format.bias() == ieee.max_exponent(format)
-  prove ieee.round(format, arithmetic.rounding, is_negative, significand, exponent - 54)
-      == ieee.pack(format, arithmetic.rounding, is_negative, ieee.Rounded {
-        ..steps,
-        binade: steps.binade + format.min_exponent(),
-      }) by {
-    unfold ieee.round(format, arithmetic.rounding, is_negative, significand, exponent - 54)
-  }
 
   assembled_is_packed(
     format,
@@ -229,11 +205,6 @@ proof fn cut_stands_for_head(
     )
 
   places = Int(cut >> 52) - 1077 - (head.exponent - 3)
-  prove 1 << 54 <= significand < 1 << 55
-  prove (places == 0 and significand == 8 * head.significand + lean)
-      or (places == 1 and significand == 4 * head.significand + lean) by {
-    cases lean
-  }
 
   sticky.rounds_alike(
     arithmetic.format,
