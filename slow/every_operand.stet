@@ -1,4 +1,4 @@
-// Holds the row arithmetic that isn't proved to the plain arithmetic that is, on every operand:
+// Holds the row arithmetic to the plain arithmetic, which is proved, on every operand:
 //
 //     stet build slow/every_operand.stet -o tmp/every_operand && tmp/every_operand
 //
@@ -11,6 +11,7 @@ import /src/format { Bits, Format, bfloat16, binary16, binary32 }
 import /src/narrow { Narrow }
 import /src/rounding { Outcome, Rounding }
 import /src/row { Calculator, Comparison, group_size, has_lane, max_lanes }
+import /src/tables { Tables }
 import /src/wide { Wide }
 
 const part_count = 16
@@ -67,7 +68,7 @@ fn count_wrong<C: Calculator>(
   wrong
 }
 
-fn wrong_by_usual_method(arithmetic: Arithmetic, operation: Operation, part: Int) -> Int {
+fn wrong_when_computed(arithmetic: Arithmetic, operation: Operation, part: Int) -> Int {
   Arithmetic { format, rounding } = arithmetic
   if rounding == :nearest and carrier.can_carry<F32>(format) {
     count_wrong(Narrow.new<F32>(format), arithmetic, operation, part)
@@ -78,14 +79,23 @@ fn wrong_by_usual_method(arithmetic: Arithmetic, operation: Operation, part: Int
   }
 }
 
+// Tables are proved, so this only tries the vector code that they're built into.
+fn wrong_in_table(arithmetic: Arithmetic, operation: Operation) -> Int {
+  width = arithmetic.format.width()
+  if width > tables.max_width or operation.arity * width > tables.max_index_bits { return 0 }
+
+  table = Tables.new(arithmetic, [operation])
+  parallel.filled_by(part_count, part => count_wrong(table, arithmetic, operation, part)).sum()
+}
+
 // Tries each operation whose operands have at most this many bits together.
 fn is_right(arithmetic: Arithmetic, max_bits: Int) -> Bool {
   operations =
     Operation.all.filter(operation => operation.arity * arithmetic.format.width() <= max_bits)
   operations.all(operation => {
-    wrong = parallel
-      .filled_by(part_count, part => wrong_by_usual_method(arithmetic, operation, part))
-      .sum()
+    by_part =
+      parallel.filled_by(part_count, part => wrong_when_computed(arithmetic, operation, part))
+    wrong = by_part.sum() + wrong_in_table(arithmetic, operation)
     if wrong > 0 {
       Console.print(
         "{arithmetic.format.name()}, {arithmetic.rounding.name}: {operation.name} has {wrong} wrong results"
