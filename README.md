@@ -54,31 +54,58 @@ of that name. Where a format can't hold one of your constants, its row says so, 
 since that may be the only reason that the formulas differ there.
 
 ## How far to trust it
-The searches work on up to 1,024 inputs at once, with operation tables or vector instructions. A
-second, plain arithmetic takes one value at a time, in integers, and runs the counterexamples that
-are printed.
+The searches work on rows of up to 1,024 inputs at once. They either look each result up in a table,
+or compute it with vector instructions. A second, plain arithmetic takes one value at a time, in
+integers. It fills the tables, and runs the counterexamples that are printed.
 
-**Proved,** of the plain arithmetic and its counterexamples
+"IEEE 754" below means src/ieee.stet, which says in whole numbers of any size what each operation
+should give, with the choices that NOTES.md lists. The proofs begin once the formulas have been read,
+and end before the report is worded. They're about runs that finish, and don't rule out a crash.
+
+**Proved**
+- The plain arithmetic gives IEEE 754's bits and flags, for every operation, operand, format and
+  rounding mode. It also tells NaNs, infinities and zeros apart as IEEE 754 does.
+- A counterexample's inputs are values of its format. Its two results and their flags are what
+  IEEE 754 gives for your formulas, in that format and your rounding mode, and they differ in the
+  way that it names.
 - Two results with different bits count as exactly one of "value" and "sign of zero", unless both
   are NaNs. "Sign of zero" is +0 against -0 and nothing else. Flags are compared by themselves.
-  Which bit patterns are NaNs is only tested.
-- Dropping a significand's low bits gives the nearest value with ties to even, or the next one toward
-  or away from zero, as asked. The rest of rounding is only tested.
+- A sweep counts every input of its format once, with none left out. So if each row marks the right
+  inputs as differing, the counts are the true ones, and "same" means that no input differs. A
+  format that's only sampled is never called "same".
+- A sweep's rows do mark the right inputs if its format has at most 8 bits, and the formulas have
+  more inputs than any one of their operations takes, since it then uses tables. For
+  `(x + y) + z`, that's every format that's exhausted by default.
 
-**Checked on every run**
-- Each counterexample is run again in the plain arithmetic before it's printed. That arithmetic is
-  only tested, apart from the step above.
-- "same" is only printed after a sweep has counted as many cases as the format has, and none of them
-  differed. That the sweep visits each case once, and misses no difference, is only tested.
+**Proved in part:** rows that are computed. Their counts, and their "same", still rest on tests.
+- They sort two results into the three kinds as above, given that a row knows which of its results
+  are NaNs, and isn't wrong to rule out zeros. Those two facts are only tested.
+- There are two ways to compute. One serves directed rounding, and formats with over 9 bits of
+  exponent or 24 of fraction. Its step that rounds a nonzero, finite result into the format is
+  proved to follow IEEE 754. The F64 steps that feed it, its zeros and special values, and the
+  gathering of its flags are only tested.
+- The other way's arithmetic, rounding, and bounds on a row's magnitudes are only tested.
+
+**Checked on every run,** which stops with exit code 101 if a check fails
+- Each counterexample that a search proposes for the report is run again in the plain arithmetic.
+- A sweep runs a few inputs again in the plain arithmetic: one from each of its first rows, and then
+  about one for every 500 rows. That catches a common fault, but not a rare one.
+- A sweep has counted as many cases as the format has, and a difference that it counted has an
+  example.
+- No step reads a row that another step has since taken over.
 
 **Only tested**
-- The plain arithmetic and its flags, against a model in exact fractions, in all four rounding modes:
-  every input of three tiny formats, and awkward inputs of the others. binary64's results are also
-  compared with the processor's.
-- The searches' arithmetic, with its own rounding and its own sorting of differences into kinds,
-  against the plain one. The counts in a report, and "same", rest on this.
-- The sweep, the draws, stretching and simplifying, against versions that take one input at a time.
-- Reading formulas and printing numbers. test/hardware.py compiles the binary32 and binary64
-  counterexamples of 13 rewrites as C, and checks their bits and flags on the processor.
+- That src/ieee.stet is the real standard. The plain arithmetic is compared with a separate model in
+  exact fractions, and binary64's results with the processor's.
+- Computed rows, against the plain arithmetic: every operand of tiny formats, awkward operands of
+  the others, each step of generated formulas, and whether each row's bounds are true.
+  slow/every_operand.stet tries every operand of every format and mode, where an operation's
+  operands have up to 24 bits together. When rounding to nearest, it goes up to 32 bits in binary16,
+  bfloat16 and binary32.
+- The draws, stretching and simplifying, and a sweep's choice of the simplest example, against
+  versions that take one input at a time.
+- Reading options, formulas and constants, and printing the report and its numbers. test/hardware.py
+  compiles the binary32 and binary64 counterexamples of 13 rewrites as C, and checks their bits and
+  flags on the processor.
 
 In a format that isn't exhausted, the search can miss a rare difference or a simpler example.
