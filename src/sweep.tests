@@ -64,6 +64,13 @@ test "a root of quotients that have both signs is counted as plain loops count i
   expect_as_plain_loops("sqrt(1 / (x * x - 3))", "1 / sqrt(x * x - 3)", Arithmetic { format })
 }
 
+// The same fault once gave these formulas a wrong count, with no panic to show it.
+test "a root of quotients that have both signs isn't taken for a row of NaNs" {
+  left = "sqrt(fma(x, 0.1, -x) * (x / x) / (x / x - fma(x, x, -x)))"
+  format = Format { exponent_bits: 5, fraction_bits: 9 }
+  expect_as_plain_loops(left, "sqrt(x * (x + x))", Arithmetic { format })
+}
+
 test "a difference at a single input is found" {
   census = exhaust(formula.parse("x + 0", "x * 1"), Arithmetic { format: binary16 })
   expect census.differing == [0, 1, 0]
