@@ -71,6 +71,14 @@ test "a root of quotients that have both signs isn't taken for a row of NaNs" {
   expect_as_plain_loops(left, "sqrt(x * (x + x))", Arithmetic { format })
 }
 
+// The quotient is zero for any large x, so the doubling overflows in the top binade, for each sign.
+test "an overflow is seen after a product that's beyond even an F64's range" {
+  right = "0 / (x{" * x".repeat(8)} * (x - x + 2)) + x"
+  format = Format { exponent_bits: 8, fraction_bits: 10 }
+  census = exhaust(formula.parse("({right}) * 2 / 2", right), Arithmetic { format })
+  expect census.differing == [2 * 1024, 0, 0]
+}
+
 test "a difference at a single input is found" {
   census = exhaust(formula.parse("x + 0", "x * 1"), Arithmetic { format: binary16 })
   expect census.differing == [0, 1, 0]
