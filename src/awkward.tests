@@ -33,3 +33,19 @@ pub fn any_formula(depth: Int, input_count: Int, edit rng: random.Rng) -> Text {
     else => "({a} {["*", "/"][rng.below(2)]} {b})"
   }
 }
+
+// Returns a formula in x and y with long runs of one operation, which go far outside any range.
+pub fn long_formula(edit rng: random.Rng) -> Text {
+  var text = any_formula(rng.below(2), 2, edit rng)
+  for _ in 0..5 {
+    symbol = ["+", "-", "*", "*", "/", "/"][rng.below(6)]
+    other = any_formula(rng.below(2), 2, edit rng)
+    text = if rng.chance(0.5) {
+      "({text}{" {symbol} {other}".repeat(rng.between(1, 16))})"
+    } else {
+      "({other} {symbol} {text})"
+    }
+  }
+
+  text
+}

@@ -5,8 +5,10 @@ import ./arithmetic { Operation }
 // or both ends of the range, and its loops can then leave out the steps for that end.
 pub data Bounds {
   // These limit the magnitudes of the finite values. If the first isn't 0, those all have one sign.
-  least: F64 = 0.0,
-  most: F64 = F64.infinity(),
+  // Neither may be NaN, which would pass for being far from both ends. So the first has to be
+  // finite too, since it may be multiplied by 0.
+  least: F64 where 0.0 <= it < F64.infinity() = 0.0,
+  most: F64 where it >= 0.0 = F64.infinity(),
   may_be_special: Bool = true,
   is_all_nan: Bool = false,
 }

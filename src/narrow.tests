@@ -1,9 +1,9 @@
 import random
 import ./arithmetic { Arithmetic }
-import ./awkward { any_formula, awkward_value }
+import ./awkward { any_formula, awkward_value, long_formula }
 import ./carrier { Carrier }
 import ./format { binary16, binary32 }
-import ./formula { Inputs }
+import ./formula { Inputs, Rewrite }
 import ./trials
 
 test "every operation is right on every input of the tiniest formats" {
@@ -134,9 +134,12 @@ test "bounds hold for every row that's filled, loaded or counted" {
   }
 }
 
-fn expect_true_steps<T: Carrier + Float + Ordered>(wanted: Format, edit rng: random.Rng) {
+fn expect_true_steps<T: Carrier + Float + Ordered>(
+  wanted: Format,
+  rewrite: Rewrite,
+  edit rng: random.Rng,
+) {
   format = carried<T>(wanted)
-  rewrite = formula.parse(any_formula(4, 3, edit rng), any_formula(3, 1, edit rng))
   size = min(group_size << rng.below(3), 1 << format.width())
   for _ in 0..4 {
     first = trials.any_row(format, size, edit rng)
@@ -155,6 +158,17 @@ fn expect_true_steps<T: Carrier + Float + Ordered>(wanted: Format, edit rng: ran
 test "every step of any formula has the right results and bounds" (other: Format, seed: u32) {
   var rng = random.new(seed)
   format = [other, Format { ..other, fraction_bits: 6 }][rng.below(2)]
-  expect_true_steps<F32>(format, edit rng)
-  expect_true_steps<F64>(format, edit rng)
+  rewrite = formula.parse(any_formula(4, 3, edit rng), any_formula(3, 1, edit rng))
+  expect_true_steps<F32>(format, rewrite, edit rng)
+  expect_true_steps<F64>(format, rewrite, edit rng)
+}
+
+// Each carrier takes as much of binary64 as it can.
+test "every step of a long formula has the right results and bounds" (seed: u32) {
+  var rng = random.new(seed)
+  for _ in 0..4 {
+    rewrite = formula.parse(long_formula(edit rng), "x")
+    expect_true_steps<F32>(binary64, rewrite, edit rng)
+    expect_true_steps<F64>(binary64, rewrite, edit rng)
+  }
 }
