@@ -391,7 +391,8 @@ simd fn apply<T: Carrier + Float + Ordered>(
 
   out.marks.settle(a.marks, b.marks, c.marks)
   out.bounds = Bounds {
-    least: if ends.bottom { 0.0 } else { least },
+    // Where every lane has overflowed, any lower bound is true, and it mustn't go on growing.
+    least: if ends.bottom { 0.0 } else { min(least, overflow_limit) },
     most: most.clamp(min_normal, overflow_limit),
     may_be_special: ends.top and out.marks.has_special(groups),
     is_all_nan: ends.top and out.marks.is_all_nan(groups),
