@@ -34,6 +34,14 @@ test "a difference that no tiny format has is still found at full width" {
   expect verdicts(left, "x + 0", binary32) == [:differs, :none_found, :differs]
 }
 
+// The one draw differs in its flags alone. It's then simplified to inputs whose values differ too.
+test "a difference that one kind's example shows is reported under its own kind too" {
+  settings = Settings { formats: [binary64], exhaust_bits: 24, draws: 1 }
+  finding = check(formula.parse("x * y", "x"), settings)[0]
+  expect finding.examples.any(example => Kind.value.separates(binary64, example.outcomes))
+  expect finding.verdict(:value) == :differs
+}
+
 // The truth is known here, because the format can also be exhausted.
 test "a hunt finds every kind of difference that there is, and nearly the simplest example" {
   set_time_limit(120s)
