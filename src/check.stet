@@ -2,7 +2,7 @@
 import ./arithmetic { Arithmetic }
 import ./difference { Counterexample, Kind }
 import ./draws { Seed }
-import ./finding { Coverage, Finding }
+import ./finding { Coverage, Finding, hides_nothing }
 import ./format { Format, bfloat16, binary16, binary32, binary64 }
 import ./formula { Rewrite }
 import ./hunt { Hunter }
@@ -36,6 +36,7 @@ pub data Settings {
 // Returns a finding for each of the settings' formats, narrowest first.
 pub fn check(rewrite: Rewrite, settings: Settings) -> List<Finding> {
   claim every finding in result { finding.is_of(rewrite, settings.rounding) }
+  claim every finding in result { hides_nothing(finding.format, finding.examples) }
 
   var findings = List<Finding>(), seeds = List<Seed>()
   var hunter = Hunter.new(rewrite, settings.draws)
@@ -96,6 +97,7 @@ fn simplest_examples(
   candidates: [Candidate],
 ) -> List<Counterexample> {
   claim every example in result { example.is_of(rewrite, arithmetic) }
+  claim hides_nothing(arithmetic.format, result)
 
   var examples = List<Counterexample>()
   for kind in Kind.all {

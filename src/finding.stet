@@ -5,6 +5,7 @@ import ./format { Format }
 import ./formula { Inputs, Rewrite }
 import ./rounding { Rounding }
 import ./rows { suits_tables }
+import ./simplicity { total_cost }
 import ./sweep { Census, Question }
 
 pub type Coverage = every_input(Census) | sample(draws: Size)
@@ -17,6 +18,19 @@ pub spec fn Finding.is_of(self, rewrite: Rewrite, rounding: Rounding) -> Bool {
   arithmetic = Arithmetic { format: @format, rounding }
   (if @coverage is :every_input(census) { census.is_of(rewrite, arithmetic) } else { true })
     and every example in @examples { example.is_of(rewrite, arithmetic) }
+}
+
+// Says that whatever kind of difference an example shows, that kind has one that's no less simple.
+pub spec fn hides_nothing(format: Format, examples: [Counterexample]) -> Bool {
+  every example in examples {
+    every kind: Kind {
+      if kind.separates(format, example.outcomes) {
+        any own in examples {
+          own.kind == kind and total_cost(format, own.inputs) <= total_cost(format, example.inputs)
+        }
+      }
+    }
+  }
 }
 
 pub type Verdict = same | differs | none_found
