@@ -32,6 +32,8 @@
 - The simplest inputs have the fewest digits when they're written out in binary with no exponent.
   Ties go to fewer set bits, then whole numbers, then fewer minus signs. Infinities come after all
   finite values, then quiet NaNs, then signaling ones.
+- Inputs that a search keeps count for every kind of difference that they show, so the same inputs
+  can be printed under two kinds.
 - Without `--format`, the formats are e2m1, e3m2, e3m4, e4m3, e5m2, e5m6, binary16, bfloat16,
   binary32 and binary64. Each kind of difference then gets an example in the narrowest format that
   has one, and in the two widest.

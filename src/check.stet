@@ -4,10 +4,11 @@ import ./difference { Counterexample, Kind }
 import ./draws { Seed }
 import ./finding { Coverage, Finding, hides_nothing }
 import ./format { Format, bfloat16, binary16, binary32, binary64 }
-import ./formula { Rewrite }
+import ./formula { Inputs, Rewrite }
 import ./hunt { Hunter }
 import ./rounding { Rounding }
 import ./shrink
+import ./simplicity { total_cost }
 import ./sweep { InputBits }
 import ./tally { Candidate }
 
@@ -91,21 +92,65 @@ fn search(
   (:sample(settings.draws), found + shrink.shrink_all(rewrite, arithmetic, found))
 }
 
+// A candidate was proposed for one kind of difference, but it counts for each kind that it shows.
 fn simplest_examples(
   rewrite: Rewrite,
   arithmetic: Arithmetic,
   candidates: [Candidate],
 ) -> List<Counterexample> {
+  spec format = arithmetic.format
   claim every example in result { example.is_of(rewrite, arithmetic) }
-  claim hides_nothing(arithmetic.format, result)
+  claim hides_nothing(format, result)
 
+  found =
+    candidates.map(candidate => confirmed(rewrite, arithmetic, candidate.kind, candidate.inputs))
   var examples = List<Counterexample>()
-  for kind in Kind.all {
-    of_kind = candidates.filter(candidate => candidate.kind == kind)
-    simplest = of_kind.min_by(candidate => candidate.cost) else continue
-    example = difference.confirm(rewrite, arithmetic, kind, simplest.inputs)
-    examples.push(example else panic("a search's candidate shows no difference"))
+  for done, kind in Kind.all {
+    invariant every example in examples {
+      example.is_of(rewrite, arithmetic) and any other in found {
+        other.inputs == example.inputs and other.outcomes == example.outcomes
+      }
+    }
+
+    invariant every other in found {
+      every shown: Kind {
+        if Int(shown) < done and shown.separates(format, other.outcomes) {
+          any own in examples {
+            own.kind == shown and total_cost(format, own.inputs) <= total_cost(format, other.inputs)
+          }
+        }
+      }
+    }
+
+    simplest = simplest_showing(kind, arithmetic.format, found) else continue
+    examples.push(confirmed(rewrite, arithmetic, kind, simplest.inputs))
   }
 
   examples
+}
+
+// A tie goes to one that was proposed for this kind, and then to the first.
+fn simplest_showing(kind: Kind, format: Format, found: [Counterexample]) -> Counterexample? {
+  claim if result is some(simplest) { found.has(simplest) }
+  claim every other in found {
+    if kind.separates(format, other.outcomes) {
+      result is some(simplest)
+        and total_cost(format, simplest.inputs) <= total_cost(format, other.inputs)
+    }
+  }
+
+  showing = found.filter(example => kind.separates(format, example.outcomes))
+  showing.min_by(example => (total_cost(format, example.inputs), example.kind != kind))
+}
+
+fn confirmed(
+  rewrite: Rewrite,
+  arithmetic: Arithmetic,
+  kind: Kind,
+  inputs: Inputs,
+) -> Counterexample {
+  claim result.kind == kind and result.inputs == inputs and result.is_of(rewrite, arithmetic)
+
+  difference.confirm(rewrite, arithmetic, kind, inputs)
+    else panic("a search's candidate shows no difference")
 }
