@@ -72,6 +72,8 @@ and end before the report is worded. They're about runs that finish, and don't r
   are NaNs. "Sign of zero" is +0 against -0 and nothing else. Flags are compared by themselves.
 - If a format's example of one kind shows another kind too, that kind also has an example there,
   which is no less simple.
+- The formats with results are just those that you asked for. Each is swept if its inputs fit within
+  `--exhaust`, and sampled otherwise.
 - A sweep counts every input of its format once, with none left out. So if each row marks the right
   inputs as differing, the counts are the true ones, and "same" means that no input differs. A
   format that's only sampled is never called "same".

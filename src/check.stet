@@ -39,9 +39,24 @@ pub fn check(rewrite: Rewrite, settings: Settings) -> List<Finding> {
   claim every finding in result { finding.is_of(rewrite, settings.rounding) }
   claim every finding in result { hides_nothing(finding.format, finding.examples) }
 
+  // No format that was asked for is left out, and no other can decide the exit code.
+  claim every format in settings.formats { result.any(finding => finding.format == format) }
+  claim every finding in result { settings.formats.has(finding.format) }
+
+  // A format isn't merely sampled if it's small enough to exhaust.
+  claim every finding in result {
+    (finding.coverage is :every_input(_))
+      == (rewrite.input_names.size * finding.format.width() <= settings.exhaust_bits)
+  }
+
   var findings = List<Finding>(), seeds = List<Seed>()
   var hunter = Hunter.new(rewrite, settings.draws)
-  for format in formats_to_search(rewrite, settings) {
+  formats = formats_to_search(rewrite, settings)
+  for done, format in formats {
+    invariant every earlier in formats[..done] {
+      if settings.formats.has(earlier) { findings.any(finding => finding.format == earlier) }
+    }
+
     arithmetic = Arithmetic { format, rounding: settings.rounding }
     (coverage, candidates) = search(rewrite, arithmetic, settings, seeds, edit hunter)
     for candidate in candidates {
@@ -63,6 +78,8 @@ fn Settings.can_exhaust(self, rewrite: Rewrite, format: Format) -> Bool {
 
 // A format that's too large to exhaust needs the usual formats below it, to supply its seeds.
 fn formats_to_search(rewrite: Rewrite, settings: Settings) -> List<Format> {
+  claim every format in settings.formats { result.has(format) }
+
   large = settings.formats.filter(format => not settings.can_exhaust(rewrite, format))
   sources = usual_formats.filter(source => large.any(format => source.fits_in(format)))
   var formats =
@@ -83,6 +100,8 @@ fn search(
       and census.is_of(rewrite, arithmetic)
   }
 
+  claim (result.0 is :every_input(_)) == settings.can_exhaust(rewrite, arithmetic.format)
+
   if settings.can_exhaust(rewrite, arithmetic.format) {
     census = sweep.exhaust(rewrite, arithmetic)
     return (:every_input(census), census.candidates)
@@ -101,6 +120,7 @@ fn simplest_examples(
   spec format = arithmetic.format
   claim every example in result { example.is_of(rewrite, arithmetic) }
   claim hides_nothing(format, result)
+  claim every candidate in candidates { result.any(example => example.kind == candidate.kind) }
 
   found =
     candidates.map(candidate => confirmed(rewrite, arithmetic, candidate.kind, candidate.inputs))
