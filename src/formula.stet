@@ -18,6 +18,11 @@ pub type Step =
   | constant(text: Text, value: Constant)
   | apply(operation: Operation, operands: [Size; 3])
 
+// A sweep only varies the inputs that have names, so any other would stay 0 and never be tried.
+pub spec fn Step.is_named(self, input_count: Int) -> Bool {
+  if self is :input(index) { index < input_count } else { true }
+}
+
 pub spec fn Step.repeats_last(self) -> Bool {
   if self is :apply(operation, [_, b, c]) { operation.arity == 3 or b == c } else { true }
 }
@@ -30,7 +35,7 @@ pub type Rewrite {
   pub readonly right: Size,
 }
   claim @input_names.size <= max_inputs
-  claim every step in @steps { step.repeats_last() }
+  claim every step in @steps { step.repeats_last() and step.is_named(@input_names.size) }
 
 pub data Outcomes { left: Outcome, right: Outcome }
 
@@ -129,7 +134,7 @@ table function_named(name: Str) -> Operation? {
 // Each method reads one rule of C's grammar, and returns the step that computes it.
 type Parser { input_names: List<Text> = [], steps: List<Step> = [] }
   claim @input_names.size <= max_inputs
-  claim every step in @steps { step.repeats_last() }
+  claim every step in @steps { step.repeats_last() and step.is_named(@input_names.size) }
 
 fn Parser.formula(edit self, side: Side, text: Str) -> Size {
   var input = scan.new(text)
@@ -248,7 +253,7 @@ fn Parser.apply(edit self, operation: Operation, operands: [Size]) -> Size {
 }
 
 fn Parser.add(edit self, take step: Step) -> Size {
-  proved require step.repeats_last()
+  proved require step.repeats_last(), step.is_named(@input_names.size)
 
   if @steps.find(step) is some(position) { return position }
   @steps.push(step)
