@@ -172,3 +172,23 @@ test "every step of a long formula has the right results and bounds" (seed: u32)
     expect_true_steps<F64>(binary64, rewrite, edit rng)
   }
 }
+
+// A carrier is meant never to overflow or underflow itself. This is where it comes nearest to that.
+fn expect_true_extremes<T: Carrier + Float + Ordered>() {
+  format = T.widest
+  rewrite = formula.parse("x / y + y / x + x * y", "fma(x, y, z) - sqrt(x) + (x - y)")
+  ends: List<Bits> = [1, group_size, format.min_normal(), format.max_finite()]
+  for x in ends {
+    for y in ends {
+      for z in ends + ends.map(end => end | format.sign_bit()) {
+        first = [x.round_down(group_size), y, z]
+        _ = trials.checked_steps(Narrow.new<T>(format), Arithmetic { format }, rewrite, first, 1)
+      }
+    }
+  }
+}
+
+test "a carrier has the range for the largest and smallest values of its widest format" {
+  expect_true_extremes<F32>()
+  expect_true_extremes<F64>()
+}
