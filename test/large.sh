@@ -17,3 +17,10 @@ code=0
 "$PROGRAM" "$long" 'x + 2000' --format binary64 --draws 1000 > out || code=$?
 [ "$code" = 1 ]
 grep -qx 'Different value in binary64:' out
+
+# None of a million draws differs in its flags, but one does once it has been simplified.
+code=0
+"$PROGRAM" '((2 * x + 3) * x + 5) * x + 7' 'fma(fma(fma(2, x, 3), x, 5), x, 7)' \
+  --format binary64 > out || code=$?
+[ "$code" = 1 ]
+grep -qx 'Different flags in binary64:' out
