@@ -12,6 +12,9 @@
 - **Whose flags, where IEEE 754 allows a choice?** These are x86's: a result is tiny if it's still
   below the normal range after rounding, and `fma(0, inf, nan)` with a quiet NaN raises nothing.
   Arm differs on both.
+- **Should text that means something else in C be refused?** `INFINITY`, `M_PI`, `FLT_MAX` and the
+  report's own `snan` are read as inputs, and `--x` as two negations. The alternative is to refuse
+  them, or to read the names as constants.
 
 ## Rules that must always hold
 1. Every counterexample that I'm shown really gives different results in the format named.
@@ -24,9 +27,11 @@
 
 ## Other rules
 - The inputs of a format are all of its bit patterns, including signaling NaNs, which print as
-  `snan`. So `x * 1` differs from `x` in its flags. A format with one fraction bit has none.
+  `snan`. So `x * 1` differs from `x` in its flags. A format with one fraction bit has none. A NaN's
+  payload only shows in its bits.
 - A formula's flags are all those that any of its operations raises. Negation and `abs` raise none.
 - Every number is a float, so `1/2` is 0.5 and `010` is ten. Suffixes such as `f` are refused.
+  `inf` and `nan` can be in either case.
 - A constant is rounded once, to nearest, whatever `--rounding` says, and raises no flags. An
   operation on constants, such as `1 / 3`, is run like any other, and does raise them.
 - The simplest inputs have the fewest digits when they're written out in binary with no exponent.
@@ -40,5 +45,5 @@
 - With `--format`, each format named gets its examples, and only those formats decide the exit code.
   The narrower default formats are still searched for patterns to stretch.
 - The same command always prints the same report. Draws can repeat an input.
-- `--exhaust` is at most 59, a formula nests at most 1,000 deep, and a constant's exponent has to
-  fit in 32 bits.
+- `--exhaust` is at most 59, a formula's parentheses, calls and signs nest at most 999 deep, and a
+  constant's exponent has to fit in 32 bits.

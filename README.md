@@ -36,11 +36,13 @@ On four cores with AVX-512, the first two take a fraction of a second, and the l
 
 Each number is given in decimal, as a hex float and as its bits. The exit code is 0 if no difference
 was found, 1 if one was, 2 for a mistake on the command line, and 3 if the report couldn't be written.
+A closed pipe, as with `| head`, ends it quietly with 141.
 
 ## Formulas and options
 A formula is written as in C, with `+ - * /`, parentheses, `abs(a)` or `fabs(a)`, `sqrt(a)`,
 `fma(a, b, c)`, and numbers such as `3`, `0.1`, `1e-9`, `0x1p-53`, `inf` and `nan`. Any other name is
-an input, and the two formulas can have three between them.
+an input, even `M_PI` or `INFINITY`, and the two formulas can have three between them. If a formula
+looks like an option, as `-h` does, put `--` between the options and the formulas.
 
 | Option | What it does |
 |-|-|
@@ -71,7 +73,7 @@ and end before the report is worded. They're about runs that finish, and don't r
 - Two results with different bits count as exactly one of "value" and "sign of zero", unless both
   are NaNs. "Sign of zero" is +0 against -0 and nothing else. Flags are compared by themselves.
 - If a format's example of one kind shows another kind too, that kind also has an example there,
-  which is no less simple.
+  which is no less simple. That the measure of simplicity is the one in NOTES.md is only tested.
 - The formats with results are just those that you asked for. Each is swept if its inputs fit within
   `--exhaust`, and sampled otherwise.
 - A sweep counts every input of its format once, with none left out. So if each row marks the right
@@ -92,6 +94,7 @@ and end before the report is worded. They're about runs that finish, and don't r
 
 **Checked on every run,** which stops with exit code 101 if a check fails
 - Each counterexample that a search proposes for the report is run again in the plain arithmetic.
+- No bound on a row's magnitudes is a NaN.
 - A sweep runs a few inputs again in the plain arithmetic: one from each of its first rows, and then
   about one for every 500 rows. That catches a common fault, but not a rare one.
 - A sweep has counted as many cases as the format has, and a difference that it counted has an
@@ -108,8 +111,10 @@ and end before the report is worded. They're about runs that finish, and don't r
   bfloat16 and binary32.
 - The draws, stretching and simplifying, and a sweep's choice of the simplest example, against
   versions that take one input at a time.
-- Reading options, formulas and constants, and printing the report and its numbers. test/hardware.py
-  compiles the binary32 and binary64 counterexamples of 13 rewrites as C, and checks their bits and
-  flags on the processor.
+- Reading options, formulas and constants, printing the report and its numbers, and the exit code.
+  test/hardware.py compiles the binary32 and binary64 counterexamples of 13 rewrites as C, and checks
+  their bits and flags on the processor.
 
-In a format that isn't exhausted, the search can miss a rare difference or a simpler example.
+In a format that isn't exhausted, the search can miss a rare difference or a simpler example. When
+rounding down, `x + x + x + x + x` and `5 * x` differ in their flags at `0x1.999999999999ap+1021`. The
+search finds that input's counterpart in binary32, but says "none found" for binary64's flags.
