@@ -75,8 +75,6 @@ pub fn Constant.in_format(self, format: Format) -> Outcome {
   claim ieee.answer(format, :nearest, @number()).matches(result)
   claim ieee.is_pattern(format, result.bits)
 
-  proof { arithmetic.landmarks(format) }
-
   match self {
     :zero => Outcome { bits: 0 }
     :ordinary(number) => round(format, :nearest, 0, number)

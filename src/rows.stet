@@ -385,9 +385,6 @@ inline fn Machine.run_step<C: Calculator>(
   } else {
     @calculator.count_up(first[0], groups, edit @rows[place])
     prove if is_valid { step is :input(0) }
-    prove if is_valid {
-      has_results(@calculator, @rows[place], plan, position, first, groups)
-    }
   }
 
   @holders[place] = position

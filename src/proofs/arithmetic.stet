@@ -88,7 +88,6 @@ proof fn scaled_terms_add_alike(arithmetic: Arithmetic, long: Number, short: Num
   prove long.in_units(low) == short.in_units(low)
   total = short.in_units(high) + y.in_units(high)
   prove long.in_units(low) + y.in_units(low) == total * (1 << (high - low))
-  sticky.keeps_sign(total, 1 << (high - low))
   answers_alike(arithmetic, ieee.sum(short, y, rounding), ieee.sum(long, y, rounding))
 }
 
@@ -124,6 +123,8 @@ proof fn cut_term_adds_alike(arithmetic: Arithmetic, upper: Number, lower: Numbe
     long = upper.significand * unit + if is_difference { -y.significand } else { y.significand }
     prove stands_for(short, long, unit)
     sticky.products_grow(1, short, unit)
+
+    // So `short` stands for the exact sum.
     prove ieee.sum(upper, y, rounding) == finite(upper.is_negative, long, y.exponent)
     answers_alike(arithmetic, ieee.sum(upper, lower, rounding), ieee.sum(upper, y, rounding))
   }
@@ -345,7 +346,6 @@ proof fn root_has_enough_bits(arithmetic: Arithmetic, a: Number, head: Scaled, r
     == ieee.answer(arithmetic.format, arithmetic.rounding, short)
 
   (up, odd) = (a.exponent - head.exponent, Int(a.exponent % 2 != 0))
-  sticky.products_grow(1, a.significand, 1 << up)
   places = (208 + odd - up) / 2
   prove 2 * places + up == 208 + odd
   shift_of_sum(up, 2 * places)
@@ -643,14 +643,5 @@ proof fn result_fits(arithmetic: Arithmetic, operation: Operation, a: Bits, b: B
 
   (x, y, z) = (decode(format, a), decode(format, b), decode(format, c))
   operand(format, c)
-  unfold ieee.apply(format, rounding, operation, a, b, c)
   if operation == :sqrt { answer_fits(format, rounding, ieee.root(x)) }
-  if operation == :add { answer_fits(format, rounding, ieee.sum(x, y, rounding)) }
-  if operation == :subtract {
-    answer_fits(
-      format,
-      rounding,
-      ieee.sum(x, Number { ..y, is_negative: not y.is_negative }, rounding),
-    )
-  }
 }

@@ -36,7 +36,6 @@ proof fn same_top_place(short: Int, n: Int, cut: Int) {
 
   top = top_place(short)
   same_side(short, n, 1 << cut, 1 << top)
-  shift_of_sum(top, cut)
 }
 
 proof fn same_rest(short: Int, n: Int, unit: Int, half: Int) {
@@ -72,8 +71,6 @@ pub proof fn same_whole(
     == to_whole(short, places, is_negative, rounding)
   claim is_whole(n, places + cut) == is_whole(short, places)
 
-  unfold to_whole(short, places, is_negative, rounding)
-  unfold is_whole(short, places)
   if places > 0 {
     same_rest(short, n, 1 << cut, 1 << (places - 1))
   } else if places + cut > 0 {
