@@ -92,3 +92,70 @@ test "a format that's only sampled is never said to agree" with scenarios {
     expect run_command("'x * 2' 'x + x' --format binary64 --draws 2000") == CommandResult { stdout }
   })
 }
+
+test "a difference at a power of two is found in binary64" with scenarios {
+  stdout = """
+    Rounding to nearest, ties to even. Any two NaNs count as the same result.
+
+    format    inputs tried               value    sign of zero  flags
+    binary64  1,000,000 draws from 2^64  differs  none found    differs
+
+    "none found" isn't agreement: only some of that format's inputs were tried.
+
+    Different value in binary64:
+      x              1.4044477616111843e+306  0x1p+1017     0x7f80000000000000
+      left formula   inf                      inf           0x7ff0000000000000  overflow, inexact
+      right formula  1.783648657246204e+308   0x1.fcp+1023  0x7fefc00000000000  no flags
+
+    Different flags in binary64:
+      x              1.4044477616111843e+306  0x1p+1017     0x7f80000000000000
+      left formula   inf                      inf           0x7ff0000000000000  overflow, inexact
+      right formula  1.783648657246204e+308   0x1.fcp+1023  0x7fefc00000000000  no flags
+
+    """
+  with_tool(() => {
+    expect run_command("'x*128 - x' 'fma(x, 128, -x)' --format binary64")
+      == CommandResult { exit_code: 1, stdout }
+  })
+}
+
+test "short values are tried however few the draws are" with scenarios {
+  stdout = """
+    Rounding to nearest, ties to even. Any two NaNs count as the same result.
+
+    format    inputs tried       value    sign of zero  flags
+    binary32  2 draws from 2^32  differs  none found    differs
+
+    "none found" isn't agreement: only some of that format's inputs were tried.
+
+    Different value in binary32:
+      x              8.930750596679904e+35   0x1.58p+119    0x7b2c0000
+      left formula   inf                     inf            0x7f800000  overflow, inexact
+      right formula  3.4026159773350432e+38  0x1.fff8p+127  0x7f7ffc00  no flags
+
+    Different flags in binary32:
+      x              8.930750596679904e+35   0x1.58p+119    0x7b2c0000
+      left formula   inf                     inf            0x7f800000  overflow, inexact
+      right formula  3.4026159773350432e+38  0x1.fff8p+127  0x7f7ffc00  no flags
+
+    """
+  with_tool(() => {
+    expect run_command("'3*x*128 - 3*x' 'fma(3*x, 128, -3*x)' --format binary32 --draws 2")
+      == CommandResult { exit_code: 1, stdout }
+  })
+}
+
+test "short values aren't counted as draws, and don't make a sample agree" with scenarios {
+  stdout = """
+    Rounding to nearest, ties to even. Any two NaNs count as the same result.
+
+    format    inputs tried               value       sign of zero  flags
+    binary32  1,000,000 draws from 2^32  none found  none found    none found
+
+    "none found" isn't agreement: only some of that format's inputs were tried.
+
+    """
+  with_tool(() => {
+    expect run_command("'x + x + x' '3 * x' --format binary32") == CommandResult { stdout }
+  })
+}
