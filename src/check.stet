@@ -7,6 +7,7 @@ import ./format { Format, bfloat16, binary16, binary32, binary64 }
 import ./formula { Inputs, Rewrite }
 import ./hunt { Hunter }
 import ./rounding { Rounding }
+import ./short
 import ./shrink
 import ./simplicity { total_cost }
 import ./sweep { InputBits }
@@ -47,6 +48,14 @@ pub fn check(rewrite: Rewrite, settings: Settings) -> List<Finding> {
   claim every finding in result {
     (finding.coverage is :every_input(_))
       == (rewrite.input_names.size * finding.format.width() <= settings.exhaust_bits)
+  }
+
+  // With one input, a sample misses nothing that a short value shows, however few its draws.
+  claim every finding in result {
+    if rewrite.input_names.size == 1 and finding.coverage is :sample(_) {
+      arithmetic = Arithmetic { format: finding.format, rounding: settings.rounding }
+      short.misses_none(rewrite, arithmetic, finding.examples)
+    }
   }
 
   var findings = List<Finding>(), seeds = List<Seed>()

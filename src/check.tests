@@ -1,5 +1,10 @@
+import random
+import ./awkward { any_formula }
 import ./finding { Verdict }
+import ./format { Bits, FractionBits, Scaled }
 import ./formula
+import ./numeral
+import ./rounding { round }
 import ./simplicity
 
 const e3m2 = Format { exponent_bits: 3, fraction_bits: 2 }
@@ -60,5 +65,62 @@ test "a hunt finds every kind of difference that there is, and nearly the simple
   for i, example in found {
     lowest = simplicity.total_cost(format, truth[i].inputs)
     expect lowest <= simplicity.total_cost(format, example.inputs) <= lowest + lowest / 4
+  }
+}
+
+// Returns whole * 2^exponent, if the format holds it exactly.
+fn held_value(format: Format, sign: Bits, whole: u8, exponent: Int) -> Bits? {
+  if whole == 0 { return sign }
+  rounded = round(format, :zero, sign, Scaled { significand: whole, exponent })
+  if rounded.flags == 0 { rounded.bits } else { none }
+}
+
+fn sample(rewrite: Rewrite, arithmetic: Arithmetic, draws: Size) -> Finding {
+  Arithmetic { format, rounding } = arithmetic
+  check(rewrite, Settings { formats: [format], rounding, exhaust_bits: 0, draws })[0]
+}
+
+// These formulas differ in the sign of zero at x, and nowhere else.
+test "any one short value is found, with no draws" (arithmetic: Arithmetic, whole: u8, seed: u32) {
+  set_time_limit(120s)
+  var rng = random.new(seed)
+  format = arithmetic.format
+  (lowest, highest) = (format.min_exponent() - format.fraction_bits, format.bias())
+  exponent =
+    [lowest, format.min_exponent() - 4, highest - 7, rng.between(lowest, highest)][rng.below(4)]
+  x = held_value(format, format.sign(rng.next()), whole, exponent) else return
+  text = numeral.hexadecimal(format, x)
+  finding = sample(formula.parse("x - {text}", "-({text} - x)"), arithmetic, 0)
+  expect finding.examples.map(example => (example.kind, example.inputs[0])) == [(:zero_sign, x)]
+  expect finding.verdict(:value) == :none_found
+}
+
+type FewExponentBits = Int where 2 <= it <= 6
+
+test "no short value shows a difference that has no example, or a less simple one" (
+  exponent_bits: FewExponentBits,
+  fraction_bits: FractionBits,
+  rounding: Rounding,
+  seed: u32,
+) {
+  set_time_limit(120s)
+  var rng = random.new(seed)
+  format = Format { exponent_bits, fraction_bits }
+  arithmetic = Arithmetic { format, rounding }
+  rewrite = formula.parse("x * {any_formula(2, 1, edit rng)}", any_formula(2, 1, edit rng))
+  examples = sample(rewrite, arithmetic, rng.below(20)).examples
+  for exponent in format.min_exponent() - fraction_bits..=format.bias() {
+    for whole in 0..=255 {
+      for sign in [0, format.sign_bit()] {
+        x = held_value(format, sign, u8(whole), exponent) else continue
+        outcomes = rewrite.evaluate(arithmetic, [x, 0, 0])
+        for kind in Kind.all {
+          if not kind.separates(format, outcomes) { continue }
+          expect examples.any(own => {
+            own.kind == kind and total_cost(format, own.inputs) <= total_cost(format, [x, 0, 0])
+          })
+        }
+      }
+    }
   }
 }
