@@ -24,6 +24,7 @@
 4. Each operation gives the result and the flags that IEEE 754 asks for, at every width.
 5. My formulas are run as I wrote them: nothing is regrouped, fused or folded.
 6. A number that's printed reads back as exactly the value that was used.
+7. With one input, no difference that a short value shows is ever reported as "none found".
 
 ## Other rules
 - The inputs of a format are all of its bit patterns, including signaling NaNs, which print as
@@ -39,6 +40,8 @@
   finite values, then quiet NaNs, then signaling ones.
 - Inputs that a search keeps count for every kind of difference that they show, so the same inputs
   can be printed under two kinds.
+- A short value only replaces the search's example if it's simpler. It isn't simplified further, or
+  stretched to wider formats.
 - Without `--format`, the formats are e2m1, e3m2, e3m4, e4m3, e5m2, e5m6, binary16, bfloat16,
   binary32 and binary64. Each kind of difference then gets an example in the narrowest format that
   has one, and in the two widest.

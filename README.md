@@ -55,10 +55,20 @@ Every format is laid out as in IEEE 754, so `e4m3` has infinities, unlike the ma
 of that name. Where a format can't hold one of your constants, its row says so, as in `(rounds 0.1)`,
 since that may be the only reason that the formulas differ there.
 
+## Short values
+A value is *short* if it's a whole number from 0 to 255 times a power of two, with either sign. Zeros
+and subnormals count. When the formulas have exactly one input between them, a format that isn't
+exhausted is also tried on every short value that it holds, in any rounding mode and whatever
+`--draws` says. If a short value shows a kind of difference, the table says "differs" for that kind,
+and its example is at least as simple as every short value that shows it.
+
+These tries aren't counted under "inputs tried", and never turn "none found" into "same". A
+difference that only shows at longer values, or with more inputs, can still be missed.
+
 ## How far to trust it
 The searches work on rows of up to 1,024 inputs at once. They either look each result up in a table,
 or compute it with vector instructions. A second, plain arithmetic takes one value at a time, in
-integers. It fills the tables, and runs the counterexamples that are printed.
+integers. It fills the tables, tries the short values, and runs the counterexamples that are printed.
 
 "IEEE 754" below means src/ieee.stet, which says in whole numbers of any size what each operation
 should give, with the choices that NOTES.md lists. The proofs begin once the formulas have been read,
@@ -76,6 +86,8 @@ and end before the report is worded. They're about runs that finish, and don't r
   which is no less simple. That the measure of simplicity is the one in NOTES.md is only tested.
 - The formats with results are just those that you asked for. Each is swept if its inputs fit within
   `--exhaust`, and sampled otherwise.
+- With one input, a sampled format has an example of each kind of difference that a short value shows
+  by IEEE 754, so its verdict is "differs". No short value that shows that kind is simpler.
 - A sweep counts every input of its format once, with none left out. So if each row marks the right
   inputs as differing, the counts are the true ones, and "same" means that no input differs. A
   format that's only sampled is never called "same".
@@ -111,6 +123,7 @@ and end before the report is worded. They're about runs that finish, and don't r
   bfloat16 and binary32.
 - The draws, stretching and simplifying, and a sweep's choice of the simplest example, against
   versions that take one input at a time.
+- That a short value only replaces an example if it's simpler.
 - Reading options, formulas and constants, printing the report and its numbers, and the exit code.
   test/hardware.py compiles the binary32 and binary64 counterexamples of 13 rewrites as C, and checks
   their bits and flags on the processor.

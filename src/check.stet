@@ -73,7 +73,7 @@ pub fn check(rewrite: Rewrite, settings: Settings) -> List<Finding> {
     }
 
     if settings.formats.has(format) {
-      examples = simplest_examples(rewrite, arithmetic, candidates)
+      examples = examples_to_report(rewrite, arithmetic, coverage, candidates)
       findings.push(Finding { format, coverage, examples })
     }
   }
@@ -120,19 +120,45 @@ fn search(
   (:sample(settings.draws), found + shrink.shrink_all(rewrite, arithmetic, found))
 }
 
-// A candidate was proposed for one kind of difference, but it counts for each kind that it shows.
-fn simplest_examples(
+// Short values only come in here, since as seeds they would change the draws of wider formats.
+fn examples_to_report(
   rewrite: Rewrite,
   arithmetic: Arithmetic,
+  coverage: Coverage,
   candidates: [Candidate],
 ) -> List<Counterexample> {
-  spec format = arithmetic.format
   claim every example in result { example.is_of(rewrite, arithmetic) }
-  claim hides_nothing(format, result)
+  claim hides_nothing(arithmetic.format, result)
   claim every candidate in candidates { result.any(example => example.kind == candidate.kind) }
+  claim if rewrite.input_names.size == 1 and coverage is :sample(_) {
+    short.misses_none(rewrite, arithmetic, result)
+  }
 
   found =
     candidates.map(candidate => confirmed(rewrite, arithmetic, candidate.kind, candidate.inputs))
+  examples = simplest_examples(rewrite, arithmetic, found)
+  if rewrite.input_names.size != 1 or coverage is :every_input(_) { return examples }
+
+  // The search's examples are chosen first, so that a short value has to be simpler to replace one.
+  simplest_examples(rewrite, arithmetic, examples + short.examples(rewrite, arithmetic))
+}
+
+// An example was found for one kind of difference, but it counts for each kind that it shows.
+fn simplest_examples(
+  rewrite: Rewrite,
+  arithmetic: Arithmetic,
+  found: [Counterexample],
+) -> List<Counterexample> {
+  spec format = arithmetic.format
+  proved require every other in found { other.is_of(rewrite, arithmetic) }
+  claim every example in result { example.is_of(rewrite, arithmetic) }
+  claim hides_nothing(format, result)
+  claim every other in found {
+    any own in result {
+      own.kind == other.kind and total_cost(format, own.inputs) <= total_cost(format, other.inputs)
+    }
+  }
+
   var examples = List<Counterexample>()
   for done, kind in Kind.all {
     invariant every example in examples {

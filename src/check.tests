@@ -68,6 +68,10 @@ test "a hunt finds every kind of difference that there is, and nearly the simple
   }
 }
 
+test "fusing a product by 1024 changes a value in binary32" {
+  expect verdicts("x*1024 - x", "fma(x, 1024, -x)", binary32) == [:differs, :none_found, :differs]
+}
+
 // Returns whole * 2^exponent, if the format holds it exactly.
 fn held_value(format: Format, sign: Bits, whole: u8, exponent: Int) -> Bits? {
   if whole == 0 { return sign }
@@ -80,7 +84,7 @@ fn sample(rewrite: Rewrite, arithmetic: Arithmetic, draws: Size) -> Finding {
   check(rewrite, Settings { formats: [format], rounding, exhaust_bits: 0, draws })[0]
 }
 
-// These formulas differ in the sign of zero at x, and nowhere else.
+// These formulas differ in the sign of zero at x alone. Rounding up or down parts their values too.
 test "any one short value is found, with no draws" (arithmetic: Arithmetic, whole: u8, seed: u32) {
   set_time_limit(120s)
   var rng = random.new(seed)
@@ -91,8 +95,11 @@ test "any one short value is found, with no draws" (arithmetic: Arithmetic, whol
   x = held_value(format, format.sign(rng.next()), whole, exponent) else return
   text = numeral.hexadecimal(format, x)
   finding = sample(formula.parse("x - {text}", "-({text} - x)"), arithmetic, 0)
-  expect finding.examples.map(example => (example.kind, example.inputs[0])) == [(:zero_sign, x)]
-  expect finding.verdict(:value) == :none_found
+  zero_signs = finding.examples.filter(example => example.kind == :zero_sign)
+  expect zero_signs.map(example => example.inputs[0]) == [x]
+  if arithmetic.rounding is :nearest | :zero {
+    expect Kind.all.map(kind => finding.verdict(kind)) == [:none_found, :differs, :none_found]
+  }
 }
 
 type FewExponentBits = Int where 2 <= it <= 6
@@ -123,4 +130,21 @@ test "no short value shows a difference that has no example, or a less simple on
       }
     }
   }
+}
+
+// The values and the flags differ at 5 and at 6, which are as simple as each other.
+test "a short value doesn't replace an example that's as simple, even one found for another kind" {
+  rewrite = formula.parse("abs(0 / ((x - 5) * (x - 6)))", "0")
+  arithmetic = Arithmetic { format: binary32 }
+  x = each(0x40a0_0000, 0x40c0_0000)
+  inputs: Inputs = [u64(x), 0, 0]
+  candidate = Candidate { kind: :flags, cost: total_cost(binary32, inputs), inputs }
+  examples = examples_to_report(rewrite, arithmetic, :sample(1), [candidate])
+  expect examples.map(example => (example.kind, example.inputs))
+    == [(:value, inputs), (:flags, inputs)]
+}
+
+test "short values aren't tried for two or three inputs" {
+  rewrite = formula.parse(each("x + y", "x + y + z"), "1")
+  expect sample(rewrite, Arithmetic { format: binary32 }, 0).examples.is_empty()
 }

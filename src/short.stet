@@ -1,30 +1,162 @@
-// Short values: a whole number from 0 to 255 times a power of two, with either sign.
+// Tries formulas with one input on every short value of a format. There are about half a million at
+// most, so this uses the plain arithmetic, which is proved.
+part proofs/short
+
+import parallel
 import ./arithmetic { Arithmetic }
 import ./difference { Counterexample, Kind, differs }
-import ./format { Bits, Format }
+import ./format { Bits, Format, reads_as_ieee }
 import ./formula { Rewrite }
 import ./ieee
 import ./simplicity { total_cost }
 
+// A short value is a whole number from 0 to 255 times a power of two, with either sign.
 pub spec fn is_short(format: Format, x: Bits) -> Bool {
   number = ieee.decode(format, x)
-  ieee.is_pattern(format, x)
-    and number.class == :finite
-    and any places in 0..64 {
-      number.significand % (1 << places) == 0 and number.significand / (1 << places) <= 255
-    }
+  ieee.is_pattern(format, x) and number.class == :finite and any places in 0..64 {
+    number.significand % (1 << places) == 0 and number.significand / (1 << places) <= 255
+  }
 }
 
-// Says that each kind of difference that a short value shows has an example that's no less simple.
-pub spec fn misses_none(rewrite: Rewrite, arithmetic: Arithmetic, examples: [Counterexample]) -> Bool {
-  format = arithmetic.format
+pub spec fn misses_none(
+  rewrite: Rewrite,
+  arithmetic: Arithmetic,
+  examples: [Counterexample],
+) -> Bool {
   every x: Bits {
     every kind: Kind {
-      if is_short(format, x) and differs(rewrite, arithmetic, kind, x, 0, 0) {
-        any own in examples {
-          own.kind == kind and total_cost(format, own.inputs) <= total_cost(format, [x, 0, 0])
-        }
+      if is_short(arithmetic.format, x) { covers(rewrite, arithmetic, examples, kind, x) }
+    }
+  }
+}
+
+// Says that if x shows this kind of difference, that kind has an example that's no less simple.
+spec fn covers(
+  rewrite: Rewrite,
+  arithmetic: Arithmetic,
+  examples: [Counterexample],
+  kind: Kind,
+  x: Bits,
+) -> Bool {
+  format = arithmetic.format
+  not differs(rewrite, arithmetic, kind, x, 0, 0) or any own in examples {
+    own.kind == kind and total_cost(format, own.inputs) <= total_cost(format, [x, 0, 0])
+  }
+}
+
+// Returns each binade's simplest example of each kind.
+pub fn examples(rewrite: Rewrite, arithmetic: Arithmetic) -> List<Counterexample> {
+  claim every example in result { example.is_of(rewrite, arithmetic) }
+  claim misses_none(rewrite, arithmetic, result)
+
+  format = arithmetic.format
+  found = parallel.filled_by(2 << format.exponent_bits, head => {
+    examples_in_binade(rewrite, arithmetic, u64(head))
+  })
+
+  joined = found.flat_map(own => own)
+  prove every x: Bits {
+    every kind: Kind {
+      if is_short(format, x) { covers(rewrite, arithmetic, joined, kind, x) }
+    }
+  } by {
+    prove x >> format.fraction_bits < 2 << format.exponent_bits or not is_short(format, x)
+    if is_short(format, x) {
+      prove covers(rewrite, arithmetic, found[Int(x >> format.fraction_bits)], kind, x)
+      prove every own in found[Int(x >> format.fraction_bits)] { joined.has(own) }
+    }
+  }
+
+  joined
+}
+
+// A binade's values have the same sign and exponent field. Those bits are its head.
+fn examples_in_binade(rewrite: Rewrite, arithmetic: Arithmetic, head: u64) -> List<Counterexample> {
+  proved require head < 2 << arithmetic.format.exponent_bits
+  claim every example in result { example.is_of(rewrite, arithmetic) }
+  claim every x: Bits {
+    every kind: Kind {
+      if is_short(arithmetic.format, x) and x >> arithmetic.format.fraction_bits == head {
+        covers(rewrite, arithmetic, result, kind, x)
       }
     }
   }
+
+  format = arithmetic.format
+  values = values_in_binade(format, head)
+  tried = values.map(x => (x, rewrite.evaluate(arithmetic, [x, 0, 0])))
+  prove every i in 0..values.size {
+    tried[i].0 == values[i] and tried[i].1 == rewrite.meanings(arithmetic, [values[i], 0, 0])
+  }
+
+  var examples = List<Counterexample>()
+  for done, kind in Kind.all {
+    invariant every example in examples { example.is_of(rewrite, arithmetic) }
+    invariant every x in values {
+      every earlier: Kind {
+        if Int(earlier) < done { covers(rewrite, arithmetic, examples, earlier, x) }
+      }
+    }
+
+    showing = tried.filter(((_, outcomes)) => kind.separates(format, outcomes))
+    (simplest, _) = showing.min_by(((x, _)) => total_cost(format, [x, 0, 0])) else continue
+    example = difference.confirm(rewrite, arithmetic, kind, [simplest, 0, 0])
+      else panic("the same input differed a moment ago")
+    examples.push(example)
+  }
+
+  examples
+}
+
+fn values_in_binade(format: Format, head: u64) -> List<Bits> {
+  proved require head < 2 << format.exponent_bits
+  claim every x in result { ieee.is_pattern(format, x) }
+  claim every x: Bits {
+    if is_short(format, x) and x >> format.fraction_bits == head { result.has(x) }
+  }
+
+  var values = List<Bits>(), x = head << format.fraction_bits
+  while x >> format.fraction_bits == head and format.is_finite(x) {
+    invariant every value in values { ieee.is_pattern(format, value) }
+    invariant every y: Bits {
+      if is_short(format, y) and y >> format.fraction_bits == head and y < x { values.has(y) }
+    }
+
+    invariant x >> format.fraction_bits >= head
+
+    values.push(x)
+    x = next_short(format, x)
+  }
+
+  prove every y: Bits {
+    if is_short(format, y) and y >> format.fraction_bits == head { y < x }
+  } by {
+    if is_short(format, y) { reads_as_ieee(format, y) }
+    finite_by_head(format, x, y)
+  }
+
+  values
+}
+
+// Adds one to the eighth bit from the top of the significand, and clears those below it.
+fn next_short(format: Format, x: Bits) -> Bits {
+  require format.is_finite(x)
+  claim result > x
+  claim every y: Bits {
+    if is_short(format, y) and y >> format.fraction_bits == x >> format.fraction_bits and y > x {
+      result <= y
+    }
+  } by {
+    if is_short(format, y) and y >> format.fraction_bits == x >> format.fraction_bits and y > x {
+      ends_in_zeros(format, y)
+      none_is_skipped(format, x, y)
+    }
+  }
+
+  (x | spare_bits(format, x)) + 1
+}
+
+// Returns a mask of the significand's bits that come after its first eight.
+fn spare_bits(format: Format, x: Bits) -> u64 {
+  (u64(1) << max(format.unpack(x).significand.bit_width() - 8, 0)) - 1
 }
