@@ -159,3 +159,58 @@ test "short values aren't counted as draws, and don't make a sample agree" with 
     expect run_command("'x + x + x' '3 * x' --format binary32") == CommandResult { stdout }
   })
 }
+
+test "C's macros and operators are refused like any other mistake" with scenarios {
+  (arguments, message) = each(
+    (
+      "'x * M_PI / M_PI' x",
+      "left formula, column 5: M_PI looks like a C macro: write its value as a number, or rename the input",
+    ),
+    (
+      "x 'x * FLT_MIN * 0x1p126'",
+      "right formula, column 5: FLT_MIN looks like a C macro: write its value as a number, or rename the input",
+    ),
+    (
+      "'x + sNaN' x",
+      "left formula, column 5: sNaN is how the report prints a signaling NaN: rename the input",
+    ),
+    (
+      "'x + y' 'x++ + y'",
+      "right formula, column 2: `++` changes a variable in C: for two signs, put a space between them",
+    ),
+    (
+      "-- --x x",
+      "left formula, column 1: `--` changes a variable in C: for two signs, put a space between them",
+    ),
+  )
+  stderr = "floatcheck: {message}\n"
+  with_tool(() => {
+    expect run_command(arguments) == CommandResult { exit_code: 2, stderr }
+  })
+}
+
+test "INFINITY means inf" with scenarios {
+  stdout = """
+    Rounding to nearest, ties to even. Any two NaNs count as the same result.
+
+    format  inputs tried  value  sign of zero  flags
+    e4m3    all 256       same   same          same
+
+    """
+  with_tool(() => {
+    expect run_command("'x + INFINITY' 'x + inf' --format e4m3") == CommandResult { stdout }
+  })
+}
+
+test "other names are still inputs, and signs that are apart or unlike still work" with scenarios {
+  stdout = """
+    Rounding to nearest, ties to even. Any two NaNs count as the same result.
+
+    format  inputs tried  value  sign of zero  flags
+    e2m1    all 256       same   same          same
+
+    """
+  with_tool(() => {
+    expect run_command("'m_x - -M' 'm_x +-(-M)' --format e2m1") == CommandResult { stdout }
+  })
+}
