@@ -24,7 +24,7 @@ pub fn any_formula(depth: Int, input_count: Int, edit rng: random.Rng) -> Text {
   a = any_formula(depth - 1, input_count, edit rng)
   b = any_formula(rng.below(depth), input_count, edit rng)
   match rng.below(10) {
-    0 => "-{a}"
+    0 => "- {a}"
     1 => "abs({a})"
     2 => "sqrt({a})"
     3 => "fma({a}, {b}, {any_formula(rng.below(depth), input_count, edit rng)})"

@@ -1,3 +1,4 @@
+import random
 import ./format { binary64 }
 import ./rounding { divide_by_zero, inexact }
 
@@ -44,7 +45,7 @@ fn Tree.source(self) -> Text {
     :y => "y"
     :z => "z"
     :tenth => "0.1"
-    :negate(a) => "-{a.source()}"
+    :negate(a) => "- {a.source()}"
     :sqrt(a) => "sqrt({a.source()})"
     :add(a, b) => "({a.source()} + {b.source()})"
     :subtract(a, b) => "({a.source()} - {b.source()})"
@@ -105,3 +106,70 @@ test complaint {
 expect complaint("(".repeat(100_000)).ends_with("nested too deeply")
 
 test "no text makes the parser panic" (text: Text) { expect complaint(text).size > 0 }
+
+// C takes the longest token that it can, so two like signs that touch are one operator.
+test "any run of signs is read as C reads it, or refused" {
+  // Each place comes with its values for an even and an odd number of minus signs.
+  (before, after, even, odd) = each(
+    ("", "x", 8.0, -8.0),
+    ("x", "y", 12.0, 4.0),
+    ("x*", "y", 32.0, -32.0),
+    ("(x)", "(y)", 12.0, 4.0),
+    ("fma(x,y,", "z)", 34.0, 30.0),
+    ("1e+1", ".5", 10.5, 9.5),
+  )
+  length = each(1..=5)
+  for choice in 0..3.pow(length) {
+    run = List.filled_by(length, i => ["+", "-", " "][choice / 3.pow(i) % 3]).join("")
+    text = "{before}{run}{after}"
+    if ["++", "--"].filter_map(pair => run.find_bytes(pair)).min() is some(at) {
+      expect complaint(text).starts_with("right {before.size + at + 1}: `{run[at..at + 2]}`")
+    } else if not run.is_blank() {
+      expect value_of(text) == if run.count("-") % 2 == 0 { even } else { odd }
+    }
+  }
+}
+
+test "a pair of like signs is refused wherever it's put" (tree: Tree, is_plus: Bool, place: u16) {
+  text = tree.source()
+  pair = if is_plus { "++" } else { "--" }
+  at = place % (text.size + 1)
+  expect complaint("{text[..at]} {pair}{text[at..]}").starts_with("right {at + 2}: `{pair}`")
+}
+
+fn in_any_case(word: Str, edit rng: random.Rng) -> Text {
+  var text = ""
+  for byte in word.bytes {
+    text.push_char(Char(if rng.chance(0.5) { byte.upper_ascii() } else { byte.lower_ascii() }))
+  }
+
+  text
+}
+
+test "any name is a constant, refused or an input, as README.md says" (seed: u32) {
+  var rng = random.new(seed)
+  prefixes = ["M_", "FLT_", "DBL_", "LDBL_", "HUGE_VAL"]
+  stem = (prefixes[..] + ["INFINITY", "SNAN", "M", "FLT", "HUGE_", "PI"])[rng.below(11)]
+  head = if rng.chance(0.2) { ["_", "a", "X"][rng.below(3)] } else { "" }
+  tail = if rng.chance(0.5) { ["F", "L", "PI", "MAX", "2_SQRTPI", "x"][rng.below(6)] } else { "" }
+  name = "{head}{if rng.chance(0.5) { in_any_case(stem, edit rng) } else { "{stem}" }}{tail}"
+  (before, after) = [("", ""), ("x * -", " + y"), ("fma(x, y,", ")")][rng.below(3)]
+  text = "{before}{name}{after}"
+
+  if name.upper_ascii() == "INFINITY" {
+    expect value_of(text) == value_of("{before}inf{after}")
+  } else if name.upper_ascii() == "SNAN" or prefixes.any(prefix => name.starts_with(prefix)) {
+    expect complaint(text).starts_with("right {before.size + 1}: {name} ")
+    expect complaint(text).ends_with("rename the input")
+  } else {
+    expect parse("x + y", text).input_names == ["x", "y", name]
+  }
+}
+
+test "nothing that the report prints as a value is read as an input" (x: F64, is_special: Bool) {
+  bits = if is_special { x.bits() | binary64.infinity() } else { x.bits() }
+  for text in [numeral.decimal(binary64, bits), numeral.hexadecimal(binary64, bits)] {
+    rewrite = parse(text, "0") catch _ { continue }
+    expect rewrite.input_names.is_empty()
+  }
+}
