@@ -12,9 +12,6 @@
 - **Whose flags, where IEEE 754 allows a choice?** These are x86's: a result is tiny if it's still
   below the normal range after rounding, and `fma(0, inf, nan)` with a quiet NaN raises nothing.
   Arm differs on both.
-- **Should text that means something else in C be refused?** `INFINITY`, `M_PI`, `FLT_MAX` and the
-  report's own `snan` are read as inputs, and `--x` as two negations. The alternative is to refuse
-  them, or to read the names as constants.
 
 ## Rules that must always hold
 1. Every counterexample that I'm shown really gives different results in the format named.
@@ -25,6 +22,8 @@
 5. My formulas are run as I wrote them: nothing is regrouped, fused or folded.
 6. A number that's printed reads back as exactly the value that was used.
 7. With one input, no difference that a short value shows is ever reported as "none found".
+8. The C names and operators that README.md lists are read as C reads them or refused, and never given
+   another meaning.
 
 ## Other rules
 - The inputs of a format are all of its bit patterns, including signaling NaNs, which print as
@@ -32,7 +31,8 @@
   payload only shows in its bits.
 - A formula's flags are all those that any of its operations raises. Negation and `abs` raise none.
 - Every number is a float, so `1/2` is 0.5 and `010` is ten. Suffixes such as `f` are refused.
-  `inf` and `nan` can be in either case.
+  `inf`, `infinity` and `nan` can be in any mix of cases.
+- A `++` or `--` is reported ahead of any other mistake in the same formula.
 - A constant is rounded once, to nearest, whatever `--rounding` says, and raises no flags. An
   operation on constants, such as `1 / 3`, is run like any other, and does raise them.
 - The simplest inputs have the fewest digits when they're written out in binary with no exponent.

@@ -40,9 +40,16 @@ A closed pipe, as with `| head`, ends it quietly with 141.
 
 ## Formulas and options
 A formula is written as in C, with `+ - * /`, parentheses, `abs(a)` or `fabs(a)`, `sqrt(a)`,
-`fma(a, b, c)`, and numbers such as `3`, `0.1`, `1e-9`, `0x1p-53`, `inf` and `nan`. Any other name is
-an input, even `M_PI` or `INFINITY`, and the two formulas can have three between them. If a formula
-looks like an option, as `-h` does, put `--` between the options and the formulas.
+`fma(a, b, c)`, and numbers such as `3`, `0.1`, `1e-9`, `0x1p-53`, `inf` or `INFINITY`, and `nan`.
+These are refused, since they would be misread:
+- `++` and `--`. Signs that are apart or unlike, as in `x - -y` and `x+-y`, are fine.
+- A name that begins with `M_`, `FLT_`, `DBL_`, `LDBL_` or `HUGE_VAL`, in capitals. Write its value as
+  a number, or rename the input.
+- The name `snan`, in any mix of cases, which the report prints as a value.
+
+Other macros aren't recognized. Any other name, such as `PI`, is an input, and the two formulas can
+have three between them. If a formula looks like an option, as `-h` does, put `--` between the options
+and the formulas.
 
 | Option | What it does |
 |-|-|

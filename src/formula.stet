@@ -131,6 +131,32 @@ table function_named(name: Str) -> Operation? {
   else            => none
 }
 
+// The macros of <math.h> and <float.h> that a formula is likeliest to have begin with these.
+const macro_prefixes: List<Text> = ["M_", "FLT_", "DBL_", "LDBL_", "HUGE_VAL"]
+
+// Says why a name can't be an input's, if it already stands for a value.
+fn objection_to(name: Str) -> Str? {
+  if macro_prefixes.any(prefix => name.starts_with(prefix)) {
+    return "looks like a C macro: write its value as a number, or rename the input"
+  }
+
+  if name.equals_no_case_ascii("snan") {
+    return "is how the report prints a signaling NaN: rename the input"
+  }
+
+  none
+}
+
+// This looks at the whole text, since signs are read in several places, and one at a time.
+fn refuse_doubled_signs(input: Scanner) {
+  at = ["++", "--"].filter_map(pair => input.text.find_bytes(pair)).min() else return
+  pair = input.text[at..at + 2]
+  fail input.error_at(
+    at,
+    "`{pair}` changes a variable in C: for two signs, put a space between them",
+  )
+}
+
 // Each method reads one rule of C's grammar, and returns the step that computes it.
 type Parser { input_names: List<Text> = [], steps: List<Step> = [] }
   claim @input_names.size <= max_inputs
@@ -139,6 +165,7 @@ type Parser { input_names: List<Text> = [], steps: List<Step> = [] }
 fn Parser.formula(edit self, side: Side, text: Str) -> Size {
   var input = scan.new(text)
   {
+    refuse_doubled_signs(input)
     root = @sum(edit input)
     if input.skip_to_token() is not none { fail input.error("expected +, -, * or /") }
     root
@@ -146,7 +173,7 @@ fn Parser.formula(edit self, side: Side, text: Str) -> Size {
     fail match e {
       scan.ParseError(error) => SyntaxError {
         side,
-        column: error.offset + 1,
+        column: text[..error.offset].char_count() + 1,
         message: error.message,
       }
       TooDeep(_) => SyntaxError { side, column: input.offset() + 1, message: "nested too deeply" }
@@ -210,6 +237,7 @@ fn Parser.factor(edit self, edit input: Scanner) -> Size {
     fail input.error_at(start, "can't read the number {word}")
   }
 
+  if objection_to(word) is some(reason) { fail input.error_at(start, "{word} {reason}") }
   if function_named(word) is some(operation) { return @call(operation, edit input) }
   if input.eat_token("(") {
     fail input.error_at(start, "{word} isn't a function: there are abs, sqrt and fma")

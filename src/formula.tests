@@ -103,6 +103,10 @@ test complaint {
   "z + w"      => "right 5: w would be a fourth input"
 }
 
+// A column counts characters, and an exponent's sign is a sign too.
+expect complaint("x × y--").starts_with("right 6: `--`")
+expect complaint("1e--5").starts_with("right 3: `--`")
+
 expect complaint("(".repeat(100_000)).ends_with("nested too deeply")
 
 test "no text makes the parser panic" (text: Text) { expect complaint(text).size > 0 }

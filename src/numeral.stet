@@ -24,10 +24,10 @@ pub spec fn Constant.number(self) -> Number {
   }
 }
 
-// Reads a number with no sign, such as 3, 0.1, 1e-5, 0x1.8p+3, inf or nan.
+// Reads a number with no sign, such as 3, 0.1, 1e-5, 0x1.8p+3, inf, infinity or nan.
 pub fn parse(text: Str) -> Constant? {
   lower = text.lower_ascii()
-  if lower == "inf" { return :infinity }
+  if lower == "inf" or lower == "infinity" { return :infinity }
   if lower == "nan" { return :nan }
 
   is_hex = lower.starts_with("0x")
