@@ -1,17 +1,7 @@
 # Notes
 
 ## Open questions
-- **May "software floats" use the processor's floats inside?** For speed, the searches do: a value or
-  a significand is held in a wider hardware float, and each format's rounding, range and flags are
-  then applied in software. binary32 and binary64 aren't handed to the processor as they are. Tables
-  serve formats of up to 10 bits, where filling and reading them saves time. Every counterexample is
-  confirmed in integers alone.
-- **Are two NaNs "identical bits"?** IEEE 754 leaves a NaN result's sign and payload to the
-  processor, so a difference there wouldn't carry over to a volunteer's machine. Here any two NaN
-  results count as the same, and every report says so. Every NaN is still tried as an input.
-- **Whose flags, where IEEE 754 allows a choice?** These are x86's: a result is tiny if it's still
-  below the normal range after rounding, and `fma(0, inf, nan)` with a quiet NaN raises nothing.
-  Arm differs on both.
+None.
 
 ## Rules that must always hold
 1. Every counterexample that I'm shown really gives different results in the format named.
@@ -26,6 +16,13 @@
    another meaning.
 
 ## Other rules
+- Any two NaN results count as the same, and every report says so. Every NaN is still tried as an
+  input.
+- Where IEEE 754 allows a choice, the flags are x86's: a result is tiny if it's still below the normal
+  range after rounding, and `fma(0, inf, nan)` with a quiet NaN raises nothing. Arm differs on both.
+- The searches may hold values in the processor's floats, so long as every counterexample is confirmed
+  in integers alone.
+- A "same" from computed rows may rest on tests, so long as README.md says so.
 - The inputs of a format are all of its bit patterns, including signaling NaNs, which print as
   `snan`. So `x * 1` differs from `x` in its flags. A format with one fraction bit has none. A NaN's
   payload only shows in its bits.
