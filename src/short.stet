@@ -60,7 +60,6 @@ pub fn examples(rewrite: Rewrite, arithmetic: Arithmetic) -> List<Counterexample
       if is_short(format, x) { covers(rewrite, arithmetic, joined, kind, x) }
     }
   } by {
-    prove x >> format.fraction_bits < 2 << format.exponent_bits or not is_short(format, x)
     if is_short(format, x) {
       prove covers(rewrite, arithmetic, found[Int(x >> format.fraction_bits)], kind, x)
       prove every own in found[Int(x >> format.fraction_bits)] { joined.has(own) }
@@ -85,13 +84,8 @@ fn examples_in_binade(rewrite: Rewrite, arithmetic: Arithmetic, head: u64) -> Li
   format = arithmetic.format
   values = values_in_binade(format, head)
   tried = values.map(x => (x, rewrite.evaluate(arithmetic, [x, 0, 0])))
-  prove every i in 0..values.size {
-    tried[i].0 == values[i] and tried[i].1 == rewrite.meanings(arithmetic, [values[i], 0, 0])
-  }
-
   var examples = List<Counterexample>()
   for done, kind in Kind.all {
-    invariant every example in examples { example.is_of(rewrite, arithmetic) }
     invariant every x in values {
       every earlier: Kind {
         if Int(earlier) < done { covers(rewrite, arithmetic, examples, earlier, x) }
@@ -121,8 +115,6 @@ fn values_in_binade(format: Format, head: u64) -> List<Bits> {
     invariant every y: Bits {
       if is_short(format, y) and y >> format.fraction_bits == head and y < x { values.has(y) }
     }
-
-    invariant x >> format.fraction_bits >= head
 
     values.push(x)
     x = next_short(format, x)

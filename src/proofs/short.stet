@@ -31,7 +31,6 @@ proof fn none_is_skipped(format: Format, x: Bits, y: Bits) {
 
   (a, b) = (format.unpack(x).significand, format.unpack(y).significand)
   prove a <= b by bits
-  prove a.bit_width() <= b.bit_width()
   stays_below(x, y, max(a.bit_width() - 8, 0), max(b.bit_width() - 8, 0))
 }
 
