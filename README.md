@@ -72,6 +72,9 @@ and its example is at least as simple as every short value that shows it.
 These tries aren't counted under "inputs tried", and never turn "none found" into "same". A
 difference that only shows at longer values, or with more inputs, can still be missed.
 
+binary64 has about half a million short values. They add a few hundredths of a second to a run, or
+about eight seconds for a formula with 2,000 operations.
+
 ## How far to trust it
 The searches work on rows of up to 1,024 inputs at once. They either look each result up in a table,
 or compute it with vector instructions. A second, plain arithmetic takes one value at a time, in
