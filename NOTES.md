@@ -5,27 +5,31 @@ None.
 
 ## Rules that must always hold
 1. Every counterexample that I'm shown really gives different results in the format named.
-2. I'm told that two formulas agree in a format only if every input of that format was tried.
+2. I'm told "same" only if every input of that format was tried, and "same in range" only if the format
+   has inputs in range, and every one was tried.
 3. A difference in value, one in the sign of zero and one in the flags are never mixed up, and one
    never hides another.
 4. Each operation gives the result and the flags that IEEE 754 asks for, at every width.
 5. My formulas are run as I wrote them: nothing is regrouped, fused or folded.
 6. A number that's printed reads back as exactly the value that was used.
-7. With one input, no difference that a short value shows is ever reported as "none found".
+7. With one input, no difference that a short value in range shows is ever reported as "none found".
 8. The C names and operators that README.md lists are read as C reads them or refused, and never given
    another meaning.
+9. No input outside my ranges is ever shown or counted, or decides a verdict or the exit code.
+10. If every input is limited, no difference that a combination of ends shows is ever reported as
+    "none found".
 
 ## Other rules
 - Any two NaN results count as the same, and every report says so. Every NaN is still tried as an
-  input.
+  input that has no range.
 - Where IEEE 754 allows a choice, the flags are x86's: a result is tiny if it's still below the normal
   range after rounding, and `fma(0, inf, nan)` with a quiet NaN raises nothing. Arm differs on both.
 - The searches may hold values in the processor's floats, so long as every counterexample is confirmed
   in integers alone.
 - A "same" from computed rows may rest on tests, so long as README.md says so.
-- The inputs of a format are all of its bit patterns, including signaling NaNs, which print as
-  `snan`. So `x * 1` differs from `x` in its flags. A format with one fraction bit has none. A NaN's
-  payload only shows in its bits.
+- An input with no range takes all of a format's bit patterns, including signaling NaNs, which print
+  as `snan`. So `x * 1` differs from `x` in its flags. A format with one fraction bit has none. A
+  NaN's payload only shows in its bits.
 - A formula's flags are all those that any of its operations raises. Negation and `abs` raise none.
 - Every number is a float, so `1/2` is 0.5 and `010` is ten. Suffixes such as `f` are refused.
   `inf`, `infinity` and `nan` can be in any mix of cases.
@@ -37,13 +41,18 @@ None.
   finite values, then quiet NaNs, then signaling ones.
 - Inputs that a search keeps count for every kind of difference that they show, so the same inputs
   can be printed under two kinds.
-- A short value only replaces the search's example if it's simpler. It isn't simplified further, or
-  stretched to wider formats.
+- A short value or a combination of ends only replaces the search's example if it's simpler. It isn't
+  simplified further, or stretched to wider formats.
+- Each range has its own ends, even if it overlaps another. An end that's zero is tried with both
+  signs.
+- A range has no spaces, and each end has at most one sign. A range that limits no input, because
+  each has its own or there are none, is still checked for mistakes.
+- A row that reads `none in range` still says which constants its format rounds.
 - Without `--format`, the formats are e2m1, e3m2, e3m4, e4m3, e5m2, e5m6, binary16, bfloat16,
   binary32 and binary64. Each kind of difference then gets an example in the narrowest format that
   has one, and in the two widest.
 - With `--format`, each format named gets its examples, and only those formats decide the exit code.
-  The narrower default formats are still searched for patterns to stretch.
+  The narrower default formats are still searched, within the ranges, for patterns to stretch.
 - The same command always prints the same report. Draws can repeat an input.
 - `--exhaust` is at most 59, a formula's parentheses, calls and signs nest at most 999 deep, and a
   constant's exponent has to fit in 32 bits.
