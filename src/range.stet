@@ -1,0 +1,91 @@
+// The ranges that inputs are limited to, and which of a format's values they hold.
+import ./format { Bits, Format, binary64 }
+import ./formula { max_inputs }
+import ./ieee
+import ./numeral { Constant }
+import ./rounding { Rounding, round }
+
+pub type Range {
+  // LOW:HIGH, as it was typed.
+  pub readonly text: Text,
+  low: End,
+  high: End,
+}
+
+type End { is_negative: Bool, size: Constant } where size != :nan
+
+// Each input's ranges. One that has none takes every bit pattern.
+pub data Limits { ranges: [List<Range>; max_inputs] = [[], [], []] }
+
+pub fn Limits.is_empty(self) -> Bool { @ranges.all(own => own.is_empty()) }
+
+pub table Problem | message: Str {
+  unreadable      | "write NAME=LOW:HIGH or LOW:HIGH, where each end is a number or inf"
+  nan_end         | "an end can't be nan, since no range holds a NaN"
+  unknown_name    | "the formulas have no input with that name"
+  no_values       | "it holds no binary64 value, since ends are never rounded and LOW comes first"
+}
+
+pub data BadRange { option: Text, problem: Problem }
+
+// Reads the values of --range. One with no name is for each input that has none of its own.
+pub fn read_limits(options: [Text], input_names: [Text]) -> Limits {
+  var limits = Limits {}, unnamed = List<Range>()
+  for option in options {
+    {
+      if option.cut('=') is (name, some(text)) {
+        range = read_range(text)
+        input = input_names.find(name) else fail Problem.unknown_name
+        limits.ranges[input].push(range)
+      } else {
+        unnamed.push(read_range(option))
+      }
+    } catch problem {
+      fail BadRange { option, problem }
+    }
+  }
+
+  for input in 0..input_names.size {
+    if limits.ranges[input].is_empty() { limits.ranges[input] = unnamed }
+  }
+
+  limits
+}
+
+fn read_range(text: Str) -> Range {
+  (low, some(high)) = text.cut(':') else fail Problem.unreadable
+  range = Range { text, low: read_end(low), high: read_end(high) }
+  if range.in_format(binary64).is_empty() { fail Problem.no_values }
+  range
+}
+
+fn read_end(text: Str) -> End {
+  unsigned = text.strip_prefix("-") else text.trim_prefix("+")
+  size = numeral.parse(unsigned) else fail Problem.unreadable
+  if size == :nan { fail Problem.nan_end }
+  End { is_negative: text.starts_with("-"), size }
+}
+
+// Numbers a format's values in order. Both zeros are 0, and the NaNs lie beyond the infinities.
+pub inline fn rank(format: Format, x: Bits) -> Int {
+  magnitude = Int(format.magnitude(x))
+  if format.is_negative(x) { -magnitude } else { magnitude }
+}
+
+// The values whose ranks are from `low` to `high`.
+pub data Interval { low: Int, high: Int }
+
+pub fn Interval.is_empty(self) -> Bool { @low > @high }
+
+// Rounding each end inward leaves just the values that lie between the exact ends.
+pub fn Range.in_format(self, format: Format) -> Interval {
+  Interval { low: @low.rounded_rank(format, :up), high: @high.rounded_rank(format, :down) }
+}
+
+fn End.rounded_rank(self, format: Format, rounding: Rounding) -> Int {
+  sign = if @is_negative { format.sign_bit() } else { 0 }
+  rank(format, match @size {
+    :ordinary(number) => round(format, rounding, sign, number).bits
+    :zero | :infinity | :nan => sign | @size.in_format(format).bits
+  })
+}
