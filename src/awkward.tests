@@ -1,6 +1,9 @@
-// Operands and formulas for tests.
+// Operands, formulas and ranges for tests.
 import random
-import ./format { Bits, Format }
+import ./format { Bits, Format, binary64 }
+import ./formula { Rewrite }
+import ./numeral
+import ./range { Limits }
 
 // Leans toward the ends of the range and long runs of equal bits, where mistakes hide.
 pub fn awkward_value(format: Format, edit rng: random.Rng) -> Bits {
@@ -48,4 +51,41 @@ pub fn long_formula(edit rng: random.Rng) -> Text {
   }
 
   text
+}
+
+pub fn limits_of(rewrite: Rewrite, options: [Text]) -> Limits {
+  range.read_limits(options, rewrite.input_names) catch bad { panic("{bad.option} was refused") }
+}
+
+// Returns a range whose ends are at or near values of the format, and often close together.
+pub fn any_range(format: Format, edit rng: random.Rng) -> Text {
+  near = [format, format, binary64][rng.below(3)]
+  top = Int(near.infinity())
+  first = range.rank(near, awkward_value(near, edit rng)).clamp(-top, top)
+  second = if rng.chance(0.5) {
+    min(first + rng.below(12), top)
+  } else {
+    range.rank(near, awkward_value(near, edit rng)).clamp(-top, top)
+  }
+
+  [min(first, second), max(first, second)]
+    .map(rank => "{if rank < 0 { "-" } else { "" }}{numeral.hexadecimal(near, u64(rank.abs()))}")
+    .join(":")
+}
+
+// Gives each input up to three ranges, and at least `fewest`.
+pub fn any_limits(rewrite: Rewrite, format: Format, fewest: Int, edit rng: random.Rng) -> Limits {
+  var options = List<Text>()
+  for name in rewrite.input_names {
+    for _ in 0..rng.between(fewest, 3) { options.push("{name}={any_range(format, edit rng)}") }
+  }
+
+  limits_of(rewrite, options)
+}
+
+// Returns a format in which so many inputs have at most 12 bits together.
+pub fn tiny_format(input_count: Int, edit rng: random.Rng) -> Format {
+  width = rng.between(4, 12 / input_count)
+  exponent_bits = rng.between(2, width - 2)
+  Format { exponent_bits, fraction_bits: width - 1 - exponent_bits }
 }

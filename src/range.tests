@@ -1,6 +1,7 @@
 import random
 import ./awkward { awkward_value }
 import ./format { binary16, binary32 }
+import ./plain_range { as_f64 }
 
 fn texts(options: [Text]) -> List<List<Text>> {
   read_limits(options, ["x", "y"]).ranges.map(own => own.map(range => range.text))
@@ -95,8 +96,3 @@ test "a range holds just the values between its ends" (format: Format, seed: u32
 }
 
 fn exact_text(x: F64) -> Text { numeral.hexadecimal(binary64, x.bits()) }
-
-fn as_f64(format: Format, x: Bits) -> F64 {
-  if format.is_infinite(x) { return F64(rank(format, x).sign()) * F64.infinity() }
-  numeral.decimal(format, x).to_float() else panic("a printed value reads back")
-}

@@ -1,5 +1,5 @@
 import random
-import ./awkward { any_formula }
+import ./awkward { any_formula, tiny_format }
 import ./difference { Kind }
 import ./format { binary16, binary64 }
 import ./formula
@@ -88,9 +88,7 @@ test "a difference at a single input is found" {
 test "a sweep of any formulas finds what plain loops find" (rounding: Rounding, seed: u32) {
   var rng = random.new(seed)
   input_count = rng.between(1, 3)
-  width = rng.between(4, 12 / input_count)
-  exponent_bits = rng.between(2, width - 2)
-  format = Format { exponent_bits, fraction_bits: width - 1 - exponent_bits }
+  format = tiny_format(input_count, edit rng)
   (left, right) = (any_formula(3, input_count, edit rng), any_formula(2, input_count, edit rng))
   expect_as_plain_loops(left, right, Arithmetic { format, rounding })
 }
