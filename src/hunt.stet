@@ -1,18 +1,13 @@
 // Looks for differences in a format that has too many inputs to try them all.
-import masks
 import parallel
 import ./arithmetic { Arithmetic }
-import ./batch { Batch }
-import ./difference { Kind }
 import ./draws { Drawer, Seed, Seedbed, Streams }
-import ./format { Format }
-import ./formula { Inputs, Rewrite }
+import ./formula { Rewrite }
 import ./guess { lanes }
-import ./row { Comparison, Lane, first_lane, group_size, has_lane, max_groups, verdict_count }
 import ./rows { Plan, Rows }
-import ./simplicity
+import ./sieve { Sieve }
 import ./streams { Generator }
-import ./tally { Candidate, Tally }
+import ./tally { Candidate }
 
 // Each part of the draws has a stream and a tally. This is fixed, so that the answer doesn't depend
 // on the number of cores.
@@ -55,7 +50,7 @@ pub fn Hunter.hunt(edit self, arithmetic: Arithmetic, seeds: [Seed]) -> List<Can
     streams = Streams.of(midpoints[first..end] + starts[first..end])
     count = per_part.ceil_div(2) * lanes + (left_over - first).clamp(0, parts_per_task)
     var drawer = Drawer.new(rewrite, format, streams, count)
-    var rows = Rows.new(plan), sieve = Sieve.new()
+    var rows = Rows.new(plan), sieve = Sieve<lanes>.new()
     while drawer.refill(seedbed) {
       rows.compare(plan, drawer.batch)
       sieve.record(format, input_count, drawer.batch, rows.comparison)
@@ -85,60 +80,4 @@ fn advanced(
   })
 
   List.filled_by(generators.size, i => moved[i / lanes].get(i % lanes))
-}
-
-// Keeps from each stream's tally the many draws that are no simpler than an earlier one with the
-// same verdict.
-type Sieve {
-  tallies: List<Tally>,
-  // For each stream and each of `Comparison.verdicts`, the lowest cost so far.
-  lowest: [[u32; verdict_count]; lanes],
-}
-
-fn Sieve.new() -> Sieve {
-  Sieve {
-    tallies: List.filled(lanes, Tally.new()),
-    lowest: [[u32.max_value(); verdict_count]; lanes],
-  }
-}
-
-simd fn Sieve.record(
-  edit self,
-  format: Format,
-  input_count: Size,
-  batch: Batch,
-  comparison: Comparison,
-) {
-  if first_lane(comparison.differing_lanes()) is none { return }
-
-  groups = batch.groups()
-  var costs = [[u32(0); group_size]; max_groups]
-  for i in 0..input_count {
-    simplicity.add_costs(format, batch.column(i)[..groups], edit costs)
-  }
-
-  for g in 0..groups {
-    verdicts = comparison.verdicts(g)
-    var lowest = [u32(0); group_size]
-    for k in 0..group_size { lowest[k] = @lowest[k % lanes][verdicts[k]] }
-
-    if masks.bitmask_x16(k => costs[g][k] < lowest[k]) == 0 { continue }
-
-    for k in 0..min(group_size, batch.size - g * group_size) {
-      (lane, cost) = (g * group_size + k, costs[g][k])
-      edit best = @lowest[k % lanes][verdicts[k]]
-      if cost < best {
-        best = cost
-        offer(edit @tallies[k % lanes], comparison, lane, batch.inputs(lane), cost)
-      }
-    }
-  }
-}
-
-fn offer(edit tally: Tally, comparison: Comparison, lane: Lane, inputs: Inputs, cost: Int) {
-  for kind in Kind.all {
-    if has_lane(comparison.differs[Int(kind)], lane) {
-      tally.offer(comparison.raised_in(lane), Candidate { kind, cost, inputs })
-    }
-  }
 }

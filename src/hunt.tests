@@ -1,6 +1,7 @@
 import random
 import ./awkward { any_formula }
-import ./format { binary16, binary32, binary64 }
+import ./difference { Kind }
+import ./format { Format, binary16, binary32, binary64 }
 import ./formula
 import ./plain
 import ./sweep
