@@ -262,9 +262,8 @@ inline fn Counter.add_row(edit self, plan: Plan, first: Inputs, groups: GroupCou
 
   @rows.count_from(plan, first, groups)
   @tally.record_row(plan.arithmetic.format, @rows.comparison, first, edit @costs)
-  if spot_lane(@row_count, groups) is some(lane)
-      and not lane_is_right(plan, @rows.comparison, first, lane) {
-    panic("the row arithmetic and the plain arithmetic disagree")
+  if spot_lane(@row_count, groups) is some(lane) {
+    spot_check(plan, @rows.comparison, [first[0] + u64(lane), first[1], first[2]], lane)
   }
 
   @row_count += 1
@@ -278,13 +277,19 @@ inline fn Counter.add_row(edit self, plan: Plan, first: Inputs, groups: GroupCou
 // Only tables are proved, and vector code differs from one processor to the next. So a lane of a
 // part's first rows, and then of one row in every so many, is run again in the plain arithmetic.
 // The odd numbers keep the choice from following the inputs' bits.
-inline fn spot_lane(row_number: Size, groups: GroupCount) -> Lane? {
+pub inline fn spot_lane(row_number: Size, groups: GroupCount) -> Lane? {
   if row_number >= 4 and row_number % 509 != 0 { return none }
   (row_number % max_lanes * 331 + 613) % (groups * group_size)
 }
 
-fn lane_is_right(plan: Plan, comparison: Comparison, first: Inputs, lane: Lane) -> Bool {
-  outcomes = plan.rewrite.evaluate(plan.arithmetic, [first[0] + u64(lane), first[1], first[2]])
+pub fn spot_check(plan: Plan, comparison: Comparison, inputs: Inputs, lane: Lane) {
+  if not lane_is_right(plan, comparison, inputs, lane) {
+    panic("the row arithmetic and the plain arithmetic disagree")
+  }
+}
+
+fn lane_is_right(plan: Plan, comparison: Comparison, inputs: Inputs, lane: Lane) -> Bool {
+  outcomes = plan.rewrite.evaluate(plan.arithmetic, inputs)
   comparison.raised_in(lane) == outcomes.left.flags | outcomes.right.flags
     and Kind.all.all(kind => {
       has_lane(comparison.differs[Int(kind)], lane)

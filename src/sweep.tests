@@ -100,7 +100,8 @@ test "a spot check notices a difference or a flag that a row has missed or made 
   var rows = Rows.new(plan)
   rows.count_from(plan, first, 1)
   lane = each(0..group_size)
-  expect lane_is_right(plan, rows.comparison, first, lane)
+  inputs: Inputs = [first[0] + u64(lane), 0, 0]
+  expect lane_is_right(plan, rows.comparison, inputs, lane)
 
   var wrong = copy rows.comparison
   which = each(0..8)
@@ -111,7 +112,7 @@ test "a spot check notices a difference or a flag that a row has missed or made 
   }
 
   mask[0] ^= u16(1) << lane
-  expect not lane_is_right(plan, wrong, first, lane)
+  expect not lane_is_right(plan, wrong, inputs, lane)
 }
 
 test "spot checks come to every lane" {
