@@ -28,10 +28,14 @@ pub inline fn Batch.set_eight(edit self, input: Int, index: Int, values: [Bits; 
   for k in 0..8 { group[8 * (index % 2) + k] = values[k] }
 }
 
+pub inline fn Batch.set_inputs(edit self, lane: Lane, inputs: Inputs) {
+  for i in 0..max_inputs { @set(i, lane, inputs[i]) }
+}
+
 pub inline fn Batch.push(edit self, inputs: Inputs) {
   require @size < max_lanes
 
-  for i in 0..max_inputs { @set(i, @size, inputs[i]) }
+  @set_inputs(@size, inputs)
   @size += 1
 }
 

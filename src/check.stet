@@ -1,6 +1,7 @@
 // Examines a rewrite in one format after another, from the tiniest up.
 import ./arithmetic { Arithmetic }
 import ./difference { Counterexample, Kind }
+import ./domain { Domain }
 import ./draws { Seed }
 import ./finding { Coverage, Finding, hides_nothing }
 import ./format { Format, bfloat16, binary16, binary32, binary64 }
@@ -116,7 +117,7 @@ fn search(
     return (:every_input(census), census.candidates)
   }
 
-  found = hunter.hunt(arithmetic, seeds)
+  found = hunter.hunt(arithmetic, Domain.new(arithmetic.format, rewrite.input_names.size), seeds)
   (:sample(settings.draws), found + shrink.shrink_all(rewrite, arithmetic, found))
 }
 

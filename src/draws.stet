@@ -183,7 +183,7 @@ pub type Drawer {
   guesser: Guesser,
   stretcher: Stretcher,
   // The streams take turns along this.
-  pub readonly batch: Batch,
+  pub batch: Batch,
 }
 
 // Makes `count` draws in all.

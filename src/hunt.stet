@@ -1,6 +1,8 @@
 // Looks for differences in a format that has too many inputs to try them all.
 import parallel
 import ./arithmetic { Arithmetic }
+import ./confine { Confiner }
+import ./domain { Domain }
 import ./draws { Drawer, Seed, Seedbed, Streams }
 import ./formula { Rewrite }
 import ./guess { lanes }
@@ -30,7 +32,12 @@ pub fn Hunter.new(rewrite: Rewrite, draws: Size) -> Hunter {
 
 // Half of the draws stretch a seed, if any fit in the format. The others are guesses, for
 // differences that no narrower format has. The draws are the same in every run.
-pub fn Hunter.hunt(edit self, arithmetic: Arithmetic, seeds: [Seed]) -> List<Candidate> {
+pub fn Hunter.hunt(
+  edit self,
+  arithmetic: Arithmetic,
+  domain: Domain,
+  seeds: [Seed],
+) -> List<Candidate> {
   (rewrite, format) = (@rewrite, arithmetic.format)
   input_count = rewrite.input_names.size
   (per_part, left_over) = (@draws / part_count, @draws % part_count)
@@ -41,7 +48,7 @@ pub fn Hunter.hunt(edit self, arithmetic: Arithmetic, seeds: [Seed]) -> List<Can
     midpoints = advanced(starts, per_part / 2, seedbed.has_seeds(), input_count)
   }
 
-  plan = Plan.for_batches(rewrite, arithmetic)
+  (plan, confiner) = (Plan.for_batches(rewrite, arithmetic), Confiner.new(domain))
   found = parallel.filled_by(part_count / parts_per_task, task => {
     (first, end) = (task * parts_per_task, (task + 1) * parts_per_task)
 
@@ -50,8 +57,16 @@ pub fn Hunter.hunt(edit self, arithmetic: Arithmetic, seeds: [Seed]) -> List<Can
     streams = Streams.of(midpoints[first..end] + starts[first..end])
     count = per_part.ceil_div(2) * lanes + (left_over - first).clamp(0, parts_per_task)
     var drawer = Drawer.new(rewrite, format, streams, count)
-    var rows = Rows.new(plan), sieve = Sieve<lanes>.new()
+    var rows = Rows.new(plan), sieve = Sieve<lanes>.new(), done = 0
     while drawer.refill(seedbed) {
+      if domain.is_limited() {
+        for lane in 0..drawer.batch.size {
+          number = draw_number(first, per_part / 2, done + lane)
+          drawer.batch.set_inputs(lane, confiner.confined(drawer.batch.inputs(lane), number))
+        }
+      }
+
+      done += drawer.batch.size
       rows.compare(plan, drawer.batch)
       sieve.record(format, input_count, drawer.batch, rows.comparison)
     }
@@ -67,6 +82,13 @@ pub fn Hunter.hunt(edit self, arithmetic: Arithmetic, seeds: [Seed]) -> List<Can
   })
 
   found.flat_map(candidates => candidates)
+}
+
+// Numbers a task's draws as if all the parts took turns, each from its beginning to its end.
+inline fn draw_number(first_part: Size, midpoint: Size, position: Size) -> Size {
+  (turn, stream) = (position / lanes, position % lanes)
+  skipped = if stream < parts_per_task { midpoint } else { 0 }
+  (skipped + turn) * part_count + first_part + stream % parts_per_task
 }
 
 fn advanced(

@@ -1,14 +1,16 @@
 import random
-import ./awkward { any_formula }
+import ./awkward { any_formula, any_limits, limits_of }
 import ./difference { Kind }
 import ./format { Format, binary16, binary32, binary64 }
 import ./formula
 import ./plain
+import ./plain_range
+import ./range { Limits }
 import ./sweep
 
 fn hunt(rewrite: Rewrite, arithmetic: Arithmetic, seeds: [Seed], draws: Size) -> List<Candidate> {
   var hunter = Hunter.new(rewrite, draws)
-  hunter.hunt(arithmetic, seeds)
+  hunter.hunt(arithmetic, Domain.new(arithmetic.format, rewrite.input_names.size), seeds)
 }
 
 fn kinds_found(left: Str, right: Str, format: Format, seeds: [Seed] = []) -> List<Kind> {
@@ -41,7 +43,13 @@ test "stretching finds a difference that guessing misses" {
   expect kinds_found(left, right, binary64, seeds) == [:value, :flags]
 }
 
-fn expect_as_plain(rewrite: Rewrite, arithmetic: Arithmetic, draws: Size) {
+fn expect_as_plain(
+  rewrite: Rewrite,
+  arithmetic: Arithmetic,
+  draws: Size,
+  limits: Limits = Limits {},
+) {
+  domain = Domain.new(arithmetic.format, rewrite.input_names.size, limits)
   tiny = Format { exponent_bits: 2, fraction_bits: 1 }
   census = sweep.exhaust(rewrite, Arithmetic { format: tiny })
   seeds =
@@ -50,7 +58,9 @@ fn expect_as_plain(rewrite: Rewrite, arithmetic: Arithmetic, draws: Size) {
   // A hunter remembers things from one hunt to the next.
   var hunter = Hunter.new(rewrite, draws)
   for given in [seeds[..], [], seeds[..seeds.size / 2]] {
-    expect hunter.hunt(arithmetic, given) == plain.hunt(rewrite, arithmetic, given, draws)
+    found = hunter.hunt(arithmetic, domain, given)
+    expect found == plain.hunt(rewrite, arithmetic, domain, given, draws)
+    expect found.all(own => plain_range.allows(rewrite, limits, arithmetic.format, own.inputs))
   }
 }
 
@@ -65,4 +75,33 @@ test "a hunt finds what the plain one finds, for any formulas" (arithmetic: Arit
   var rng = random.new(seed)
   rewrite = formula.parse("x + {any_formula(2, 3, edit rng)}", any_formula(1, 2, edit rng))
   expect_as_plain(rewrite, arithmetic, rng.below(400))
+}
+
+test "a hunt in any ranges finds what the plain one finds" (arithmetic: Arithmetic, seed: u32) {
+  var rng = random.new(seed)
+  rewrite = formula.parse("x + {any_formula(2, 3, edit rng)}", any_formula(1, 2, edit rng))
+  limits = any_limits(rewrite, arithmetic.format, 0, edit rng)
+  if Domain.new(arithmetic.format, rewrite.input_names.size, limits).is_empty() { return }
+  expect_as_plain(rewrite, arithmetic, rng.below(400), limits)
+}
+
+test "a hunt in ranges finds what the plain one finds, over many batches" {
+  rewrite = formula.parse("x * y + z", "fma(x, y, z)")
+  limits = limits_of(rewrite, ["x=1e10:2e10", "z=-1e30:-5", "z=0:1"])
+  expect_as_plain(rewrite, Arithmetic { format: binary32 }, 20_023, limits)
+}
+
+test "a hunt far from 1 still tries inputs that are equal or opposite" {
+  (left, right, kind, options) = each(
+    ("x - y", "-(y - x)", Kind.zero_sign, "1e10:2e10"),
+    ("x - y", "-(y - x)", Kind.zero_sign, "x=1.1e10:1.2e10"),
+    ("x - y", "-(y - x)", Kind.zero_sign, "y=1.1e10:1.2e10"),
+    ("x + y", "-(-x - y)", Kind.zero_sign, "x=1e10:2e10 y=-3e10:-1.5e10"),
+    ("abs(x - y) + abs(y - z)", "-(0 - abs(x - y) - abs(y - z))", Kind.zero_sign, "1e10:2e10"),
+  )
+  rewrite = formula.parse(left, right)
+  limits = limits_of(rewrite, options.words().map(word => "{word}"))
+  domain = Domain.new(binary64, rewrite.input_names.size, limits)
+  var hunter = Hunter.new(rewrite, 20_000)
+  expect hunter.hunt(Arithmetic { format: binary64 }, domain, []).any(found => found.kind == kind)
 }

@@ -1,7 +1,9 @@
 // The searches, one input at a time. The fast ones have to find exactly what these do.
 import random { Rng }
 import ./arithmetic { Arithmetic }
+import ./confine { Confiner }
 import ./difference { Kind }
+import ./domain { Domain }
 import ./formula { Inputs, Rewrite }
 import ./draws { Seed }
 import ./format { Bits, Format, Scaled }
@@ -14,14 +16,16 @@ import ./tally { Candidate, Tally }
 pub fn hunt(
   rewrite: Rewrite,
   arithmetic: Arithmetic,
+  domain: Domain,
   seeds: [Seed],
   count: Size,
 ) -> List<Candidate> {
-  format = arithmetic.format
+  (format, confiner) = (arithmetic.format, Confiner.new(domain))
   var candidates = List<Candidate>()
   for part in 0..16 {
     var tally = Tally.new()
-    for inputs in draws(rewrite, format, seeds, part, (count + 15 - part) / 16) {
+    for turn, draw in draws(rewrite, format, seeds, part, (count + 15 - part) / 16) {
+      inputs = confiner.confined(draw, 16 * turn + part)
       tally.record(format, inputs, rewrite.evaluate(arithmetic, inputs), total_cost(format, inputs))
     }
 

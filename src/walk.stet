@@ -2,7 +2,6 @@
 import ./batch { Batch }
 import ./domain { Domain, Values }
 import ./format { Bits }
-import ./formula { max_inputs }
 import ./row { max_lanes }
 
 // One of an input's values, and the span that it's in.
@@ -49,9 +48,7 @@ pub fn Walk.fill(edit self, domain: Domain, count: Size, edit batch: Batch) {
 
   var x = @x, y = @y, z = @z
   for lane in 0..count {
-    batch.set(0, lane, x.value)
-    batch.set(1, lane, y.value)
-    batch.set(2, lane, z.value)
+    batch.set_inputs(lane, [x.value, y.value, z.value])
     if x.turn(domain.values[0]) and y.turn(domain.values[1]) { _ = z.turn(domain.values[2]) }
   }
 
