@@ -117,8 +117,9 @@ fn search(
     return (:every_input(census), census.candidates)
   }
 
-  found = hunter.hunt(arithmetic, Domain.new(arithmetic.format, rewrite.input_names.size), seeds)
-  (:sample(settings.draws), found + shrink.shrink_all(rewrite, arithmetic, found))
+  domain = Domain.new(arithmetic.format, rewrite.input_names.size)
+  found = hunter.hunt(arithmetic, domain, seeds)
+  (:sample(settings.draws), found + shrink.shrink_all(rewrite, arithmetic, domain, found))
 }
 
 // Short values only come in here, since as seeds they would change the draws of wider formats.

@@ -2,19 +2,28 @@
 import ./arithmetic { Arithmetic }
 import ./format { Bits, Format, Scaled }
 import ./formula { Inputs, Rewrite, max_inputs }
+import ./plain_range
+import ./range { Limits }
 import ./rounding { round }
 import ./simplicity { total_cost }
 import ./tally { Candidate }
 
 // Goes on until no single change helps, so there may be a simpler one elsewhere.
-pub fn shrink(rewrite: Rewrite, arithmetic: Arithmetic, candidate: Candidate) -> Candidate {
+pub fn shrink(
+  rewrite: Rewrite,
+  arithmetic: Arithmetic,
+  limits: Limits,
+  candidate: Candidate,
+) -> Candidate {
   format = arithmetic.format
   var best = candidate
   loop {
     start = best
     each_neighbor(format, start.inputs, inputs => {
       cost = total_cost(format, inputs)
-      if cost < best.cost and start.kind.separates(format, rewrite.evaluate(arithmetic, inputs)) {
+      if cost < best.cost
+          and start.kind.separates(format, rewrite.evaluate(arithmetic, inputs))
+          and plain_range.allows(rewrite, limits, format, inputs) {
         best = Candidate { kind: start.kind, cost, inputs }
       }
     })

@@ -2,6 +2,7 @@
 import parallel
 import ./arithmetic { Arithmetic }
 import ./batch { Batch }
+import ./domain { Domain, Values }
 import ./format { Bits, Format, Scaled }
 import ./formula { Inputs, Rewrite, max_inputs }
 import ./rounding { round }
@@ -12,10 +13,11 @@ import ./tally { Candidate }
 
 const task_count = 8
 
-// The inputs that the formulas don't have must be 0, and they stay so.
+// The candidates have to be in the domain, and they stay in it.
 pub fn shrink_all(
   rewrite: Rewrite,
   arithmetic: Arithmetic,
+  domain: Domain,
   candidates: [Candidate],
 ) -> List<Candidate> {
   // Candidates that are alike soon meet as they shrink, so each task gets a run of them.
@@ -23,7 +25,7 @@ pub fn shrink_all(
   plan = Plan.for_batches(rewrite, arithmetic)
   run_size = max(distinct.size.ceil_div(task_count), 1)
   runs = parallel.filled_by(distinct.size.ceil_div(run_size), task => {
-    var shrinker = Shrinker.new(plan, arithmetic.format, rewrite.input_names.size)
+    var shrinker = Shrinker.new(plan, domain)
     run = distinct[task * run_size..].first_items(run_size)
     run.map(candidate => (candidate, shrinker.shrink(plan, candidate)))
   })
@@ -43,8 +45,7 @@ type Variants {
 }
 
 type Shrinker {
-  format: Format,
-  input_count: Size where it <= max_inputs,
+  domain: read Domain,
   short_values: List<Bits>,
   // Where each candidate that's been met so far ends up.
   known: Map<Candidate, Candidate>,
@@ -55,11 +56,10 @@ type Shrinker {
   rows: Rows,
 }
 
-fn Shrinker.new(plan: Plan, format: Format, input_count: Size) -> Shrinker {
+fn Shrinker.new(plan: Plan, domain: Domain) -> Shrinker {
   Shrinker {
-    format,
-    input_count,
-    short_values: short_values(format),
+    domain,
+    short_values: short_values(domain.format),
     known: Map(),
     variants: [Variants {}; max_inputs],
     batch: Batch.new(),
@@ -86,13 +86,15 @@ fn Shrinker.shrink(edit self, plan: Plan, candidate: Candidate) -> Candidate {
 // Returns the first of the simplest neighbors that keep the difference, or `start` if none is
 // simpler.
 fn Shrinker.best_neighbor(edit self, plan: Plan, start: Candidate) -> Candidate {
-  steps = scaling_steps(@format, start.inputs)
-  for i in 0..@input_count {
-    @variants[i].set(@format, start.inputs[i], @short_values, steps)
+  (format, input_count) = (@domain.format, @domain.input_count)
+  steps = scaling_steps(format, start.inputs)
+  for i in 0..input_count {
+    @variants[i].set(format, start.inputs[i], @short_values, steps)
+    if @domain.is_limited() { @variants[i].keep_within(@domain.values[i]) }
   }
 
   // A group has a bit for each input that's in it.
-  group_count = 1 << @input_count
+  group_count = 1 << input_count
   first_scaled = @variants[0].size - 2 * steps.size
   var best = start
 
@@ -178,6 +180,16 @@ fn Variants.set(edit self, format: Format, x: Bits, shorts: [Bits], steps: [Int]
 
   @costs = [[0; group_size]; max_groups]
   simplicity.add_costs(format, @values[..@size.ceil_div(group_size)], edit @costs)
+}
+
+// A change that would take the input out of range leaves it as it is.
+fn Variants.keep_within(edit self, allowed: Values) {
+  for i in 1..@size {
+    (g, k) = (i / group_size, i % group_size)
+    if not allowed.has(@values[g][k]) {
+      (@values[g][k], @costs[g][k]) = (@values[0][0], @costs[0][0])
+    }
+  }
 }
 
 inline fn Variants.add(edit self, x: Bits) {

@@ -1,19 +1,22 @@
 import random
-import ./awkward { any_formula, awkward_value }
+import ./awkward { any_formula, any_limits, awkward_value, limits_of }
+import ./confine { Confiner }
 import ./difference { Kind }
 import ./format { binary64 }
 import ./formula
 import ./plain_shrink
+import ./range { Limits }
 import ./simplicity { total_cost }
 
-fn shrunk(left: Str, right: Str, kind: Kind, values: [F64; 3]) -> List<F64> {
+fn shrunk(left: Str, right: Str, kind: Kind, values: [F64; 3], ranges: [Text] = []) -> List<F64> {
   rewrite = formula.parse(left, right)
   arithmetic = Arithmetic { format: binary64 }
   inputs = [values[0].bits(), values[1].bits(), values[2].bits()]
   expect difference.confirm(rewrite, arithmetic, kind, inputs) is not none
 
   candidate = Candidate { kind, cost: total_cost(binary64, inputs), inputs }
-  result = shrink_all(rewrite, arithmetic, [candidate])[0]
+  domain = Domain.new(binary64, rewrite.input_names.size, limits_of(rewrite, ranges))
+  result = shrink_all(rewrite, arithmetic, domain, [candidate])[0]
   expect difference.confirm(rewrite, arithmetic, kind, result.inputs) is not none
   result.inputs.map(bits => F64.from_bits(bits))
 }
@@ -26,6 +29,12 @@ test "a long counterexample becomes a short one" {
 test "inputs are scaled together, as far as the difference allows" {
   huge = [2.0.powi(500), 2.0.powi(553), 0.0]
   expect shrunk("(x + y) - y", "x", :value, huge) == [1.0, 2.0.powi(53), 0.0]
+}
+
+test "a counterexample is only simplified as far as its ranges allow" {
+  huge = [2.0.powi(500), 2.0.powi(553), 0.0]
+  expect shrunk("(x + y) - y", "x", :value, huge, ["x=7.5:inf", "y=1e9:inf"])
+    == [8.0, 2.0.powi(56), 0.0]
 }
 
 test "every neighbor is in its format" (format: Format, noise: [u64; 3]) {
@@ -42,6 +51,7 @@ test "every neighbor is in its format" (format: Format, noise: [u64; 3]) {
 }
 
 test "candidates shrink as the plain version shrinks them" (arithmetic: Arithmetic, seed: u32) {
+  is_limited = each(false, true)
   var rng = random.new(seed), candidates = List<Candidate>()
   (left, right) = [
     ("(x + y) + z", "x + (y + z)"),
@@ -49,9 +59,14 @@ test "candidates shrink as the plain version shrinks them" (arithmetic: Arithmet
     ("x * {any_formula(2, 3, edit rng)}", any_formula(1, 1, edit rng)),
   ][rng.below(3)]
   rewrite = formula.parse(left, right)
-  for _ in 0..8 {
+  limits = if is_limited { any_limits(rewrite, arithmetic.format, 0, edit rng) } else { Limits {} }
+  domain = Domain.new(arithmetic.format, rewrite.input_names.size, limits)
+  if domain.is_empty() { return }
+
+  for number in 0..8 {
     var inputs: Inputs = [0, 0, 0]
     for i in 0..rewrite.input_names.size { inputs[i] = awkward_value(arithmetic.format, edit rng) }
+    inputs = Confiner.new(domain).confined(inputs, number)
     for kind in Kind.all {
       if difference.confirm(rewrite, arithmetic, kind, inputs) is none { continue }
       candidates.push(Candidate { kind, cost: total_cost(arithmetic.format, inputs), inputs })
@@ -59,6 +74,6 @@ test "candidates shrink as the plain version shrinks them" (arithmetic: Arithmet
   }
 
   given = candidates + candidates.first_items(2)
-  expect shrink_all(rewrite, arithmetic, given)
-    == given.map(candidate => plain_shrink.shrink(rewrite, arithmetic, candidate))
+  expect shrink_all(rewrite, arithmetic, domain, given)
+    == given.map(candidate => plain_shrink.shrink(rewrite, arithmetic, limits, candidate))
 }
