@@ -7,6 +7,8 @@ import ./finding { Coverage, Finding, hides_nothing }
 import ./format { Format, bfloat16, binary16, binary32, binary64 }
 import ./formula { Inputs, Rewrite }
 import ./hunt { Hunter }
+import ./range { Limits }
+import ./range_sweep
 import ./rounding { Rounding }
 import ./short
 import ./shrink
@@ -30,7 +32,8 @@ pub const usual_formats: List<Format> = [
 pub data Settings {
   formats: List<Format>,
   rounding: Rounding = :nearest,
-  // A format is exhausted if the inputs have at most this many bits together.
+  limits: Limits = Limits {},
+  // A format is exhausted if it has at most 2^exhaust_bits combinations of inputs in range.
   exhaust_bits: InputBits,
   // How many inputs are tried in each of the other formats.
   draws: Size,
@@ -48,14 +51,16 @@ pub fn check(rewrite: Rewrite, settings: Settings) -> List<Finding> {
   // A format isn't merely sampled if it's small enough to exhaust.
   claim every finding in result {
     (finding.coverage is :every_input(_))
-      == (rewrite.input_names.size * finding.format.width() <= settings.exhaust_bits)
+      == (settings.limits.is_empty()
+        and rewrite.input_names.size * finding.format.width() <= settings.exhaust_bits)
   }
 
-  // With one input, a sample misses nothing that a short value shows, however few its draws.
+  // With one input, a sample misses nothing that a short value in range shows, however few its
+  // draws.
   claim every finding in result {
     if rewrite.input_names.size == 1 and finding.coverage is :sample(_) {
       arithmetic = Arithmetic { format: finding.format, rounding: settings.rounding }
-      short.misses_none(rewrite, arithmetic, finding.examples)
+      short.misses_none(rewrite, arithmetic, finding.domain, finding.examples)
     }
   }
 
@@ -68,29 +73,35 @@ pub fn check(rewrite: Rewrite, settings: Settings) -> List<Finding> {
     }
 
     arithmetic = Arithmetic { format, rounding: settings.rounding }
-    (coverage, candidates) = search(rewrite, arithmetic, settings, seeds, edit hunter)
+    domain = settings.domain(rewrite, format)
+    (coverage, candidates) = search(rewrite, arithmetic, domain, settings, seeds, edit hunter)
     for candidate in candidates {
       seeds.push(Seed { format, kind: candidate.kind, inputs: candidate.inputs })
     }
 
     if settings.formats.has(format) {
-      examples = examples_to_report(rewrite, arithmetic, coverage, candidates)
-      findings.push(Finding { format, coverage, examples })
+      examples = examples_to_report(rewrite, arithmetic, domain, coverage, candidates)
+      findings.push(Finding { format, domain, coverage, examples })
     }
   }
 
   findings
 }
 
-fn Settings.can_exhaust(self, rewrite: Rewrite, format: Format) -> Bool {
-  sweep.input_bits(rewrite, format) <= @exhaust_bits
+pub fn Settings.domain(self, rewrite: Rewrite, format: Format) -> Domain {
+  Domain.new(format, rewrite.input_names.size, @limits)
+}
+
+fn Settings.can_exhaust(self, domain: Domain) -> Bool {
+  domain.size_within(@exhaust_bits) is not none
 }
 
 // A format that's too large to exhaust needs the usual formats below it, to supply its seeds.
 fn formats_to_search(rewrite: Rewrite, settings: Settings) -> List<Format> {
   claim every format in settings.formats { result.has(format) }
 
-  large = settings.formats.filter(format => not settings.can_exhaust(rewrite, format))
+  large =
+    settings.formats.filter(format => not settings.can_exhaust(settings.domain(rewrite, format)))
   sources = usual_formats.filter(source => large.any(format => source.fits_in(format)))
   var formats =
     (settings.formats + sources).sorted_by(format => (format.width(), format.exponent_bits))
@@ -101,6 +112,7 @@ fn formats_to_search(rewrite: Rewrite, settings: Settings) -> List<Format> {
 fn search(
   rewrite: Rewrite,
   arithmetic: Arithmetic,
+  domain: Domain,
   settings: Settings,
   seeds: [Seed],
   edit hunter: Hunter,
@@ -110,22 +122,29 @@ fn search(
       and census.is_of(rewrite, arithmetic)
   }
 
-  claim (result.0 is :every_input(_)) == settings.can_exhaust(rewrite, arithmetic.format)
+  claim (result.0 is :every_input(_)) == (settings.can_exhaust(domain) and not domain.is_limited())
 
-  if settings.can_exhaust(rewrite, arithmetic.format) {
-    census = sweep.exhaust(rewrite, arithmetic)
-    return (:every_input(census), census.candidates)
+  if domain.is_empty() { return (:none_in_range, []) }
+
+  if not settings.can_exhaust(domain) {
+    found = hunter.hunt(arithmetic, domain, seeds)
+    return (:sample(settings.draws), found + shrink.shrink_all(rewrite, arithmetic, domain, found))
   }
 
-  domain = Domain.new(arithmetic.format, rewrite.input_names.size)
-  found = hunter.hunt(arithmetic, domain, seeds)
-  (:sample(settings.draws), found + shrink.shrink_all(rewrite, arithmetic, domain, found))
+  if domain.is_limited() {
+    census = range_sweep.exhaust(rewrite, arithmetic, domain)
+    return (:every_in_range(census), census.candidates)
+  }
+
+  census = sweep.exhaust(rewrite, arithmetic)
+  (:every_input(census), census.candidates)
 }
 
 // Short values only come in here, since as seeds they would change the draws of wider formats.
 fn examples_to_report(
   rewrite: Rewrite,
   arithmetic: Arithmetic,
+  domain: Domain,
   coverage: Coverage,
   candidates: [Candidate],
 ) -> List<Counterexample> {
@@ -133,16 +152,20 @@ fn examples_to_report(
   claim hides_nothing(arithmetic.format, result)
   claim every candidate in candidates { result.any(example => example.kind == candidate.kind) }
   claim if rewrite.input_names.size == 1 and coverage is :sample(_) {
-    short.misses_none(rewrite, arithmetic, result)
+    short.misses_none(rewrite, arithmetic, domain, result)
+  }
+
+  if not candidates.all(candidate => domain.has(candidate.inputs)) {
+    panic("a search's candidate is out of range")
   }
 
   found =
     candidates.map(candidate => confirmed(rewrite, arithmetic, candidate.kind, candidate.inputs))
   examples = simplest_examples(rewrite, arithmetic, found)
-  if rewrite.input_names.size != 1 or coverage is :every_input(_) { return examples }
+  if rewrite.input_names.size != 1 or coverage is not :sample(_) { return examples }
 
   // The search's examples are chosen first, so that a short value has to be simpler to replace one.
-  simplest_examples(rewrite, arithmetic, examples + short.examples(rewrite, arithmetic))
+  simplest_examples(rewrite, arithmetic, examples + short.examples(rewrite, arithmetic, domain))
 }
 
 // An example was found for one kind of difference, but it counts for each kind that it shows.

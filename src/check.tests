@@ -1,9 +1,10 @@
 import random
-import ./awkward { any_formula }
+import ./awkward { any_formula, any_limits, limits_of, tiny_format }
 import ./finding { Verdict }
 import ./format { Bits, FractionBits, Scaled }
 import ./formula
 import ./numeral
+import ./plain_range
 import ./rounding { round }
 import ./simplicity
 
@@ -79,9 +80,14 @@ fn held_value(format: Format, sign: Bits, whole: u8, exponent: Int) -> Bits? {
   if rounded.flags == 0 { rounded.bits } else { none }
 }
 
-fn sample(rewrite: Rewrite, arithmetic: Arithmetic, draws: Size) -> Finding {
+fn sample(
+  rewrite: Rewrite,
+  arithmetic: Arithmetic,
+  draws: Size,
+  limits: Limits = Limits {},
+) -> Finding {
   Arithmetic { format, rounding } = arithmetic
-  check(rewrite, Settings { formats: [format], rounding, exhaust_bits: 0, draws })[0]
+  check(rewrite, Settings { formats: [format], rounding, limits, exhaust_bits: 0, draws })[0]
 }
 
 // These formulas differ in the sign of zero at x alone. Rounding up or down parts their values too.
@@ -104,7 +110,7 @@ test "any one short value is found, with no draws" (arithmetic: Arithmetic, whol
 
 type FewExponentBits = Int where 2 <= it <= 6
 
-test "no short value shows a difference that has no example, or a less simple one" (
+test "no short value in range shows a difference that has no example, or a less simple one" (
   exponent_bits: FewExponentBits,
   fraction_bits: FractionBits,
   rounding: Rounding,
@@ -115,7 +121,8 @@ test "no short value shows a difference that has no example, or a less simple on
   format = Format { exponent_bits, fraction_bits }
   arithmetic = Arithmetic { format, rounding }
   rewrite = formula.parse("x * {any_formula(2, 1, edit rng)}", any_formula(2, 1, edit rng))
-  examples = sample(rewrite, arithmetic, rng.below(20)).examples
+  limits = if each(false, true) { any_limits(rewrite, format, 1, edit rng) } else { Limits {} }
+  examples = sample(rewrite, arithmetic, rng.below(20), limits).examples
   for exponent in format.min_exponent() - fraction_bits..=format.bias() {
     for whole in 0..=255 {
       for sign in [0, format.sign_bit()] {
@@ -123,9 +130,11 @@ test "no short value shows a difference that has no example, or a less simple on
         outcomes = rewrite.evaluate(arithmetic, [x, 0, 0])
         for kind in Kind.all {
           if not kind.separates(format, outcomes) { continue }
-          expect examples.any(own => {
+          is_covered = examples.any(own => {
             own.kind == kind and total_cost(format, own.inputs) <= total_cost(format, [x, 0, 0])
           })
+
+          expect is_covered or not plain_range.allows(rewrite, limits, format, [x, 0, 0])
         }
       }
     }
@@ -139,7 +148,8 @@ test "a short value doesn't replace an example that's as simple, even one found 
   x = each(0x40a0_0000, 0x40c0_0000)
   inputs: Inputs = [u64(x), 0, 0]
   candidate = Candidate { kind: :flags, cost: total_cost(binary32, inputs), inputs }
-  examples = examples_to_report(rewrite, arithmetic, :sample(1), [candidate])
+  examples =
+    examples_to_report(rewrite, arithmetic, Domain.new(binary32, 1), :sample(1), [candidate])
   expect examples.map(example => (example.kind, example.inputs))
     == [(:value, inputs), (:flags, inputs)]
 }
@@ -147,4 +157,71 @@ test "a short value doesn't replace an example that's as simple, even one found 
 test "short values aren't tried for two or three inputs" {
   rewrite = formula.parse(each("x + y", "x + y + z"), "1")
   expect sample(rewrite, Arithmetic { format: binary32 }, 0).examples.is_empty()
+}
+
+fn in_range(
+  left: Str,
+  right: Str,
+  options: [Text],
+  format: Format,
+  exhaust_bits: InputBits,
+) -> Finding {
+  rewrite = formula.parse(left, right)
+  limits = limits_of(rewrite, options)
+  check(rewrite, Settings { formats: [format], limits, exhaust_bits, draws: 1000 })[0]
+}
+
+test "a format is exhausted if it has at most 2^BITS combinations in range" {
+  exactly = in_range("x + y", "y + x", ["1:0x1.000000000000fp0"], binary64, 8)
+  expect exactly.verdict(:value) == :same_in_range
+  one_more = in_range("x + y", "y + x", ["x=1:1", "y=1:0x1.00000000001p0"], binary64, 8)
+  expect one_more.verdict(:value) == :none_found
+}
+
+test "a sum that's regrouped differs in a range where the tiny formats have no values" {
+  format = each(binary32, binary64)
+  expect in_range("(x + y) + z", "x + (y + z)", ["1e10:2e10"], format, 24).verdict(:value)
+    == :differs
+}
+
+test "verdicts and examples are those of the inputs in range" (rounding: Rounding, seed: u32) {
+  var rng = random.new(seed)
+  input_count = rng.between(1, 3)
+  format = tiny_format(input_count, edit rng)
+  rewrite = formula.parse(
+    "x * {any_formula(2, input_count, edit rng)}",
+    any_formula(2, input_count, edit rng),
+  )
+  limits = any_limits(rewrite, format, rng.below(2), edit rng)
+  exhaust_bits = InputBits(rng.below(13))
+  settings = Settings { formats: [format], rounding, limits, exhaust_bits, draws: rng.below(50) }
+  finding = check(rewrite, settings)[0]
+  cases = plain_range.cases(rewrite, limits, format)
+  expect finding.examples.all(example => cases.has(example.inputs))
+  for kind in Kind.all {
+    differing = cases.filter(inputs => {
+      kind.separates(format, rewrite.evaluate(Arithmetic { format, rounding }, inputs))
+    })
+
+    verdict = finding.verdict(kind)
+    if cases.is_empty() {
+      expect verdict == :untried
+    } else if cases.size > 1 << exhaust_bits {
+      expect verdict is :differs | :none_found
+    } else if differing.is_empty() {
+      expect verdict == if limits.is_empty() { :same } else { :same_in_range }
+    } else {
+      expect finding.coverage.differing(kind) == differing.size
+      own = finding.examples.filter(example => example.kind == kind)
+      expect own.map(example => total_cost(format, example.inputs)).first()
+        == differing.map(inputs => total_cost(format, inputs)).min()
+    }
+  }
+}
+
+test "a difference that's only out of range is never found" (format: Format, seed: u32) {
+  var rng = random.new(seed)
+  rewrite = formula.parse("x * 1 + 0", "x")
+  limits = limits_of(rewrite, ["-inf:-1e-999", "1e-999:inf"])
+  expect sample(rewrite, Arithmetic { format }, rng.below(2000), limits).examples.is_empty()
 }

@@ -60,6 +60,17 @@ pub type Domain {
   pub readonly values: [Values; max_inputs],
 }
 
+// Says that these inputs are in range.
+pub spec fn Domain.allows(self, inputs: Inputs) -> Bool {
+  @takes(0, inputs[0]) and @takes(1, inputs[1]) and @takes(2, inputs[2])
+}
+
+pub spec fn Domain.takes(self, input: Int, x: Bits) -> Bool {
+  require 0 <= input < max_inputs
+
+  if input < @input_count { @limits.allow(@format, input, x) } else { x == 0 }
+}
+
 pub fn Domain.new(format: Format, input_count: Size, limits: Limits = Limits {}) -> Domain {
   values = arrays.map([0, 1, 2], input => values_of(format, input_count, limits, input))
   Domain { format, input_count, limits, values }

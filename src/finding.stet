@@ -1,17 +1,37 @@
 // What's known about one format, and what may be concluded from it.
 import ./arithmetic { Arithmetic }
 import ./difference { Counterexample, Kind, differs }
+import ./domain { Domain }
 import ./format { Format }
 import ./formula { Inputs, Rewrite }
+import ./range_sweep { RangeCensus }
 import ./rounding { Rounding }
 import ./rows { suits_tables }
 import ./simplicity { total_cost }
 import ./sweep { Census, Question }
 
-pub type Coverage = every_input(Census) | sample(draws: Size)
+pub type Coverage =
+  | every_input(Census)
+  | every_in_range(RangeCensus)
+  | sample(draws: Size)
+  | none_in_range
+
+// Returns how many inputs differ in this way, if they were counted.
+pub fn Coverage.differing(self, kind: Kind) -> Int? {
+  match self {
+    :every_input(census) => census.differing[Int(kind)]
+    :every_in_range(census) => census.differing[Int(kind)]
+    :sample(_) | :none_in_range => none
+  }
+}
 
 // There's at most one example of each kind.
-pub data Finding { format: Format, coverage: Coverage, examples: List<Counterexample> }
+pub data Finding {
+  format: Format,
+  domain: Domain,
+  coverage: Coverage,
+  examples: List<Counterexample>,
+}
 
 // Says that a finding's census and examples are those of these formulas, in its own format.
 pub spec fn Finding.is_of(self, rewrite: Rewrite, rounding: Rounding) -> Bool {
@@ -33,7 +53,7 @@ pub spec fn hides_nothing(format: Format, examples: [Counterexample]) -> Bool {
   }
 }
 
-pub type Verdict = same | differs | none_found
+pub type Verdict = same | same_in_range | differs | none_found | untried
 
 pub fn Finding.verdict(self, kind: Kind) -> Verdict {
   claim (result == :differs) == @examples.any(example => example.kind == kind)
@@ -46,9 +66,16 @@ pub fn Finding.verdict(self, kind: Kind) -> Verdict {
       and census.differing[Int(kind)] == 0)
 
   if @examples.any(example => example.kind == kind) { return :differs }
-  :every_input(census) = @coverage else return :none_found
-  if census.differing[Int(kind)] != 0 { panic("a difference was counted, but has no example") }
-  :same
+  if @coverage.differing(kind) is some(count) and count != 0 {
+    panic("a difference was counted, but has no example")
+  }
+
+  match @coverage {
+    :every_input(_) => :same
+    :every_in_range(_) => :same_in_range
+    :sample(_) => :none_found
+    :none_in_range => :untried
+  }
 }
 
 // Nobody is told "same" while some input differs, unless the row arithmetic has slipped.

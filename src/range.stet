@@ -14,8 +14,34 @@ pub type Range {
 
 type End { is_negative: Bool, size: Constant } where size != :nan
 
+// Rounding each end inward, as IEEE 754 does, leaves just the values between the exact ends.
+pub spec fn Range.holds(self, format: Format, x: Bits) -> Bool {
+  ieee.is_pattern(format, x) and @lowest(format) <= signed(format, x) <= @highest(format)
+}
+
+pub spec fn Range.lowest(self, format: Format) -> Int { @low.rounded(format, :up) }
+pub spec fn Range.highest(self, format: Format) -> Int { @high.rounded(format, :down) }
+
+spec fn End.rounded(self, format: Format, rounding: Rounding) -> Int {
+  exact = ieee.Number { ..@size.number(), is_negative: @is_negative }
+  signed(format, ieee.answer(format, rounding, exact).bits)
+}
+
+// IEEE 754's values are in the order of their bits, when those are read as a sign and a magnitude.
+pub spec fn signed(format: Format, bits: Int) -> Int {
+  sign_bit = 1 << (format.exponent_bits + format.fraction_bits)
+  if bits < sign_bit { bits } else { sign_bit - bits }
+}
+
 // Each input's ranges. One that has none takes every bit pattern.
 pub data Limits { ranges: [List<Range>; max_inputs] = [[], [], []] }
+
+pub spec fn Limits.allow(self, format: Format, input: Int, x: Bits) -> Bool {
+  require 0 <= input < max_inputs
+
+  ieee.is_pattern(format, x)
+    and (@ranges[input].size == 0 or any range in @ranges[input] { range.holds(format, x) })
+}
 
 pub fn Limits.is_empty(self) -> Bool { @ranges.all(own => own.is_empty()) }
 
@@ -77,7 +103,6 @@ pub data Interval { low: Int, high: Int }
 
 pub fn Interval.is_empty(self) -> Bool { @low > @high }
 
-// Rounding each end inward leaves just the values that lie between the exact ends.
 pub fn Range.in_format(self, format: Format) -> Interval {
   Interval { low: @low.rounded_rank(format, :up), high: @high.rounded_rank(format, :down) }
 }

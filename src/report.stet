@@ -47,18 +47,23 @@ fn summary(rewrite: Rewrite, findings: [Finding]) -> Text {
 fn coverage_text(rewrite: Rewrite, finding: Finding) -> Text {
   match finding.coverage {
     :every_input(census) => "all {census.tried.with_commas()}"
+    :every_in_range(census) => "all {census.tried.with_commas()} in range"
+    :sample(draws) if finding.domain.is_limited() => "{draws.with_commas()} draws in range"
     :sample(draws) =>
       "{draws.with_commas()} draws from 2^{sweep.input_bits(rewrite, finding.format)}"
+    :none_in_range => "none in range"
   }
 }
 
 fn verdict_text(finding: Finding, kind: Kind) -> Text {
   match finding.verdict(kind) {
     :same => "same"
+    :same_in_range => "same in range"
     :none_found => "none found"
-    :differs => match finding.coverage {
-      :every_input(census) => "differs for {census.differing[Int(kind)].with_commas()}"
-      :sample(_) => "differs"
+    :untried => "-"
+    :differs => match finding.coverage.differing(kind) {
+      some(count) => "differs for {count.with_commas()}"
+      none => "differs"
     }
   }
 }

@@ -1,10 +1,11 @@
-// Tries formulas with one input on every short value of a format. There are about half a million at
-// most, so this uses the plain arithmetic, which is proved.
+// Tries formulas with one input on every short value that's in range. There are about half a
+// million at most, so this uses the plain arithmetic, which is proved.
 part proofs/short
 
 import parallel
 import ./arithmetic { Arithmetic }
 import ./difference { Counterexample, Kind, differs }
+import ./domain { Domain }
 import ./format { Bits, Format, reads_as_ieee }
 import ./formula { Rewrite }
 import ./ieee
@@ -18,14 +19,19 @@ pub spec fn is_short(format: Format, x: Bits) -> Bool {
   }
 }
 
+spec fn is_due(format: Format, domain: Domain, x: Bits) -> Bool {
+  is_short(format, x) and domain.takes(0, x)
+}
+
 pub spec fn misses_none(
   rewrite: Rewrite,
   arithmetic: Arithmetic,
+  domain: Domain,
   examples: [Counterexample],
 ) -> Bool {
   every x: Bits {
     every kind: Kind {
-      if is_short(arithmetic.format, x) { covers(rewrite, arithmetic, examples, kind, x) }
+      if is_due(arithmetic.format, domain, x) { covers(rewrite, arithmetic, examples, kind, x) }
     }
   }
 }
@@ -45,22 +51,22 @@ spec fn covers(
 }
 
 // Returns each binade's simplest example of each kind.
-pub fn examples(rewrite: Rewrite, arithmetic: Arithmetic) -> List<Counterexample> {
+pub fn examples(rewrite: Rewrite, arithmetic: Arithmetic, domain: Domain) -> List<Counterexample> {
   claim every example in result { example.is_of(rewrite, arithmetic) }
-  claim misses_none(rewrite, arithmetic, result)
+  claim misses_none(rewrite, arithmetic, domain, result)
 
   format = arithmetic.format
   found = parallel.filled_by(2 << format.exponent_bits, head => {
-    examples_in_binade(rewrite, arithmetic, u64(head))
+    examples_in_binade(rewrite, arithmetic, domain, u64(head))
   })
 
   joined = found.flat_map(own => own)
   prove every x: Bits {
     every kind: Kind {
-      if is_short(format, x) { covers(rewrite, arithmetic, joined, kind, x) }
+      if is_due(format, domain, x) { covers(rewrite, arithmetic, joined, kind, x) }
     }
   } by {
-    if is_short(format, x) {
+    if is_due(format, domain, x) {
       prove covers(rewrite, arithmetic, found[Int(x >> format.fraction_bits)], kind, x)
       prove every own in found[Int(x >> format.fraction_bits)] { joined.has(own) }
     }
@@ -70,19 +76,24 @@ pub fn examples(rewrite: Rewrite, arithmetic: Arithmetic) -> List<Counterexample
 }
 
 // A binade's values have the same sign and exponent field. Those bits are its head.
-fn examples_in_binade(rewrite: Rewrite, arithmetic: Arithmetic, head: u64) -> List<Counterexample> {
+fn examples_in_binade(
+  rewrite: Rewrite,
+  arithmetic: Arithmetic,
+  domain: Domain,
+  head: u64,
+) -> List<Counterexample> {
   proved require head < 2 << arithmetic.format.exponent_bits
   claim every example in result { example.is_of(rewrite, arithmetic) }
   claim every x: Bits {
     every kind: Kind {
-      if is_short(arithmetic.format, x) and x >> arithmetic.format.fraction_bits == head {
+      if is_due(arithmetic.format, domain, x) and x >> arithmetic.format.fraction_bits == head {
         covers(rewrite, arithmetic, result, kind, x)
       }
     }
   }
 
   format = arithmetic.format
-  values = values_in_binade(format, head)
+  values = values_in_binade(format, head).filter(x => domain.values[0].has(x))
   tried = values.map(x => (x, rewrite.evaluate(arithmetic, [x, 0, 0])))
   var examples = List<Counterexample>()
   for done, kind in Kind.all {
