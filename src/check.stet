@@ -3,6 +3,7 @@ import ./arithmetic { Arithmetic }
 import ./difference { Counterexample, Kind }
 import ./domain { Domain }
 import ./draws { Seed }
+import ./ends
 import ./finding { Coverage, Finding, hides_nothing }
 import ./format { Format, bfloat16, binary16, binary32, binary64 }
 import ./formula { Inputs, Rewrite }
@@ -61,6 +62,14 @@ pub fn check(rewrite: Rewrite, settings: Settings) -> List<Finding> {
     if rewrite.input_names.size == 1 and finding.coverage is :sample(_) {
       arithmetic = Arithmetic { format: finding.format, rounding: settings.rounding }
       short.misses_none(rewrite, arithmetic, finding.domain, finding.examples)
+    }
+  }
+
+  // Nor does it miss anything that a combination of ends shows.
+  claim every finding in result {
+    if finding.coverage is :sample(_) {
+      arithmetic = Arithmetic { format: finding.format, rounding: settings.rounding }
+      ends.misses_none(rewrite, arithmetic, finding.domain, finding.examples)
     }
   }
 
@@ -140,7 +149,7 @@ fn search(
   (:every_input(census), census.candidates)
 }
 
-// Short values only come in here, since as seeds they would change the draws of wider formats.
+// Short values and ends only come in here, since as seeds they would change wider formats' draws.
 fn examples_to_report(
   rewrite: Rewrite,
   arithmetic: Arithmetic,
@@ -155,6 +164,8 @@ fn examples_to_report(
     short.misses_none(rewrite, arithmetic, domain, result)
   }
 
+  claim if coverage is :sample(_) { ends.misses_none(rewrite, arithmetic, domain, result) }
+
   if not candidates.all(candidate => domain.has(candidate.inputs)) {
     panic("a search's candidate is out of range")
   }
@@ -162,10 +173,13 @@ fn examples_to_report(
   found =
     candidates.map(candidate => confirmed(rewrite, arithmetic, candidate.kind, candidate.inputs))
   examples = simplest_examples(rewrite, arithmetic, found)
-  if rewrite.input_names.size != 1 or coverage is not :sample(_) { return examples }
+  if coverage is not :sample(_) { return examples }
 
-  // The search's examples are chosen first, so that a short value has to be simpler to replace one.
-  simplest_examples(rewrite, arithmetic, examples + short.examples(rewrite, arithmetic, domain))
+  // The search's examples are chosen first, so that any other has to be simpler to replace one.
+  var others = List<Counterexample>()
+  if rewrite.input_names.size == 1 { others.append(short.examples(rewrite, arithmetic, domain)) }
+  others.append(ends.examples(rewrite, arithmetic, domain))
+  simplest_examples(rewrite, arithmetic, examples + others)
 }
 
 // An example was found for one kind of difference, but it counts for each kind that it shows.

@@ -225,3 +225,31 @@ test "a difference that's only out of range is never found" (format: Format, see
   limits = limits_of(rewrite, ["-inf:-1e-999", "1e-999:inf"])
   expect sample(rewrite, Arithmetic { format }, rng.below(2000), limits).examples.is_empty()
 }
+
+// These formulas differ in the sign of zero at one combination of inputs alone.
+test "any one combination of ends is found, with no draws" {
+  (x, y, z) = (each(0..4), each(0..2), each(0..2))
+
+  // The second range lies inside the first, and binary32 holds none of the ends as they're typed.
+  options: List<Text> = ["x=0.1:0.7", "x=0.3:0.4", "-0.7:-0.1"]
+  xs: List<Bits> = [0x3dcc_cccd, 0x3f33_3333, 0x3e99_999a, 0x3ecc_cccc]
+  inputs = [xs[x], xs[y] | binary32.sign_bit(), xs[z] | binary32.sign_bit()]
+  [a, b, c] = inputs.map(bits => numeral.hexadecimal(binary32, bits)) else return
+  distance = "(abs(x - {a}) + abs(y - {b}) + abs(z - {c}))"
+  rewrite = formula.parse(distance, "-(0 - {distance})")
+  finding = sample(rewrite, Arithmetic { format: binary32 }, 0, limits_of(rewrite, options))
+  expect finding.examples.map(example => (example.kind, example.inputs)) == [(:zero_sign, inputs)]
+}
+
+test "an end that's zero is tried with both signs" {
+  rewrite = formula.parse("x * y + 0", "x * y")
+  limits = limits_of(rewrite, ["x=0:1", "y=1:2"])
+  examples = sample(rewrite, Arithmetic { format: binary32 }, 0, limits).examples
+  expect examples.map(example => example.inputs) == [[binary32.sign_bit(), binary32.one(), 0]]
+}
+
+test "ends aren't tried unless every input is limited" {
+  rewrite = formula.parse("x + y", "7")
+  limits = limits_of(rewrite, [each("x=1:2", "y=1:2")])
+  expect sample(rewrite, Arithmetic { format: binary32 }, 0, limits).examples.is_empty()
+}

@@ -4,12 +4,12 @@ part proofs/short
 
 import parallel
 import ./arithmetic { Arithmetic }
-import ./difference { Counterexample, Kind, differs }
+import ./difference { Counterexample, Kind }
 import ./domain { Domain }
 import ./format { Bits, Format, reads_as_ieee }
 import ./formula { Rewrite }
 import ./ieee
-import ./simplicity { total_cost }
+import ./listed { covers }
 
 // A short value is a whole number from 0 to 255 times a power of two, with either sign.
 pub spec fn is_short(format: Format, x: Bits) -> Bool {
@@ -31,22 +31,10 @@ pub spec fn misses_none(
 ) -> Bool {
   every x: Bits {
     every kind: Kind {
-      if is_due(arithmetic.format, domain, x) { covers(rewrite, arithmetic, examples, kind, x) }
+      if is_due(arithmetic.format, domain, x) {
+        covers(rewrite, arithmetic, examples, kind, [x, 0, 0])
+      }
     }
-  }
-}
-
-// Says that if x shows this kind of difference, that kind has an example that's no less simple.
-spec fn covers(
-  rewrite: Rewrite,
-  arithmetic: Arithmetic,
-  examples: [Counterexample],
-  kind: Kind,
-  x: Bits,
-) -> Bool {
-  format = arithmetic.format
-  not differs(rewrite, arithmetic, kind, x, 0, 0) or any own in examples {
-    own.kind == kind and total_cost(format, own.inputs) <= total_cost(format, [x, 0, 0])
   }
 }
 
@@ -63,11 +51,11 @@ pub fn examples(rewrite: Rewrite, arithmetic: Arithmetic, domain: Domain) -> Lis
   joined = found.flat_map(own => own)
   prove every x: Bits {
     every kind: Kind {
-      if is_due(format, domain, x) { covers(rewrite, arithmetic, joined, kind, x) }
+      if is_due(format, domain, x) { covers(rewrite, arithmetic, joined, kind, [x, 0, 0]) }
     }
   } by {
     if is_due(format, domain, x) {
-      prove covers(rewrite, arithmetic, found[Int(x >> format.fraction_bits)], kind, x)
+      prove covers(rewrite, arithmetic, found[Int(x >> format.fraction_bits)], kind, [x, 0, 0])
       prove every own in found[Int(x >> format.fraction_bits)] { joined.has(own) }
     }
   }
@@ -87,30 +75,14 @@ fn examples_in_binade(
   claim every x: Bits {
     every kind: Kind {
       if is_due(arithmetic.format, domain, x) and x >> arithmetic.format.fraction_bits == head {
-        covers(rewrite, arithmetic, result, kind, x)
+        covers(rewrite, arithmetic, result, kind, [x, 0, 0])
       }
     }
   }
 
   format = arithmetic.format
   values = values_in_binade(format, head).filter(x => domain.values[0].has(x))
-  tried = values.map(x => (x, rewrite.evaluate(arithmetic, [x, 0, 0])))
-  var examples = List<Counterexample>()
-  for done, kind in Kind.all {
-    invariant every x in values {
-      every earlier: Kind {
-        if Int(earlier) < done { covers(rewrite, arithmetic, examples, earlier, x) }
-      }
-    }
-
-    showing = tried.filter(((_, outcomes)) => kind.separates(format, outcomes))
-    (simplest, _) = showing.min_by(((x, _)) => total_cost(format, [x, 0, 0])) else continue
-    example = difference.confirm(rewrite, arithmetic, kind, [simplest, 0, 0])
-      else panic("the same input differed a moment ago")
-    examples.push(example)
-  }
-
-  examples
+  listed.examples(rewrite, arithmetic, values.map(x => [x, 0, 0]))
 }
 
 fn values_in_binade(format: Format, head: u64) -> List<Bits> {
