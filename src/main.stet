@@ -7,7 +7,8 @@ import io
 import system
 import ./check { Settings }
 import ./format { Format }
-import ./formula { SyntaxError }
+import ./formula { Rewrite, SyntaxError }
+import ./range { BadRange }
 import ./report
 import ./rounding { Rounding }
 import ./sweep { InputBits }
@@ -18,8 +19,10 @@ data Options {
   left: cli.AnyText,
   right: cli.AnyText,
   formats: List<Text>,  // report on binary16, bfloat16, binary32, binary64 or a format like e4m3
+  // limit an input, or with no NAME= all that have no range, to LOW through HIGH
+  ranges: List<cli.AnyText>,
   rounding: Rounding = :nearest,
-  exhaust: InputBits = 24,  // try every input if the inputs have at most this many bits together
+  exhaust: InputBits = 24,  // try every input if a format has at most 2^BITS in range
   draws: Size = 1_000_000,  // how many inputs to try in each larger format
 }
 
@@ -27,29 +30,40 @@ Options is cli.Cli {
   left as "LEFT",
   right as "RIGHT",
   formats as "--format NAME",
+  ranges as "--range [NAME=]LOW:HIGH",
   rounding as "--rounding",
   exhaust as "--exhaust BITS",
   draws as "--draws N"
 }
 
 type UnknownFormat { name: Text }
+type NothingInRange {}
 
-fn read_settings(options: Options) -> Settings {
-  named = options.formats.map(name => Format.from_name(name) else fail UnknownFormat { name })
-  Settings {
-    formats: if named.is_empty() { check.usual_formats } else { named },
+fn read_formats(names: [Text]) -> List<Format> {
+  if names.is_empty() { return check.usual_formats }
+  names.map(name => Format.from_name(name) else fail UnknownFormat { name })
+}
+
+fn read_settings(options: Options, formats: [Format], rewrite: Rewrite) -> Settings {
+  settings = Settings {
+    formats,
     rounding: options.rounding,
+    limits: range.read_limits(options.ranges.map(own => own.text()), rewrite.input_names),
     exhaust_bits: options.exhaust,
     draws: options.draws,
   }
+
+  if formats.all(format => settings.domain(rewrite, format).is_empty()) { fail NothingInRange {} }
+  settings
 }
 
 fn run(options: Options) -> u8 {
-  settings = read_settings(options)
+  formats = read_formats(options.formats)
   rewrite = formula.parse(options.left.text(), options.right.text())
+  settings = read_settings(options, formats, rewrite)
   findings = check.check(rewrite, settings)
   detail: report.Detail = if options.formats.is_empty() { :selection } else { :every_format }
-  io.with_stdout(add => add(report.text(rewrite, settings.rounding, findings, detail)))
+  io.with_stdout(add => add(report.text(rewrite, settings, findings, detail)))
   u8(findings.any(finding => not finding.examples.is_empty()))
 }
 
@@ -63,6 +77,9 @@ fn main() -> u8 {
       UnknownFormat(unknown) => complain(2, "{unknown.name} isn't a format: {format_help}")
       SyntaxError(error) =>
         complain(2, "{error.side} formula, column {error.column}: {error.message}")
+      BadRange(bad) => complain(2, "--range {bad.option}: {bad.problem.message}")
+      NothingInRange(_) =>
+        complain(2, "no format that you asked for has a value in range for every input")
       io.Error(error) => complain(3, "the report is incomplete: {error}")
     }
   }

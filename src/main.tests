@@ -214,3 +214,215 @@ test "other names are still inputs, and signs that are apart or unlike still wor
     expect run_command("'m_x - -M' 'm_x +-(-M)' --format e2m1") == CommandResult { stdout }
   })
 }
+
+test "a range leaves out the differences that are outside it" with scenarios {
+  stdout = """
+    Rounding to nearest, ties to even. Any two NaNs count as the same result.
+    x is limited to 1:100.
+
+    format    inputs tried              value           sign of zero   flags
+    e4m3      all 53 in range           differs for 26  same in range  same in range
+    binary64  1,000,000 draws in range  differs         none found     none found
+
+    "none found" isn't agreement: only some of that format's inputs were tried.
+
+    Different value in e4m3:
+      x              2.0    0x1p+1    0x40
+      left formula   1.5    0x1.8p+0  0x3c  inexact
+      right formula  1.375  0x1.6p+0  0x3b  inexact
+
+    Different value in binary64:
+      x              2.0                 0x1p+1                0x4000000000000000
+      left formula   1.414213562373095   0x1.6a09e667f3bccp+0  0x3ff6a09e667f3bcc  inexact
+      right formula  1.4142135623730951  0x1.6a09e667f3bcdp+0  0x3ff6a09e667f3bcd  inexact
+
+    """
+  options = "--range x=1:100 --format e4m3 --format binary64"
+  with_tool(() => {
+    expect run_command("'x / sqrt(x)' 'sqrt(x)' {options}")
+      == CommandResult { exit_code: 1, stdout }
+  })
+}
+
+test "a range with no name limits every input, and a format may have nothing in range"
+    with scenarios {
+  stdout = """
+    Rounding to nearest, ties to even. Any two NaNs count as the same result.
+    x is limited to 1024:2048.
+    y is limited to 1024:2048.
+
+    format    inputs tried              value          sign of zero   flags
+    e2m1      none in range             -              -              -
+    e3m2      none in range             -              -              -
+    e3m4      none in range             -              -              -
+    e4m3      none in range             -              -              -
+    e5m2      all 25 in range           same in range  same in range  same in range
+    e5m6      all 4,225 in range        same in range  same in range  same in range
+    binary16  all 1,050,625 in range    same in range  same in range  same in range
+    bfloat16  all 16,641 in range       same in range  same in range  same in range
+    binary32  1,000,000 draws in range  none found     none found     none found
+    binary64  1,000,000 draws in range  none found     none found     none found
+
+    "none found" isn't agreement: only some of that format's inputs were tried.
+
+    """
+  options = "--range 1024:2048"
+  with_tool(() => {
+    expect run_command("'(x - y) + y' x {options}") == CommandResult { stdout }
+  })
+}
+
+test "no range holds a NaN" with scenarios {
+  stdout = """
+    Rounding to nearest, ties to even. Any two NaNs count as the same result.
+    x is limited to -inf:inf.
+
+    format    inputs tried              value          sign of zero   flags
+    e4m3      all 242 in range          same in range  same in range  same in range
+    binary16  all 63,490 in range       same in range  same in range  same in range
+    binary32  1,000,000 draws in range  none found     none found     none found
+
+    "none found" isn't agreement: only some of that format's inputs were tried.
+
+    """
+  options = "--range x=-inf:inf --format e4m3 --format binary16 --format binary32"
+  with_tool(() => {
+    expect run_command("'x * 1' x {options}") == CommandResult { stdout }
+  })
+}
+
+test "an input's ranges add together, and their ends aren't rounded" with scenarios {
+  stdout = """
+    Rounding to nearest, ties to even. Any two NaNs count as the same result.
+    x is limited to 0:7.9.
+    y is limited to -2:-0.3 or 0.3:3 or 2:4.
+
+    format  inputs tried      value            sign of zero   flags
+    e3m2    all 700 in range  differs for 177  same in range  differs for 162
+
+    Different value in e3m2:
+      x              0.5     0x1p-1    0x08
+      y              3.0     0x1.8p+1  0x12
+      left formula   0.1875  0x1.8p-3  0x03  underflow, inexact
+      right formula  0.125   0x1p-3    0x02  underflow, inexact
+
+    Different flags in e3m2:
+      x              0.0  0.0       0x00
+      y              3.0  0x1.8p+1  0x12
+      left formula   0.0  0.0       0x00  no flags
+      right formula  0.0  0.0       0x00  inexact
+
+    """
+  options = "--range 0:7.9 --range y=-2:-0.3 --range y=0.3:3 --range y=2:4 --format e3m2"
+  with_tool(() => {
+    expect run_command("'x / y' 'x * (1 / y)' {options}") == CommandResult { exit_code: 1, stdout }
+  })
+}
+
+test "binary64 is exhausted if few enough of its values are in range" with scenarios {
+  stdout = """
+    Rounding to nearest, ties to even. Any two NaNs count as the same result.
+    x is limited to 1.5:0x1.80000000000ffp0.
+
+    format    inputs tried      value           sign of zero   flags
+    binary32  all 1 in range    same in range   same in range  same in range
+    binary64  all 256 in range  differs for 64  same in range  differs for 192
+
+    Different value in binary64:
+      x              1.5000000000000004  0x1.8000000000002p+0  0x3ff8000000000002
+      left formula   1.5000000000000007  0x1.8000000000003p+0  0x3ff8000000000003  inexact
+      right formula  1.5000000000000004  0x1.8000000000002p+0  0x3ff8000000000002  no flags
+
+    Different flags in binary64:
+      x              1.5000000000000004  0x1.8000000000002p+0  0x3ff8000000000002
+      left formula   1.5000000000000007  0x1.8000000000003p+0  0x3ff8000000000003  inexact
+      right formula  1.5000000000000004  0x1.8000000000002p+0  0x3ff8000000000002  no flags
+
+    """
+  options = "--range x=1.5:0x1.80000000000ffp0 --format binary32 --format binary64 --exhaust 8"
+  with_tool(() => {
+    expect run_command("'x * 3 / 3' x {options}") == CommandResult { exit_code: 1, stdout }
+  })
+}
+
+test "ends are tried however few the draws are" with scenarios {
+  stdout = """
+    Rounding toward zero. Any two NaNs count as the same result.
+    x is limited to 1:0x1p1023.
+    y is limited to 1:0x1p1023.
+
+    format    inputs tried      value    sign of zero  flags
+    binary64  0 draws in range  differs  none found    differs
+
+    "none found" isn't agreement: only some of that format's inputs were tried.
+
+    Different value in binary64:
+      x              8.98846567431158e+307   0x1p+1023                0x7fe0000000000000
+      y              8.98846567431158e+307   0x1p+1023                0x7fe0000000000000
+      left formula   8.988465674311579e+307  0x1.fffffffffffffp+1022  0x7fdfffffffffffff  overflow, inexact
+      right formula  8.98846567431158e+307   0x1p+1023                0x7fe0000000000000  no flags
+
+    Different flags in binary64:
+      x              8.98846567431158e+307   0x1p+1023                0x7fe0000000000000
+      y              8.98846567431158e+307   0x1p+1023                0x7fe0000000000000
+      left formula   8.988465674311579e+307  0x1.fffffffffffffp+1022  0x7fdfffffffffffff  overflow, inexact
+      right formula  8.98846567431158e+307   0x1p+1023                0x7fe0000000000000  no flags
+
+    """
+  options = "--range 1:0x1p1023 --format binary64 --draws 0 --rounding zero"
+  with_tool(() => {
+    expect run_command("'(x + y) / 2' 'x / 2 + y / 2' {options}")
+      == CommandResult { exit_code: 1, stdout }
+  })
+}
+
+test "a mistake in a range prints no report" with scenarios {
+  (arguments, message) = each(
+    ("'x + y' 'y + x' --range z=1:2", "--range z=1:2: the formulas have no input with that name"),
+    (
+      "x x --range x=1..2",
+      "--range x=1..2: write NAME=LOW:HIGH or LOW:HIGH, where each end is a number or inf",
+    ),
+    ("x x --range -nan:1", "--range -nan:1: an end can't be nan, since no range holds a NaN"),
+    (
+      "x x --range x=1:2 --range 0.1:0.1",
+      "--range 0.1:0.1: it holds no binary64 value, since ends are never rounded and LOW comes first",
+    ),
+    (
+      "'x + 1' x --range x=100:200 --format e2m1",
+      "no format that you asked for has a value in range for every input",
+    ),
+  )
+  stderr = "floatcheck: {message}\n"
+  with_tool(() => {
+    expect run_command(arguments) == CommandResult { exit_code: 2, stderr }
+  })
+}
+
+test "only limited inputs get a line, in the order that examples list them" with scenarios {
+  stdout = """
+    Rounding to nearest, ties to even. Any two NaNs count as the same result.
+    b is limited to -INF:+1E0 or 0:0.
+    a is limited to 1:1.
+
+    format  inputs tried      value          sign of zero   flags
+    e2m1    all 160 in range  same in range  same in range  same in range
+
+    """
+  options = "--range a=1:1 --range b=-INF:+1E0 --range b=0:0 --format e2m1"
+  with_tool(() => {
+    expect run_command("'b * c + a' 'a + c * b' {options}") == CommandResult { stdout }
+  })
+}
+
+test "a range changes nothing if the formulas have no inputs" with scenarios {
+  with_tool(() => {
+    expect run_command("'0.1 + 0.2' 0.3 --range -inf:-1e9") == run_command("'0.1 + 0.2' 0.3")
+  })
+}
+
+test "the help gives --range" with scenarios {
+  with_tool(() => {
+    expect run_command("--help").stdout.contains("--range [NAME=]LOW:HIGH")
+  })
+}

@@ -1,19 +1,25 @@
 // Writes the findings out for a person to read.
 import unicode
+import ./check { Settings }
 import ./difference { Counterexample, Kind }
 import ./finding { Finding }
 import ./format { Bits, Format }
 import ./formula { Rewrite }
 import ./numeral
-import ./rounding { Flags, Outcome, Rounding }
+import ./rounding { Flags, Outcome }
 import ./sweep
 
 // Which formats' counterexamples are printed. A selection is the narrowest and the two widest.
 pub type Detail = selection | every_format
 
-pub fn text(rewrite: Rewrite, rounding: Rounding, findings: [Finding], detail: Detail) -> Text {
-  var out = "Rounding {rounding.description}. Any two NaNs count as the same result.\n\n"
-  out.add(summary(rewrite, findings))
+pub fn text(rewrite: Rewrite, settings: Settings, findings: [Finding], detail: Detail) -> Text {
+  var out = "Rounding {settings.rounding.description}. Any two NaNs count as the same result.\n"
+  for i, name in rewrite.input_names {
+    ranges = settings.limits.ranges[i].map(range => range.text)
+    if not ranges.is_empty() { out.add("{name} is limited to {ranges.join(" or ")}.\n") }
+  }
+
+  out.add("\n{summary(rewrite, findings)}")
   if findings.any(finding => Kind.all.any(kind => finding.verdict(kind) == :none_found)) {
     out.add("\n\"none found\" isn't agreement: only some of that format's inputs were tried.\n")
   }
