@@ -45,6 +45,12 @@ pub fn check(rewrite: Rewrite, settings: Settings) -> List<Finding> {
   claim every finding in result { finding.is_of(rewrite, settings.rounding) }
   claim every finding in result { hides_nothing(finding.format, finding.examples) }
 
+  // Nothing outside the ranges is shown, and only an example makes a verdict "differs".
+  claim every finding in result {
+    finding.domain.limits == settings.limits
+      and every example in finding.examples { finding.domain.allows(example.inputs) }
+  }
+
   // No format that was asked for is left out, and no other can decide the exit code.
   claim every format in settings.formats { result.any(finding => finding.format == format) }
   claim every finding in result { settings.formats.has(finding.format) }
@@ -54,6 +60,12 @@ pub fn check(rewrite: Rewrite, settings: Settings) -> List<Finding> {
     (finding.coverage is :every_input(_))
       == (settings.limits.is_empty()
         and rewrite.input_names.size * finding.format.width() <= settings.exhaust_bits)
+  }
+
+  claim every finding in result {
+    count = finding.domain.count()
+    (finding.coverage is :sample(_)) == (count > 1 << settings.exhaust_bits)
+      and (finding.coverage is :none_in_range) == (count == 0)
   }
 
   // With one input, a sample misses nothing that a short value in range shows, however few its
@@ -126,12 +138,20 @@ fn search(
   seeds: [Seed],
   edit hunter: Hunter,
 ) -> (Coverage, List<Candidate>) {
+  proved require domain.is_of(rewrite, arithmetic.format)
+  claim if result.0 is :every_in_range(census) {
+    census.is_of(rewrite, arithmetic, domain) and census.tried > 0
+  }
+
   claim if result.0 is :every_input(census) {
     census.tried == 1 << (rewrite.input_names.size * arithmetic.format.width())
       and census.is_of(rewrite, arithmetic)
   }
 
   claim (result.0 is :every_input(_)) == (settings.can_exhaust(domain) and not domain.is_limited())
+
+  claim (result.0 is :sample(_)) == (domain.count() > 1 << settings.exhaust_bits)
+  claim (result.0 is :none_in_range) == (domain.count() == 0)
 
   if domain.is_empty() { return (:none_in_range, []) }
 
@@ -157,7 +177,9 @@ fn examples_to_report(
   coverage: Coverage,
   candidates: [Candidate],
 ) -> List<Counterexample> {
+  proved require domain.is_of(rewrite, arithmetic.format)
   claim every example in result { example.is_of(rewrite, arithmetic) }
+  claim every example in result { domain.allows(example.inputs) }
   claim hides_nothing(arithmetic.format, result)
   claim every candidate in candidates { result.any(example => example.kind == candidate.kind) }
   claim if rewrite.input_names.size == 1 and coverage is :sample(_) {
@@ -191,6 +213,10 @@ fn simplest_examples(
   spec format = arithmetic.format
   proved require every other in found { other.is_of(rewrite, arithmetic) }
   claim every example in result { example.is_of(rewrite, arithmetic) }
+  claim every example in result {
+    any other in found { other.inputs == example.inputs }
+  }
+
   claim hides_nothing(format, result)
   claim every other in found {
     any own in result {

@@ -9,6 +9,7 @@ import ./rounding { Rounding }
 import ./rows { suits_tables }
 import ./simplicity { total_cost }
 import ./sweep { Census, Question }
+import ./walk
 
 pub type Coverage =
   | every_input(Census)
@@ -36,7 +37,14 @@ pub data Finding {
 // Says that a finding's census and examples are those of these formulas, in its own format.
 pub spec fn Finding.is_of(self, rewrite: Rewrite, rounding: Rounding) -> Bool {
   arithmetic = Arithmetic { format: @format, rounding }
-  (if @coverage is :every_input(census) { census.is_of(rewrite, arithmetic) } else { true })
+  has_true_census = match @coverage {
+    :every_input(census) => census.is_of(rewrite, arithmetic)
+    :every_in_range(census) => census.is_of(rewrite, arithmetic, @domain) and census.tried > 0
+    :sample(_) | :none_in_range => true
+  }
+
+  has_true_census
+    and @domain.is_of(rewrite, @format)
     and every example in @examples { example.is_of(rewrite, arithmetic) }
 }
 
@@ -64,6 +72,12 @@ pub fn Finding.verdict(self, kind: Kind) -> Verdict {
       and @coverage is :every_input(census)
       and census.tried == 1 << census.input_bits
       and census.differing[Int(kind)] == 0)
+
+  claim (result == :same_in_range)
+    == (result != :differs
+      and @coverage is :every_in_range(census)
+      and census.differing[Int(kind)] == 0)
+  claim (result == :untried) == (result != :differs and @coverage is :none_in_range)
 
   if @examples.any(example => example.kind == kind) { return :differs }
   if @coverage.differing(kind) is some(count) and count != 0 {
@@ -109,5 +123,36 @@ pub proof fn same_is_true(
       and census.rows_were_right
       and census.differing[Int(kind)] == 0 {
     sweep.none_differs(question, inputs)
+  }
+}
+
+// Nobody is told "same in range" if nothing is in range, or if something in range wasn't tried. So
+// no input in range differs, unless the row arithmetic has slipped.
+pub proof fn same_in_range_is_true(
+  finding: Finding,
+  rewrite: Rewrite,
+  rounding: Rounding,
+  kind: Kind,
+  inputs: Inputs,
+) {
+  spec arithmetic = Arithmetic { format: finding.format, rounding }
+  spec domain = finding.domain
+
+  require finding.is_of(rewrite, rounding)
+
+  claim if finding.verdict(kind) returns :same_in_range {
+    domain.allows(walk.case(domain, 0))
+      and finding.coverage is :every_in_range(census)
+      and census.tried == domain.count()
+      and not (census.rows_were_right
+        and domain.allows(inputs)
+        and differs(rewrite, arithmetic, kind, inputs[0], inputs[1], inputs[2]))
+  }
+
+  if finding.coverage is :every_in_range(census) {
+    walk.each_case_is_in_range(domain, 0)
+    if census.rows_were_right and census.differing[Int(kind)] == 0 and domain.allows(inputs) {
+      range_sweep.none_differs(census, Question { rewrite, arithmetic, kind }, domain, inputs)
+    }
   }
 }

@@ -1,5 +1,7 @@
 // The ranges that inputs are limited to, and which of a format's values they hold.
-import ./format { Bits, Format, binary64 }
+part proofs/range
+
+import ./format { Bits, Format, binary64, reads_as_ieee }
 import ./formula { max_inputs }
 import ./ieee
 import ./numeral { Constant }
@@ -23,14 +25,26 @@ pub spec fn Range.lowest(self, format: Format) -> Int { @low.rounded(format, :up
 pub spec fn Range.highest(self, format: Format) -> Int { @high.rounded(format, :down) }
 
 spec fn End.rounded(self, format: Format, rounding: Rounding) -> Int {
-  exact = ieee.Number { ..@size.number(), is_negative: @is_negative }
-  signed(format, ieee.answer(format, rounding, exact).bits)
+  signed(format, ieee.answer(format, rounding, @number()).bits)
+}
+
+spec fn End.number(self) -> ieee.Number {
+  ieee.Number { ..@size.number(), is_negative: @is_negative }
 }
 
 // IEEE 754's values are in the order of their bits, when those are read as a sign and a magnitude.
 pub spec fn signed(format: Format, bits: Int) -> Int {
   sign_bit = 1 << (format.exponent_bits + format.fraction_bits)
   if bits < sign_bit { bits } else { sign_bit - bits }
+}
+
+// No range holds a NaN, or one zero without the other.
+pub proof fn holds_only_numbers(range: Range, format: Format, x: Bits) {
+  claim if range.holds(format, x) { not ieee.decode(format, x).is_nan() }
+  claim range.holds(format, 0) == range.holds(format, format.sign_bit())
+
+  _ = range.in_format(format)
+  if range.holds(format, x) { reads_as_ieee(format, x) }
 }
 
 // Each input's ranges. One that has none takes every bit pattern.
@@ -94,6 +108,8 @@ fn read_end(text: Str) -> End {
 
 // Numbers a format's values in order. Both zeros are 0, and the NaNs lie beyond the infinities.
 pub inline fn rank(format: Format, x: Bits) -> Int {
+  claim if ieee.is_pattern(format, x) { result == signed(format, x) }
+
   magnitude = Int(format.magnitude(x))
   if format.is_negative(x) { -magnitude } else { magnitude }
 }
@@ -104,13 +120,21 @@ pub data Interval { low: Int, high: Int }
 pub fn Interval.is_empty(self) -> Bool { @low > @high }
 
 pub fn Range.in_format(self, format: Format) -> Interval {
+  claim result.low == @lowest(format) and result.high == @highest(format)
+  claim -Int(format.infinity()) <= result.low and result.high <= format.infinity()
+
   Interval { low: @low.rounded_rank(format, :up), high: @high.rounded_rank(format, :down) }
 }
 
 fn End.rounded_rank(self, format: Format, rounding: Rounding) -> Int {
+  claim result == @rounded(format, rounding)
+  claim result.abs() <= format.infinity()
+
+  proof has_no_nan(format, rounding, self)
   sign = if @is_negative { format.sign_bit() } else { 0 }
   rank(format, match @size {
+    :zero => sign
     :ordinary(number) => round(format, rounding, sign, number).bits
-    :zero | :infinity | :nan => sign | @size.in_format(format).bits
+    :infinity | :nan => sign + format.infinity()  // An end is never a NaN.
   })
 }

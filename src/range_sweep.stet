@@ -1,17 +1,20 @@
 // Tries every combination of inputs that's in range, on all cores. A range can have any number of
 // values, so the combinations are listed in batches, which fill a row whatever the domain's shape.
+part proofs/range_sweep
+
+import arrays
 import parallel
 import ./arithmetic { Arithmetic }
 import ./batch { Batch }
-import ./difference { kind_count }
+import ./difference { Kind, differs, kind_count }
 import ./domain { Domain }
-import ./formula { Rewrite }
-import ./row { Mask, has_lane, lane_count, max_lanes }
+import ./formula { Inputs, Rewrite }
+import ./row { Comparison, Mask, has_lane, lane_count, marked, max_lanes }
 import ./rows { Plan, Rows }
 import ./sieve { Sieve }
-import ./sweep { max_input_bits, spot_check, spot_lane }
+import ./sweep { Question, max_input_bits, spot_check, spot_lane }
 import ./tally { Candidate }
-import ./walk { Walk }
+import ./walk { Walk, case, number_of }
 
 // This is fixed, so that the answer doesn't depend on the number of cores.
 const max_parts = 64
@@ -22,9 +25,61 @@ pub type RangeCensus {
   pub readonly differing: [Int; kind_count] = [0; kind_count],
   // These come from all over the domain, and include the simplest of each kind.
   pub readonly candidates: List<Candidate> = [],
+  // Whether `batch_is_right` held for every batch. That's only tested.
+  pub readonly rows_were_right: ProofOnly<Bool> = proof_only(true),
+}
+
+// If its rows were right, a census has the true counts. The numbers below the domain's count stand
+// for each combination in range once, and for no others, as walk.stet proves.
+pub spec fn RangeCensus.is_of(
+  self,
+  rewrite: Rewrite,
+  arithmetic: Arithmetic,
+  domain: Domain,
+) -> Bool {
+  @covers(rewrite, arithmetic, domain, 0, domain.count())
+}
+
+spec fn RangeCensus.covers(
+  self,
+  rewrite: Rewrite,
+  arithmetic: Arithmetic,
+  domain: Domain,
+  start: Int,
+  end: Int,
+) -> Bool {
+  @tried == end - start and every kind: Kind {
+    question = Question { rewrite, arithmetic, kind }
+    if @rows_were_right {
+      @differing[Int(kind)]
+        == count_below(question, domain, end) - count_below(question, domain, start)
+    }
+  }
+}
+
+// How many of the combinations that are numbered below `end` differ.
+spec fn count_below(question: Question, domain: Domain, end: Int) -> Int {
+  if end <= 0 { return 0 }
+  count_below(question, domain, end - 1) + Int(shows(question, case(domain, end - 1)))
+}
+
+spec fn shows(question: Question, inputs: Inputs) -> Bool {
+  differs(question.rewrite, question.arithmetic, question.kind, inputs[0], inputs[1], inputs[2])
+}
+
+// A count of 0 means that no combination in range differs.
+pub proof fn none_differs(census: RangeCensus, question: Question, domain: Domain, inputs: Inputs) {
+  require census.is_of(question.rewrite, question.arithmetic, domain), census.rows_were_right
+  require census.differing[Int(question.kind)] == 0, domain.allows(inputs)
+  claim not shows(question, inputs)
+
+  walk.each_in_range_is_a_case(domain, inputs)
+  counts_each(question, domain, domain.count(), number_of(domain, inputs))
 }
 
 pub fn exhaust(rewrite: Rewrite, arithmetic: Arithmetic, domain: Domain) -> RangeCensus {
+  claim result.is_of(rewrite, arithmetic, domain)
+
   size = domain.size_within(max_input_bits) else panic("there are too many inputs to try")
   plan = Plan.for_batches(rewrite, arithmetic)
   part_size = max(size.ceil_div(max_parts), max_lanes)
@@ -33,20 +88,40 @@ pub fn exhaust(rewrite: Rewrite, arithmetic: Arithmetic, domain: Domain) -> Rang
   })
 
   var total = RangeCensus {}
-  for part in parts {
-    total.tried += part.tried
-    for kind in 0..kind_count { total.differing[kind] += part.differing[kind] }
-    total.candidates.extend(part.candidates)
+  for i, part in parts {
+    invariant total.covers(rewrite, arithmetic, domain, 0, min(i * part_size, size))
+
+    total.add(part)
   }
 
   total
 }
 
+fn RangeCensus.add(edit self, part: RangeCensus) {
+  claim @tried == old @tried + part.tried
+  claim every kind in 0..kind_count {
+    @differing[kind] == (old @differing)[kind] + part.differing[kind]
+  }
+
+  claim @rows_were_right == (old @rows_were_right and part.rows_were_right)
+
+  @tried += part.tried
+  for kind in 0..kind_count { @differing[kind] += part.differing[kind] }
+  @candidates.extend(part.candidates)
+  @rows_were_right = proof_only(@rows_were_right and part.rows_were_right)
+}
+
 // Tries the combinations whose numbers are from `start` up to `end`.
 fn sweep_part(plan: Plan, domain: Domain, start: Size, end: Size) -> RangeCensus {
+  proved require start < end <= domain.count()
+  claim result.covers(plan.rewrite, plan.arithmetic, domain, start, end)
+
   var walk = Walk.from(domain, start), batch = Batch.new(), rows = Rows.new(plan)
   var sieve = Sieve<1>.new(), part = RangeCensus {}
   while start + part.tried < end {
+    invariant 0 <= part.tried <= end - start and walk.is_at(domain, start + part.tried)
+    invariant part.covers(plan.rewrite, plan.arithmetic, domain, start, start + part.tried)
+
     walk.fill(domain, min(end - start - part.tried, max_lanes), edit batch)
     rows.compare(plan, batch)
     if spot_lane(part.tried / max_lanes, batch.groups()) is some(spot) {
@@ -55,19 +130,45 @@ fn sweep_part(plan: Plan, domain: Domain, start: Size, end: Size) -> RangeCensus
     }
 
     sieve.record(domain.format, domain.input_count, batch, rows.comparison)
-    for kind in 0..kind_count {
-      part.differing[kind] += count_first(rows.comparison.differs[kind], batch.size)
+    proof if batch_is_right(plan, batch, rows.comparison) {
+      batch_is_counted(plan, domain, start + part.tried, batch, rows.comparison)
     }
 
-    part.tried += batch.size
+    part.add(counted(plan, batch, rows.comparison))
   }
 
   RangeCensus { ..part, candidates: sieve.tallies[0].candidates() }
 }
 
+fn counted(plan: Plan, batch: Batch, comparison: Comparison) -> RangeCensus {
+  claim result.tried == batch.size
+  claim every kind in 0..kind_count {
+    result.differing[kind] == marked(comparison.differs[kind], batch.size)
+  }
+
+  claim result.rows_were_right == batch_is_right(plan, batch, comparison)
+
+  RangeCensus {
+    tried: batch.size,
+    differing: arrays.map(comparison.differs, mask => count_first(mask, batch.size)),
+    rows_were_right: proof_only(batch_is_right(plan, batch, comparison)),
+  }
+}
+
+// Says that a comparison marks just those lanes of a batch in which the formulas differ.
+spec fn batch_is_right(plan: Plan, batch: Batch, comparison: Comparison) -> Bool {
+  every kind: Kind {
+    question = Question { rewrite: plan.rewrite, arithmetic: plan.arithmetic, kind }
+    every lane in 0..batch.size {
+      has_lane(comparison.differs[Int(kind)], lane) == shows(question, batch.inputs(lane))
+    }
+  }
+}
+
 // The lanes past a batch's end hold leftovers, which mustn't be counted.
 simd fn count_first(mask: Mask, size: Size) -> Int {
   require size <= max_lanes
+  claim result == marked(mask, size)
 
   if size == max_lanes { return lane_count(mask) }
 

@@ -40,7 +40,11 @@ pub spec fn misses_none(
 
 // Returns each binade's simplest example of each kind.
 pub fn examples(rewrite: Rewrite, arithmetic: Arithmetic, domain: Domain) -> List<Counterexample> {
-  claim every example in result { example.is_of(rewrite, arithmetic) }
+  proved require domain.input_count == 1
+  claim every example in result {
+    example.is_of(rewrite, arithmetic) and domain.allows(example.inputs)
+  }
+
   claim misses_none(rewrite, arithmetic, domain, result)
 
   format = arithmetic.format
@@ -70,8 +74,12 @@ fn examples_in_binade(
   domain: Domain,
   head: u64,
 ) -> List<Counterexample> {
+  proved require domain.input_count == 1
   proved require head < 2 << arithmetic.format.exponent_bits
-  claim every example in result { example.is_of(rewrite, arithmetic) }
+  claim every example in result {
+    example.is_of(rewrite, arithmetic) and domain.allows(example.inputs)
+  }
+
   claim every x: Bits {
     every kind: Kind {
       if is_due(arithmetic.format, domain, x) and x >> arithmetic.format.fraction_bits == head {
