@@ -24,3 +24,20 @@ code=0
   --format binary64 > out || code=$?
 [ "$code" = 1 ]
 grep -qx 'Different flags in binary64:' out
+
+# Only one of the 2^28 combinations in range differs, though the inputs have 128 bits. It's a zero,
+# in the middle of a range.
+code=0
+"$PROGRAM" 'x * y + 0' 'x * y' --range x=-0x7ffffffp-1074:0x7ffffffp-1074 --range y=1:1 \
+  --format binary64 --exhaust 28 > out || code=$?
+[ "$code" = 1 ]
+grep -qx 'binary64  *all 268,435,456 in range  *same in range  *differs for 1  *same in range' out
+
+# Fifty ranges have a million combinations of ends, and only the very last overflows.
+ranges='--range 1e307:6e307'
+for i in $(seq 49); do ranges="$ranges --range $i.1:$i.2"; done
+code=0
+"$PROGRAM" '(x + y + z) * 0' '(x + y + z * 0.5) * 0' $ranges --format binary64 --draws 0 > out ||
+  code=$?
+[ "$code" = 1 ]
+grep -qx 'binary64  *0 draws in range  *differs  .*' out
