@@ -54,20 +54,58 @@ and the formulas.
 | Option | What it does |
 |-|-|
 | `--format NAME` | Reports on just this format, and can be repeated. It's `binary16`, `bfloat16`, `binary32`, `binary64` or `eXmY`, with 2 to 11 bits of exponent and 1 to 52 of fraction. |
+| `--range NAME=LOW:HIGH` | Limits an input to the values from LOW to HIGH, and can be repeated. See [Ranges](#ranges). |
 | `--rounding NAME` | `nearest` (the default), `zero`, `up` or `down`. |
-| `--exhaust BITS` | Tries every input of a format if the inputs have at most this many bits together. It's 24 by default, and each bit more doubles the time. |
+| `--exhaust BITS` | Tries every input of a format if it has at most 2^BITS combinations of inputs in range. It's 24 by default, and each bit more doubles the time. |
 | `--draws N` | How many inputs to try in each larger format. It's a million by default. |
 
 Every format is laid out as in IEEE 754, so `e4m3` has infinities, unlike the machine-learning format
 of that name. Where a format can't hold one of your constants, its row says so, as in `(rounds 0.1)`,
 since that may be the only reason that the formulas differ there.
 
+## Ranges
+To ask whether a rewrite can change the results for your data, say what that data holds:
+
+    $ tmp/floatcheck 'x / sqrt(x)' 'sqrt(x)' --range x=1:100 --format e4m3 --format binary64
+    Rounding to nearest, ties to even. Any two NaNs count as the same result.
+    x is limited to 1:100.
+
+    format    inputs tried              value           sign of zero   flags
+    e4m3      all 53 in range           differs for 26  same in range  same in range
+    binary64  1,000,000 draws in range  differs         none found     none found
+
+- An end is a number as in a formula, or `inf`, with an optional sign. Both ends are included. They're
+  compared exactly, and never rounded, so `0:0.1` leaves out binary32's 0.1, which is slightly larger.
+- Several ranges for one input add together, and a value in more than one counts once.
+- A range without `NAME=` applies to every input that has none of its own. An input with no range takes
+  every bit pattern. Constants and results are never limited.
+- A range that includes 0 holds both zeros. No range holds a NaN, so any range leaves those out.
+
+| To leave out | Write |
+|-|-|
+| just NaNs | `--range -inf:inf` |
+| infinities, and NaNs | `--range -1e999:1e999` |
+| zeros, and NaNs | `--range -inf:-1e-999 --range 1e-999:inf` |
+| all three | `--range -1e999:-1e-999 --range 1e-999:1e999` |
+
+"same in range" means that every input in range was tried, and says nothing of the others. Even
+binary64 is exhausted if few enough of its inputs are in range. A format that has no value in range
+for some input reads `none in range`. It's a mistake, with exit code 2, if every format would, or if a
+range can't be read, names no input or holds no binary64 value.
+
+If every input is limited, a format that isn't exhausted is also tried on every combination of *ends*:
+the lowest and highest value that it holds of each range. These count as short values do, below.
+
+A default run with ranges takes a fraction of a second. But the combinations of ends multiply, so
+with 100 ranges on each of three inputs it takes one to three seconds. With ranges, exhausting a format
+takes four to ten times as long for each input, or about nine seconds for 2^32.
+
 ## Short values
 A value is *short* if it's a whole number from 0 to 255 times a power of two, with either sign. Zeros
 and subnormals count. When the formulas have exactly one input between them, a format that isn't
-exhausted is also tried on every short value that it holds, in any rounding mode and whatever
-`--draws` says. If a short value shows a kind of difference, the table says "differs" for that kind,
-and its example is at least as simple as every short value that shows it.
+exhausted is also tried on every short value that it holds in range, in any rounding mode and
+whatever `--draws` says. If one of those shows a kind of difference, the table says "differs" for that
+kind, and its example is at least as simple as every one that shows it.
 
 These tries aren't counted under "inputs tried", and never turn "none found" into "same". A
 difference that only shows at longer values, or with more inputs, can still be missed.
@@ -78,11 +116,13 @@ about eight seconds for a formula with 2,000 operations.
 ## How far to trust it
 The searches work on rows of up to 1,024 inputs at once. They either look each result up in a table,
 or compute it with vector instructions. A second, plain arithmetic takes one value at a time, in
-integers. It fills the tables, tries the short values, and runs the counterexamples that are printed.
+integers. It fills the tables, tries the short values and the ends, and runs the counterexamples that
+are printed.
 
 "IEEE 754" below means src/ieee.stet, which says in whole numbers of any size what each operation
-should give, with the choices that NOTES.md lists. The proofs begin once the formulas have been read,
-and end before the report is worded. They're about runs that finish, and don't rule out a crash.
+should give, with the choices that NOTES.md lists. The proofs begin once the formulas and ranges have
+been read, and end before the report is worded. They're about runs that finish, and don't rule out a
+crash.
 
 **Proved**
 - The plain arithmetic gives IEEE 754's bits and flags, for every operation, operand, format and
@@ -94,16 +134,28 @@ and end before the report is worded. They're about runs that finish, and don't r
   are NaNs. "Sign of zero" is +0 against -0 and nothing else. Flags are compared by themselves.
 - If a format's example of one kind shows another kind too, that kind also has an example there,
   which is no less simple. That the measure of simplicity is the one in NOTES.md is only tested.
-- The formats with results are just those that you asked for. Each is swept if its inputs fit within
-  `--exhaust`, and sampled otherwise.
-- With one input, a sampled format has an example of each kind of difference that a short value shows
-  by IEEE 754, so its verdict is "differs". No short value that shows that kind is simpler.
-- A sweep counts every input of its format once, with none left out. So if each row marks the right
-  inputs as differing, the counts are the true ones, and "same" means that no input differs. A
-  format that's only sampled is never called "same".
-- A sweep's rows do mark the right inputs if its format has at most 8 bits, and the formulas have
+- The formats with results are just those that you asked for. With no ranges, each is swept if its
+  inputs fit within `--exhaust`, and sampled otherwise.
+- With one input, a sampled format has an example of each kind of difference that a short value in
+  range shows by IEEE 754, so its verdict is "differs". No such value that shows that kind is simpler.
+- With no ranges, a sweep counts every input of its format once, with none left out. So if each row
+  marks the right inputs as differing, the counts are the true ones, and "same" means that no input
+  differs. A format that's only sampled, or that has a limited input, is never called "same".
+- Such a sweep's rows do mark the right inputs if its format has at most 8 bits, and the formulas have
   more inputs than any one of their operations takes, since it then uses tables. For
   `(x + y) + z`, that's every format that's exhausted by default.
+
+**Proved of runs with ranges.** Here a value is in a range if it's from LOW, rounded up by IEEE 754, to
+HIGH, rounded down. That this is the same as comparing it with the exact ends is only tested.
+- No range holds a NaN, or one zero without the other.
+- A format reads `none in range` just if it has no combination of inputs in range. It's sampled just if
+  it has more than 2^BITS, and it's swept otherwise.
+- A sweep counts each combination in range once, and no others. So if each row marks the right inputs
+  as differing, the counts are the true ones. These rows are always computed, so that rests on tests.
+- "same in range" is only said if the format has inputs in range, and every one was tried.
+- If every input is limited, a sampled format has an example of each kind of difference that a
+  combination of ends shows by IEEE 754. No such combination that shows that kind is simpler.
+- The examples that come from short values and ends are in range. The others are checked on every run.
 
 **Proved in part:** rows that are computed. Their counts, and their "same", still rest on tests.
 - They sort two results into the three kinds as above, given that a row knows which of its results
@@ -116,11 +168,12 @@ and end before the report is worded. They're about runs that finish, and don't r
 
 **Checked on every run,** which stops with exit code 101 if a check fails
 - Each counterexample that a search proposes for the report is run again in the plain arithmetic.
+- Each of those is in range, so no input outside your ranges is shown or makes a verdict "differs".
 - No bound on a row's magnitudes is a NaN.
 - A sweep runs a few inputs again in the plain arithmetic: one from each of its first rows, and then
   about one for every 500 rows. That catches a common fault, but not a rare one.
-- A sweep has counted as many cases as the format has, and a difference that it counted has an
-  example.
+- A sweep with no ranges has counted as many cases as the format has. A difference that any sweep
+  counted has an example.
 - No step reads a row that another step has since taken over.
 
 **Only tested**
@@ -133,8 +186,9 @@ and end before the report is worded. They're about runs that finish, and don't r
   bfloat16 and binary32.
 - The draws, stretching and simplifying, and a sweep's choice of the simplest example, against
   versions that take one input at a time.
-- That a short value only replaces an example if it's simpler.
-- Reading options, formulas and constants, printing the report and its numbers, and the exit code.
+- That every draw is in range, and that the draws are spread over the ranges.
+- That a short value only replaces an example if it's simpler. Ends go through the same step.
+- Reading options, ranges, formulas and constants, printing the report and its numbers, and the exit code.
   test/hardware.py compiles the binary32 and binary64 counterexamples of 13 rewrites as C, and checks
   their bits and flags on the processor.
 
