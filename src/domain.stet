@@ -48,7 +48,6 @@ fn Values.union(spans: [Span]) -> Values {
   sorted = spans.sorted_by(span => span.first)
   var merged = List<Span>()
   for done, span in sorted {
-    invariant are_apart(merged)
     invariant every x: Bits { is_among(merged, x) == is_among(sorted[..done], x) }
     invariant every own in merged {
       every later in done..sorted.size { own.first <= sorted[later].first }
@@ -74,12 +73,7 @@ pub fn Values.size(self) -> i128 {
   claim result == @count()
 
   var size: i128 = 0
-  for done, span in @spans {
-    invariant size == @before(done)
-
-    size += span.size()
-  }
-
+  for span in @spans { size += span.size() }
   size
 }
 

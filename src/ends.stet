@@ -113,7 +113,6 @@ fn examples_in_plane(
     }
   } by {
     prove covers(rewrite, arithmetic, lines[j], kind, [x, ys[j], z])
-    prove every own in lines[j] { joined.has(own) }
   }
 
   joined

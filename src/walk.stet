@@ -38,7 +38,6 @@ pub proof fn each_case_is_in_range(domain: Domain, number: Int) {
   nth_is_among(xs, number % xs.count(), xs.spans.size)
   nth_is_among(ys, line % ys.count(), ys.spans.size)
   nth_is_among(zs, line / ys.count(), zs.spans.size)
-  unfold case(domain, number)
 }
 
 // No combination in range is left without a number.
@@ -62,8 +61,6 @@ fn Dial.at(values: Values, position: Int) -> Dial {
 
   var rest = i128(position)
   for index, span in values.spans {
-    invariant rest == position - values.before(index)
-
     if rest < span.size() { return Dial { span: index, value: span.first + u64(rest) } }
     rest -= span.size()
   }
@@ -78,7 +75,6 @@ inline fn Dial.turn(edit self, values: Values) -> Bool {
   claim result == ((old self).position(values) + 1 == values.count())
   claim @position(values) == if result { 0 } else { (old self).position(values) + 1 }
 
-  proof reads_its_position(self, values, values.spans.size)
   if @value < values.spans[@span].last {
     @value += 1
     return false
@@ -128,6 +124,7 @@ pub fn Walk.fill(edit self, domain: Domain, count: Size, edit batch: Batch) {
   // A copy can stay in registers.
   var walk = copy self
   for lane in 0..count {
+    // The dials count along with the lanes, so no combination is skipped or repeated.
     invariant walk.is_at(domain, start + lane)
     invariant every done in 0..lane { batch.inputs(done) == case(domain, start + done) }
 

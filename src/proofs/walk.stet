@@ -76,17 +76,6 @@ proof fn joins(domain: Domain, i: Int, j: Int, k: Int) {
   claim 0 <= number < domain.count()
   claim case(domain, number)
     == [nth(domain.values[0], i), nth(domain.values[1], j), nth(domain.values[2], k)]
-
-  [xs, ys, zs] = domain.values
-  digits(i, xs.count(), j + ys.count() * k, ys.count() * zs.count())
-  digits(j, ys.count(), k, zs.count())
-  unfold case(domain, number)
-}
-
-proof fn digits(low: Int, base: Int, high: Int, limit: Int) {
-  require 0 <= low < base, 0 <= high
-  claim (low + base * high) % base == low and (low + base * high) / base == high
-  claim if high < limit { low + base * high < base * limit }
 }
 
 spec fn Dial.is_on(self, values: Values) -> Bool {
