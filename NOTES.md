@@ -1,7 +1,9 @@
 # Notes
 
 ## Open questions
-None.
+- A default run with ranges should take about a second at most, but every combination of ends has to
+  be tried. With more than about 70 ranges on each of three inputs, those clash. Every combination is
+  still tried, and the run takes longer. Should there be a limit on the number of ranges?
 
 ## Rules that must always hold
 1. Every counterexample that I'm shown really gives different results in the format named.

@@ -97,7 +97,7 @@ If every input is limited, a format that isn't exhausted is also tried on every 
 the lowest and highest value that it holds of each range. These count as short values do, below.
 
 A default run with ranges takes a fraction of a second. But the combinations of ends multiply, so
-with 100 ranges on each of three inputs it takes one to three seconds. With ranges, exhausting a format
+with 100 ranges on each of three inputs it can take three seconds. With ranges, exhausting a format
 takes four to ten times as long for each input, or about nine seconds for 2^32.
 
 ## Short values
