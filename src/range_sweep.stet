@@ -2,7 +2,6 @@
 // values, so the combinations are listed in batches, which fill a row whatever the domain's shape.
 part proofs/range_sweep
 
-import arrays
 import parallel
 import ./arithmetic { Arithmetic }
 import ./batch { Batch }
@@ -148,9 +147,14 @@ fn counted(plan: Plan, batch: Batch, comparison: Comparison) -> RangeCensus {
 
   claim result.rows_were_right == batch_is_right(plan, batch, comparison)
 
+  var differing = [0; kind_count]
+  for kind in 0..kind_count {
+    differing[kind] = count_first(comparison.differs[kind], batch.size)
+  }
+
   RangeCensus {
     tried: batch.size,
-    differing: arrays.map(comparison.differs, mask => count_first(mask, batch.size)),
+    differing,
     rows_were_right: proof_only(batch_is_right(plan, batch, comparison)),
   }
 }
