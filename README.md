@@ -98,7 +98,7 @@ the lowest and highest value that it holds of each range. These count as short v
 
 A default run with ranges takes a fraction of a second. But the combinations of ends multiply, so
 with 100 ranges on each of three inputs it can take three seconds. With ranges, exhausting a format
-takes four to ten times as long for each input, or about nine seconds for 2^32.
+takes four to ten times as long for each input, or ten to twenty seconds for 2^32.
 
 ## Short values
 A value is *short* if it's a whole number from 0 to 255 times a power of two, with either sign. Zeros
