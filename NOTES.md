@@ -1,9 +1,11 @@
 # Notes
 
 ## Open questions
-- A default run with ranges should take about a second at most, but every combination of ends has to
-  be tried. With more than about 70 ranges on each of three inputs, those clash. Every combination is
-  still tried, and the run takes longer. Should there be a limit on the number of ranges?
+- What sign should `copysign` see in a NaN that an operation computes, as in `copysign(1, 0 / 0)`?
+  IEEE 754 and C leave that open. For now it's positive, as reports have always printed it. But x86
+  makes `0 / 0` negative, and passes on the sign of a NaN operand. So an example that rests on such a
+  sign may not differ on your processor, and the report says so under it. A "same" or a count can rest
+  on one too, with no warning. Should the signs be x86's, or should such inputs get their own verdict?
 
 ## Rules that must always hold
 1. Every counterexample that I'm shown really gives different results in the format named.
@@ -20,19 +22,23 @@
 9. No input outside my ranges is ever shown or counted, or decides a verdict or the exit code.
 10. If every input is limited, no difference that a combination of ends shows is ever reported as
     "none found".
+11. `copysign` never changes a number's magnitude, and raises no flag of its own.
 
 ## Other rules
 - Any two NaN results count as the same, and every report says so. Every NaN is still tried as an
   input that has no range.
 - Where IEEE 754 allows a choice, the flags are x86's: a result is tiny if it's still below the normal
   range after rounding, and `fma(0, inf, nan)` with a quiet NaN raises nothing. Arm differs on both.
+- `copysign` reads and sets a NaN's sign like any other, as negation and `abs` do, and a signaling NaN
+  stays signaling. The constant `nan` is positive, and so is a NaN from `+ - * /`, `sqrt` or `fma`.
 - The searches may hold values in the processor's floats, so long as every counterexample is confirmed
   in integers alone.
 - A "same" from computed rows may rest on tests, so long as README.md says so.
 - An input with no range takes all of a format's bit patterns, including signaling NaNs, which print
   as `snan`. So `x * 1` differs from `x` in its flags. A format with one fraction bit has none. A
   NaN's payload only shows in its bits.
-- A formula's flags are all those that any of its operations raises. Negation and `abs` raise none.
+- A formula's flags are all those that any of its operations raises. Negation, `abs` and `copysign`
+  raise none, even for a signaling NaN.
 - Every number is a float, so `1/2` is 0.5 and `010` is ten. Suffixes such as `f` are refused.
   `inf`, `infinity` and `nan` can be in any mix of cases.
 - A `++` or `--` is reported ahead of any other mistake in the same formula.
@@ -47,6 +53,7 @@
   simplified further, or stretched to wider formats.
 - Each range has its own ends, even if it overlaps another. An end that's zero is tried with both
   signs.
+- There's no limit on the number of ranges. Every combination of ends is tried, however long it takes.
 - A range has no spaces, and each end has at most one sign. A range that limits no input, because
   each has its own or there are none, is still checked for mistakes.
 - A row that reads `none in range` still says which constants its format rounds.
