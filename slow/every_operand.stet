@@ -39,9 +39,9 @@ fn count_wrong<C: Calculator>(
     calculator.fill(Outcome { bits: y }, edit first_fixed)
     calculator.fill(Outcome { bits: if operation.arity == 3 { z } else { y } }, edit second_fixed)
 
-    // A quotient has other shortcuts when it's the divisor that varies.
+    // A quotient and a copied sign take other paths when it's the second operand that varies.
     for is_swapped in [false, true] {
-      if is_swapped and operation != :divide { continue }
+      if is_swapped and operation is not :divide | :copysign { continue }
       if operation.arity == 1 {
         calculator.apply(operation, counting, counting, counting, groups, edit actual)
       } else if is_swapped {

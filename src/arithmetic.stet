@@ -19,6 +19,7 @@ pub table Operation | arity: Int {
   subtract          | 2
   multiply          | 2
   divide            | 2
+  copysign          | 2
   fma               | 3
 }
 
@@ -39,9 +40,10 @@ pub inline fn Arithmetic.apply(self, operation: Operation, a: Bits, b: Bits, c: 
   }
 
   match operation {
-    // These two only change the sign bit, so even a signaling NaN raises nothing.
+    // These three only change the sign bit, so even a signaling NaN raises nothing.
     :negate => Outcome { bits: a ^ @format.sign_bit() }
     :abs => Outcome { bits: @format.magnitude(a) }
+    :copysign => Outcome { bits: @format.magnitude(a) | @format.sign(b) }
     :sqrt => @sqrt(a)
     :add => @add(a, b)
     :subtract => @add(a, b ^ @format.sign_bit())

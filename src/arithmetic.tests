@@ -68,6 +68,7 @@ test "binary64 results match the processor's" (seed: u32) {
         :subtract => x - y
         :multiply => x * y
         :divide => x / y
+        :copysign => x.copysign(y)
         :fma => x.mul_add(y, z)
       }
 

@@ -23,6 +23,8 @@ pub fn Bounds.is_tight(self) -> Bool { @is_ordinary() and @most <= @least * (1.0
 pub inline fn exact_bounds(operation: Operation, a: Bounds, b: Bounds, c: Bounds) -> Bounds {
   match operation {
     :negate | :abs => a
+    // The results only have one sign if the second operands do, including any that aren't finite.
+    :copysign => Bounds { ..a, least: if b.is_ordinary() { a.least } else { 0.0 } }
     :sqrt => Bounds { least: a.least.sqrt(), most: a.most.sqrt() }
     :add | :subtract => sum_bounds(a, b)
     :multiply => product_bounds(a, b)

@@ -286,6 +286,7 @@ pub spec fn apply(
   match operation {
     :negate => Answer { bits: if x.is_negative { a - sign } else { a + sign } }
     :abs => Answer { bits: if x.is_negative { a - sign } else { a } }
+    :copysign => Answer { bits: a + sign * (Int(y.is_negative) - Int(x.is_negative)) }
     :sqrt => answer(format, rounding, root(x))
     :add => answer(format, rounding, sum(x, y, rounding))
     :subtract =>

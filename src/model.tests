@@ -172,6 +172,9 @@ pub fn apply(arithmetic: Arithmetic, operation: Operation, operands: [Bits]) -> 
   }
 
   if operation == :abs { return Outcome { bits: operands[0] } }
+  if operation == :copysign {
+    return Outcome { bits: operands[0] % sign + if numbers[1].is_negative { sign } else { 0 } }
+  }
 
   nan = encode(format, false, top_field(format), u64(2).pow(format.fraction_bits - 1))
   if numbers.any(x => x.magnitude is :signaling_nan) {
@@ -181,7 +184,7 @@ pub fn apply(arithmetic: Arithmetic, operation: Operation, operands: [Bits]) -> 
   if numbers.any(x => x.is_nan()) { return Outcome { bits: nan } }
 
   answer = match operation {
-    :negate | :abs => panic("these were handled above")
+    :negate | :abs | :copysign => panic("these were handled above")
     :sqrt => root(a)
     :add => sum(a, numbers[1], rounding)
     :subtract => sum(a, Number { ..numbers[1], is_negative: not numbers[1].is_negative }, rounding)

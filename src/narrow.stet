@@ -11,8 +11,8 @@ import ./format { Bits, Format, binary64 }
 import ./formula { Outcomes }
 import ./rounding { Outcome }
 import ./row {
-  Calculator, Comparison, Events, Group, GroupCount, Lane, Marks, group_size, has_lane, lane_bit,
-  max_groups,
+  Calculator, Comparison, Events, Group, GroupCount, Lane, Marks, Mask, group_size, has_lane,
+  lane_bit, max_groups, set_all,
 }
 
 pub type Narrow<T> {
@@ -58,8 +58,13 @@ const max_blocks = max_groups / block_size
 
 type Block<T> = [Group<T>; block_size]
 
-pub type NarrowRow<T> { blocks: List<Block<T>>, marks: Box<Marks>, bounds: Bounds }
-  where blocks.size == 1 or blocks.size == max_blocks
+pub type NarrowRow<T> {
+  blocks: List<Block<T>>,
+  marks: Box<Marks>,
+  // Which NaNs are negative, since a carrier's NaN has no sign to read. Other lanes mean nothing.
+  nan_signs: Box<Mask>,
+  bounds: Bounds,
+} where blocks.size == 1 or blocks.size == max_blocks
 
 fn NarrowRow.is_uniform<T>(self) -> Bool { @blocks.size == 1 }
 
@@ -78,6 +83,7 @@ pub Narrow<T: Carrier + Float + Ordered> is Calculator {
     NarrowRow {
       blocks: List.filled(size, [[T(0); group_size]; block_size]),
       marks: Box.of(Marks {}),
+      nan_signs: Box.of(row.no_lanes),
       bounds: Bounds {},
     }
   }
@@ -166,6 +172,7 @@ simd fn fill<T: Carrier + Float + Ordered>(
   }
 
   out.marks.fill(format, outcome)
+  set_all(edit out.nan_signs, format.is_negative(outcome.bits))
   out.bounds = if value.is_finite() {
     Bounds { least: value.abs(), most: value.abs(), may_be_special: false }
   } else {
@@ -185,6 +192,7 @@ simd fn load<T: Carrier + Float + Ordered>(
   for g in 0..groups {
     edit results = out.blocks[g / block_size][g % block_size]
     for k in 0..group_size { results[k] = T(decoder.value(values[g][k])) }
+    out.nan_signs[g] = bitmask_x16(k => values[g][k] & decoder.sign_bit != 0)
   }
 
   out.marks.load(narrow.format, values, groups)
@@ -341,8 +349,9 @@ simd fn apply<T: Carrier + Float + Ordered>(
   are_terms_close = exact.most < narrow.span * min(narrow.unit(a.bounds), narrow.unit(b.bounds))
 
   match operation {
-    :negate => return change_sign(a, groups, edit out, x => -x)
-    :abs => return change_sign(a, groups, edit out, x => x.abs())
+    :negate => return change_sign(a, groups, edit out, x => -x, signs => ~signs)
+    :abs => return change_sign(a, groups, edit out, x => x.abs(), _ => 0)
+    :copysign => return copy_sign(a, b, exact, groups, edit out)
     _ if a.bounds.is_all_nan or b.bounds.is_all_nan or c.bounds.is_all_nan =>
       give_nans(groups, edit out)
     :sqrt if a.bounds.is_ordinary() and a.first() < 0.0 => give_nans(groups, edit out)
@@ -390,6 +399,7 @@ simd fn apply<T: Carrier + Float + Ordered>(
   }
 
   out.marks.settle(a.marks, b.marks, c.marks)
+  set_all(edit out.nan_signs, false)
   out.bounds = Bounds {
     // Where every lane has overflowed, any lower bound is true, and it mustn't go on growing.
     least: if ends.bottom { 0.0 } else { min(least, overflow_limit) },
@@ -416,6 +426,7 @@ inline fn change_sign<T: Float + Ordered>(
   groups: GroupCount,
   edit out: NarrowRow<T>,
   f: fn(T) -> T,
+  for_nans: fn(u16) -> u16,
 ) {
   for i in 0..block_count(groups) {
     x = a.block(i)
@@ -425,8 +436,36 @@ inline fn change_sign<T: Float + Ordered>(
     }
   }
 
+  for g in 0..max_groups { out.nan_signs[g] = for_nans(a.nan_signs[g]) }
   out.marks.copy_from(a.marks)
   out.bounds = a.bounds
+}
+
+inline fn copy_sign<T: Carrier + Float + Ordered>(
+  a: NarrowRow<T>,
+  b: NarrowRow<T>,
+  bounds: Bounds,
+  groups: GroupCount,
+  edit out: NarrowRow<T>,
+) {
+  for i in 0..block_count(groups) {
+    (x, y) = (a.block(i), b.block(i))
+    for j in 0..block_size {
+      g = i * block_size + j
+      carried = bitmask_x16(k => T.layout.is_negative(y[j][k].pattern()))
+      signs = (carried & ~b.marks.nan[g]) | (b.nan_signs[g] & b.marks.nan[g])
+      edit result = out.blocks[i][j]
+      for k in 0..group_size {
+        result[k] = if signs & (u16(1) << k) != 0 { -x[j][k].abs() } else { x[j][k].abs() }
+      }
+
+      out.nan_signs[g] = signs
+    }
+  }
+
+  out.marks.copy_from(a.marks)
+  out.marks.add_flags(b.marks)
+  out.bounds = bounds
 }
 
 // Naming each case gives it a loop of its own, with only the steps that it needs.

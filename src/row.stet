@@ -287,6 +287,16 @@ pub spec fn Marks.flags_in(self, lane: Lane) -> Flags {
 
 pub inline fn Marks.copy_from(edit self, other: Marks) { self = other }
 
+pub inline fn Marks.add_flags(edit self, other: Marks) {
+  for g in 0..max_groups {
+    @invalid[g] |= other.invalid[g]
+    @divide_by_zero[g] |= other.divide_by_zero[g]
+    @overflow[g] |= other.overflow[g]
+    @underflow[g] |= other.underflow[g]
+    @inexact[g] |= other.inexact[g]
+  }
+}
+
 // What an operation saw in one group. Only `nan` and `infinite` have to be right in a lane whose
 // exact result isn't a finite number, or that has an operand which isn't.
 pub data Events {
@@ -363,7 +373,7 @@ inline fn Marks.fill_flags(edit self, flags: Flags) {
   set_all(edit @inexact, flags & rounding.inexact != 0)
 }
 
-inline fn set_all(edit mask: Mask, is_set: Bool) {
+pub inline fn set_all(edit mask: Mask, is_set: Bool) {
   bits = whole_group(is_set)
   for g in 0..max_groups { mask[g] = bits }
 }

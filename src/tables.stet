@@ -55,7 +55,8 @@ spec fn Table.is_of(self, arithmetic: Arithmetic, operation: Operation) -> Bool 
         u64(i) >> (2 * width),
       )
     })
-    and @swapped.size == (if operation is :subtract | :divide { @entries.size } else { 0 })
+    and @swapped.size
+      == (if operation is :subtract | :divide | :copysign { @entries.size } else { 0 })
     and every i in 0..@swapped.size {
       @entries.get(swap_halves(arithmetic.format, i)) == @swapped[i]
     }
@@ -72,7 +73,7 @@ fn Table.new(arithmetic: Arithmetic, operation: Operation) -> Table {
     pack(arithmetic.apply(operation, index & mask, (index >> width) & mask, index >> (2 * width)))
   })
 
-  if operation is not :subtract | :divide { return Table { entries, swapped: [] } }
+  if operation is not :subtract | :divide | :copysign { return Table { entries, swapped: [] } }
 
   swapped =
     parallel.filled_by(entries.size, i => entries[(i >> width) | ((i & Int(mask)) << width)])

@@ -42,6 +42,20 @@ fn wrong_lane<C: Calculator>(
   none
 }
 
+// A comparison can't see a NaN's sign, so each lane's sign is also copied to a 1.
+fn wrong_lane_or_sign<C: Calculator>(
+  calculator: C,
+  format: Format,
+  actual: C.Row,
+  expected: [Outcome],
+) -> Size? {
+  var one = calculator.new_row(true), signed = calculator.new_row(false)
+  calculator.fill(Outcome { bits: format.one() }, edit one)
+  calculator.apply(:copysign, one, actual, actual, expected.size.ceil_div(group_size), edit signed)
+  ones = expected.map(own => Outcome { ..own, bits: format.one() | format.sign(own.bits) })
+  wrong_lane(calculator, format, actual, expected) else wrong_lane(calculator, format, signed, ones)
+}
+
 // Applies an operation to rows, whose lanes hold these operands, and expects the right results.
 pub fn checked_row<C: Calculator>(
   calculator: C,
@@ -55,7 +69,7 @@ pub fn checked_row<C: Calculator>(
   var actual = calculator.new_row(false)
   calculator.apply(operation, rows[0], rows[min(1, last)], rows[last], groups, edit actual)
   expected = cases.map(x => arithmetic.apply(operation, x[0], x[1], x[2]))
-  wrong = wrong_lane(calculator, arithmetic.format, actual, expected)
+  wrong = wrong_lane_or_sign(calculator, arithmetic.format, actual, expected)
   expect wrong.map(lane => (operation, cases[lane], expected[lane])) is none
   actual
 }
@@ -92,7 +106,8 @@ pub fn checked_steps<C: Calculator>(
       calculator.count_up(first[0], groups, edit row)
     }
 
-    wrong = wrong_lane(calculator, arithmetic.format, row, lanes.map(earlier => earlier[position]))
+    expected = lanes.map(earlier => earlier[position])
+    wrong = wrong_lane_or_sign(calculator, arithmetic.format, row, expected)
     expect wrong.map(lane => (step, first, lane, lanes[lane][position])) is none
     rows.push(row)
   }

@@ -136,6 +136,7 @@ simd fn apply(
   match operation {
     :negate => change_sign(a, groups, edit out, x => x ^ sign)
     :abs => change_sign(a, groups, edit out, x => x & ~sign)
+    :copysign => copy_sign(sign, a, b, groups, edit out)
     :sqrt => compute(shape, a, a, a, groups, edit out, (x, _, _) => root(x))
     :add => compute(shape, a, b, b, groups, edit out, (x, y, _) => sum(x, y, flip, flip))
     :subtract => compute(shape, a, b, b, groups, edit out, (x, y, _) => sum(x, y, flip, -flip))
@@ -153,6 +154,17 @@ inline fn change_sign(a: WideRow, groups: GroupCount, edit out: WideRow, f: fn(B
   }
 
   out.marks.copy_from(a.marks)
+}
+
+inline fn copy_sign(sign: Bits, a: WideRow, b: WideRow, groups: GroupCount, edit out: WideRow) {
+  for g in 0..groups {
+    (x, y) = (a.group(g), b.group(g))
+    edit result = out.values[g]
+    for k in 0..group_size { result[k] = (x[k] & ~sign) | (y[k] & sign) }
+  }
+
+  out.marks.copy_from(a.marks)
+  out.marks.add_flags(b.marks)
 }
 
 inline fn compute(
