@@ -39,9 +39,9 @@ was found, 1 if one was, 2 for a mistake on the command line, and 3 if the repor
 A closed pipe, as with `| head`, ends it quietly with 141.
 
 ## Formulas and options
-A formula is written as in C, with `+ - * /`, parentheses, `abs(a)` or `fabs(a)`, `sqrt(a)`,
-`fma(a, b, c)`, and numbers such as `3`, `0.1`, `1e-9`, `0x1p-53`, `inf` or `INFINITY`, and `nan`.
-These are refused, since they would be misread:
+A formula is written as in C, with `+ - * /`, parentheses, `abs(a)` or `fabs(a)`,
+`copysign(a, b)`, `sqrt(a)`, `fma(a, b, c)`, and numbers such as `3`, `0.1`, `1e-9`, `0x1p-53`, `inf`
+or `INFINITY`, and `nan`. These are refused, since they would be misread:
 - `++` and `--`. Signs that are apart or unlike, as in `x - -y` and `x+-y`, are fine.
 - A name that begins with `M_`, `FLT_`, `DBL_`, `LDBL_` or `HUGE_VAL`, in capitals. Write its value as
   a number, or rename the input.

@@ -26,13 +26,15 @@ pub fn any_formula(depth: Int, input_count: Int, edit rng: random.Rng) -> Text {
 
   a = any_formula(depth - 1, input_count, edit rng)
   b = any_formula(rng.below(depth), input_count, edit rng)
-  match rng.below(10) {
+  match rng.below(12) {
     0 => "- {a}"
     1 => "abs({a})"
     2 => "sqrt({a})"
     3 => "fma({a}, {b}, {any_formula(rng.below(depth), input_count, edit rng)})"
     4 | 5 => "({a} {["+", "-"][rng.below(2)]} {b})"
     6 | 7 => "({b} {["+", "-", "*", "/"][rng.below(4)]} {a})"
+    8 => "copysign({a}, {b})"
+    9 => "copysign({b}, {a})"
     else => "({a} {["*", "/"][rng.below(2)]} {b})"
   }
 }

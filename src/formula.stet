@@ -126,6 +126,7 @@ const word_bytes = ascii_set_where(c => c is 'a'..='z' | 'A'..='Z' | '0'..='9' |
 
 table function_named(name: Str) -> Operation? {
   "abs" or "fabs" => :abs
+  "copysign"      => :copysign
   "sqrt"          => :sqrt
   "fma"           => :fma
   else            => none
@@ -240,7 +241,7 @@ fn Parser.factor(edit self, edit input: Scanner) -> Size {
   if objection_to(word) is some(reason) { fail input.error_at(start, "{word} {reason}") }
   if function_named(word) is some(operation) { return @call(operation, edit input) }
   if input.eat_token("(") {
-    fail input.error_at(start, "{word} isn't a function: there are abs, sqrt and fma")
+    fail input.error_at(start, "{word} isn't a function: there are abs, copysign, sqrt and fma")
   }
 
   index = @input_names.find(word) else @input_names.size

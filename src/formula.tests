@@ -26,6 +26,22 @@ test "formulas are grouped as in C" {
   expect value_of("1/2") == 0.5
 }
 
+test "copysign gives its first operand the sign of its second" {
+  expect value_of("copysign(3, -2)") == -3.0
+  expect value_of("copysign(3, -0)") == -3.0
+  expect value_of("copysign(-3, 0)") == 3.0
+  expect value_of("-copysign(x + y, z - y) * z") == 24.0
+  expect value_of("copysign(copysign(x, -y), -inf)") == -8.0
+  expect value_of("copysign(3, -nan)") == -3.0
+  expect value_of("copysign(3, copysign(nan, -1))") == -3.0
+  expect value_of("copysign(3, abs(-nan))") == 3.0
+}
+
+test "a NaN that an operation computes is positive" {
+  nan = each("0 / 0", "-inf * 0", "sqrt(-1)", "-nan + 1", "1 - nan", "fma(-nan, 1, -nan)")
+  expect value_of("copysign(3, {nan})") == 3.0
+}
+
 type Tree =
   | x
   | y
@@ -81,6 +97,16 @@ test "each formula gets the flags of its own steps, even those that they share" 
   expect outcomes.right.flags == inexact
 }
 
+test "copysign has both operands' flags, and none of its own" {
+  expect run("copysign(1 / 3, 1 / 0)", "0", [0.0; 3]).left.flags == inexact | divide_by_zero
+
+  snan = binary64.infinity() + 1
+  outcomes = parse("copysign(x, -1)", "copysign(1, -x)")
+    .evaluate(Arithmetic { format: binary64 }, [snan, 0, 0])
+  expect outcomes.left == Outcome { bits: binary64.sign_bit() + snan }
+  expect outcomes.right == Outcome { bits: (-1.0).bits() }
+}
+
 test "a constant raises no flags" { expect run("0.1", "1e999", [0.0; 3]).right.flags == 0 }
 
 expect parse("b * a", "e - a").input_names == ["b", "a", "e"]
@@ -91,16 +117,20 @@ fn complaint(text: Str) -> Text {
 }
 
 test complaint {
-  ""           => "right 1: expected a number, a name or ("
-  "x +"        => "right 4: expected a number, a name or ("
-  "x y"        => "right 3: expected +, -, * or /"
-  "x × y"      => "right 3: expected +, -, * or /"
-  "(x"         => "right 3: expected `)`"
-  "fma(x, y)"  => "right 9: expected `,`"
-  "sqrt x"     => "right 6: expected `(`"
-  "1 + sin(x)" => "right 5: sin isn't a function: there are abs, sqrt and fma"
-  "2x"         => "right 1: can't read the number 2x"
-  "z + w"      => "right 5: w would be a fourth input"
+  ""                  => "right 1: expected a number, a name or ("
+  "x +"               => "right 4: expected a number, a name or ("
+  "x y"               => "right 3: expected +, -, * or /"
+  "x × y"             => "right 3: expected +, -, * or /"
+  "(x"                => "right 3: expected `)`"
+  "fma(x, y)"         => "right 9: expected `,`"
+  "sqrt x"            => "right 6: expected `(`"
+  "1 + sin(x)"        => "right 5: sin isn't a function: there are abs, copysign, sqrt and fma"
+  "copysign(x)"       => "right 11: expected `,`"
+  "copysign(x, y, z)" => "right 14: expected `)`"
+  "copysign + 1"      => "right 10: expected `(`"
+  "copysignf(x, y)"   => "right 1: copysignf isn't a function: there are abs, copysign, sqrt and fma"
+  "2x"                => "right 1: can't read the number 2x"
+  "z + w"             => "right 5: w would be a fourth input"
 }
 
 // A column counts characters, and an exponent's sign is a sign too.

@@ -14,7 +14,7 @@ import ./rounding { Rounding }
 import ./sweep { InputBits }
 
 // Tests whether two floating-point formulas give identical bits. They can use up to three inputs,
-// numbers, + - * /, abs(a), sqrt(a) and fma(a, b, c).
+// numbers, + - * /, abs(a), copysign(a, b), sqrt(a) and fma(a, b, c).
 data Options {
   left: cli.AnyText,
   right: cli.AnyText,

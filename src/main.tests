@@ -426,3 +426,154 @@ test "the help gives --range" with scenarios {
     expect run_command("--help").stdout.contains("--range [NAME=]LOW:HIGH")
   })
 }
+
+test "copying a plus sign is abs, even for NaNs" with scenarios {
+  stdout = """
+    Rounding to nearest, ties to even. Any two NaNs count as the same result.
+
+    format    inputs tried  value  sign of zero  flags
+    e4m3      all 256       same   same          same
+    binary16  all 65,536    same   same          same
+
+    """
+  options = "--format e4m3 --format binary16"
+  with_tool(() => {
+    expect run_command("'copysign(x, 1)' 'abs(x)' {options}") == CommandResult { stdout }
+  })
+}
+
+test "copysign isn't a product with a sign" with scenarios {
+  stdout = """
+    Rounding to nearest, ties to even. Any two NaNs count as the same result.
+    x is limited to -inf:inf.
+    y is limited to -inf:inf.
+
+    format  inputs tried        value              sign of zero    flags
+    e3m2    all 3,364 in range  differs for 1,624  differs for 58  same in range
+
+    Different value in e3m2:
+      x              -1.0  -0x1p+0  0x2c
+      y              0.0   0.0      0x00
+      left formula   -1.0  -0x1p+0  0x2c  no flags
+      right formula  1.0   0x1p+0   0x0c  no flags
+
+    Different sign of zero in e3m2:
+      x              -0.0  -0.0  0x20
+      y              0.0   0.0   0x00
+      left formula   -0.0  -0.0  0x20  no flags
+      right formula  0.0   0.0   0x00  no flags
+
+    """
+  options = "--range -inf:inf --format e3m2"
+  with_tool(() => {
+    expect run_command("'x * copysign(1, y)' 'copysign(x, y)' {options}")
+      == CommandResult { exit_code: 1, stdout }
+  })
+}
+
+test "copysign shows the sign of a zero as a value" with scenarios {
+  stdout = """
+    Rounding to nearest, ties to even. Any two NaNs count as the same result.
+    x is limited to -1e-322:1e-322.
+
+    format    inputs tried     value          sign of zero   flags
+    binary32  all 2 in range   differs for 1  same in range  same in range
+    binary64  all 42 in range  differs for 1  same in range  same in range
+
+    Different value in binary32:
+      x              -0.0  -0.0     0x80000000
+      left formula   1.0   0x1p+0   0x3f800000  no flags
+      right formula  -1.0  -0x1p+0  0xbf800000  no flags
+
+    Different value in binary64:
+      x              -0.0  -0.0     0x8000000000000000
+      left formula   1.0   0x1p+0   0x3ff0000000000000  no flags
+      right formula  -1.0  -0x1p+0  0xbff0000000000000  no flags
+
+    """
+  options = "--range -1e-322:1e-322 --format binary32 --format binary64"
+  with_tool(() => {
+    expect run_command("'copysign(1, x + 0)' 'copysign(1, x)' {options}")
+      == CommandResult { exit_code: 1, stdout }
+  })
+}
+
+test "copysign sees the zero that rounding down gives" with scenarios {
+  stdout = """
+    Rounding toward -inf. Any two NaNs count as the same result.
+    x is limited to 1:2.
+
+    format    inputs tried        value              sign of zero   flags
+    e4m3      all 9 in range      differs for 9      same in range  same in range
+    binary16  all 1,025 in range  differs for 1,025  same in range  same in range
+
+    Different value in e4m3:
+      x              1.0   0x1p+0   0x38
+      left formula   -1.0  -0x1p+0  0xb8  no flags
+      right formula  1.0   0x1p+0   0x38  no flags
+
+    Different value in binary16:
+      x              1.0   0x1p+0   0x3c00
+      left formula   -1.0  -0x1p+0  0xbc00  no flags
+      right formula  1.0   0x1p+0   0x3c00  no flags
+
+    """
+  options = "--range 1:2 --format e4m3 --format binary16 --rounding down"
+  with_tool(() => {
+    expect run_command("'copysign(1, x - x)' 1 {options}") == CommandResult { exit_code: 1, stdout }
+  })
+}
+
+test "the flags of copysign's second operand count" with scenarios {
+  stdout = """
+    Rounding to nearest, ties to even. Any two NaNs count as the same result.
+    x is limited to -inf:inf.
+
+    format  inputs tried      value          sign of zero   flags
+    e5m2    all 250 in range  same in range  same in range  differs for 184
+
+    Different flags in e5m2:
+      x              1.0  0x1p+0  0x3c
+      left formula   1.0  0x1p+0  0x3c  inexact
+      right formula  1.0  0x1p+0  0x3c  no flags
+
+    """
+  options = "--range -inf:inf --format e5m2"
+  with_tool(() => {
+    expect run_command("'copysign(1, x / 3)' 'copysign(1, x)' {options}")
+      == CommandResult { exit_code: 1, stdout }
+  })
+}
+
+test "x times its own sign is abs" with scenarios {
+  stdout = """
+    Rounding to nearest, ties to even. Any two NaNs count as the same result.
+    x is limited to -inf:inf.
+
+    format    inputs tried         value          sign of zero   flags
+    e3m4      all 226 in range     same in range  same in range  same in range
+    bfloat16  all 65,282 in range  same in range  same in range  same in range
+
+    """
+  options = "--range -inf:inf --format e3m4 --format bfloat16"
+  with_tool(() => {
+    expect run_command("'x * copysign(1, x)' 'abs(x)' {options}") == CommandResult { stdout }
+  })
+}
+
+test "a mistake in a call prints no report" with scenarios {
+  (arguments, message) = each(
+    ("'copysign(x)' x", "column 11: expected `,`"),
+    ("'fmin(x, y)' x", "column 1: fmin isn't a function: there are abs, copysign, sqrt and fma"),
+  )
+  stderr = "floatcheck: left formula, {message}\n"
+  with_tool(() => {
+    expect run_command(arguments) == CommandResult { exit_code: 2, stderr }
+  })
+}
+
+test "the help gives copysign" with scenarios {
+  with_tool(() => {
+    expect run_command("--help").stdout.contains("copysign(a, b)")
+  })
+}

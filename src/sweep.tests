@@ -79,6 +79,24 @@ test "an overflow is seen after a product that's beyond even an F64's range" {
   expect census.differing == [2 * 1024, 0, 0]
 }
 
+// These formats use tables, both carriers and the wide rows between them.
+test "the signs of NaNs are counted as plain loops count them" {
+  set_time_limit(120s)
+  rounding = each(Rounding.nearest, Rounding.down)
+  e3m2 = Arithmetic { format: Format { exponent_bits: 3, fraction_bits: 2 }, rounding }
+  expect_as_plain_loops("copysign(x + z, y)", "copysign(y, -x) * z", e3m2)
+
+  format = each(binary16, Format { exponent_bits: 8, fraction_bits: 5 })
+  expect_as_plain_loops("copysign(1, x)", "copysign(1, -(x * -1))", Arithmetic { format, rounding })
+  expect_as_plain_loops("copysign(1, sqrt(x))", "copysign(1, -x)", Arithmetic { format, rounding })
+}
+
+// Between 1 and 2 the copied sign changes, though the magnitudes stay far from zero.
+test "a root of copied signs isn't taken for a row of NaNs" {
+  format = each(binary16, Format { exponent_bits: 8, fraction_bits: 5 })
+  expect_as_plain_loops("sqrt(copysign(x, x - 1.5))", "sqrt(x)", Arithmetic { format })
+}
+
 test "a difference at a single input is found" {
   census = exhaust(formula.parse("x + 0", "x * 1"), Arithmetic { format: binary16 })
   expect census.differing == [0, 1, 0]
