@@ -63,6 +63,12 @@ Every format is laid out as in IEEE 754, so `e4m3` has infinities, unlike the ma
 of that name. Where a format can't hold one of your constants, its row says so, as in `(rounds 0.1)`,
 since that may be the only reason that the formulas differ there.
 
+`copysign(a, b)` gives the magnitude of `a` with the sign of `b`, even if `b` is a zero or a NaN. But
+IEEE 754 leaves open the sign of a NaN that an operation computes, as in `copysign(1, 0 / 0)`. Here it's
+always positive, while on x86 it's often negative. An example that uses such a sign says so on a line
+below it. A count or a "same" can rest on one too, and doesn't say so. To avoid that, give ranges in
+which `b` is never a computed NaN.
+
 ## Ranges
 To ask whether a rewrite can change the results for your data, say what that data holds:
 
@@ -189,8 +195,9 @@ HIGH, rounded down. That this is the same as comparing it with the exact ends is
 - That every draw is in range, and that the draws are spread over the ranges.
 - That a short value only replaces an example if it's simpler. Ends go through the same step.
 - Reading options, ranges, formulas and constants, printing the report and its numbers, and the exit code.
-  test/hardware.py compiles the binary32 and binary64 counterexamples of 13 rewrites as C, and checks
-  their bits and flags on the processor.
+  test/hardware.py compiles the binary32 and binary64 counterexamples of 17 rewrites as C, and checks
+  their bits and flags on the processor, unless they use the sign of a computed NaN.
+- Which examples are said to use such a sign.
 
 In a format that isn't exhausted, the search can miss a rare difference or a simpler example. When
 rounding down, `x + x + x + x + x` and `5 * x` differ in their flags at `0x1.999999999999ap+1021`. The

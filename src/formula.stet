@@ -122,6 +122,27 @@ pub fn Step.outcome(self, arithmetic: Arithmetic, inputs: Inputs, earlier: [Outc
   }
 }
 
+// IEEE 754 leaves the sign of a computed NaN open. Says whether, on these inputs, such a sign is
+// copied to a number that's then computed with, or that's a formula's result.
+pub fn Rewrite.uses_open_sign(self, arithmetic: Arithmetic, inputs: Inputs) -> Bool {
+  var results = List<Outcome>(), is_open = List<Bool>(), is_open_number = List<Bool>()
+  for position, step in @steps {
+    results.push(step.outcome(arithmetic, inputs, results))
+    is_nan = arithmetic.format.is_nan(results[position].bits)
+    is_open.push(match step {
+      :input(_) | :constant(_, _) | :apply(:abs, _) => false
+      :apply(:negate, [a, _, _]) => is_open[a]
+      :apply(:copysign, [_, b, _]) => is_open[b]
+      :apply(_, operands) if operands.any(operand => is_open_number[operand]) => return true
+      :apply(_, _) => is_nan
+    })
+
+    is_open_number.push(is_open[position] and not is_nan)
+  }
+
+  is_open_number[@left] or is_open_number[@right]
+}
+
 const word_bytes = ascii_set_where(c => c is 'a'..='z' | 'A'..='Z' | '0'..='9' | '_' | '.')
 
 table function_named(name: Str) -> Operation? {

@@ -561,6 +561,32 @@ test "x times its own sign is abs" with scenarios {
   })
 }
 
+test "an example that rests on the sign of a computed NaN says so" with scenarios {
+  stdout = """
+    Rounding to nearest, ties to even. Any two NaNs count as the same result.
+
+    format  inputs tried  value          sign of zero  flags
+    e4m3    all 256       differs for 7  same          differs for 6
+
+    Different value in e4m3:
+      x              -nan  -nan     0xfc
+      left formula   1.0   0x1p+0   0x38  no flags
+      right formula  -1.0  -0x1p+0  0xb8  no flags
+    This copies the sign of a computed NaN. That's + here, but it may be - on your processor.
+
+    Different flags in e4m3:
+      x              snan  snan    0x79
+      left formula   1.0   0x1p+0  0x38  invalid
+      right formula  1.0   0x1p+0  0x38  no flags
+    This copies the sign of a computed NaN. That's + here, but it may be - on your processor.
+
+    """
+  with_tool(() => {
+    expect run_command("'copysign(1, x * 1)' 'copysign(1, x)' --format e4m3")
+      == CommandResult { exit_code: 1, stdout }
+  })
+}
+
 test "a mistake in a call prints no report" with scenarios {
   (arguments, message) = each(
     ("'copysign(x)' x", "column 11: expected `,`"),

@@ -1,5 +1,6 @@
 // Writes the findings out for a person to read.
 import unicode
+import ./arithmetic { Arithmetic }
 import ./check { Settings }
 import ./difference { Counterexample, Kind }
 import ./finding { Finding }
@@ -11,6 +12,9 @@ import ./sweep
 
 // Which formats' counterexamples are printed. A selection is the narrowest and the two widest.
 pub type Detail = selection | every_format
+
+const open_sign_warning =
+  "This copies the sign of a computed NaN. That's + here, but it may be - on your processor.\n"
 
 pub fn text(rewrite: Rewrite, settings: Settings, findings: [Finding], detail: Detail) -> Text {
   var out = "Rounding {settings.rounding.description}. Any two NaNs count as the same result.\n"
@@ -29,7 +33,11 @@ pub fn text(rewrite: Rewrite, settings: Settings, findings: [Finding], detail: D
       findings.flat_map(finding => finding.examples).filter(example => example.kind == kind)
     for i, example in examples {
       is_selected = i == 0 or i >= examples.size - 2
-      if detail == :every_format or is_selected { out.add("\n{example_text(rewrite, example)}") }
+      if detail == :selection and not is_selected { continue }
+
+      out.add("\n{example_text(rewrite, example)}")
+      arithmetic = Arithmetic { format: example.format, rounding: settings.rounding }
+      if rewrite.uses_open_sign(arithmetic, example.inputs) { out.add(open_sign_warning) }
     }
   }
 

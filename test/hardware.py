@@ -2,7 +2,8 @@
 """Checks the built program's reports against the processor, by way of a C compiler.
 
 Every binary32 and binary64 counterexample is run as C, from the decimals that were printed, and has
-to give the printed bits and flags on both sides.
+to give the printed bits and flags on both sides. The exception is one whose report warns that it
+rests on the sign of a computed NaN, which is the processor's choice.
 """
 import os
 import platform
@@ -28,6 +29,11 @@ REWRITES = [
     # These depend on when a result counts as tiny, and on what fma does with a quiet NaN.
     ("2.225073858507202e-308 * 0.9999999999999998", "0", {VALUE, FLAGS}),
     ("fma(x, inf, nan)", "x * inf + nan", {FLAGS}),
+    ("x * copysign(1, x)", "fabs(x)", {FLAGS}),
+    ("x * copysign(1, y)", "copysign(x, y)", {VALUE, ZERO, FLAGS}),
+    ("copysign(0, x / 3)", "copysign(0, x + 0)", {ZERO, FLAGS}),
+    # This one's values only differ by the sign of a computed NaN, and on x86 they don't.
+    ("copysign(1, x * 1)", "copysign(1, x)", set()),
 ]
 ROUNDINGS = {"nearest": "TONEAREST", "zero": "TOWARDZERO", "up": "UPWARD", "down": "DOWNWARD"}
 C_TYPES = {"binary32": ("float", "f", "uint32_t"), "binary64": ("double", "", "uint64_t")}
@@ -63,16 +69,20 @@ C_FLAGS = {
 
 
 def counterexamples(left, right, rounding):
-    """Returns the kind, the format and the labeled rows of each counterexample."""
+    """Returns the kind, the format and the labeled rows of each counterexample with no warning."""
     options = ["--format", "binary32", "--format", "binary64", "--rounding", rounding]
     effort = ["--exhaust", "18", "--draws", "20000"]
     command = [os.environ["PROGRAM"], left, right, *options, *effort]
     run = subprocess.run(command, capture_output=True, text=True)
     examples = []
-    for kind, name, body in re.findall(r"Different (.*) in (\w+):\n((?:  .*\n)+)", run.stdout):
+    found = re.findall(r"Different (.*) in (\w+):\n((?:  .*\n)+)(This copies)?", run.stdout)
+    for kind, name, body, warning in found:
         rows = [re.split(r"  +", line.strip()) for line in body.splitlines()]
-        examples.append((kind, name, {row[0]: row[1:] for row in rows}))
-    assert run.returncode == int(bool(examples)), run
+        if warning:
+            assert "copysign" in left + right, run
+        else:
+            examples.append((kind, name, {row[0]: row[1:] for row in rows}))
+    assert run.returncode == int(bool(found)), run
     return examples
 
 
