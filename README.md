@@ -126,13 +126,15 @@ integers. It fills the tables, tries the short values and the ends, and runs the
 are printed.
 
 "IEEE 754" below means src/ieee.stet, which says in whole numbers of any size what each operation
-should give, with the choices that NOTES.md lists. The proofs begin once the formulas and ranges have
-been read, and end before the report is worded. They're about runs that finish, and don't rule out a
-crash.
+should give, with the choices that NOTES.md lists, such as a computed NaN's sign. The proofs begin
+once the formulas and ranges have been read, and end before the report is worded. They're about runs
+that finish, and don't rule out a crash.
 
 **Proved**
 - The plain arithmetic gives IEEE 754's bits and flags, for every operation, operand, format and
   rounding mode. It also tells NaNs, infinities and zeros apart as IEEE 754 does.
+- In the plain arithmetic, `copysign` gives its first operand with the second's sign and nothing else
+  changed, and raises no flag of its own.
 - A counterexample's inputs are values of its format. Its two results and their flags are what
   IEEE 754 gives for your formulas, in that format and your rounding mode, and they differ in the
   way that it names.
@@ -170,7 +172,7 @@ HIGH, rounded down. That this is the same as comparing it with the exact ends is
   exponent or 24 of fraction. Its step that rounds a nonzero, finite result into the format is
   proved to follow IEEE 754. The F64 steps that feed it, its zeros and special values, and the
   gathering of its flags are only tested.
-- The other way's arithmetic, rounding, and bounds on a row's magnitudes are only tested.
+- The other way's arithmetic, rounding, NaNs' signs, and bounds on a row's magnitudes are only tested.
 
 **Checked on every run,** which stops with exit code 101 if a check fails
 - Each counterexample that a search proposes for the report is run again in the plain arithmetic.

@@ -33,6 +33,7 @@ pub inline fn Arithmetic.apply(self, operation: Operation, a: Bits, b: Bits, c: 
   proof if is_pattern(@format, a) and is_pattern(@format, b) {
     sign_changes(@format, a)
     sign_changes(@format, b)
+    sign_is_copied(@format, a, b)
   }
 
   proof if is_pattern(@format, a) and is_pattern(@format, b) and is_pattern(@format, c) {
@@ -51,6 +52,22 @@ pub inline fn Arithmetic.apply(self, operation: Operation, a: Bits, b: Bits, c: 
     :divide => @divide(a, b)
     :fma => @fma(a, b, c)
   }
+}
+
+// copysign changes nothing of a value but its sign, even of a signaling NaN, and raises no flag.
+pub proof fn copysign_only_signs(arithmetic: Arithmetic, a: Bits, b: Bits) {
+  spec format = arithmetic.format
+
+  require is_pattern(format, a), is_pattern(format, b)
+
+  claim if arithmetic.apply(:copysign, a, b, b) returns outcome {
+    outcome.flags == 0
+      and decode(format, outcome.bits)
+        == Number { ..decode(format, a), is_negative: decode(format, b).is_negative }
+  }
+
+  sign_changes(format, a)
+  unfold ieee.apply(format, arithmetic.rounding, :copysign, a, b, b)
 }
 
 // What IEEE 754 makes of an operation on earlier results, whose flags stay raised.

@@ -620,6 +620,17 @@ proof fn sign_changes(format: Format, a: Bits) {
   operand(format, other)
 }
 
+proof fn sign_is_copied(format: Format, a: Bits, b: Bits) {
+  require is_pattern(format, a), is_pattern(format, b)
+
+  claim format.magnitude(a) | format.sign(b)
+    == if format.is_negative(a) == format.is_negative(b) {
+      a
+    } else {
+      a ^ format.sign_bit()
+    } by bits
+}
+
 proof fn encoding_fits(format: Format, is_negative: Bool, field: Int, fraction: Int) {
   require 0 <= field <= ieee.top_field(format), 0 <= fraction < 1 << format.fraction_bits
   claim field + fraction <= ieee.encode(format, is_negative, field, fraction) < 1 << format.width()
