@@ -126,6 +126,8 @@ pub fn Walk.fill(edit self, domain: Domain, count: Size, edit batch: Batch) {
   for lane in 0..count {
     // The dials count along with the lanes, so no combination is skipped or repeated.
     invariant walk.is_at(domain, start + lane)
+
+    // So each lane that's been filled holds its own combination.
     invariant every done in 0..lane { batch.inputs(done) == case(domain, start + done) }
 
     batch.set_inputs(lane, walk.step(domain))

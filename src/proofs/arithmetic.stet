@@ -122,7 +122,6 @@ proof fn cut_term_adds_alike(arithmetic: Arithmetic, upper: Number, lower: Numbe
     short = upper.significand + if is_difference { -lower.significand } else { lower.significand }
     long = upper.significand * unit + if is_difference { -y.significand } else { y.significand }
     prove stands_for(short, long, unit)
-    sticky.products_grow(1, short, unit)
 
     // So `short` stands for the exact sum.
     prove ieee.sum(upper, y, rounding) == finite(upper.is_negative, long, y.exponent)
