@@ -120,15 +120,22 @@ binary64 has about half a million short values. They add a few hundredths of a s
 about eight seconds for a formula with 2,000 operations.
 
 ## How far to trust it
-The searches work on rows of up to 1,024 inputs at once. They either look each result up in a table,
-or compute it with vector instructions. A second, plain arithmetic takes one value at a time, in
-integers. It fills the tables, tries the short values and the ends, and runs the counterexamples that
-are printed.
+A format is either *swept*, which means that every input in range is tried, or *sampled*. Both work on
+*rows* of up to 1,024 inputs at once, whose results are looked up in tables or computed with vector
+instructions. A second, *plain* arithmetic takes one value at a time, in integers. It fills the tables,
+tries the short values and the ends, and runs the counterexamples that are printed.
 
-"IEEE 754" below means src/ieee.stet, which says in whole numbers of any size what each operation
-should give, with the choices that NOTES.md lists, such as a computed NaN's sign. The proofs begin
-once the formulas and ranges have been read, and end before the report is worded. They're about runs
-that finish, and don't rule out a crash.
+In short, a counterexample is proved to be real. A count or a "same" is only proved for some formats of
+up to 8 bits, with no ranges. Elsewhere, as in binary16 and binary32, it also rests on tests.
+
+These limits apply to all the proofs:
+- "IEEE 754" means src/ieee.stet, which says in whole numbers of any size what each operation should
+  give. Where the standard leaves a choice, it makes the one in NOTES.md, and your processor may not.
+  So formulas that pass a computed NaN's sign to `copysign` can be "same" here and differ on x86, or
+  the other way around.
+- They begin once the options, formulas and ranges have been read, and end before the report is worded.
+- They're about runs that finish, and don't rule out a crash.
+- "Simpler" is by the program's own measure. That it's the one in NOTES.md is only tested.
 
 **Proved**
 - The plain arithmetic gives IEEE 754's bits and flags, for every operation, operand, format and
@@ -140,37 +147,35 @@ that finish, and don't rule out a crash.
   way that it names.
 - Two results with different bits count as exactly one of "value" and "sign of zero", unless both
   are NaNs. "Sign of zero" is +0 against -0 and nothing else. Flags are compared by themselves.
-- If a format's example of one kind shows another kind too, that kind also has an example there,
-  which is no less simple. That the measure of simplicity is the one in NOTES.md is only tested.
-- The formats with results are just those that you asked for. With no ranges, each is swept if its
-  inputs fit within `--exhaust`, and sampled otherwise.
-- With one input, a sampled format has an example of each kind of difference that a short value in
-  range shows by IEEE 754, so its verdict is "differs". No such value that shows that kind is simpler.
-- With no ranges, a sweep counts every input of its format once, with none left out. So if each row
-  marks the right inputs as differing, the counts are the true ones, and "same" means that no input
-  differs. A format that's only sampled, or that has a limited input, is never called "same".
-- Such a sweep's rows do mark the right inputs if its format has at most 8 bits, and the formulas have
-  more inputs than any one of their operations takes, since it then uses tables. For
-  `(x + y) + z`, that's every format that's exhausted by default.
+- If an example also shows a second kind of difference, its format has an example of that kind too,
+  which is at least as simple.
+- You get results for just the formats that you asked for. Each is swept if it has at most 2^BITS
+  combinations of inputs in range, by `--exhaust BITS`, and sampled if it has more.
+- You're told "same" only if the format was swept with no input limited, and "same in range" only if it
+  was swept and has inputs in range.
+- A sweep counts each combination in range once, and no others. That its rows give the right answer for
+  each is only proved in the next case.
+- The counts are the true ones, and "same" means that no input differs, if no input is limited, the format
+  has at most 8 bits, and the formulas have more inputs than any one of their operations takes. Such a
+  sweep uses tables. That covers `(x + y) + z` in every format that's swept by default, but not
+  `x / y` against `x * (1 / y)`, or any formula with `fma`.
+- With one input, if a short value in range shows a kind of difference, a sampled format says "differs"
+  for that kind. Its example is at least as simple as that value.
 
 **Proved of runs with ranges.** Here a value is in a range if it's from LOW, rounded up by IEEE 754, to
 HIGH, rounded down. That this is the same as comparing it with the exact ends is only tested.
 - No range holds a NaN, or one zero without the other.
-- A format reads `none in range` just if it has no combination of inputs in range. It's sampled just if
-  it has more than 2^BITS, and it's swept otherwise.
-- A sweep counts each combination in range once, and no others. So if each row marks the right inputs
-  as differing, the counts are the true ones. These rows are always computed, so that rests on tests.
-- "same in range" is only said if the format has inputs in range, and every one was tried.
-- If every input is limited, a sampled format has an example of each kind of difference that a
-  combination of ends shows by IEEE 754. No such combination that shows that kind is simpler.
+- A format reads `none in range` just if it has no combination of inputs in range.
+- If every input is limited, and a combination of ends shows a kind of difference, a sampled format says
+  "differs" for that kind. Its example is at least as simple as that combination.
 - The examples that come from short values and ends are in range. The others are checked on every run.
 
-**Proved in part:** rows that are computed. Their counts, and their "same", still rest on tests.
-- They sort two results into the three kinds as above, given that a row knows which of its results
-  are NaNs, and isn't wrong to rule out zeros. Those two facts are only tested.
-- There are two ways to compute. One serves directed rounding, and formats with over 9 bits of
-  exponent or 24 of fraction. Its step that rounds a nonzero, finite result into the format is
-  proved to follow IEEE 754. The F64 steps that feed it, its zeros and special values, and the
+**Proved in part:** rows that are computed, which are used whenever tables aren't.
+- They sort two results into the three kinds as above. That assumes that a row knows which of its
+  results are NaNs, and is right when it says that none is zero, which is only tested.
+- There are two ways to compute. One serves `--rounding zero`, `up` and `down`, and formats with over
+  9 bits of exponent or 24 of fraction. Its last step, which rounds a nonzero, finite result into the
+  format, is proved to follow IEEE 754. The steps before it, its zeros and special values, and the
   gathering of its flags are only tested.
 - The other way's arithmetic, rounding, NaNs' signs, and bounds on a row's magnitudes are only tested.
 
