@@ -603,3 +603,34 @@ test "the help gives copysign" with scenarios {
     expect run_command("--help").stdout.contains("copysign(a, b)")
   })
 }
+
+test "a division of integers is pointed out" with scenarios {
+  stdout = """
+    Rounding to nearest, ties to even. Any two NaNs count as the same result.
+    Every number is a float here, unlike in C: 1 / 2 is 0.5, and -0 is -0.0.
+
+    format    inputs tried  value  sign of zero  flags
+    binary16  all 65,536    same   same          same
+
+    """
+  with_tool(() => {
+    expect run_command("'(x - 32) * (5 / 9)' '(x - 32) * (5.0 / 9)' --format binary16")
+      == CommandResult { stdout }
+  })
+}
+
+test "a negated integer zero is pointed out, after the ranges" with scenarios {
+  stdout = """
+    Rounding to nearest, ties to even. Any two NaNs count as the same result.
+    x is limited to -inf:inf.
+    Every number is a float here, unlike in C: 1 / 2 is 0.5, and -0 is -0.0.
+
+    format  inputs tried      value          sign of zero   flags
+    e4m3    all 242 in range  same in range  same in range  same in range
+
+    """
+  with_tool(() => {
+    expect run_command("'x + -0' 'x + -0.0' --range -inf:inf --format e4m3")
+      == CommandResult { stdout }
+  })
+}
