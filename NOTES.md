@@ -6,6 +6,9 @@
   makes `0 / 0` negative, and passes on the sign of a NaN operand. So an example that rests on such a
   sign may not differ on your processor, and the report says so under it. A "same" or a count can rest
   on one too, with no warning. Should the signs be x86's, or should such inputs get their own verdict?
+- Should `0 * -1` get the line on C's integers too? It's -0.0 here and 0 in C, as `1 - 1` is when rounding
+  down. Neither divides integers or negates a zero, so for now they get no line, and README.md says that
+  C can differ in other ways.
 
 ## Rules that must always hold
 1. Every counterexample that I'm shown really gives different results in the format named.
@@ -18,7 +21,8 @@
 6. A number that's printed reads back as exactly the value that was used.
 7. With one input, no difference that a short value in range shows is ever reported as "none found".
 8. The C names and operators that README.md lists are read as C reads them or refused, and never given
-   another meaning.
+   another meaning, except that every number is a float. I'm told so if a formula divides an integer by
+   an integer, or negates an integer that's zero.
 9. No input outside my ranges is ever shown or counted, or decides a verdict or the exit code.
 10. If every input is limited, no difference that a combination of ends shows is ever reported as
     "none found".
@@ -39,8 +43,9 @@
   NaN's payload only shows in its bits.
 - A formula's flags are all those that any of its operations raises. Negation, `abs` and `copysign`
   raise none, even for a signaling NaN.
-- Every number is a float, so `1/2` is 0.5 and `010` is ten. Suffixes such as `f` are refused.
-  `inf`, `infinity` and `nan` can be in any mix of cases.
+- Suffixes such as `f` are refused. `inf`, `infinity` and `nan` can be in any mix of cases.
+- Whether an integer is zero goes by its exact value, however large its parts are. A call, even
+  `abs(1)`, is never an integer.
 - A `++` or `--` is reported ahead of any other mistake in the same formula.
 - A constant is rounded once, to nearest, whatever `--rounding` says, and raises no flags. An
   operation on constants, such as `1 / 3`, is run like any other, and does raise them.

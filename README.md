@@ -51,6 +51,17 @@ Other macros aren't recognized. Any other name, such as `PI`, is an input, and t
 have three between them. If a formula looks like an option, as `-h` does, put `--` between the options
 and the formulas.
 
+Every number is read as a float of the format being tried. If either formula divides an integer by an
+integer, or negates an integer that's zero, the report says so after its lines on rounding and ranges:
+
+    Every number is a float here, unlike in C: 1 / 2 is 0.5, and -0 is -0.0.
+
+An *integer* is a decimal or hex number with no point or exponent, or anything made of integers alone by
+signs, parentheses and `+ - * /`. So `(1 + 2) / -3`, `0x1e / 2`, `-(0)` and `-(1 - 1)` get the line, while
+`x * 1 / 2`, `1e0 / 2` and `x - 0` don't. It changes no verdict or exit code. C can differ in other ways,
+which get no line: it works out a float times `0.1` in double, its `0 * -1` isn't -0.0, and its `010` is
+eight.
+
 | Option | What it does |
 |-|-|
 | `--format NAME` | Reports on just this format, and can be repeated. It's `binary16`, `bfloat16`, `binary32`, `binary64` or `eXmY`, with 2 to 11 bits of exponent and 1 to 52 of fraction. |
@@ -205,6 +216,7 @@ HIGH, rounded down. That this is the same as comparing it with the exact ends is
   test/hardware.py compiles the binary32 and binary64 counterexamples of 17 rewrites as C, and checks
   their bits and flags on the processor, unless they use the sign of a computed NaN.
 - Which examples are said to use such a sign.
+- Which formulas get the line on C's integers.
 
 In a format that isn't exhausted, the search can miss a rare difference or a simpler example. When
 rounding down, `x + x + x + x + x` and `5 * x` differ in their flags at `0x1.999999999999ap+1021`. The

@@ -1,5 +1,5 @@
 // Numbers as text, in C's decimal and hexadecimal notations.
-import big { Nat }
+import big { Integer, Nat }
 import ./arithmetic
 import ./format { Bits, Format, Scaled, binary64 }
 import ./ieee { Number }
@@ -46,6 +46,13 @@ pub fn parse(text: Str) -> Constant? {
       from_decimal(digits, exponent - fraction.size)
     }
   )
+}
+
+// Reads a decimal or hex number that has no sign, point or exponent.
+pub fn parse_integer(text: Str) -> Integer? {
+  lower = text.lower_ascii()
+  (digits, radix) = if lower.starts_with("0x") { (lower[2..], 16) } else { (lower[..], 10) }
+  (try Nat.parse_radix(digits, radix, digits.size)).to_integer()
 }
 
 // Converts digits * 10^power.

@@ -6,12 +6,15 @@ import ./difference { Counterexample, Kind }
 import ./finding { Finding }
 import ./format { Bits, Format }
 import ./formula { Rewrite }
+import ./integers
 import ./numeral
 import ./rounding { Flags, Outcome }
 import ./sweep
 
 // Which formats' counterexamples are printed. A selection is the narrowest and the two widest.
 pub type Detail = selection | every_format
+
+const integer_note = "Every number is a float here, unlike in C: 1 / 2 is 0.5, and -0 is -0.0.\n"
 
 const open_sign_warning =
   "This copies the sign of a computed NaN. That's + here, but it may be - on your processor.\n"
@@ -22,6 +25,8 @@ pub fn text(rewrite: Rewrite, settings: Settings, findings: [Finding], detail: D
     ranges = settings.limits.ranges[i].map(range => range.text)
     if not ranges.is_empty() { out.add("{name} is limited to {ranges.join(" or ")}.\n") }
   }
+
+  if integers.need_a_note(rewrite) { out.add(integer_note) }
 
   out.add("\n{summary(rewrite, findings)}")
   if findings.any(finding => Kind.all.any(kind => finding.verdict(kind) == :none_found)) {
