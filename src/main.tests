@@ -634,3 +634,77 @@ test "a negated integer zero is pointed out, after the ranges" with scenarios {
       == CommandResult { stdout }
   })
 }
+
+test "formats whose verdicts may rest on the sign of a computed NaN are listed" with scenarios {
+  stdout = """
+    Rounding to nearest, ties to even. Any two NaNs count as the same result.
+
+    format    inputs tried           value       sign of zero  flags
+    e4m3      all 256                same        same          same
+    binary16  all 65,536             same        same          same
+    binary64  2,000 draws from 2^64  none found  none found    none found
+
+    "none found" isn't agreement: only some of that format's inputs were tried.
+
+    A computed NaN's sign is copied, so "same" and counts may not hold on your processor: e4m3, binary16.
+
+    """
+  options = "--format binary64 --format binary16 --format e4m3 --draws 2000"
+  with_tool(() => {
+    expect run_command("'copysign(1, x / x)' 'copysign(1, abs(x / x))' {options}")
+      == CommandResult { stdout }
+  })
+}
+
+test "a format is only listed if such a sign is copied in its own range" with scenarios {
+  stdout = """
+    Rounding to nearest, ties to even. Any two NaNs count as the same result.
+    x is limited to 1:128.
+
+    format    inputs tried        value          sign of zero   flags
+    e3m4      all 64 in range     same in range  same in range  differs for 58
+    e4m3      all 57 in range     same in range  same in range  differs for 49
+    binary16  all 7,169 in range  same in range  same in range  differs for 7,007
+
+    A computed NaN's sign is copied, so "same" and counts may not hold on your processor: e3m4, e4m3.
+
+    Different flags in e3m4:
+      x              4.0  0x1p+2  0x50
+      left formula   1.0  0x1p+0  0x30  invalid, overflow, inexact
+      right formula  1.0  0x1p+0  0x30  no flags
+    This copies the sign of a computed NaN. That's + here, but it may be - on your processor.
+
+    Different flags in e4m3:
+      x              5.0  0x1.4p+2  0x4a
+      left formula   1.0  0x1p+0    0x38  inexact
+      right formula  1.0  0x1p+0    0x38  no flags
+
+    Different flags in binary16:
+      x              49.0  0x1.88p+5  0x5220
+      left formula   1.0   0x1p+0     0x3c00  inexact
+      right formula  1.0   0x1p+0     0x3c00  no flags
+
+    """
+  options = "--range x=1:128 --format e3m4 --format e4m3 --format binary16"
+  with_tool(() => {
+    expect run_command("'copysign(1, x * x - x * x)' 1 {options}")
+      == CommandResult { exit_code: 1, stdout }
+  })
+}
+
+test "nothing is pointed out if no NaN is in range and no integers are divided" with scenarios {
+  stdout = """
+    Rounding to nearest, ties to even. Any two NaNs count as the same result.
+    x is limited to 1:2.
+
+    format    inputs tried        value          sign of zero   flags
+    e4m3      all 9 in range      same in range  same in range  same in range
+    binary16  all 1,025 in range  same in range  same in range  same in range
+
+    """
+  options = "--range 1:2 --format e4m3 --format binary16"
+  with_tool(() => {
+    expect run_command("'copysign(1, x / x) * 1 / 2 - 0' '1e0 / 2' {options}")
+      == CommandResult { stdout }
+  })
+}
