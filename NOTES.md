@@ -1,11 +1,6 @@
 # Notes
 
 ## Open questions
-- What sign should `copysign` see in a NaN that an operation computes, as in `copysign(1, 0 / 0)`?
-  IEEE 754 and C leave that open. For now it's positive, as reports have always printed it. But x86
-  makes `0 / 0` negative, and passes on the sign of a NaN operand. So an example that rests on such a
-  sign may not differ on your processor, and the report says so under it. A "same" or a count can rest
-  on one too, with no warning. Should the signs be x86's, or should such inputs get their own verdict?
 - Should `0 * -1` get the line on C's integers too? It's -0.0 here and 0 in C, as `1 - 1` is when rounding
   down. Neither divides integers or negates a zero, so for now they get no line, and README.md says that
   C can differ in other ways.
@@ -27,6 +22,7 @@
 10. If every input is limited, no difference that a combination of ends shows is ever reported as
     "none found".
 11. `copysign` never changes a number's magnitude, and raises no flag of its own.
+12. I'm never shown a "same" or a count that rests on a computed NaN's sign without being told.
 
 ## Other rules
 - Any two NaN results count as the same, and every report says so. Every NaN is still tried as an
@@ -35,6 +31,8 @@
   range after rounding, and `fma(0, inf, nan)` with a quiet NaN raises nothing. Arm differs on both.
 - `copysign` reads and sets a NaN's sign like any other, as negation and `abs` do, and a signaling NaN
   stays signaling. The constant `nan` is positive, and so is a NaN from `+ - * /`, `sqrt` or `fma`.
+- An input uses a computed NaN's sign if that's copied to a number which is then computed with, or is a
+  formula's result. So `abs(copysign(1, 0 / 0))` and `copysign(nan, 0 / 0)` get no warning.
 - The searches may hold values in the processor's floats, so long as every counterexample is confirmed
   in integers alone.
 - A "same" from computed rows may rest on tests, so long as README.md says so.

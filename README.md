@@ -77,8 +77,12 @@ since that may be the only reason that the formulas differ there.
 `copysign(a, b)` gives the magnitude of `a` with the sign of `b`, even if `b` is a zero or a NaN. But
 IEEE 754 leaves open the sign of a NaN that an operation computes, as in `copysign(1, 0 / 0)`. Here it's
 always positive, while on x86 it's often negative. An example that uses such a sign says so on a line
-below it. A count or a "same" can rest on one too, and doesn't say so. To avoid that, give ranges in
-which `b` is never a computed NaN.
+below it. A count or a "same" can rest on one too. So a line after the table lists each exhausted format
+in which some input in range uses such a sign, whether or not that input shows a difference:
+
+    A computed NaN's sign is copied, so "same" and counts may not hold on your processor: e4m3, binary16.
+
+To avoid that, give ranges in which `b` is never a computed NaN.
 
 ## Ranges
 To ask whether a rewrite can change the results for your data, say what that data holds:
@@ -143,7 +147,7 @@ These limits apply to all the proofs:
 - "IEEE 754" means src/ieee.stet, which says in whole numbers of any size what each operation should
   give. Where the standard leaves a choice, it makes the one in NOTES.md, and your processor may not.
   So formulas that pass a computed NaN's sign to `copysign` can be "same" here and differ on x86, or
-  the other way around.
+  the other way around. The report warns of that.
 - They begin once the options, formulas and ranges have been read, and end before the report is worded.
 - They're about runs that finish, and don't rule out a crash.
 - "Simpler" is by the program's own measure. That it's the one in NOTES.md is only tested.
@@ -215,7 +219,8 @@ HIGH, rounded down. That this is the same as comparing it with the exact ends is
 - Reading options, ranges, formulas and constants, printing the report and its numbers, and the exit code.
   test/hardware.py compiles the binary32 and binary64 counterexamples of 17 rewrites as C, and checks
   their bits and flags on the processor, unless they use the sign of a computed NaN.
-- Which examples are said to use such a sign.
+- Which examples and formats are said to use such a sign. For a tiny format that isn't listed, a test gives
+  each computed NaN a random sign, and checks that no input's verdict changes.
 - Which formulas get the line on C's integers.
 
 In a format that isn't exhausted, the search can miss a rare difference or a simpler example. When

@@ -13,3 +13,7 @@ set -eu
 # This count is 686 too high if a row's bounds don't allow for rounding.
 "$PROGRAM" '(x + y) * 3' 'x * 3 + y * 3' --format binary16 --exhaust 32 |
   grep 'binary16  *all 4,294,967,296  *differs for 940,439,026 '
+
+# These are the same here, but not on x86.
+"$PROGRAM" 'copysign(1, x / x)' 'copysign(1, abs(x / x))' --format binary32 --format binary64 \
+  --exhaust 32 | grep -x "A computed NaN's sign is copied, .*: binary32\."

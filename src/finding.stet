@@ -26,6 +26,15 @@ pub fn Coverage.differing(self, kind: Kind) -> Int? {
   }
 }
 
+// Says whether every input in range was tried, and one of them copies the sign of a computed NaN.
+pub fn Coverage.uses_open_sign(self) -> Bool {
+  match self {
+    :every_input(census) => census.uses_open_sign
+    :every_in_range(census) => census.uses_open_sign
+    :sample(_) | :none_in_range => false
+  }
+}
+
 // There's at most one example of each kind.
 pub data Finding {
   format: Format,

@@ -143,6 +143,32 @@ pub fn Rewrite.uses_open_sign(self, arithmetic: Arithmetic, inputs: Inputs) -> B
   is_open_number[@left] or is_open_number[@right]
 }
 
+// Step `to` gets its sign from step `from`, by way of copysign. An input uses an open sign if
+// `from` computes a NaN there, and `to` isn't one.
+pub data SignCopy { from: Size, to: Size }
+
+// Returns the copies that are then computed with, or that are a formula's result. These let a whole
+// row answer `uses_open_sign` from its NaNs.
+pub fn Rewrite.sign_copies(self) -> List<SignCopy> {
+  // For each step, the computation that its sign comes from, and whether copysign brought it.
+  var origins = List<(Size, Bool)?>(), used: List<Size> = [@left, @right]
+  for position, step in @steps {
+    origins.push(match step {
+      :input(_) | :constant(_, _) | :apply(:abs, _) => none
+      :apply(:negate, [a, _, _]) => origins[a]
+      :apply(:copysign, [_, b, _]) => origins[b].map(((from, _)) => (from, true))
+      :apply(_, operands) => {
+        used.extend(operands)
+        (position, false)
+      }
+    })
+  }
+
+  Set.of(used).filter_map(to => {
+    if origins[to] is some((from, true)) { SignCopy { from, to } } else { none }
+  })
+}
+
 const word_bytes = ascii_set_where(c => c is 'a'..='z' | 'A'..='Z' | '0'..='9' | '_' | '.')
 
 table function_named(name: Str) -> Operation? {

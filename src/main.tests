@@ -568,6 +568,8 @@ test "an example that rests on the sign of a computed NaN says so" with scenario
     format  inputs tried  value          sign of zero  flags
     e4m3    all 256       differs for 7  same          differs for 6
 
+    A computed NaN's sign is copied, so "same" and counts may not hold on your processor: e4m3.
+
     Different value in e4m3:
       x              -nan  -nan     0xfc
       left formula   1.0   0x1p+0   0x38  no flags

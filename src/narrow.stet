@@ -116,6 +116,8 @@ pub Narrow<T: Carrier + Float + Ordered> is Calculator {
     apply(self, operation, a, b, c, groups, edit out)
   }
 
+  fn nans(self, row: NarrowRow<T>, _groups: GroupCount) -> Mask { row.marks.nan }
+
   fn compare(
     self,
     left: NarrowRow<T>,

@@ -24,6 +24,8 @@ pub type RangeCensus {
   pub readonly differing: [Int; kind_count] = [0; kind_count],
   // These come from all over the domain, and include the simplest of each kind.
   pub readonly candidates: List<Candidate> = [],
+  // Whether `Rewrite.uses_open_sign` holds for any combination in range.
+  pub readonly uses_open_sign: Bool = false,
   // Whether `batch_is_right` held for every batch. That's only tested.
   pub readonly rows_were_right: ProofOnly<Bool> = proof_only(true),
 }
@@ -107,6 +109,7 @@ fn RangeCensus.add(edit self, part: RangeCensus) {
   @tried += part.tried
   for kind in 0..kind_count { @differing[kind] += part.differing[kind] }
   @candidates.extend(part.candidates)
+  @uses_open_sign |= part.uses_open_sign
   @rows_were_right = proof_only(@rows_were_right and part.rows_were_right)
 }
 
@@ -155,6 +158,7 @@ fn counted(plan: Plan, batch: Batch, comparison: Comparison) -> RangeCensus {
   RangeCensus {
     tried: batch.size,
     differing,
+    uses_open_sign: count_first(comparison.open_signs, batch.size) > 0,
     rows_were_right: proof_only(batch_is_right(plan, batch, comparison)),
   }
 }

@@ -19,6 +19,7 @@ fn plain_census(rewrite: Rewrite, arithmetic: Arithmetic, cases: [Inputs]) -> Ra
     for inputs in part {
       outcomes = rewrite.evaluate(arithmetic, inputs)
       for i, kind in Kind.all { census.differing[i] += Int(kind.separates(format, outcomes)) }
+      census.uses_open_sign |= rewrite.uses_open_sign(arithmetic, inputs)
       tally.record(format, inputs, outcomes, total_cost(format, inputs))
     }
 
@@ -33,6 +34,7 @@ fn expect_as_plain(rewrite: Rewrite, arithmetic: Arithmetic, limits: Limits, cas
   (fast, plain) = (exhaust(rewrite, arithmetic, domain), plain_census(rewrite, arithmetic, cases))
   expect (fast.tried, fast.differing) == (plain.tried, plain.differing)
   expect fast.candidates == plain.candidates
+  expect fast.uses_open_sign == plain.uses_open_sign
 }
 
 test "a sweep of any ranges finds what plain loops find" (rounding: Rounding, seed: u32) {

@@ -19,6 +19,9 @@ const integer_note = "Every number is a float here, unlike in C: 1 / 2 is 0.5, a
 const open_sign_warning =
   "This copies the sign of a computed NaN. That's + here, but it may be - on your processor.\n"
 
+const open_sign_note =
+  "A computed NaN's sign is copied, so \"same\" and counts may not hold on your processor"
+
 pub fn text(rewrite: Rewrite, settings: Settings, findings: [Finding], detail: Detail) -> Text {
   var out = "Rounding {settings.rounding.description}. Any two NaNs count as the same result.\n"
   for i, name in rewrite.input_names {
@@ -31,6 +34,11 @@ pub fn text(rewrite: Rewrite, settings: Settings, findings: [Finding], detail: D
   out.add("\n{summary(rewrite, findings)}")
   if findings.any(finding => Kind.all.any(kind => finding.verdict(kind) == :none_found)) {
     out.add("\n\"none found\" isn't agreement: only some of that format's inputs were tried.\n")
+  }
+
+  doubtful = findings.filter(finding => finding.coverage.uses_open_sign())
+  if not doubtful.is_empty() {
+    out.add("\n{open_sign_note}: {doubtful.map(finding => finding.format.name()).join(", ")}.\n")
   }
 
   for kind in Kind.all {

@@ -169,6 +169,9 @@ pub trait Calculator {
       }
     }
 
+  // Returns the lanes that hold a NaN.
+  nans(self, row: Self.Row, groups: GroupCount) -> Mask uses nothing
+
   compare(
     self,
     left: Self.Row,
@@ -190,6 +193,8 @@ pub trait Calculator {
 pub data Comparison {
   differs: [Mask; kind_count] = [no_lanes; kind_count],
   raised: [Mask; flag_count] = [no_lanes; flag_count],
+  // The lanes in which `Rewrite.uses_open_sign` holds. Rows fills this in, and not a Calculator.
+  open_signs: Mask = no_lanes,
 }
 
 // Says that a lane is marked with just those kinds of difference that these outcomes have.

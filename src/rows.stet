@@ -6,11 +6,13 @@ import ./batch { Batch }
 import ./carrier
 import ./difference { Kind, differs, kind_count }
 import ./format { Format }
-import ./formula { Inputs, Rewrite, Step, are_patterns, max_inputs }
+import ./formula { Inputs, Rewrite, SignCopy, Step, are_patterns, max_inputs }
 import ./ieee { is_pattern }
 import ./narrow { Narrow }
 import ./rounding { Outcome }
-import ./row { Calculator, Comparison, GroupCount, group_size, has_lane, max_groups, max_lanes }
+import ./row {
+  Calculator, Comparison, GroupCount, Mask, group_size, has_lane, max_groups, max_lanes, no_lanes,
+}
 import ./tables { Tables }
 import ./wide { Wide }
 
@@ -31,6 +33,7 @@ pub type Plan {
   // For each step, the inputs that it depends on, and which row holds its result.
   dependencies: List<InputSet>,
   places: List<Size>,
+  pub readonly sign_copies: List<SignCopy>,
 }
   claim @dependencies.size == @rewrite.steps.size, @places.size == @rewrite.steps.size
   claim every position in 0..@dependencies.size {
@@ -119,7 +122,8 @@ fn Plan.new(rewrite: Rewrite, arithmetic: Arithmetic, varying: InputSet) -> Plan
   }
 
   places = assign_places(rewrite, dependencies)
-  Plan { rewrite, arithmetic, method: computed(arithmetic), varying, dependencies, places }
+  (method, sign_copies) = (computed(arithmetic), rewrite.sign_copies())
+  Plan { rewrite, arithmetic, method, varying, dependencies, places, sign_copies }
 }
 
 // Lets steps share rows, so that they stay in the cache. Steps with the same dependencies are
@@ -270,6 +274,8 @@ type Machine<C: Calculator> {
   spare: C.Row,
   // The result of each step that's the same in every lane.
   uniform: List<Outcome>,
+  // Each step's NaNs, which outlast its row. It's empty unless the plan has sign copies.
+  nans: List<Mask>,
   // The last row's first inputs, and its size, which is 0 until there has been one.
   previous: Inputs = [0; max_inputs],
   previous_groups: Size = 0,
@@ -284,7 +290,8 @@ fn Machine.new<C: Calculator>(plan: Plan, take calculator: C) -> Machine<C> {
   holders = List.filled(rows.size, -1)
   spare = calculator.new_row(false)
   uniform = List.filled(plan.places.size, Outcome { bits: 0 })
-  Machine { calculator, rows, holders, spare, uniform }
+  nans = List.filled(if plan.sign_copies.is_empty() { 0 } else { plan.places.size }, no_lanes)
+  Machine { calculator, rows, holders, spare, uniform, nans }
 }
 
 // A step is only run again if an input that it depends on has changed.
@@ -330,6 +337,10 @@ fn Machine.run<C: Calculator>(
 
   (left, right) = (@place_of(plan, plan.rewrite.left), @place_of(plan, plan.rewrite.right))
   @calculator.compare(@rows[left], @rows[right], groups, edit comparison)
+  if not @nans.is_empty() {
+    comparison.open_signs = open_signs(plan.sign_copies, @nans, groups)
+  }
+
   proof if is_valid {
     prove has_results(@calculator, @rows[left], plan, plan.rewrite.left, first, groups)
     prove has_results(@calculator, @rows[right], plan, plan.rewrite.right, first, groups)
@@ -388,6 +399,17 @@ inline fn Machine.run_step<C: Calculator>(
   }
 
   @holders[place] = position
+  if not @nans.is_empty() { @nans[position] = @calculator.nans(@rows[place], groups) }
+}
+
+simd fn open_signs(copies: [SignCopy], nans: [Mask], groups: GroupCount) -> Mask {
+  var lanes = no_lanes
+  for own in copies {
+    (from, to) = (nans[own.from], nans[own.to])
+    for g in 0..groups { lanes[g] |= from[g] & ~to[g] }
+  }
+
+  lanes
 }
 
 // Nothing is proved of `assign_places`, so each row is checked as it's read.

@@ -74,6 +74,33 @@ test "a row is right for any formulas" (other: Format, seed: u32) {
   }
 }
 
+test "a row marks just the lanes that use the sign of a computed NaN" (
+  sample: Sample,
+  rounding: Rounding,
+  seed: u32,
+) {
+  var rng = random.new(seed), first: Inputs = [0, 0, 0]
+  (format, size) = (sample.format, 4 * group_size)
+  arithmetic = Arithmetic { format, rounding }
+  left = "copysign({any_formula(2, 3, edit rng)}, {any_formula(2, 3, edit rng)})"
+  rewrite = formula.parse(left, any_formula(3, 3, edit rng))
+  plan = Plan.for_counting(rewrite, arithmetic)
+  var rows = Rows.new(plan)
+  for _ in 0..30 {
+    // Only some inputs change, so that some steps keep their old NaNs.
+    for edit input in first {
+      if rng.chance(0.5) { input = awkward_value(format, edit rng) }
+    }
+
+    first[0] = first[0].round_down(u64(size))
+    rows.count_from(plan, first, size / group_size)
+    for i in 0..size {
+      expect has_lane(rows.comparison.open_signs, i)
+        == rewrite.uses_open_sign(arithmetic, [first[0] + u64(i), first[1], first[2]])
+    }
+  }
+}
+
 test "a long formula shares a few rows" {
   rewrite = formula.parse("x{" * 3 + x".repeat(100)}", "x")
   expect Plan.for_counting(rewrite, Arithmetic { format: binary32 }).places.max() == 3

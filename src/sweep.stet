@@ -6,7 +6,9 @@ import ./arithmetic { Arithmetic }
 import ./difference { Kind, differs, kind_count }
 import ./format { Format }
 import ./formula { Inputs, Rewrite, are_patterns }
-import ./row { Comparison, GroupCount, Lane, group_size, has_lane, marked, max_groups, max_lanes }
+import ./row {
+  Comparison, GroupCount, Lane, group_size, has_lane, marked, max_groups, max_lanes, no_lanes,
+}
 import ./rows { Plan, Rows, is_row, row_is_right, suits_tables }
 import ./simplicity { RowCosts }
 import ./tally { Candidate, Tally }
@@ -27,6 +29,8 @@ pub type Census {
   pub readonly differing: [Int; kind_count],
   // These come from all over the range, and include the simplest of each kind.
   pub readonly candidates: List<Candidate>,
+  // Whether `Rewrite.uses_open_sign` holds for any input.
+  pub readonly uses_open_sign: Bool,
   // Whether the row arithmetic was right in every row. That's only proved of tables.
   pub readonly rows_were_right: ProofOnly<Bool>,
 }
@@ -109,9 +113,9 @@ pub fn exhaust(rewrite: Rewrite, arithmetic: Arithmetic) -> Census {
 
   bits = input_bits(rewrite, arithmetic.format)
   total = if bits == 0 { only_case(rewrite, arithmetic) } else { sweep(rewrite, arithmetic, bits) }
-  Totals { tried, differing, candidates, rows_were_right } = take total
+  Totals { tried, differing, candidates, uses_open_sign, rows_were_right } = take total
   if tried != 1 << bits { panic("the sweep didn't try every input once") }
-  Census { input_bits: bits, tried, differing, candidates, rows_were_right }
+  Census { input_bits: bits, tried, differing, candidates, uses_open_sign, rows_were_right }
 }
 
 // What some of the cases come to.
@@ -119,6 +123,7 @@ type Totals {
   tried: Int = 0,
   differing: [Int; kind_count] = [0; kind_count],
   candidates: List<Candidate> = [],
+  uses_open_sign: Bool = false,
   rows_were_right: ProofOnly<Bool> = proof_only(true),
 }
 
@@ -132,6 +137,7 @@ fn Totals.add(edit self, part: Totals) {
   @tried += part.tried
   for kind in 0..kind_count { @differing[kind] += part.differing[kind] }
   @candidates.extend(part.candidates)
+  @uses_open_sign |= part.uses_open_sign
   @rows_were_right = proof_only(@rows_were_right and part.rows_were_right)
 }
 
@@ -142,7 +148,8 @@ fn only_case(rewrite: Rewrite, arithmetic: Arithmetic) -> Totals {
 
   var tally = Tally.new()
   tally.record(arithmetic.format, [0, 0, 0], rewrite.evaluate(arithmetic, [0, 0, 0]), 0)
-  Totals { tried: 1, differing: tally.differing, candidates: tally.candidates() }
+  uses_open_sign = rewrite.uses_open_sign(arithmetic, [0, 0, 0])
+  Totals { tried: 1, differing: tally.differing, candidates: tally.candidates(), uses_open_sign }
 }
 
 fn sweep(rewrite: Rewrite, arithmetic: Arithmetic, bits: InputBits) -> Totals {
@@ -236,11 +243,18 @@ fn sweep_box(plan: Plan, low: Inputs, high: Inputs) -> Totals {
     tried: counter.row_count * Int(row_size),
     differing: counter.tally.differing,
     candidates: counter.tally.candidates(),
+    uses_open_sign: counter.uses_open_sign,
     rows_were_right: counter.rows.were_right,
   }
 }
 
-type Counter { rows: Rows, tally: Tally, costs: RowCosts, row_count: Size }
+type Counter {
+  rows: Rows,
+  tally: Tally,
+  costs: RowCosts,
+  row_count: Size,
+  uses_open_sign: Bool = false,
+}
 
 fn Counter.new(plan: Plan, groups: GroupCount) -> Counter {
   costs = RowCosts.new(plan.arithmetic.format, groups)
@@ -262,6 +276,7 @@ inline fn Counter.add_row(edit self, plan: Plan, first: Inputs, groups: GroupCou
 
   @rows.count_from(plan, first, groups)
   @tally.record_row(plan.arithmetic.format, @rows.comparison, first, edit @costs)
+  if not plan.sign_copies.is_empty() { @uses_open_sign |= @rows.comparison.open_signs != no_lanes }
   if spot_lane(@row_count, groups) is some(lane) {
     spot_check(plan, @rows.comparison, [first[0] + u64(lane), first[1], first[2]], lane)
   }
@@ -291,6 +306,8 @@ pub fn spot_check(plan: Plan, comparison: Comparison, inputs: Inputs, lane: Lane
 fn lane_is_right(plan: Plan, comparison: Comparison, inputs: Inputs, lane: Lane) -> Bool {
   outcomes = plan.rewrite.evaluate(plan.arithmetic, inputs)
   comparison.raised_in(lane) == outcomes.left.flags | outcomes.right.flags
+    and has_lane(comparison.open_signs, lane)
+      == plan.rewrite.uses_open_sign(plan.arithmetic, inputs)
     and Kind.all.all(kind => {
       has_lane(comparison.differs[Int(kind)], lane)
         == kind.separates(plan.arithmetic.format, outcomes)

@@ -7,18 +7,23 @@ import ./rounding { Rounding }
 import ./simplicity
 
 // Tries one input after another, and begins a new tally for each part of the range.
-fn plain_census(rewrite: Rewrite, arithmetic: Arithmetic) -> (Int, [Int; 3], List<Candidate>) {
+fn plain_census(
+  rewrite: Rewrite,
+  arithmetic: Arithmetic,
+) -> (Int, [Int; 3], List<Candidate>, Bool) {
   format = arithmetic.format
   limits = [0, 1, 2].map(i => if i < rewrite.input_names.size { format.all_bits() } else { 0 })
   count = 1 << (rewrite.input_names.size * format.width())
   part_size = max(count / 64, min(Int(limits[0]) + 1, 256))
   var tried = 0, differing = [0; 3], tally = Tally.new(), candidates = List<Candidate>()
+  var uses_open_sign = false
   for z in 0..=limits[2] {
     for y in 0..=limits[1] {
       for x in 0..=limits[0] {
         outcomes = rewrite.evaluate(arithmetic, [x, y, z])
         for i, kind in Kind.all { differing[i] += Int(kind.separates(format, outcomes)) }
         tally.record(format, [x, y, z], outcomes, simplicity.total_cost(format, [x, y, z]))
+        uses_open_sign |= rewrite.uses_open_sign(arithmetic, [x, y, z])
         tried += 1
         if tried % part_size == 0 {
           candidates.append(tally.candidates())
@@ -28,7 +33,7 @@ fn plain_census(rewrite: Rewrite, arithmetic: Arithmetic) -> (Int, [Int; 3], Lis
     }
   }
 
-  (tried, differing, candidates)
+  (tried, differing, candidates, uses_open_sign)
 }
 
 fn expect_as_plain_loops(left: Str, right: Str, arithmetic: Arithmetic) {
@@ -39,7 +44,8 @@ fn expect_as_plain_loops(left: Str, right: Str, arithmetic: Arithmetic) {
     expect candidate.cost == simplicity.total_cost(arithmetic.format, candidate.inputs)
   }
 
-  expect (census.tried, census.differing, census.candidates) == plain_census(rewrite, arithmetic)
+  expect (census.tried, census.differing, census.candidates, census.uses_open_sign)
+    == plain_census(rewrite, arithmetic)
 }
 
 test "a sweep finds what plain loops find" {
@@ -111,7 +117,7 @@ test "a sweep of any formulas finds what plain loops find" (rounding: Rounding, 
   expect_as_plain_loops(left, right, Arithmetic { format, rounding })
 }
 
-test "a spot check notices a difference or a flag that a row has missed or made up" {
+test "a spot check notices a difference, a flag or an open sign that a row has missed or made up" {
   rewrite = formula.parse("x / 3", "x * (1 / 3)")
   plan = Plan.for_counting(rewrite, Arithmetic { format: binary16 })
   first: Inputs = [binary16.one(), 0, 0]
@@ -122,11 +128,13 @@ test "a spot check notices a difference or a flag that a row has missed or made 
   expect lane_is_right(plan, rows.comparison, inputs, lane)
 
   var wrong = copy rows.comparison
-  which = each(0..8)
+  which = each(0..9)
   edit mask = if which < kind_count {
     wrong.differs[which]
-  } else {
+  } else if which < 8 {
     wrong.raised[which - kind_count]
+  } else {
+    wrong.open_signs
   }
 
   mask[0] ^= u16(1) << lane

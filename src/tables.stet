@@ -1,7 +1,7 @@
 // A tiny format's arithmetic on rows, by looking each result up in a table.
 part proofs/tables
 
-import masks { bitmask_x32 }
+import masks { bitmask_x16, bitmask_x32 }
 import parallel
 import ./arithmetic { Arithmetic, Operation }
 import ./difference { Kind }
@@ -10,7 +10,7 @@ import ./formula { Outcomes }
 import ./ieee { is_pattern }
 import ./rounding { Outcome, flag_count }
 import ./row {
-  Calculator, Comparison, Group, GroupCount, Lane, Mask, group_size, has_lane, max_lanes,
+  Calculator, Comparison, Group, GroupCount, Lane, Mask, group_size, has_lane, max_lanes, no_lanes,
 }
 
 // A table of this many index bits takes 2 MB. A larger one misses the cache too often to pay.
@@ -190,6 +190,8 @@ pub Tables is Calculator {
     }
   }
 
+  fn nans(self, row: TableRow, groups: GroupCount) -> Mask { nans(@arithmetic.format, row, groups) }
+
   fn compare(self, left: TableRow, right: TableRow, groups: GroupCount, edit out: Comparison) {
     compare(@arithmetic.format, left, right, groups, edit out)
   }
@@ -260,6 +262,16 @@ simd fn look_up(
   for i in 0..out.size {
     out[i] |= (a.cells[i] | b.cells[i] | c.cells[i]) & ~bits_mask
   }
+}
+
+simd fn nans(format: Format, row: TableRow, groups: GroupCount) -> Mask {
+  (magnitude_mask, infinity) = (Cell(format.sign_bit() - 1), Cell(format.infinity()))
+  var lanes = no_lanes
+  for g in 0..groups {
+    lanes[g] = bitmask_x16(k => row.cells[g * group_size + k] & magnitude_mask > infinity)
+  }
+
+  lanes
 }
 
 simd fn compare(

@@ -16,8 +16,8 @@ import ./rounding {
   Outcome, Rounding, assembled, assembled_is_packed, direction_of, inexact, overflow, underflow,
 }
 import ./row {
-  Calculator, Comparison, Events, Group, GroupCount, Lane, Marks, group_size, has_lane, lane_bit,
-  max_groups,
+  Calculator, Comparison, Events, Group, GroupCount, Lane, Marks, Mask, group_size, has_lane,
+  lane_bit, max_groups,
 }
 
 pub type Wide { arithmetic: Arithmetic }
@@ -52,6 +52,8 @@ pub Wide is Calculator {
   ) {
     apply(@arithmetic, operation, a, b, c, groups, edit out)
   }
+
+  fn nans(self, row: WideRow, _groups: GroupCount) -> Mask { row.marks.nan }
 
   fn compare(self, left: WideRow, right: WideRow, groups: GroupCount, edit out: Comparison) {
     compare(@arithmetic.format, left, right, groups, edit out)

@@ -41,3 +41,8 @@ code=0
   code=$?
 [ "$code" = 1 ]
 grep -qx 'binary64  *0 draws in range  *differs  .*' out
+
+# Of 67 million inputs in range, only x = 3 copies the sign of a computed NaN, and nothing differs.
+"$PROGRAM" 'copysign(1, (x - 3) / (x - 3))' 'copysign(1, abs((x - 3) / (x - 3)))' --range 1:255 \
+  --format binary32 --exhaust 26 > out
+grep -qx "A computed NaN's sign is copied, .*: binary32\." out
