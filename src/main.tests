@@ -710,3 +710,23 @@ test "nothing is pointed out if no NaN is in range and no integers are divided" 
       == CommandResult { stdout }
   })
 }
+
+test "-h is a formula if there are other arguments" with scenarios {
+  stdout = """
+    Rounding to nearest, ties to even. Any two NaNs count as the same result.
+    h is limited to -inf:inf.
+
+    format  inputs tried      value          sign of zero   flags
+    e4m3    all 242 in range  same in range  differs for 1  same in range
+
+    Different sign of zero in e4m3:
+      h              0.0   0.0   0x00
+      left formula   -0.0  -0.0  0x80  no flags
+      right formula  0.0   0.0   0x00  no flags
+
+    """
+  with_tool(() => {
+    expect run_command("-h '0 - h' --range -inf:inf --format e4m3")
+      == CommandResult { exit_code: 1, stdout }
+  })
+}
