@@ -48,8 +48,8 @@ or `INFINITY`, and `nan`. These are refused, since they would be misread:
 - The name `snan`, in any mix of cases, which the report prints as a value.
 
 Other macros aren't recognized. Any other name, such as `PI`, is an input, and the two formulas can
-have three between them. If a formula looks like an option, as `-h` does, put `--` between the options
-and the formulas.
+have three between them. `-h` only asks for help if it's the sole argument, and is otherwise a formula,
+like `-x`. Everything after `--` is a formula.
 
 Every number is read as a float of the format being tried. If either formula divides an integer by an
 integer, or negates an integer that's zero, the report says so after its lines on rounding and ranges:

@@ -39,6 +39,21 @@ Options is cli.Cli {
 type UnknownFormat { name: Text }
 type NothingInRange {}
 
+// cli takes -h for a request for help wherever it stands. So unless it's the only argument, it's
+// passed in disguise. No real argument can hold a NUL.
+const disguised_h = "-h\0"
+
+fn read_options() -> Options {
+  arguments = Env.args().map(argument => "{argument}")
+  words =
+    arguments.map(word => if word == "-h" and arguments.size > 1 { disguised_h } else { word[..] })
+  cli.parse<Options>("floatcheck", words)
+}
+
+fn as_typed(argument: cli.AnyText) -> Text {
+  if argument.text() == disguised_h { "-h" } else { argument.text() }
+}
+
 fn read_formats(names: [Text]) -> List<Format> {
   if names.is_empty() { return check.usual_formats }
   names.map(name => Format.from_name(name) else fail UnknownFormat { name })
@@ -48,7 +63,7 @@ fn read_settings(options: Options, formats: [Format], rewrite: Rewrite) -> Setti
   settings = Settings {
     formats,
     rounding: options.rounding,
-    limits: range.read_limits(options.ranges.map(own => own.text()), rewrite.input_names),
+    limits: range.read_limits(options.ranges.map(as_typed), rewrite.input_names),
     exhaust_bits: options.exhaust,
     draws: options.draws,
   }
@@ -59,7 +74,7 @@ fn read_settings(options: Options, formats: [Format], rewrite: Rewrite) -> Setti
 
 fn run(options: Options) -> u8 {
   formats = read_formats(options.formats)
-  rewrite = formula.parse(options.left.text(), options.right.text())
+  rewrite = formula.parse(as_typed(options.left), as_typed(options.right))
   settings = read_settings(options, formats, rewrite)
   findings = check.check(rewrite, settings)
   detail: report.Detail = if options.formats.is_empty() { :selection } else { :every_format }
@@ -71,7 +86,7 @@ const format_help =
   "use binary16, bfloat16, binary32, binary64 or eXmY, with X from 2 to 11 and Y from 1 to 52"
 
 fn main() -> u8 {
-  options = cli.read<Options>("floatcheck") catch e { return cli.report(e) }
+  options = read_options() catch e { return cli.report(e) }
   run(options) catch e {
     match e {
       UnknownFormat(unknown) => complain(2, "{unknown.name} isn't a format: {format_help}")
