@@ -773,3 +773,10 @@ test "among any other arguments, -h is read as any other letter would be" (seed:
     }
   })
 }
+
+test "a cast is refused" with scenarios {
+  stderr = "floatcheck: left formula, column 2: double is a C type, and casts aren't supported: leave the cast out, or rename the input\n"
+  with_tool(() => {
+    expect run_command("'(double)-x' -x") == CommandResult { exit_code: 2, stderr }
+  })
+}
