@@ -218,6 +218,39 @@ test "any name is a constant, refused or an input, as README.md says" (seed: u32
   }
 }
 
+const c_types: List<Text> = [
+  "float", "double", "int", "long", "short", "char", "signed", "unsigned",
+]
+
+test "a C type's name is refused wherever it stands, and names like it are inputs" (
+  tree: Tree,
+  seed: u32,
+) {
+  var rng = random.new(seed)
+  text = "{tree.source()} + z".replace("y", "x")
+  at = text.find('z') else return
+  for name in c_types {
+    (before, after) = [
+      ("", ""),
+      ("(", ")-x"),
+      ("(", ")+1"),
+      ("(", ") x"),
+      ("( ", " int)x"),
+      ("", "(x)"),
+      ("(x ", ")x"),
+      ("sqrt ", ""),
+    ][rng.below(8)]
+    message = complaint("{text[..at]}{before}{name}{after}{text[at + 1..]}")
+    expect message.starts_with("right {at + before.size + 1}: {name} ")
+    expect message.contains("casts aren't supported")
+
+    other = ["{name}d", "_{name}", "{name}32", in_any_case(name, edit rng)][rng.below(4)]
+    if other != name {
+      expect parse("x", text.replace("z", other)).input_names == ["x", other]
+    }
+  }
+}
+
 test "nothing that the report prints as a value is read as an input" (x: F64, is_special: Bool) {
   bits = if is_special { x.bits() | binary64.infinity() } else { x.bits() }
   for text in [numeral.decimal(binary64, bits), numeral.hexadecimal(binary64, bits)] {
