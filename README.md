@@ -46,10 +46,13 @@ or `INFINITY`, and `nan`. These are refused, since they would be misread:
 - A name that begins with `M_`, `FLT_`, `DBL_`, `LDBL_` or `HUGE_VAL`, in capitals. Write its value as
   a number, or rename the input.
 - The name `snan`, in any mix of cases, which the report prints as a value.
+- The names `float`, `double`, `int`, `long`, `short`, `char`, `signed` and `unsigned`, spelled just so,
+  since casts aren't supported. `Float` and `doubled` are inputs.
 
-Other macros aren't recognized. Any other name, such as `PI`, is an input, and the two formulas can
-have three between them. `-h` only asks for help if it's the sole argument, and is otherwise a formula,
-like `-x`. Everything after `--` is a formula.
+Other macros and other type names aren't recognized, so `(real)-x` is an input named `real`, minus `x`.
+Any other name, such as `PI`, is an input too, and the two formulas can have three between them. `-h` only
+asks for help if it's the sole argument, and is otherwise a formula, like `-x`. Everything after `--` is a
+formula.
 
 Every number is read as a float of the format being tried. If either formula divides an integer by an
 integer, or negates an integer that's zero, the report says so after its lines on rounding and ranges:

@@ -182,8 +182,16 @@ table function_named(name: Str) -> Operation? {
 // The macros of <math.h> and <float.h> that a formula is likeliest to have begin with these.
 const macro_prefixes: List<Text> = ["M_", "FLT_", "DBL_", "LDBL_", "HUGE_VAL"]
 
-// Says why a name can't be an input's, if it already stands for a value.
+const type_names: List<Text> = [
+  "float", "double", "int", "long", "short", "char", "signed", "unsigned",
+]
+
+const cast_objection =
+  "is a C type, and casts aren't supported: leave the cast out, or rename the input"
+
+// Says why a name can't be an input's, if it already stands for a value or a type.
 fn objection_to(name: Str) -> Str? {
+  if type_names.has(name) { return cast_objection }
   if macro_prefixes.any(prefix => name.starts_with(prefix)) {
     return "looks like a C macro: write its value as a number, or rename the input"
   }
@@ -193,6 +201,12 @@ fn objection_to(name: Str) -> Str? {
   }
 
   none
+}
+
+// A type's name can also stand where no operand could, as in `(volatile float)x`.
+fn message_for(text: Str, error: scan.ParseError) -> Text {
+  word = text[error.offset..text.skip(error.offset, word_bytes)]
+  if type_names.has(word) { "{word} {cast_objection}" } else { error.message }
 }
 
 // This looks at the whole text, since signs are read in several places, and one at a time.
@@ -222,7 +236,7 @@ fn Parser.formula(edit self, side: Side, text: Str) -> Size {
       scan.ParseError(error) => SyntaxError {
         side,
         column: text[..error.offset].char_count() + 1,
-        message: error.message,
+        message: message_for(text, error),
       }
       TooDeep(_) => SyntaxError { side, column: input.offset() + 1, message: "nested too deeply" }
     }
