@@ -780,3 +780,34 @@ test "a cast is refused" with scenarios {
     expect run_command("'(double)-x' -x") == CommandResult { exit_code: 2, stderr }
   })
 }
+
+// 36 bits are enough to sweep binary32 in this range, which takes minutes.
+test "a large --exhaust doesn't sweep a format that isn't reported" with scenarios {
+  stdout = """
+    Rounding to nearest, ties to even. Any two NaNs count as the same result.
+    x is limited to 1:1.03.
+    y is limited to 1:1.03.
+
+    format    inputs tried              value    sign of zero  flags
+    binary64  1,000,000 draws in range  differs  none found    differs
+
+    "none found" isn't agreement: only some of that format's inputs were tried.
+
+    Different value in binary64:
+      x              1.00390625          0x1.01p+0             0x3ff0100000000000
+      y              1.0234375           0x1.06p+0             0x3ff0600000000000
+      left formula   0.9809160305343512  0x1.f63aa03e88cb4p-1  0x3fef63aa03e88cb4  inexact
+      right formula  0.9809160305343511  0x1.f63aa03e88cb3p-1  0x3fef63aa03e88cb3  inexact
+
+    Different flags in binary64:
+      x              1.015625  0x1.04p+0  0x3ff0400000000000
+      y              1.015625  0x1.04p+0  0x3ff0400000000000
+      left formula   1.0       0x1p+0     0x3ff0000000000000  no flags
+      right formula  1.0       0x1p+0     0x3ff0000000000000  inexact
+
+    """
+  options = "--format binary64 --range 1:1.03 --exhaust 36"
+  with_tool(() => {
+    expect run_command("'x / y' 'x * (1 / y)' {options}") == CommandResult { exit_code: 1, stdout }
+  })
+}
