@@ -68,6 +68,20 @@ pub fn check(rewrite: Rewrite, settings: Settings) -> List<Finding> {
       and (finding.coverage is :none_in_range) == (count == 0)
   }
 
+  // Nobody waits on a sweep of over 2^24 inputs for a format that isn't reported.
+  spec most_unreported = 1 << min(settings.exhaust_bits, 24)
+  claim before sweep.exhaust(_, swept) {
+    settings.formats.has(swept.format)
+      or 1 << (rewrite.input_names.size * swept.format.width()) <= most_unreported
+  }
+
+  claim before range_sweep.exhaust(_, swept, values) {
+    settings.formats.has(swept.format) or values.count() <= most_unreported
+  }
+
+  // Up to that size, a sweep still gives the seeds.
+  claim before Hunter.hunt(_, _, values, _) { values.count() > most_unreported }
+
   // With one input, a sample misses nothing that a short value in range shows, however few its
   // draws.
   claim every finding in result {

@@ -1,6 +1,6 @@
 import random
 import ./awkward { any_formula, any_limits, limits_of, tiny_format }
-import ./format { binary64 }
+import ./format { binary16, binary64 }
 import ./formula { Inputs, Outcomes }
 import ./plain_range
 import ./range { Limits }
@@ -205,4 +205,15 @@ test "formulas with no inputs are listed in every format" {
   expect listed_formats(formula.parse("1", "copysign(1, inf - inf)"), settings)
     == ["e2m1, binary64"]
   expect listed_formats(formula.parse("1", "copysign(1, nan)"), settings).is_empty()
+}
+
+// binary32 has 2^25 combinations in these ranges, and binary64 has too many for any sweep.
+test "an --exhaust that sweeps no more of the reported formats gives the same report" {
+  set_time_limit(120s)
+  (left, right) = each(("x / y", "x * (1 / y)"), ("(x + y) * 3", "x * 3 + y * 3"))
+  rewrite = formula.parse(left, right)
+  limits = limits_of(rewrite, ["x=1:0x1.001ffep0", "y=3:0x1.803ffep1"])
+  usual = Settings { formats: [binary16, binary64], limits, exhaust_bits: 24, draws: 20 }
+  expect report_lines(rewrite, Settings { ..usual, exhaust_bits: each(25, 59) })
+    == report_lines(rewrite, usual)
 }
