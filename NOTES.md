@@ -64,7 +64,8 @@
   binary32 and binary64. Each kind of difference then gets an example in the narrowest format that
   has one, and in the two widest.
 - With `--format`, each format named gets its examples, and only those formats decide the exit code.
-  The narrower default formats are still searched, within the ranges, for patterns to stretch.
+  The narrower default formats are still searched, within the ranges, for patterns to stretch. For
+  those, an `--exhaust` above 24 counts as 24.
 - The same command always prints the same report. Draws can repeat an input.
 - `--exhaust` is at most 59, a formula's parentheses, calls and signs nest at most 999 deep, and a
   constant's exponent has to fit in 32 bits.

@@ -70,7 +70,7 @@ eight.
 | `--format NAME` | Reports on just this format, and can be repeated. It's `binary16`, `bfloat16`, `binary32`, `binary64` or `eXmY`, with 2 to 11 bits of exponent and 1 to 52 of fraction. |
 | `--range NAME=LOW:HIGH` | Limits an input to the values from LOW to HIGH, and can be repeated. See [Ranges](#ranges). |
 | `--rounding NAME` | `nearest` (the default), `zero`, `up` or `down`. |
-| `--exhaust BITS` | Tries every input of a format if it has at most 2^BITS combinations of inputs in range. It's 24 by default, and each bit more doubles the time. |
+| `--exhaust BITS` | Tries every input of a format if it has at most 2^BITS combinations of inputs in range. It's 24 by default, and each bit more doubles the time. Above 24, it only applies to the formats that are reported. |
 | `--draws N` | How many inputs to try in each larger format. It's a million by default. |
 
 Every format is laid out as in IEEE 754, so `e4m3` has infinities, unlike the machine-learning format
@@ -169,6 +169,7 @@ These limits apply to all the proofs:
   which is at least as simple.
 - You get results for just the formats that you asked for. Each is swept if it has at most 2^BITS
   combinations of inputs in range, by `--exhaust BITS`, and sampled if it has more.
+- A format that you didn't ask for is never swept if it has more than 2^24 combinations in range.
 - You're told "same" only if the format was swept with no input limited, and "same in range" only if it
   was swept and has inputs in range.
 - A sweep counts each combination in range once, and no others. That its rows give the right answer for
@@ -218,6 +219,7 @@ HIGH, rounded down. That this is the same as comparing it with the exact ends is
 - The draws, stretching and simplifying, and a sweep's choice of the simplest example, against
   versions that take one input at a time.
 - That every draw is in range, and that the draws are spread over the ranges.
+- That an `--exhaust` above 24 gives the same report as 24, if it sweeps no more of the formats reported.
 - That a short value only replaces an example if it's simpler. Ends go through the same step.
 - Reading options, ranges, formulas and constants, printing the report and its numbers, and the exit code.
   test/hardware.py compiles the binary32 and binary64 counterexamples of 17 rewrites as C, and checks

@@ -30,11 +30,13 @@ pub const usual_formats: List<Format> = [
   binary64,
 ]
 
+pub const usual_exhaust_bits = 24
+
 pub data Settings {
   formats: List<Format>,
   rounding: Rounding = :nearest,
   limits: Limits = Limits {},
-  // A format is exhausted if it has at most 2^exhaust_bits combinations of inputs in range.
+  // Each of those is exhausted if it has at most 2^exhaust_bits combinations of inputs in range.
   exhaust_bits: InputBits,
   // How many inputs are tried in each of the other formats.
   draws: Size,
@@ -127,8 +129,13 @@ pub fn Settings.domain(self, rewrite: Rewrite, format: Format) -> Domain {
   Domain.new(format, rewrite.input_names.size, @limits)
 }
 
+// A format that only supplies seeds isn't worth a long sweep.
+fn Settings.exhaust_bits_for(self, format: Format) -> InputBits {
+  if @formats.has(format) { @exhaust_bits } else { min(@exhaust_bits, usual_exhaust_bits) }
+}
+
 fn Settings.can_exhaust(self, domain: Domain) -> Bool {
-  domain.size_within(@exhaust_bits) is not none
+  domain.size_within(@exhaust_bits_for(domain.format)) is not none
 }
 
 // A format that's too large to exhaust needs the usual formats below it, to supply its seeds.
@@ -164,7 +171,7 @@ fn search(
 
   claim (result.0 is :every_input(_)) == (settings.can_exhaust(domain) and not domain.is_limited())
 
-  claim (result.0 is :sample(_)) == (domain.count() > 1 << settings.exhaust_bits)
+  claim (result.0 is :sample(_)) == (domain.count() > 1 << settings.exhaust_bits_for(domain.format))
   claim (result.0 is :none_in_range) == (domain.count() == 0)
 
   if domain.is_empty() { return (:none_in_range, []) }
