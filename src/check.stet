@@ -30,7 +30,8 @@ pub const usual_formats: List<Format> = [
   binary64,
 ]
 
-pub const usual_exhaust_bits = 24
+// A format that only supplies seeds isn't worth a long sweep.
+const max_unreported_bits = 24
 
 pub data Settings {
   formats: List<Format>,
@@ -129,9 +130,8 @@ pub fn Settings.domain(self, rewrite: Rewrite, format: Format) -> Domain {
   Domain.new(format, rewrite.input_names.size, @limits)
 }
 
-// A format that only supplies seeds isn't worth a long sweep.
 fn Settings.exhaust_bits_for(self, format: Format) -> InputBits {
-  if @formats.has(format) { @exhaust_bits } else { min(@exhaust_bits, usual_exhaust_bits) }
+  if @formats.has(format) { @exhaust_bits } else { min(@exhaust_bits, max_unreported_bits) }
 }
 
 fn Settings.can_exhaust(self, domain: Domain) -> Bool {
