@@ -62,8 +62,8 @@ integer, or negates an integer that's zero, the report says so after its lines o
 An *integer* is a decimal or hex number with no point or exponent, or anything made of integers alone by
 signs, parentheses and `+ - * /`. So `(1 + 2) / -3`, `0x1e / 2`, `-(0)` and `-(1 - 1)` get the line, while
 `x * 1 / 2`, `1e0 / 2` and `x - 0` don't. It changes no verdict or exit code. C can differ in other ways,
-which get no line: it works out a float times `0.1` in double, its `0 * -1` isn't -0.0, and its `010` is
-eight.
+which get no line: it works out a float times `0.1` in double, its `010` is eight, and its `0 * -1`
+isn't -0.0, nor is its `1 - 1` when rounding down.
 
 | Option | What it does |
 |-|-|
@@ -231,3 +231,5 @@ HIGH, rounded down. That this is the same as comparing it with the exact ends is
 In a format that isn't exhausted, the search can miss a rare difference or a simpler example. When
 rounding down, `x + x + x + x + x` and `5 * x` differ in their flags at `0x1.999999999999ap+1021`. The
 search finds that input's counterpart in binary32, but says "none found" for binary64's flags.
+It also misses that `x - 24 * 60 * 60` and `-(24 * 60 * 60 - x)` give different zeros at 86400, which
+isn't a short value.
