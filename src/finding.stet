@@ -4,11 +4,12 @@ import ./difference { Counterexample, Kind, differs }
 import ./domain { Domain }
 import ./format { Format }
 import ./formula { Inputs, Rewrite }
+import ./question { Question }
 import ./range_sweep { RangeCensus }
 import ./rounding { Rounding }
 import ./rows { suits_tables }
 import ./simplicity { total_cost }
-import ./sweep { Census, Question }
+import ./sweep { Census }
 import ./walk
 
 pub type Coverage =

@@ -5,13 +5,15 @@ part proofs/range_sweep
 import parallel
 import ./arithmetic { Arithmetic }
 import ./batch { Batch }
-import ./difference { Kind, differs, kind_count }
+import ./difference { Kind, kind_count }
 import ./domain { Domain }
 import ./formula { Inputs, Rewrite }
+import ./question { Question }
 import ./row { Comparison, Mask, has_lane, lane_count, marked, max_lanes }
 import ./rows { Plan, Rows }
 import ./sieve { Sieve }
-import ./sweep { Question, max_input_bits, spot_check, spot_lane }
+import ./spot_checks { spot_check, spot_lane }
+import ./sweep { max_input_bits }
 import ./tally { Candidate }
 import ./walk { Walk, case, number_of }
 
@@ -61,18 +63,14 @@ spec fn RangeCensus.covers(
 // How many of the combinations that are numbered below `end` differ.
 spec fn count_below(question: Question, domain: Domain, end: Int) -> Int {
   if end <= 0 { return 0 }
-  count_below(question, domain, end - 1) + Int(shows(question, case(domain, end - 1)))
-}
-
-spec fn shows(question: Question, inputs: Inputs) -> Bool {
-  differs(question.rewrite, question.arithmetic, question.kind, inputs[0], inputs[1], inputs[2])
+  count_below(question, domain, end - 1) + Int(question.holds_at(case(domain, end - 1)))
 }
 
 // A count of 0 means that no combination in range differs.
 pub proof fn none_differs(census: RangeCensus, question: Question, domain: Domain, inputs: Inputs) {
   require census.is_of(question.rewrite, question.arithmetic, domain), census.rows_were_right
   require census.differing[Int(question.kind)] == 0, domain.allows(inputs)
-  claim not shows(question, inputs)
+  claim not question.holds_at(inputs)
 
   walk.each_in_range_is_a_case(domain, inputs)
   counts_each(question, domain, domain.count(), number_of(domain, inputs))
@@ -168,7 +166,7 @@ spec fn batch_is_right(plan: Plan, batch: Batch, comparison: Comparison) -> Bool
   every kind: Kind {
     question = Question { rewrite: plan.rewrite, arithmetic: plan.arithmetic, kind }
     every lane in 0..batch.size {
-      has_lane(comparison.differs[Int(kind)], lane) == shows(question, batch.inputs(lane))
+      has_lane(comparison.differs[Int(kind)], lane) == question.holds_at(batch.inputs(lane))
     }
   }
 }

@@ -6,11 +6,11 @@ import ./arithmetic { Arithmetic }
 import ./difference { Kind, differs, kind_count }
 import ./format { Format }
 import ./formula { Inputs, Rewrite, are_patterns }
-import ./row {
-  Comparison, GroupCount, Lane, group_size, has_lane, marked, max_groups, max_lanes, no_lanes,
-}
+import ./question { Question }
+import ./row { GroupCount, group_size, marked, max_groups, max_lanes, no_lanes }
 import ./rows { Plan, Rows, is_row, row_is_right, suits_tables }
 import ./simplicity { RowCosts }
+import ./spot_checks { spot_check, spot_lane }
 import ./tally { Candidate, Tally }
 
 pub const max_input_bits = 59
@@ -35,37 +35,6 @@ pub type Census {
   pub readonly rows_were_right: ProofOnly<Bool>,
 }
   claim @tried == 1 << @input_bits
-
-// For how many inputs do these formulas differ in this way?
-pub spec data Question { rewrite: Rewrite, arithmetic: Arithmetic, kind: Kind }
-
-// The answer takes each of the format's bit patterns once, for each input that the formulas have.
-pub spec fn Question.count(self) -> Int { @in_box(0, @choices(0), 0, @choices(1), 0, @choices(2)) }
-
-pub spec fn Question.choices(self, input: Int) -> Int {
-  if input < @rewrite.input_names.size { 1 << @arithmetic.format.width() } else { 1 }
-}
-
-spec fn Question.in_box(self, x: Int, x_end: Int, y: Int, y_end: Int, z: Int, z_end: Int) -> Int {
-  decreases y_end - y
-
-  if y_end <= y { return 0 }
-  @in_box(x, x_end, y, y_end - 1, z, z_end) + @in_sheet(x, x_end, y_end - 1, z, z_end)
-}
-
-spec fn Question.in_sheet(self, x: Int, x_end: Int, y: Int, z: Int, z_end: Int) -> Int {
-  decreases z_end - z
-
-  if z_end <= z { return 0 }
-  @in_sheet(x, x_end, y, z, z_end - 1) + @in_line(x, x_end, y, z_end - 1)
-}
-
-spec fn Question.in_line(self, x: Int, x_end: Int, y: Int, z: Int) -> Int {
-  decreases x_end - x
-
-  if x_end <= x { return 0 }
-  @in_line(x, x_end - 1, y, z) + Int(differs(@rewrite, @arithmetic, @kind, x_end - 1, y, z))
-}
 
 pub spec fn are_true_counts(
   differing: [Int; kind_count],
@@ -209,7 +178,7 @@ fn sweep_box(plan: Plan, low: Inputs, high: Inputs) -> Totals {
   claim if plan.is_proved() { result.rows_were_right }
   claim every kind: Kind {
     if result.rows_were_right {
-      result.differing[Int(kind)] == asking(plan, kind).in_slab(low, high, high[0] + 1)
+      result.differing[Int(kind)] == in_slab(asking(plan, kind), low, high, high[0] + 1)
     }
   }
 
@@ -287,31 +256,6 @@ inline fn Counter.add_row(edit self, plan: Plan, first: Inputs, groups: GroupCou
     row_is_counted(asking(plan, :zero_sign), @rows, first[0], first[1], first[2], groups)
     row_is_counted(asking(plan, :flags), @rows, first[0], first[1], first[2], groups)
   }
-}
-
-// Only tables are proved, and vector code differs from one processor to the next. So a lane of a
-// part's first rows, and then of one row in every so many, is run again in the plain arithmetic.
-// The odd numbers keep the choice from following the inputs' bits.
-pub inline fn spot_lane(row_number: Size, groups: GroupCount) -> Lane? {
-  if row_number >= 4 and row_number % 509 != 0 { return none }
-  (row_number % max_lanes * 331 + 613) % (groups * group_size)
-}
-
-pub fn spot_check(plan: Plan, comparison: Comparison, inputs: Inputs, lane: Lane) {
-  if not lane_is_right(plan, comparison, inputs, lane) {
-    panic("the row arithmetic and the plain arithmetic disagree")
-  }
-}
-
-fn lane_is_right(plan: Plan, comparison: Comparison, inputs: Inputs, lane: Lane) -> Bool {
-  outcomes = plan.rewrite.evaluate(plan.arithmetic, inputs)
-  comparison.raised_in(lane) == outcomes.left.flags | outcomes.right.flags
-    and has_lane(comparison.open_signs, lane)
-      == plan.rewrite.uses_open_sign(plan.arithmetic, inputs)
-    and Kind.all.all(kind => {
-      has_lane(comparison.differs[Int(kind)], lane)
-        == kind.separates(plan.arithmetic.format, outcomes)
-    })
 }
 
 // Numbers the cases, with the first input in the lowest bits.

@@ -28,7 +28,7 @@ proof fn batch_is_counted(
 proof fn lanes_are_counted(question: Question, domain: Domain, start: Int, mask: Mask, end: Int) {
   require start >= 0, 0 <= end <= max_lanes
   require every lane in 0..end {
-    has_lane(mask, lane) == shows(question, case(domain, start + lane))
+    has_lane(mask, lane) == question.holds_at(case(domain, start + lane))
   }
 
   decreases end
@@ -41,7 +41,7 @@ proof fn lanes_are_counted(question: Question, domain: Domain, start: Int, mask:
 proof fn counts_each(question: Question, domain: Domain, end: Int, number: Int) {
   decreases end
   claim count_below(question, domain, end)
-    >= Int(0 <= number < end and shows(question, case(domain, number)))
+    >= Int(0 <= number < end and question.holds_at(case(domain, number)))
 
   if end > 0 { counts_each(question, domain, end - 1, number) }
 }

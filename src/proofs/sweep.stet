@@ -2,10 +2,12 @@
 part of sweep
 
 // The differences that come before some inputs, in order of z, then y, then x.
-spec fn Question.count_before(self, at: Inputs) -> Int {
-  side = 1 << @arithmetic.format.width()
+spec fn count_before(question: Question, at: Inputs) -> Int {
+  side = 1 << question.arithmetic.format.width()
   [x, y, z] = at
-  @in_box(0, side, 0, side, 0, z) + @in_box(0, side, 0, y, z, z + 1) + @in_line(0, x, y, z)
+  question.in_box(0, side, 0, side, 0, z)
+    + question.in_box(0, side, 0, y, z, z + 1)
+    + question.in_line(0, x, y, z)
 }
 
 spec fn asking(plan: Plan, kind: Kind) -> Question {
@@ -20,15 +22,15 @@ spec fn Totals.covers(self, plan: Plan, start: u64, end: u64) -> Bool {
     and every kind: Kind {
       if @rows_were_right {
         @differing[Int(kind)]
-          == asking(plan, kind).count_before(inputs_at(format, end))
-            - asking(plan, kind).count_before(inputs_at(format, start))
+          == count_before(asking(plan, kind), inputs_at(format, end))
+            - count_before(asking(plan, kind), inputs_at(format, start))
       }
     }
 }
 
 // The differences in the box from `low` to `high` whose first input is below `x_end`.
-spec fn Question.in_slab(self, low: Inputs, high: Inputs, x_end: Int) -> Int {
-  @in_box(low[0], x_end, low[1], high[1] + 1, low[2], high[2] + 1)
+spec fn in_slab(question: Question, low: Inputs, high: Inputs, x_end: Int) -> Int {
+  question.in_box(low[0], x_end, low[1], high[1] + 1, low[2], high[2] + 1)
 }
 
 spec fn Counter.is_proved(self, plan: Plan) -> Bool { @rows.is_ready(plan) and @rows.were_right }
@@ -48,7 +50,7 @@ spec fn Counter.has_reached(
     question = asking(plan, kind)
     if @rows.were_right {
       @tally.differing[Int(kind)]
-        == question.in_slab(low, high, x)
+        == in_slab(question, low, high, x)
           + question.in_box(x, x + row_size, low[1], y, low[2], high[2] + 1)
           + question.in_sheet(x, x + row_size, y, low[2], z)
     }
@@ -56,7 +58,7 @@ spec fn Counter.has_reached(
 }
 
 proof fn first_slab_is_empty(plan: Plan, low: Inputs, high: Inputs) {
-  claim every kind: Kind { asking(plan, kind).in_slab(low, high, low[0]) == 0 } by {
+  claim every kind: Kind { in_slab(asking(plan, kind), low, high, low[0]) == 0 } by {
     flat_box_is_empty(asking(plan, kind), low[0], low[0], low[1], high[1] + 1, low[2], high[2] + 1)
   }
 }
@@ -65,8 +67,8 @@ proof fn slab_grows(plan: Plan, low: Inputs, high: Inputs, x: Int, x_end: Int) {
   require low[0] <= x <= x_end
   claim every kind: Kind {
     question = asking(plan, kind)
-    question.in_slab(low, high, x_end)
-      == question.in_slab(low, high, x)
+    in_slab(question, low, high, x_end)
+      == in_slab(question, low, high, x)
         + question.in_box(x, x_end, low[1], high[1] + 1, low[2], high[2] + 1)
   } by {
     boxes_join_along_x(
@@ -200,7 +202,7 @@ proof fn run_is_counted(question: Question, low: Inputs, high: Inputs, next: Inp
   require is_run(side, low, high, next)
 
   claim question.in_box(low[0], high[0] + 1, low[1], high[1] + 1, low[2], high[2] + 1)
-    == question.count_before(next) - question.count_before(low)
+    == count_before(question, next) - count_before(question, low)
 
   one_line_is_a_box(question, low[0], high[0] + 1, high[1], high[2])
   lines_join(question, 0, low[0], high[0] + 1, high[1], high[2])
@@ -251,8 +253,8 @@ proof fn all_cases_are_every_input(question: Question) {
 
   require 0 < bits <= max_input_bits, question.rewrite.input_names.size <= 3
 
-  claim question.count_before(inputs_at(question.arithmetic.format, u64(1) << bits))
-      - question.count_before(inputs_at(question.arithmetic.format, 0))
+  claim count_before(question, inputs_at(question.arithmetic.format, u64(1) << bits))
+      - count_before(question, inputs_at(question.arithmetic.format, 0))
     == question.count()
 
   format = question.arithmetic.format
