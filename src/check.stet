@@ -1,5 +1,6 @@
 // Examines a rewrite in one format after another, from the tiniest up.
 import ./arithmetic { Arithmetic }
+import ./census { InputBits }
 import ./difference { Counterexample, Kind }
 import ./domain { Domain }
 import ./draws { Seed }
@@ -14,7 +15,7 @@ import ./rounding { Rounding }
 import ./short
 import ./shrink
 import ./simplicity { total_cost }
-import ./sweep { InputBits }
+import ./sweep
 import ./tally { Candidate }
 
 pub const usual_formats: List<Format> = [
@@ -161,12 +162,12 @@ fn search(
 ) -> (Coverage, List<Candidate>) {
   proved require domain.is_of(rewrite, arithmetic.format)
   claim if result.0 is :every_in_range(census) {
-    census.is_of(rewrite, arithmetic, domain) and census.tried > 0
+    range_sweep.is_census_of(census, rewrite, arithmetic, domain) and census.tried > 0
   }
 
   claim if result.0 is :every_input(census) {
     census.tried == 1 << (rewrite.input_names.size * arithmetic.format.width())
-      and census.is_of(rewrite, arithmetic)
+      and sweep.is_census_of(census, rewrite, arithmetic)
   }
 
   claim (result.0 is :every_input(_)) == (settings.can_exhaust(domain) and not domain.is_limited())

@@ -1,40 +1,37 @@
 // What's known about one format, and what may be concluded from it.
 import ./arithmetic { Arithmetic }
+import ./census { Census }
 import ./difference { Counterexample, Kind, differs }
 import ./domain { Domain }
 import ./format { Format }
 import ./formula { Inputs, Rewrite }
 import ./question { Question }
-import ./range_sweep { RangeCensus }
+import ./range_sweep
 import ./rounding { Rounding }
 import ./rows { suits_tables }
 import ./simplicity { total_cost }
-import ./sweep { Census }
+import ./sweep
 import ./walk
 
 pub type Coverage =
   | every_input(Census)
-  | every_in_range(RangeCensus)
+  | every_in_range(Census)
   | sample(draws: Size)
   | none_in_range
 
-// Returns how many inputs differ in this way, if they were counted.
-pub fn Coverage.differing(self, kind: Kind) -> Int? {
+// Returns the census, if the format was swept.
+fn Coverage.census(self) -> read Census? {
   match self {
-    :every_input(census) => census.differing[Int(kind)]
-    :every_in_range(census) => census.differing[Int(kind)]
+    :every_input(census) | :every_in_range(census) => census
     :sample(_) | :none_in_range => none
   }
 }
 
+// Returns how many inputs differ in this way, if they were counted.
+pub fn Coverage.differing(self, kind: Kind) -> Int? { (try @census()).differing[Int(kind)] }
+
 // Says whether every input in range was tried, and one of them copies the sign of a computed NaN.
-pub fn Coverage.uses_open_sign(self) -> Bool {
-  match self {
-    :every_input(census) => census.uses_open_sign
-    :every_in_range(census) => census.uses_open_sign
-    :sample(_) | :none_in_range => false
-  }
-}
+pub fn Coverage.uses_open_sign(self) -> Bool { @census()?.uses_open_sign else false }
 
 // There's at most one example of each kind.
 pub data Finding {
@@ -48,8 +45,9 @@ pub data Finding {
 pub spec fn Finding.is_of(self, rewrite: Rewrite, rounding: Rounding) -> Bool {
   arithmetic = Arithmetic { format: @format, rounding }
   has_true_census = match @coverage {
-    :every_input(census) => census.is_of(rewrite, arithmetic)
-    :every_in_range(census) => census.is_of(rewrite, arithmetic, @domain) and census.tried > 0
+    :every_input(census) => sweep.is_census_of(census, rewrite, arithmetic)
+    :every_in_range(census) =>
+      range_sweep.is_census_of(census, rewrite, arithmetic, @domain) and census.tried > 0
     :sample(_) | :none_in_range => true
   }
 
@@ -80,7 +78,6 @@ pub fn Finding.verdict(self, kind: Kind) -> Verdict {
   claim (result == :same)
     == (result != :differs
       and @coverage is :every_input(census)
-      and census.tried == 1 << census.input_bits
       and census.differing[Int(kind)] == 0)
 
   claim (result == :same_in_range)
@@ -119,6 +116,7 @@ pub proof fn same_is_true(
 
   claim if finding.verdict(kind) returns :same {
     finding.coverage is :every_input(census)
+      and census.tried == 1 << (rewrite.input_names.size * finding.format.width())
       and not (census.rows_were_right
         and differs(rewrite, arithmetic, kind, inputs[0], inputs[1], inputs[2]))
   }

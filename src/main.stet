@@ -5,13 +5,13 @@
 import cli
 import io
 import system
+import ./census { InputBits }
 import ./check { Settings }
 import ./format { Format }
 import ./formula { Rewrite, SyntaxError }
 import ./range { BadRange }
 import ./report
 import ./rounding { Rounding }
-import ./sweep { InputBits }
 
 // Tests whether two floating-point formulas give identical bits. They can use up to three inputs,
 // numbers, + - * /, abs(a), copysign(a, b), sqrt(a) and fma(a, b, c).

@@ -5,6 +5,7 @@ part proofs/range_sweep
 import parallel
 import ./arithmetic { Arithmetic }
 import ./batch { Batch }
+import ./census { Census, max_input_bits }
 import ./difference { Kind, kind_count }
 import ./domain { Domain }
 import ./formula { Inputs, Rewrite }
@@ -13,48 +14,34 @@ import ./row { Comparison, Mask, has_lane, lane_count, marked, max_lanes }
 import ./rows { Plan, Rows }
 import ./sieve { Sieve }
 import ./spot_checks { spot_check, spot_lane }
-import ./sweep { max_input_bits }
-import ./tally { Candidate }
 import ./walk { Walk, case, number_of }
 
 // This is fixed, so that the answer doesn't depend on the number of cores.
 const max_parts = 64
 
-// What was found by trying every input in range. Only `exhaust` makes one.
-pub type RangeCensus {
-  pub readonly tried: Int = 0,
-  pub readonly differing: [Int; kind_count] = [0; kind_count],
-  // These come from all over the domain, and include the simplest of each kind.
-  pub readonly candidates: List<Candidate> = [],
-  // Whether `Rewrite.uses_open_sign` holds for any combination in range.
-  pub readonly uses_open_sign: Bool = false,
-  // Whether `batch_is_right` held for every batch. That's only tested.
-  pub readonly rows_were_right: ProofOnly<Bool> = proof_only(true),
-}
-
 // If its rows were right, a census has the true counts. The numbers below the domain's count stand
 // for each combination in range once, and for no others, as walk.stet proves.
-pub spec fn RangeCensus.is_of(
-  self,
+pub spec fn is_census_of(
+  census: Census,
   rewrite: Rewrite,
   arithmetic: Arithmetic,
   domain: Domain,
 ) -> Bool {
-  @covers(rewrite, arithmetic, domain, 0, domain.count())
+  covers(census, rewrite, arithmetic, domain, 0, domain.count())
 }
 
-spec fn RangeCensus.covers(
-  self,
+spec fn covers(
+  census: Census,
   rewrite: Rewrite,
   arithmetic: Arithmetic,
   domain: Domain,
   start: Int,
   end: Int,
 ) -> Bool {
-  @tried == end - start and every kind: Kind {
+  census.tried == end - start and every kind: Kind {
     question = Question { rewrite, arithmetic, kind }
-    if @rows_were_right {
-      @differing[Int(kind)]
+    if census.rows_were_right {
+      census.differing[Int(kind)]
         == count_below(question, domain, end) - count_below(question, domain, start)
     }
   }
@@ -67,8 +54,9 @@ spec fn count_below(question: Question, domain: Domain, end: Int) -> Int {
 }
 
 // A count of 0 means that no combination in range differs.
-pub proof fn none_differs(census: RangeCensus, question: Question, domain: Domain, inputs: Inputs) {
-  require census.is_of(question.rewrite, question.arithmetic, domain), census.rows_were_right
+pub proof fn none_differs(census: Census, question: Question, domain: Domain, inputs: Inputs) {
+  require is_census_of(census, question.rewrite, question.arithmetic, domain),
+    census.rows_were_right
   require census.differing[Int(question.kind)] == 0, domain.allows(inputs)
   claim not question.holds_at(inputs)
 
@@ -76,8 +64,8 @@ pub proof fn none_differs(census: RangeCensus, question: Question, domain: Domai
   counts_each(question, domain, domain.count(), number_of(domain, inputs))
 }
 
-pub fn exhaust(rewrite: Rewrite, arithmetic: Arithmetic, domain: Domain) -> RangeCensus {
-  claim result.is_of(rewrite, arithmetic, domain)
+pub fn exhaust(rewrite: Rewrite, arithmetic: Arithmetic, domain: Domain) -> Census {
+  claim is_census_of(result, rewrite, arithmetic, domain)
 
   size = domain.size_within(max_input_bits) else panic("there are too many inputs to try")
   plan = Plan.for_batches(rewrite, arithmetic)
@@ -86,9 +74,9 @@ pub fn exhaust(rewrite: Rewrite, arithmetic: Arithmetic, domain: Domain) -> Rang
     sweep_part(plan, domain, i * part_size, min((i + 1) * part_size, size))
   })
 
-  var total = RangeCensus {}
+  var total = Census.empty()
   for i, part in parts {
-    invariant total.covers(rewrite, arithmetic, domain, 0, min(i * part_size, size))
+    invariant covers(total, rewrite, arithmetic, domain, 0, min(i * part_size, size))
 
     total.add(part)
   }
@@ -96,31 +84,16 @@ pub fn exhaust(rewrite: Rewrite, arithmetic: Arithmetic, domain: Domain) -> Rang
   total
 }
 
-fn RangeCensus.add(edit self, part: RangeCensus) {
-  claim @tried == old @tried + part.tried
-  claim every kind in 0..kind_count {
-    @differing[kind] == (old @differing)[kind] + part.differing[kind]
-  }
-
-  claim @rows_were_right == (old @rows_were_right and part.rows_were_right)
-
-  @tried += part.tried
-  for kind in 0..kind_count { @differing[kind] += part.differing[kind] }
-  @candidates.extend(part.candidates)
-  @uses_open_sign |= part.uses_open_sign
-  @rows_were_right = proof_only(@rows_were_right and part.rows_were_right)
-}
-
 // Tries the combinations whose numbers are from `start` up to `end`.
-fn sweep_part(plan: Plan, domain: Domain, start: Size, end: Size) -> RangeCensus {
+fn sweep_part(plan: Plan, domain: Domain, start: Size, end: Size) -> Census {
   proved require start < end <= domain.count()
-  claim result.covers(plan.rewrite, plan.arithmetic, domain, start, end)
+  claim covers(result, plan.rewrite, plan.arithmetic, domain, start, end)
 
   var walk = Walk.from(domain, start), batch = Batch.new(), rows = Rows.new(plan)
-  var sieve = Sieve<1>.new(), part = RangeCensus {}
+  var sieve = Sieve<1>.new(), part = Census.empty()
   while start + part.tried < end {
     invariant 0 <= part.tried <= end - start and walk.is_at(domain, start + part.tried)
-    invariant part.covers(plan.rewrite, plan.arithmetic, domain, start, start + part.tried)
+    invariant covers(part, plan.rewrite, plan.arithmetic, domain, start, start + part.tried)
 
     walk.fill(domain, min(end - start - part.tried, max_lanes), edit batch)
     rows.compare(plan, batch)
@@ -137,10 +110,11 @@ fn sweep_part(plan: Plan, domain: Domain, start: Size, end: Size) -> RangeCensus
     part.add(counted(plan, batch, rows.comparison))
   }
 
-  RangeCensus { ..part, candidates: sieve.tallies[0].candidates() }
+  part.add_candidates(sieve.tallies[0].candidates())
+  part
 }
 
-fn counted(plan: Plan, batch: Batch, comparison: Comparison) -> RangeCensus {
+fn counted(plan: Plan, batch: Batch, comparison: Comparison) -> Census {
   claim result.tried == batch.size
   claim every kind in 0..kind_count {
     result.differing[kind] == marked(comparison.differs[kind], batch.size)
@@ -153,12 +127,13 @@ fn counted(plan: Plan, batch: Batch, comparison: Comparison) -> RangeCensus {
     differing[kind] = count_first(comparison.differs[kind], batch.size)
   }
 
-  RangeCensus {
+  Census(
     tried: batch.size,
-    differing,
+    differing: differing,
+    candidates: [],
     uses_open_sign: count_first(comparison.open_signs, batch.size) > 0,
     rows_were_right: proof_only(batch_is_right(plan, batch, comparison)),
-  }
+  )
 }
 
 // Says that a comparison marks just those lanes of a batch in which the formulas differ.

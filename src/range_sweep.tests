@@ -8,25 +8,25 @@ import ./plain_range
 import ./range { Limits }
 import ./rounding { Rounding }
 import ./simplicity { total_cost }
-import ./tally { Tally }
+import ./tally { Candidate, Tally }
 
 // Tries one case after another, and begins a new tally for each part of them.
-fn plain_census(rewrite: Rewrite, arithmetic: Arithmetic, cases: [Inputs]) -> RangeCensus {
+fn plain_census(rewrite: Rewrite, arithmetic: Arithmetic, cases: [Inputs]) -> Census {
   format = arithmetic.format
-  var census = RangeCensus { tried: cases.size }
+  var differing = [0; 3], candidates = List<Candidate>(), uses_open_sign = false
   for part in cases.chunks(max(cases.size.ceil_div(64), 1024)) {
     var tally = Tally.new()
     for inputs in part {
       outcomes = rewrite.evaluate(arithmetic, inputs)
-      for i, kind in Kind.all { census.differing[i] += Int(kind.separates(format, outcomes)) }
-      census.uses_open_sign |= rewrite.uses_open_sign(arithmetic, inputs)
+      for i, kind in Kind.all { differing[i] += Int(kind.separates(format, outcomes)) }
+      uses_open_sign |= rewrite.uses_open_sign(arithmetic, inputs)
       tally.record(format, inputs, outcomes, total_cost(format, inputs))
     }
 
-    census.candidates.append(tally.candidates())
+    candidates.append(tally.candidates())
   }
 
-  census
+  Census(cases.size, differing, candidates, uses_open_sign, proof_only(true))
 }
 
 fn expect_as_plain(rewrite: Rewrite, arithmetic: Arithmetic, limits: Limits, cases: [Inputs]) {

@@ -3,6 +3,7 @@ part proofs/sweep
 
 import parallel
 import ./arithmetic { Arithmetic }
+import ./census { Census, InputBits, max_input_bits }
 import ./difference { Kind, differs, kind_count }
 import ./format { Format }
 import ./formula { Inputs, Rewrite, are_patterns }
@@ -11,30 +12,11 @@ import ./row { GroupCount, group_size, marked, max_groups, max_lanes, no_lanes }
 import ./rows { Plan, Rows, is_row, row_is_right, suits_tables }
 import ./simplicity { RowCosts }
 import ./spot_checks { spot_check, spot_lane }
-import ./tally { Candidate, Tally }
-
-pub const max_input_bits = 59
-
-// The number of bits in all of a formula's inputs together. At the most, a sweep takes years.
-pub type InputBits = Int where 0 <= it <= max_input_bits
+import ./tally { Tally }
 
 // These are fixed, so that the answer doesn't depend on the number of cores.
 const max_parts_log2 = 6
 const min_part_size_log2 = 8
-
-// What was found by trying every input. Only `exhaust` makes one.
-pub type Census {
-  pub readonly input_bits: InputBits,
-  pub readonly tried: Int,
-  pub readonly differing: [Int; kind_count],
-  // These come from all over the range, and include the simplest of each kind.
-  pub readonly candidates: List<Candidate>,
-  // Whether `Rewrite.uses_open_sign` holds for any input.
-  pub readonly uses_open_sign: Bool,
-  // Whether the row arithmetic was right in every row. That's only proved of tables.
-  pub readonly rows_were_right: ProofOnly<Bool>,
-}
-  claim @tried == 1 << @input_bits
 
 pub spec fn are_true_counts(
   differing: [Int; kind_count],
@@ -48,12 +30,14 @@ pub spec fn are_true_counts(
 
 // If its rows were right, a census has the true counts, so no input is left out or counted twice.
 // With tables, they always are right.
-pub spec fn Census.is_of(self, rewrite: Rewrite, arithmetic: Arithmetic) -> Bool {
-  if @rows_were_right {
-    are_true_counts(@differing, rewrite, arithmetic)
+pub spec fn is_census_of(census: Census, rewrite: Rewrite, arithmetic: Arithmetic) -> Bool {
+  has_true_counts = if census.rows_were_right {
+    are_true_counts(census.differing, rewrite, arithmetic)
   } else {
     not suits_tables(rewrite, arithmetic.format)
   }
+
+  has_true_counts and census.tried == 1 << (rewrite.input_names.size * arithmetic.format.width())
 }
 
 // A count of 0 means that no input differs.
@@ -77,51 +61,26 @@ pub fn input_bits(rewrite: Rewrite, format: Format) -> Int {
 
 pub fn exhaust(rewrite: Rewrite, arithmetic: Arithmetic) -> Census {
   require input_bits(rewrite, arithmetic.format) <= max_input_bits
-  claim result.input_bits == rewrite.input_names.size * arithmetic.format.width()
-  claim result.is_of(rewrite, arithmetic)
+  claim is_census_of(result, rewrite, arithmetic)
 
   bits = input_bits(rewrite, arithmetic.format)
   total = if bits == 0 { only_case(rewrite, arithmetic) } else { sweep(rewrite, arithmetic, bits) }
-  Totals { tried, differing, candidates, uses_open_sign, rows_were_right } = take total
-  if tried != 1 << bits { panic("the sweep didn't try every input once") }
-  Census { input_bits: bits, tried, differing, candidates, uses_open_sign, rows_were_right }
-}
-
-// What some of the cases come to.
-type Totals {
-  tried: Int = 0,
-  differing: [Int; kind_count] = [0; kind_count],
-  candidates: List<Candidate> = [],
-  uses_open_sign: Bool = false,
-  rows_were_right: ProofOnly<Bool> = proof_only(true),
-}
-
-fn Totals.add(edit self, part: Totals) {
-  claim every kind in 0..kind_count {
-    @differing[kind] == (old @differing)[kind] + part.differing[kind]
-  }
-
-  claim @rows_were_right == (old @rows_were_right and part.rows_were_right)
-
-  @tried += part.tried
-  for kind in 0..kind_count { @differing[kind] += part.differing[kind] }
-  @candidates.extend(part.candidates)
-  @uses_open_sign |= part.uses_open_sign
-  @rows_were_right = proof_only(@rows_were_right and part.rows_were_right)
+  if total.tried != 1 << bits { panic("the sweep didn't try every input once") }
+  total
 }
 
 // Formulas with no inputs have one case, even in a format that's too wide to sweep.
-fn only_case(rewrite: Rewrite, arithmetic: Arithmetic) -> Totals {
+fn only_case(rewrite: Rewrite, arithmetic: Arithmetic) -> Census {
   proved require rewrite.input_names.size == 0
   claim result.rows_were_right and are_true_counts(result.differing, rewrite, arithmetic)
 
   var tally = Tally.new()
   tally.record(arithmetic.format, [0, 0, 0], rewrite.evaluate(arithmetic, [0, 0, 0]), 0)
   uses_open_sign = rewrite.uses_open_sign(arithmetic, [0, 0, 0])
-  Totals { tried: 1, differing: tally.differing, candidates: tally.candidates(), uses_open_sign }
+  Census(1, tally.differing, tally.candidates(), uses_open_sign, proof_only(true))
 }
 
-fn sweep(rewrite: Rewrite, arithmetic: Arithmetic, bits: InputBits) -> Totals {
+fn sweep(rewrite: Rewrite, arithmetic: Arithmetic, bits: InputBits) -> Census {
   proved require 0 < bits and bits == input_bits(rewrite, arithmetic.format)
   claim if result.rows_were_right { are_true_counts(result.differing, rewrite, arithmetic) }
   claim if suits_tables(rewrite, arithmetic.format) { result.rows_were_right }
@@ -131,9 +90,9 @@ fn sweep(rewrite: Rewrite, arithmetic: Arithmetic, bits: InputBits) -> Totals {
   prove arithmetic.format.width() <= bits <= 3 * arithmetic.format.width()
   parts = parallel.filled_by(1 << (bits - size_log2), i => sweep_part(plan, u64(i), size_log2))
 
-  var total = Totals {}
+  var total = Census.empty()
   for i, part in parts {
-    invariant total.covers(plan, 0, u64(i) << size_log2)
+    invariant covers(total, plan, 0, u64(i) << size_log2)
 
     total.add(part)
   }
@@ -148,11 +107,11 @@ fn sweep(rewrite: Rewrite, arithmetic: Arithmetic, bits: InputBits) -> Totals {
   total
 }
 
-fn sweep_part(plan: Plan, index: u64, size_log2: InputBits) -> Totals {
+fn sweep_part(plan: Plan, index: u64, size_log2: InputBits) -> Census {
   spec width = plan.arithmetic.format.width()
   proved require width <= max_input_bits, size_log2 >= 4
   proved require (index + 1) << size_log2 <= 1 << min(3 * width, max_input_bits)
-  claim result.covers(plan, index << size_log2, (index + 1) << size_log2)
+  claim covers(result, plan, index << size_log2, (index + 1) << size_log2)
 
   format = plan.arithmetic.format
   (start, size) = (index << size_log2, u64(1) << size_log2)
@@ -160,7 +119,7 @@ fn sweep_part(plan: Plan, index: u64, size_log2: InputBits) -> Totals {
   proof case_has_patterns(format, start + size - 1)
   (low, high) = (inputs_at(format, start), inputs_at(format, start + size - 1))
   total = sweep_box(plan, low, high)
-  prove total.covers(plan, start, start + size) by {
+  prove covers(total, plan, start, start + size) by {
     run_is_counted(asking(plan, :value), low, high, inputs_at(format, start + size))
     run_is_counted(asking(plan, :zero_sign), low, high, inputs_at(format, start + size))
     run_is_counted(asking(plan, :flags), low, high, inputs_at(format, start + size))
@@ -171,7 +130,7 @@ fn sweep_part(plan: Plan, index: u64, size_log2: InputBits) -> Totals {
 
 // Tries each input from its value in `low` to that in `high`. Rows run along the first input. It
 // changes least often, since its steps take the longest.
-fn sweep_box(plan: Plan, low: Inputs, high: Inputs) -> Totals {
+fn sweep_box(plan: Plan, low: Inputs, high: Inputs) -> Census {
   proved require low[0] <= high[0] < 1 << max_input_bits, low[1] <= high[1], low[2] <= high[2]
   proved require is_aligned(low[0], high[0] - low[0] + 1),
     are_patterns(plan.arithmetic.format, high)
@@ -208,13 +167,13 @@ fn sweep_box(plan: Plan, low: Inputs, high: Inputs) -> Totals {
     x += row_size
   }
 
-  Totals {
+  Census(
     tried: counter.row_count * Int(row_size),
     differing: counter.tally.differing,
     candidates: counter.tally.candidates(),
     uses_open_sign: counter.uses_open_sign,
     rows_were_right: counter.rows.were_right,
-  }
+  )
 }
 
 type Counter {

@@ -5,6 +5,7 @@ import ./format { binary16, binary64 }
 import ./formula
 import ./rounding { Rounding }
 import ./simplicity
+import ./tally { Candidate }
 
 // Tries one input after another, and begins a new tally for each part of the range.
 fn plain_census(

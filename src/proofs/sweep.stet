@@ -14,14 +14,14 @@ spec fn asking(plan: Plan, kind: Kind) -> Question {
   Question { rewrite: plan.rewrite, arithmetic: plan.arithmetic, kind }
 }
 
-// Says that these are the totals of the cases from `start` to `end`, if their rows were right.
-spec fn Totals.covers(self, plan: Plan, start: u64, end: u64) -> Bool {
+// Says that this is the census of the cases from `start` to `end`, if their rows were right.
+spec fn covers(census: Census, plan: Plan, start: u64, end: u64) -> Bool {
   format = plan.arithmetic.format
   format.width() <= max_input_bits
-    and (@rows_were_right or not plan.is_proved())
+    and (census.rows_were_right or not plan.is_proved())
     and every kind: Kind {
-      if @rows_were_right {
-        @differing[Int(kind)]
+      if census.rows_were_right {
+        census.differing[Int(kind)]
           == count_before(asking(plan, kind), inputs_at(format, end))
             - count_before(asking(plan, kind), inputs_at(format, start))
       }
