@@ -26,16 +26,8 @@ table function_named(name: Str) -> Operation? {
 // The macros of <math.h> and <float.h> that a formula is likeliest to have begin with these.
 const macro_prefixes: List<Text> = ["M_", "FLT_", "DBL_", "LDBL_", "HUGE_VAL"]
 
-const type_names: List<Text> = [
-  "float", "double", "int", "long", "short", "char", "signed", "unsigned",
-]
-
-const cast_objection =
-  "is a C type, and casts aren't supported: leave the cast out, or rename the input"
-
-// Says why a name can't be an input's, if it already stands for a value or a type.
+// Says why a name can't be an input's, if it already stands for a value.
 fn objection_to(name: Str) -> Str? {
-  if type_names.has(name) { return cast_objection }
   if macro_prefixes.any(prefix => name.starts_with(prefix)) {
     return "looks like a C macro: write its value as a number, or rename the input"
   }
@@ -47,10 +39,27 @@ fn objection_to(name: Str) -> Str? {
   none
 }
 
-// A type's name can also stand where no operand could, as in `(volatile float)x`.
-fn message_for(text: Str, error: scan.ParseError) -> Text {
-  word = text[error.offset..text.skip(error.offset, word_bytes)]
-  if type_names.has(word) { "{word} {cast_objection}" } else { error.message }
+const type_names: List<Text> = [
+  "float", "double", "int", "long", "short", "char", "signed", "unsigned",
+]
+
+// This is asked of the next token wherever one is required, and not only of an operand, since a
+// type's name can stand where no operand could, as in `(volatile float)x`.
+fn refuse_type_name(edit input: Scanner) {
+  _ = input.skip_to_token()
+  at = input.offset()
+  word = input.text[at..input.text.skip(at, word_bytes)]
+  if type_names.has(word) {
+    fail input.error_at(
+      at,
+      "{word} is a C type, and casts aren't supported: leave the cast out, or rename the input",
+    )
+  }
+}
+
+fn expect_symbol(symbol: Str, edit input: Scanner) {
+  refuse_type_name(edit input)
+  input.expect_token(symbol)
 }
 
 // This looks at the whole text, since signs are read in several places, and one at a time.
@@ -73,6 +82,7 @@ fn Parser.formula(edit self, side: Side, text: Str) -> Size {
   {
     refuse_doubled_signs(input)
     root = @sum(edit input)
+    refuse_type_name(edit input)
     if input.skip_to_token() is not none { fail input.error("expected +, -, * or /") }
     root
   } catch e {
@@ -80,7 +90,7 @@ fn Parser.formula(edit self, side: Side, text: Str) -> Size {
       scan.ParseError(error) => SyntaxError {
         side,
         column: text[..error.offset].char_count() + 1,
-        message: message_for(text, error),
+        message: error.message,
       }
       TooDeep(_) => SyntaxError { side, column: input.offset() + 1, message: "nested too deeply" }
     }
@@ -130,11 +140,12 @@ fn Parser.factor(edit self, edit input: Scanner) -> Size {
 
   if input.eat_token("(") {
     inner = @sum(edit input)
-    input.expect_token(")")
+    expect_symbol(")", edit input)
     return inner
   }
 
   _ = input.skip_to_token()
+  refuse_type_name(edit input)
   start = input.offset()
   word = read_word(edit input)
   if word.is_empty() { fail input.error("expected a number, a name or (") }
@@ -158,11 +169,11 @@ fn Parser.factor(edit self, edit input: Scanner) -> Size {
 fn Parser.call(edit self, operation: Operation, edit input: Scanner) -> Size {
   var operands = List<Size>()
   for i in 0..operation.arity {
-    input.expect_token(if i == 0 { "(" } else { "," })
+    expect_symbol(if i == 0 { "(" } else { "," }, edit input)
     operands.push(@sum(edit input))
   }
 
-  input.expect_token(")")
+  expect_symbol(")", edit input)
   @apply(operation, operands)
 }
 

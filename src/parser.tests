@@ -25,6 +25,10 @@ test complaint {
   "z + w"             => "right 5: w would be a fourth input"
 }
 
+// A type's name is refused at the end of a formula too, but not ahead of an earlier mistake.
+expect complaint("x int").starts_with("right 3: int is a C type")
+expect complaint("x + ) int") == "right 5: expected a number, a name or ("
+
 // A column counts characters, and an exponent's sign is a sign too.
 expect complaint("x × y--").starts_with("right 6: `--`")
 expect complaint("1e--5").starts_with("right 3: `--`")
