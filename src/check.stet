@@ -1,20 +1,25 @@
-// Examines a rewrite in one format after another, from the tiniest up.
+// Examines a rewrite in one format after another, from the tiniest up. In each:
+// 1. Every input in range is swept, or if there are too many, a hunt draws a sample of them.
+// 2. What that finds becomes seeds, for the hunts in wider formats to stretch.
+// 3. A sample that's to be reported is also tried on short values and ends. These come after the
+//    seeds, since as seeds they would change wider formats' draws.
+// 4. The simplest examples are chosen for the report.
 import ./arithmetic { Arithmetic }
 import ./census { InputBits }
-import ./difference { Counterexample, Kind }
+import ./choice
+import ./difference { Counterexample }
 import ./domain { Domain }
 import ./draws { Seed }
 import ./ends
 import ./finding { Coverage, Finding, hides_nothing }
 import ./format { Format, bfloat16, binary16, binary32, binary64 }
-import ./formula { Inputs, Rewrite }
+import ./formula { Rewrite }
 import ./hunt { Hunter }
 import ./range { Limits }
 import ./range_sweep
 import ./rounding { Rounding }
 import ./short
 import ./shrink
-import ./simplicity { total_cost }
 import ./sweep
 import ./tally { Candidate }
 
@@ -113,15 +118,22 @@ pub fn check(rewrite: Rewrite, settings: Settings) -> List<Finding> {
 
     arithmetic = Arithmetic { format, rounding: settings.rounding }
     domain = settings.domain(rewrite, format)
-    (coverage, candidates) = search(rewrite, arithmetic, domain, settings, seeds, edit hunter)
+    (coverage, candidates) =
+      sweep_or_hunt(rewrite, arithmetic, domain, settings, seeds, edit hunter)
     for candidate in candidates {
       seeds.push(Seed { format, kind: candidate.kind, inputs: candidate.inputs })
     }
 
-    if settings.formats.has(format) {
-      examples = examples_to_report(rewrite, arithmetic, domain, coverage, candidates)
-      findings.push(Finding { format, domain, coverage, examples })
+    if not settings.formats.has(format) { continue }
+
+    var others = List<Counterexample>()
+    if coverage is :sample(_) { others = short_values_and_ends(rewrite, arithmetic, domain) }
+    examples = choice.examples(rewrite, arithmetic, domain, candidates, others)
+    prove if rewrite.input_names.size == 1 and coverage is :sample(_) {
+      short.misses_none(rewrite, arithmetic, domain, examples)
     }
+
+    findings.push(Finding { format, domain, coverage, examples })
   }
 
   findings
@@ -152,7 +164,7 @@ fn formats_to_search(rewrite: Rewrite, settings: Settings) -> List<Format> {
   formats
 }
 
-fn search(
+fn sweep_or_hunt(
   rewrite: Rewrite,
   arithmetic: Arithmetic,
   domain: Domain,
@@ -191,108 +203,22 @@ fn search(
   (:every_input(census), census.candidates)
 }
 
-// Short values and ends only come in here, since as seeds they would change wider formats' draws.
-fn examples_to_report(
+// Returns the examples among the inputs that are tried in every sample, whatever its draws were.
+fn short_values_and_ends(
   rewrite: Rewrite,
   arithmetic: Arithmetic,
   domain: Domain,
-  coverage: Coverage,
-  candidates: [Candidate],
 ) -> List<Counterexample> {
   proved require domain.is_of(rewrite, arithmetic.format)
-  claim every example in result { example.is_of(rewrite, arithmetic) }
-  claim every example in result { domain.allows(example.inputs) }
-  claim hides_nothing(arithmetic.format, result)
-  claim every candidate in candidates { result.any(example => example.kind == candidate.kind) }
-  claim if rewrite.input_names.size == 1 and coverage is :sample(_) {
-    short.misses_none(rewrite, arithmetic, domain, result)
-  }
-
-  claim if coverage is :sample(_) { ends.misses_none(rewrite, arithmetic, domain, result) }
-
-  if not candidates.all(candidate => domain.has(candidate.inputs)) {
-    panic("a search's candidate is out of range")
-  }
-
-  found =
-    candidates.map(candidate => confirmed(rewrite, arithmetic, candidate.kind, candidate.inputs))
-  examples = simplest_examples(rewrite, arithmetic, found)
-  if coverage is not :sample(_) { return examples }
-
-  // The search's examples are chosen first, so that any other has to be simpler to replace one.
-  var others = List<Counterexample>()
-  if rewrite.input_names.size == 1 { others.append(short.examples(rewrite, arithmetic, domain)) }
-  others.append(ends.examples(rewrite, arithmetic, domain))
-  simplest_examples(rewrite, arithmetic, examples + others)
-}
-
-// An example was found for one kind of difference, but it counts for each kind that it shows.
-fn simplest_examples(
-  rewrite: Rewrite,
-  arithmetic: Arithmetic,
-  found: [Counterexample],
-) -> List<Counterexample> {
-  spec format = arithmetic.format
-  proved require every other in found { other.is_of(rewrite, arithmetic) }
-  claim every example in result { example.is_of(rewrite, arithmetic) }
   claim every example in result {
-    any other in found { other.inputs == example.inputs }
+    example.is_of(rewrite, arithmetic) and domain.allows(example.inputs)
   }
 
-  claim hides_nothing(format, result)
-  claim every other in found {
-    any own in result {
-      own.kind == other.kind and total_cost(format, own.inputs) <= total_cost(format, other.inputs)
-    }
-  }
+  claim if rewrite.input_names.size == 1 { short.misses_none(rewrite, arithmetic, domain, result) }
+  claim ends.misses_none(rewrite, arithmetic, domain, result)
 
-  var examples = List<Counterexample>()
-  for done, kind in Kind.all {
-    invariant every example in examples {
-      example.is_of(rewrite, arithmetic) and any other in found {
-        other.inputs == example.inputs and other.outcomes == example.outcomes
-      }
-    }
-
-    invariant every other in found {
-      every shown: Kind {
-        if Int(shown) < done and shown.separates(format, other.outcomes) {
-          any own in examples {
-            own.kind == shown and total_cost(format, own.inputs) <= total_cost(format, other.inputs)
-          }
-        }
-      }
-    }
-
-    simplest = simplest_showing(kind, arithmetic.format, found) else continue
-    examples.push(confirmed(rewrite, arithmetic, kind, simplest.inputs))
-  }
-
-  examples
-}
-
-// A tie goes to one that was proposed for this kind, and then to the first.
-fn simplest_showing(kind: Kind, format: Format, found: [Counterexample]) -> Counterexample? {
-  claim if result is some(simplest) { found.has(simplest) }
-  claim every other in found {
-    if kind.separates(format, other.outcomes) {
-      result is some(simplest)
-        and total_cost(format, simplest.inputs) <= total_cost(format, other.inputs)
-    }
-  }
-
-  showing = found.filter(example => kind.separates(format, example.outcomes))
-  showing.min_by(example => (total_cost(format, example.inputs), example.kind != kind))
-}
-
-fn confirmed(
-  rewrite: Rewrite,
-  arithmetic: Arithmetic,
-  kind: Kind,
-  inputs: Inputs,
-) -> Counterexample {
-  claim result.kind == kind and result.inputs == inputs and result.is_of(rewrite, arithmetic)
-
-  difference.confirm(rewrite, arithmetic, kind, inputs)
-    else panic("a search's candidate shows no difference")
+  var found = List<Counterexample>()
+  if rewrite.input_names.size == 1 { found.append(short.examples(rewrite, arithmetic, domain)) }
+  found.append(ends.examples(rewrite, arithmetic, domain))
+  found
 }

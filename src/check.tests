@@ -1,12 +1,13 @@
 import random
 import ./awkward { any_formula, any_limits, limits_of, tiny_format }
+import ./difference { Kind }
 import ./finding { Verdict }
 import ./format { Bits, FractionBits, Scaled }
 import ./formula
 import ./numeral
 import ./plain_range
 import ./rounding { round }
-import ./simplicity
+import ./simplicity { total_cost }
 
 const e3m2 = Format { exponent_bits: 3, fraction_bits: 2 }
 
@@ -64,8 +65,8 @@ test "a hunt finds every kind of difference that there is, and nearly the simple
     check(rewrite, Settings { formats: [format], exhaust_bits: 16, draws: 10_000 })[0].examples
   expect found.map(example => example.kind) == truth.map(example => example.kind)
   for i, example in found {
-    lowest = simplicity.total_cost(format, truth[i].inputs)
-    expect lowest <= simplicity.total_cost(format, example.inputs) <= lowest + lowest / 4
+    lowest = total_cost(format, truth[i].inputs)
+    expect lowest <= total_cost(format, example.inputs) <= lowest + lowest / 4
   }
 }
 
@@ -139,19 +140,6 @@ test "no short value in range shows a difference that has no example, or a less 
       }
     }
   }
-}
-
-// The values and the flags differ at 5 and at 6, which are as simple as each other.
-test "a short value doesn't replace an example that's as simple, even one found for another kind" {
-  rewrite = formula.parse("abs(0 / ((x - 5) * (x - 6)))", "0")
-  arithmetic = Arithmetic { format: binary32 }
-  x = each(0x40a0_0000, 0x40c0_0000)
-  inputs: Inputs = [u64(x), 0, 0]
-  candidate = Candidate { kind: :flags, cost: total_cost(binary32, inputs), inputs }
-  examples =
-    examples_to_report(rewrite, arithmetic, Domain.new(binary32, 1), :sample(1), [candidate])
-  expect examples.map(example => (example.kind, example.inputs))
-    == [(:value, inputs), (:flags, inputs)]
 }
 
 test "short values aren't tried for two or three inputs" {
