@@ -2,10 +2,10 @@
 import ./arithmetic { Operation }
 
 // What's known about all the lanes of a row. A row of consecutive inputs usually stays far from one
-// or both ends of the range, and its loops can then leave out the steps for that end.
+// or both of the format's extremes, and its loops can then leave out the steps for that one.
 pub data Bounds {
   // These limit the magnitudes of the finite values. If the first isn't 0, those all have one sign.
-  // Neither may be NaN, which would pass for being far from both ends. So the first has to be
+  // Neither may be NaN, which would pass for being far from both extremes. So the first has to be
   // finite too, since it may be multiplied by 0.
   least: F64 where 0.0 <= it < F64.infinity() = 0.0,
   most: F64 where it >= 0.0 = F64.infinity(),

@@ -53,7 +53,7 @@ pub fn Confiner.confined(self, draw: Inputs, number: Size) -> Inputs {
   inputs
 }
 
-type Shape = anywhere | mirrored | short | same_ending | near_first | near_last
+type Shape = anywhere | mirrored | zero_ending | same_ending | near_first | near_last
 
 // Returns a value from anywhere in the span, if the shape that's drawn turns out not to be in
 // range.
@@ -66,7 +66,7 @@ fn moved(format: Format, values: Values, span: Span, x: Bits, edit rng: Generato
   shaped = match Shape.all[pick(Shape.all.size, edit rng)] {
     :anywhere => anywhere
     :mirrored => x ^ format.sign_bit()
-    :short => anywhere & ~tail
+    :zero_ending => anywhere & ~tail
     :same_ending => (anywhere & ~tail) | (x & tail)
     :near_first => span.first + distance
     :near_last => span.last - distance

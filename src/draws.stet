@@ -17,13 +17,13 @@ import ./stretch { Choices, Pattern, Stretcher }
 // A counterexample from a narrower format.
 pub data Seed { format: Format, kind: Kind, inputs: Inputs }
 
-// The seeds, ready to be stretched to one format. Each kind that has any gets a group, and so an
+// The seeds, ready to be stretched to one format. Each kind that has any gets a list, and so an
 // equal share of the draws.
-pub type Seedbed { groups: List<List<[Pattern; max_inputs]>> }
+pub type Seedbed { by_kind: List<List<[Pattern; max_inputs]>> }
 
 // Seeds from a format that doesn't fit in this one are left out.
 pub fn Seedbed.new(seeds: [Seed], to: Format) -> Seedbed {
-  var groups = List<List<[Pattern; max_inputs]>>()
+  var by_kind = List<List<[Pattern; max_inputs]>>()
   for kind in Kind.all {
     var members = List<Size>()
     for i, seed in seeds {
@@ -31,16 +31,16 @@ pub fn Seedbed.new(seeds: [Seed], to: Format) -> Seedbed {
     }
 
     if members.is_empty() { continue }
-    groups.push(parallel.map(members, i => {
+    by_kind.push(parallel.map(members, i => {
       Seed { format: from, inputs: [x, y, z], .. } = seeds[i]
       [Pattern.new(x, from, to), Pattern.new(y, from, to), Pattern.new(z, from, to)]
     }))
   }
 
-  Seedbed { groups }
+  Seedbed { by_kind }
 }
 
-pub fn Seedbed.has_seeds(self) -> Bool { not @groups.is_empty() }
+pub fn Seedbed.has_seeds(self) -> Bool { not @by_kind.is_empty() }
 
 // Eight generators. Each turn makes a draw from every one.
 pub type Streams { a: Vector, b: Vector, c: Vector, d: Vector }
@@ -63,11 +63,11 @@ inline fn Streams.set(edit self, k: Int, generator: Generator) {
   (@a[k], @b[k], @c[k], @d[k]) = (generator.a, generator.b, generator.c, generator.d)
 }
 
-// The words that say which draws stretch a seed, and which seed.
-data SeedWords { stretches: Vector = zeros, group: Vector = zeros, member: Vector = zeros }
+// The words that say which draws stretch a seed, and the seed's kind and place in its list.
+data SeedWords { stretches: Vector = zeros, kind: Vector = zeros, member: Vector = zeros }
 
 // The words that say how one input of a seed is stretched.
-data StretchWords { cut: Vector = zeros, filler: Vector = zeros, seed: Vector = zeros }
+data StretchWords { cut: Vector = zeros, filler: Vector = zeros, start_word: Vector = zeros }
 
 // Reads the words of one turn, and passes on each input's. Half of the draws stretch a seed, if
 // there are any.
@@ -83,11 +83,11 @@ inline fn Streams.take_turn(
       var generator = @get(k)
       stretching = switch(not is_in_first(generator.next(), 1, 2))
       which.stretches[k] = stretching
-      which.group[k] = generator.next_where(stretching)
+      which.kind[k] = generator.next_where(stretching)
       which.member[k] = generator.next_where(stretching)
       shared.cut[k] = generator.next_where(stretching)
       shared.filler[k] = generator.next_where(stretching)
-      shared.seed[k] = generator.next_where(stretching)
+      shared.start_word[k] = generator.next_where(stretching)
       @set(k, generator)
     }
   }
@@ -100,8 +100,8 @@ inline fn Streams.take_turn(
       (stretching, guessing) = (which.stretches[k], ~which.stretches[k])
 
       // Inputs that were equal, or nearly so, only stay that way if they're stretched alike. So
-      // each has only one chance in three of its own cut, and the same of its own seed. A guess
-      // after the first has an even chance of its own style.
+      // each has only one chance in three of its own cut, and the same of its own starting word. A
+      // guess after the first has an even chance of its own style.
       toss = generator.next_where(stretching | is_later)
       has_cut = stretching & switch(is_in_first(toss, 1, 3))
       has_style = guessing & (~is_later | switch(is_in_first(toss, 1, 2)))
@@ -109,14 +109,14 @@ inline fn Streams.take_turn(
       style[k] = choose(has_style, cut_or_style, style[k])
       first[k] = generator.next_where(has_cut | guessing)
       second[k] = generator.next_where(stretching | switch(takes_second_word(style[k])))
-      has_seed = stretching & switch(is_in_first(second[k], 1, 3))
-      third[k] = generator.next_where(has_seed | (guessing & switch(takes_third_word(style[k]))))
+      has_start = stretching & switch(is_in_first(second[k], 1, 3))
+      third[k] = generator.next_where(has_start | (guessing & switch(takes_third_word(style[k]))))
       sign[k] = generator.next_where(guessing)
       @set(k, generator)
 
       own.cut[k] = choose(has_cut, cut_or_style, shared.cut[k])
       own.filler[k] = choose(has_cut, first[k], shared.filler[k])
-      own.seed[k] = choose(has_seed, third[k], shared.seed[k])
+      own.start_word[k] = choose(has_start, third[k], shared.start_word[k])
     }
 
     visit(i, GuessWords { style, first, second, third, sign }, own)
@@ -131,8 +131,8 @@ inline fn Streams.take_turn(
         has_cut = stretching & switch(is_in_first(generator.next_where(stretching), 1, 3))
         _ = generator.next_where(has_cut)
         _ = generator.next_where(has_cut)
-        has_seed = stretching & switch(is_in_first(generator.next_where(stretching), 1, 3))
-        _ = generator.next_where(has_seed)
+        has_start = stretching & switch(is_in_first(generator.next_where(stretching), 1, 3))
+        _ = generator.next_where(has_start)
         @set(k, generator)
       }
     }
@@ -168,11 +168,11 @@ const blank: Column = [zeros; chunk_turns]
 type Chunk {
   // A bit for each draw that stretches a seed.
   stretches: u64 = 0,
-  groups: Column = blank,
+  kinds: Column = blank,
   members: Column = blank,
   cuts: [Column; max_inputs] = [blank; max_inputs],
   fillers: [Column; max_inputs] = [blank; max_inputs],
-  seeds: [Column; max_inputs] = [blank; max_inputs],
+  start_words: [Column; max_inputs] = [blank; max_inputs],
 }
 
 pub type Drawer {
@@ -236,7 +236,7 @@ inline fn Drawer.take_turns(edit self, has_seeds: Bool, first_turn: Size, turns:
       if has_seeds {
         chunk.cuts[i][turn] = stretch_words.cut
         chunk.fillers[i][turn] = stretch_words.filler
-        chunk.seeds[i][turn] = stretch_words.seed
+        chunk.start_words[i][turn] = stretch_words.start_word
       }
     })
 
@@ -247,7 +247,7 @@ inline fn Drawer.take_turns(edit self, has_seeds: Bool, first_turn: Size, turns:
       }
 
       stretches |= u64(bits) << (lanes * turn)
-      (chunk.groups[turn], chunk.members[turn]) = (which.group, which.member)
+      (chunk.kinds[turn], chunk.members[turn]) = (which.kind, which.member)
     }
   }
 
@@ -269,13 +269,13 @@ fn queue_stretches(
     draw = masks.first_set_bit(pending)
     pending = masks.clear_first_set_bit(pending)
     (turn, k) = (draw / lanes, draw % lanes)
-    group = seedbed.groups[Int(chunk.groups[turn][k].mul_high(u64(seedbed.groups.size)))][..]
-    patterns = group[Int(chunk.members[turn][k].mul_high(u64(group.size)))][..]
+    of_kind = seedbed.by_kind[Int(chunk.kinds[turn][k].mul_high(u64(seedbed.by_kind.size)))][..]
+    patterns = of_kind[Int(chunk.members[turn][k].mul_high(u64(of_kind.size)))][..]
     for i in 0..max_inputs {
       if i < input_count {
-        (cut, filler, seed) =
-          (chunk.cuts[i][turn][k], chunk.fillers[i][turn][k], chunk.seeds[i][turn][k])
-        stretcher.add(patterns[i], Choices { cut, filler, seed }, i, start + draw, edit batch)
+        (cut, filler, start_word) =
+          (chunk.cuts[i][turn][k], chunk.fillers[i][turn][k], chunk.start_words[i][turn][k])
+        stretcher.add(patterns[i], Choices { cut, filler, start_word }, i, start + draw, edit batch)
       }
     }
   }

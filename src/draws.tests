@@ -24,8 +24,8 @@ test "a guess is always a value of its format" (format: Format) {
   }
 }
 
-test "the draws are the plain version's" (format: Format, seed: u32) {
-  var rng = random.new(seed)
+test "the draws are the plain version's" (format: Format, start_word: u32) {
+  var rng = random.new(start_word)
   input_count = 1 + rng.below(3)
   rewrite = formula.parse(["x", "x + y", "x + y + z"][input_count - 1], "0.1")
   seeds = List.filled_by(rng.below(3) * rng.below(10), _ => {

@@ -5,14 +5,14 @@ import ./rounding { truncated }
 import ./streams { below, is_in_first }
 
 // A guess's first word picks one of these, which then takes up to three more.
-type Style = notable | short | near_one | any_bits | near_previous
+type Style = notable | small | near_one | any_bits | near_previous
 
 inline fn is_before(style_word: u64, style: Style) -> Bool {
   is_in_first(style_word, Int(style), Style.all.size)
 }
 
 pub inline fn takes_third_word(style_word: u64) -> Bool {
-  (not is_before(style_word, :short)) & is_before(style_word, :any_bits)
+  (not is_before(style_word, :small)) & is_before(style_word, :any_bits)
 }
 
 pub inline fn takes_second_word(style_word: u64) -> Bool {
@@ -77,20 +77,20 @@ pub inline fn Guesser.guess(self, words: GuessWords, previous: Vector) -> Vector
     (style, first, second, third) =
       (words.style[k], words.first[k], words.second[k], words.third[k])
 
-    // A short value is a whole number of up to 11 bits, over 1, 2 or 4.
+    // A small guess is a whole number of up to 11 bits, over 1, 2 or 4.
     whole = 1 + (second >> 1 >> (63 - Int(below(first, 12))))
     as_double = small_to_f64(whole).bits()
     top = Int(as_double >> 52) - binary64.bias()
     halvings = 2 - Int(is_in_first(third, 1, 3)) - Int(is_in_first(third, 2, 3))
 
-    is_short = is_before(style, :near_one)
+    is_small = is_before(style, :near_one)
     is_rounded = is_before(style, :any_bits)
     places =
       Int(below(second, u32(if is_rounded { format.fraction_bits + 3 } else { format.width() })))
     significand =
-      (if is_short { binary64.fraction(as_double) << 10 } else { third >> 1 }) | (1 << 62)
-    exponent = if is_short { top - halvings } else { (Int(first >> 62) - 2) * places }
-    magnitude = if is_before(style, :short) {
+      (if is_small { binary64.fraction(as_double) << 10 } else { third >> 1 }) | (1 << 62)
+    exponent = if is_small { top - halvings } else { (Int(first >> 62) - 2) * places }
+    magnitude = if is_before(style, :small) {
       notable[k]
     } else if is_rounded {
       truncated(format, significand, exponent)

@@ -71,14 +71,20 @@ test "a hunt finds what the plain one finds, over many batches" {
   expect_as_plain(formula.parse(left, right), Arithmetic { format }, 20_023)
 }
 
-test "a hunt finds what the plain one finds, for any formulas" (arithmetic: Arithmetic, seed: u32) {
-  var rng = random.new(seed)
+test "a hunt finds what the plain one finds, for any formulas" (
+  arithmetic: Arithmetic,
+  start_word: u32,
+) {
+  var rng = random.new(start_word)
   rewrite = formula.parse("x + {any_formula(2, 3, edit rng)}", any_formula(1, 2, edit rng))
   expect_as_plain(rewrite, arithmetic, rng.below(400))
 }
 
-test "a hunt in any ranges finds what the plain one finds" (arithmetic: Arithmetic, seed: u32) {
-  var rng = random.new(seed)
+test "a hunt in any ranges finds what the plain one finds" (
+  arithmetic: Arithmetic,
+  start_word: u32,
+) {
+  var rng = random.new(start_word)
   rewrite = formula.parse("x + {any_formula(2, 3, edit rng)}", any_formula(1, 2, edit rng))
   limits = any_limits(rewrite, arithmetic.format, 0, edit rng)
   if Domain.new(arithmetic.format, rewrite.input_names.size, limits).is_empty() { return }

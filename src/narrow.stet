@@ -329,8 +329,9 @@ inline fn compare_values<T: Carrier + Float + Ordered>(
   }
 }
 
-// Which ends of the range an operation's results may reach. The top includes infinities and NaNs.
-data Ends { bottom: Bool, top: Bool }
+// Which extremes of the format an operation's results may reach. The top includes infinities and
+// NaNs.
+data Reach { bottom: Bool, top: Bool }
 
 simd fn apply<T: Carrier + Float + Ordered>(
   narrow: Narrow<T>,
@@ -344,10 +345,10 @@ simd fn apply<T: Carrier + Float + Ordered>(
   exact = exact_bounds(operation, a.bounds, b.bounds, c.bounds)
   (least, most) = (exact.least * (1.0 - narrow.slack), exact.most * (1.0 + narrow.slack))
   (min_normal, overflow_limit) = (F64(narrow.min_normal), F64(narrow.overflow_limit))
-  ends = Ends { bottom: least < min_normal, top: exact.may_be_special or most >= overflow_limit }
+  reach = Reach { bottom: least < min_normal, top: exact.may_be_special or most >= overflow_limit }
 
   // A sum that's below the normal range is exact, so it needs no rounding there.
-  top_only = Ends { bottom: false, top: ends.top }
+  top_only = Reach { bottom: false, top: reach.top }
   are_terms_close = exact.most < narrow.span * min(narrow.unit(a.bounds), narrow.unit(b.bounds))
 
   match operation {
@@ -357,7 +358,7 @@ simd fn apply<T: Carrier + Float + Ordered>(
     _ if a.bounds.is_all_nan or b.bounds.is_all_nan or c.bounds.is_all_nan =>
       give_nans(groups, edit out)
     :sqrt if a.bounds.is_ordinary() and a.first() < 0.0 => give_nans(groups, edit out)
-    :sqrt if T.divides_slowly and a.bounds.is_tight() and not ends.bottom => {
+    :sqrt if T.divides_slowly and a.bounds.is_tight() and not reach.bottom => {
       near = a.first().sqrt()
       slope = T(0.5) / near
       narrow.each_lane(
@@ -371,19 +372,19 @@ simd fn apply<T: Carrier + Float + Ordered>(
         (x, _, _) => refined_root(x, near, slope),
       )
     }
-    :sqrt => narrow.compute(ends, a, a, a, groups, edit out, (x, _, _) => Exact.of(x.sqrt()))
+    :sqrt => narrow.compute(reach, a, a, a, groups, edit out, (x, _, _) => Exact.of(x.sqrt()))
     :add | :subtract if are_terms_close => {
       sign = T(if operation == :add { 1.0 } else { -1.0 })
       narrow.compute(top_only, a, b, b, groups, edit out, (x, y, _) => Exact.of(y.mul_add(sign, x)))
     }
     :add => narrow.compute(top_only, a, b, b, groups, edit out, (x, y, _) => sum(x, y))
     :subtract => narrow.compute(top_only, a, b, b, groups, edit out, (x, y, _) => sum(x, -y))
-    :multiply => narrow.compute(ends, a, b, b, groups, edit out, (x, y, _) => Exact.of(x * y))
+    :multiply => narrow.compute(reach, a, b, b, groups, edit out, (x, y, _) => Exact.of(x * y))
     :divide if b.is_uniform() and a.bounds.is_ordinary() and b.bounds.is_ordinary() => {
       reciprocal = T(1.0) / b.first()
-      narrow.compute(ends, a, b, b, groups, edit out, (x, y, _) => by_reciprocal(x, y, reciprocal))
+      narrow.compute(reach, a, b, b, groups, edit out, (x, y, _) => by_reciprocal(x, y, reciprocal))
     }
-    :divide if T.divides_slowly and b.bounds.is_tight() and not ends.bottom and not ends.top => {
+    :divide if T.divides_slowly and b.bounds.is_tight() and not reach.bottom and not reach.top => {
       near = T(1.0) / b.first()
       narrow.each_lane(
         false,
@@ -396,18 +397,18 @@ simd fn apply<T: Carrier + Float + Ordered>(
         (x, y, _) => refined_quotient(x, y, near),
       )
     }
-    :divide => narrow.compute(ends, a, b, b, groups, edit out, (x, y, _) => quotient(x, y))
-    :fma => narrow.compute(ends, a, b, c, groups, edit out, (x, y, z) => fused(x, y, z))
+    :divide => narrow.compute(reach, a, b, b, groups, edit out, (x, y, _) => quotient(x, y))
+    :fma => narrow.compute(reach, a, b, c, groups, edit out, (x, y, z) => fused(x, y, z))
   }
 
   out.marks.settle(a.marks, b.marks, c.marks)
   set_all(edit out.nan_signs, false)
   out.bounds = Bounds {
     // Where every lane has overflowed, any lower bound is true, and it mustn't go on growing.
-    least: if ends.bottom { 0.0 } else { min(least, overflow_limit) },
+    least: if reach.bottom { 0.0 } else { min(least, overflow_limit) },
     most: most.clamp(min_normal, overflow_limit),
-    may_be_special: ends.top and out.marks.has_special(groups),
-    is_all_nan: ends.top and out.marks.is_all_nan(groups),
+    may_be_special: reach.top and out.marks.has_special(groups),
+    is_all_nan: reach.top and out.marks.is_all_nan(groups),
   }
 }
 
@@ -473,7 +474,7 @@ inline fn copy_sign<T: Carrier + Float + Ordered>(
 // Naming each case gives it a loop of its own, with only the steps that it needs.
 inline fn Narrow.compute<T: Float + Ordered>(
   self,
-  ends: Ends,
+  reach: Reach,
   a: NarrowRow<T>,
   b: NarrowRow<T>,
   c: NarrowRow<T>,
@@ -481,7 +482,7 @@ inline fn Narrow.compute<T: Float + Ordered>(
   edit out: NarrowRow<T>,
   operation: fn(T, T, T) -> Exact<T>,
 ) {
-  match (ends.bottom, ends.top) {
+  match (reach.bottom, reach.top) {
     (false, false) => @each_lane(false, false, a, b, c, groups, edit out, operation)
     (false, true) => @each_lane(false, true, a, b, c, groups, edit out, operation)
     (true, false) => @each_lane(true, false, a, b, c, groups, edit out, operation)

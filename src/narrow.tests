@@ -177,10 +177,10 @@ test "every step of a long formula has the right results and bounds" (seed: u32)
 fn expect_true_extremes<T: Carrier + Float + Ordered>() {
   format = T.widest
   rewrite = formula.parse("x / y + y / x + x * y", "fma(x, y, z) - sqrt(x) + (x - y)")
-  ends: List<Bits> = [1, group_size, format.min_normal(), format.max_finite()]
-  for x in ends {
-    for y in ends {
-      for z in ends + ends.map(end => end | format.sign_bit()) {
+  extremes: List<Bits> = [1, group_size, format.min_normal(), format.max_finite()]
+  for x in extremes {
+    for y in extremes {
+      for z in extremes + extremes.map(value => value | format.sign_bit()) {
         first = [x.round_down(group_size), y, z]
         _ = trials.checked_steps(Narrow.new<T>(format), Arithmetic { format }, rewrite, first, 1)
       }

@@ -43,23 +43,23 @@ pub fn draws(
   count: Size,
 ) -> List<Inputs> {
   notable = notable_values(rewrite, format)
-  groups = Kind.all
+  by_kind = Kind.all
     .map(kind => seeds.filter(seed => seed.kind == kind and seed.format.fits_in(format)))
-    .filter(group => not group.is_empty())
+    .filter(of_kind => not of_kind.is_empty())
 
   var rng = random.stream(0, stream)
   List.filled_by(count, _ => {
-    if groups.is_empty() or rng.below(2) == 0 {
+    if by_kind.is_empty() or rng.below(2) == 0 {
       guess(format, rewrite.input_names.size, notable, edit rng)
     } else {
-      group = groups[rng.below(groups.size)]
-      seed = group[rng.below(group.size)]
+      of_kind = by_kind[rng.below(by_kind.size)]
+      seed = of_kind[rng.below(of_kind.size)]
       stretch(seed.inputs, seed.format, format, edit rng)
     }
   })
 }
 
-type Guess = notable | short | near_one | any_bits | near_previous
+type Guess = notable | small | near_one | any_bits | near_previous
 
 fn guess(format: Format, input_count: Size, notable: [Bits], edit rng: Rng) -> Inputs {
   var inputs: Inputs = [0, 0, 0], style = Guess.notable
@@ -67,7 +67,7 @@ fn guess(format: Format, input_count: Size, notable: [Bits], edit rng: Rng) -> I
     if i == 0 or rng.below(2) == 0 { style = Guess.all[rng.below(Guess.all.size)] }
     magnitude = match style {
       :notable => notable[rng.below(notable.size)]
-      :short => {
+      :small => {
         significand = u64(1 + rng.below(1 << rng.below(12)))
         round(format, :zero, 0, Scaled { significand, exponent: -rng.below(3) }).bits
       }

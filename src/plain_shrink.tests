@@ -32,28 +32,30 @@ pub fn shrink(
   }
 }
 
-// A group has a bit for each input that's in it.
-const group_count = 1 << max_inputs
+// A subset of the inputs has a bit for each one that's in it.
+const subset_count = 1 << max_inputs
 
 fn each_neighbor(format: Format, inputs: Inputs, visit: fn(Inputs)) {
   // Changing several inputs in the same way keeps them equal, if they were.
-  for group in 1..group_count {
-    visit(changed(inputs, group, x => x ^ format.sign_bit()))
-    for value in short_values(format) { visit(changed(inputs, group, x => format.sign(x) | value)) }
+  for subset in 1..subset_count {
+    visit(changed(inputs, subset, x => x ^ format.sign_bit()))
+    for value in replacements(format) {
+      visit(changed(inputs, subset, x => format.sign(x) | value))
+    }
 
     for place in 0..format.fraction_bits {
       bit = u64(1) << place
       below = 2 * bit - 1
-      visit(changed(inputs, group, x => x & ~bit))
-      visit(changed(inputs, group, x => x & ~below))
-      visit(changed(inputs, group, x => if format.is_ordinary(x) { (x | below) + 1 } else { x }))
+      visit(changed(inputs, subset, x => x & ~bit))
+      visit(changed(inputs, subset, x => x & ~below))
+      visit(changed(inputs, subset, x => if format.is_ordinary(x) { (x | below) + 1 } else { x }))
     }
   }
 
   // Scaling inputs together keeps how a sum rounds, and scaling them apart keeps a product.
   for step in scaling_steps(format, inputs) {
-    for up in 0..group_count {
-      for down in 0..group_count {
+    for up in 0..subset_count {
+      for down in 0..subset_count {
         if up & down != 0 { continue }
         raised = changed(inputs, up, x => scaled(format, x, step))
         visit(changed(raised, down, x => scaled(format, x, -step)))
@@ -68,16 +70,16 @@ fn scaling_steps(format: Format, inputs: Inputs) -> List<Int> {
     + inputs.filter(x => format.is_ordinary(x)).map(x => format.unpack(x).lowest_place())
 }
 
-fn changed(inputs: Inputs, group: Int, change: fn(Bits) -> Bits) -> Inputs {
+fn changed(inputs: Inputs, subset: Int, change: fn(Bits) -> Bits) -> Inputs {
   var result = inputs
   for i in 0..max_inputs {
-    if (group >> i) & 1 == 1 { result[i] = change(inputs[i]) }
+    if (subset >> i) & 1 == 1 { result[i] = change(inputs[i]) }
   }
 
   result
 }
 
-fn short_values(format: Format) -> List<Bits> {
+fn replacements(format: Format) -> List<Bits> {
   var values: List<Bits> = [0, format.infinity(), format.quiet_nan()]
   for halves in 1..=32 {
     values.push(round(format, :zero, 0, Scaled { significand: u64(halves), exponent: -1 }).bits)

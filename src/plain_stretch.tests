@@ -25,11 +25,11 @@ pub fn stretch(inputs: Inputs, from: Format, to: Format, edit rng: Rng) -> Input
 
   // Inputs that were equal, or nearly so, only stay that way if they're stretched alike.
   shared_cut = any_cut(from, edit rng)
-  shared_seed = rng.next()
+  shared_start = rng.next()
   var stretched = inputs
   for edit x in stretched {
     cut = if rng.below(3) > 0 { shared_cut } else { any_cut(from, edit rng) }
-    var choices = random.new(if rng.below(3) > 0 { shared_seed } else { rng.next() })
+    var choices = random.new(if rng.below(3) > 0 { shared_start } else { rng.next() })
     x = stretch_value(x, from, to, cut, edit choices)
   }
 

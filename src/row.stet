@@ -223,24 +223,25 @@ pub inline fn Comparison.differing_lanes(self) -> Mask {
   lanes
 }
 
-pub const verdict_count = 1 << (kind_count + flag_count)
+pub const signature_count = 1 << (kind_count + flag_count)
 
-// Returns a number for each lane of a group. Lanes have the same one if they're in the same masks.
-pub inline fn Comparison.verdicts(self, group: Int) -> Group<u8> {
-  var verdicts = [u32(0); group_size]
+// Returns a number for each lane of a group. Lanes have the same one if they show the same kinds
+// of difference and raise the same flags.
+pub inline fn Comparison.signatures(self, group: Int) -> Group<u8> {
+  var signatures = [u32(0); group_size]
   for i in 0..kind_count + flag_count {
     mask = u32(if i < kind_count { @differs[i][group] } else { @raised[i - kind_count][group] })
     for k in 0..group_size {
-      verdicts[k] = if mask & (u32(1) << k) != 0 {
-        verdicts[k] | (u32(1) << i)
+      signatures[k] = if mask & (u32(1) << k) != 0 {
+        signatures[k] | (u32(1) << i)
       } else {
-        verdicts[k]
+        signatures[k]
       }
     }
   }
 
   var bytes = [u8(0); group_size]
-  for k in 0..group_size { bytes[k] = u8(verdicts[k]) }
+  for k in 0..group_size { bytes[k] = u8(signatures[k]) }
   bytes
 }
 

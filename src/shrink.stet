@@ -35,18 +35,19 @@ pub fn shrink_all(
 }
 
 // There are 36 changes of the whole value, 3 for each bit of the fraction and 28 at most of scale.
-const max_groups = 14
+// They fill this many groups of lanes.
+const variant_groups = 14
 
 // What one input can be changed to. The first is the input as it is.
 type Variants {
-  values: [Group<Bits>; max_groups] = [[0; group_size]; max_groups],
-  costs: [Group<u32>; max_groups] = [[0; group_size]; max_groups],
+  values: [Group<Bits>; variant_groups] = [[0; group_size]; variant_groups],
+  costs: [Group<u32>; variant_groups] = [[0; group_size]; variant_groups],
   size: Size = 0,
 }
 
 type Shrinker {
   domain: read Domain,
-  short_values: List<Bits>,
+  replacements: List<Bits>,
   // Where each candidate that's been met so far ends up.
   known: Map<Candidate, Candidate>,
   variants: [Variants; max_inputs],
@@ -59,7 +60,7 @@ type Shrinker {
 fn Shrinker.new(plan: Plan, domain: Domain) -> Shrinker {
   Shrinker {
     domain,
-    short_values: short_values(domain.format),
+    replacements: replacements(domain.format),
     known: Map(),
     variants: [Variants {}; max_inputs],
     batch: Batch.new(),
@@ -89,25 +90,25 @@ fn Shrinker.best_neighbor(edit self, plan: Plan, start: Candidate) -> Candidate 
   (format, input_count) = (@domain.format, @domain.input_count)
   steps = scaling_steps(format, start.inputs)
   for i in 0..input_count {
-    @variants[i].set(format, start.inputs[i], @short_values, steps)
+    @variants[i].set(format, start.inputs[i], @replacements, steps)
     if @domain.is_limited() { @variants[i].keep_within(@domain.values[i]) }
   }
 
-  // A group has a bit for each input that's in it.
-  group_count = 1 << input_count
+  // A subset of the inputs has a bit for each one that's in it.
+  subset_count = 1 << input_count
   first_scaled = @variants[0].size - 2 * steps.size
   var best = start
 
   // Changing several inputs in the same way keeps them equal, if they were.
-  for group in 1..group_count {
-    (x, y, z) = (group & 1, (group >> 1) & 1, group >> 2)
+  for subset in 1..subset_count {
+    (x, y, z) = (subset & 1, (subset >> 1) & 1, subset >> 2)
     for i in 1..first_scaled { @consider(plan, [x * i, y * i, z * i], edit best) }
   }
 
   // Scaling inputs together keeps how a sum rounds, and scaling them apart keeps a product.
   for raised in first_scaled..@variants[0].size by 2 {
-    for up in 0..group_count {
-      for down in 0..group_count {
+    for up in 0..subset_count {
+      for down in 0..subset_count {
         if up & down != 0 { continue }
         var choices = [0; max_inputs]
         for i in 0..max_inputs {
@@ -160,11 +161,11 @@ fn Shrinker.try_batch(edit self, plan: Plan, edit best: Candidate) {
   @batch.clear()
 }
 
-fn Variants.set(edit self, format: Format, x: Bits, shorts: [Bits], steps: [Int]) {
+fn Variants.set(edit self, format: Format, x: Bits, new_values: [Bits], steps: [Int]) {
   @size = 0
   @add(x)
   @add(x ^ format.sign_bit())
-  for value in shorts { @add(format.sign(x) | value) }
+  for value in new_values { @add(format.sign(x) | value) }
   for place in 0..format.fraction_bits {
     bit = u64(1) << place
     below = 2 * bit - 1
@@ -178,7 +179,7 @@ fn Variants.set(edit self, format: Format, x: Bits, shorts: [Bits], steps: [Int]
     @add(scaled(format, x, -step))
   }
 
-  @costs = [[0; group_size]; max_groups]
+  @costs = [[0; group_size]; variant_groups]
   simplicity.add_costs(format, @values[..@size.ceil_div(group_size)], edit @costs)
 }
 
@@ -203,7 +204,8 @@ fn scaling_steps(format: Format, inputs: Inputs) -> List<Int> {
     + inputs.filter(x => format.is_ordinary(x)).map(x => format.unpack(x).lowest_place())
 }
 
-fn short_values(format: Format) -> List<Bits> {
+// The magnitudes that are tried in place of an input's: the special ones, and the halves up to 16.
+fn replacements(format: Format) -> List<Bits> {
   var values: List<Bits> = [0, format.infinity(), format.quiet_nan()]
   for halves in 1..=32 {
     values.push(round(format, :zero, 0, Scaled { significand: u64(halves), exponent: -1 }).bits)

@@ -45,7 +45,7 @@ test "every neighbor is in its format" (format: Format, noise: [u64; 3]) {
   ]
   var variants = Variants {}
   for x in inputs {
-    variants.set(format, x, short_values(format), scaling_steps(format, inputs))
+    variants.set(format, x, replacements(format), scaling_steps(format, inputs))
     for group in variants.values { expect group.all(value => value <= format.all_bits()) }
   }
 }

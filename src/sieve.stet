@@ -1,25 +1,25 @@
 // Keeps from each stream's tally the many inputs that are no simpler than an earlier one with the
-// same verdict.
+// same signature.
 import masks
 import ./batch { Batch }
 import ./difference { Kind }
 import ./format { Format }
 import ./formula { Inputs }
-import ./row { Comparison, Lane, first_lane, group_size, has_lane, max_groups, verdict_count }
+import ./row { Comparison, Lane, first_lane, group_size, has_lane, max_groups, signature_count }
 import ./simplicity
 import ./tally { Candidate, Tally }
 
 // The streams take turns along a batch, and their number has to divide a group's size.
 pub type Sieve<streams> {
   pub readonly tallies: List<Tally>,
-  // For each stream and each of `Comparison.verdicts`, the lowest cost so far.
-  lowest: [[u32; verdict_count]; streams],
+  // For each stream and each of `Comparison.signatures`, the lowest cost so far.
+  lowest: [[u32; signature_count]; streams],
 }
 
 pub fn Sieve.new() -> Sieve<streams> {
   Sieve {
     tallies: List.filled(streams, Tally.new()),
-    lowest: [[u32.max_value(); verdict_count]; streams],
+    lowest: [[u32.max_value(); signature_count]; streams],
   }
 }
 
@@ -39,15 +39,15 @@ pub simd fn Sieve.record(
   }
 
   for g in 0..groups {
-    verdicts = comparison.verdicts(g)
+    signatures = comparison.signatures(g)
     var lowest = [u32(0); group_size]
-    for k in 0..group_size { lowest[k] = @lowest[k % streams][verdicts[k]] }
+    for k in 0..group_size { lowest[k] = @lowest[k % streams][signatures[k]] }
 
     if masks.bitmask_x16(k => costs[g][k] < lowest[k]) == 0 { continue }
 
     for k in 0..min(group_size, batch.size - g * group_size) {
       (lane, cost) = (g * group_size + k, costs[g][k])
-      edit best = @lowest[k % streams][verdicts[k]]
+      edit best = @lowest[k % streams][signatures[k]]
       if cost < best {
         best = cost
         offer(edit @tallies[k % streams], comparison, lane, batch.inputs(lane), cost)

@@ -12,13 +12,13 @@ inline fn mixed(state: u64) -> u64 {
   second ^ (second >> 31)
 }
 
-// The same as `random.new(seed)`.
-pub inline fn Generator.new(seed: u64) -> Generator {
+// The same as `random.new(start_word)`.
+pub inline fn Generator.new(start_word: u64) -> Generator {
   Generator {
-    a: mixed(seed +% golden_gamma),
-    b: mixed(seed +% 2 *% golden_gamma),
-    c: mixed(seed +% 3 *% golden_gamma),
-    d: mixed(seed +% 4 *% golden_gamma),
+    a: mixed(start_word +% golden_gamma),
+    b: mixed(start_word +% 2 *% golden_gamma),
+    c: mixed(start_word +% 3 *% golden_gamma),
+    d: mixed(start_word +% 4 *% golden_gamma),
   }
 }
 

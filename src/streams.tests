@@ -1,7 +1,7 @@
 import random
 
-test "a generator gives the library's words and numbers" (seed: u64, limit: u16) {
-  var ours = Generator.new(seed), theirs = random.new(seed)
+test "a generator gives the library's words and numbers" (start_word: u64, limit: u16) {
+  var ours = Generator.new(start_word), theirs = random.new(start_word)
   n = Int(limit) + 1
   for _ in 0..20 {
     expect ours.next() == theirs.next()

@@ -98,8 +98,8 @@ pub data Choices {
   // How many fraction bits stay before the gap, and what goes in it.
   cut: u64,
   filler: u64,
-  // This seeds a generator for the other choices.
-  seed: u64,
+  // This starts a generator for the other choices.
+  start_word: u64,
 }
 
 // With a power of two, the queue's columns would compete for the same places in the cache.
@@ -115,7 +115,7 @@ type Queue {
   facts: Column,
   cuts: Column,
   fillers: Column,
-  seeds: Column,
+  start_words: Column,
 }
 
 pub type Stretcher { to: Format, queue: Box<Queue>, size: Size where it <= capacity }
@@ -128,7 +128,7 @@ pub fn Stretcher.new(to: Format) -> Stretcher {
     facts: empty,
     cuts: empty,
     fillers: empty,
-    seeds: empty,
+    start_words: empty,
   }
 
   Stretcher { to, queue: Box.of(queue), size: 0 }
@@ -155,7 +155,7 @@ pub inline fn Stretcher.add(
   @queue.facts[i] = pattern.facts | Fact.input.packed(input) | Fact.lane.packed(lane)
   @queue.cuts[i] = choices.cut
   @queue.fillers[i] = choices.filler
-  @queue.seeds[i] = choices.seed
+  @queue.start_words[i] = choices.start_word
   @size += Int(pattern.facts != 0)
 }
 
@@ -167,7 +167,12 @@ pub simd fn Stretcher.finish(edit self, edit batch: Batch) {
     for k in 0..lanes {
       i = step * lanes + k
       pattern = Pattern { bits: queue.bits[i], nearby: queue.nearby[i], facts: queue.facts[i] }
-      choices = Choices { cut: queue.cuts[i], filler: queue.fillers[i], seed: queue.seeds[i] }
+      choices = Choices {
+        cut: queue.cuts[i],
+        filler: queue.fillers[i],
+        start_word: queue.start_words[i],
+      }
+
       results[k] = stretched(pattern, choices, to)
     }
 
@@ -188,7 +193,7 @@ inline fn stretched(pattern: Pattern, choices: Choices, to: Format) -> Bits {
   gap = max(to.fraction_bits - narrow_bits, 0)
 
   // A subnormal is stretched either as the bits that it's stored in, or as a number like any other.
-  var generator = Generator.new(choices.seed)
+  var generator = Generator.new(choices.start_word)
   toss = generator.next_where(switch(lead > 0))
   is_as_stored = (lead > 0) & is_in_first(toss, 1, 2)
 

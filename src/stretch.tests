@@ -12,7 +12,7 @@ const e4m3 = Format { exponent_bits: 4, fraction_bits: 3 }
 // Chooses as a hunt does.
 fn stretch(inputs: Inputs, from: Format, to: Format, edit rng: Rng) -> Inputs {
   var stretcher = Stretcher.new(to), batch = Batch.new()
-  shared = Choices { cut: rng.next(), filler: rng.next(), seed: rng.next() }
+  shared = Choices { cut: rng.next(), filler: rng.next(), start_word: rng.next() }
   for i, x in inputs {
     (cut, filler) = if rng.below(3) > 0 {
       (shared.cut, shared.filler)
@@ -20,8 +20,8 @@ fn stretch(inputs: Inputs, from: Format, to: Format, edit rng: Rng) -> Inputs {
       (rng.next(), rng.next())
     }
 
-    seed = if rng.below(3) > 0 { shared.seed } else { rng.next() }
-    stretcher.add(Pattern.new(x, from, to), Choices { cut, filler, seed }, i, 0, edit batch)
+    start_word = if rng.below(3) > 0 { shared.start_word } else { rng.next() }
+    stretcher.add(Pattern.new(x, from, to), Choices { cut, filler, start_word }, i, 0, edit batch)
   }
 
   stretcher.finish(edit batch)
@@ -56,7 +56,7 @@ test "patterns are stretched as the plain version stretches them" (
 fn word_for(choice: Int, count: u64) -> u64 { u64.max_value() / (2 * count) * u64(2 * choice + 1) }
 
 fn fraction_in_e4m8(fraction: u64, kept: Size, filler: Filler) -> u64 {
-  choices = Choices { cut: word_for(kept, 4), filler: word_for(Int(filler), 5), seed: 0 }
+  choices = Choices { cut: word_for(kept, 4), filler: word_for(Int(filler), 5), start_word: 0 }
   with_gap(fraction << 61, 3, 5, choices, 0) >> 56
 }
 
