@@ -1,5 +1,5 @@
 #!/usr/bin/env python3
-"""Times the tuning ticket's load: bench/load.py PROGRAM REPORTS [GROUP...]
+"""Times a mix of sweeps and hunts: bench/load.py PROGRAM REPORTS [GROUP...]
 
 Each report is written to the folder REPORTS, so that two builds can be compared with `diff -r`.
 """
@@ -46,7 +46,8 @@ def with_options(options, *pairs):
     return [[*pair, *options.split()] for pair in pairs]
 
 
-# Each follow-up has a pair that agrees, and then two that often differ.
+# The first group is quick default runs. Each of the others is a long search, of a pair that agrees and
+# then two that often differ.
 GROUPS = {
     "defaults": with_options("", *REWRITES),
     "binary32": with_options(

@@ -3,6 +3,11 @@
 // How many words a draw takes depends on the words. So the streams go through every word that a
 // draw could take, and each only moves on at those that its own draw does take. The values are then
 // made in bulk, by the Guesser and the Stretcher.
+//
+// Each stream has to take just the words that the one-at-a-time draws in plain.tests and
+// plain_stretch.tests take, in the same order. Those are the easier ones to read, and the tests
+// hold these to them. One word more or less would shift every later draw, and change the examples
+// found.
 import masks
 import parallel
 import ./batch { Batch }
@@ -122,23 +127,27 @@ inline fn Streams.take_turn(
     visit(i, GuessWords { style, first, second, third, sign }, own)
   }
 
-  // A stretch takes words for all three inputs, however many the formulas have.
   if has_seeds {
-    for _ in input_count..max_inputs {
-      for k in 0..lanes {
-        var generator = @get(k)
-        stretching = which.stretches[k]
-        has_cut = stretching & switch(is_in_first(generator.next_where(stretching), 1, 3))
-        _ = generator.next_where(has_cut)
-        _ = generator.next_where(has_cut)
-        has_start = stretching & switch(is_in_first(generator.next_where(stretching), 1, 3))
-        _ = generator.next_where(has_start)
-        @set(k, generator)
-      }
-    }
+    for _ in input_count..max_inputs { @skip_stretch(which.stretches) }
   }
 
   which
+}
+
+// The plain version stretches all three of a seed's inputs, even those that the formulas don't
+// have. Those stay 0, but their words still have to be passed over, to keep the streams in step
+// with it.
+inline fn Streams.skip_stretch(edit self, stretches: Vector) {
+  for k in 0..lanes {
+    var generator = @get(k)
+    stretching = stretches[k]
+    has_cut = stretching & switch(is_in_first(generator.next_where(stretching), 1, 3))
+    _ = generator.next_where(has_cut)  // the cut
+    _ = generator.next_where(has_cut)  // its filler
+    has_start = stretching & switch(is_in_first(generator.next_where(stretching), 1, 3))
+    _ = generator.next_where(has_start)  // the starting word
+    @set(k, generator)
+  }
 }
 
 // Returns the streams as they'll be after so many turns, which is the same in every format.

@@ -13,18 +13,32 @@ import ./streams { Generator, below, is_in_first, switch }
 
 // A landmark is an exponent that plays the same part in every format: so many halves of the
 // exponent range, and so many lengths of the significand, away from 0. Each number is drawn from
-// nine choices. The first is counted twice, and stands second here (see `pick`).
-const half_ranges: [Int; 8] = [1, 0, 0, -2, -2, 2, 2, -1]
-const precisions: [Int; 8] = [2, 0, 0, 0, -1, -1, 1, -2]
+// nine choices. A word has to make the same choice as in plain_stretch.tests, or the draws would
+// change, so these are in that version's order.
+const half_ranges = in_slots([0, 0, 0, -2, -2, 2, 2, -1, 1])
+const precisions = in_slots([0, 0, 0, 0, -1, -1, 1, -2, 2])
 
-// A landmark's number is 8 times its position in the first list, plus its position in the second.
-const origin: u64 = 8 * 1 + 1
+// Nine choices are kept in eight slots, so that one word can have a bit for each of the 8 * 8
+// landmarks. The first two are equal, so they share slot 1, and the last takes slot 0.
+fn in_slots(choices: [Int; 9]) -> [Int; 8] {
+  require choices[0] == choices[1]
 
-// Draws a number below 9, and returns 1 in place of 0, and 0 in place of 8.
-inline fn pick(word: u64) -> u64 {
+  var slots = [0; 8]
+  for choice in 1..9 { slots[choice % 8] = choices[choice] }
+  slots
+}
+
+// Returns the slot of the choice that `below(word, 9)` would make, in fewer steps. Adding an eighth
+// leaves the choice in the top three bits, where the last wraps around to 0. Before that, the first
+// choice's words are raised to the second's.
+inline fn pick_slot(word: u64) -> u64 {
   raised = max(word, u64.max_value() / 9 + 1)
   (raised +% (raised >> 3)) >> 61
 }
+
+// A landmark's number is 8 times its slot in `half_ranges`, plus its slot in `precisions`. This is
+// the one at 0.
+const origin: u64 = 8 * 1 + 1
 
 // How many landmarks are drawn.
 const tries = 6
@@ -206,7 +220,7 @@ inline fn stretched(pattern: Pattern, choices: Choices, to: Format) -> Bits {
   // The first that's near is taken, and the word after it is the noise.
   var landmark = origin, noise = words[2 * tries]
   for i in reverse 0..tries {
-    drawn = (pick(words[2 * i]) << 3) | pick(words[2 * i + 1])
+    drawn = (pick_slot(words[2 * i]) << 3) | pick_slot(words[2 * i + 1])
     is_near = pattern.nearby <<% Int(drawn) >= 1 << 63
     landmark = if is_near { drawn } else { landmark }
     noise = if is_near { words[2 * i + 2] } else { noise }
