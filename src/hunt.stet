@@ -11,8 +11,8 @@ import ./sieve { Sieve }
 import ./streams { Generator }
 import ./tally { Candidate }
 
-// Each part of the draws has a stream and a tally. This is fixed, so that the answer doesn't depend
-// on the number of cores.
+// Each part of the draws has a stream and a keeper. This is fixed, so that the answer doesn't
+// depend on the number of cores.
 const part_count = 16
 
 // A task draws from both halves of its parts at once, to fill its lanes.
@@ -74,7 +74,7 @@ pub fn Hunter.hunt(
     var candidates = List<Candidate>()
     for i in 0..parts_per_task {
       candidates.append(
-        sieve.tallies[parts_per_task + i].followed_by(sieve.tallies[i]).candidates()
+        sieve.keepers[parts_per_task + i].followed_by(sieve.keepers[i]).candidates()
       )
     }
 

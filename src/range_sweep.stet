@@ -110,7 +110,7 @@ fn sweep_part(plan: Plan, domain: Domain, start: Size, end: Size) -> Census {
     part.add(counted(plan, batch, rows.comparison))
   }
 
-  part.add_candidates(sieve.tallies[0].candidates())
+  part.add_candidates(sieve.keepers[0].candidates())
   part
 }
 

@@ -1,5 +1,5 @@
-// Keeps from each stream's tally the many inputs that are no simpler than an earlier one with the
-// same signature.
+// Picks out the simplest differences in each stream of a batch. Most inputs are no simpler than an
+// earlier one with the same signature, and those are dropped a whole group at a time.
 import masks
 import ./batch { Batch }
 import ./difference { Kind }
@@ -7,18 +7,18 @@ import ./format { Format }
 import ./formula { Inputs }
 import ./row { Comparison, Lane, first_lane, group_size, has_lane, max_groups, signature_count }
 import ./simplicity
-import ./tally { Candidate, Tally }
+import ./tally { Candidate, Keeper }
 
 // The streams take turns along a batch, and their number has to divide a group's size.
 pub type Sieve<streams> {
-  pub readonly tallies: List<Tally>,
+  pub readonly keepers: List<Keeper>,
   // For each stream and each of `Comparison.signatures`, the lowest cost so far.
   lowest: [[u32; signature_count]; streams],
 }
 
 pub fn Sieve.new() -> Sieve<streams> {
   Sieve {
-    tallies: List.filled(streams, Tally.new()),
+    keepers: List.filled(streams, Keeper.new()),
     lowest: [[u32.max_value(); signature_count]; streams],
   }
 }
@@ -50,16 +50,16 @@ pub simd fn Sieve.record(
       edit best = @lowest[k % streams][signatures[k]]
       if cost < best {
         best = cost
-        offer(edit @tallies[k % streams], comparison, lane, batch.inputs(lane), cost)
+        offer(edit @keepers[k % streams], comparison, lane, batch.inputs(lane), cost)
       }
     }
   }
 }
 
-fn offer(edit tally: Tally, comparison: Comparison, lane: Lane, inputs: Inputs, cost: Int) {
+fn offer(edit keeper: Keeper, comparison: Comparison, lane: Lane, inputs: Inputs, cost: Int) {
   for kind in Kind.all {
     if has_lane(comparison.differs[Int(kind)], lane) {
-      tally.offer(comparison.raised_in(lane), Candidate { kind, cost, inputs })
+      keeper.offer(comparison.raised_in(lane), Candidate { kind, cost, inputs })
     }
   }
 }

@@ -1,4 +1,5 @@
-// Counts the differences among the inputs that a search tries, and keeps the simplest.
+// A Keeper keeps the simplest differences among the inputs that a search tries. A Tally also
+// counts them all.
 import masks
 import ./difference { Kind, kind_count }
 import ./format { Format }
@@ -17,14 +18,32 @@ pub data Candidate { kind: Kind, cost: Int, inputs: Inputs }
 // of difference keeps its simplest candidate for each set of flags that the formulas raise.
 const slots_per_kind = 1 << flag_count
 
-pub type Tally {
-  pub readonly differing: [Int; kind_count],
-  slots: [Candidate?; kind_count * slots_per_kind],
+pub type Keeper { slots: [Candidate?; kind_count * slots_per_kind] }
+
+pub fn Keeper.new() -> Keeper { Keeper { slots: [none; kind_count * slots_per_kind] } }
+
+// Of two candidates with the same cost, the earlier stays.
+pub fn Keeper.offer(edit self, raised: Flags, candidate: Candidate) {
+  edit slot = @slots[slot_for(candidate.kind, raised)]
+  if slot is some(kept) and kept.cost <= candidate.cost { return }
+  slot = candidate
 }
 
-pub fn Tally.new() -> Tally {
-  Tally { differing: [0; kind_count], slots: [none; kind_count * slots_per_kind] }
+// Returns what's kept from one search and then another.
+pub fn Keeper.followed_by(self, later: Keeper) -> Keeper {
+  var both = copy self
+  for i, slot in later.slots {
+    if slot is some(candidate) { both.offer(Flags(i % slots_per_kind), candidate) }
+  }
+
+  both
 }
+
+pub fn Keeper.candidates(self) -> List<Candidate> { @slots.filter_map(slot => slot) }
+
+pub type Tally { pub readonly differing: [Int; kind_count], simplest: Keeper }
+
+pub fn Tally.new() -> Tally { Tally { differing: [0; kind_count], simplest: Keeper.new() } }
 
 pub fn Tally.record(edit self, format: Format, inputs: Inputs, outcomes: Outcomes, cost: Int) {
   claim every kind: Kind {
@@ -35,26 +54,8 @@ pub fn Tally.record(edit self, format: Format, inputs: Inputs, outcomes: Outcome
     if not kind.separates(format, outcomes) { continue }
 
     @differing[Int(kind)] += 1
-    @offer(outcomes.left.flags | outcomes.right.flags, Candidate { kind, cost, inputs })
+    @simplest.offer(outcomes.left.flags | outcomes.right.flags, Candidate { kind, cost, inputs })
   }
-}
-
-// Of two candidates with the same cost, the earlier stays.
-pub fn Tally.offer(edit self, raised: Flags, candidate: Candidate) {
-  edit slot = @slots[slot_for(candidate.kind, raised)]
-  if slot is some(kept) and kept.cost <= candidate.cost { return }
-  slot = candidate
-}
-
-// Returns the tally of one search and then another.
-pub fn Tally.followed_by(self, later: Tally) -> Tally {
-  var both = copy self
-  for kind, count in later.differing { both.differing[kind] += count }
-  for i, slot in later.slots {
-    if slot is some(candidate) { both.offer(Flags(i % slots_per_kind), candidate) }
-  }
-
-  both
 }
 
 // Records a row along which the first input counts up. Rows can come in any order, so of two
@@ -89,7 +90,7 @@ pub simd fn Tally.record_row(
     alike = comparison.lanes_raising(raised)
     for g in 0..max_groups { remaining[g] &= ~alike[g] }
     for kind in Kind.all {
-      edit slot = @slots[slot_for(kind, raised)]
+      edit slot = @simplest.slots[slot_for(kind, raised)]
       if slot is some(kept) and kept.cost < costs.lowest + shared_cost { continue }
 
       var lanes = no_lanes
@@ -139,4 +140,4 @@ inline fn first_costing(lanes: Mask, costs: [Group<u32>], cost: u32) -> Lane {
   first_lane(matching) else panic("one of the lanes has that cost")
 }
 
-pub fn Tally.candidates(self) -> List<Candidate> { @slots.filter_map(slot => slot) }
+pub fn Tally.candidates(self) -> List<Candidate> { @simplest.candidates() }
