@@ -1,40 +1,23 @@
 import random
 import ./awkward { any_formula, any_limits, limits_of, tiny_format }
-import ./difference { Kind }
 import ./format { Format, binary32, binary64 }
 import ./formula { Inputs }
 import ./numeral
 import ./plain_range
+import ./plain_sweep
 import ./range { Limits }
 import ./rounding { Rounding }
-import ./simplicity { total_cost }
-import ./tally { Candidate, Tally }
-
-// Tries one case after another, and begins a new tally for each part of them.
-fn plain_census(rewrite: Rewrite, arithmetic: Arithmetic, cases: [Inputs]) -> Census {
-  format = arithmetic.format
-  var differing = [0; 3], candidates = List<Candidate>(), uses_open_sign = false
-  for part in cases.chunks(max(cases.size.ceil_div(64), 1024)) {
-    var tally = Tally.new()
-    for inputs in part {
-      outcomes = rewrite.evaluate(arithmetic, inputs)
-      for i, kind in Kind.all { differing[i] += Int(kind.separates(format, outcomes)) }
-      uses_open_sign |= rewrite.uses_open_sign(arithmetic, inputs)
-      tally.record(format, inputs, outcomes, total_cost(format, inputs))
-    }
-
-    candidates.append(tally.candidates())
-  }
-
-  Census(cases.size, differing, candidates, uses_open_sign, proof_only(true))
-}
 
 fn expect_as_plain(rewrite: Rewrite, arithmetic: Arithmetic, limits: Limits, cases: [Inputs]) {
   domain = Domain.new(arithmetic.format, rewrite.input_names.size, limits)
-  (fast, plain) = (exhaust(rewrite, arithmetic, domain), plain_census(rewrite, arithmetic, cases))
-  expect (fast.tried, fast.differing) == (plain.tried, plain.differing)
-  expect fast.candidates == plain.candidates
-  expect fast.uses_open_sign == plain.uses_open_sign
+  part_size = max(cases.size.ceil_div(64), 1024)
+  plain_sweep.expect_census(
+    exhaust(rewrite, arithmetic, domain),
+    rewrite,
+    arithmetic,
+    cases,
+    part_size,
+  )
 }
 
 test "a sweep of any ranges finds what plain loops find" (rounding: Rounding, seed: u32) {

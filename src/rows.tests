@@ -1,10 +1,10 @@
 import random
 import ./awkward { any_formula, awkward_value }
-import ./difference { Kind }
 import ./format { Format, bfloat16, binary16, binary32 }
-import ./formula { Outcomes }
+import ./formula
 import ./rounding { Rounding }
 import ./row { group_size, has_lane }
+import ./trials { shows_just }
 
 // Between them, these formats use every method.
 table Sample | format: Format {
@@ -13,13 +13,6 @@ table Sample | format: Format {
   half       | binary16
   single     | binary32
   widest     | Format { exponent_bits: 6, fraction_bits: 52 }
-}
-
-fn expect_lane(comparison: Comparison, lane: Int, format: Format, outcomes: Outcomes) {
-  expect comparison.raised_in(lane) == outcomes.left.flags | outcomes.right.flags
-  for kind in Kind.all {
-    expect has_lane(comparison.differs[Int(kind)], lane) == kind.separates(format, outcomes)
-  }
 }
 
 test "a row gives what evaluating its inputs one at a time gives" {
@@ -44,7 +37,7 @@ test "a row gives what evaluating its inputs one at a time gives" {
     rows.count_from(plan, first, size / group_size)
     for i in 0..size {
       outcomes = rewrite.evaluate(arithmetic, [first[0] + u64(i), first[1], first[2]])
-      expect_lane(rows.comparison, i, format, outcomes)
+      expect shows_just(rows.comparison, i, format, outcomes)
     }
   }
 }
@@ -68,7 +61,8 @@ test "a row is right for any formulas" (other: Format, seed: u32) {
       y = awkward_value(format, edit rng)
       rows.count_from(plan, [x, y, 0], 1)
       for i in 0..group_size {
-        expect_lane(rows.comparison, i, format, rewrite.evaluate(arithmetic, [x + u64(i), y, 0]))
+        outcomes = rewrite.evaluate(arithmetic, [x + u64(i), y, 0])
+        expect shows_just(rows.comparison, i, format, outcomes)
       }
     }
   }

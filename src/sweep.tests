@@ -1,40 +1,22 @@
 import random
 import ./awkward { any_formula, tiny_format }
-import ./difference { Kind }
 import ./format { binary16, binary64 }
 import ./formula
+import ./plain_sweep
 import ./rounding { Rounding }
 import ./simplicity
-import ./tally { Candidate }
 
-// Tries one input after another, and begins a new tally for each part of the range.
-fn plain_census(
-  rewrite: Rewrite,
-  arithmetic: Arithmetic,
-) -> (Int, [Int; 3], List<Candidate>, Bool) {
-  format = arithmetic.format
-  limits = [0, 1, 2].map(i => if i < rewrite.input_names.size { format.all_bits() } else { 0 })
-  count = 1 << (rewrite.input_names.size * format.width())
-  part_size = max(count / 64, min(Int(limits[0]) + 1, 256))
-  var tried = 0, differing = [0; 3], tally = Tally.new(), candidates = List<Candidate>()
-  var uses_open_sign = false
-  for z in 0..=limits[2] {
-    for y in 0..=limits[1] {
-      for x in 0..=limits[0] {
-        outcomes = rewrite.evaluate(arithmetic, [x, y, z])
-        for i, kind in Kind.all { differing[i] += Int(kind.separates(format, outcomes)) }
-        tally.record(format, [x, y, z], outcomes, simplicity.total_cost(format, [x, y, z]))
-        uses_open_sign |= rewrite.uses_open_sign(arithmetic, [x, y, z])
-        tried += 1
-        if tried % part_size == 0 {
-          candidates.append(tally.candidates())
-          tally = Tally.new()
-        }
-      }
+// Lists every combination of inputs, in order of z, then y, then x.
+fn every_case(rewrite: Rewrite, format: Format) -> List<Inputs> {
+  highest = [0, 1, 2].map(i => if i < rewrite.input_names.size { format.all_bits() } else { 0 })
+  var cases = List<Inputs>()
+  for z in 0..=highest[2] {
+    for y in 0..=highest[1] {
+      for x in 0..=highest[0] { cases.push([x, y, z]) }
     }
   }
 
-  (tried, differing, candidates, uses_open_sign)
+  cases
 }
 
 fn expect_as_plain_loops(left: Str, right: Str, arithmetic: Arithmetic) {
@@ -45,8 +27,9 @@ fn expect_as_plain_loops(left: Str, right: Str, arithmetic: Arithmetic) {
     expect candidate.cost == simplicity.total_cost(arithmetic.format, candidate.inputs)
   }
 
-  expect (census.tried, census.differing, census.candidates, census.uses_open_sign)
-    == plain_census(rewrite, arithmetic)
+  cases = every_case(rewrite, arithmetic.format)
+  part_size = max(cases.size / 64, 1 << min(arithmetic.format.width(), 8))
+  plain_sweep.expect_census(census, rewrite, arithmetic, cases, part_size)
 }
 
 test "a sweep finds what plain loops find" {

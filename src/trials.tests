@@ -16,6 +16,14 @@ pub fn loaded<C: Calculator>(calculator: C, values: [Bits]) -> C.Row {
   out
 }
 
+// Says whether a lane is marked with just the flags and the kinds of difference of these outcomes.
+pub fn shows_just(comparison: Comparison, lane: Int, format: Format, outcomes: Outcomes) -> Bool {
+  comparison.raised_in(lane) == outcomes.left.flags | outcomes.right.flags
+    and Kind.all.all(kind => {
+      has_lane(comparison.differs[Int(kind)], lane) == kind.separates(format, outcomes)
+    })
+}
+
 // A row can only be read by comparing it. So it's compared with the right answers, and then with
 // values that are just off. Returns the first lane that's wrong.
 fn wrong_lane<C: Calculator>(
@@ -31,11 +39,7 @@ fn wrong_lane<C: Calculator>(
     calculator.compare(actual, loaded(calculator, others), groups, edit comparison)
     for lane, left in expected {
       outcomes = Outcomes { left, right: Outcome { bits: others[lane] } }
-      is_right = comparison.raised_in(lane) == left.flags and Kind.all.all(kind => {
-        has_lane(comparison.differs[Int(kind)], lane) == kind.separates(format, outcomes)
-      })
-
-      if not is_right { return lane }
+      if not shows_just(comparison, lane, format, outcomes) { return lane }
     }
   }
 
