@@ -2,6 +2,7 @@ import random
 import ./awkward { awkward_value }
 import ./format { binary32, binary64 }
 import ./model
+import ./tiny { e2m1, e2m2, e3m2 }
 
 fn expect_as_model(arithmetic: Arithmetic, operation: Operation, operands: [Bits]) {
   actual = arithmetic.apply(operation, operands[0], operands[1], operands[2])
@@ -11,11 +12,7 @@ fn expect_as_model(arithmetic: Arithmetic, operation: Operation, operands: [Bits
 
 test "every operation matches the model on every input of the tiniest formats" {
   set_time_limit(120s)
-  format = each(
-    Format { exponent_bits: 2, fraction_bits: 1 },
-    Format { exponent_bits: 2, fraction_bits: 2 },
-    Format { exponent_bits: 3, fraction_bits: 2 },
-  )
+  format = each(e2m1, e2m2, e3m2)
   arithmetic = Arithmetic { format, rounding: each(Rounding.all) }
   operation = each(Operation.all)
   width = format.width()

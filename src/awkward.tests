@@ -16,6 +16,9 @@ pub fn awkward_value(format: Format, edit rng: random.Rng) -> Bits {
   format.sign(rng.next()) | (u64(field) << format.fraction_bits) | fraction
 }
 
+// Returns the simplest formula that has so many inputs.
+pub fn sum_of_inputs(input_count: Int) -> Str { ["x", "x + y", "x + y + z"][input_count - 1] }
+
 // Returns a formula in the first few of x, y and z.
 pub fn any_formula(depth: Int, input_count: Int, edit rng: random.Rng) -> Text {
   if depth == 0 {

@@ -8,8 +8,7 @@ import ./numeral
 import ./plain_range
 import ./rounding { round }
 import ./simplicity { total_cost }
-
-const e3m2 = Format { exponent_bits: 3, fraction_bits: 2 }
+import ./tiny { e3m2 }
 
 fn verdicts(left: Str, right: Str, format: Format, exhaust_bits: InputBits = 18) -> List<Verdict> {
   findings =

@@ -1,5 +1,5 @@
 import random
-import ./awkward { any_limits, awkward_value, limits_of }
+import ./awkward { any_limits, awkward_value, limits_of, sum_of_inputs }
 import ./format { binary32, binary64 }
 import ./formula
 import ./plain_range { as_f64 }
@@ -10,7 +10,7 @@ test "any draw is brought into range, and stays as it is if it was there" (
 ) {
   var rng = random.new(seed)
   input_count = rng.between(1, 3)
-  rewrite = formula.parse(["x", "x + y", "x + y + z"][input_count - 1], "0")
+  rewrite = formula.parse(sum_of_inputs(input_count), "0")
   limits = any_limits(rewrite, format, 0, edit rng)
   domain = Domain.new(format, input_count, limits)
   if domain.is_empty() { return }

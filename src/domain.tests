@@ -1,5 +1,5 @@
 import random
-import ./awkward { any_limits, awkward_value, limits_of, tiny_format }
+import ./awkward { any_limits, awkward_value, limits_of, sum_of_inputs, tiny_format }
 import ./format { binary16, binary64 }
 import ./formula
 import ./plain_range
@@ -34,7 +34,7 @@ test "a domain has as many combinations as are in range" (seed: u32) {
   var rng = random.new(seed)
   input_count = rng.between(1, 3)
   format = tiny_format(input_count, edit rng)
-  rewrite = formula.parse(["x", "x + y", "x + y + z"][input_count - 1], "0")
+  rewrite = formula.parse(sum_of_inputs(input_count), "0")
   limits = any_limits(rewrite, format, 0, edit rng)
   cases = plain_range.cases(rewrite, limits, format)
   domain = Domain.new(format, input_count, limits)

@@ -1,5 +1,5 @@
 import random
-import ./awkward { awkward_value }
+import ./awkward { awkward_value, sum_of_inputs }
 import ./formula
 import ./plain
 
@@ -27,7 +27,7 @@ test "a guess is always a value of its format" (format: Format) {
 test "the draws are the plain version's" (format: Format, start_word: u32) {
   var rng = random.new(start_word)
   input_count = 1 + rng.below(3)
-  rewrite = formula.parse(["x", "x + y", "x + y + z"][input_count - 1], "0.1")
+  rewrite = formula.parse(sum_of_inputs(input_count), "0.1")
   seeds = List.filled_by(rng.below(3) * rng.below(10), _ => {
     from = Format {
       exponent_bits: rng.between(2, format.exponent_bits),

@@ -7,6 +7,7 @@ import ./plain
 import ./plain_range
 import ./range { Limits }
 import ./sweep
+import ./tiny { e2m1, e4m3 }
 
 fn hunt(rewrite: Rewrite, arithmetic: Arithmetic, seeds: [Seed], draws: Size) -> List<Candidate> {
   var hunter = Hunter.new(rewrite, draws)
@@ -36,7 +37,7 @@ test "guesses find differences at special values, and at the formulas' constants
 test "stretching finds a difference that guessing misses" {
   left = "(x - ((x + y) - ((x + y) - x))) + (y - ((x + y) - x))"
   right = "(y - ((x + y) - ((x + y) - y))) + (x - ((x + y) - y))"
-  format = Format { exponent_bits: 4, fraction_bits: 3 }
+  format = e4m3
   census = sweep.exhaust(formula.parse(left, right), Arithmetic { format })
   seeds = census.candidates.map(found => Seed { format, kind: found.kind, inputs: found.inputs })
   expect kinds_found(left, right, binary64) == []
@@ -50,10 +51,9 @@ fn expect_as_plain(
   limits: Limits = Limits {},
 ) {
   domain = Domain.new(arithmetic.format, rewrite.input_names.size, limits)
-  tiny = Format { exponent_bits: 2, fraction_bits: 1 }
-  census = sweep.exhaust(rewrite, Arithmetic { format: tiny })
+  census = sweep.exhaust(rewrite, Arithmetic { format: e2m1 })
   seeds =
-    census.candidates.map(found => Seed { format: tiny, kind: found.kind, inputs: found.inputs })
+    census.candidates.map(found => Seed { format: e2m1, kind: found.kind, inputs: found.inputs })
 
   // A hunter remembers things from one hunt to the next.
   var hunter = Hunter.new(rewrite, draws)

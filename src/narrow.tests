@@ -4,15 +4,12 @@ import ./awkward { any_formula, awkward_value, long_formula }
 import ./carrier { Carrier }
 import ./format { binary16, binary32 }
 import ./formula { Inputs, Rewrite }
+import ./tiny { e2m1, e2m2, e3m2 }
 import ./trials
 
 test "every operation is right on every input of the tiniest formats" {
   set_time_limit(120s)
-  format = each(
-    Format { exponent_bits: 2, fraction_bits: 1 },
-    Format { exponent_bits: 2, fraction_bits: 2 },
-    Format { exponent_bits: 3, fraction_bits: 2 },
-  )
+  format = each(e2m1, e2m2, e3m2)
   operation = each(Operation.all)
   trials.expect_every_result(Narrow.new<F32>(format), Arithmetic { format }, operation)
   trials.expect_every_result(Narrow.new<F64>(format), Arithmetic { format }, operation)
@@ -88,7 +85,7 @@ fn expect_true_bounds<T: Carrier + Float + Ordered>(
 
 test "bounds allow for rounding, on every pair of values" {
   set_time_limit(120s)
-  narrow = Narrow.new<F32>(Format { exponent_bits: 3, fraction_bits: 2 })
+  narrow = Narrow.new<F32>(e3m2)
   operation = each(Operation.all)
   for a in u64(0)..32 {
     for b in u64(0)..64 { expect_true_bounds(narrow, operation, [[a, b, b]]) }

@@ -7,6 +7,7 @@ import ./plain_range
 import ./plain_sweep
 import ./range { Limits }
 import ./rounding { Rounding }
+import ./tiny { e4m3 }
 
 fn expect_as_plain(rewrite: Rewrite, arithmetic: Arithmetic, limits: Limits, cases: [Inputs]) {
   domain = Domain.new(arithmetic.format, rewrite.input_names.size, limits)
@@ -33,7 +34,7 @@ test "a sweep of any ranges finds what plain loops find" (rounding: Rounding, se
 
 test "parts and batches can begin and end anywhere in a range" {
   set_time_limit(120s)
-  format = Format { exponent_bits: 4, fraction_bits: 3 }
+  format = e4m3
   rewrite = formula.parse("(x + y) + z", "x + (y + z)")
   options: List<Text> = each(
     ["x=-3:-0.5", "x=7:100", "y=0:5", "z=-inf:-20", "z=1:1.5"],

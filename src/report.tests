@@ -5,8 +5,7 @@ import ./formula { Inputs, Outcomes }
 import ./plain_range
 import ./range { Limits }
 import ./rounding { Rounding }
-
-const e2m1 = Format { exponent_bits: 2, fraction_bits: 1 }
+import ./tiny { e2m1 }
 
 fn report_lines(rewrite: Rewrite, settings: Settings) -> List<Text> {
   findings = check.check(rewrite, settings)

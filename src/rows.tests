@@ -4,12 +4,13 @@ import ./format { Format, bfloat16, binary16, binary32 }
 import ./formula
 import ./rounding { Rounding }
 import ./row { group_size, has_lane }
+import ./tiny { e3m2, e4m3 }
 import ./trials { shows_just }
 
 // Between them, these formats use every method.
 table Sample | format: Format {
-  e3m2       | Format { exponent_bits: 3, fraction_bits: 2 }
-  e4m3       | Format { exponent_bits: 4, fraction_bits: 3 }
+  e3m2       | e3m2
+  e4m3       | e4m3
   half       | binary16
   single     | binary32
   widest     | Format { exponent_bits: 6, fraction_bits: 52 }

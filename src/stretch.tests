@@ -6,8 +6,7 @@ import ./difference { Kind }
 import ./format { binary64 }
 import ./formula { Inputs }
 import ./plain_stretch { Filler }
-
-const e4m3 = Format { exponent_bits: 4, fraction_bits: 3 }
+import ./tiny { e4m3 }
 
 // Chooses as a hunt does.
 fn stretch(inputs: Inputs, from: Format, to: Format, edit rng: Rng) -> Inputs {

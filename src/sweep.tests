@@ -5,6 +5,7 @@ import ./formula
 import ./plain_sweep
 import ./rounding { Rounding }
 import ./simplicity
+import ./tiny { e2m2, e3m2, e8m5 }
 
 // Lists every combination of inputs, in order of z, then y, then x.
 fn every_case(rewrite: Rewrite, format: Format) -> List<Inputs> {
@@ -35,13 +36,13 @@ fn expect_as_plain_loops(left: Str, right: Str, arithmetic: Arithmetic) {
 test "a sweep finds what plain loops find" {
   set_time_limit(120s)
   rounding = each(Rounding.all)
-  e2m2 = Arithmetic { format: Format { exponent_bits: 2, fraction_bits: 2 }, rounding }
-  expect_as_plain_loops("(x + y) + z", "x + (y + z)", e2m2)
-  expect_as_plain_loops("x * y - z", "fma(x, y, -z)", e2m2)
-  expect_as_plain_loops("sqrt(x)", "y", e2m2)
+  in_e2m2 = Arithmetic { format: e2m2, rounding }
+  expect_as_plain_loops("(x + y) + z", "x + (y + z)", in_e2m2)
+  expect_as_plain_loops("x * y - z", "fma(x, y, -z)", in_e2m2)
+  expect_as_plain_loops("sqrt(x)", "y", in_e2m2)
 
-  e4m4 = Arithmetic { format: Format { exponent_bits: 4, fraction_bits: 4 }, rounding }
-  expect_as_plain_loops("x / y", "x * (1 / y)", e4m4)
+  in_e4m4 = Arithmetic { format: Format { exponent_bits: 4, fraction_bits: 4 }, rounding }
+  expect_as_plain_loops("x / y", "x * (1 / y)", in_e4m4)
 
   // Here a row is only part of an input's range.
   expect_as_plain_loops("x / 3", "x * (1 / 3)", Arithmetic { format: binary16, rounding })
@@ -50,7 +51,7 @@ test "a sweep finds what plain loops find" {
 
 // Between 1 and 2, this divisor changes sign without ever being zero.
 test "a root of quotients that have both signs is counted as plain loops count it" {
-  format = each(binary16, Format { exponent_bits: 8, fraction_bits: 5 })
+  format = each(binary16, e8m5)
   expect_as_plain_loops("sqrt(1 / (x * x - 3))", "1 / sqrt(x * x - 3)", Arithmetic { format })
 }
 
@@ -73,17 +74,17 @@ test "an overflow is seen after a product that's beyond even an F64's range" {
 test "the signs of NaNs are counted as plain loops count them" {
   set_time_limit(120s)
   rounding = each(Rounding.nearest, Rounding.down)
-  e3m2 = Arithmetic { format: Format { exponent_bits: 3, fraction_bits: 2 }, rounding }
-  expect_as_plain_loops("copysign(x + z, y)", "copysign(y, -x) * z", e3m2)
+  in_e3m2 = Arithmetic { format: e3m2, rounding }
+  expect_as_plain_loops("copysign(x + z, y)", "copysign(y, -x) * z", in_e3m2)
 
-  format = each(binary16, Format { exponent_bits: 8, fraction_bits: 5 })
+  format = each(binary16, e8m5)
   expect_as_plain_loops("copysign(1, x)", "copysign(1, -(x * -1))", Arithmetic { format, rounding })
   expect_as_plain_loops("copysign(1, sqrt(x))", "copysign(1, -x)", Arithmetic { format, rounding })
 }
 
 // Between 1 and 2 the copied sign changes, though the magnitudes stay far from zero.
 test "a root of copied signs isn't taken for a row of NaNs" {
-  format = each(binary16, Format { exponent_bits: 8, fraction_bits: 5 })
+  format = each(binary16, e8m5)
   expect_as_plain_loops("sqrt(copysign(x, x - 1.5))", "sqrt(x)", Arithmetic { format })
 }
 

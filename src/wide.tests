@@ -3,15 +3,12 @@ import ./awkward { any_formula }
 import ./format { binary32 }
 import ./formula
 import ./rounding { Rounding }
+import ./tiny { e2m1, e2m2 }
 import ./trials
 
 test "every operation is right on every input of the tiniest formats" {
   set_time_limit(120s)
-  format = each(
-    Format { exponent_bits: 2, fraction_bits: 1 },
-    Format { exponent_bits: 2, fraction_bits: 2 },
-    Format { exponent_bits: 3, fraction_bits: 1 },
-  )
+  format = each(e2m1, e2m2, Format { exponent_bits: 3, fraction_bits: 1 })
   arithmetic = Arithmetic { format, rounding: each(Rounding.all) }
   trials.expect_every_result(Wide.new(arithmetic), arithmetic, each(Operation.all))
 }
