@@ -6,6 +6,7 @@ import ./format { Bits, FractionBits, Scaled }
 import ./formula
 import ./numeral
 import ./plain_range
+import ./report { report_lines }
 import ./rounding { round }
 import ./simplicity { total_cost }
 import ./tiny { e3m2 }
@@ -163,6 +164,17 @@ test "a format is exhausted if it has at most 2^BITS combinations in range" {
   expect exactly.verdict(:value) == :same_in_range
   one_more = in_range("x + y", "y + x", ["x=1:1", "y=1:0x1.00000000001p0"], binary64, 8)
   expect one_more.verdict(:value) == :none_found
+}
+
+// binary32 has 2^25 combinations in these ranges, and binary64 has too many for any sweep.
+test "an --exhaust that sweeps no more of the reported formats gives the same report" {
+  set_time_limit(120s)
+  (left, right) = each(("x / y", "x * (1 / y)"), ("(x + y) * 3", "x * 3 + y * 3"))
+  rewrite = formula.parse(left, right)
+  limits = limits_of(rewrite, ["x=1:0x1.001ffep0", "y=3:0x1.803ffep1"])
+  usual = Settings { formats: [binary16, binary64], limits, exhaust_bits: 24, draws: 20 }
+  expect report_lines(rewrite, Settings { ..usual, exhaust_bits: each(25, 59) })
+    == report_lines(rewrite, usual)
 }
 
 test "a sum that's regrouped differs in a range where the tiny formats have no values" {
