@@ -54,3 +54,36 @@ test "nothing is pointed out if no NaN is in range and no integers are divided" 
       """,
   })
 }
+
+test "a product of integers that's -0.0 gets no line on C" with scenarios {
+  expect_report("'x + 0 * -1' x --format e5m2", Report {
+    exit_code: 1,
+    body: """
+      format  inputs tried  value  sign of zero  flags
+      e5m2    all 256       same   same          differs for 2
+
+      Different flags in e5m2:
+        x              snan  snan  0x7d
+        left formula   nan   nan   0x7e  invalid
+        right formula  snan  snan  0x7d  no flags
+      """,
+  })
+}
+
+test "a negated difference of integers that's zero is pointed out, even when rounding down"
+    with scenarios {
+  expect_report("'x + -(1 - 1)' x --format e5m2 --rounding down", Report {
+    exit_code: 1,
+    rounding: "toward -inf",
+    notes: ["Every number is a float here, unlike in C: 1 / 2 is 0.5, and -0 is -0.0."],
+    body: """
+      format  inputs tried  value  sign of zero  flags
+      e5m2    all 256       same   same          differs for 2
+
+      Different flags in e5m2:
+        x              snan  snan  0x7d
+        left formula   nan   nan   0x7e  invalid
+        right formula  snan  snan  0x7d  no flags
+      """,
+  })
+}

@@ -128,3 +128,65 @@ test "a range changes nothing if the formulas have no inputs" with scenarios {
     expect run_command("'0.1 + 0.2' 0.3 --range -inf:-1e9") == run_command("'0.1 + 0.2' 0.3")
   })
 }
+
+test "a range of just zero holds both zeros, in every default format" with scenarios {
+  expect_report("'x + 0' x --range 0:0", Report {
+    exit_code: 1,
+    notes: ["x is limited to 0:0."],
+    body: """
+      format    inputs tried    value          sign of zero   flags
+      e2m1      all 2 in range  same in range  differs for 1  same in range
+      e3m2      all 2 in range  same in range  differs for 1  same in range
+      e3m4      all 2 in range  same in range  differs for 1  same in range
+      e4m3      all 2 in range  same in range  differs for 1  same in range
+      e5m2      all 2 in range  same in range  differs for 1  same in range
+      e5m6      all 2 in range  same in range  differs for 1  same in range
+      binary16  all 2 in range  same in range  differs for 1  same in range
+      bfloat16  all 2 in range  same in range  differs for 1  same in range
+      binary32  all 2 in range  same in range  differs for 1  same in range
+      binary64  all 2 in range  same in range  differs for 1  same in range
+
+      Different sign of zero in e2m1:
+        x              -0.0  -0.0  0x8
+        left formula   0.0   0.0   0x0  no flags
+        right formula  -0.0  -0.0  0x8  no flags
+
+      Different sign of zero in binary32:
+        x              -0.0  -0.0  0x80000000
+        left formula   0.0   0.0   0x00000000  no flags
+        right formula  -0.0  -0.0  0x80000000  no flags
+
+      Different sign of zero in binary64:
+        x              -0.0  -0.0  0x8000000000000000
+        left formula   0.0   0.0   0x0000000000000000  no flags
+        right formula  -0.0  -0.0  0x8000000000000000  no flags
+      """,
+  })
+}
+
+test "each of three inputs can have its own range" with scenarios {
+  options = "--range x=1:2 --range y=3:4 --range z=-3:-2 --format e3m2 --rounding up"
+  expect_report("'x * y + z' 'fma(x, y, z)' {options}", Report {
+    exit_code: 1,
+    rounding: "toward +inf",
+    notes: ["x is limited to 1:2.", "y is limited to 3:4.", "z is limited to -3:-2."],
+    body: """
+      format  inputs tried     value           sign of zero   flags
+      e3m2    all 45 in range  differs for 17  same in range  differs for 6
+
+      Different value in e3m2:
+        x              1.5   0x1.8p+0  0x0e
+        y              3.0   0x1.8p+1  0x12
+        z              -2.0  -0x1p+1   0x30
+        left formula   3.0   0x1.8p+1  0x12  inexact
+        right formula  2.5   0x1.4p+1  0x11  no flags
+
+      Different flags in e3m2:
+        x              1.5   0x1.8p+0  0x0e
+        y              3.0   0x1.8p+1  0x12
+        z              -2.0  -0x1p+1   0x30
+        left formula   3.0   0x1.8p+1  0x12  inexact
+        right formula  2.5   0x1.4p+1  0x11  no flags
+      """,
+  })
+}

@@ -45,6 +45,17 @@ test "a cast is refused" with scenarios {
   )
 }
 
+test "a cast is refused where no operand could stand" with scenarios {
+  expect_refusal(
+    "'(volatile float)x' x",
+    "left formula, column 11: float is a C type, and casts aren't supported: leave the cast out, or rename the input",
+  )
+}
+
+test "the two formulas can't have four inputs between them" with scenarios {
+  expect_refusal("'a + b' 'c + d'", "right formula, column 5: d would be a fourth input")
+}
+
 test "a mistake in a call prints no report" with scenarios {
   (arguments, message) = each(
     ("'copysign(x)' x", "column 11: expected `,`"),

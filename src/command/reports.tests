@@ -58,3 +58,68 @@ test "by default, examples are shown for the narrowest format and the two widest
     ]
   })
 }
+
+test "formulas with no inputs have one case, and their rounded constants are shown" with scenarios {
+  expect_report("'0.1 + 0.2' 0.3 --format binary32 --format binary64", Report {
+    exit_code: 1,
+    body: """
+      format    inputs tried  value          sign of zero  flags
+      binary32  all 1         same           same          differs for 1  (rounds 0.1, 0.2, 0.3)
+      binary64  all 1         differs for 1  same          differs for 1  (rounds 0.1, 0.2, 0.3)
+
+      Different value in binary64:
+        0.1            0.1                  0x1.999999999999ap-4  0x3fb999999999999a
+        0.2            0.2                  0x1.999999999999ap-3  0x3fc999999999999a
+        0.3            0.3                  0x1.3333333333333p-2  0x3fd3333333333333
+        left formula   0.30000000000000004  0x1.3333333333334p-2  0x3fd3333333333334  inexact
+        right formula  0.3                  0x1.3333333333333p-2  0x3fd3333333333333  no flags
+
+      Different flags in binary32:
+        0.1            0.10000000149011612  0x1.99999ap-4  0x3dcccccd
+        0.2            0.20000000298023224  0x1.99999ap-3  0x3e4ccccd
+        0.3            0.30000001192092896  0x1.333334p-2  0x3e99999a
+        left formula   0.30000001192092896  0x1.333334p-2  0x3e99999a  inexact
+        right formula  0.30000001192092896  0x1.333334p-2  0x3e99999a  no flags
+
+      Different flags in binary64:
+        0.1            0.1                  0x1.999999999999ap-4  0x3fb999999999999a
+        0.2            0.2                  0x1.999999999999ap-3  0x3fc999999999999a
+        0.3            0.3                  0x1.3333333333333p-2  0x3fd3333333333333
+        left formula   0.30000000000000004  0x1.3333333333334p-2  0x3fd3333333333334  inexact
+        right formula  0.3                  0x1.3333333333333p-2  0x3fd3333333333333  no flags
+      """,
+  })
+}
+
+test "a format that has two names is reported once, and the narrowest comes first" with scenarios {
+  options = "--range -inf:inf --format binary16 --format e4m3 --format e5m10"
+  expect_report("'sqrt(x * x)' 'fabs(x)' {options}", Report {
+    exit_code: 1,
+    notes: ["x is limited to -inf:inf."],
+    body: """
+      format    inputs tried         value               sign of zero   flags
+      e4m3      all 242 in range     differs for 112     same in range  differs for 208
+      binary16  all 63,490 in range  differs for 30,720  same in range  differs for 62,734
+
+      Different value in e4m3:
+        x              16.0  0x1p+4  0x58
+        left formula   inf   inf     0x78  overflow, inexact
+        right formula  16.0  0x1p+4  0x58  no flags
+
+      Different value in binary16:
+        x              256.0  0x1p+8  0x5c00
+        left formula   inf    inf     0x7c00  overflow, inexact
+        right formula  256.0  0x1p+8  0x5c00  no flags
+
+      Different flags in e4m3:
+        x              5.0  0x1.4p+2  0x4a
+        left formula   5.0  0x1.4p+2  0x4a  inexact
+        right formula  5.0  0x1.4p+2  0x4a  no flags
+
+      Different flags in binary16:
+        x              49.0  0x1.88p+5  0x5220
+        left formula   49.0  0x1.88p+5  0x5220  inexact
+        right formula  49.0  0x1.88p+5  0x5220  no flags
+      """,
+  })
+}
