@@ -35,8 +35,12 @@ Arithmetic:
 
 The command line:
 - Suffixes such as `f` are refused. `inf`, `infinity` and `nan` can be in any mix of cases.
-- Whether an integer is zero goes by its exact value, however large its parts are. A call, even
-  `abs(1)`, is never an integer.
+- The names of C's macros and types are only refused as README.md spells them, so `m_x`, `Float` and
+  `doubled` are inputs.
+- An integer is a decimal or hex number with no point or exponent, or anything made of integers alone by
+  signs, parentheses and `+ - * /`. So `(1 + 2) / -3` gets the line on C's integers, while `x * 1 / 2`,
+  `1e0 / 2` and `abs(1) / 2` don't. Whether one is zero goes by its exact value, however large its parts
+  are. The line comes after those on rounding and ranges, and changes no verdict or exit code.
 - A `++` or `--` is reported ahead of any other mistake in the same formula.
 - A range has no spaces, and each end has at most one sign. A range that limits no input, because
   each has its own or there are none, is still checked for mistakes.
@@ -54,8 +58,9 @@ The search and the report:
   finite values, then quiet NaNs, then signaling ones.
 - Inputs that a search keeps count for every kind of difference that they show, so the same inputs
   can be printed under two kinds.
-- A short value or a combination of ends only replaces the search's example if it's simpler. It isn't
-  simplified further, or stretched to wider formats.
+- A short value or a combination of ends isn't simplified further, or stretched to wider formats.
 - Each range has its own ends, even if it overlaps another. An end that's zero is tried with both signs.
+- The list of formats that use a computed NaN's sign comes after the table. An input puts its format on
+  that list even if it shows no difference.
 - A row that reads `none in range` still says which constants its format rounds.
 - The same command always prints the same report. Draws can repeat an input.

@@ -123,3 +123,40 @@ test "a format that has two names is reported once, and the narrowest comes firs
       """,
   })
 }
+
+test "README.md's first example runs as shown" with scenarios {
+  expect_report("'x / y' 'x * (1 / y)' --format e4m3 --format binary64", Report {
+    exit_code: 1,
+    body: """
+      format    inputs tried                value               sign of zero  flags
+      e4m3      all 65,536                  differs for 10,628  same          differs for 13,852
+      binary64  1,000,000 draws from 2^128  differs             none found    differs
+
+      "none found" isn't agreement: only some of that format's inputs were tried.
+
+      Different value in e4m3:
+        x              5.0    0x1.4p+2  0x4a
+        y              3.0    0x1.8p+1  0x44
+        left formula   1.625  0x1.ap+0  0x3d  inexact
+        right formula  1.75   0x1.cp+0  0x3e  inexact
+
+      Different value in binary64:
+        x              5.0                 0x1.4p+2              0x4014000000000000
+        y              3.0                 0x1.8p+1              0x4008000000000000
+        left formula   1.6666666666666667  0x1.aaaaaaaaaaaabp+0  0x3ffaaaaaaaaaaaab  inexact
+        right formula  1.6666666666666665  0x1.aaaaaaaaaaaaap+0  0x3ffaaaaaaaaaaaaa  inexact
+
+      Different flags in e4m3:
+        x              0.0  0.0  0x00
+        y              0.0  0.0  0x00
+        left formula   nan  nan  0x7c  invalid
+        right formula  nan  nan  0x7c  invalid, divide-by-zero
+
+      Different flags in binary64:
+        x              0.0  0.0  0x0000000000000000
+        y              0.0  0.0  0x0000000000000000
+        left formula   nan  nan  0x7ff8000000000000  invalid
+        right formula  nan  nan  0x7ff8000000000000  invalid, divide-by-zero
+      """,
+  })
+}
